@@ -1,0 +1,123 @@
+// Learns how one class's wait depends on its weight. Times are in seconds.
+
+// What happened to a class in one period.
+pub data Period {
+  seconds: F64,
+  weight: F64,
+  arrivals: F64,
+  completions: F64,
+  backlog: F64,
+  // The mean wait of the completed work, if the caller timed it.
+  timed_wait: F64? = none,
+}
+
+// How much of what was learned is kept at each period. Arrivals and completions have to share it,
+// or a rise in both would look like an overload until the slower one caught up.
+const memory = 0.65
+
+// When a long queue drains, it's remembered as at most this many times longer than it is now. It
+// would otherwise make the class look saturated for dozens of periods.
+const longest_remembered_queue = 4.0
+
+// An empty queue counts as this long, so that every predicted wait is above 0 and has a ratio.
+const shortest_queue = 0.000_001
+
+// Predicts a class's wait at the end of the next period, as a queue with one server whose rate is
+// in proportion to the weight. With q items in it, that server is busy q / (q + 1) of the time, and
+// a new item waits (q + 1) / rate. Balancing what comes in with what goes out gives
+//
+//   rate = work / (seconds + wait) + 1 / wait
+//
+// The first term rules under a backlog, and the second when queues come only from chance.
+pub data Forecast {
+  seconds: F64,
+  // The backlog and the expected arrivals.
+  work: F64,
+  // The weight that buys one completion a second.
+  price: F64,
+}
+
+pub fn Forecast.weight_for(self, wait: F64) -> F64 {
+  @price * (@work / (@seconds + wait) + 1.0 / wait)
+}
+
+// The inverse of weight_for, which is the positive root of a quadratic.
+pub fn Forecast.wait_at(self, weight: Int) -> F64 {
+  rate = F64(weight) / @price
+  excess = @work + 1.0 - rate * @seconds
+  root = (excess * excess + 4.0 * rate * @seconds).sqrt()
+
+  // These are equal, but each would lose its precision to cancellation on the other side.
+  if excess > 0.0 { (excess + root) / (2.0 * rate) } else { 2.0 * @seconds / (root - excess) }
+}
+
+// A mean over time, in which older periods count for less.
+type Average { mean: F64 = 0.0, seconds: F64 = 0.0 }
+
+fn Average.add(edit self, value: F64, seconds: F64) {
+  kept = @seconds * memory
+  @seconds = kept + seconds
+  @mean = (@mean * kept + value * seconds) / @seconds
+}
+
+pub type Predictor {
+  pub readonly forecast: Forecast = Forecast { seconds: 1.0, work: 0.0, price: shortest_queue },
+  // The last period's mean wait, which is none if nothing was completed.
+  pub readonly measured_wait: F64? = none,
+  backlog: F64? = none,
+  arrival_rate: Average = Average {},
+  completion_rate: Average = Average {},
+  weight: Average = Average {},
+  queue: Average = Average {},
+  // How long work has been waiting with none of it completed.
+  stalled_seconds: F64 = 0.0,
+}
+
+pub fn Predictor.new() -> Predictor { Predictor {} }
+
+// Whether recent periods had at least one item in the queue, on average.
+pub fn Predictor.has_queue(self) -> Bool { @queue.mean >= 1.0 }
+
+pub fn Predictor.observe(edit self, period: Period) {
+  // The first report may come from a service that was already running.
+  opening = @backlog else max(period.backlog + period.completions - period.arrivals, 0.0)
+  @backlog = period.backlog
+  @arrival_rate.add(period.arrivals / period.seconds, period.seconds)
+  @forecast.seconds = period.seconds
+  @forecast.work = period.backlog + @arrival_rate.mean * period.seconds
+
+  // By Little's law, the mean queue is the completion rate times the mean wait.
+  rate = period.completions / period.seconds
+  counted_queue = (opening + period.backlog) / 2.0
+  if period.completions > 0.0 {
+    wait = period.timed_wait else counted_queue / rate
+    @measured_wait = wait
+    @stalled_seconds = 0.0
+
+    // Timings leave out the work that's still waiting, which may be most of it.
+    @learn_price(period, max(wait * rate, min(opening, period.backlog)))
+  } else {
+    @measured_wait = none
+
+    // A single item that has only just arrived says nothing about the service.
+    if period.backlog > 0.0 and counted_queue >= 1.0 {
+      @stalled_seconds += period.seconds
+      @learn_price(period, counted_queue)
+    }
+  }
+}
+
+// Each class has its own price, so classes may differ in how costly their work is, and the
+// service's capacity never has to be known.
+fn Predictor.learn_price(edit self, period: Period, queue: F64) {
+  @queue.mean = min(@queue.mean, longest_remembered_queue * (queue + 1.0))
+  @queue.add(queue, period.seconds)
+  @weight.add(period.weight, period.seconds)
+  @completion_rate.add(period.completions / period.seconds, period.seconds)
+
+  // A stalled class is taken to be halfway through one item, which keeps its price finite.
+  slowest_rate = 0.5 / (@stalled_seconds + @completion_rate.seconds)
+  length = max(@queue.mean, shortest_queue)
+  busy_share = length / (length + 1.0)
+  @forecast.price = @weight.mean * busy_share / max(@completion_rate.mean, slowest_rate)
+}

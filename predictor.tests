@@ -1,0 +1,65 @@
+// A period of two seconds at a weight of 50.
+fn period(arrivals: F64, completions: F64, backlog: F64, timed_wait: F64? = none) -> Period {
+  Period { seconds: 2.0, weight: 50.0, arrivals, completions, backlog, timed_wait }
+}
+
+fn after(periods: [Period]) -> Predictor {
+  var predictor = Predictor()
+  for one in periods { predictor.observe(one) }
+  predictor
+}
+
+test "a wait is measured from the mean backlog, unless the caller timed it" {
+  expect after([period(200.0, 200.0, 300.0)]).measured_wait == 3.0
+  expect after([period(0.0, 0.0, 0.0), period(600.0, 200.0, 400.0)]).measured_wait == 2.0
+  expect after([period(200.0, 200.0, 300.0, 0.25)]).measured_wait == 0.25
+  expect after([period(200.0, 0.0, 300.0, 0.25)]).measured_wait is none
+}
+
+test "a steady class is predicted to keep its wait, whether its queue is long or short" {
+  backlog = each(1.0, 30.0, 5000.0)
+  forecast = after(List.filled(5, period(200.0, 200.0, backlog))).forecast
+  expect forecast.wait_at(50).is_near(backlog / 100.0, 1e-9)
+}
+
+test "under a long backlog, twice the weight serves twice the work" {
+  // Of 10,200 items, 400 are served, and the rest would take 49 seconds at that rate.
+  expect after([period(200.0, 200.0, 10_000.0)]).forecast.wait_at(100).is_near(49.0, 0.01)
+}
+
+test "weight_for undoes wait_at, and more weight never means a longer wait" {
+  forecast = Forecast {
+    seconds: each(1e-6, 1.0, 1e9),
+    work: each(0.0, 7.0, 1e18),
+    price: each(1e-20, 0.5, 1e20),
+  }
+
+  weight = each(1, 1000, 1 << 61)
+  wait = forecast.wait_at(weight)
+  expect (forecast.weight_for(wait) / F64(weight)).is_near(1.0, 1e-9)
+  expect 0.0 < forecast.wait_at(2 * weight) < wait
+}
+
+test "a stalled class looks slower and slower, and soon recovers" {
+  stall = List.filled(500, period(0.0, 0.0, 5.0))
+  long_wait = after(stall).forecast.wait_at(50)
+  expect 10.0 < after(stall[..3]).forecast.wait_at(50) < long_wait
+  expect long_wait.is_finite()
+  expect after(stall + [period(200.0, 200.0, 5.0)]).forecast.wait_at(50) < 0.5
+}
+
+test "neither a quiet period nor one new item changes what was learned" {
+  busy = period(200.0, 200.0, 0.0, 0.1)
+  price = after([busy]).forecast.price
+  expect after([busy, period(0.0, 0.0, 0.0), period(1.0, 0.0, 1.0)]).forecast.price == price
+}
+
+test "quick completions don't hide a backlog that's being passed over" {
+  expect after([period(200.0, 200.0, 1000.0, 0.0)]).forecast.wait_at(50) > 9.0
+}
+
+test "a very short period doesn't pass for a flood of arrivals" {
+  steady = List.filled(5, period(200.0, 200.0, 100.0))
+  blink = Period { ..period(1.0, 1.0, 100.0), seconds: 1e-6 }
+  expect after(steady + [blink, steady[0]]).forecast.work.is_near(300.0, 1.0)
+}
