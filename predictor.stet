@@ -3,7 +3,7 @@
 // What happened to a class in one period.
 pub data Period {
   seconds: F64,
-  weight: F64,
+  weight: Int,
   arrivals: F64,
   completions: F64,
   backlog: F64,
@@ -22,6 +22,13 @@ const longest_remembered_queue = 4.0
 // An empty queue counts as this long, so that every predicted wait is above 0 and has a ratio.
 const shortest_queue = 0.000_001
 
+// The share of each period's prediction error that goes into the correction.
+const correction_gain = 0.1
+
+// The correction stays within this factor, so that it can't wind up while the model is wrong for
+// some reason that no weight can mend.
+const largest_correction = 4.0
+
 // Predicts a class's wait at the end of the next period, as a queue with one server whose rate is
 // in proportion to the weight. With q items in it, that server is busy q / (q + 1) of the time, and
 // a new item waits (q + 1) / rate. Balancing what comes in with what goes out gives
@@ -35,10 +42,13 @@ pub data Forecast {
   work: F64,
   // The weight that buys one completion a second.
   price: F64,
+  // What the model's waits are multiplied by, to make up for its earlier errors.
+  correction: F64 = 1.0,
 }
 
 pub fn Forecast.weight_for(self, wait: F64) -> F64 {
-  @price * (@work / (@seconds + wait) + 1.0 / wait)
+  modeled = wait / @correction
+  @price * (@work / (@seconds + modeled) + 1.0 / modeled)
 }
 
 // The inverse of weight_for, which is the positive root of a quadratic.
@@ -48,7 +58,13 @@ pub fn Forecast.wait_at(self, weight: Int) -> F64 {
   root = (excess * excess + 4.0 * rate * @seconds).sqrt()
 
   // These are equal, but each would lose its precision to cancellation on the other side.
-  if excess > 0.0 { (excess + root) / (2.0 * rate) } else { 2.0 * @seconds / (root - excess) }
+  modeled = if excess > 0.0 {
+    (excess + root) / (2.0 * rate)
+  } else {
+    2.0 * @seconds / (root - excess)
+  }
+
+  modeled * @correction
 }
 
 // A mean over time, in which older periods count for less.
@@ -79,6 +95,9 @@ pub fn Predictor.new() -> Predictor { Predictor {} }
 pub fn Predictor.has_queue(self) -> Bool { @queue.mean >= 1.0 }
 
 pub fn Predictor.observe(edit self, period: Period) {
+  // Until some work has been seen, the forecast is a placeholder and not a prediction.
+  predicted = if @weight.seconds > 0.0 { some(@forecast.wait_at(period.weight)) } else { none }
+
   // The first report may come from a service that was already running.
   opening = @backlog else max(period.backlog + period.completions - period.arrivals, 0.0)
   @backlog = period.backlog
@@ -93,6 +112,7 @@ pub fn Predictor.observe(edit self, period: Period) {
     wait = period.timed_wait else counted_queue / rate
     @measured_wait = wait
     @stalled_seconds = 0.0
+    if predicted is some(expected) { @correct(expected, wait, rate) }
 
     // Timings leave out the work that's still waiting, which may be most of it.
     @learn_price(period, max(wait * rate, min(opening, period.backlog)))
@@ -107,12 +127,23 @@ pub fn Predictor.observe(edit self, period: Period) {
   }
 }
 
+// Moves the correction until the predictions are right on average.
+fn Predictor.correct(edit self, predicted: F64, measured: F64, completion_rate: F64) {
+  // One surprise, such as the start of an overload, counts as at most three times the prediction.
+  error = min((measured - predicted) / predicted, 2.0)
+
+  // While the queue is nearly empty, a large relative error is mostly chance.
+  trust = min(max(predicted, measured) * completion_rate, 1.0)
+  correction = @forecast.correction * (1.0 + correction_gain * trust * error)
+  @forecast.correction = correction.clamp(1.0 / largest_correction, largest_correction)
+}
+
 // Each class has its own price, so classes may differ in how costly their work is, and the
 // service's capacity never has to be known.
 fn Predictor.learn_price(edit self, period: Period, queue: F64) {
   @queue.mean = min(@queue.mean, longest_remembered_queue * (queue + 1.0))
   @queue.add(queue, period.seconds)
-  @weight.add(period.weight, period.seconds)
+  @weight.add(F64(period.weight), period.seconds)
   @completion_rate.add(period.completions / period.seconds, period.seconds)
 
   // A stalled class is taken to be halfway through one item, which keeps its price finite.

@@ -1,6 +1,6 @@
 // A period of two seconds at a weight of 50.
 fn period(arrivals: F64, completions: F64, backlog: F64, timed_wait: F64? = none) -> Period {
-  Period { seconds: 2.0, weight: 50.0, arrivals, completions, backlog, timed_wait }
+  Period { seconds: 2.0, weight: 50, arrivals, completions, backlog, timed_wait }
 }
 
 fn after(periods: [Period]) -> Predictor {
@@ -32,6 +32,7 @@ test "weight_for undoes wait_at, and more weight never means a longer wait" {
     seconds: each(1e-6, 1.0, 1e9),
     work: each(0.0, 7.0, 1e18),
     price: each(1e-20, 0.5, 1e20),
+    correction: each(0.25, 1.0, 3.0),
   }
 
   weight = each(1, 1000, 1 << 61)
@@ -62,4 +63,24 @@ test "a very short period doesn't pass for a flood of arrivals" {
   steady = List.filled(5, period(200.0, 200.0, 100.0))
   blink = Period { ..period(1.0, 1.0, 100.0), seconds: 1e-6 }
   expect after(steady + [blink, steady[0]]).forecast.work.is_near(300.0, 1.0)
+}
+
+test "an error that keeps coming back is corrected, in either direction" {
+  // The model knows nothing of why the timed waits differ from the 3 seconds that it works out.
+  timed = each(1.5, 7.0)
+  odd = period(200.0, 200.0, 300.0, timed)
+  expect after([odd]).forecast.wait_at(50).is_near(3.0, 0.05)
+  expect after(List.filled(60, odd)).forecast.wait_at(50).is_near(timed, 0.05)
+}
+
+test "one wild measurement moves the correction only a little" {
+  steady = List.filled(5, period(200.0, 200.0, 300.0))
+  wild = period(200.0, 200.0, 300.0, each(0.0, 1e9))
+  expect after(steady + [wild]).forecast.correction.is_near(1.0, 0.21)
+}
+
+test "a long spell of errors is unlearned once it ends" {
+  spell = List.filled(1000, period(200.0, 200.0, 300.0, each(0.0, 1e9)))
+  steady = List.filled(60, period(200.0, 200.0, 300.0))
+  expect after(spell + steady).forecast.wait_at(50).is_near(3.0, 0.05)
 }
