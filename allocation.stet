@@ -1,0 +1,110 @@
+// Spends a pool of weight on shorter waits, while keeping the ratios between classes that are tied.
+//
+// Each class has an aim, which starts as its predicted wait at its floor and only gets shorter. Its
+// weight is the least whole number that's predicted to reach that aim. Tied classes form a group,
+// whose aims all change by the same scale.
+
+import ./pool { Pool }
+import ./predictor { Forecast }
+
+pub type Allocation {
+  pub readonly pool: Pool,
+  pub readonly aims: List<F64>,
+  forecasts: List<Forecast>,
+  group_of: List<Size>,
+  groups: List<List<Size>>,
+}
+
+pub fn Allocation.new(take pool: Pool, take forecasts: List<Forecast>) -> Allocation {
+  count = forecasts.size
+  aims = List.filled_by(count, class => forecasts[class].wait_at(pool.weights[class]))
+  Allocation {
+    pool,
+    aims,
+    forecasts,
+    group_of: List.filled_by(count, class => Size(class)),
+    groups: List.filled_by(count, class => List.filled(1, Size(class))),
+  }
+}
+
+// The classes that are tied to this one, including itself.
+pub fn Allocation.group(self, class: Size) -> [Size] { @groups[@group_of[class]] }
+
+pub fn Allocation.are_tied(self, first: Size, second: Size) -> Bool {
+  @group_of[first] == @group_of[second]
+}
+
+// Fixes the ratio between two classes' aims at what it is now.
+pub fn Allocation.tie(edit self, first: Size, second: Size) {
+  if @are_tied(first, second) { return }
+  var into = @group_of[first], from = @group_of[second]
+  if @groups[into].size < @groups[from].size { swap(edit into, edit from) }
+
+  moved = replace(edit @groups[from], [])
+  for class in moved { @group_of[class] = into }
+  @groups[into].extend(moved)
+}
+
+// Brings a class's aim down to `wait`. If that costs more than is spare, it changes nothing and
+// returns false.
+pub fn Allocation.reach(edit self, class: Size, wait: F64) -> Bool {
+  scale = wait / @aims[class]
+  if @cost(class, scale) > @pool.spare { return false }
+  @pay_toward(class, scale, @pool.spare)
+  @scale_aims(class, min(scale, 1.0))
+  true
+}
+
+// Spends exactly `units` on a class's group, and shortens its aims by as much as that buys.
+pub fn Allocation.spend(edit self, class: Size, units: Int) {
+  require 0 <= units <= @pool.spare
+
+  if units == 0 { return }
+
+  // Positive floats are in the order of their bits, so this search ends with two neighbors.
+  var too_costly = 0.0.bits(), affordable = 1.0.bits()
+  while affordable - too_costly > 1 {
+    decreases affordable - too_costly
+
+    middle = too_costly + (affordable - too_costly) / 2
+    if @cost(class, F64.from_bits(middle)) <= units {
+      affordable = middle
+    } else {
+      too_costly = middle
+    }
+  }
+
+  // Several classes may need their next unit at the same scale, and the remainder goes to those.
+  scale = F64.from_bits(affordable)
+  remainder = units - Int(@cost(class, scale))
+  @pay_toward(class, scale, units)
+  @pay_toward(class, F64.from_bits(too_costly), remainder)
+  @scale_aims(class, scale)
+}
+
+// The weight that it would take to multiply the aims of a class's group by `scale`.
+pub fn Allocation.cost(self, class: Size, scale: F64) -> i128 {
+  @group(class).sum(member => i128(@shortfall(member, scale)))
+}
+
+fn Allocation.shortfall(self, class: Size, scale: F64) -> Int {
+  if scale >= 1.0 { return 0 }
+  needed = @forecasts[class].weight_for(@aims[class] * scale).ceil()
+
+  // No pool has this much to spare, since its classes hold at least one unit.
+  weight = needed.to_int() else return Int.max_value()
+  max(weight - @pool.weights[class], 0)
+}
+
+fn Allocation.pay_toward(edit self, class: Size, scale: F64, most: Int) {
+  var left = most
+  for member in copy @group(class) {
+    units = min(@shortfall(member, scale), left)
+    @pool.give(member, units)
+    left -= units
+  }
+}
+
+fn Allocation.scale_aims(edit self, class: Size, scale: F64) {
+  for member in @groups[@group_of[class]] { @aims[member] *= scale }
+}
