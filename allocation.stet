@@ -30,6 +30,11 @@ pub fn Allocation.new(take pool: Pool, take forecasts: List<Forecast>) -> Alloca
 // The classes that are tied to this one, including itself.
 pub fn Allocation.group(self, class: Size) -> [Size] { @groups[@group_of[class]] }
 
+// One class from each group.
+pub fn Allocation.leaders(self) -> List<Size> {
+  @groups.filter(group => not group.is_empty()).map(group => group[0])
+}
+
 pub fn Allocation.are_tied(self, first: Size, second: Size) -> Bool {
   @group_of[first] == @group_of[second]
 }

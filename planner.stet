@@ -1,0 +1,92 @@
+// Chooses the next period's weights, and which goals to keep.
+//
+// A shorter wait always costs more weight. So the cheapest way to keep some goals is to start from
+// the longest waits, which are those at the floors, and shorten only what each goal demands. Doing
+// that in order of importance finds the first goal that can't be added to those above it.
+
+import ./allocation { Allocation }
+import ./pool { Pool }
+import ./predictor { Forecast }
+import ./rules { Rule }
+
+// What the planner knows about a class.
+pub data Standing { minimum: Int, forecast: Forecast }
+
+// The first `kept` rules are kept, and the rest are set aside.
+pub data Plan { weights: List<Int>, kept: Size }
+
+// What a rule asks for, given the aims so far.
+data Demand { class: Size, wait: F64 }
+
+pub fn plan(total: Int, classes: [Standing], rules: [Rule]) -> Plan {
+  require classes.size > 0 and classes.sum(class => class.minimum) <= total
+  require every class in classes { class.minimum >= 1 }
+
+  pool = Pool.new(total, classes.map(class => class.minimum))
+  var allocation = Allocation(pool, classes.map(class => class.forecast))
+
+  kept = keep_rules(edit allocation, rules)
+
+  // The first rule that's set aside is relaxed by as little as possible.
+  if rules.get(kept) is some(rule) {
+    allocation.spend(demand_of(rule, allocation).class, allocation.pool.spare)
+  }
+
+  divide_spare(edit allocation)
+  Plan { weights: allocation.pool.finish(), kept }
+}
+
+// Pays for the rules in order, and returns how many come before the first that it can't pay for.
+fn keep_rules(edit allocation: Allocation, rules: [Rule]) -> Size {
+  for at, rule in rules {
+    if not keep(edit allocation, rule) { return at }
+  }
+
+  rules.size
+}
+
+fn keep(edit allocation: Allocation, rule: Rule) -> Bool {
+  // Setup has checked that this ratio agrees with the ones that tied its classes.
+  if rule is :ratio(ratio) and allocation.are_tied(ratio.first, ratio.second) { return true }
+
+  demand = demand_of(rule, allocation)
+  if not allocation.reach(demand.class, demand.wait) { return false }
+  if rule is :ratio(ratio) { allocation.tie(ratio.first, ratio.second) }
+  true
+}
+
+fn demand_of(rule: Rule, allocation: Allocation) -> Demand {
+  match rule {
+    :limit(limit) => Demand { class: limit.class, wait: limit.seconds }
+    :ratio(ratio) => {
+      // Aims never get longer, so a ratio is met by speeding up whichever side is too slow.
+      proportion = F64(ratio.first_part) / F64(ratio.second_part)
+      first_wait = allocation.aims[ratio.second] * proportion
+      if allocation.aims[ratio.first] > first_wait {
+        Demand { class: ratio.first, wait: first_wait }
+      } else {
+        Demand { class: ratio.second, wait: allocation.aims[ratio.first] / proportion }
+      }
+    }
+  }
+}
+
+// Gives each group a share of what's spare by its number of classes, which keeps its ratios.
+fn divide_spare(edit allocation: Allocation) {
+  leaders = allocation.leaders()
+  spend_in_proportion(
+    edit allocation,
+    leaders,
+    leaders.map(class => i128(allocation.group(class).size)),
+  )
+}
+
+// Spends all that's spare on the leaders' groups, unless every share is 0.
+fn spend_in_proportion(edit allocation: Allocation, leaders: [Size], shares: [i128]) {
+  var remaining = shares.sum()
+  for at, share in shares {
+    if share == 0 { continue }
+    allocation.spend(leaders[at], Int(share * allocation.pool.spare / remaining))
+    remaining -= share
+  }
+}

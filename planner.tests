@@ -1,0 +1,152 @@
+import random
+import ./rules { Limit, Ratio }
+
+// A class with so long a backlog that its wait is very nearly 1e9 / weight.
+fn backlogged(minimum: Int = 1) -> Standing {
+  Standing { minimum, forecast: Forecast { seconds: 1.0, work: 1e9, price: 1.0 } }
+}
+
+fn three() -> List<Standing> { [backlogged(), backlogged(), backlogged()] }
+
+// The limit that a backlogged class needs exactly this weight for.
+fn needs(class: Size, weight: Int) -> Rule {
+  :limit(Limit { class, seconds: 1e9 / (F64(weight) - 0.01) })
+}
+
+fn ratio(first: Size, second: Size, first_part: Int, second_part: Int) -> Rule {
+  :ratio(Ratio { first, second, first_part, second_part })
+}
+
+test "goals that take every unit are kept, and one more unit sets the last aside" {
+  expect plan(100, three(), [needs(0, 60), needs(1, 39)]).kept == 2
+  overloaded = plan(100, three(), [needs(0, 60), needs(1, 40)])
+  expect overloaded.kept == 1 and overloaded.weights == [60, 39, 1]
+}
+
+test "a cheap goal is set aside along with a more important one" {
+  hopeless = plan(100, [backlogged(), backlogged(7)], [needs(0, 500), needs(1, 1)])
+  expect hopeless.kept == 0 and hopeless.weights == [93, 7]
+}
+
+test "a chain of ratios holds, in whichever order it's written" {
+  rules = [ratio(0, 1, 1, 2), ratio(2, 1, 3, 1), ratio(0, 2, 1, 6)]
+  first = each(0..3)
+  chained = plan(100, three(), rules[first..] + rules[..first])
+  expect chained.kept == 3 and chained.weights == [60, 30, 10]
+}
+
+test "a ratio that a minimum puts out of reach is approached as far as it can be" {
+  blocked = plan(100, [backlogged(), backlogged(40)], [ratio(0, 1, 1, 2)])
+  expect blocked.kept == 0 and blocked.weights == [60, 40]
+}
+
+test "importance decides between a limit and a ratio" {
+  two = [backlogged(), backlogged()]
+  expect plan(90, two, [needs(1, 50), ratio(0, 1, 1, 2)]).weights == [40, 50]
+  expect plan(90, two, [ratio(0, 1, 1, 2), needs(1, 50)]).weights == [60, 30]
+}
+
+data Problem { total: Int, classes: List<Standing>, rules: List<Rule> }
+
+// The ratios agree because they all come from one list of relative waits.
+fn random_problem(seed: Int, class_count: Size, has_ratios: Bool) -> Problem {
+  var rng = random.new(seed), classes = List<Standing>(), rules = List<Rule>(), waits = List<Int>()
+  for _ in 0..class_count {
+    forecast = Forecast { seconds: 1.0, work: 50.0 * rng.float(), price: 0.1 + rng.float() }
+    classes.push(Standing { ..backlogged(rng.between(1, 4)), forecast })
+    waits.push(rng.between(1, 6))
+  }
+
+  for _ in 0..rng.below(7) {
+    first = Size(rng.below(class_count))
+    second = Size(rng.below(class_count))
+    if has_ratios and rng.chance(0.6) {
+      rules.push(ratio(first, second, waits[first], waits[second]))
+    } else {
+      rules.push(:limit(Limit { class: first, seconds: 0.05 + 3.0 * rng.float() }))
+    }
+  }
+
+  total = classes.sum(class => class.minimum) + rng.below(12 * class_count)
+  Problem { total, classes, rules }
+}
+
+// Whether the weights keep the rule. A ratio may be off by what one unit of weight is worth.
+fn keeps(rule: Rule, classes: [Standing], weights: [Int]) -> Bool {
+  match rule {
+    :limit(limit) => wait_with(classes, weights, limit.class, 0) <= limit.seconds
+    :ratio(Ratio { first, second, first_part, second_part }) => [
+      (first, second_part, second, first_part),
+      (second, first_part, first, second_part),
+    ].all(
+      ((slow, slow_factor, quick, quick_factor)) => wait_with(classes, weights, slow, 0)
+          * F64(slow_factor)
+        <= wait_with(classes, weights, quick, -1) * F64(quick_factor) * (1.0 + 1e-9)
+    )
+  }
+}
+
+fn wait_with(classes: [Standing], weights: [Int], class: Size, change: Int) -> F64 {
+  classes[class].forecast.wait_at(weights[class] + change)
+}
+
+test "no split of the weights keeps more limits than the plan does" {
+  for seed in 0..300 {
+    Problem { total, classes, rules } = random_problem(seed, 3, false)
+    var most = 0
+    for a in classes[0].minimum..total {
+      for b in classes[1].minimum..=total - a - classes[2].minimum {
+        weights = [a, b, total - a - b]
+        most =
+          max(most, rules.find_where(rule => not keeps(rule, classes, weights)) else rules.size)
+      }
+    }
+
+    expect plan(total, classes, rules).kept == most
+  }
+}
+
+// A slow model, which shortens waits until every rule holds and then adds up the weights.
+fn fits(total: Int, classes: [Standing], rules: [Rule]) -> Bool {
+  var waits = classes.map(class => class.forecast.wait_at(class.minimum))
+  for _ in 0..classes.size + 1 {
+    for rule in rules {
+      match rule {
+        :limit(limit) => waits[limit.class] = min(waits[limit.class], limit.seconds)
+        :ratio(Ratio { first, second, first_part, second_part }) => {
+          unit = min(waits[first] / F64(first_part), waits[second] / F64(second_part))
+          waits[first] = unit * F64(first_part)
+          waits[second] = unit * F64(second_part)
+        }
+      }
+    }
+  }
+
+  var left = total
+  for at, class in classes {
+    var weight = class.minimum
+    while weight <= left and class.forecast.wait_at(weight) > waits[at] * (1.0 + 1e-12) {
+      weight += 1
+    }
+
+    left -= weight
+  }
+
+  left >= 0
+}
+
+test "the goals that are kept hold, and the next one couldn't have been added" {
+  var overloads = 0
+  for seed in 0..2000 {
+    Problem { total, classes, rules } = random_problem(seed, 5, true)
+    Plan { weights, kept, .. } = plan(total, classes, rules)
+    expect rules[..kept].all(rule => keeps(rule, classes, weights))
+    expect fits(total, classes, rules[..kept])
+    if kept < rules.size {
+      expect not fits(total, classes, rules[..kept + 1])
+      overloads += 1
+    }
+  }
+
+  expect 400 < overloads < 1600
+}
