@@ -3,7 +3,9 @@
 pub module
 
 import ./contradiction { find_contradiction }
+import ./planner { Standing, plan }
 import ./pool { Pool }
+import ./predictor { Period, Predictor }
 import ./rules { Limit, Part, Ratio, Rule }
 
 // A kind of traffic that has its own queue. While it has work, its weight is at least `minimum`.
@@ -51,6 +53,39 @@ SetupError is Shown {
   }
 }
 
+// What happened to one class since the last update.
+pub data Report {
+  arrivals: Int,
+  completions: Int,
+  // How many items have arrived and aren't yet completed or dropped.
+  backlog: Int,
+  // The mean wait of the completed items. Without it, the wait is worked out from the counts.
+  mean_wait: Duration? = none,
+}
+
+pub type ReportError = period_not_positive | wrong_count(Int) | negative(Text)
+
+ReportError is Shown {
+  fn text(self) -> Text {
+    match self {
+      :period_not_positive => "a period has to be longer than 0"
+      :wrong_count(expected) => "there has to be one report for each class, or {expected} in all"
+      :negative(name) => "the report for {name} has a negative number"
+    }
+  }
+}
+
+// The answer to a period's reports. Weights and waits are in the order of the classes.
+pub data Tuning {
+  weights: List<Int>,
+  // The goals that are predicted not to fit, from the most important to the least.
+  set_aside: List<Goal>,
+  // The last period's mean waits, with none for a class that completed nothing.
+  measured_waits: List<Duration?>,
+  // The waits that the new weights are predicted to bring about by the end of the next period.
+  predicted_waits: List<Duration>,
+}
+
 pub type Balancer {
   pub readonly total: Int,
   pub readonly classes: List<Class>,
@@ -58,8 +93,9 @@ pub type Balancer {
   // The weights to serve by now, in the order of the classes.
   pub readonly weights: List<Int>,
   rules: List<Rule>,
+  predictors: List<Predictor>,
 }
-  claim @rules.size == @goals.size
+  claim @rules.size == @goals.size and @predictors.size == @classes.size
   claim @classes.size > 0 and @classes.sum(class => class.minimum) <= @total
   claim every class in @classes { class.minimum >= 1 }
   claim @weights.size == @classes.size and @weights.sum() == @total
@@ -84,7 +120,90 @@ pub fn Balancer.new(total: Int, classes: [Class], goals: [Goal]) -> Balancer fai
   }
 
   weights = Pool.new(total, classes.map(class => class.minimum)).finish()
-  Balancer { total, classes, goals, weights, rules }
+  predictors = List.filled(classes.size, Predictor())
+  Balancer { total, classes, goals, weights, rules, predictors }
+}
+
+// Takes a report for each class, in their order, about the `elapsed` time for which the current
+// weights were in use. Returns the weights for the next period, which is expected to be as long.
+pub fn Balancer.update(edit self, elapsed: Duration, reports: [Report]) -> Tuning
+    fails ReportError {
+  claim fails
+    == (elapsed <= 0s or reports.size != @classes.size or any report in reports {
+      min(report.arrivals, min(report.completions, report.backlog)) < 0
+        or (report.mean_wait is some(wait) and wait < 0s)
+    })
+
+  claim if fails { identical(self, old self) }
+  claim @total == old @total and @classes == old @classes and @goals == old @goals
+  claim if succeeds {
+    result.weights == @weights and result.weights.sum() == @total
+  }
+
+  // A class with a backlog keeps its minimum.
+  claim if succeeds {
+    every at, report in reports {
+      if report.backlog > 0 { result.weights[at] >= @classes[at].minimum }
+    }
+  }
+
+  // The goals that are set aside are the least important ones.
+  claim if succeeds {
+    result.set_aside.size <= @goals.size
+      and result.set_aside == @goals[@goals.size - result.set_aside.size..]
+  }
+
+  check_reports(@classes, elapsed, reports)
+  for at, report in reports {
+    @predictors[at].observe(report.period(elapsed, @weights[at]))
+  }
+
+  standings = List.filled_by(@classes.size, at => Standing {
+    minimum: @classes[at].minimum,
+    forecast: @predictors[at].forecast,
+  })
+
+  chosen = plan(@total, standings, @rules)
+  @weights = chosen.weights
+  Tuning {
+    weights: @weights,
+    set_aside: @goals[chosen.kept..],
+    measured_waits: @predictors.map(predictor => predictor.measured_wait.map(duration)),
+    predicted_waits: List.filled_by(
+      @weights.size,
+      at => duration(standings[at].forecast.wait_at(@weights[at])),
+    ),
+  }
+}
+
+fn check_reports(classes: [Class], elapsed: Duration, reports: [Report]) fails ReportError {
+  if elapsed <= 0s { fail :period_not_positive }
+  if reports.size != classes.size { fail :wrong_count(classes.size) }
+  if reports.find_where(report => report.has_negative()) is some(at) {
+    fail :negative(classes[at].name)
+  }
+}
+
+fn Report.has_negative(self) -> Bool {
+  @arrivals < 0 or @completions < 0 or @backlog < 0 or (@mean_wait is some(wait) and wait < 0s)
+}
+
+fn Report.period(self, elapsed: Duration, weight: Int) -> Period {
+  Period {
+    seconds: elapsed.float_seconds(),
+    weight,
+    arrivals: F64(@arrivals),
+    completions: F64(@completions),
+    backlog: F64(@backlog),
+    timed_wait: @mean_wait.map(wait => wait.float_seconds()),
+  }
+}
+
+// A wait that's too long for a Duration, at about 36,000 years, becomes the longest one.
+fn duration(seconds: F64) -> Duration {
+  micros = (seconds * 1e6).round()
+  if micros.is_nan() { panic("every wait is a number") }
+  micros.to_int_clamped() * 1us
 }
 
 fn check_minimums(total: Int, classes: [Class]) fails SetupError {

@@ -48,3 +48,75 @@ test "ratios that contradict each other are refused, and named" {
     == "these ratios can't all hold: urgent waits 1/3 as long as standard; "
       + "standard waits 1/2 as long as bulk; bulk waits 5/1 as long as urgent"
 }
+
+fn report(arrivals: Int, completions: Int, backlog: Int) -> Report {
+  Report { arrivals, completions, backlog }
+}
+
+fn promises() -> List<Goal> { [:limit("urgent", 1s), :ratio("standard", "bulk", 1, 2)] }
+
+test "weight moves toward the classes that are missing their goals" {
+  var balancer = Balancer(3000, three_classes(), promises())
+  tuning =
+    balancer.update(1s, [report(100, 100, 150), report(100, 100, 900), report(100, 100, 900)])
+  expect tuning.measured_waits == [some(1.5s), some(9s), some(9s)]
+  expect tuning.set_aside.is_empty()
+  expect tuning.weights[0] > 1000 and tuning.weights[1] > tuning.weights[2]
+
+  waits = tuning.predicted_waits.map(wait => wait.float_seconds())
+  expect waits[0] <= 1.0 and (waits[1] / waits[2]).is_near(0.5, 0.01)
+}
+
+test "the deeper the overload, the more goals are set aside" {
+  goals: List<Goal> = [:limit("urgent", 1s), :limit("standard", 1s), :limit("bulk", 1s)]
+  (backlog, kept) = each((50, 3), (150, 2), (400, 1), (900, 0))
+  var balancer = Balancer(300, three_classes(), goals)
+  expect balancer.update(1s, List.filled(3, report(100, 100, backlog))).set_aside == goals[kept..]
+}
+
+test "bad reports are refused" {
+  var balancer = Balancer(100, three_classes(), promises())
+  good = report(1, 1, 1)
+  bad = each(report(-1, 1, 1), report(1, -1, 1), report(1, 1, -1), Report {
+    ..good,
+    mean_wait: -1us,
+  })
+
+  expect balancer.update(1s, [good, bad, good]) fails :negative("standard")
+  expect balancer.update(1s, [good, good]) fails :wrong_count(3)
+  expect balancer.update(each(0s, -1s), [good, good, good]) fails :period_not_positive
+  expect balancer.weights == [34, 33, 33]
+}
+
+type Count = Int where it >= 0
+type Elapsed = Duration where it > 0s
+type Wait = Duration where it >= 0s
+data AnyReport { arrivals: Count, completions: Count, backlog: Count, mean_wait: Wait? }
+data AnyPeriod { elapsed: Elapsed, reports: [AnyReport; 3] }
+
+test "any valid reports get an answer" (
+  periods: List<AnyPeriod>,
+  extra: Count,
+  limit: Elapsed,
+  part: Part,
+) {
+  goals: List<Goal> = [
+    :ratio("standard", "bulk", 7, part),
+    :limit("urgent", limit),
+    :ratio("urgent", "bulk", part, 1),
+    :limit("bulk", 10s),
+  ]
+
+  total = max(extra, 15)
+  var balancer = Balancer(total, three_classes(), goals)
+  for period in periods {
+    reports = period.reports.map(one => Report {
+      ..report(one.arrivals, one.completions, one.backlog),
+      mean_wait: one.mean_wait,
+    })
+
+    tuning = balancer.update(period.elapsed, reports)
+    expect tuning.weights.sum() == total
+    expect tuning.predicted_waits.all(wait => wait >= 0s)
+  }
+}

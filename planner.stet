@@ -21,6 +21,9 @@ data Demand { class: Size, wait: F64 }
 pub fn plan(total: Int, classes: [Standing], rules: [Rule]) -> Plan {
   require classes.size > 0 and classes.sum(class => class.minimum) <= total
   require every class in classes { class.minimum >= 1 }
+  claim result.weights.size == classes.size and result.weights.sum() == total
+  claim every at, class in classes { result.weights[at] >= class.minimum }
+  claim result.kept <= rules.size
 
   pool = Pool.new(total, classes.map(class => class.minimum))
   var allocation = Allocation(pool, classes.map(class => class.forecast))
