@@ -1,0 +1,73 @@
+// Runs the balancer against a simulated service, and judges it by the waits that the service timed.
+
+import balancer { Balancer, Class, Goal, Report }
+import ../demo/service { Scheduler, Service }
+
+// The service completes 200 items of cost 1 in a second.
+data Setting {
+  scheduler: Scheduler,
+  // Whether the balancer is told the mean waits, or only the counts.
+  is_timed: Bool,
+  period: Duration = 1s,
+  costs: [F64; 3] = [1.0, 1.0, 1.0],
+}
+
+fn each_setting() -> Setting {
+  Setting { scheduler: each(Scheduler.all), is_timed: each(false, true) }
+}
+
+type Trial { setting: Setting, service: Service, balancer: Balancer }
+
+fn trial(setting: Setting, goals: [Goal]) -> Trial {
+  classes = ["urgent", "standard", "bulk"].map(name => Class { name, minimum: 20 })
+  service = Service(setting.scheduler, 200.0, setting.costs)
+  Trial { setting, service, balancer: Balancer(1000, classes, goals) }
+}
+
+// What happened in some periods.
+data Outcome { reports: List<List<Report>> = [], set_aside_counts: List<Int> = [] }
+
+fn Trial.run(edit self, periods: Int, arrival_rates: [F64]) -> Outcome {
+  var outcome = Outcome {}
+  for _ in 0..periods {
+    reports = @service.run(@setting.period, @balancer.weights, arrival_rates)
+    told = if @setting.is_timed {
+      reports
+    } else {
+      reports.map(report => Report { ..report, mean_wait: none })
+    }
+
+    outcome.set_aside_counts.push(@balancer.update(@setting.period, told).set_aside.size)
+    outcome.reports.push(reports)
+  }
+
+  outcome
+}
+
+// The mean over all of a class's completed items, in seconds.
+fn Outcome.wait(self, class: Size) -> F64 {
+  var seconds = 0.0, completions = 0
+  for period in @reports {
+    wait = period[class].mean_wait else continue
+    seconds += wait.float_seconds() * F64(period[class].completions)
+    completions += period[class].completions
+  }
+
+  seconds / F64(completions)
+}
+
+fn Outcome.ratio(self) -> F64 { @wait(1) / @wait(2) }
+fn Outcome.always_set_aside(self, count: Int) -> Bool { @set_aside_counts.all(one => one == count) }
+
+fn promises(limit: Duration) -> List<Goal> {
+  [:limit("urgent", limit), :ratio("standard", "bulk", 1, 2)]
+}
+
+test "under overload, urgent work meets its limit and the ratio holds" {
+  costs = each([1.0, 1.0, 1.0], [0.5, 0.7, 1.6])
+  var run = trial(Setting { scheduler: each(Scheduler.all), is_timed: true, costs }, promises(1s))
+  _ = run.run(30, [40.0, 90.0, 90.0])
+  outcome = run.run(100, [40.0, 90.0, 90.0])
+  expect outcome.wait(0) < 1.0 and outcome.ratio().is_near(0.5, 0.03)
+  expect outcome.always_set_aside(0)
+}
