@@ -1,5 +1,7 @@
 // Learns how one class's wait depends on its weight. Times are in seconds.
 
+import ./stopwatch { Stopwatch }
+
 // What happened to a class in one period.
 pub data Period {
   seconds: F64,
@@ -80,7 +82,8 @@ pub type Predictor {
   pub readonly forecast: Forecast = Forecast { seconds: 1.0, work: 0.0, price: shortest_queue },
   // The last period's mean wait, which is none if nothing was completed.
   pub readonly measured_wait: F64? = none,
-  backlog: F64? = none,
+  // This starts at the first report.
+  stopwatch: Stopwatch? = none,
   arrival_rate: Average = Average {},
   completion_rate: Average = Average {},
   weight: Average = Average {},
@@ -98,33 +101,42 @@ pub fn Predictor.observe(edit self, period: Period) {
   // Until some work has been seen, the forecast is a placeholder and not a prediction.
   predicted = if @weight.seconds > 0.0 { some(@forecast.wait_at(period.weight)) } else { none }
 
-  // The first report may come from a service that was already running.
-  opening = @backlog else max(period.backlog + period.completions - period.arrivals, 0.0)
-  @backlog = period.backlog
+  var stopwatch = @stopwatch.take() else period.starting_stopwatch()
+  opening = stopwatch.backlog
+  counted_wait = stopwatch.advance(period.seconds, period.completions, period.backlog)
+  @stopwatch = stopwatch
+
   @arrival_rate.add(period.arrivals / period.seconds, period.seconds)
   @forecast.seconds = period.seconds
   @forecast.work = period.backlog + @arrival_rate.mean * period.seconds
 
-  // By Little's law, the mean queue is the completion rate times the mean wait.
-  rate = period.completions / period.seconds
-  counted_queue = (opening + period.backlog) / 2.0
-  if period.completions > 0.0 {
-    wait = period.timed_wait else counted_queue / rate
+  if counted_wait is some(counted) {
+    wait = period.timed_wait else counted
+    rate = period.completions / period.seconds
     @measured_wait = wait
     @stalled_seconds = 0.0
     if predicted is some(expected) { @correct(expected, wait, rate) }
 
-    // Timings leave out the work that's still waiting, which may be most of it.
+    // By Little's law, the mean queue is the wait times the rate. But that leaves out the work
+    // that's still waiting, which may be most of it.
     @learn_price(period, max(wait * rate, min(opening, period.backlog)))
   } else {
     @measured_wait = none
 
     // A single item that has only just arrived says nothing about the service.
-    if period.backlog > 0.0 and counted_queue >= 1.0 {
+    queue = (opening + period.backlog) / 2.0
+    if period.backlog > 0.0 and queue >= 1.0 {
       @stalled_seconds += period.seconds
-      @learn_price(period, counted_queue)
+      @learn_price(period, queue)
     }
   }
+}
+
+// The first report may come from a service that was already running. If so, its backlog is taken to
+// have built up at the rate at which it's being served.
+fn Period.starting_stopwatch(self) -> Stopwatch {
+  opening = max(@backlog + @completions - @arrivals, 0.0)
+  Stopwatch(opening, if @completions > 0.0 { opening * @seconds / @completions } else { @seconds })
 }
 
 // Moves the correction until the predictions are right on average.

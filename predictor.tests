@@ -9,9 +9,9 @@ fn after(periods: [Period]) -> Predictor {
   predictor
 }
 
-test "a wait is measured from the mean backlog, unless the caller timed it" {
+test "a wait is measured from the counts, unless the caller timed it" {
   expect after([period(200.0, 200.0, 300.0)]).measured_wait == 3.0
-  expect after([period(0.0, 0.0, 0.0), period(600.0, 200.0, 400.0)]).measured_wait == 2.0
+  expect after([period(0.0, 0.0, 0.0), period(400.0, 200.0, 200.0)]).measured_wait == 0.5
   expect after([period(200.0, 200.0, 300.0, 0.25)]).measured_wait == 0.25
   expect after([period(200.0, 0.0, 300.0, 0.25)]).measured_wait is none
 }

@@ -65,7 +65,7 @@ fn promises(limit: Duration) -> List<Goal> {
 
 test "under overload, urgent work meets its limit and the ratio holds" {
   costs = each([1.0, 1.0, 1.0], [0.5, 0.7, 1.6])
-  var run = trial(Setting { scheduler: each(Scheduler.all), is_timed: true, costs }, promises(1s))
+  var run = trial(Setting { ..each_setting(), costs }, promises(1s))
   _ = run.run(30, [40.0, 90.0, 90.0])
   outcome = run.run(100, [40.0, 90.0, 90.0])
   expect outcome.wait(0) < 1.0 and outcome.ratio().is_near(0.5, 0.03)

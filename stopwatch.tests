@@ -1,0 +1,30 @@
+test "a steady queue follows Little's law" {
+  backlog = each(0.0, 5.0, 730.0)
+  var stopwatch = Stopwatch(backlog, backlog / 100.0)
+  for _ in 0..20 {
+    expect stopwatch.advance(2.0, 200.0, backlog) is some(wait)
+      and wait.is_near(backlog / 100.0, 1e-9)
+  }
+}
+
+test "in a growing queue, it gives the wait of the items that were completed" {
+  // Items arrive twice as fast as they're served, so one that's done at time t arrived at t / 2.
+  var stopwatch = Stopwatch(0.0, 0.0)
+  for period in 0..20 {
+    middle = F64(period) + 0.5
+    expect stopwatch.advance(1.0, 100.0, 100.0 * F64(period + 1)) == middle / 2.0
+  }
+}
+
+test "items age through a stall" {
+  var stopwatch = Stopwatch(0.0, 0.0)
+  for _ in 0..7 { expect stopwatch.advance(1.0, 0.0, 10.0) is none }
+  expect stopwatch.advance(1.0, 10.0, 0.0) == 7.0
+}
+
+test "a backlog that's dropped leaves no trace" {
+  var stopwatch = Stopwatch(5000.0, 60.0)
+  expect stopwatch.advance(1.0, 0.0, 0.0) is none
+  expect stopwatch.advance(1.0, 100.0, 0.0) == 0.0
+  expect stopwatch.batches.size == 0
+}
