@@ -160,6 +160,7 @@ pub fn Balancer.update(edit self, elapsed: Duration, reports: [Report]) -> Tunin
 
   standings = List.filled_by(@classes.size, at => Standing {
     minimum: @classes[at].minimum,
+    last_weight: @weights[at],
     forecast: @predictors[at].forecast,
   })
 

@@ -7,10 +7,21 @@
 import ./allocation { Allocation }
 import ./pool { Pool }
 import ./predictor { Forecast }
-import ./rules { Rule }
+import ./rules { Limit, Rule }
+
+// Where there's weight to spare, a limited class aims at this share of its limit. Aiming at the
+// limit itself would miss it in every other period.
+const margin = 0.75
+
+// Where there's weight to spare, a limited class keeps this share of its last weight. A few periods
+// with an empty queue show that the weight was enough, and not that much less would be.
+const slowest_release = 0.8
+
+// Spare weight first goes toward getting every wait down to this share of a period.
+const comfortable_wait = 0.1
 
 // What the planner knows about a class.
-pub data Standing { minimum: Int, forecast: Forecast }
+pub data Standing { minimum: Int, last_weight: Int, forecast: Forecast }
 
 // The first `kept` rules are kept, and the rest are set aside.
 pub data Plan { weights: List<Int>, kept: Size }
@@ -29,12 +40,16 @@ pub fn plan(total: Int, classes: [Standing], rules: [Rule]) -> Plan {
   var allocation = Allocation(pool, classes.map(class => class.forecast))
 
   kept = keep_rules(edit allocation, rules)
+  for rule in rules[..kept] {
+    if rule is :limit(limit) { add_margin(edit allocation, limit, classes[limit.class]) }
+  }
 
   // The first rule that's set aside is relaxed by as little as possible.
   if rules.get(kept) is some(rule) {
     allocation.spend(demand_of(rule, allocation).class, allocation.pool.spare)
   }
 
+  relieve_backlogs(edit allocation, classes)
   divide_spare(edit allocation)
   Plan { weights: allocation.pool.finish(), kept }
 }
@@ -74,22 +89,46 @@ fn demand_of(rule: Rule, allocation: Allocation) -> Demand {
   }
 }
 
+fn add_margin(edit allocation: Allocation, limit: Limit, class: Standing) {
+  held = (F64(class.last_weight) * slowest_release).to_int_clamped(1)
+  wait = min(limit.seconds * margin, class.forecast.wait_at(held))
+  if not allocation.reach(limit.class, wait) {
+    allocation.spend(limit.class, allocation.pool.spare)
+  }
+}
+
+// Sends spare weight where work is piling up, whether or not a goal asks for it.
+fn relieve_backlogs(edit allocation: Allocation, classes: [Standing]) {
+  leaders = allocation.leaders()
+  wants = leaders.map(leader => {
+    var scale = 1.0
+    for class in allocation.group(leader) {
+      scale =
+        min(scale, comfortable_wait * classes[class].forecast.seconds / allocation.aims[class])
+    }
+
+    min(allocation.cost(leader, scale), i128(Int.max_value()))
+  })
+
+  units = Int(min(wants.sum(), i128(allocation.pool.spare)))
+  spend_in_proportion(edit allocation, units, leaders, wants)
+}
+
 // Gives each group a share of what's spare by its number of classes, which keeps its ratios.
 fn divide_spare(edit allocation: Allocation) {
   leaders = allocation.leaders()
-  spend_in_proportion(
-    edit allocation,
-    leaders,
-    leaders.map(class => i128(allocation.group(class).size)),
-  )
+  sizes = leaders.map(leader => i128(allocation.group(leader).size))
+  spend_in_proportion(edit allocation, allocation.pool.spare, leaders, sizes)
 }
 
-// Spends all that's spare on the leaders' groups, unless every share is 0.
-fn spend_in_proportion(edit allocation: Allocation, leaders: [Size], shares: [i128]) {
-  var remaining = shares.sum()
+// Spends `units` on the leaders' groups, unless every share is 0.
+fn spend_in_proportion(edit allocation: Allocation, units: Int, leaders: [Size], shares: [i128]) {
+  var units_left = units, shares_left = shares.sum()
   for at, share in shares {
     if share == 0 { continue }
-    allocation.spend(leaders[at], Int(share * allocation.pool.spare / remaining))
-    remaining -= share
+    portion = Int(share * units_left / shares_left)
+    allocation.spend(leaders[at], portion)
+    units_left -= portion
+    shares_left -= share
   }
 }

@@ -3,7 +3,11 @@ import ./rules { Limit, Ratio }
 
 // A class with so long a backlog that its wait is very nearly 1e9 / weight.
 fn backlogged(minimum: Int = 1) -> Standing {
-  Standing { minimum, forecast: Forecast { seconds: 1.0, work: 1e9, price: 1.0 } }
+  Standing {
+    minimum,
+    last_weight: minimum,
+    forecast: Forecast { seconds: 1.0, work: 1e9, price: 1.0 },
+  }
 }
 
 fn three() -> List<Standing> { [backlogged(), backlogged(), backlogged()] }
@@ -19,8 +23,27 @@ fn ratio(first: Size, second: Size, first_part: Int, second_part: Int) -> Rule {
 
 test "goals that take every unit are kept, and one more unit sets the last aside" {
   expect plan(100, three(), [needs(0, 60), needs(1, 39)]).kept == 2
-  overloaded = plan(100, three(), [needs(0, 60), needs(1, 40)])
-  expect overloaded.kept == 1 and overloaded.weights == [60, 39, 1]
+  expect plan(100, three(), [needs(0, 60), needs(1, 40)]).kept == 1
+}
+
+test "a kept limit gets its margin before a goal that's set aside gets the rest" {
+  expect plan(100, three(), [needs(0, 60), needs(1, 40)]).weights == [80, 19, 1]
+}
+
+test "a margin never costs a goal that fits" {
+  expect plan(100, three(), [needs(0, 60), needs(1, 30)]).weights == [69, 30, 1]
+}
+
+test "a limited class gives up weight gradually, unless a goal that fits needs it" {
+  classes = [Standing { ..backlogged(), last_weight: 51 }, backlogged()]
+  expect plan(100, classes, [needs(0, 3), needs(1, 500)]).weights[0] is 40..=41
+  expect plan(100, classes, [needs(0, 3), needs(1, 97)]).weights == [3, 97]
+}
+
+test "spare weight goes where work is piling up, and is otherwise divided evenly" {
+  calm = Standing { ..backlogged(), forecast: Forecast { seconds: 1.0, work: 1.0, price: 0.01 } }
+  expect plan(100, [calm, backlogged()], []).weights == [1, 99]
+  expect plan(100, [calm, calm], []).weights == [50, 50]
 }
 
 test "a cheap goal is set aside along with a more important one" {
@@ -42,7 +65,7 @@ test "a ratio that a minimum puts out of reach is approached as far as it can be
 
 test "importance decides between a limit and a ratio" {
   two = [backlogged(), backlogged()]
-  expect plan(90, two, [needs(1, 50), ratio(0, 1, 1, 2)]).weights == [40, 50]
+  expect plan(90, two, [needs(1, 50), ratio(0, 1, 1, 2)]).weights == [23, 67]
   expect plan(90, two, [ratio(0, 1, 1, 2), needs(1, 50)]).weights == [60, 30]
 }
 

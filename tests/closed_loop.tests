@@ -71,3 +71,41 @@ test "under overload, urgent work meets its limit and the ratio holds" {
   expect outcome.wait(0) < 1.0 and outcome.ratio().is_near(0.5, 0.03)
   expect outcome.always_set_aside(0)
 }
+
+test "near capacity, a tight limit and the ratio hold with no backlog building up" {
+  var run = trial(each_setting(), promises(100ms))
+  _ = run.run(30, [40.0, 70.0, 70.0])
+  outcome = run.run(300, [40.0, 70.0, 70.0])
+  expect outcome.wait(0) < 0.1 and outcome.ratio().is_near(0.5, 0.1)
+  expect outcome.wait(2) < 2.0
+}
+
+test "goals are set aside as the load grows, and come back when it passes" {
+  goals: List<Goal> = [:limit("urgent", 1s), :limit("standard", 2s), :limit("bulk", 5s)]
+  var run = trial(each_setting(), goals)
+  expect run.run(40, [20.0, 30.0, 30.0]).always_set_aside(0)
+
+  // There's room for urgent and standard work.
+  expect run.run(20, [80.0, 90.0, 90.0]).wait(0) < 1.0
+  heavy = run.run(40, [80.0, 90.0, 90.0])
+  expect heavy.always_set_aside(1) and heavy.wait(0) < 1.0 and heavy.wait(1) < 2.0
+
+  // There's only room for urgent work.
+  expect run.run(20, [120.0, 120.0, 30.0]).wait(0) < 1.0
+  heavier = run.run(20, [120.0, 120.0, 30.0])
+  expect heavier.always_set_aside(2) and heavier.wait(0) < 1.0
+
+  // The backlogs take about 70 periods to drain.
+  expect run.run(80, [20.0, 30.0, 30.0]).wait(0) < 1.0
+  calm = run.run(40, [20.0, 30.0, 30.0])
+  expect calm.always_set_aside(0) and calm.wait(2) < 5.0
+}
+
+test "urgent work stays within its limit when the service loses half its capacity" {
+  var run = trial(each_setting(), promises(1s))
+  _ = run.run(30, [60.0, 60.0, 60.0])
+  run.service.capacity = 100.0
+  _ = run.run(10, [60.0, 60.0, 60.0])
+  outcome = run.run(60, [60.0, 60.0, 60.0])
+  expect outcome.wait(0) < 1.0 and outcome.always_set_aside(0)
+}
