@@ -80,6 +80,9 @@ pub data Tuning {
   weights: List<Int>,
   // The goals that are predicted not to fit, from the most important to the least.
   set_aside: List<Goal>,
+  // The other goals that have nothing to act on, because a class of theirs is idle, or because the
+  // slower side of a ratio that's out of reach has no queue to shorten.
+  dormant: List<Goal>,
   // The last period's mean waits, with none for a class that completed nothing.
   measured_waits: List<Duration?>,
   // The waits that the new weights are predicted to bring about by the end of the next period.
@@ -140,10 +143,12 @@ pub fn Balancer.update(edit self, elapsed: Duration, reports: [Report]) -> Tunin
     result.weights == @weights and result.weights.sum() == @total
   }
 
-  // A class with a backlog keeps its minimum.
+  // A class with a backlog keeps its minimum, as does one that had any other work.
   claim if succeeds {
     every at, report in reports {
-      if report.backlog > 0 { result.weights[at] >= @classes[at].minimum }
+      if report.backlog > 0 or report.arrivals > 0 or report.completions > 0 {
+        result.weights[at] >= @classes[at].minimum
+      }
     }
   }
 
@@ -162,6 +167,8 @@ pub fn Balancer.update(edit self, elapsed: Duration, reports: [Report]) -> Tunin
     minimum: @classes[at].minimum,
     last_weight: @weights[at],
     forecast: @predictors[at].forecast,
+    is_idle: reports[at].is_idle(),
+    has_queue: @predictors[at].has_queue(),
   })
 
   chosen = plan(@total, standings, @rules)
@@ -169,6 +176,7 @@ pub fn Balancer.update(edit self, elapsed: Duration, reports: [Report]) -> Tunin
   Tuning {
     weights: @weights,
     set_aside: @goals[chosen.kept..],
+    dormant: chosen.dormant.map(at => @goals[at]),
     measured_waits: @predictors.map(predictor => predictor.measured_wait.map(duration)),
     predicted_waits: List.filled_by(
       @weights.size,
@@ -184,6 +192,8 @@ fn check_reports(classes: [Class], elapsed: Duration, reports: [Report]) fails R
     fail :negative(classes[at].name)
   }
 }
+
+fn Report.is_idle(self) -> Bool { @arrivals == 0 and @completions == 0 and @backlog == 0 }
 
 fn Report.has_negative(self) -> Bool {
   @arrivals < 0 or @completions < 0 or @backlog < 0 or (@mean_wait is some(wait) and wait < 0s)

@@ -7,7 +7,7 @@
 import ./allocation { Allocation }
 import ./pool { Pool }
 import ./predictor { Forecast }
-import ./rules { Limit, Rule }
+import ./rules { Limit, Ratio, Rule }
 
 // Where there's weight to spare, a limited class aims at this share of its limit. Aiming at the
 // limit itself would miss it in every other period.
@@ -21,10 +21,21 @@ const slowest_release = 0.8
 const comfortable_wait = 0.1
 
 // What the planner knows about a class.
-pub data Standing { minimum: Int, last_weight: Int, forecast: Forecast }
+pub data Standing {
+  minimum: Int,
+  last_weight: Int,
+  forecast: Forecast,
+  // Whether it had no arrivals, completions or backlog in the last period.
+  is_idle: Bool = false,
+  // Whether its queue has lately been long enough for a weight to act on.
+  has_queue: Bool = true,
+}
 
-// The first `kept` rules are kept, and the rest are set aside.
-pub data Plan { weights: List<Int>, kept: Size }
+// The first `kept` rules are kept, and the rest are set aside. `dormant` has the positions of the
+// kept rules that have nothing to act on.
+pub data Plan { weights: List<Int>, kept: Size, dormant: List<Size> }
+
+type Verdict = met | dormant | out_of_reach
 
 // What a rule asks for, given the aims so far.
 data Demand { class: Size, wait: F64 }
@@ -33,13 +44,16 @@ pub fn plan(total: Int, classes: [Standing], rules: [Rule]) -> Plan {
   require classes.size > 0 and classes.sum(class => class.minimum) <= total
   require every class in classes { class.minimum >= 1 }
   claim result.weights.size == classes.size and result.weights.sum() == total
-  claim every at, class in classes { result.weights[at] >= class.minimum }
+  claim every at, class in classes {
+    result.weights[at] >= if class.is_idle { 1 } else { class.minimum }
+  }
+
   claim result.kept <= rules.size
 
-  pool = Pool.new(total, classes.map(class => class.minimum))
+  pool = Pool.new(total, classes.map(class => if class.is_idle { 1 } else { class.minimum }))
   var allocation = Allocation(pool, classes.map(class => class.forecast))
 
-  kept = keep_rules(edit allocation, rules)
+  (kept, dormant) = keep_rules(edit allocation, classes, rules)
   for rule in rules[..kept] {
     if rule is :limit(limit) { add_margin(edit allocation, limit, classes[limit.class]) }
   }
@@ -49,28 +63,65 @@ pub fn plan(total: Int, classes: [Standing], rules: [Rule]) -> Plan {
     allocation.spend(demand_of(rule, allocation).class, allocation.pool.spare)
   }
 
+  for at, class in classes { return_minimum(edit allocation, at, class) }
   relieve_backlogs(edit allocation, classes)
   divide_spare(edit allocation)
-  Plan { weights: allocation.pool.finish(), kept }
+  Plan { weights: allocation.pool.finish(), kept, dormant }
 }
 
-// Pays for the rules in order, and returns how many come before the first that it can't pay for.
-fn keep_rules(edit allocation: Allocation, rules: [Rule]) -> Size {
+// Pays for the rules in order. Returns how many come before the first that's out of reach, and
+// which of those are dormant.
+fn keep_rules(
+  edit allocation: Allocation,
+  classes: [Standing],
+  rules: [Rule],
+) -> (Size, List<Size>) {
+  var dormant = List<Size>()
   for at, rule in rules {
-    if not keep(edit allocation, rule) { return at }
+    verdict = match rule {
+      :limit(limit) => keep_limit(edit allocation, classes[limit.class], limit)
+      :ratio(ratio) => keep_ratio(edit allocation, classes, ratio)
+    }
+
+    match verdict {
+      :met => {}
+      :dormant => dormant.push(at)
+      :out_of_reach => return (at, dormant)
+    }
   }
 
-  rules.size
+  (rules.size, dormant)
 }
 
-fn keep(edit allocation: Allocation, rule: Rule) -> Bool {
-  // Setup has checked that this ratio agrees with the ones that tied its classes.
-  if rule is :ratio(ratio) and allocation.are_tied(ratio.first, ratio.second) { return true }
+fn keep_limit(edit allocation: Allocation, class: Standing, limit: Limit) -> Verdict {
+  // Work may arrive at any time, so even an idle class holds what it would need, if that fits.
+  return_minimum(edit allocation, limit.class, class)
+  is_reached = allocation.reach(limit.class, limit.seconds)
+  if class.is_idle { :dormant } else if is_reached { :met } else { :out_of_reach }
+}
 
-  demand = demand_of(rule, allocation)
-  if not allocation.reach(demand.class, demand.wait) { return false }
-  if rule is :ratio(ratio) { allocation.tie(ratio.first, ratio.second) }
-  true
+fn keep_ratio(edit allocation: Allocation, classes: [Standing], ratio: Ratio) -> Verdict {
+  if classes[ratio.first].is_idle or classes[ratio.second].is_idle { return :dormant }
+
+  // Setup has checked that this ratio agrees with the ones that tied its classes.
+  if allocation.are_tied(ratio.first, ratio.second) { return :met }
+
+  demand = demand_of(:ratio(ratio), allocation)
+  if allocation.reach(demand.class, demand.wait) {
+    allocation.tie(ratio.first, ratio.second)
+    return :met
+  }
+
+  // If the slower side's work is served as it comes, no weight would help. That's no overload, and
+  // mustn't take the less important goals down with it.
+  has_queue = allocation.group(demand.class).any(class => classes[class].has_queue)
+  if has_queue { :out_of_reach } else { :dormant }
+}
+
+// Gives an idle class back as much of its minimum as is spare. The others already have theirs.
+fn return_minimum(edit allocation: Allocation, at: Size, class: Standing) {
+  lent = class.minimum - allocation.pool.weights[at]
+  if lent > 0 { allocation.spend(at, min(lent, allocation.pool.spare)) }
 }
 
 fn demand_of(rule: Rule, allocation: Allocation) -> Demand {
@@ -92,14 +143,14 @@ fn demand_of(rule: Rule, allocation: Allocation) -> Demand {
 fn add_margin(edit allocation: Allocation, limit: Limit, class: Standing) {
   held = (F64(class.last_weight) * slowest_release).to_int_clamped(1)
   wait = min(limit.seconds * margin, class.forecast.wait_at(held))
-  if not allocation.reach(limit.class, wait) {
+  if not allocation.reach(limit.class, wait) and not class.is_idle {
     allocation.spend(limit.class, allocation.pool.spare)
   }
 }
 
 // Sends spare weight where work is piling up, whether or not a goal asks for it.
 fn relieve_backlogs(edit allocation: Allocation, classes: [Standing]) {
-  leaders = allocation.leaders()
+  leaders = allocation.leaders().filter(leader => not classes[leader].is_idle)
   wants = leaders.map(leader => {
     var scale = 1.0
     for class in allocation.group(leader) {

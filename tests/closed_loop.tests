@@ -109,3 +109,13 @@ test "urgent work stays within its limit when the service loses half its capacit
   outcome = run.run(60, [60.0, 60.0, 60.0])
   expect outcome.wait(0) < 1.0 and outcome.always_set_aside(0)
 }
+
+test "under a light load, nothing is set aside" {
+  var run = trial(each_setting(), promises(1s) + [:limit("bulk", 5s)])
+  expect run.run(300, [10.0, 20.0, 20.0]).always_set_aside(0)
+}
+
+test "rare urgent work meets its limit amid an overload" {
+  var run = trial(each_setting(), promises(300ms))
+  expect run.run(300, [0.5, 110.0, 110.0]).wait(0) < 0.3
+}
