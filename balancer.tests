@@ -164,3 +164,11 @@ test "a class that stalled and then emptied holds up nobody" {
   tuning = balancer.update(1s, [report(0, 0, 0), report(100, 100, 10)])
   expect tuning.set_aside.is_empty() and tuning.weights[1] > tuning.weights[0]
 }
+
+test "the README's example" {
+  classes = [class("urgent", 50), class("standard", 50), class("bulk", 50)]
+  var balancer = Balancer(1000, classes, promises() + [:limit("bulk", 5s)])
+  tuning =
+    balancer.update(1s, [report(100, 100, 150), report(120, 100, 900), report(120, 100, 900)])
+  expect tuning.weights == [479, 341, 180] and tuning.set_aside == [:limit("bulk", 5s)]
+}
