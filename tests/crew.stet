@@ -1,0 +1,68 @@
+// One class's simulated workers. Each does one job at a time, in order of arrival, and finishes a
+// job that it has started even if the class loses workers. Times are in whole microseconds, so that
+// even traffic gives exact reports. It shares nothing with the balancer's model.
+
+import balancer { Report }
+import random
+
+pub data Traffic {
+  // Jobs a second.
+  rate: F64,
+  job_seconds: F64,
+  // Whether arrivals are Poisson and job times exponential. Otherwise both are exact.
+  is_random: Bool = false,
+}
+
+// How many workers the traffic keeps busy.
+pub fn Traffic.load(self) -> F64 { @rate * @job_seconds }
+
+data Job { arrived: Int, ends: Int }
+
+pub type Crew {
+  // The mean number of workers that had no job in the last period.
+  pub readonly idle: F64 = 0.0,
+  now: Int = 0,
+  next_arrival: Int = 0,
+  waiting: Deque<Int> = Deque(),
+  started: Heap<Job> = Heap(),
+  rng: random.Rng,
+}
+
+pub fn Crew.new(seed: Int) -> Crew { Crew { rng: random.new(seed) } }
+
+pub fn Crew.run(edit self, period: Duration, workers: Int, traffic: Traffic) -> Report {
+  end = @now + period.micros()
+  var arrivals = 0, completions = 0, total_wait = 0, total_idle = 0
+  loop {
+    while @started.size < workers and @waiting.pop_front() is some(arrived) {
+      ends = @now + @draw(traffic.job_seconds, traffic.is_random)
+      @started.push(Job { arrived, ends }, ends_sooner)
+    }
+
+    next = min(min(@next_arrival, end), @started.peek()?.ends else end)
+    total_idle += max(workers - @started.size, 0) * (next - @now)
+    @now = next
+    if @now == end { break }
+
+    if @now == @next_arrival {
+      @waiting.push_back(@now)
+      @next_arrival = @now + @draw(1.0 / traffic.rate, traffic.is_random)
+      arrivals += 1
+    } else {
+      job = @started.pop(ends_sooner) else panic("a job was being served")
+      completions += 1
+      total_wait += @now - job.arrived
+    }
+  }
+
+  @idle = F64(total_idle) / F64(period.micros())
+  mean_wait = if completions == 0 { none } else { some(total_wait / completions * 1us) }
+  Report { arrivals, completions, backlog: @waiting.size + @started.size, mean_wait }
+}
+
+fn Crew.draw(edit self, mean_seconds: F64, is_random: Bool) -> Int {
+  factor = if is_random { (1.0 - @rng.float()).ln().abs() } else { 1.0 }
+  (mean_seconds * factor * 1e6).round().to_int() else panic("the traffic's times are finite")
+}
+
+fn ends_sooner(a: Job, b: Job) -> Bool { a.ends < b.ends }

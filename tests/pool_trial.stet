@@ -1,0 +1,58 @@
+// Runs the balancer against simulated workers, with one unit of weight for each.
+
+import balancer { Balancer, Goal, Report }
+import ./crew { Crew, Traffic }
+
+pub type Trial {
+  balancer: Balancer,
+  // Whether the balancer is told the mean waits, or only the counts.
+  is_timed: Bool,
+  crews: List<Crew>,
+}
+
+pub fn Trial.new(take balancer: Balancer, is_timed: Bool, seed: Int) -> Trial {
+  count = balancer.classes.size
+  Trial { balancer, is_timed, crews: List.filled_by(count, at => Crew(seed * count + at)) }
+}
+
+// What happened to a class in some periods.
+pub data Tally {
+  completions: Int = 0,
+  total_wait: F64 = 0.0,
+  // How much longer its backlog got.
+  growth: Int = 0,
+  // The mean number of its workers, beyond its minimum, that had no job.
+  unused: F64 = 0.0,
+}
+
+pub data Outcome { tallies: List<Tally>, set_aside: List<List<Goal>> = [] }
+
+// Each period is a second.
+pub fn Trial.run(edit self, periods: Int, traffic: [Traffic]) -> Outcome {
+  var outcome = Outcome { tallies: List.filled(@crews.size, Tally {}) }
+  for _ in 0..periods {
+    var reports = List<Report>()
+    for at, workers in @balancer.weights {
+      report = @crews[at].run(1s, workers, traffic[at])
+      reports.push(if @is_timed { report } else { Report { ..report, mean_wait: none } })
+
+      edit tally = outcome.tallies[at]
+      tally.completions += report.completions
+      tally.total_wait += (report.mean_wait else 0s).float_seconds() * F64(report.completions)
+      tally.growth += report.arrivals - report.completions
+      beyond_minimum = F64(workers - @balancer.classes[at].minimum)
+      tally.unused += min(@crews[at].idle, beyond_minimum) / F64(periods)
+    }
+
+    outcome.set_aside.push(@balancer.update(1s, reports).set_aside)
+  }
+
+  outcome
+}
+
+// The mean over all of a class's completed jobs, in seconds.
+pub fn Outcome.wait(self, class: Size) -> F64 {
+  @tallies[class].total_wait / F64(@tallies[class].completions)
+}
+
+pub fn Outcome.always_set_aside(self, goals: [Goal]) -> Bool { @set_aside.all(one => one == goals) }

@@ -1,0 +1,88 @@
+// Judges the balancer by the waits in a simulated pool of workers.
+
+import balancer { Balancer, Class, Goal, Report }
+import ./crew { Crew, Traffic }
+import ./pool_trial { Outcome, Trial }
+
+const limits: List<Goal> = [:limit("urgent", 1s), :limit("standard", 2s), :limit("bulk", 5s)]
+
+// As it stands, the work needs 56 of the 100 workers.
+data Case {
+  goals: List<Goal> = limits,
+  rates: [F64; 3] = [20.0, 100.0, 100.0],
+  job_seconds: [F64; 3] = [0.8, 0.2, 0.2],
+  is_random: Bool = false,
+  is_timed: Bool = true,
+  seed: Int = 1,
+}
+
+fn Case.traffic(self) -> List<Traffic> {
+  List.filled_by(3, at => Traffic {
+    rate: @rates[at],
+    job_seconds: @job_seconds[at],
+    is_random: @is_random,
+  })
+}
+
+fn Case.start(self) -> Trial {
+  classes = ["urgent", "standard", "bulk"].map(name => Class { name, minimum: 5 })
+  Trial(Balancer(100, classes, @goals), @is_timed, @seed)
+}
+
+// What happens in periods 61 to 300.
+fn Case.outcome(self) -> Outcome {
+  var trial = @start()
+  _ = trial.run(60, @traffic())
+  trial.run(240, @traffic())
+}
+
+fn expect_limits_met(outcome: Outcome) {
+  expect outcome.wait(0) <= 1.0
+  expect outcome.wait(1) <= 2.0
+  expect outcome.wait(2) <= 5.0
+}
+
+test "the simulated workers count jobs in service as backlog, and service as waiting" {
+  traffic = Case {}.traffic()
+  var urgent = Crew(1), standard = Crew(1)
+  expect urgent.run(1s, 34, traffic[0])
+    == Report { arrivals: 20, completions: 4, backlog: 16, mean_wait: 800ms }
+  expect standard.run(1s, 33, traffic[1])
+    == Report { arrivals: 100, completions: 80, backlog: 20, mean_wait: 200ms }
+}
+
+test "every limit is kept when urgent jobs take most of theirs" {
+  outcome = Case { job_seconds: [each(0.8, 0.9), 0.2, 0.2], is_timed: each(true, false) }.outcome()
+  expect_limits_met(outcome)
+  expect outcome.always_set_aside([])
+}
+
+test "every limit is met with random arrivals and job times" {
+  expect_limits_met(
+    Case { is_random: true, is_timed: each(true, false), seed: each(1..=3) }.outcome()
+  )
+}
+
+test "a ratio holds between classes whose jobs take equally long" {
+  goals: List<Goal> = [:limit("urgent", 1s), :ratio("standard", "bulk", 1, 2)]
+  outcome =
+    Case { goals, is_random: true, is_timed: each(true, false), seed: each(1..=3) }.outcome()
+  expect outcome.wait(0) <= 1.0
+  expect outcome.wait(2) < 5.0
+  expect 0.4 <= outcome.wait(1) / outcome.wait(2) <= 0.6
+}
+
+test "a limit that's shorter than the jobs is set aside, and starves nobody" {
+  outcome = Case { job_seconds: [1.2, 0.2, 0.2], is_timed: each(true, false) }.outcome()
+  expect outcome.always_set_aside(limits)
+  expect outcome.wait(0) < 1.5
+  expect outcome.wait(1) < 5.0
+  expect outcome.wait(2) < 5.0
+}
+
+test "with too few workers for bulk work, its goal alone is set aside" {
+  outcome = Case { rates: [40.0, 200.0, 250.0], is_timed: each(true, false) }.outcome()
+  expect outcome.wait(0) <= 1.0
+  expect outcome.wait(1) <= 2.0
+  expect outcome.always_set_aside(limits[2..])
+}
