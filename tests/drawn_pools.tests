@@ -1,0 +1,129 @@
+// Draws pools of workers with all kinds of traffic, and checks what must hold in every one.
+
+import balancer { Balancer, Class, Goal }
+import random
+import ./crew { Traffic }
+import ./pool_trial { Outcome, Trial }
+
+const pool_count = 40
+
+data Member { traffic: Traffic, minimum: Int, limit: F64 }
+
+// The members are in order of importance.
+data Drawn { members: List<Member>, total: Int, is_timed: Bool, seed: Int }
+
+// A pool that has enough workers to meet every limit by a fixed split.
+fn draw(seed: Int) -> Drawn {
+  var rng = random.new(seed), members = List<Member>()
+  is_random = rng.chance(0.5)
+  for _ in 0..rng.between(2, 5) {
+    job_seconds = 0.05 * (60.0).pow(rng.float())
+    rate = 4.0 + min(100.0, 30.0 / job_seconds) * rng.float()
+    members.push(Member {
+      traffic: Traffic { rate, job_seconds, is_random },
+      minimum: rng.between(1, 3),
+      limit: job_seconds * 1.2 * (10.0).pow(rng.float()),
+    })
+  }
+
+  total = members.sum(member => max(member.enough_workers(), member.minimum) + 1) + rng.below(10)
+  Drawn { members, total, is_timed: rng.chance(0.5), seed }
+}
+
+// The fewest workers that leave jobs queueing for half of what the limit allows, by Erlang's
+// formulas.
+fn Member.enough_workers(self) -> Int {
+  load = @traffic.load()
+  var workers = 0, blocked = 1.0
+  loop {
+    workers += 1
+    blocked = load * blocked / (F64(workers) + load * blocked)
+    if F64(workers) <= load { continue }
+    delayed = blocked / (1.0 - load / F64(workers) * (1.0 - blocked))
+    queueing = delayed * @traffic.job_seconds / (F64(workers) - load)
+    if not @traffic.is_random or queueing <= (@limit - @traffic.job_seconds) / 2.0 {
+      return workers
+    }
+  }
+}
+
+fn Drawn.limits(self) -> List<Goal> {
+  List.filled_by(@members.size, at => {
+    Goal.limit(
+      "{at}",
+      Duration.from_float_seconds(@members[at].limit) else panic("limits are short"),
+    )
+  })
+}
+
+// What happens once the balancer has had a minute to settle.
+fn Drawn.outcome(self, goals: [Goal]) -> Outcome {
+  classes =
+    List.filled_by(@members.size, at => Class { name: "{at}", minimum: @members[at].minimum })
+  traffic = @members.map(member => member.traffic)
+  var trial = Trial(Balancer(@total, classes, goals), @is_timed, @seed)
+  _ = trial.run(60, traffic)
+  trial.run(240, traffic)
+}
+
+// Gives the least important class more work than the whole pool could do.
+fn Drawn.flood_last(edit self) {
+  edit traffic = @members[@members.size - 1].traffic
+  traffic.job_seconds = max(traffic.job_seconds, 0.5)
+  traffic.rate = 1.2 * F64(@total) / traffic.job_seconds
+}
+
+fn Member.put_out_of_reach(edit self) { @limit = @traffic.job_seconds / 2.0 }
+
+// Random traffic has a use for some idle workers, which grows by the square root of its load.
+fn Member.useful_idlers(self) -> F64 {
+  2.0 + if @traffic.is_random { 1.5 * @traffic.load().sqrt() } else { 0.0 }
+}
+
+test "when the workers can meet the limits, the measured waits come to meet them" {
+  pool = draw(each(0..pool_count))
+  outcome = pool.outcome(pool.limits())
+  for at, member in pool.members { expect outcome.wait(at) <= member.limit }
+}
+
+test "a limit that no weight can reach is set aside, and no work piles up for it" {
+  var pool = draw(each(0..pool_count))
+  hopeless = pool.seed % pool.members.size
+  pool.members[hopeless].put_out_of_reach()
+  outcome = pool.outcome(pool.limits())
+
+  // In a random burst, a more important goal may go too.
+  goal = pool.limits()[hopeless]
+  expect outcome.set_aside.all(goals => goals.has(goal))
+  for at, member in pool.members {
+    expect outcome.wait(at) <= 1.0 + 2.0 * member.traffic.job_seconds
+  }
+}
+
+test "while one class's work piles up, no other keeps workers that it has no use for" {
+  var pool = draw(each(0..pool_count))
+  pool.flood_last()
+  are_reachable = each(true, false)
+  if not are_reachable { pool.members[0].put_out_of_reach() }
+
+  outcome = pool.outcome(pool.limits())
+  last = pool.members.size - 1
+  expect outcome.tallies[last].growth > 0
+  for at, member in pool.members[..last] {
+    expect outcome.tallies[at].unused <= member.useful_idlers()
+    if are_reachable { expect outcome.wait(at) <= member.limit }
+  }
+}
+
+test "a ratio comes to hold, even if one side has to wait far longer than its jobs take" {
+  var pool = draw(each(0..pool_count))
+
+  // The slow side needs more than its minimum, or nothing could make it wait.
+  pool.members[1].traffic.job_seconds = 0.5
+  pool.members[1].traffic.rate = 40.0
+  pool.total += 30
+  times = (4.0 / pool.members[0].traffic.job_seconds).ceil().to_int() else panic("jobs take time")
+
+  outcome = pool.outcome([:ratio("0", "1", 1, times)])
+  expect (outcome.wait(1) / outcome.wait(0) / F64(times)).is_near(1.0, 0.2)
+}
