@@ -4,6 +4,7 @@
 // weight is the least whole number that's predicted to reach that aim. Tied classes form a group,
 // whose aims all change by the same scale.
 
+import ./bisect { bisect }
 import ./pool { Pool }
 import ./predictor { Forecast }
 
@@ -65,25 +66,12 @@ pub fn Allocation.spend(edit self, class: Size, units: Int) {
   require 0 <= units <= @pool.spare
 
   if units == 0 { return }
-
-  // Positive floats are in the order of their bits, so this search ends with two neighbors.
-  var too_costly = 0.0.bits(), affordable = 1.0.bits()
-  while affordable - too_costly > 1 {
-    decreases affordable - too_costly
-
-    middle = too_costly + (affordable - too_costly) / 2
-    if @cost(class, F64.from_bits(middle)) <= units {
-      affordable = middle
-    } else {
-      too_costly = middle
-    }
-  }
+  (too_costly, scale) = bisect(0.0, 1.0, tried => @cost(class, tried) <= units)
 
   // Several classes may need their next unit at the same scale, and the remainder goes to those.
-  scale = F64.from_bits(affordable)
   remainder = units - Int(@cost(class, scale))
   @pay_toward(class, scale, units)
-  @pay_toward(class, F64.from_bits(too_costly), remainder)
+  @pay_toward(class, too_costly, remainder)
   @scale_aims(class, scale)
 }
 
