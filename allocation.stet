@@ -75,6 +75,16 @@ pub fn Allocation.spend(edit self, class: Size, units: Int) {
   @scale_aims(class, scale)
 }
 
+// The smallest scale that's worth paying for. A group can't speed up once one of its classes can't.
+pub fn Allocation.best_scale(self, class: Size) -> F64 {
+  var scale = 0.0
+  for member in @group(class) {
+    scale = max(scale, @forecasts[member].best_wait() / @aims[member])
+  }
+
+  scale
+}
+
 // The weight that it would take to multiply the aims of a class's group by `scale`.
 pub fn Allocation.cost(self, class: Size, scale: F64) -> i128 {
   @group(class).sum(member => i128(@shortfall(member, scale)))

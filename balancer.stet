@@ -11,6 +11,10 @@ import ./rules { Limit, Part, Ratio, Rule }
 // A kind of traffic that has its own queue. While it has work, its weight is at least `minimum`.
 pub data Class { name: Text, minimum: Int = 1 }
 
+// What one unit of weight is: a `:share` of the service's speed, or a `:worker` that does one job
+// at a time. The reports can't settle it, since they don't show how much work is in service.
+pub type WeightUnit = predictor.WeightUnit
+
 // A promise about mean waits, which names its classes.
 pub type Goal =
   // `:limit("urgent", 1s)` says that urgent work waits at most a second.
@@ -81,7 +85,7 @@ pub data Tuning {
   // The goals that are predicted not to fit, from the most important to the least.
   set_aside: List<Goal>,
   // The other goals that have nothing to act on, because a class of theirs is idle, or because the
-  // slower side of a ratio that's out of reach has no queue to shorten.
+  // slower side of a ratio that's out of reach has next to no backlog.
   dormant: List<Goal>,
   // The last period's mean waits, with none for a class that completed nothing.
   measured_waits: List<Duration?>,
@@ -105,8 +109,14 @@ pub type Balancer {
   claim every weight in @weights { weight >= 1 }
 
 // List the goals from the most important to the least. Each class starts with its minimum and an
-// even share of the rest of `total`.
-pub fn Balancer.new(total: Int, classes: [Class], goals: [Goal]) -> Balancer fails SetupError {
+// even share of the rest of `total`. If a class's weight is its number of workers, pass
+// `unit: :worker`, or a class may be given workers that it can't use.
+pub fn Balancer.new(
+  total: Int,
+  classes: [Class],
+  goals: [Goal],
+  unit: WeightUnit = :share,
+) -> Balancer fails SetupError {
   claim if succeeds {
     result.total == total and result.classes == classes and result.goals == goals
   }
@@ -123,7 +133,7 @@ pub fn Balancer.new(total: Int, classes: [Class], goals: [Goal]) -> Balancer fai
   }
 
   weights = Pool.new(total, classes.map(class => class.minimum)).finish()
-  predictors = List.filled(classes.size, Predictor())
+  predictors = List.filled(classes.size, Predictor(unit))
   Balancer { total, classes, goals, weights, rules, predictors }
 }
 

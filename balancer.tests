@@ -108,7 +108,7 @@ test "any valid reports get an answer" (
   ]
 
   total = max(extra, 15)
-  var balancer = Balancer(total, three_classes(), goals)
+  var balancer = Balancer(total, three_classes(), goals, each(WeightUnit.all))
   for period in periods {
     reports = period.reports.map(one => Report {
       ..report(one.arrivals, one.completions, one.backlog),
@@ -171,4 +171,20 @@ test "the README's example" {
   tuning =
     balancer.update(1s, [report(100, 100, 150), report(120, 100, 900), report(120, 100, 900)])
   expect tuning.weights == [479, 341, 180] and tuning.set_aside == [:limit("bulk", 5s)]
+}
+
+test "the same reports call for more shares, but not for more workers" {
+  goals: List<Goal> = [:limit("urgent", 1s), :limit("standard", 2s), :limit("bulk", 5s)]
+  quick = Report { ..report(100, 80, 20), mean_wait: 200ms }
+  reports = [Report { ..report(20, 4, 16), mean_wait: 800ms }, quick, quick]
+
+  // One server that completes 4 of 20 items is falling behind.
+  var shares = Balancer(100, three_classes(), goals)
+  expect shares.update(1s, reports).weights == [90, 5, 5]
+
+  // But 34 workers have the other 16 in hand.
+  var workers = Balancer(100, three_classes(), goals, unit: :worker)
+  tuning = workers.update(1s, reports)
+  expect tuning.weights[0] <= 34 and tuning.set_aside.is_empty()
+  expect tuning.predicted_waits == [800ms, 200ms, 200ms]
 }

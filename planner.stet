@@ -3,21 +3,28 @@
 // A shorter wait always costs more weight. So the cheapest way to keep some goals is to start from
 // the longest waits, which are those at the floors, and shorten only what each goal demands. Doing
 // that in order of importance finds the first goal that can't be added to those above it.
+//
+// Workers can only shorten a wait so far. So once the goals are paid for, no group is taken past
+// its best scale until every group has all that it can use.
 
 import ./allocation { Allocation }
 import ./pool { Pool }
 import ./predictor { Forecast }
 import ./rules { Limit, Ratio, Rule }
 
-// Where there's weight to spare, a limited class aims at this share of its limit. Aiming at the
-// limit itself would miss it in every other period.
+// Where there's weight to spare, a limited class aims this far from its fixed wait toward its
+// limit. Aiming at the limit itself would miss it in every other period.
 const margin = 0.75
 
 // Where there's weight to spare, a limited class keeps this share of its last weight. A few periods
 // with an empty queue show that the weight was enough, and not that much less would be.
 const slowest_release = 0.8
 
-// Spare weight first goes toward getting every wait down to this share of a period.
+// A rule that's set aside only comes first until it's within this factor of its best wait. The rest
+// takes workers that mostly stand by, and other classes may need them just to keep up.
+const relaxed_slack = 1.1
+
+// Spare shares first go toward getting every wait down to this part of a period.
 const comfortable_wait = 0.1
 
 // What the planner knows about a class.
@@ -58,11 +65,7 @@ pub fn plan(total: Int, classes: [Standing], rules: [Rule]) -> Plan {
     if rule is :limit(limit) { add_margin(edit allocation, limit, classes[limit.class]) }
   }
 
-  // The first rule that's set aside is relaxed by as little as possible.
-  if rules.get(kept) is some(rule) {
-    allocation.spend(demand_of(rule, allocation).class, allocation.pool.spare)
-  }
-
+  if rules.get(kept) is some(rule) { relax(edit allocation, rule) }
   for at, class in classes { return_minimum(edit allocation, at, class) }
   relieve_backlogs(edit allocation, classes)
   divide_spare(edit allocation)
@@ -112,7 +115,7 @@ fn keep_ratio(edit allocation: Allocation, classes: [Standing], ratio: Ratio) ->
     return :met
   }
 
-  // If the slower side's work is served as it comes, no weight would help. That's no overload, and
+  // If the slower side has next to no backlog, no weight would help. That's no overload, and
   // mustn't take the less important goals down with it.
   has_queue = allocation.group(demand.class).any(class => classes[class].has_queue)
   if has_queue { :out_of_reach } else { :dormant }
@@ -142,27 +145,46 @@ fn demand_of(rule: Rule, allocation: Allocation) -> Demand {
 
 fn add_margin(edit allocation: Allocation, limit: Limit, class: Standing) {
   held = (F64(class.last_weight) * slowest_release).to_int_clamped(1)
-  wait = min(limit.seconds * margin, class.forecast.wait_at(held))
+  fixed = class.forecast.fixed_wait()
+  wanted = min(fixed + (limit.seconds - fixed) * margin, class.forecast.wait_at(held))
+  wait = max(wanted, allocation.aims[limit.class] * allocation.best_scale(limit.class))
   if not allocation.reach(limit.class, wait) and not class.is_idle {
     allocation.spend(limit.class, allocation.pool.spare)
   }
+}
+
+// Comes as close as it can to a rule that's set aside.
+fn relax(edit allocation: Allocation, rule: Rule) {
+  class = demand_of(rule, allocation).class
+  usable = allocation.cost(class, allocation.best_scale(class) * relaxed_slack)
+  allocation.spend(class, Int(min(usable, i128(allocation.pool.spare))))
+
+  // Any weight that's left would otherwise speed up the side that's already too quick.
+  if rule is :ratio(ratio) { allocation.tie(ratio.first, ratio.second) }
 }
 
 // Sends spare weight where work is piling up, whether or not a goal asks for it.
 fn relieve_backlogs(edit allocation: Allocation, classes: [Standing]) {
   leaders = allocation.leaders().filter(leader => not classes[leader].is_idle)
   wants = leaders.map(leader => {
-    var scale = 1.0
-    for class in allocation.group(leader) {
-      scale =
-        min(scale, comfortable_wait * classes[class].forecast.seconds / allocation.aims[class])
-    }
-
+    scale = relieving_scale(allocation, classes, leader)
     min(allocation.cost(leader, scale), i128(Int.max_value()))
   })
 
   units = Int(min(wants.sum(), i128(allocation.pool.spare)))
   spend_in_proportion(edit allocation, units, leaders, wants)
+}
+
+fn relieving_scale(allocation: Allocation, classes: [Standing], leader: Size) -> F64 {
+  // An idle worker helps nobody else, so none is left over while any class could use it.
+  if classes[leader].forecast.unit is :worker { return allocation.best_scale(leader) }
+
+  var scale = 1.0
+  for class in allocation.group(leader) {
+    scale = min(scale, comfortable_wait * classes[class].forecast.seconds / allocation.aims[class])
+  }
+
+  scale
 }
 
 // Gives each group a share of what's spare by its number of classes, which keeps its ratios.

@@ -173,3 +173,18 @@ test "the goals that are kept hold, and the next one couldn't have been added" {
 
   expect 400 < overloads < 1600
 }
+
+// A class of workers whose jobs take a second, and keep `load` of them busy.
+fn working(load: F64, queued: F64 = 0.0) -> Standing {
+  forecast = Forecast { seconds: 1.0, work: 2.0 * load + queued, price: 1.0, unit: :worker }
+  Standing { minimum: 1, last_weight: 90, forecast }
+}
+
+test "no goal, kept or set aside, takes workers that it can't use from a backlog" {
+  classes = [working(16.0), working(16.0), working(16.0, 1e4)]
+  limit: Rule = :limit(Limit { class: 0, seconds: each(0.5, 1.1, 2.1) })
+  tie = ratio(1, 0, 1, each(1, 2, 1000))
+  rules: List<Rule> = each([limit], [limit, tie], [tie, limit])
+  weights = plan(100, classes, rules).weights
+  expect weights[0] <= 21 and weights[1] <= 21
+}

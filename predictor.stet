@@ -1,6 +1,14 @@
 // Learns how one class's wait depends on its weight. Times are in seconds.
 
+import ./bisect { bisect }
 import ./stopwatch { Stopwatch }
+import ./workers { JobTimer, standby_workers }
+
+pub type WeightUnit =
+  // A share of the service's speed. With twice the weight, an item can be served in half the time.
+  | share
+  // A worker that does one job at a time. More of them shorten the queue, but not the job.
+  | worker
 
 // What happened to a class in one period.
 pub data Period {
@@ -24,6 +32,9 @@ const longest_remembered_queue = 4.0
 // An empty queue counts as this long, so that every predicted wait is above 0 and has a ratio.
 const shortest_queue = 0.000_001
 
+// For the same reason, a worker's job counts as taking at least this long.
+const shortest_job = 1e-9
+
 // The share of each period's prediction error that goes into the correction.
 const correction_gain = 0.1
 
@@ -31,30 +42,78 @@ const correction_gain = 0.1
 // some reason that no weight can mend.
 const largest_correction = 4.0
 
-// Predicts a class's wait at the end of the next period, as a queue with one server whose rate is
-// in proportion to the weight. With q items in it, that server is busy q / (q + 1) of the time, and
-// a new item waits (q + 1) / rate. Balancing what comes in with what goes out gives
+// Unless a goal needs it, no worker is spent on queueing that's under this part of a job's time.
+const negligible_delay = 0.05
+
+// A wait may be this close below a job's time, so that rounding can't rule out a limit equal to it.
+const rounding = 1e-9
+
+// Predicts a class's wait at the end of the next period.
+//
+// With shares, the class is a queue with one server whose rate is in proportion to the weight. With
+// q items in it, that server is busy q / (q + 1) of the time, and a new item waits (q + 1) / rate.
+// Balancing what comes in with what goes out gives
 //
 //   rate = work / (seconds + wait) + 1 / wait
 //
 // The first term rules under a backlog, and the second when queues come only from chance.
+//
+// With workers, the first term is the same, and gives the number that are busy. The second becomes
+// those that stand by, and no number of them brings the wait below the time that a job takes.
 pub data Forecast {
   seconds: F64,
   // The backlog and the expected arrivals.
   work: F64,
-  // The weight that buys one completion a second.
+  // The weight that buys one completion a second. For workers, that's the time that a job takes.
   price: F64,
-  // What the model's waits are multiplied by, to make up for its earlier errors.
+  // What the model's waits are multiplied by, apart from the fixed wait, to make up for its earlier
+  // errors.
   correction: F64 = 1.0,
+  unit: WeightUnit = :share,
+  // How many workers have to stand by, for each one that random traffic would need.
+  burstiness: F64 = 1.0,
 }
 
+// The part of a wait that no weight can shorten.
+pub fn Forecast.fixed_wait(self) -> F64 {
+  match @unit {
+    :share => 0.0
+    :worker => @price
+  }
+}
+
+// The shortest wait that's worth spending weight on.
+pub fn Forecast.best_wait(self) -> F64 { @fixed_wait() * (1.0 + negligible_delay) }
+
 pub fn Forecast.weight_for(self, wait: F64) -> F64 {
+  match @unit {
+    :share => @shares_for(wait)
+    :worker => @workers_for(wait)
+  }
+}
+
+// The inverse of weight_for.
+pub fn Forecast.wait_at(self, weight: Int) -> F64 {
+  match @unit {
+    :share => @wait_with_shares(weight)
+    :worker => bisect(0.0, F64.max_value(), wait => @workers_for(wait) <= F64(weight)).1
+  }
+}
+
+fn Forecast.workers_for(self, wait: F64) -> F64 {
+  if wait < @price * (1.0 - rounding) { return F64.infinity() }
+  queueing = max(wait - @price, 0.0) / @correction
+  busy = @price * @work / (@seconds + @price + queueing)
+  busy + @burstiness * standby_workers(busy, queueing / @price)
+}
+
+fn Forecast.shares_for(self, wait: F64) -> F64 {
   modeled = wait / @correction
   @price * (@work / (@seconds + modeled) + 1.0 / modeled)
 }
 
-// The inverse of weight_for, which is the positive root of a quadratic.
-pub fn Forecast.wait_at(self, weight: Int) -> F64 {
+// This is the positive root of a quadratic.
+fn Forecast.wait_with_shares(self, weight: Int) -> F64 {
   rate = F64(weight) / @price
   excess = @work + 1.0 - rate * @seconds
   root = (excess * excess + 4.0 * rate * @seconds).sqrt()
@@ -79,7 +138,7 @@ fn Average.add(edit self, value: F64, seconds: F64) {
 }
 
 pub type Predictor {
-  pub readonly forecast: Forecast = Forecast { seconds: 1.0, work: 0.0, price: shortest_queue },
+  pub readonly forecast: Forecast,
   // The last period's mean wait, which is none if nothing was completed.
   pub readonly measured_wait: F64? = none,
   // This starts at the first report.
@@ -90,11 +149,15 @@ pub type Predictor {
   queue: Average = Average {},
   // How long work has been waiting with none of it completed.
   stalled_seconds: F64 = 0.0,
+  // This is only used for workers.
+  job_timer: JobTimer = JobTimer(),
 }
 
-pub fn Predictor.new() -> Predictor { Predictor {} }
+pub fn Predictor.new(unit: WeightUnit = :share) -> Predictor {
+  Predictor { forecast: Forecast { seconds: 1.0, work: 0.0, price: shortest_queue, unit } }
+}
 
-// Whether recent periods had at least one item in the queue, on average.
+// Whether recent periods had at least one item waiting or in service, on average.
 pub fn Predictor.has_queue(self) -> Bool { @queue.mean >= 1.0 }
 
 pub fn Predictor.observe(edit self, period: Period) {
@@ -105,15 +168,21 @@ pub fn Predictor.observe(edit self, period: Period) {
   opening = stopwatch.backlog
   counted_wait = stopwatch.advance(period.seconds, period.completions, period.backlog)
   @stopwatch = stopwatch
+  @measured_wait = counted_wait.map(counted => period.timed_wait else counted)
+
+  if @forecast.unit is :worker {
+    @job_timer.observe(period, opening, @measured_wait)
+    if predicted is some(expected) and period.completions > 0.0 {
+      @learn_burstiness(expected, period)
+    }
+  }
 
   @arrival_rate.add(period.arrivals / period.seconds, period.seconds)
   @forecast.seconds = period.seconds
   @forecast.work = period.backlog + @arrival_rate.mean * period.seconds
 
-  if counted_wait is some(counted) {
-    wait = period.timed_wait else counted
+  if @measured_wait is some(wait) {
     rate = period.completions / period.seconds
-    @measured_wait = wait
     @stalled_seconds = 0.0
     if predicted is some(expected) { @correct(expected, wait, rate) }
 
@@ -121,8 +190,6 @@ pub fn Predictor.observe(edit self, period: Period) {
     // that's still waiting, which may be most of it.
     @learn_price(period, max(wait * rate, min(opening, period.backlog)))
   } else {
-    @measured_wait = none
-
     // A single item that has only just arrived says nothing about the service.
     queue = (opening + period.backlog) / 2.0
     if period.backlog > 0.0 and queue >= 1.0 {
@@ -141,6 +208,9 @@ fn Period.starting_stopwatch(self) -> Stopwatch {
 
 // Moves the correction until the predictions are right on average.
 fn Predictor.correct(edit self, predicted: F64, measured: F64, completion_rate: F64) {
+  // If next to no queueing was predicted, the error says nothing about how to scale it.
+  if predicted < @forecast.best_wait() { return }
+
   // One surprise, such as the start of an overload, counts as at most three times the prediction.
   error = min((measured - predicted) / predicted, 2.0)
 
@@ -148,6 +218,19 @@ fn Predictor.correct(edit self, predicted: F64, measured: F64, completion_rate: 
   trust = min(max(predicted, measured) * completion_rate, 1.0)
   correction = @forecast.correction * (1.0 + correction_gain * trust * error)
   @forecast.correction = correction.clamp(1.0 / largest_correction, largest_correction)
+}
+
+// Moves the burstiness until as many jobs are left without a worker as the model expects. Even
+// traffic leaves none, and so comes to keep few workers standing by.
+fn Predictor.learn_burstiness(edit self, predicted: F64, period: Period) {
+  workers = F64(period.weight)
+  expected = workers * max(predicted / @forecast.price - 1.0, 0.0) / @forecast.correction
+  queued = max(period.backlog - workers, 0.0)
+
+  // Such queues are rare but long, so a surprise may count for more here than in the correction.
+  error = min((queued - expected) / (expected + 1.0), 4.0)
+  burstiness = @forecast.burstiness * (1.0 + correction_gain * error)
+  @forecast.burstiness = burstiness.clamp(1.0 / largest_correction, largest_correction)
 }
 
 // Each class has its own price, so classes may differ in how costly their work is, and the
@@ -158,9 +241,16 @@ fn Predictor.learn_price(edit self, period: Period, queue: F64) {
   @weight.add(F64(period.weight), period.seconds)
   @completion_rate.add(period.completions / period.seconds, period.seconds)
 
+  @forecast.price = match @forecast.unit {
+    :share => @share_price()
+    :worker => max(@job_timer.job_seconds(@stalled_seconds), shortest_job)
+  }
+}
+
+fn Predictor.share_price(self) -> F64 {
   // A stalled class is taken to be halfway through one item, which keeps its price finite.
   slowest_rate = 0.5 / (@stalled_seconds + @completion_rate.seconds)
   length = max(@queue.mean, shortest_queue)
   busy_share = length / (length + 1.0)
-  @forecast.price = @weight.mean * busy_share / max(@completion_rate.mean, slowest_rate)
+  @weight.mean * busy_share / max(@completion_rate.mean, slowest_rate)
 }

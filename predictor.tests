@@ -84,3 +84,25 @@ test "a long spell of errors is unlearned once it ends" {
   steady = List.filled(60, period(200.0, 200.0, 300.0))
   expect after(spell + steady).forecast.wait_at(50).is_near(3.0, 0.05)
 }
+
+test "more workers shorten a wait, but never below the time that a job takes" {
+  forecast = Forecast {
+    seconds: each(0.01, 1.0, 60.0),
+    work: each(0.0, 36.0, 1e6),
+    price: each(0.001, 0.8, 30.0),
+    correction: each(0.25, 3.0),
+    unit: :worker,
+  }
+
+  workers = each(1, 20, 1000)
+  wait = forecast.wait_at(workers)
+  expect forecast.weight_for(wait) <= F64(workers) < forecast.weight_for(wait * 0.999)
+  expect forecast.wait_at(workers + 1) <= wait
+  expect forecast.wait_at(Int.max_value()).is_near(forecast.price, 1e-6)
+}
+
+test "workers that haven't yet finished a job aren't taken to be quick" {
+  var predictor = Predictor(:worker)
+  predictor.observe(period(40.0, 0.0, 40.0))
+  expect predictor.forecast.fixed_wait() == 2.0
+}

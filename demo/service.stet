@@ -8,7 +8,7 @@ import random
 pub type Scheduler =
   // A class's unused share goes to the others, as in weighted fair queueing.
   | sharing
-  // A class's unused share is wasted, as with a pool of workers for each class.
+  // A class's unused share is wasted, as with a fixed slice of a link for each class.
   | partitioned
 
 type Queue {

@@ -61,7 +61,7 @@ fn Drawn.outcome(self, goals: [Goal]) -> Outcome {
   classes =
     List.filled_by(@members.size, at => Class { name: "{at}", minimum: @members[at].minimum })
   traffic = @members.map(member => member.traffic)
-  var trial = Trial(Balancer(@total, classes, goals), @is_timed, @seed)
+  var trial = Trial(Balancer(@total, classes, goals, unit: :worker), @is_timed, @seed)
   _ = trial.run(60, traffic)
   trial.run(240, traffic)
 }

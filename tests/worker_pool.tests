@@ -26,7 +26,7 @@ fn Case.traffic(self) -> List<Traffic> {
 
 fn Case.start(self) -> Trial {
   classes = ["urgent", "standard", "bulk"].map(name => Class { name, minimum: 5 })
-  Trial(Balancer(100, classes, @goals), @is_timed, @seed)
+  Trial(Balancer(100, classes, @goals, unit: :worker), @is_timed, @seed)
 }
 
 // What happens in periods 61 to 300.
@@ -85,4 +85,34 @@ test "with too few workers for bulk work, its goal alone is set aside" {
   expect outcome.wait(0) <= 1.0
   expect outcome.wait(1) <= 2.0
   expect outcome.always_set_aside(limits[2..])
+  expect outcome.tallies.all(tally => tally.unused < 1.0)
+}
+
+test "a limit is kept if jobs take exactly that long" {
+  outcome = Case { job_seconds: [1.0, 0.2, 0.2], is_timed: each(true, false) }.outcome()
+  expect_limits_met(outcome)
+  expect outcome.always_set_aside([])
+}
+
+test "a goal that's set aside keeps no workers standing by that others need to keep up" {
+  // The work needs 97 workers.
+  outcome =
+    Case { rates: [20.0, 180.0, 185.0], job_seconds: [1.2, 0.2, 0.2], is_random: true }.outcome()
+  expect [0, 1, 2].all(class => outcome.wait(class) < 1.5)
+}
+
+test "the goals come back after a spell of slow jobs or heavy traffic" {
+  usual = Case { is_random: each(false, true), is_timed: each(true, false) }
+  spell = each(
+    Case { ..usual, job_seconds: [3.0, 0.2, 0.2] },
+    Case { ..usual, rates: [40.0, 200.0, 250.0] },
+  )
+  var trial = usual.start()
+  _ = trial.run(30, usual.traffic())
+  expect trial.run(30, spell.traffic()).set_aside[29].has(limits[2])
+  _ = trial.run(40, usual.traffic())
+
+  outcome = trial.run(60, usual.traffic())
+  expect_limits_met(outcome)
+  expect outcome.always_set_aside([])
 }

@@ -1,0 +1,62 @@
+// Erlang's C formula for the mean time in the queue, as a multiple of a job's time.
+fn erlang_delay(load: F64, workers: Int) -> F64 {
+  var blocked = 1.0
+  for count in 1..=workers { blocked = load * blocked / (F64(count) + load * blocked) }
+  blocked / (1.0 - load / F64(workers) * (1.0 - blocked)) / (F64(workers) - load)
+}
+
+test "the workers that stand by are within one of what Erlang's formula asks for" {
+  load = each(0.1, 0.5, 2.0, 16.0, 200.0)
+  var workers = load.to_int_clamped() + 1
+  while erlang_delay(load, workers) > 0.01 {
+    expect (load + standby_workers(load, erlang_delay(load, workers))).is_near(F64(workers), 1.0)
+    workers += 1
+  }
+}
+
+// Some seconds in which 20 jobs arrive and 20 are completed.
+fn JobTimer.run(edit self, periods: Int, workers: Int, backlog: F64, wait: F64) {
+  period = Period {
+    seconds: 1.0,
+    weight: workers,
+    arrivals: 20.0,
+    completions: 20.0,
+    backlog,
+    timed_wait: wait,
+  }
+
+  for _ in 0..periods { @observe(period, backlog, wait) }
+}
+
+test "a job's time is its wait without the queueing" {
+  (workers, backlog) = each((90, 16.0), (16, 16.0), (16, 5000.0))
+  var timer = JobTimer()
+  timer.run(3, workers, backlog, backlog / 20.0)
+  expect timer.job_seconds(0.0).is_near(0.8, 1e-9)
+}
+
+test "timings overrule a backlog that's always caught at a high or a low" {
+  var timer = JobTimer()
+  timer.run(3, 30, each(0.0, 20.0), 0.1)
+  expect timer.job_seconds(0.0).is_near(0.1, 1e-9)
+}
+
+test "one slow period counts for little, but a lasting change is soon followed" {
+  var timer = JobTimer()
+  timer.run(100, 90, 16.0, 0.8)
+  timer.run(1, 90, 30.0, 1.5)
+  expect timer.job_seconds(0.0) < 0.9
+
+  changed = each(0.1, 4.0)
+  timer.run(20, 90, 20.0 * changed, changed)
+  expect changed / 1.5 < timer.job_seconds(0.0) < changed * 1.5
+  timer.run(40, 90, 20.0 * changed, changed)
+  expect (timer.job_seconds(0.0) / changed).is_near(1.0, 0.02)
+}
+
+test "jobs look longer once they've been stuck for longer than they usually take" {
+  var timer = JobTimer()
+  timer.run(100, 90, 16.0, 0.8)
+  expect timer.job_seconds(0.7) == timer.job_seconds(0.0)
+  expect 1.0 < timer.job_seconds(10.0) < timer.job_seconds(100.0)
+}
