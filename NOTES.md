@@ -1,10 +1,8 @@
 # Notes
 
 ## Open questions about the spec
-- **What is a wait?** It's taken to be a class's mean time in its backlog over one period, and not a percentile or a maximum.
-- **Can a less important goal stay when a more important one is out of reach?** "Strictly" is read as no. Once a goal is set aside, so is every goal below it, even one that would have been cheap to keep.
-- **What becomes of the minimum of a class with no backlog?** It's lent out only if the class had no work at all in the last period, and only if the goals can use it. Work that then arrives waits on a small weight until the next report.
-- **Can a weight be 0?** No, so a minimum is at least 1. Many schedulers reject a weight of 0, and nothing can be learned about a class that's never served.
+- **May a ratio keep work waiting while workers are idle?** It's read as yes. If both sides' jobs take equally long, only a queue can make one wait twice as long. That queue grows until the ratio holds and no further, but for a ratio such as 1 to 1,000, that's a long way. A more important limit on the class caps it.
+- **Is a ratio that no number of workers can reach set aside, or dormant?** It's set aside with the goals below it, like any goal out of reach. That happens even under a light load, if a side's minimum is enough to serve it without a queue. It's dormant only if the slower side averages less than one job, waiting or in service.
 
 ## Rules that must always hold
 1. The weights are whole numbers that add up to the total I chose.
@@ -14,11 +12,17 @@
 5. Ratio goals that contradict each other are refused at setup, and those that agree never are.
 6. When my service can meet the goals, its measured waits come to meet them, even if the first predictions were wrong.
 7. A report that's refused changes nothing.
+8. No class's work keeps piling up while another class keeps workers, beyond its minimum, that it has no use for.
+
+For a pool of workers, rules 6 and 8 need `unit: :worker`.
 
 ## Other rules that a user would notice
-- Weight goes, in this order, to the minimums of classes that have work, the goals that fit, margins on the kept limits, the first goal that's set aside, idle classes' minimums, and classes whose work is piling up. What's left is divided evenly.
-- A margin aims at 75% of the limit, and lets a limited class give up at most a fifth of its weight in a period. It never costs a goal that fits.
-- The first goal that's set aside is relaxed and not dropped. It takes all the weight that's left, so classes that only less important goals name may fall to their minimums.
+- A wait is a class's mean time in its backlog over one period, including the time in service. It isn't a percentile or a maximum.
+- A minimum is at least 1. It's lent out only if the class had no work at all in the last period, and only to goals. Work that then arrives waits on a small weight until the next report.
+- Weight goes, in this order, to the minimums of classes that have work, the goals that fit, margins on the kept limits, the first goal that's set aside, idle classes' minimums, and classes whose work is piling up. What's left is divided evenly, as far as the ratios allow.
+- A class has a use for workers until its jobs queue for under 5% of the time that they take. While another class could use them, it gets more only if a kept goal needs them.
+- A margin aims at 75% of the limit, or for workers, 75% of the way from a job's time to the limit. It lets a limited class give up at most a fifth of its weight in a period, apart from workers that it has no use for. It never costs a goal that fits.
+- The first goal that's set aside is relaxed and not dropped. It takes all the weight that's left, so classes that only less important goals name may fall to their minimums. Of workers, it takes only enough to bring its wait within about 15% of a job's time, and then shares the rest with the other classes.
 - An idle class with a limit holds its minimum, and the weight that the limit would need if that fits, at that goal's place in the order. So a less important goal may be set aside for it.
 - A ratio is an equality, and not an upper bound. It's met by speeding up the slower side, and no class is held below its minimum to slow it down.
 - Ratios contradict each other if they disagree by any amount. Repeated goals, and loops of ratios that agree, are accepted.

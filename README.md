@@ -1,5 +1,5 @@
 # balancer
-Retunes the service weights of traffic classes so that their mean waits meet limits and ratios. Once a period, you report each class's arrivals, completions and backlog. It predicts the next period's waits, corrects for its earlier errors, and returns the weights to serve by, with any goals that it had to set aside. It reads no clock and does no scheduling, so it suits weighted fair queueing, round robin or a pool of workers for each class.
+Retunes the service weights of traffic classes so that their mean waits meet limits and ratios. Once a period, you report each class's arrivals, completions and backlog. It predicts the next period's waits, corrects for its earlier errors, and returns the weights to serve by, with any goals that it had to set aside. It reads no clock and does no scheduling, so it suits weighted fair queueing, round robin or, [if you say so](#pools-of-workers), a pool of workers for each class. A wait includes the time in service, and a backlog includes the work in service.
 
 Add it with `stet add PATH-TO-THIS-FOLDER scope/balancer`.
 
@@ -38,20 +38,34 @@ demo/main.stet takes a simulated service through an overload. Build it with `ste
 
 | Call | What it does |
 |-|-|
-| `Balancer(total, classes, goals)` | Starts each class at its minimum plus an even share. It fails with a `SetupError`, which for contradictory ratios names the ones at fault. |
+| `Balancer(total, classes, goals, unit: :share)` | Starts each class at its minimum plus an even share. The optional `unit` says whether a unit of weight is a `:share` or a `:worker`. It fails with a `SetupError`, which for contradictory ratios names the ones at fault. |
 | `update(elapsed, reports)` | Returns a `Tuning`, or fails with a `ReportError` for a negative number, an empty period or the wrong number of reports. |
 | `Tuning.weights` | The weights for the next period. It assumes that you use them. |
 | `Tuning.set_aside` | The first goal that's predicted not to fit, and every goal below it. Each update decides afresh. |
-| `Tuning.dormant` | Goals with nothing to act on: a class is idle, or a ratio is out of reach but its slower side has no queue. |
+| `Tuning.dormant` | Goals with nothing to act on: a class is idle, or a ratio is out of reach but its slower side has next to no backlog. |
 | `Tuning.measured_waits`, `predicted_waits` | The last period's mean waits, and those expected from the new weights. |
+
+## Pools of workers
+**If a class's weight is its number of workers, and each does one job at a time, pass `unit: :worker`.** That goes for threads, processes, connections and the like. The total and the minimums are then numbers of workers too.
+
+```stet fragment
+var balancer = Balancer(100, classes, goals, unit: :worker)
+```
+
+The balancer then works out how long each class's jobs take, from the same reports, and knows that more workers can't bring a wait below that. A shorter limit is set aside, with the goals below it, and the workers that its class can't use go to the others.
+
+**If you leave it out,** a weight is taken to be a share of the service's speed, where enough weight makes any wait as short as you like. A class whose jobs take most of its limit, or more, can then be given nearly every worker, while the other classes' work piles up without end. The balancer can't tell by itself, since a backlog of 16 looks the same whether it's queueing for one server or in the hands of 16 workers.
+
+Do leave it out for weighted fair queueing, round robin, or slices of a link or a processor. There it would mistake queueing for time in service, and set aside goals that could be met.
 
 ## Getting good results
 - **A limit is on the mean wait, and single periods can miss it.** In the simulated overloads, up to a quarter of the periods did, most where the limit was far shorter than the period. Ratios hold on average too, and drift while a large backlog drains. Leave room if a miss is costly.
 - **Choose a period** in which a busy class completes dozens of items, and that's no longer than your tightest limit if you can.
 - **Pass `mean_wait` in a report if you time your work.** Counts alone see a queue only at the ends of a period, so they're noisy for waits much shorter than that.
-- **Choose a total in the hundreds or more.** A ratio can be off by what one unit of weight is worth.
+- **Choose a total in the hundreds or more,** if weights are shares. A ratio can be off by what one unit of weight is worth. One worker is worth a lot if the class has few, or if the period is far longer than its waits: a ratio of 0.5 came to about 0.53 with 20 busy workers, and to between 0.6 and 1 with two.
+- **With workers, leave a limit well above a job's time** if job times vary. Otherwise a run of slow jobs sets it aside for a while, with the goals below it.
 
-An update takes about 0.2 ms for 100 classes and 2 ms for 1,000. Classes that are all chained by ratios cost more, by the square of their number: 8 ms for 1,000, and 0.6 s for 10,000, whose setup needs about 200 MB.
+An update takes about 0.2 ms for 100 classes and 2 ms for 1,000. Classes that are all chained by ratios cost more, by the square of their number: 8 ms for 1,000, and 0.6 s for 10,000, whose setup needs about 200 MB. With workers, an update takes about 1 ms for 100 classes and 10 ms for 1,000, and more where ratios chain them.
 
 ## What's proved
 For every call that returns or fails:
@@ -63,6 +77,7 @@ For every call that returns or fails:
 ## What's only tested
 - Setup refuses ratios exactly when they contradict each other. This is compared with a search of all waits for five classes.
 - A goal is set aside only if the predictions leave no room for it, and the kept goals get the weight that they're predicted to need. This is compared with a slow model, and for limits, with every possible split.
-- The measuring and predicting of waits, and that real waits come to meet the goals. These run against a simulated service with random arrivals, with and without timings, under both kinds of scheduler.
+- The measuring and predicting of waits, and that real waits come to meet the goals. These run against a simulated service with random arrivals, with and without timings, where unused shares are passed on or wasted.
+- That a pool's waits come to meet the goals, and that no class keeps workers that it can't use while another's work piles up. These run against simulated workers in 40 drawn pools, with even and random traffic, with and without timings.
 - Idle classes' loans, and which goals are dormant.
 - That no valid report causes a panic. Indexes and arithmetic are checked at run time.
