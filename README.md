@@ -65,7 +65,7 @@ Do leave it out for weighted fair queueing, round robin, or slices of a link or 
 - **Choose a total in the hundreds or more,** if weights are shares. A ratio can be off by what one unit of weight is worth. One worker is worth a lot if the class has few, or if the period is far longer than its waits: a ratio of 0.5 came to about 0.53 with 20 busy workers, and to between 0.6 and 1 with two.
 - **With workers, leave a limit well above a job's time** if job times vary. Otherwise a run of slow jobs sets it aside for a while, with the goals below it.
 
-An update takes about 0.2 ms for 100 classes and 2 ms for 1,000. Classes that are all chained by ratios cost more, by the square of their number: 8 ms for 1,000, and 0.6 s for 10,000, whose setup needs about 200 MB. With workers, an update takes about 1 ms for 100 classes and 10 ms for 1,000, and more where ratios chain them.
+An update takes about 0.2 ms for 100 classes and 2 ms for 1,000. Classes that are all chained by ratios cost more, by the square of their number: 11 ms for 1,000, and 1 s for 10,000, whose setup needs about 200 MB. With workers, an update takes about 1 ms for 100 classes and 10 ms for 1,000, or 3 s for 10,000 that are all chained.
 
 ## What's proved
 For every call that returns or fails:
