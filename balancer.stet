@@ -168,6 +168,13 @@ pub fn Balancer.update(edit self, elapsed: Duration, reports: [Report]) -> Tunin
       and result.set_aside == @goals[@goals.size - result.set_aside.size..]
   }
 
+  // Each class's forecast is for a period as long as this one.
+  claim if succeeds {
+    every predictor in @predictors {
+      identical(predictor.forecast.seconds, elapsed.float_seconds())
+    }
+  }
+
   check_reports(@classes, elapsed, reports)
   for at, report in reports {
     @predictors[at].observe(report.period(elapsed, @weights[at]))

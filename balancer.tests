@@ -74,6 +74,26 @@ test "the deeper the overload, the more goals are set aside" {
   expect balancer.update(1s, List.filled(3, report(100, 100, backlog))).set_aside == goals[kept..]
 }
 
+test "the same counts over a longer period are a longer wait" {
+  // The backlog is three periods' work.
+  (elapsed, fits) = each((1ms, true), (250ms, true), (2s, false), (1h, false))
+  var balancer = Balancer(20, [class("bulk")], [:limit("bulk", 1s)], each(WeightUnit.all))
+  tuning = balancer.update(elapsed, [report(1000, 1000, 3000)])
+  expect tuning.measured_waits == [some(elapsed * 3)]
+  expect (tuning.predicted_waits[0].float_seconds() / elapsed.float_seconds()).is_near(3.0, 0.01)
+  expect tuning.set_aside.is_empty() == fits
+}
+
+test "steady traffic keeps its wait, however unevenly it's reported" {
+  var balancer = Balancer(20, [class("bulk")], [], each(WeightUnit.all))
+  for elapsed in [2s, 100ms, 30s, 1s, 10ms, 5s] {
+    // An item is completed every millisecond.
+    tuning = balancer.update(elapsed, [report(elapsed.ms(), elapsed.ms(), 3000)])
+    expect tuning.measured_waits == [some(3s)]
+    expect tuning.predicted_waits[0].float_seconds().is_near(3.0, 0.02)
+  }
+}
+
 test "bad reports are refused" {
   var balancer = Balancer(100, three_classes(), promises())
   good = report(1, 1, 1)

@@ -72,6 +72,14 @@ test "under overload, urgent work meets its limit and the ratio holds" {
   expect outcome.always_set_aside(0)
 }
 
+test "the limit and the ratio hold with a shorter or a longer period" {
+  var run = trial(Setting { ..each_setting(), period: each(250ms, 4s) }, promises(4s))
+  _ = run.run(100, [40.0, 90.0, 90.0])
+  outcome = run.run(200, [40.0, 90.0, 90.0])
+  expect outcome.wait(0) < 4.0 and outcome.ratio().is_near(0.5, 0.03)
+  expect outcome.always_set_aside(0)
+}
+
 test "near capacity, a tight limit and the ratio hold with no backlog building up" {
   var run = trial(each_setting(), promises(100ms))
   _ = run.run(30, [40.0, 70.0, 70.0])

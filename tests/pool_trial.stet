@@ -7,12 +7,18 @@ pub type Trial {
   balancer: Balancer,
   // Whether the balancer is told the mean waits, or only the counts.
   is_timed: Bool,
+  period: Duration,
   crews: List<Crew>,
 }
 
-pub fn Trial.new(take balancer: Balancer, is_timed: Bool, seed: Int) -> Trial {
+pub fn Trial.new(
+  take balancer: Balancer,
+  is_timed: Bool,
+  seed: Int,
+  period: Duration = 1s,
+) -> Trial {
   count = balancer.classes.size
-  Trial { balancer, is_timed, crews: List.filled_by(count, at => Crew(seed * count + at)) }
+  Trial { balancer, is_timed, period, crews: List.filled_by(count, at => Crew(seed * count + at)) }
 }
 
 // What happened to a class in some periods.
@@ -27,13 +33,12 @@ pub data Tally {
 
 pub data Outcome { tallies: List<Tally>, set_aside: List<List<Goal>> = [] }
 
-// Each period is a second.
 pub fn Trial.run(edit self, periods: Int, traffic: [Traffic]) -> Outcome {
   var outcome = Outcome { tallies: List.filled(@crews.size, Tally {}) }
   for _ in 0..periods {
     var reports = List<Report>()
     for at, workers in @balancer.weights {
-      report = @crews[at].run(1s, workers, traffic[at])
+      report = @crews[at].run(@period, workers, traffic[at])
       reports.push(if @is_timed { report } else { Report { ..report, mean_wait: none } })
 
       edit tally = outcome.tallies[at]
@@ -44,7 +49,7 @@ pub fn Trial.run(edit self, periods: Int, traffic: [Traffic]) -> Outcome {
       tally.unused += min(@crews[at].idle, beyond_minimum) / F64(periods)
     }
 
-    outcome.set_aside.push(@balancer.update(1s, reports).set_aside)
+    outcome.set_aside.push(@balancer.update(@period, reports).set_aside)
   }
 
   outcome

@@ -14,6 +14,7 @@ data Case {
   is_random: Bool = false,
   is_timed: Bool = true,
   seed: Int = 1,
+  period: Duration = 1s,
 }
 
 fn Case.traffic(self) -> List<Traffic> {
@@ -26,13 +27,13 @@ fn Case.traffic(self) -> List<Traffic> {
 
 fn Case.start(self) -> Trial {
   classes = ["urgent", "standard", "bulk"].map(name => Class { name, minimum: 5 })
-  Trial(Balancer(100, classes, @goals, unit: :worker), @is_timed, @seed)
+  Trial(Balancer(100, classes, @goals, unit: :worker), @is_timed, @seed, @period)
 }
 
-// What happens in periods 61 to 300.
+// What happens in 240 periods, once it has had both a minute and 60 periods to settle.
 fn Case.outcome(self) -> Outcome {
   var trial = @start()
-  _ = trial.run(60, @traffic())
+  _ = trial.run(max(60, 60_000 / @period.ms()), @traffic())
   trial.run(240, @traffic())
 }
 
@@ -115,4 +116,28 @@ test "the goals come back after a spell of slow jobs or heavy traffic" {
   outcome = trial.run(60, usual.traffic())
   expect_limits_met(outcome)
   expect outcome.always_set_aside([])
+}
+
+// These periods are shorter than any job, and longer than most limits.
+fn each_other_period() -> Case {
+  Case { period: each(150ms, 4s), is_timed: each(true, false) }
+}
+
+test "every limit is met with a shorter or a longer period" {
+  expect_limits_met(Case { ..each_other_period(), is_random: each(false, true) }.outcome())
+}
+
+test "with a shorter or a longer period, an overload still costs only the last goal" {
+  outcome = Case { ..each_other_period(), rates: [40.0, 200.0, 400.0] }.outcome()
+  expect outcome.wait(0) <= 1.0
+  expect outcome.wait(1) <= 2.0
+  expect outcome.always_set_aside(limits[2..])
+  expect outcome.tallies.all(tally => tally.unused < 1.0)
+}
+
+test "a ratio holds with a shorter or a longer period" {
+  // Bulk work has to queue for nine times as long as its jobs take.
+  goals: List<Goal> = [:ratio("standard", "bulk", 1, 10)]
+  outcome = Case { ..each_other_period(), goals, is_random: true }.outcome()
+  expect (outcome.wait(1) / outcome.wait(2)).is_near(0.1, 0.02)
 }
