@@ -94,6 +94,19 @@ test "steady traffic keeps its wait, however unevenly it's reported" {
   }
 }
 
+test "a limit that real waits keep missing is set aside, though the first prediction met it" {
+  goals: List<Goal> = [:limit("bulk", 5s)]
+  var balancer = Balancer(50, [class("bulk")], goals, each(WeightUnit.all))
+
+  // The counts suggest a wait of 3 seconds.
+  reports = [Report { ..report(200, 200, 300), mean_wait: 7s }]
+  expect balancer.update(2s, reports).set_aside.is_empty()
+
+  for _ in 0..100 { _ = balancer.update(2s, reports) }
+  tuning = balancer.update(2s, reports)
+  expect tuning.predicted_waits[0].float_seconds().is_near(7.0, 0.05) and tuning.set_aside == goals
+}
+
 test "bad reports are refused" {
   var balancer = Balancer(100, three_classes(), promises())
   good = report(1, 1, 1)

@@ -106,3 +106,29 @@ test "workers that haven't yet finished a job aren't taken to be quick" {
   predictor.observe(period(40.0, 0.0, 40.0))
   expect predictor.forecast.fixed_wait() == 2.0
 }
+
+// Fifty workers complete 100 jobs a second, so a job takes half a second.
+fn workers_after(count: Int, timed_wait: F64) -> Forecast {
+  var predictor = Predictor(:worker)
+  for _ in 0..count { predictor.observe(period(200.0, 200.0, 300.0, timed_wait)) }
+  predictor.forecast
+}
+
+test "an error in workers' queueing is corrected too, and the time that a job takes is left alone" {
+  timed = each(1.5, 7.0)
+  expect workers_after(1, timed).wait_at(50).is_near(3.0, 0.1)
+
+  corrected = workers_after(100, timed)
+  expect corrected.wait_at(50).is_near(timed, 0.05)
+  expect corrected.weight_for(timed).is_near(50.0, 0.5)
+  expect corrected.wait_at(1000).is_near(0.5, 0.01)
+}
+
+test "workers with no queue don't put slower jobs down to queueing" {
+  var predictor = Predictor(:worker)
+  for wait in List.filled(20, 0.1) + List.filled(20, 0.14) {
+    predictor.observe(period(200.0, 200.0, 100.0 * wait, wait))
+  }
+
+  expect predictor.forecast.correction == 1.0
+}
