@@ -1,4 +1,5 @@
 import random
+import ./predictor { WeightUnit }
 import ./rules { Limit, Ratio }
 
 // A class with so long a backlog that its wait is very nearly 1e9 / weight.
@@ -94,6 +95,32 @@ fn random_problem(seed: Int, class_count: Size, has_ratios: Bool) -> Problem {
   Problem { total, classes, rules }
 }
 
+data Kind { unit: WeightUnit, has_quiet_classes: Bool }
+
+fn each_kind() -> Kind {
+  Kind { unit: each(WeightUnit.all), has_quiet_classes: each(false, true) }
+}
+
+// A quiet class is idle, or has work but no queue. Problems that may have those also vary in what
+// earlier periods left behind.
+fn Problem.of_kind(take self, kind: Kind, seed: Int) -> Problem {
+  var rng = random.new(-1 - seed)
+  seconds = 0.25 * (16.0).pow(rng.float())
+  for edit class in @classes {
+    class.forecast.unit = kind.unit
+    if not kind.has_quiet_classes { continue }
+
+    class.is_idle = rng.chance(0.2)
+    class.has_queue = rng.chance(0.8)
+    class.last_weight = rng.between(1, @total)
+    class.forecast.seconds = seconds
+    class.forecast.correction = 0.25 * (16.0).pow(rng.float())
+    class.forecast.burstiness = 0.25 * (16.0).pow(rng.float())
+  }
+
+  self
+}
+
 // Whether the weights keep the rule. A ratio may be off by what one unit of weight is worth.
 fn keeps(rule: Rule, classes: [Standing], weights: [Int]) -> Bool {
   match rule {
@@ -113,25 +140,85 @@ fn wait_with(classes: [Standing], weights: [Int], class: Size, change: Int) -> F
   classes[class].forecast.wait_at(weights[class] + change)
 }
 
-test "no split of the weights keeps more limits than the plan does" {
-  for seed in 0..300 {
-    Problem { total, classes, rules } = random_problem(seed, 3, false)
-    var most = 0
-    for a in classes[0].minimum..total {
-      for b in classes[1].minimum..=total - a - classes[2].minimum {
-        weights = [a, b, total - a - b]
-        most =
-          max(most, rules.find_where(rule => not keeps(rule, classes, weights)) else rules.size)
-      }
-    }
-
-    expect plan(total, classes, rules).kept == most
+// Every way to divide the total among three classes that gives each its floor.
+fn all_splits(total: Int, classes: [Standing]) -> List<[Int; 3]> {
+  floors = floors_of(classes)
+  var splits = List<[Int; 3]>()
+  for a in floors[0]..total {
+    for b in floors[1]..=total - a - floors[2] { splits.push([a, b, total - a - b]) }
   }
+
+  splits
 }
 
-// A slow model, which shortens waits until every rule holds and then adds up the weights.
-fn fits(total: Int, classes: [Standing], rules: [Rule]) -> Bool {
-  var waits = classes.map(class => class.forecast.wait_at(class.minimum))
+fn floors_of(classes: [Standing]) -> List<Int> {
+  classes.map(class => if class.is_idle { 1 } else { class.minimum })
+}
+
+// Narrows the splits by each limit in turn. Returns how many limits leave any, and those splits.
+fn search_splits(problem: Problem) -> (Int, List<[Int; 3]>) {
+  var splits = all_splits(problem.total, problem.classes)
+  for at, rule in problem.rules {
+    :limit(Limit { class, seconds }) = rule else panic("only limits were drawn")
+    Standing { forecast, minimum, is_idle, .. } = problem.classes[class]
+    if is_idle {
+      most = splits.map(split => split[class]).max() else panic("some split is left")
+      splits.retain(split => split[class] >= min(minimum, most))
+    }
+
+    waits = List.filled_by(problem.total, weight => forecast.wait_at(weight))
+    keeping = splits.filter(split => waits[split[class]] <= seconds)
+    if not keeping.is_empty() { splits = keeping } else if not is_idle { return (at, splits) }
+  }
+
+  (problem.rules.size, splits)
+}
+
+test "no split of the weights keeps more limits than the plan does" {
+  kind = each_kind()
+  var overloads = 0
+  for seed in 0..300 {
+    problem = random_problem(seed, 3, false).of_kind(kind, seed)
+    (most, splits) = search_splits(problem)
+    Plan { weights, kept, .. } = plan(problem.total, problem.classes, problem.rules)
+    expect kept == most
+    expect splits.any(split => split == weights)
+    if kept < problem.rules.size { overloads += 1 }
+  }
+
+  expect 60 < overloads < 240
+}
+
+// A slow model of which goals are kept, from the rules in NOTES.md.
+data Model { floors: List<Int>, paid_for: List<Rule> = [], dormant: List<Size> = [], kept: Int = 0 }
+
+fn slow_model(problem: Problem) -> Model {
+  Problem { total, classes, rules } = problem
+  var model = Model { floors: floors_of(classes) }
+  for at, rule in rules {
+    is_idle = match rule {
+      :limit(limit) => classes[limit.class].is_idle
+      :ratio(tie) => classes[tie.first].is_idle or classes[tie.second].is_idle
+    }
+
+    if is_idle and rule is :limit(Limit { class, .. }) {
+      weights = least_weights(problem, model.floors, model.paid_for)
+      model.floors[class] = min(classes[class].minimum, weights[class] + total - weights.sum())
+    }
+
+    fits = least_weights(problem, model.floors, model.paid_for + [rule]).sum() <= total
+    if not (fits or is_idle or has_nothing_to_speed_up(classes, model, rule)) { break }
+    if fits and (rule is :limit(_) or not is_idle) { model.paid_for.push(rule) }
+    if is_idle or not fits { model.dormant.push(at) }
+    model.kept += 1
+  }
+
+  model
+}
+
+// Shortens the waits at the floors until every rule holds.
+fn longest_waits(classes: [Standing], floors: [Int], rules: [Rule]) -> List<F64> {
+  var waits = List.filled_by(classes.size, at => classes[at].forecast.wait_at(floors[at]))
   for _ in 0..classes.size + 1 {
     for rule in rules {
       match rule {
@@ -145,30 +232,42 @@ fn fits(total: Int, classes: [Standing], rules: [Rule]) -> Bool {
     }
   }
 
-  var left = total
-  for at, class in classes {
-    var weight = class.minimum
-    while weight <= left and class.forecast.wait_at(weight) > waits[at] * (1.0 + 1e-12) {
-      weight += 1
-    }
+  waits
+}
 
-    left -= weight
+// It stops counting once a weight is above the total.
+fn least_weights(problem: Problem, floors: [Int], rules: [Rule]) -> List<Int> {
+  var weights = copy floors
+  for at, wait in longest_waits(problem.classes, floors, rules) {
+    forecast = problem.classes[at].forecast
+    while weights[at] <= problem.total and forecast.wait_at(weights[at]) > wait * (1.0 + 1e-12) {
+      weights[at] += 1
+    }
   }
 
-  left >= 0
+  weights
+}
+
+// Whether the rule is a ratio that would shorten the wait of no class with a queue.
+fn has_nothing_to_speed_up(classes: [Standing], model: Model, rule: Rule) -> Bool {
+  before = longest_waits(classes, model.floors, model.paid_for)
+  after = longest_waits(classes, model.floors, model.paid_for + [rule])
+  rule is :ratio(_) and every at, class in classes {
+    not class.has_queue or after[at] >= before[at] * (1.0 - 1e-12)
+  }
 }
 
 test "the goals that are kept hold, and the next one couldn't have been added" {
+  kind = each_kind()
   var overloads = 0
   for seed in 0..2000 {
-    Problem { total, classes, rules } = random_problem(seed, 5, true)
-    Plan { weights, kept, .. } = plan(total, classes, rules)
-    expect rules[..kept].all(rule => keeps(rule, classes, weights))
-    expect fits(total, classes, rules[..kept])
-    if kept < rules.size {
-      expect not fits(total, classes, rules[..kept + 1])
-      overloads += 1
-    }
+    problem = random_problem(seed, 5, true).of_kind(kind, seed)
+    Plan { weights, kept, dormant } = plan(problem.total, problem.classes, problem.rules)
+    model = slow_model(problem)
+    expect kept == model.kept and dormant == model.dormant
+    expect model.paid_for.all(rule => keeps(rule, problem.classes, weights))
+    expect every at, floor in model.floors { weights[at] >= floor }
+    if kept < problem.rules.size { overloads += 1 }
   }
 
   expect 400 < overloads < 1600
