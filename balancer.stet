@@ -244,6 +244,10 @@ fn check_minimums(total: Int, classes: [Class]) fails SetupError {
 }
 
 fn positions_by_name(classes: [Class]) -> Map<Text, Size> fails SetupError {
+  claim if succeeds {
+    every name, at in result { at < classes.size and classes[at].name == name }
+  }
+
   var positions = Map<Text, Size>()
   for at, class in classes {
     if positions.has(class.name) { fail :duplicate_class(class.name) }

@@ -5,8 +5,10 @@
 // didn't need disagrees with those waits. The arithmetic is exact, since floats would refuse 1/3 *
 // 3/7 * 7, and a tolerance would accept ratios that are only close.
 
+part proofs/contradiction
+
 import big { Integer }
-import ./rules { Ratio, Rule }
+import ./rules { Ratio, Rule, Wait, Waits, are_in_ratio }
 
 // A ratio as seen from one of its classes: the wait of `to` is that class's times `up` / `down`.
 data Edge { rule: Size, to: Size, up: Int, down: Int }
@@ -20,23 +22,50 @@ data Step { rule: Size, from: Size }
 // Returns the positions, in order, of some ratios that contradict each other. All of them are
 // needed for the contradiction. Returns none if the ratios agree.
 pub fn find_contradiction(class_count: Size, rules: [Rule]) -> List<Size>? {
+  proved require every rule in rules { rule.is_about(class_count) }
+  claim if result is none {
+    any waits: Waits { waits.satisfy(rules) }
+  }
+
+  claim if result is not none {
+    every waits: Waits { not waits.satisfy(rules) }
+  }
+
   edges = edges_by_class(class_count, rules)
   var visits = Map<Size, Visit>(), followed = Set<Size>(), pending = List<Size>()
   for start in 0..class_count {
+    invariant pending.is_empty() and every class in 0..start { visits.has(class) }
+    invariant is_sound(rules, visits, followed) and is_covered(rules, visits, followed, pending)
+
     if visits.has(start) { continue }
     one = Integer.from_int(1)
     visits[start] = Visit { wait: Fraction { numerator: one, denominator: one }, came_by: none }
     pending.push(start)
+    proof start_is_forced(rules, start, visits[start].wait.exact())
 
     while pending.pop() is some(class) {
-      for edge in edges[class] {
+      invariant every earlier in 0..=start { visits.has(earlier) }
+      invariant is_sound(rules, visits, followed) and is_covered(rules, visits, followed, pending)
+      invariant are_forced(rules, visits, start, pending)
+
+      for at, edge in edges[class] {
+        invariant every earlier in 0..=start { visits.has(earlier) }
+        invariant is_sound(rules, visits, followed)
+        invariant is_covered(rules, visits, followed, [class] + pending)
+        invariant are_forced(rules, visits, start, [class] + pending)
+        invariant every done in edges[class][..at] { followed.has(done.rule) }
+
         if followed.has(edge.rule) { continue }
         followed.add(edge.rule)
 
         wait = visit_of(visits, class).wait.times(edge.up, edge.down)
+        proof step_is_forced(rules, start, class, edge, visits[class].wait.exact(), wait.exact())
         if visits.get(edge.to) is some(earlier) {
+          proof compare_forced(rules, start, edge.to, wait.exact(), earlier.wait.exact())
           if not wait.equals(earlier.wait) { return cycle(visits, class, edge) }
+          proof step_holds(edge, visits[class].wait.exact(), wait.exact(), earlier.wait.exact())
         } else {
+          proof step_holds(edge, visits[class].wait.exact(), wait.exact(), wait.exact())
           visits[edge.to] = Visit { wait, came_by: Step { rule: edge.rule, from: class } }
           pending.push(edge.to)
         }
@@ -44,12 +73,17 @@ pub fn find_contradiction(class_count: Size, rules: [Rule]) -> List<Size>? {
     }
   }
 
+  proof visits_satisfy(class_count, rules, visits, followed)
   none
 }
 
 fn edges_by_class(class_count: Size, rules: [Rule]) -> List<List<Edge>> {
+  claim result.size == class_count and are_edges_of(rules, rules.size, result)
+
   var edges = List.filled(class_count, List<Edge>())
   for at, rule in rules {
+    invariant edges.size == class_count and are_edges_of(rules, at, edges)
+
     :ratio(Ratio { first, second, first_part, second_part }) = rule else continue
     edges[first].push(Edge { rule: at, to: second, up: second_part, down: first_part })
     edges[second].push(Edge { rule: at, to: first, up: first_part, down: second_part })
@@ -81,9 +115,15 @@ fn visit_of(visits: Map<Size, Visit>, class: Size) -> read Visit {
 }
 
 fn Fraction.times(self, up: Int, down: Int) -> Fraction {
+  claim result.exact() == scaled(@exact(), up, down)
+
   Fraction { numerator: @numerator.mul_int(up), denominator: @denominator.mul_int(down) }
 }
 
 fn Fraction.equals(self, other: Fraction) -> Bool {
-  @numerator.mul(other.denominator) == other.numerator.mul(@denominator)
+  claim result == are_equal(@exact(), other.exact())
+
+  (left, right) = (@numerator.mul(other.denominator), other.numerator.mul(@denominator))
+  proof left.equals_by_value(right)
+  left == right
 }
