@@ -2,11 +2,13 @@
 
 pub module
 
+part terms
+
 import ./contradiction { find_contradiction }
 import ./planner { Standing, plan }
 import ./pool { Pool }
 import ./predictor { Period, Predictor }
-import ./rules { Limit, Part, Ratio, Rule }
+import ./rules { Limit, Part, Ratio, Rule, Waits, are_in_ratio }
 
 // A kind of traffic that has its own queue. While it has work, its weight is at least `minimum`.
 pub data Class { name: Text, minimum: Int = 1 }
@@ -107,6 +109,7 @@ pub type Balancer {
   claim every class in @classes { class.minimum >= 1 }
   claim @weights.size == @classes.size and @weights.sum() == @total
   claim every weight in @weights { weight >= 1 }
+  claim stand_for(@rules, @goals, @classes)
 
 // List the goals from the most important to the least. Each class starts with its minimum and an
 // even share of the rest of `total`. If a class's weight is its number of workers, pass
@@ -117,6 +120,10 @@ pub fn Balancer.new(
   goals: [Goal],
   unit: WeightUnit = :share,
 ) -> Balancer fails SetupError {
+  // A setup is accepted exactly if it's well formed, and some waits are in all of its ratios.
+  claim succeeds == (is_well_formed(total, classes, goals) and ratios_agree(classes, goals))
+  claim if fails and is_well_formed(total, classes, goals) { fails :contradictory_ratios(_) }
+
   claim if succeeds {
     result.total == total and result.classes == classes and result.goals == goals
   }
@@ -128,6 +135,8 @@ pub fn Balancer.new(
   check_minimums(total, classes)
   positions = positions_by_name(classes)
   rules = goals.map(goal => rule_for(goal, positions))
+  prove every goal in goals { goal.is_well_formed(classes) }
+  proof same_ratios(rules, goals, classes)
   if find_contradiction(classes.size, rules) is some(blamed) {
     fail :contradictory_ratios(blamed.map(at => goals[at]))
   }
@@ -244,12 +253,15 @@ fn check_minimums(total: Int, classes: [Class]) fails SetupError {
 }
 
 fn positions_by_name(classes: [Class]) -> Map<Text, Size> fails SetupError {
-  claim if succeeds {
-    every name, at in result { at < classes.size and classes[at].name == name }
-  }
+  claim succeeds == have_distinct_names(classes)
+  claim if succeeds { are_positions(result, classes) }
 
   var positions = Map<Text, Size>()
   for at, class in classes {
+    invariant have_distinct_names(classes[..at])
+    invariant every name, place in positions { place < at and classes[place].name == name }
+    invariant every place in 0..at { positions.get(classes[place].name) == place }
+
     if positions.has(class.name) { fail :duplicate_class(class.name) }
     positions[class.name] = at
   }
