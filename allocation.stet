@@ -55,10 +55,18 @@ pub fn Allocation.tie(edit self, first: Size, second: Size) {
 // returns false.
 pub fn Allocation.reach(edit self, class: Size, wait: F64) -> Bool {
   scale = wait / @aims[class]
-  if @cost(class, scale) > @pool.spare { return false }
-  @pay_toward(class, scale, @pool.spare)
-  @scale_aims(class, min(scale, 1.0))
-  true
+  @buy(class, scale, @shortfalls(class, scale))
+}
+
+// Does what `reach` does, but works out the class's own weight from `wait` itself. Going by way of
+// a scale can round it to one unit more or less than it needs.
+pub fn Allocation.reach_exactly(edit self, class: Size, wait: F64) -> Bool {
+  scale = wait / @aims[class]
+  dues = @group(class).map(member => {
+    if member == class { @shortfall_for(class, wait) } else { @shortfall(member, scale) }
+  })
+
+  @buy(class, scale, dues)
 }
 
 // Spends exactly `units` on a class's group, and shortens its aims by as much as that buys.
@@ -70,8 +78,8 @@ pub fn Allocation.spend(edit self, class: Size, units: Int) {
 
   // Several classes may need their next unit at the same scale, and the remainder goes to those.
   remainder = units - Int(@cost(class, scale))
-  @pay_toward(class, scale, units)
-  @pay_toward(class, too_costly, remainder)
+  @pay(class, @shortfalls(class, scale), units)
+  @pay(class, @shortfalls(class, too_costly), remainder)
   @scale_aims(class, scale)
 }
 
@@ -90,19 +98,32 @@ pub fn Allocation.cost(self, class: Size, scale: F64) -> i128 {
   @group(class).sum(member => i128(@shortfall(member, scale)))
 }
 
-fn Allocation.shortfall(self, class: Size, scale: F64) -> Int {
-  if scale >= 1.0 { return 0 }
-  needed = @forecasts[class].weight_for(@aims[class] * scale).ceil()
+fn Allocation.shortfalls(self, class: Size, scale: F64) -> List<Int> {
+  @group(class).map(member => @shortfall(member, scale))
+}
 
+fn Allocation.shortfall(self, class: Size, scale: F64) -> Int {
+  if scale >= 1.0 { 0 } else { @shortfall_for(class, @aims[class] * scale) }
+}
+
+fn Allocation.shortfall_for(self, class: Size, wait: F64) -> Int {
   // No pool has this much to spare, since its classes hold at least one unit.
-  weight = needed.to_int() else return Int.max_value()
+  weight = @forecasts[class].weight_for(wait).ceil().to_int() else return Int.max_value()
   max(weight - @pool.weights[class], 0)
 }
 
-fn Allocation.pay_toward(edit self, class: Size, scale: F64, most: Int) {
+// Scales a group's aims, if there's enough to spare for what each of its classes is due.
+fn Allocation.buy(edit self, class: Size, scale: F64, dues: [Int]) -> Bool {
+  if dues.sum(due => i128(due)) > @pool.spare { return false }
+  @pay(class, dues, @pool.spare)
+  @scale_aims(class, min(scale, 1.0))
+  true
+}
+
+fn Allocation.pay(edit self, class: Size, dues: [Int], most: Int) {
   var left = most
-  for member in copy @group(class) {
-    units = min(@shortfall(member, scale), left)
+  for at, member in @groups[@group_of[class]] {
+    units = min(dues[at], left)
     @pool.give(member, units)
     left -= units
   }

@@ -99,7 +99,7 @@ fn keep_rules(
 fn keep_limit(edit allocation: Allocation, class: Standing, limit: Limit) -> Verdict {
   // Work may arrive at any time, so even an idle class holds what it would need, if that fits.
   return_minimum(edit allocation, limit.class, class)
-  is_reached = allocation.reach(limit.class, limit.seconds)
+  is_reached = allocation.reach_exactly(limit.class, limit.seconds)
   if class.is_idle { :dormant } else if is_reached { :met } else { :out_of_reach }
 }
 

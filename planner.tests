@@ -287,3 +287,14 @@ test "no goal, kept or set aside, takes workers that it can't use from a backlog
   weights = plan(100, classes, rules).weights
   expect weights[0] <= 21 and weights[1] <= 21
 }
+
+test "rounding never decides whether a limit is kept" {
+  class = working(16.0, each(0.0, 7.0, 1e4))
+  for total in 1..=20 {
+    // All of the workers are just enough for this wait, and not for the float below it.
+    wait = class.forecast.wait_at(total)
+    for (seconds, kept) in [(wait, 1), (F64.from_bits(wait.bits() - 1), 0)] {
+      expect plan(total, [class], [:limit(Limit { class: 0, seconds })]).kept == kept
+    }
+  }
+}
