@@ -11,12 +11,39 @@ import ./predictor { Forecast }
 pub type Allocation {
   pub readonly pool: Pool,
   pub readonly aims: List<F64>,
-  forecasts: List<Forecast>,
+  pub readonly forecasts: List<Forecast>,
   group_of: List<Size>,
   groups: List<List<Size>>,
 }
+  claim @aims.size == @pool.weights.size and @forecasts.size == @aims.size
+  claim @group_of.size == @aims.size and is_grouping(@group_of, @groups)
+  // Weight that a class has been given is never taken back.
+  claim every method {
+    @pool.follows(old @pool) and identical(@forecasts, old @forecasts)
+  }
+  claim every method except [tie] { @group_of == old @group_of and @groups == old @groups }
+
+// Each class is in the group that `group_of` says, and in no other.
+spec fn is_grouping(group_of: [Size], groups: [List<Size>]) -> Bool {
+  groups.size == group_of.size
+    and every class, group in group_of {
+      group < groups.size and any member in groups[group] { member == class }
+    }
+    and every at, group in groups {
+      every member in group { member < group_of.size and group_of[member] == at }
+    }
+}
+
+pub spec fn Allocation.has_no_ties(self) -> Bool {
+  every group in @groups { group.size == 1 }
+}
 
 pub fn Allocation.new(take pool: Pool, take forecasts: List<Forecast>) -> Allocation {
+  proved require forecasts.size == pool.weights.size
+  claim identical(result.pool, old pool)
+    and identical(result.forecasts, old forecasts)
+    and result.has_no_ties()
+
   count = forecasts.size
   aims = List.filled_by(count, class => forecasts[class].wait_at(pool.weights[class]))
   Allocation {
@@ -61,6 +88,21 @@ pub fn Allocation.reach(edit self, class: Size, wait: F64) -> Bool {
 // Does what `reach` does, but works out the class's own weight from `wait` itself. Going by way of
 // a scale can round it to one unit more or less than it needs.
 pub fn Allocation.reach_exactly(edit self, class: Size, wait: F64) -> Bool {
+  proved require class < @aims.size
+  claim if result { @forecasts[class].is_enough(@pool.weights[class], wait) }
+
+  // With no ties, it's only refused if all that's spare wouldn't do, and takes no more than it
+  // needs.
+  claim if @has_no_ties() {
+    result == @forecasts[class].is_enough(old @pool.weights[class] + old @pool.spare, wait)
+  }
+
+  claim every enough: Int {
+    if @has_no_ties() and @forecasts[class].is_enough(enough, wait) {
+      @pool.only_raises(old @pool, class, enough)
+    }
+  }
+
   scale = wait / @aims[class]
   dues = @group(class).map(member => {
     if member == class { @shortfall_for(class, wait) } else { @shortfall(member, scale) }
@@ -72,6 +114,9 @@ pub fn Allocation.reach_exactly(edit self, class: Size, wait: F64) -> Bool {
 // Spends exactly `units` on a class's group, and shortens its aims by as much as that buys.
 pub fn Allocation.spend(edit self, class: Size, units: Int) {
   require 0 <= units <= @pool.spare
+  claim if @has_no_ties() and class < @aims.size {
+    @pool.only_raises(old @pool, class, old @pool.weights[class] + units)
+  }
 
   if units == 0 { return }
   (too_costly, scale) = bisect(0.0, 1.0, tried => @cost(class, tried) <= units)
@@ -108,12 +153,15 @@ fn Allocation.shortfall(self, class: Size, scale: F64) -> Int {
 
 fn Allocation.shortfall_for(self, class: Size, wait: F64) -> Int {
   // No pool has this much to spare, since its classes hold at least one unit.
-  weight = @forecasts[class].weight_for(wait).ceil().to_int() else return Int.max_value()
+  weight = @forecasts[class].whole_weight_for(wait) else return Int.max_value()
   max(weight - @pool.weights[class], 0)
 }
 
 // Scales a group's aims, if there's enough to spare for what each of its classes is due.
 fn Allocation.buy(edit self, class: Size, scale: F64, dues: [Int]) -> Bool {
+  proved require class < @aims.size and dues.size == @group(class).size
+  proved require every due in dues { due >= 0 }
+
   if dues.sum(due => i128(due)) > @pool.spare { return false }
   @pay(class, dues, @pool.spare)
   @scale_aims(class, min(scale, 1.0))
@@ -121,6 +169,19 @@ fn Allocation.buy(edit self, class: Size, scale: F64, dues: [Int]) -> Bool {
 }
 
 fn Allocation.pay(edit self, class: Size, dues: [Int], most: Int) {
+  proved require class < @aims.size and dues.size == @group(class).size
+  proved require 0 <= most <= @pool.spare and every due in dues { due >= 0 }
+  claim @pool.spare == old @pool.spare - min(dues.sum(), most)
+  claim if dues.sum() <= most {
+    every at, member in @group(class) {
+      @pool.weights[member] >= old @pool.weights[member] + dues[at]
+    }
+  }
+
+  claim every other, weight in @pool.weights {
+    @group(class).has(other) or weight == old @pool.weights[other]
+  }
+
   var left = most
   for at, member in @groups[@group_of[class]] {
     units = min(dues[at], left)

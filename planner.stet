@@ -8,7 +8,7 @@
 // its best scale until every group has all that it can use.
 
 import ./allocation { Allocation }
-import ./pool { Pool }
+import ./pool { Pool, is_at_most }
 import ./predictor { Forecast }
 import ./rules { Limit, Ratio, Rule }
 
@@ -47,29 +47,85 @@ type Verdict = met | dormant | out_of_reach
 // What a rule asks for, given the aims so far.
 data Demand { class: Size, wait: F64 }
 
+// Whether the rule isn't a limit on a class that has work, or else that class has the weight that
+// it needs.
+spec fn is_paid_for(rule: Rule, classes: [Standing], weights: [Int]) -> Bool {
+  if rule is :limit(limit) {
+    classes.get(limit.class) is some(class)
+      and weights.get(limit.class) is some(weight)
+      and (class.is_idle or class.forecast.is_enough(weight, limit.seconds))
+  } else {
+    true
+  }
+}
+
+// Whether the first `count` rules are all limits, and `split` is enough for those and for the
+// minimums.
+pub spec fn meets_limits(split: [Int], classes: [Standing], rules: [Rule], count: Int) -> Bool {
+  split.size == classes.size
+    and count <= rules.size
+    and every at, class in classes {
+      split[at] >= if class.is_idle { 1 } else { class.minimum }
+    }
+    and every at in 0..count {
+      rules[at] is :limit(limit)
+        and classes.get(limit.class) is some(class)
+        and split[limit.class] >= class.minimum
+        and class.forecast.is_enough(split[limit.class], limit.seconds)
+    }
+}
+
+spec fn is_for(allocation: Allocation, classes: [Standing]) -> Bool {
+  allocation.forecasts.size == classes.size
+    and every at, class in classes { identical(allocation.forecasts[at], class.forecast) }
+}
+
 pub fn plan(total: Int, classes: [Standing], rules: [Rule]) -> Plan {
   require classes.size > 0 and classes.sum(class => class.minimum) <= total
   require every class in classes { class.minimum >= 1 }
+  proved require every rule in rules { rule.is_about(classes.size) }
   claim result.weights.size == classes.size and result.weights.sum() == total
   claim every at, class in classes {
     result.weights[at] >= if class.is_idle { 1 } else { class.minimum }
   }
 
-  claim result.kept <= rules.size
+  claim result.kept <= rules.size and every at in result.dormant { at < result.kept }
+  claim every at in 0..result.kept { is_paid_for(rules[at], classes, result.weights) }
+  claim every split: List<Int> {
+    if meets_limits(split, classes, rules, result.kept + 1) { split.sum() > total }
+  }
 
   pool = Pool.new(total, classes.map(class => if class.is_idle { 1 } else { class.minimum }))
   var allocation = Allocation(pool, classes.map(class => class.forecast))
 
   (kept, dormant) = keep_rules(edit allocation, classes, rules)
+  spec paid = allocation.pool
   for rule in rules[..kept] {
+    invariant allocation.pool.follows(paid)
+
     if rule is :limit(limit) { add_margin(edit allocation, limit, classes[limit.class]) }
   }
 
   if rules.get(kept) is some(rule) { relax(edit allocation, rule) }
-  for at, class in classes { return_minimum(edit allocation, at, class) }
+  for at, class in classes {
+    invariant allocation.pool.follows(paid)
+
+    return_minimum(edit allocation, at, class)
+  }
+
   relieve_backlogs(edit allocation, classes)
   divide_spare(edit allocation)
-  Plan { weights: allocation.pool.finish(), kept, dormant }
+
+  weights = allocation.pool.finish()
+  proof stays_paid_for(rules, classes, paid.weights, weights)
+  Plan { weights, kept, dormant }
+}
+
+proof fn stays_paid_for(rules: [Rule], classes: [Standing], weights: [Int], more: [Int]) {
+  require is_at_most(weights, more)
+  claim every rule in rules {
+    if is_paid_for(rule, classes, weights) { is_paid_for(rule, classes, more) }
+  }
 }
 
 // Pays for the rules in order. Returns how many come before the first that's out of reach, and
@@ -79,8 +135,33 @@ fn keep_rules(
   classes: [Standing],
   rules: [Rule],
 ) -> (Size, List<Size>) {
+  proved require is_for(allocation, classes) and allocation.has_no_ties()
+  proved require every rule in rules { rule.is_about(classes.size) }
+  proved require every at, class in classes {
+    allocation.pool.weights[at] == if class.is_idle { 1 } else { class.minimum }
+  }
+
+  claim allocation.pool.follows(old allocation.pool)
+  claim result.0 <= rules.size and every at in result.1 { at < result.0 }
+  claim every at in 0..result.0 { is_paid_for(rules[at], classes, allocation.pool.weights) }
+  claim every split: List<Int> {
+    if meets_limits(split, classes, rules, result.0 + 1) { split.sum() > allocation.pool.total }
+  }
+
   var dormant = List<Size>()
   for at, rule in rules {
+    invariant is_for(allocation, classes) and allocation.pool.follows(old allocation.pool)
+    invariant every earlier in dormant { earlier < at }
+    invariant every earlier in 0..at {
+      is_paid_for(rules[earlier], classes, allocation.pool.weights)
+    }
+
+    invariant every split: List<Int> {
+      if meets_limits(split, classes, rules, at + 1) {
+        allocation.has_no_ties() and is_at_most(allocation.pool.weights, split)
+      }
+    }
+
     verdict = match rule {
       :limit(limit) => keep_limit(edit allocation, classes[limit.class], limit)
       :ratio(ratio) => keep_ratio(edit allocation, classes, ratio)
@@ -97,6 +178,25 @@ fn keep_rules(
 }
 
 fn keep_limit(edit allocation: Allocation, class: Standing, limit: Limit) -> Verdict {
+  proved require limit.class < allocation.aims.size
+    and identical(allocation.forecasts[limit.class], class.forecast)
+  claim allocation.pool.follows(old allocation.pool)
+  claim result is :out_of_reach
+    or class.is_idle
+    or class.forecast.is_enough(allocation.pool.weights[limit.class], limit.seconds)
+
+  // It stays within any split that's enough for this limit and the earlier ones.
+  claim every split: List<Int> {
+    if (old allocation).has_no_ties()
+        and is_at_most(old allocation.pool.weights, split)
+        and split[limit.class] >= class.minimum
+        and class.forecast.is_enough(split[limit.class], limit.seconds) {
+      allocation.has_no_ties()
+        and is_at_most(allocation.pool.weights, split)
+        and (result is not :out_of_reach or split.sum() > allocation.pool.total)
+    }
+  }
+
   // Work may arrive at any time, so even an idle class holds what it would need, if that fits.
   return_minimum(edit allocation, limit.class, class)
   is_reached = allocation.reach_exactly(limit.class, limit.seconds)
@@ -196,6 +296,8 @@ fn divide_spare(edit allocation: Allocation) {
 
 // Spends `units` on the leaders' groups, unless every share is 0.
 fn spend_in_proportion(edit allocation: Allocation, units: Int, leaders: [Size], shares: [i128]) {
+  claim allocation.pool.follows(old allocation.pool)
+
   var units_left = units, shares_left = shares.sum()
   for at, share in shares {
     if share == 0 { continue }

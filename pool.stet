@@ -23,7 +23,8 @@ pub fn Pool.new(total: Int, floors: [Int]) -> Pool {
 pub fn Pool.give(edit self, class: Size, units: Int) {
   require class < @weights.size and 0 <= units <= @spare
   claim @total == old @total and @floors == old @floors
-  claim @spare == old @spare - units and @weights[class] == old @weights[class] + units
+  claim @spare == old @spare - units
+  claim @weights == (old @weights).with_item_at(class, old @weights[class] + units)
 
   @weights[class] += units
   @spare -= units
@@ -33,8 +34,25 @@ pub fn Pool.give(edit self, class: Size, units: Int) {
 pub fn Pool.finish(take self) -> List<Int> {
   claim result.sum() == (old self).total and result.size == (old self).floors.size
   claim every class, floor in (old self).floors { result[class] >= floor }
+  claim is_at_most((old self).weights, result)
 
   count = @weights.size
   for class in 0..count { @give(class, @spare.ceil_div(count - class)) }
   @weights
+}
+
+// Whether it's an `earlier` pool, or one that has since given out more.
+pub spec fn Pool.follows(self, earlier: Pool) -> Bool {
+  @total == earlier.total and @floors == earlier.floors and is_at_most(earlier.weights, @weights)
+}
+
+// Whether only one class has been given weight since `earlier`, and not to more than `most`.
+pub spec fn Pool.only_raises(self, earlier: Pool, class: Int, most: Int) -> Bool {
+  @weights.size == earlier.weights.size and every at, weight in @weights {
+    weight == earlier.weights[at] or (at == class and weight <= most)
+  }
+}
+
+pub spec fn is_at_most(weights: [Int], others: [Int]) -> Bool {
+  weights.size == others.size and every class, weight in weights { weight <= others[class] }
 }

@@ -92,6 +92,14 @@ pub fn Forecast.weight_for(self, wait: F64) -> F64 {
   }
 }
 
+// Whether a whole weight is at least what the forecast asks for this wait.
+pub spec fn Forecast.is_enough(self, weight: Int, wait: F64) -> Bool {
+  @whole_weight_for(wait) is some(needed) and needed <= weight
+}
+
+// This is none if no Int is enough.
+pub fn Forecast.whole_weight_for(self, wait: F64) -> Int? { @weight_for(wait).ceil().to_int() }
+
 // The inverse of weight_for.
 pub fn Forecast.wait_at(self, weight: Int) -> F64 {
   match @unit {
