@@ -177,6 +177,25 @@ pub fn Balancer.update(edit self, elapsed: Duration, reports: [Report]) -> Tunin
       and result.set_aside == @goals[@goals.size - result.set_aside.size..]
   }
 
+  // A kept limit on a class that had work gets the weight that it's predicted to need.
+  claim if succeeds {
+    every at in 0..@goals.size - result.set_aside.size {
+      if @goals[at] is :limit(name, wait) and reports[place_of(name, @classes)].has_work() {
+        @is_enough(result.weights, name, wait)
+      }
+    }
+  }
+
+  // If the goals down to the first that's set aside are all limits, no split of the total is
+  // predicted to meet them all.
+  claim if succeeds {
+    every split: List<Int> {
+      if @meets_limits(split, reports, @goals.size - result.set_aside.size + 1) {
+        split.sum() > @total
+      }
+    }
+  }
+
   // Each class's forecast is for a period as long as this one.
   claim if succeeds {
     every predictor in @predictors {
@@ -198,6 +217,7 @@ pub fn Balancer.update(edit self, elapsed: Duration, reports: [Report]) -> Tunin
   })
 
   chosen = plan(@total, standings, @rules)
+  proof same_limits(self, reports, standings, chosen.kept + 1)
   @weights = chosen.weights
   Tuning {
     weights: @weights,

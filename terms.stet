@@ -48,6 +48,32 @@ spec fn are_in_ratios(waits: Waits, classes: [Class], goals: [Goal]) -> Bool {
   }
 }
 
+spec fn Report.has_work(self) -> Bool { @backlog > 0 or @arrivals > 0 or @completions > 0 }
+
+// Whether the split gives the named class the weight that it's predicted to need for this wait.
+spec fn Balancer.is_enough(self, split: [Int], name: Str, wait: Duration) -> Bool {
+  at = place_of(name, @classes)
+  at < split.size
+    and at < @predictors.size
+    and @predictors[at].forecast.is_enough(split[at], wait.float_seconds())
+}
+
+// Whether the first `count` goals are all limits, and the split is enough for them. It also has to
+// give their classes, and any that had work, their minimums.
+spec fn Balancer.meets_limits(self, split: [Int], reports: [Report], count: Int) -> Bool {
+  split.size == @classes.size
+    and reports.size == @classes.size
+    and count <= @goals.size
+    and every at, class in @classes {
+      split[at] >= if reports[at].has_work() { class.minimum } else { 1 }
+    }
+    and every at in 0..count {
+      @goals[at] is :limit(name, wait)
+        and @is_enough(split, name, wait)
+        and split[place_of(name, @classes)] >= @classes[place_of(name, @classes)].minimum
+    }
+}
+
 spec fn are_positions(positions: Map<Text, Size>, classes: [Class]) -> Bool {
   every class in classes { positions.has(class.name) }
     and every name, at in positions { at < classes.size and at == place_of(name, classes) }
@@ -76,4 +102,19 @@ spec fn stands_for(rule: Rule, goal: Goal, classes: [Class]) -> Bool {
 proof fn same_ratios(rules: [Rule], goals: [Goal], classes: [Class]) {
   require stand_for(rules, goals, classes)
   claim every waits: Waits { waits.satisfy(rules) == are_in_ratios(waits, classes, goals) }
+}
+
+proof fn same_limits(balancer: Balancer, reports: [Report], standings: [Standing], count: Int) {
+  require standings.size == balancer.classes.size and reports.size == standings.size
+  require every at, standing in standings {
+    standing.minimum == balancer.classes[at].minimum
+      and standing.is_idle != reports[at].has_work()
+      and identical(standing.forecast, balancer.predictors[at].forecast)
+  }
+
+  claim every split: List<Int> {
+    if balancer.meets_limits(split, reports, count) {
+      planner.meets_limits(split, standings, balancer.rules, count)
+    }
+  }
 }
