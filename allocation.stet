@@ -56,10 +56,18 @@ pub fn Allocation.new(take pool: Pool, take forecasts: List<Forecast>) -> Alloca
 }
 
 // The classes that are tied to this one, including itself.
-pub fn Allocation.group(self, class: Size) -> [Size] { @groups[@group_of[class]] }
+pub fn Allocation.group(self, class: Size) -> [Size] {
+  proved require class < @aims.size
+  claim never panics
+  claim every member in result { member < @aims.size }
+
+  @groups[@group_of[class]]
+}
 
 // One class from each group.
 pub fn Allocation.leaders(self) -> List<Size> {
+  claim every leader in result { leader < @aims.size }
+
   @groups.filter(group => not group.is_empty()).map(group => group[0])
 }
 
@@ -69,6 +77,9 @@ pub fn Allocation.are_tied(self, first: Size, second: Size) -> Bool {
 
 // Fixes the ratio between two classes' aims at what it is now.
 pub fn Allocation.tie(edit self, first: Size, second: Size) {
+  proved require first < @aims.size and second < @aims.size
+  claim never panics
+
   if @are_tied(first, second) { return }
   var into = @group_of[first], from = @group_of[second]
   if @groups[into].size < @groups[from].size { swap(edit into, edit from) }
@@ -81,6 +92,9 @@ pub fn Allocation.tie(edit self, first: Size, second: Size) {
 // Brings a class's aim down to `wait`. If that costs more than is spare, it changes nothing and
 // returns false.
 pub fn Allocation.reach(edit self, class: Size, wait: F64) -> Bool {
+  proved require class < @aims.size
+  claim never panics
+
   scale = wait / @aims[class]
   @buy(class, scale, @shortfalls(class, scale))
 }
@@ -89,6 +103,7 @@ pub fn Allocation.reach(edit self, class: Size, wait: F64) -> Bool {
 // a scale can round it to one unit more or less than it needs.
 pub fn Allocation.reach_exactly(edit self, class: Size, wait: F64) -> Bool {
   proved require class < @aims.size
+  claim never panics
   claim if result { @forecasts[class].is_enough(@pool.weights[class], wait) }
 
   // With no ties, it's only refused if all that's spare wouldn't do, and takes no more than it
@@ -114,7 +129,10 @@ pub fn Allocation.reach_exactly(edit self, class: Size, wait: F64) -> Bool {
 // Spends exactly `units` on a class's group, and shortens its aims by as much as that buys.
 pub fn Allocation.spend(edit self, class: Size, units: Int) {
   require 0 <= units <= @pool.spare
-  claim if @has_no_ties() and class < @aims.size {
+  proved require class < @aims.size
+  claim never panics
+  claim @pool.spare >= old @pool.spare - units
+  claim if @has_no_ties() {
     @pool.only_raises(old @pool, class, old @pool.weights[class] + units)
   }
 
@@ -130,6 +148,9 @@ pub fn Allocation.spend(edit self, class: Size, units: Int) {
 
 // The smallest scale that's worth paying for. A group can't speed up once one of its classes can't.
 pub fn Allocation.best_scale(self, class: Size) -> F64 {
+  proved require class < @aims.size
+  claim never panics
+
   var scale = 0.0
   for member in @group(class) {
     scale = max(scale, @forecasts[member].best_wait() / @aims[member])
@@ -140,10 +161,17 @@ pub fn Allocation.best_scale(self, class: Size) -> F64 {
 
 // The weight that it would take to multiply the aims of a class's group by `scale`.
 pub fn Allocation.cost(self, class: Size, scale: F64) -> i128 {
+  proved require class < @aims.size
+  claim never panics
+  claim result >= 0 and result == @shortfalls(class, scale).sum()
+
   @group(class).sum(member => i128(@shortfall(member, scale)))
 }
 
 fn Allocation.shortfalls(self, class: Size, scale: F64) -> List<Int> {
+  proved require class < @aims.size
+  claim never panics
+
   @group(class).map(member => @shortfall(member, scale))
 }
 
@@ -154,7 +182,8 @@ fn Allocation.shortfall(self, class: Size, scale: F64) -> Int {
 fn Allocation.shortfall_for(self, class: Size, wait: F64) -> Int {
   // No pool has this much to spare, since its classes hold at least one unit.
   weight = @forecasts[class].whole_weight_for(wait) else return Int.max_value()
-  max(weight - @pool.weights[class], 0)
+  held = @pool.weights[class]
+  max(weight, held) - held
 }
 
 // Scales a group's aims, if there's enough to spare for what each of its classes is due.
@@ -171,6 +200,7 @@ fn Allocation.buy(edit self, class: Size, scale: F64, dues: [Int]) -> Bool {
 fn Allocation.pay(edit self, class: Size, dues: [Int], most: Int) {
   proved require class < @aims.size and dues.size == @group(class).size
   proved require 0 <= most <= @pool.spare and every due in dues { due >= 0 }
+  claim never panics
   claim @pool.spare == old @pool.spare - min(dues.sum(), most)
   claim if dues.sum() <= most {
     every at, member in @group(class) {

@@ -156,6 +156,8 @@ pub fn Balancer.update(edit self, elapsed: Duration, reports: [Report]) -> Tunin
         or (report.mean_wait is some(wait) and wait < 0s)
     })
 
+  claim never panics except [duration]
+  claim terminates
   claim if fails { identical(self, old self) }
   claim @total == old @total and @classes == old @classes and @goals == old @goals
   claim if succeeds {
@@ -208,27 +210,43 @@ pub fn Balancer.update(edit self, elapsed: Duration, reports: [Report]) -> Tunin
     @predictors[at].observe(report.period(elapsed, @weights[at]))
   }
 
-  standings = List.filled_by(@classes.size, at => Standing {
-    minimum: @classes[at].minimum,
-    last_weight: @weights[at],
-    forecast: @predictors[at].forecast,
-    is_idle: reports[at].is_idle(),
-    has_queue: @predictors[at].has_queue(),
-  })
-
+  standings = @standings(reports)
   chosen = plan(@total, standings, @rules)
   proof same_limits(self, reports, standings, chosen.kept + 1)
   @weights = chosen.weights
   Tuning {
     weights: @weights,
     set_aside: @goals[chosen.kept..],
-    dormant: chosen.dormant.map(at => @goals[at]),
+    dormant: goals_at(@goals, chosen.dormant),
     measured_waits: @predictors.map(predictor => predictor.measured_wait.map(duration)),
-    predicted_waits: List.filled_by(
-      @weights.size,
-      at => duration(standings[at].forecast.wait_at(@weights[at])),
-    ),
+    predicted_waits: @predicted_waits(),
   }
+}
+
+fn Balancer.standings(self, reports: [Report]) -> List<Standing> {
+  proved require reports.size == @classes.size
+  claim never panics
+
+  List.filled_by(@classes.size, at => Standing {
+    minimum: @classes[at].minimum,
+    last_weight: @weights[at],
+    forecast: @predictors[at].forecast,
+    is_idle: reports[at].is_idle(),
+    has_queue: @predictors[at].has_queue(),
+  })
+}
+
+fn Balancer.predicted_waits(self) -> List<Duration> {
+  claim never panics except [duration]
+
+  List.filled_by(@weights.size, at => duration(@predictors[at].forecast.wait_at(@weights[at])))
+}
+
+fn goals_at(goals: [Goal], positions: [Size]) -> List<Goal> {
+  proved require every at in positions { at < goals.size }
+  claim never panics
+
+  positions.map(at => goals[at])
 }
 
 fn check_reports(classes: [Class], elapsed: Duration, reports: [Report]) fails ReportError {

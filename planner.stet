@@ -84,6 +84,7 @@ pub fn plan(total: Int, classes: [Standing], rules: [Rule]) -> Plan {
   require classes.size > 0 and classes.sum(class => class.minimum) <= total
   require every class in classes { class.minimum >= 1 }
   proved require every rule in rules { rule.is_about(classes.size) }
+  claim never panics
   claim result.weights.size == classes.size and result.weights.sum() == total
   claim every at, class in classes {
     result.weights[at] >= if class.is_idle { 1 } else { class.minimum }
@@ -141,6 +142,7 @@ fn keep_rules(
     allocation.pool.weights[at] == if class.is_idle { 1 } else { class.minimum }
   }
 
+  claim never panics
   claim allocation.pool.follows(old allocation.pool)
   claim result.0 <= rules.size and every at in result.1 { at < result.0 }
   claim every at in 0..result.0 { is_paid_for(rules[at], classes, allocation.pool.weights) }
@@ -204,6 +206,11 @@ fn keep_limit(edit allocation: Allocation, class: Standing, limit: Limit) -> Ver
 }
 
 fn keep_ratio(edit allocation: Allocation, classes: [Standing], ratio: Ratio) -> Verdict {
+  proved require classes.size == allocation.aims.size
+  proved require ratio.first < classes.size and ratio.second < classes.size
+  claim never panics
+  claim allocation.pool.follows(old allocation.pool)
+
   if classes[ratio.first].is_idle or classes[ratio.second].is_idle { return :dormant }
 
   // Setup has checked that this ratio agrees with the ones that tied its classes.
@@ -223,8 +230,14 @@ fn keep_ratio(edit allocation: Allocation, classes: [Standing], ratio: Ratio) ->
 
 // Gives an idle class back as much of its minimum as is spare. The others already have theirs.
 fn return_minimum(edit allocation: Allocation, at: Size, class: Standing) {
-  lent = class.minimum - allocation.pool.weights[at]
-  if lent > 0 { allocation.spend(at, min(lent, allocation.pool.spare)) }
+  proved require at < allocation.aims.size
+  claim never panics
+  claim allocation.pool.follows(old allocation.pool)
+
+  held = allocation.pool.weights[at]
+  if held < class.minimum {
+    allocation.spend(at, min(class.minimum - held, allocation.pool.spare))
+  }
 }
 
 fn demand_of(rule: Rule, allocation: Allocation) -> Demand {
@@ -244,6 +257,10 @@ fn demand_of(rule: Rule, allocation: Allocation) -> Demand {
 }
 
 fn add_margin(edit allocation: Allocation, limit: Limit, class: Standing) {
+  proved require limit.class < allocation.aims.size
+  claim never panics
+  claim allocation.pool.follows(old allocation.pool)
+
   held = (F64(class.last_weight) * slowest_release).to_int_clamped(1)
   fixed = class.forecast.fixed_wait()
   wanted = min(fixed + (limit.seconds - fixed) * margin, class.forecast.wait_at(held))
@@ -255,6 +272,10 @@ fn add_margin(edit allocation: Allocation, limit: Limit, class: Standing) {
 
 // Comes as close as it can to a rule that's set aside.
 fn relax(edit allocation: Allocation, rule: Rule) {
+  proved require rule.is_about(allocation.aims.size)
+  claim never panics
+  claim allocation.pool.follows(old allocation.pool)
+
   class = demand_of(rule, allocation).class
   usable = allocation.cost(class, allocation.best_scale(class) * relaxed_slack)
   allocation.spend(class, Int(min(usable, i128(allocation.pool.spare))))
@@ -265,17 +286,26 @@ fn relax(edit allocation: Allocation, rule: Rule) {
 
 // Sends spare weight where work is piling up, whether or not a goal asks for it.
 fn relieve_backlogs(edit allocation: Allocation, classes: [Standing]) {
-  leaders = allocation.leaders().filter(leader => not classes[leader].is_idle)
+  proved require classes.size == allocation.aims.size
+  claim allocation.pool.follows(old allocation.pool)
+  claim never panics
+
+  leaders = allocation.leaders()
+  prove every leader in leaders { leader < classes.size }
   wants = leaders.map(leader => {
+    if classes[leader].is_idle { return 0 }
     scale = relieving_scale(allocation, classes, leader)
-    min(allocation.cost(leader, scale), i128(Int.max_value()))
+    Int(min(allocation.cost(leader, scale), i128(Int.max_value())))
   })
 
-  units = Int(min(wants.sum(), i128(allocation.pool.spare)))
+  units = Int(min(wants.sum(want => i128(want)), i128(allocation.pool.spare)))
   spend_in_proportion(edit allocation, units, leaders, wants)
 }
 
 fn relieving_scale(allocation: Allocation, classes: [Standing], leader: Size) -> F64 {
+  proved require classes.size == allocation.aims.size and leader < classes.size
+  claim never panics
+
   // An idle worker helps nobody else, so none is left over while any class could use it.
   if classes[leader].forecast.unit is :worker { return allocation.best_scale(leader) }
 
@@ -289,21 +319,39 @@ fn relieving_scale(allocation: Allocation, classes: [Standing], leader: Size) ->
 
 // Gives each group a share of what's spare by its number of classes, which keeps its ratios.
 fn divide_spare(edit allocation: Allocation) {
+  claim never panics
+  claim allocation.pool.follows(old allocation.pool)
+
   leaders = allocation.leaders()
-  sizes = leaders.map(leader => i128(allocation.group(leader).size))
+  sizes = leaders.map(leader => Int(allocation.group(leader).size))
   spend_in_proportion(edit allocation, allocation.pool.spare, leaders, sizes)
 }
 
 // Spends `units` on the leaders' groups, unless every share is 0.
-fn spend_in_proportion(edit allocation: Allocation, units: Int, leaders: [Size], shares: [i128]) {
+fn spend_in_proportion(edit allocation: Allocation, units: Int, leaders: [Size], shares: [Int]) {
+  proved require 0 <= units <= allocation.pool.spare and leaders.size == shares.size
+  proved require every leader in leaders { leader < allocation.aims.size }
+  proved require every share in shares { share >= 0 }
+  claim never panics
   claim allocation.pool.follows(old allocation.pool)
 
-  var units_left = units, shares_left = shares.sum()
+  var units_left = units, shares_left = shares.sum(share => i128(share))
   for at, share in shares {
+    invariant 0 <= units_left <= allocation.pool.spare and shares_left == shares[at..].sum()
+
     if share == 0 { continue }
-    portion = Int(share * units_left / shares_left)
+    prove shares_left == share + shares[at + 1..].sum() and shares[at + 1..].sum() >= 0
+    portion = portion_of(units_left, share, shares_left)
     allocation.spend(leaders[at], portion)
     units_left -= portion
     shares_left -= share
   }
+}
+
+fn portion_of(units: Int, share: Int, all_shares: i128) -> Int {
+  proved require units >= 0 and 0 < share <= all_shares
+  claim never panics
+  claim 0 <= result <= units
+
+  Int(i128(share) * units / all_shares)
 }

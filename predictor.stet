@@ -102,6 +102,8 @@ pub fn Forecast.whole_weight_for(self, wait: F64) -> Int? { @weight_for(wait).ce
 
 // The inverse of weight_for.
 pub fn Forecast.wait_at(self, weight: Int) -> F64 {
+  claim never panics
+
   match @unit {
     :share => @wait_with_shares(weight)
     :worker => bisect(0.0, F64.max_value(), wait => @workers_for(wait) <= F64(weight)).1
@@ -169,6 +171,8 @@ pub fn Predictor.new(unit: WeightUnit = :share) -> Predictor {
 pub fn Predictor.has_queue(self) -> Bool { @queue.mean >= 1.0 }
 
 pub fn Predictor.observe(edit self, period: Period) {
+  claim never panics
+
   // Until some work has been seen, the forecast is a placeholder and not a prediction.
   predicted = if @weight.seconds > 0.0 { some(@forecast.wait_at(period.weight)) } else { none }
 
