@@ -156,7 +156,7 @@ pub fn Balancer.update(edit self, elapsed: Duration, reports: [Report]) -> Tunin
         or (report.mean_wait is some(wait) and wait < 0s)
     })
 
-  claim never panics except [duration]
+  claim never panics
   claim terminates
   claim if fails { identical(self, old self) }
   claim @total == old @total and @classes == old @classes and @goals == old @goals
@@ -237,7 +237,7 @@ fn Balancer.standings(self, reports: [Report]) -> List<Standing> {
 }
 
 fn Balancer.predicted_waits(self) -> List<Duration> {
-  claim never panics except [duration]
+  claim never panics
 
   List.filled_by(@weights.size, at => duration(@predictors[at].forecast.wait_at(@weights[at])))
 }
@@ -276,6 +276,9 @@ fn Report.period(self, elapsed: Duration, weight: Int) -> Period {
 
 // A wait that's too long for a Duration, at about 36,000 years, becomes the longest one.
 fn duration(seconds: F64) -> Duration {
+  proved require seconds >= 0.0
+  claim never panics
+
   micros = (seconds * 1e6).round()
   if micros.is_nan() { panic("every wait is a number") }
   micros.to_int_clamped() * 1us

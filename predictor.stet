@@ -1,6 +1,9 @@
 // Learns how one class's wait depends on its weight. Times are in seconds.
 
+part proofs/predictor
+
 import ./bisect { bisect }
+import ./ranges { product_grows, quotient_grows, root_grows, square_grows, sum_grows }
 import ./stopwatch { Stopwatch }
 import ./workers { JobTimer, standby_workers }
 
@@ -19,6 +22,15 @@ pub data Period {
   backlog: F64,
   // The mean wait of the completed work, if the caller timed it.
   timed_wait: F64? = none,
+}
+
+pub spec fn Period.is_in_range(self) -> Bool {
+  ranges.is_period(@seconds)
+    and @weight >= 1
+    and ranges.is_reported(@arrivals)
+    and ranges.is_reported(@completions)
+    and ranges.is_reported(@backlog)
+    and 0.0 <= (@timed_wait else 0.0) <= ranges.longest_measured
 }
 
 // How much of what was learned is kept at each period. Arrivals and completions have to share it,
@@ -74,6 +86,15 @@ pub data Forecast {
   burstiness: F64 = 1.0,
 }
 
+// A worker's wait comes from a search of the floats, so it's a number whatever the forecast holds.
+pub spec fn Forecast.is_in_range(self) -> Bool {
+  @unit is :worker
+    or (ranges.is_period(@seconds)
+      and 0.0 <= @work <= 1e40
+      and ranges.is_price(@price)
+      and 1.0 / largest_correction <= @correction <= largest_correction)
+}
+
 // The part of a wait that no weight can shorten.
 pub fn Forecast.fixed_wait(self) -> F64 {
   match @unit {
@@ -102,6 +123,10 @@ pub fn Forecast.whole_weight_for(self, wait: F64) -> Int? { @weight_for(wait).ce
 
 // The inverse of weight_for.
 pub fn Forecast.wait_at(self, weight: Int) -> F64 {
+  claim if @is_in_range() and weight >= 1 {
+    result >= 0.0 and (@unit is :worker or ranges.is_predicted(result))
+  }
+
   claim never panics
 
   match @unit {
@@ -124,6 +149,10 @@ fn Forecast.shares_for(self, wait: F64) -> F64 {
 
 // This is the positive root of a quadratic.
 fn Forecast.wait_with_shares(self, weight: Int) -> F64 {
+  claim if @unit is :share and @is_in_range() and weight >= 1 { ranges.is_predicted(result) } by {
+    share_wait_is_in_range(self, weight)
+  }
+
   rate = F64(weight) / @price
   excess = @work + 1.0 - rate * @seconds
   root = (excess * excess + 4.0 * rate * @seconds).sqrt()
@@ -140,11 +169,19 @@ fn Forecast.wait_with_shares(self, weight: Int) -> F64 {
 
 // A mean over time, in which older periods count for less.
 type Average { mean: F64 = 0.0, seconds: F64 = 0.0 }
+  claim 0.0 <= @mean <= 1e100 and 0.0 <= @seconds <= 1e14
 
 fn Average.add(edit self, value: F64, seconds: F64) {
+  proved require 0.0 <= value <= 1e100 and ranges.is_period(seconds)
+  claim @mean <= old @mean or @mean <= value
+  claim @seconds >= 1e-7
+  claim if value >= 1.0 { @mean >= 1e-21 }
+
   kept = @seconds * memory
   @seconds = kept + seconds
-  @mean = (@mean * kept + value * seconds) / @seconds
+
+  // Rounding could put the new mean just above both of its parts.
+  @mean = min((@mean * kept + value * seconds) / @seconds, max(@mean, value))
 }
 
 pub type Predictor {
@@ -162,6 +199,9 @@ pub type Predictor {
   // This is only used for workers.
   job_timer: JobTimer = JobTimer(),
 }
+  claim @forecast.is_in_range() and 0.0 <= (@measured_wait else 0.0) <= ranges.longest_measured
+  claim @arrival_rate.mean <= 1e26 and @completion_rate.mean <= 1e26 and @weight.mean <= 1e19
+  claim 0.0 <= @stalled_seconds <= ranges.longest_time
 
 pub fn Predictor.new(unit: WeightUnit = :share) -> Predictor {
   Predictor { forecast: Forecast { seconds: 1.0, work: 0.0, price: shortest_queue, unit } }
@@ -171,6 +211,7 @@ pub fn Predictor.new(unit: WeightUnit = :share) -> Predictor {
 pub fn Predictor.has_queue(self) -> Bool { @queue.mean >= 1.0 }
 
 pub fn Predictor.observe(edit self, period: Period) {
+  proved require period.is_in_range()
   claim never panics
 
   // Until some work has been seen, the forecast is a placeholder and not a prediction.
@@ -195,6 +236,7 @@ pub fn Predictor.observe(edit self, period: Period) {
 
   if @measured_wait is some(wait) {
     rate = period.completions / period.seconds
+    proof product_grows(wait, rate, ranges.longest_measured, 1e26)
     @stalled_seconds = 0.0
     if predicted is some(expected) { @correct(expected, wait, rate) }
 
@@ -214,12 +256,17 @@ pub fn Predictor.observe(edit self, period: Period) {
 // The first report may come from a service that was already running. If so, its backlog is taken to
 // have built up at the rate at which it's being served.
 fn Period.starting_stopwatch(self) -> Stopwatch {
+  proved require @is_in_range()
+
   opening = max(@backlog + @completions - @arrivals, 0.0)
   Stopwatch(opening, if @completions > 0.0 { opening * @seconds / @completions } else { @seconds })
 }
 
 // Moves the correction until the predictions are right on average.
 fn Predictor.correct(edit self, predicted: F64, measured: F64, completion_rate: F64) {
+  proved require @forecast.unit is :worker or ranges.is_predicted(predicted)
+  proved require 0.0 <= measured <= ranges.longest_measured and 0.0 <= completion_rate <= 1e26
+
   // If next to no queueing was predicted, the error says nothing about how to scale it.
   if predicted < @forecast.best_wait() { return }
 
@@ -248,6 +295,8 @@ fn Predictor.learn_burstiness(edit self, predicted: F64, period: Period) {
 // Each class has its own price, so classes may differ in how costly their work is, and the
 // service's capacity never has to be known.
 fn Predictor.learn_price(edit self, period: Period, queue: F64) {
+  proved require period.is_in_range() and 0.0 <= queue <= 1e100
+
   @queue.mean = min(@queue.mean, longest_remembered_queue * (queue + 1.0))
   @queue.add(queue, period.seconds)
   @weight.add(F64(period.weight), period.seconds)
@@ -260,9 +309,14 @@ fn Predictor.learn_price(edit self, period: Period, queue: F64) {
 }
 
 fn Predictor.share_price(self) -> F64 {
+  proved require @weight.mean >= 1e-21 and @completion_rate.seconds >= 1e-7
+  claim ranges.is_price(result)
+
   // A stalled class is taken to be halfway through one item, which keeps its price finite.
   slowest_rate = 0.5 / (@stalled_seconds + @completion_rate.seconds)
   length = max(@queue.mean, shortest_queue)
   busy_share = length / (length + 1.0)
-  @weight.mean * busy_share / max(@completion_rate.mean, slowest_rate)
+  rate = max(@completion_rate.mean, slowest_rate)
+  proof price_is_in_range(@weight.mean, length, rate)
+  @weight.mean * busy_share / rate
 }
