@@ -124,6 +124,9 @@ pub fn Balancer.new(
   claim succeeds == (is_well_formed(total, classes, goals) and ratios_agree(classes, goals))
   claim if fails and is_well_formed(total, classes, goals) { fails :contradictory_ratios(_) }
 
+  // The recursion is in big's multiplication.
+  claim never panics except ["deep recursion"]
+
   claim if succeeds {
     result.total == total and result.classes == classes and result.goals == goals
   }
@@ -138,7 +141,7 @@ pub fn Balancer.new(
   prove every goal in goals { goal.is_well_formed(classes) }
   proof same_ratios(rules, goals, classes)
   if find_contradiction(classes.size, rules) is some(blamed) {
-    fail :contradictory_ratios(blamed.map(at => goals[at]))
+    fail :contradictory_ratios(goals_at(goals, blamed))
   }
 
   weights = Pool.new(total, classes.map(class => class.minimum)).finish()

@@ -23,6 +23,11 @@ data Step { rule: Size, from: Size }
 // needed for the contradiction. Returns none if the ratios agree.
 pub fn find_contradiction(class_count: Size, rules: [Rule]) -> List<Size>? {
   proved require every rule in rules { rule.is_about(class_count) }
+  claim never panics except ["deep recursion"]
+  claim if result is some(blamed) {
+    every at in blamed { at < rules.size }
+  }
+
   claim if result is none {
     any waits: Waits { waits.satisfy(rules) }
   }
@@ -36,6 +41,7 @@ pub fn find_contradiction(class_count: Size, rules: [Rule]) -> List<Size>? {
   for start in 0..class_count {
     invariant pending.is_empty() and every class in 0..start { visits.has(class) }
     invariant is_sound(rules, visits, followed) and is_covered(rules, visits, followed, pending)
+    invariant are_linked(visits) and came_by_first(visits, rules.size)
 
     if visits.has(start) { continue }
     one = Integer.from_int(1)
@@ -46,13 +52,17 @@ pub fn find_contradiction(class_count: Size, rules: [Rule]) -> List<Size>? {
     while pending.pop() is some(class) {
       invariant every earlier in 0..=start { visits.has(earlier) }
       invariant is_sound(rules, visits, followed) and is_covered(rules, visits, followed, pending)
+      invariant are_linked(visits) and came_by_first(visits, rules.size)
       invariant are_forced(rules, visits, start, pending)
+      invariant every waiting in pending { waiting < class_count }
 
       for at, edge in edges[class] {
         invariant every earlier in 0..=start { visits.has(earlier) }
         invariant is_sound(rules, visits, followed)
+        invariant are_linked(visits) and came_by_first(visits, rules.size)
         invariant is_covered(rules, visits, followed, [class] + pending)
         invariant are_forced(rules, visits, start, [class] + pending)
+        invariant every waiting in pending { waiting < class_count }
         invariant every done in edges[class][..at] { followed.has(done.rule) }
 
         if followed.has(edge.rule) { continue }
@@ -78,6 +88,8 @@ pub fn find_contradiction(class_count: Size, rules: [Rule]) -> List<Size>? {
 }
 
 fn edges_by_class(class_count: Size, rules: [Rule]) -> List<List<Edge>> {
+  proved require every rule in rules { rule.is_about(class_count) }
+  claim never panics
   claim result.size == class_count and are_edges_of(rules, rules.size, result)
 
   var edges = List.filled(class_count, List<Edge>())
@@ -95,12 +107,28 @@ fn edges_by_class(class_count: Size, rules: [Rule]) -> List<List<Edge>> {
 // Returns the rules of the loop that `edge` closes. The paths to its two ends may begin with the
 // same rules, and those aren't part of the loop.
 fn cycle(visits: Map<Size, Visit>, from: Size, edge: Edge) -> List<Size> {
+  proved require are_linked(visits) and visits.has(from) and visits.has(edge.to)
+  claim never panics
+  claim every count: Size {
+    if edge.rule < count and came_by_first(visits, count) {
+      every at in result { at < count }
+    }
+  }
+
   near = path_to(visits, from)
   far = path_to(visits, edge.to)
   (near.difference(far).keys() + far.difference(near).keys() + [edge.rule]).sorted()
 }
 
 fn path_to(visits: Map<Size, Visit>, end: Size) -> Set<Size> {
+  proved require are_linked(visits) and visits.has(end)
+  claim never panics
+  claim every count: Size {
+    if came_by_first(visits, count) {
+      every at in result { at < count }
+    }
+  }
+
   var path = Set<Size>(), class = end
   while visit_of(visits, class).came_by is some(step) {
     path.add(step.rule)

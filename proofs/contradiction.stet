@@ -74,6 +74,19 @@ spec fn is_covered(
   }
 }
 
+spec fn are_linked(visits: Map<Size, Visit>) -> Bool {
+  every _, visit in visits {
+    if visit.came_by is some(step) { visits.has(step.from) }
+  }
+}
+
+// Whether every step took one of the first `count` rules.
+spec fn came_by_first(visits: Map<Size, Visit>, count: Int) -> Bool {
+  every _, visit in visits {
+    if visit.came_by is some(step) { step.rule < count }
+  }
+}
+
 // In any waits that satisfy the rules, that of `class` is `factor` times that of `start`.
 spec fn is_forced(rules: [Rule], start: Int, class: Int, factor: Wait) -> Bool {
   opaque
