@@ -26,5 +26,5 @@ For a pool of workers, rules 6 and 8 need `unit: :worker`.
 - An idle class with a limit holds its minimum, and the weight that the limit would need if that fits, at that goal's place in the order. So a less important goal may be set aside for it.
 - A ratio is an equality, and not an upper bound. It's met by speeding up the slower side, and no class is held below its minimum to slow it down.
 - Ratios contradict each other if they disagree by any amount. Repeated goals, and loops of ratios that agree, are accepted.
-- A report's counts needn't add up, since work may be dropped. Without timings, a class is taken to be served in order, and dropped work to be the newest.
+- A report's counts needn't add up, since work may be dropped. Without timings, a class is taken to be served in order, and dropped work to come first from the period's arrivals, and then from the oldest of the backlog.
 - A predicted wait that's too long for a Duration is given as the longest Duration.

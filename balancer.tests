@@ -1,3 +1,5 @@
+import random
+
 fn class(name: Str, minimum: Int = 1) -> Class { Class { name, minimum } }
 
 test "each class starts with its minimum and an even share of the rest" {
@@ -220,4 +222,49 @@ test "the same reports call for more shares, but not for more workers" {
   tuning = workers.update(1s, reports)
   expect tuning.weights[0] <= 34 and tuning.set_aside.is_empty()
   expect tuning.predicted_waits == [800ms, 200ms, 200ms]
+}
+
+test "a service in which everything takes longer by one factor gets the same answers" {
+  // A power of two leaves even the rounding alone.
+  factor = 64
+  unit = each(WeightUnit.all)
+  var usual = Balancer(300, three_classes(), promises(), unit)
+  var slowed = Balancer(300, three_classes(), [:limit("urgent", 1s * factor), promises()[1]], unit)
+  var rng = random.new(each(0..30))
+  for _ in 0..20 {
+    elapsed = rng.between(100, 3000) * 1ms
+    reports = List.filled_by(3, _ => drawn_report(edit rng))
+    slow_reports =
+      reports.map(one => Report { ..one, mean_wait: one.mean_wait.map(wait => wait * factor) })
+
+    (first, second) =
+      (usual.update(elapsed, reports), slowed.update(elapsed * factor, slow_reports))
+    expect first.weights == second.weights and first.set_aside.size == second.set_aside.size
+  }
+}
+
+// A class with work, which may be stalled or timed.
+fn drawn_report(edit rng: random.Rng) -> Report {
+  Report {
+    arrivals: rng.below(200),
+    completions: if rng.chance(0.1) { 0 } else { rng.between(1, 200) },
+    backlog: 2 + rng.below(1 << rng.below(9)),
+    mean_wait: if rng.chance(0.5) { some(rng.between(1, 1000) * 1ms) } else { none },
+  }
+}
+
+test "a ratio that's out of reach is dormant only if its slower side averages under one item" {
+  goals: List<Goal> = [:ratio("standard", "bulk", 1, 1000)]
+  var balancer = Balancer(20, [class("standard"), class("bulk", 10)], goals, each(WeightUnit.all))
+
+  // At 100 items a second, a wait of 10ms is one item on average.
+  wait = each(9ms, 11ms)
+  tuning = balancer.update(1s, List.filled(2, Report { ..report(100, 100, 0), mean_wait: wait }))
+  expect (tuning.dormant.size, tuning.set_aside.size) == if wait < 10ms { (1, 0) } else { (0, 1) }
+}
+
+test "a predicted wait that's too long for a Duration is the longest one" {
+  var balancer = Balancer(1, [class("bulk")], [], each(WeightUnit.all))
+  tuning = balancer.update(1h, [report(Int.max_value(), 1, Int.max_value())])
+  expect tuning.predicted_waits == [Int.max_value() * 1us]
 }

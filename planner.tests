@@ -298,3 +298,15 @@ test "rounding never decides whether a limit is kept" {
     }
   }
 }
+
+test "beside a backlog, a limit that no workers can reach is brought within 15% of a job's time" {
+  classes = [working(200.0), working(16.0, 1e6)]
+  weights = plan(1000, classes, [:limit(Limit { class: 0, seconds: 0.5 })]).weights
+  expect wait_with(classes, weights, 0, 0).is_near(1.15, 0.01)
+}
+
+test "beside a backlog, a class keeps its workers until queueing is 5% of a job's time" {
+  classes = [Standing { ..working(200.0), last_weight: 900 }, working(16.0, 1e6)]
+  weights = plan(1000, classes, [:limit(Limit { class: 0, seconds: 5.0 })]).weights
+  expect wait_with(classes, weights, 0, 0) <= 1.05 < wait_with(classes, weights, 0, -1)
+}

@@ -132,3 +132,21 @@ test "workers with no queue don't put slower jobs down to queueing" {
 
   expect predictor.forecast.correction == 1.0
 }
+
+test "even traffic comes to keep few workers standing by, and bursts soon bring them back" {
+  // The traffic keeps 20 of the 50 workers busy.
+  even = period(200.0, 200.0, 20.0, 0.2)
+  var predictor = Predictor(:worker)
+  predictor.observe(even)
+  at_first = predictor.forecast.weight_for(0.21) - 20.0
+
+  for _ in 0..1000 { predictor.observe(Period { ..even, weight: 21 }) }
+  expect 0.0 < predictor.forecast.weight_for(0.21) - 20.0 < at_first / 2.0
+
+  for _ in 0..6 {
+    predictor.observe(period(240.0, 200.0, 60.0, 0.2))
+    predictor.observe(period(160.0, 200.0, 20.0, 0.2))
+  }
+
+  expect predictor.forecast.weight_for(0.21) - 20.0 > at_first
+}

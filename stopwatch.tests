@@ -28,3 +28,11 @@ test "a backlog that's dropped leaves no trace" {
   expect stopwatch.advance(1.0, 100.0, 0.0) == 0.0
   expect stopwatch.batches.size == 0
 }
+
+test "dropped work comes from the period's arrivals first, and then from the oldest" {
+  // A hundred items arrived over the last ten seconds. Any that arrive now are dropped.
+  (left, wait) = each((100.0, 6.5), (20.0, 2.5))
+  var stopwatch = Stopwatch(100.0, 10.0)
+  expect stopwatch.advance(1.0, 0.0, left) is none
+  expect stopwatch.advance(1.0, left, 0.0) == wait
+}

@@ -60,3 +60,14 @@ test "jobs look longer once they've been stuck for longer than they usually take
   expect timer.job_seconds(0.7) == timer.job_seconds(0.0)
   expect 1.0 < timer.job_seconds(10.0) < timer.job_seconds(100.0)
 }
+
+test "workers that were taken away count until they've finished their jobs" {
+  // Of 40 workers, 39 are taken away. Two jobs then finish each second.
+  var timer = JobTimer()
+  timer.run(1, 40, 40.0, 2.0)
+  for second in 1..=19 {
+    period = Period { seconds: 1.0, weight: 1, arrivals: 2.0, completions: 2.0, backlog: 40.0 }
+    timer.observe(period, 40.0, F64(second))
+    expect timer.in_service == F64(40 - 2 * second)
+  }
+}
