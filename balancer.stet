@@ -138,7 +138,6 @@ pub fn Balancer.new(
   check_minimums(total, classes)
   positions = positions_by_name(classes)
   rules = goals.map(goal => rule_for(goal, positions))
-  prove every goal in goals { goal.is_well_formed(classes) }
   proof same_ratios(rules, goals, classes)
   if find_contradiction(classes.size, rules) is some(blamed) {
     fail :contradictory_ratios(goals_at(goals, blamed))
@@ -302,7 +301,6 @@ fn positions_by_name(classes: [Class]) -> Map<Text, Size> fails SetupError {
 
   var positions = Map<Text, Size>()
   for at, class in classes {
-    invariant have_distinct_names(classes[..at])
     invariant every name, place in positions { place < at and classes[place].name == name }
     invariant every place in 0..at { positions.get(classes[place].name) == place }
 

@@ -102,8 +102,6 @@ pub fn plan(total: Int, classes: [Standing], rules: [Rule]) -> Plan {
   (kept, dormant) = keep_rules(edit allocation, classes, rules)
   spec paid = allocation.pool
   for rule in rules[..kept] {
-    invariant allocation.pool.follows(paid)
-
     if rule is :limit(limit) { add_margin(edit allocation, limit, classes[limit.class]) }
   }
 
@@ -116,17 +114,7 @@ pub fn plan(total: Int, classes: [Standing], rules: [Rule]) -> Plan {
 
   relieve_backlogs(edit allocation, classes)
   divide_spare(edit allocation)
-
-  weights = allocation.pool.finish()
-  proof stays_paid_for(rules, classes, paid.weights, weights)
-  Plan { weights, kept, dormant }
-}
-
-proof fn stays_paid_for(rules: [Rule], classes: [Standing], weights: [Int], more: [Int]) {
-  require is_at_most(weights, more)
-  claim every rule in rules {
-    if is_paid_for(rule, classes, weights) { is_paid_for(rule, classes, more) }
-  }
+  Plan { weights: allocation.pool.finish(), kept, dormant }
 }
 
 // Pays for the rules in order. Returns how many come before the first that's out of reach, and
@@ -152,8 +140,6 @@ fn keep_rules(
 
   var dormant = List<Size>()
   for at, rule in rules {
-    invariant is_for(allocation, classes) and allocation.pool.follows(old allocation.pool)
-    invariant every earlier in dormant { earlier < at }
     invariant every earlier in 0..at {
       is_paid_for(rules[earlier], classes, allocation.pool.weights)
     }
@@ -291,7 +277,6 @@ fn relieve_backlogs(edit allocation: Allocation, classes: [Standing]) {
   claim never panics
 
   leaders = allocation.leaders()
-  prove every leader in leaders { leader < classes.size }
   wants = leaders.map(leader => {
     if classes[leader].is_idle { return 0 }
     scale = relieving_scale(allocation, classes, leader)
@@ -337,10 +322,10 @@ fn spend_in_proportion(edit allocation: Allocation, units: Int, leaders: [Size],
 
   var units_left = units, shares_left = shares.sum(share => i128(share))
   for at, share in shares {
+    // No share is more than the shares that are left, so no portion is more than is spare.
     invariant 0 <= units_left <= allocation.pool.spare and shares_left == shares[at..].sum()
 
     if share == 0 { continue }
-    prove shares_left == share + shares[at + 1..].sum() and shares[at + 1..].sum() >= 0
     portion = portion_of(units_left, share, shares_left)
     allocation.spend(leaders[at], portion)
     units_left -= portion

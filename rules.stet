@@ -20,7 +20,7 @@ pub spec fn Rule.is_about(self, class_count: Int) -> Bool {
 // An exact wait, in any unit. Its numbers can be of any size.
 pub spec data Wait { numerator: Int, denominator: Int }
 
-// A choice of wait for each class.
+// A choice of wait for each class. Any class past the end of the list has a wait of 1.
 pub spec data Waits { by_class: List<Wait> }
 
 pub spec fn Waits.of(self, class: Int) -> Wait {

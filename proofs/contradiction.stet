@@ -143,6 +143,7 @@ proof fn factor_is_unique(a: Wait, b: Wait, one: Wait, other: Wait) {
   require are_equal(b, scaled(a, other.numerator, other.denominator))
   claim are_equal(one, other)
 
+  // Both factors are above / below, so cross-multiply them and cancel `below`.
   (left, right) = (one.numerator * other.denominator, other.numerator * one.denominator)
   (below, above) = (a.numerator * b.denominator, b.numerator * a.denominator)
   multiply_both_sides(above * one.denominator, below * one.numerator, other.denominator)

@@ -11,10 +11,6 @@ proof fn price_is_in_range(weight: F64, length: F64, rate: F64) {
   sum_grows(length, 1.0, 1e100, 1.0)
   if length > 1e50 { quotient_grows(1e50, 2e100, length, length + 1.0) }
   prove 1e-51 <= busy_share <= 1.0
-  product_grows(1e-21, 1e-51, weight, busy_share)
-  product_grows(weight, busy_share, 1e19, 1.0)
-  quotient_grows(1e-73, 1e26, weight * busy_share, rate)
-  quotient_grows(weight * busy_share, rate, 1e19, 1e-35)
 }
 
 proof fn share_wait_is_in_range(forecast: Forecast, weight: Int) {
@@ -52,7 +48,6 @@ proof fn root_is_in_range(excess: F64, rate: F64, seconds: F64) {
 
   square_grows(excess, -1e139, 1e139)
   product_grows(4.0, 1e-106, 4.0, rate)
-  product_grows(4.0, rate, 4.0, 1e125)
   product_grows(1e-106, 9e-7, 4.0 * rate, seconds)
   product_grows(4.0 * rate, seconds, 1e126, 1e13)
   sum_grows(excess * excess, 4.0 * rate * seconds, 2e278, 1e140)
@@ -65,7 +60,5 @@ proof fn wait_is_in_range(above: F64, below: F64, correction: F64) {
   claim ranges.is_predicted(above / below * correction)
 
   quotient_grows(1e-57, 1e141, above, below)
-  quotient_grows(above, below, 1e141, 1e-106)
   product_grows(1e-199, 0.2, above / below, correction)
-  product_grows(above / below, correction, 2e247, 100.0)
 }
