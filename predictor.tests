@@ -16,6 +16,10 @@ test "a wait is measured from the counts, unless the caller timed it" {
   expect after([period(200.0, 0.0, 300.0, 0.25)]).measured_wait is none
 }
 
+test "a backlog that's stalled in the first report is taken to have built up over one period" {
+  expect after([period(0.0, 0.0, 100.0), period(0.0, 100.0, 0.0)]).measured_wait == 4.0
+}
+
 test "a steady class is predicted to keep its wait, whether its queue is long or short" {
   backlog = each(1.0, 30.0, 5000.0)
   forecast = after(List.filled(5, period(200.0, 200.0, backlog))).forecast
