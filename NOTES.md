@@ -13,6 +13,7 @@
 6. When my service can meet the goals, its measured waits come to meet them, even if the first predictions were wrong.
 7. A report that's refused changes nothing.
 8. No class's work keeps piling up while another class keeps workers, beyond its minimum, that it has no use for.
+9. No report causes a panic.
 
 For a pool of workers, rules 6 and 8 need `unit: :worker`.
 

@@ -68,16 +68,25 @@ Do leave it out for weighted fair queueing, round robin, or slices of a link or 
 An update takes about 0.2 ms for 100 classes and 2 ms for 1,000. Classes that are all chained by ratios cost more, by the square of their number: 11 ms for 1,000, and 1 s for 10,000, whose setup needs about 200 MB. With workers, an update takes about 1 ms for 100 classes and 10 ms for 1,000, or 3 s for 10,000 that are all chained.
 
 ## What's proved
-For every call that returns or fails:
+Of a setup:
+- It's accepted exactly if it's well formed and some waits above 0 would satisfy all of its ratios. So ratios that contradict each other are always refused, and those that agree never are. Well formed means that there's at least one class, the names differ, the minimums are at least 1 and fit in the total, and each goal names your classes and has numbers above 0.
+- It doesn't panic, unless memory runs out, or the stack does while it multiplies big integers.
+
+Of an update, with shares or workers:
+- It ends and doesn't panic, whatever you report and for however many periods, unless memory runs out.
+- It's refused exactly in the three cases above, and then changes nothing.
 - The weights are whole numbers of at least 1, and add up to the total.
-- A class that reports a backlog, an arrival or a completion gets at least its minimum.
-- The goals that are set aside are always the last ones in your list. Where that cut falls is only tested.
-- An update is refused exactly in the three cases above, and then changes nothing.
+- A class that reports a backlog, an arrival or a completion gets at least its minimum. If it has a limit that's kept, it also gets the weight that the limit is predicted to need.
+- The goals that are set aside are always the last ones in your list.
+- If your list begins with some limits, they're all kept whenever a split of the total is predicted to meet them. That split has to give their classes, and those that had work, their minimums, and every other class 1.
+
+None of that says whether a prediction is right. Working out the weight that a wait needs is only tested.
 
 ## What's only tested
-- Setup refuses ratios exactly when they contradict each other. This is compared with a search of all waits for five classes.
-- A goal is set aside only if the predictions leave no room for it, and the kept goals get the weight that they're predicted to need. This is compared with a slow model, and for limits, with every possible split.
-- The measuring and predicting of waits, and that real waits come to meet the goals. These run against a simulated service with random arrivals, with and without timings, where unused shares are passed on or wasted.
-- That a pool's waits come to meet the goals, and that no class keeps workers that it can't use while another's work piles up. These run against simulated workers in 40 drawn pools, with even and random traffic, with and without timings.
-- Idle classes' loans, and which goals are dormant.
-- That no valid report causes a panic. Indexes and arithmetic are checked at run time.
+- Where the cut in the goals falls from the first ratio on, and that a kept ratio gets the weights that it's predicted to need. These are compared with a slow model of five classes.
+- Idle classes' loans, what an idle class with a limit holds, and which goals are dormant. These are compared with the same model, and for limits, with every possible split among three classes. Both draw shares and workers, with and without idle classes.
+- The measuring and predicting of waits, and their correction for earlier errors, for shares and for workers.
+- That real waits come to meet the goals. With shares, this runs against a simulated service with random arrivals, with and without timings, where unused shares are passed on or wasted. Its period is 1 s, and for one overload also 250 ms and 4 s.
+- That a pool's waits come to meet the goals, and that no class keeps workers that it can't use while another's work piles up. These run against simulated workers, with even and random traffic, with and without timings. There are 40 drawn pools with a period of 1 s, and one fixed pool also has 150 ms and 4 s.
+- Where the weight goes once the kept goals are paid for.
+- Which ratios a refused setup names, which error a malformed setup or a bad report gets, and that a setup ends.
