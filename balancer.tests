@@ -268,3 +268,16 @@ test "a predicted wait that's too long for a Duration is the longest one" {
   tuning = balancer.update(1h, [report(Int.max_value(), 1, Int.max_value())])
   expect tuning.predicted_waits == [Int.max_value() * 1us]
 }
+
+test "a class that drops most of its work and meets its limit costs nobody a goal" {
+  goals: List<Goal> = [:limit("urgent", 1s), :limit("bulk", 2s)]
+  var balancer =
+    Balancer(100, [class("urgent", 50), class("bulk", 50)], goals, each(WeightUnit.all))
+
+  // A full queue turns work away, or else work expires. Either way, the rest waits half a second.
+  urgent = each(report(2000, 100, 50), Report { ..report(2000, 100, 1000), mean_wait: 500ms })
+  for _ in 0..100 { _ = balancer.update(1s, [urgent, report(60, 60, 5)]) }
+
+  tuning = balancer.update(1s, [urgent, report(60, 60, 5)])
+  expect tuning.measured_waits[0] == 500ms and tuning.set_aside.is_empty()
+}
