@@ -11,6 +11,10 @@ pub data Traffic {
   job_seconds: F64,
   // Whether arrivals are Poisson and job times exponential. Otherwise both are exact.
   is_random: Bool = false,
+  // A job is turned away if this many are waiting for a worker.
+  room: Int? = none,
+  // A job is dropped once it has waited this long for a worker.
+  patience: Duration? = none,
 }
 
 // How many workers the traffic keeps busy.
@@ -34,6 +38,7 @@ pub fn Crew.run(edit self, period: Duration, workers: Int, traffic: Traffic) -> 
   end = @now + period.micros()
   var arrivals = 0, completions = 0, total_wait = 0, total_idle = 0
   loop {
+    if traffic.patience is some(patience) { @drop_older_than(patience) }
     while @started.size < workers and @waiting.pop_front() is some(arrived) {
       ends = @now + @draw(traffic.job_seconds, traffic.is_random)
       @started.push(Job { arrived, ends }, ends_sooner)
@@ -45,7 +50,8 @@ pub fn Crew.run(edit self, period: Duration, workers: Int, traffic: Traffic) -> 
     if @now == end { break }
 
     if @now == @next_arrival {
-      @waiting.push_back(@now)
+      is_full = traffic.room is some(room) and @waiting.size >= room
+      if not is_full { @waiting.push_back(@now) }
       @next_arrival = @now + @draw(1.0 / traffic.rate, traffic.is_random)
       arrivals += 1
     } else {
@@ -58,6 +64,12 @@ pub fn Crew.run(edit self, period: Duration, workers: Int, traffic: Traffic) -> 
   @idle = F64(total_idle) / F64(period.micros())
   mean_wait = if completions == 0 { none } else { some(total_wait / completions * 1us) }
   Report { arrivals, completions, backlog: @waiting.size + @started.size, mean_wait }
+}
+
+fn Crew.drop_older_than(edit self, age: Duration) {
+  while @waiting.first() is some(arrived) and @now - arrived > age.micros() {
+    _ = @waiting.pop_front()
+  }
 }
 
 fn Crew.draw(edit self, mean_seconds: F64, is_random: Bool) -> Int {

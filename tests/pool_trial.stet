@@ -1,6 +1,7 @@
-// Runs the balancer against simulated workers, with one unit of weight for each.
+// Runs the balancer against simulated workers, with one unit of weight for each. With shares, each
+// class has one worker whose speed is its weight.
 
-import balancer { Balancer, Goal, Report }
+import balancer { Balancer, Goal, Report, WeightUnit }
 import ./crew { Crew, Traffic }
 
 pub type Trial {
@@ -8,6 +9,7 @@ pub type Trial {
   // Whether the balancer is told the mean waits, or only the counts.
   is_timed: Bool,
   period: Duration,
+  unit: WeightUnit,
   crews: List<Crew>,
 }
 
@@ -16,9 +18,11 @@ pub fn Trial.new(
   is_timed: Bool,
   seed: Int,
   period: Duration = 1s,
+  unit: WeightUnit = :worker,
 ) -> Trial {
   count = balancer.classes.size
-  Trial { balancer, is_timed, period, crews: List.filled_by(count, at => Crew(seed * count + at)) }
+  crews = List.filled_by(count, at => Crew(seed * count + at))
+  Trial { balancer, is_timed, period, unit, crews }
 }
 
 // What happened to a class in some periods.
@@ -37,15 +41,15 @@ pub fn Trial.run(edit self, periods: Int, traffic: [Traffic]) -> Outcome {
   var outcome = Outcome { tallies: List.filled(@crews.size, Tally {}) }
   for _ in 0..periods {
     var reports = List<Report>()
-    for at, workers in @balancer.weights {
-      report = @crews[at].run(@period, workers, traffic[at])
+    for at, weight in copy @balancer.weights {
+      report = @serve(at, weight, traffic[at])
       reports.push(if @is_timed { report } else { Report { ..report, mean_wait: none } })
 
       edit tally = outcome.tallies[at]
       tally.completions += report.completions
       tally.total_wait += (report.mean_wait else 0s).float_seconds() * F64(report.completions)
       tally.growth += report.arrivals - report.completions
-      beyond_minimum = F64(workers - @balancer.classes[at].minimum)
+      beyond_minimum = F64(weight - @balancer.classes[at].minimum)
       tally.unused += min(@crews[at].idle, beyond_minimum) / F64(periods)
     }
 
@@ -53,6 +57,16 @@ pub fn Trial.run(edit self, periods: Int, traffic: [Traffic]) -> Outcome {
   }
 
   outcome
+}
+
+fn Trial.serve(edit self, class: Size, weight: Int, traffic: Traffic) -> Report {
+  match @unit {
+    :worker => @crews[class].run(@period, weight, traffic)
+    :share => {
+      job_seconds = traffic.job_seconds / F64(weight)
+      @crews[class].run(@period, 1, Traffic { ..traffic, job_seconds })
+    }
+  }
 }
 
 // The mean over all of a class's completed jobs, in seconds.

@@ -1,0 +1,67 @@
+// Draws traffic whose counts give a false picture of its waits, and runs it beside an ordinary
+// class and a flood. The limits come from a fixed split, so the service is known to be able to meet
+// them.
+
+import balancer { Balancer, Class, Goal, WeightUnit }
+import random
+import ./crew { Traffic }
+import ./pool_trial { Outcome, Trial }
+
+const draw_count = 20
+const names: List<Text> = ["odd", "ordinary", "flood"]
+
+// Each class's weight in the fixed split.
+const fixed_weight = 40
+
+data Setting { odd: Traffic, unit: WeightUnit, is_timed: Bool, period: Duration, seed: Int }
+
+// In the fixed split, the odd class can complete 50 to 150 jobs in a period, and that many arrive.
+fn draw(edit rng: random.Rng, unit: WeightUnit) -> Setting {
+  period = rng.between(250, 4000) * 1ms
+  rate = F64(rng.between(50, 150)) / period.float_seconds()
+  odd = Traffic { rate, job_seconds: F64(fixed_weight) / rate }
+  Setting { odd, unit, is_timed: true, period, seed: rng.below(1000) }
+}
+
+fn Setting.outcome(self, minimum: Int, goals: [Goal]) -> Outcome {
+  rate = 50.0 / @period.float_seconds()
+  ordinary = Traffic { rate, job_seconds: 0.6 * F64(fixed_weight) / rate }
+  flood = Traffic { rate, job_seconds: 4.0 * F64(fixed_weight) / rate }
+
+  balancer = Balancer(3 * fixed_weight, names.map(name => Class { name, minimum }), goals, @unit)
+  var trial = Trial(balancer, @is_timed, @seed, @period, @unit)
+  _ = trial.run(100, [@odd, ordinary, flood])
+  trial.run(100, [@odd, ordinary, flood])
+}
+
+// The odd class's wait in the fixed split, times `slack`.
+fn Setting.limit(self, slack: F64) -> Duration {
+  wait = @outcome(fixed_weight, []).wait(0)
+  Duration.from_float_seconds(slack * wait) else panic("the odd class completes work")
+}
+
+// The ordinary class's limit is one period.
+fn Setting.balanced(self, limit: Duration) -> Outcome {
+  @outcome(2, [:limit("odd", limit), :limit("ordinary", @period)])
+}
+
+fn Setting.expect_limits_met(self, limit: Duration) {
+  outcome = @balanced(limit)
+  expect outcome.wait(0) <= limit.float_seconds()
+  expect outcome.wait(1) <= @period.float_seconds()
+}
+
+test "the limits are met however much work is turned away or expires" {
+  var rng = random.new(each(0..draw_count))
+  var setting = draw(edit rng, each(WeightUnit.all))
+  setting.odd.rate *= (20.0).pow(rng.float())
+  setting.odd.is_random = rng.chance(0.5)
+  if each(true, false) {
+    setting.odd.room = rng.between(10, 300)
+    setting.is_timed = rng.chance(0.5)
+  } else {
+    setting.odd.patience = setting.period * rng.between(2, 30) / 10
+  }
+
+  setting.expect_limits_met(setting.limit(1.5))
+}
