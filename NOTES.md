@@ -28,4 +28,5 @@ For a pool of workers, rules 6 and 8 need `unit: :worker`.
 - A ratio is an equality, and not an upper bound. It's met by speeding up the slower side, and no class is held below its minimum to slow it down.
 - Ratios contradict each other if they disagree by any amount. Repeated goals, and loops of ratios that agree, are accepted.
 - A report's counts needn't add up, since work may be dropped. Without timings, a class is taken to be served in order, and dropped work to come first from the period's arrivals, and then from the oldest of the backlog.
+- Predictions leave out work that's expected to be dropped. That's as many arrivals as have lately been dropped, and with timings, as much of the backlog as seems to expire.
 - A predicted wait that's too long for a Duration is given as the longest Duration.

@@ -74,7 +74,7 @@ const rounding = 1e-9
 // those that stand by, and no number of them brings the wait below the time that a job takes.
 pub data Forecast {
   seconds: F64,
-  // The backlog and the expected arrivals.
+  // The backlog and the expected arrivals, without what's expected to be dropped.
   work: F64,
   // The weight that buys one completion a second. For workers, that's the time that a job takes.
   price: F64,
@@ -230,10 +230,7 @@ pub fn Predictor.observe(edit self, period: Period) {
     }
   }
 
-  @arrival_rate.add(period.arrivals / period.seconds, period.seconds)
-  @forecast.seconds = period.seconds
-  @forecast.work = period.backlog + @arrival_rate.mean * period.seconds
-
+  @forecast_work(period, opening)
   if @measured_wait is some(wait) {
     rate = period.completions / period.seconds
     proof product_grows(wait, rate, ranges.longest_measured, 1e26)
@@ -260,6 +257,37 @@ fn Period.starting_stopwatch(self) -> Stopwatch {
 
   opening = max(@backlog + @completions - @arrivals, 0.0)
   Stopwatch(opening, if @completions > 0.0 { opening * @seconds / @completions } else { @seconds })
+}
+
+fn Predictor.forecast_work(edit self, period: Period, opening: F64) {
+  proved require period.is_in_range() and ranges.is_count(opening)
+
+  @arrival_rate.add(period.kept_arrivals(opening) / period.seconds, period.seconds)
+  @forecast.seconds = period.seconds
+  @forecast.work = period.backlog_to_serve(opening) + @arrival_rate.mean * period.seconds
+}
+
+// The arrivals, less the work that was dropped. That takes no service, so it delays nothing.
+fn Period.kept_arrivals(self, opening: F64) -> F64 {
+  (@backlog - opening + @completions).clamp(0.0, @arrivals)
+}
+
+// How much work a new item has to wait for.
+fn Period.backlog_to_serve(self, opening: F64) -> F64 {
+  proved require @is_in_range() and ranges.is_count(opening)
+  claim ranges.is_count(result)
+
+  wait = @timed_wait else return @backlog
+  if @completions == 0.0 { return @backlog }
+
+  // By Little's law, this is the mean queue of work that went on to be completed.
+  rate = @completions / @seconds
+  proof product_grows(wait, rate, ranges.longest_measured, 1e26)
+  queue = wait * rate
+
+  // The rest may be going to expire, but only as large a share of it as was dropped in this period.
+  departures = max(opening + @arrivals - @backlog, @completions)
+  queue.clamp(@backlog * (@completions / departures), @backlog)
 }
 
 // Moves the correction until the predictions are right on average.
