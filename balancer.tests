@@ -281,3 +281,13 @@ test "a class that drops most of its work and meets its limit costs nobody a goa
   tuning = balancer.update(1s, [urgent, report(60, 60, 5)])
   expect tuning.measured_waits[0] == 500ms and tuning.set_aside.is_empty()
 }
+
+test "a limit isn't kept while a queue that forms between reports keeps missing it" {
+  goals: List<Goal> = [:limit("batch", 200ms)]
+  var balancer = Balancer(100, [class("batch")], goals, each(WeightUnit.all))
+
+  // The items all arrive just after one report, and the last is done just before the next.
+  reports = [Report { ..report(1000, 1000, 0), mean_wait: 500ms }]
+  for _ in 0..100 { _ = balancer.update(1s, reports) }
+  expect balancer.update(1s, reports).set_aside == goals
+}
