@@ -11,6 +11,9 @@ pub data Traffic {
   job_seconds: F64,
   // Whether arrivals are Poisson and job times exponential. Otherwise both are exact.
   is_random: Bool = false,
+  // How many jobs arrive together, and when the first of them do.
+  batch: Int = 1,
+  start: Duration = 0s,
   // A job is turned away if this many are waiting for a worker.
   room: Int? = none,
   // A job is dropped once it has waited this long for a worker.
@@ -35,6 +38,7 @@ pub type Crew {
 pub fn Crew.new(seed: Int) -> Crew { Crew { rng: random.new(seed) } }
 
 pub fn Crew.run(edit self, period: Duration, workers: Int, traffic: Traffic) -> Report {
+  if @now == 0 { @next_arrival = traffic.start.micros() }
   end = @now + period.micros()
   var arrivals = 0, completions = 0, total_wait = 0, total_idle = 0
   loop {
@@ -50,10 +54,13 @@ pub fn Crew.run(edit self, period: Duration, workers: Int, traffic: Traffic) -> 
     if @now == end { break }
 
     if @now == @next_arrival {
-      is_full = traffic.room is some(room) and @waiting.size >= room
-      if not is_full { @waiting.push_back(@now) }
-      @next_arrival = @now + @draw(1.0 / traffic.rate, traffic.is_random)
-      arrivals += 1
+      for _ in 0..traffic.batch {
+        if traffic.room is some(room) and @waiting.size >= room { break }
+        @waiting.push_back(@now)
+      }
+
+      @next_arrival = @now + @draw(F64(traffic.batch) / traffic.rate, traffic.is_random)
+      arrivals += traffic.batch
     } else {
       job = @started.pop(ends_sooner) else panic("a job was being served")
       completions += 1

@@ -65,3 +65,34 @@ test "the limits are met however much work is turned away or expires" {
 
   setting.expect_limits_met(setting.limit(1.5))
 }
+
+// Each period's jobs arrive together, at the same point in every period. The fixed split clears
+// them in 5% to 80% of a period.
+fn each_batched(unit: WeightUnit) -> Setting {
+  var rng = random.new(each(0..draw_count))
+  var setting = draw(edit rng, unit)
+  batch = (100.0 * (15.0).pow(rng.float())).to_int_clamped()
+  rate = F64(batch) / setting.period.float_seconds()
+  job_seconds = 0.05 * (16.0).pow(rng.float()) * F64(fixed_weight) / rate
+  start = setting.period * each(1, 50, 99) / 100
+  setting.odd = Traffic { rate, job_seconds, batch, start }
+  setting
+}
+
+test "with shares, the limits are met wherever in the period a batch arrives" {
+  setting = each_batched(:share)
+  setting.expect_limits_met(setting.limit(1.5))
+}
+
+// Reports can't tell a batch's queueing from slow jobs, so a limit may be set aside though the
+// fixed split meets it. NOTES.md has that as an open question.
+test "with workers, a batch's limit is met or else set aside" {
+  setting = each_batched(:worker)
+  limit = setting.limit(1.5)
+  outcome = setting.balanced(limit)
+
+  // Predictions aren't corrected while queueing seems to be under 5% of a job's time. They can then
+  // be a few tenths of a percent short.
+  expect outcome.wait(0) <= 1.01 * limit.float_seconds()
+    or outcome.set_aside.all(goals => goals.has(:limit("odd", limit)))
+}
