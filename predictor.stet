@@ -226,7 +226,7 @@ pub fn Predictor.observe(edit self, period: Period) {
   if @forecast.unit is :worker {
     @job_timer.observe(period, opening, @measured_wait)
     if predicted is some(expected) and period.completions > 0.0 {
-      @learn_burstiness(expected, period)
+      @learn_burstiness(expected, period, opening)
     }
   }
 
@@ -275,7 +275,7 @@ fn Period.kept_arrivals(self, opening: F64) -> F64 {
 // How much work a new item has to wait for.
 fn Period.backlog_to_serve(self, opening: F64) -> F64 {
   proved require @is_in_range() and ranges.is_count(opening)
-  claim ranges.is_count(result)
+  claim 0.0 <= result <= 2e39
 
   wait = @timed_wait else return @backlog
   if @completions == 0.0 { return @backlog }
@@ -285,9 +285,24 @@ fn Period.backlog_to_serve(self, opening: F64) -> F64 {
   proof product_grows(wait, rate, ranges.longest_measured, 1e26)
   queue = wait * rate
 
-  // The rest may be going to expire, but only as large a share of it as was dropped in this period.
-  departures = max(opening + @arrivals - @backlog, @completions)
-  queue.clamp(@backlog * (@completions / departures), @backlog)
+  // A backlog may lose as large a share as was dropped in this period.
+  served = @completions / max(opening + @arrivals - @backlog, @completions)
+  (at_start, at_end) = (opening * served, @backlog * served)
+
+  // A queue that comes and goes within a period may be caught at a high or a low by every report.
+  if wait < @seconds and @backlog <= @arrivals { return shifted_end(at_start, at_end, queue) }
+
+  queue.clamp(at_end, @backlog)
+}
+
+// Moves both ends of a period by the least that puts its `mean` between them, and returns the
+// later.
+fn shifted_end(start: F64, end: F64, mean: F64) -> F64 {
+  proved require ranges.is_count(start) and ranges.is_count(end) and 0.0 <= mean <= 1e39
+  claim 0.0 <= result <= 2e39
+
+  nearest = mean.clamp(min(start, end), max(start, end))
+  end + (mean - nearest)
 }
 
 // Moves the correction until the predictions are right on average.
@@ -309,10 +324,20 @@ fn Predictor.correct(edit self, predicted: F64, measured: F64, completion_rate: 
 
 // Moves the burstiness until as many jobs are left without a worker as the model expects. Even
 // traffic leaves none, and so comes to keep few workers standing by.
-fn Predictor.learn_burstiness(edit self, predicted: F64, period: Period) {
+fn Predictor.learn_burstiness(edit self, predicted: F64, period: Period, opening: F64) {
+  proved require period.is_in_range() and ranges.is_count(opening)
+
   workers = F64(period.weight)
   expected = workers * max(predicted / @forecast.price - 1.0, 0.0) / @forecast.correction
-  queued = max(period.backlog - workers, 0.0)
+
+  // If the report missed most of the backlog, only means are known. The workers weren't all busy
+  // all the time, so the jobs in service come from Little's law too.
+  backlog = period.backlog_to_serve(opening)
+  queued = if backlog > 2.0 * period.backlog {
+    max(backlog - @forecast.price * period.completions / period.seconds, 0.0)
+  } else {
+    max(period.backlog - workers, 0.0)
+  }
 
   // Such queues are rare but long, so a surprise may count for more here than in the correction.
   error = min((queued - expected) / (expected + 1.0), 4.0)
