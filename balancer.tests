@@ -291,3 +291,14 @@ test "a limit isn't kept while a queue that forms between reports keeps missing 
   for _ in 0..100 { _ = balancer.update(1s, reports) }
   expect balancer.update(1s, reports).set_aside == goals
 }
+
+test "a stalled class whose queue was dropped doesn't go on holding weight while it's idle" {
+  goals: List<Goal> = [:limit("urgent", 30s), :limit("bulk", 2s)]
+  var balancer = Balancer(100, [class("urgent"), class("bulk")], goals)
+  for _ in 0..10 { _ = balancer.update(1s, [report(0, 0, 5), report(0, 0, 0)]) }
+  for _ in 0..100 {
+    _ = balancer.update(1s, [report(0, 0, 0), report(100, 100, 900)])
+  }
+
+  expect balancer.weights == [1, 99]
+}
