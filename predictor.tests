@@ -1,3 +1,5 @@
+import random
+
 // A period of two seconds at a weight of 50.
 fn period(arrivals: F64, completions: F64, backlog: F64, timed_wait: F64? = none) -> Period {
   Period { seconds: 2.0, weight: 50, arrivals, completions, backlog, timed_wait }
@@ -153,4 +155,30 @@ test "even traffic comes to keep few workers standing by, and bursts soon bring 
   }
 
   expect predictor.forecast.weight_for(0.21) - 20.0 > at_first
+}
+
+test "a stall whose work is dropped leaves no trace in the price, then or later" {
+  var rng = random.new(each(0..200))
+  var spared = Predictor(each(WeightUnit.all))
+  for _ in 0..rng.below(4) { spared.observe(drawn_spell(edit rng)) }
+
+  var stalled = copy spared, backlog = 0.0
+  for _ in 0..rng.between(1, 100) {
+    arrivals = F64(rng.between(2, 50))
+    backlog += arrivals
+    stalled.observe(Period { ..period(arrivals, 0.0, backlog), weight: rng.between(1, 1000) })
+  }
+
+  for _ in 0..10 {
+    next = drawn_spell(edit rng)
+    spared.observe(next)
+    stalled.observe(next)
+    expect (stalled.forecast.price / spared.forecast.price).is_near(1.0, 1e-9)
+  }
+}
+
+// A period that's idle, or completes all of its few arrivals.
+fn drawn_spell(edit rng: random.Rng) -> Period {
+  count = if rng.chance(0.5) { 0.0 } else { F64(rng.between(1, 20)) }
+  period(count, count, 0.0, 0.01 + rng.float())
 }
