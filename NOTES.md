@@ -30,4 +30,5 @@ For a pool of workers, rules 6 and 8 need `unit: :worker`.
 - A report's counts needn't add up, since work may be dropped. Without timings, a class is taken to be served in order, and dropped work to come first from the period's arrivals, and then from the oldest of the backlog.
 - Predictions leave out work that's expected to be dropped. That's as many arrivals as have lately been dropped, and with timings, as much of the backlog as seems to expire.
 - Timings overrule a backlog that the reports keep catching at a high or a low, if the wait is under a period and the backlog is no more than the period's arrivals.
+- If a class stalls, and then drops its whole backlog and ends that period empty, the stall is forgotten. The weight that it drew is free at once.
 - A predicted wait that's too long for a Duration is given as the longest Duration.

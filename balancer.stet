@@ -231,7 +231,8 @@ fn Balancer.standings(self, reports: [Report]) -> List<Standing> {
 
   List.filled_by(@classes.size, at => Standing {
     minimum: @classes[at].minimum,
-    last_weight: @weights[at],
+    // Weight that was for work that has been dropped needn't be given up gradually.
+    last_weight: if @predictors[at].has_dropped_stall { 1 } else { @weights[at] },
     forecast: @predictors[at].forecast,
     is_idle: reports[at].is_idle(),
     has_queue: @predictors[at].has_queue(),

@@ -47,6 +47,9 @@ const shortest_queue = 0.000_001
 // For the same reason, a worker's job counts as taking at least this long.
 const shortest_job = 1e-9
 
+// Until a class has had work, it's taken to need next to no weight.
+const unknown_price = 0.000_001
+
 // The share of each period's prediction error that goes into the correction.
 const correction_gain = 0.1
 
@@ -184,13 +187,8 @@ fn Average.add(edit self, value: F64, seconds: F64) {
   @mean = min((@mean * kept + value * seconds) / @seconds, max(@mean, value))
 }
 
-pub type Predictor {
-  pub readonly forecast: Forecast,
-  // The last period's mean wait, which is none if nothing was completed.
-  pub readonly measured_wait: F64? = none,
-  // This starts at the first report.
-  stopwatch: Stopwatch? = none,
-  arrival_rate: Average = Average {},
+// What a class's price is worked out from. Idle periods add nothing to it.
+type History {
   completion_rate: Average = Average {},
   weight: Average = Average {},
   queue: Average = Average {},
@@ -199,23 +197,47 @@ pub type Predictor {
   // This is only used for workers.
   job_timer: JobTimer = JobTimer(),
 }
-  claim @forecast.is_in_range() and 0.0 <= (@measured_wait else 0.0) <= ranges.longest_measured
-  claim @arrival_rate.mean <= 1e26 and @completion_rate.mean <= 1e26 and @weight.mean <= 1e19
+  claim @completion_rate.mean <= 1e26 and @weight.mean <= 1e19
+  claim @weight.seconds == 0.0 or (@weight.mean >= 1e-21 and @completion_rate.seconds >= 1e-7)
   claim 0.0 <= @stalled_seconds <= ranges.longest_time
 
+pub type Predictor {
+  pub readonly forecast: Forecast,
+  // The last period's mean wait, which is none if nothing was completed.
+  pub readonly measured_wait: F64? = none,
+  // Whether the last period ended a stall by dropping all the work that was stuck.
+  pub readonly has_dropped_stall: Bool = false,
+  // This starts at the first report.
+  stopwatch: Stopwatch? = none,
+  arrival_rate: Average = Average {},
+  history: History = History {},
+  // The history as it was when work was last completed.
+  before_stall: History = History {},
+}
+  claim @forecast.is_in_range() and 0.0 <= (@measured_wait else 0.0) <= ranges.longest_measured
+  claim @arrival_rate.mean <= 1e26
+
 pub fn Predictor.new(unit: WeightUnit = :share) -> Predictor {
-  Predictor { forecast: Forecast { seconds: 1.0, work: 0.0, price: shortest_queue, unit } }
+  Predictor { forecast: Forecast { seconds: 1.0, work: 0.0, price: unknown_price, unit } }
 }
 
 // Whether recent periods had at least one item waiting or in service, on average.
-pub fn Predictor.has_queue(self) -> Bool { @queue.mean >= 1.0 }
+pub fn Predictor.has_queue(self) -> Bool { @history.queue.mean >= 1.0 }
 
 pub fn Predictor.observe(edit self, period: Period) {
   proved require period.is_in_range()
   claim never panics
 
+  // A stall raises the price on a guess about the work that's stuck. If that work is all dropped,
+  // so is the guess, or an idle class would hold weight by it for good.
+  @has_dropped_stall = @history.stalled_seconds > 0.0 and period.drops_all_earlier_work()
+  if @has_dropped_stall {
+    @history = @before_stall
+    @forecast.price = @history.price(@forecast.unit)
+  }
+
   // Until some work has been seen, the forecast is a placeholder and not a prediction.
-  predicted = if @weight.seconds > 0.0 { some(@forecast.wait_at(period.weight)) } else { none }
+  predicted = if @history.is_empty() { none } else { some(@forecast.wait_at(period.weight)) }
 
   var stopwatch = @stopwatch.take() else period.starting_stopwatch()
   opening = stopwatch.backlog
@@ -224,7 +246,7 @@ pub fn Predictor.observe(edit self, period: Period) {
   @measured_wait = counted_wait.map(counted => period.timed_wait else counted)
 
   if @forecast.unit is :worker {
-    @job_timer.observe(period, opening, @measured_wait)
+    @history.job_timer.observe(period, opening, @measured_wait)
     if predicted is some(expected) and period.completions > 0.0 {
       @learn_burstiness(expected, period, opening)
     }
@@ -234,17 +256,18 @@ pub fn Predictor.observe(edit self, period: Period) {
   if @measured_wait is some(wait) {
     rate = period.completions / period.seconds
     proof product_grows(wait, rate, ranges.longest_measured, 1e26)
-    @stalled_seconds = 0.0
+    @history.stalled_seconds = 0.0
     if predicted is some(expected) { @correct(expected, wait, rate) }
 
     // By Little's law, the mean queue is the wait times the rate. But that leaves out the work
     // that's still waiting, which may be most of it.
     @learn_price(period, max(wait * rate, min(opening, period.backlog)))
+    @before_stall = @history
   } else {
     // A single item that has only just arrived says nothing about the service.
     queue = (opening + period.backlog) / 2.0
     if period.backlog > 0.0 and queue >= 1.0 {
-      @stalled_seconds += period.seconds
+      @history.stalled_seconds += period.seconds
       @learn_price(period, queue)
     }
   }
@@ -266,6 +289,8 @@ fn Predictor.forecast_work(edit self, period: Period, opening: F64) {
   @forecast.seconds = period.seconds
   @forecast.work = period.backlog_to_serve(opening) + @arrival_rate.mean * period.seconds
 }
+
+fn Period.drops_all_earlier_work(self) -> Bool { @backlog == 0.0 and @completions <= @arrivals }
 
 // The arrivals, less the work that was dropped. That takes no service, so it delays nothing.
 fn Period.kept_arrivals(self, opening: F64) -> F64 {
@@ -350,18 +375,32 @@ fn Predictor.learn_burstiness(edit self, predicted: F64, period: Period, opening
 fn Predictor.learn_price(edit self, period: Period, queue: F64) {
   proved require period.is_in_range() and 0.0 <= queue <= 1e100
 
+  @history.add(period, queue)
+  @forecast.price = @history.price(@forecast.unit)
+}
+
+fn History.is_empty(self) -> Bool { @weight.seconds == 0.0 }
+
+fn History.add(edit self, period: Period, queue: F64) {
+  proved require period.is_in_range() and 0.0 <= queue <= 1e100
+
   @queue.mean = min(@queue.mean, longest_remembered_queue * (queue + 1.0))
   @queue.add(queue, period.seconds)
   @weight.add(F64(period.weight), period.seconds)
   @completion_rate.add(period.completions / period.seconds, period.seconds)
+}
 
-  @forecast.price = match @forecast.unit {
+fn History.price(self, unit: WeightUnit) -> F64 {
+  claim unit is :worker or ranges.is_price(result)
+
+  if @is_empty() { return unknown_price }
+  match unit {
     :share => @share_price()
     :worker => max(@job_timer.job_seconds(@stalled_seconds), shortest_job)
   }
 }
 
-fn Predictor.share_price(self) -> F64 {
+fn History.share_price(self) -> F64 {
   proved require @weight.mean >= 1e-21 and @completion_rate.seconds >= 1e-7
   claim ranges.is_price(result)
 
