@@ -157,6 +157,11 @@ test "even traffic comes to keep few workers standing by, and bursts soon bring 
   expect predictor.forecast.weight_for(0.21) - 20.0 > at_first
 }
 
+test "an error that the correction makes up for isn't also put down to bursts" {
+  // The backlog is just what the model expects, and only the timed waits aren't.
+  expect workers_after(100, each(1.5, 7.0)).burstiness.is_near(1.0, 0.2)
+}
+
 test "a stall whose work is dropped leaves no trace in the price, then or later" {
   var rng = random.new(each(0..200))
   var spared = Predictor(each(WeightUnit.all))

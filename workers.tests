@@ -71,3 +71,20 @@ test "workers that were taken away count until they've finished their jobs" {
     expect timer.in_service == F64(40 - 2 * second)
   }
 }
+
+test "without timings, many short jobs count for no more than the few that are caught in service" {
+  // A thousand jobs a second keep one worker busy, until a report happens to catch ten of them.
+  usual = Period { seconds: 1.0, weight: 20, arrivals: 1000.0, completions: 1000.0, backlog: 1.0 }
+  var timer = JobTimer()
+  for _ in 0..500 { timer.observe(usual, 1.0, 0.001) }
+  timer.observe(Period { ..usual, backlog: 10.0 }, 1.0, 0.0055)
+  expect timer.job_seconds(0.0).is_near(0.001, 0.0001)
+}
+
+test "a flood of arrivals doesn't make the jobs that were completed look longer" {
+  // Ten workers go from idle to busy, and complete 50 jobs of 0.1 seconds as 500 arrive.
+  flood = Period { seconds: 1.0, weight: 10, arrivals: 500.0, completions: 50.0, backlog: 450.0 }
+  var timer = JobTimer()
+  timer.observe(Period { ..flood, timed_wait: 0.28 }, 0.0, 0.28)
+  expect timer.job_seconds(0.0).is_near(0.1, 1e-9)
+}
