@@ -187,3 +187,21 @@ fn drawn_spell(edit rng: random.Rng) -> Period {
   count = if rng.chance(0.5) { 0.0 } else { F64(rng.between(1, 20)) }
   period(count, count, 0.0, 0.01 + rng.float())
 }
+
+test "a stall that ends with its work completed is remembered" {
+  usual = period(5.0, 5.0, 0.0, 0.1)
+  stall = [period(5.0, 0.0, 5.0)] + List.filled(10, period(0.0, 0.0, 5.0))
+  recovered = after([usual] + stall + [period(0.0, 5.0, 0.0, 22.0)])
+  expect not recovered.has_dropped_stall
+  expect recovered.forecast.price > 10.0 * after([usual]).forecast.price
+}
+
+test "the long waits of a backlog that has drained aren't taken for a hidden queue" {
+  backlogged = List.filled(5, period(200.0, 200.0, 1000.0, 10.0))
+  expect after(backlogged + [period(200.0, 1200.0, 0.0, 5.0)]).forecast.work.is_near(200.0, 1e-9)
+}
+
+test "a backlog that turns up uncounted isn't expected to come again" {
+  usual = period(200.0, 200.0, 0.0)
+  expect after([usual, period(200.0, 200.0, 1000.0)]).forecast.work.is_near(1200.0, 1e-9)
+}
