@@ -70,7 +70,7 @@ An update takes about 0.2 ms for 100 classes and 2 ms for 1,000. Classes that ar
 ## What's proved
 Of a setup:
 - It's accepted exactly if it's well formed and some waits above 0 would satisfy all of its ratios. So ratios that contradict each other are always refused, and those that agree never are. Well formed means that there's at least one class, the names differ, the minimums are at least 1 and fit in the total, and each goal names your classes and has numbers above 0.
-- It doesn't panic, unless memory runs out, or the stack does while it multiplies big integers.
+- It ends and doesn't panic, unless memory runs out, or the stack does while it multiplies big integers.
 
 Of an update, with shares or workers:
 - It ends and doesn't panic, whatever you report and for however many periods, unless memory runs out.
@@ -89,4 +89,4 @@ None of that says whether a prediction is right. Working out the weight that a w
 - That real waits come to meet the goals. With shares, this runs against a simulated service with random arrivals, with and without timings, where unused shares are passed on or wasted. Its period is 1 s, and for one overload also 250 ms and 4 s.
 - That a pool's waits come to meet the goals, and that no class keeps workers that it can't use while another's work piles up. These run against simulated workers, with even and random traffic, with and without timings. There are 40 drawn pools with a period of 1 s, and one fixed pool also has 150 ms and 4 s.
 - Where the weight goes once the kept goals are paid for.
-- Which ratios a refused setup names, which error a malformed setup or a bad report gets, and that a setup ends.
+- Which ratios a refused setup names, and which error a malformed setup or a bad report gets.

@@ -126,6 +126,7 @@ pub fn Balancer.new(
 
   // The recursion is in big's multiplication.
   claim never panics except ["deep recursion"]
+  claim terminates
 
   claim if succeeds {
     result.total == total and result.classes == classes and result.goals == goals

@@ -15,8 +15,8 @@ data Edge { rule: Size, to: Size, up: Int, down: Int }
 
 data Fraction { numerator: Integer, denominator: Integer }
 
-// The wait that the search gave a class, and how it got there.
-data Visit { wait: Fraction, came_by: Step? }
+// The wait that the search gave a class, how it got there, and how many it had visited before.
+data Visit { wait: Fraction, came_by: Step?, order: ProofOnly<Size> }
 data Step { rule: Size, from: Size }
 
 // Returns the positions, in order, of some ratios that contradict each other. All of them are
@@ -24,6 +24,7 @@ data Step { rule: Size, from: Size }
 pub fn find_contradiction(class_count: Size, rules: [Rule]) -> List<Size>? {
   proved require every rule in rules { rule.is_about(class_count) }
   claim never panics except ["deep recursion"]
+  claim terminates
   claim if result is some(blamed) {
     every at in blamed { at < rules.size }
   }
@@ -38,25 +39,37 @@ pub fn find_contradiction(class_count: Size, rules: [Rule]) -> List<Size>? {
 
   edges = edges_by_class(class_count, rules)
   var visits = Map<Size, Visit>(), followed = Set<Size>(), pending = List<Size>()
+  spec var unfollowed = List.filled(rules.size, 1)
   for start in 0..class_count {
+    invariant marks_the_rest(unfollowed, rules, followed)
     invariant pending.is_empty() and every class in 0..start { visits.has(class) }
     invariant is_sound(rules, visits, followed) and is_covered(rules, visits, followed, pending)
     invariant are_linked(visits) and came_by_first(visits, rules.size)
 
     if visits.has(start) { continue }
     one = Integer.from_int(1)
-    visits[start] = Visit { wait: Fraction { numerator: one, denominator: one }, came_by: none }
+    visits[start] = Visit {
+      wait: Fraction { numerator: one, denominator: one },
+      came_by: none,
+      order: proof_only(visits.size),
+    }
+
     pending.push(start)
     proof start_is_forced(rules, start, visits[start].wait.exact())
 
     while pending.pop() is some(class) {
+      decreases unfollowed.sum() + pending.size
+      invariant marks_the_rest(unfollowed, rules, followed)
       invariant every earlier in 0..=start { visits.has(earlier) }
       invariant is_sound(rules, visits, followed) and is_covered(rules, visits, followed, pending)
       invariant are_linked(visits) and came_by_first(visits, rules.size)
       invariant are_forced(rules, visits, start, pending)
       invariant every waiting in pending { waiting < class_count }
 
+      spec to_do = unfollowed.sum() + pending.size
       for at, edge in edges[class] {
+        invariant unfollowed.sum() + pending.size <= to_do
+        invariant marks_the_rest(unfollowed, rules, followed)
         invariant every earlier in 0..=start { visits.has(earlier) }
         invariant is_sound(rules, visits, followed)
         invariant are_linked(visits) and came_by_first(visits, rules.size)
@@ -67,6 +80,7 @@ pub fn find_contradiction(class_count: Size, rules: [Rule]) -> List<Size>? {
 
         if followed.has(edge.rule) { continue }
         followed.add(edge.rule)
+        spec unfollowed = unfollowed.with_item_at(edge.rule, 0)
 
         wait = visit_of(visits, class).wait.times(edge.up, edge.down)
         proof step_is_forced(rules, start, class, edge, visits[class].wait.exact(), wait.exact())
@@ -76,7 +90,12 @@ pub fn find_contradiction(class_count: Size, rules: [Rule]) -> List<Size>? {
           proof step_holds(edge, visits[class].wait.exact(), wait.exact(), earlier.wait.exact())
         } else {
           proof step_holds(edge, visits[class].wait.exact(), wait.exact(), wait.exact())
-          visits[edge.to] = Visit { wait, came_by: Step { rule: edge.rule, from: class } }
+          visits[edge.to] = Visit {
+            wait,
+            came_by: Step { rule: edge.rule, from: class },
+            order: proof_only(visits.size),
+          }
+
           pending.push(edge.to)
         }
       }
@@ -131,6 +150,8 @@ fn path_to(visits: Map<Size, Visit>, end: Size) -> Set<Size> {
 
   var path = Set<Size>(), class = end
   while visit_of(visits, class).came_by is some(step) {
+    decreases visits[class].order
+
     path.add(step.rule)
     class = step.from
   }

@@ -74,9 +74,22 @@ spec fn is_covered(
   }
 }
 
+// There's a 1 for each rule that hasn't been followed, so that their sum counts those rules.
+spec fn marks_the_rest(marks: [Int], rules: [Rule], followed: Set<Size>) -> Bool {
+  marks.size == rules.size and rules.size <= Size.max_items() and every at, mark in marks {
+    mark == if followed.has(at) { 0 } else { 1 }
+  }
+}
+
+// Every step came from a class that was visited earlier.
 spec fn are_linked(visits: Map<Size, Visit>) -> Bool {
   every _, visit in visits {
-    if visit.came_by is some(step) { visits.has(step.from) }
+    visit.order < visits.size
+      and if visit.came_by is some(step) {
+        visits.get(step.from) is some(earlier) and earlier.order < visit.order
+      } else {
+        true
+      }
   }
 }
 
