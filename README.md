@@ -61,7 +61,10 @@ Do leave it out for weighted fair queueing, round robin, or slices of a link or 
 ## Getting good results
 - **A limit is on the mean wait, and single periods can miss it.** In the simulated overloads, up to a quarter of the periods did, most where the limit was far shorter than the period. Ratios hold on average too, and drift while a large backlog drains. Leave room if a miss is costly.
 - **Choose a period** in which a busy class completes dozens of items, and that's no longer than your tightest limit if you can.
-- **Pass `mean_wait` in a report if you time your work.** Counts alone see a queue only at the ends of a period, so they're noisy for waits much shorter than that.
+- **Pass `mean_wait` in a report if you time your work.** Counts alone see a queue only at the ends of a period, so they're noisy for waits much shorter than that. With shares and limits under about a tenth of a period, the weights can swing so far that the less important limits are missed many times over. Counts also miss a batch that comes and goes between reports, and overstate the wait if old work expires.
+- **If a class drops work, give it a minimum that serves what you can't lose.** Dropped work counts against no goal. If most of a class's work expires under weighted fair queueing, it may also take weight in spells from the limits below it.
+- **Give a class whose work comes in batches a minimum that can clear one.** Weights follow a period behind: with a batch every ten periods, a limit was missed by 20% to 30%. With workers, a batch that's done between two reports looks like slow jobs, so a tight limit may be set aside though more workers would meet it.
+- **Under a light load, weighted fair queueing can't hold a ratio,** since classes seldom compete. It may still be listed as kept.
 - **Choose a total in the hundreds or more,** if weights are shares. A ratio can be off by what one unit of weight is worth. One worker is worth a lot if the class has few, or if the period is far longer than its waits: a ratio of 0.5 came to about 0.53 with 20 busy workers, and to between 0.6 and 1 with two.
 - **With workers, leave a limit well above a job's time** if job times vary. Otherwise a run of slow jobs sets it aside for a while, with the goals below it.
 
@@ -88,5 +91,7 @@ None of that says whether a prediction is right. Working out the weight that a w
 - The measuring and predicting of waits, and their correction for earlier errors, for shares and for workers.
 - That real waits come to meet the goals. With shares, this runs against a simulated service with random arrivals, with and without timings, where unused shares are passed on or wasted. Its period is 1 s, and for one overload also 250 ms and 4 s.
 - That a pool's waits come to meet the goals, and that no class keeps workers that it can't use while another's work piles up. These run against simulated workers, with even and random traffic, with and without timings. There are 40 drawn pools with a period of 1 s, and one fixed pool also has 150 ms and 4 s.
+- That limits are met when work is turned away, expires or comes in one batch each period, with shares or workers. A batch's limit with workers only has to be met within 1%, or set aside. Expiry and batches are only tested with timings.
+- That a stall is forgotten once its work is dropped.
 - Where the weight goes once the kept goals are paid for.
 - Which ratios a refused setup names, and which error a malformed setup or a bad report gets.
