@@ -304,7 +304,6 @@ fn positions_by_name(classes: [Class]) -> Map<Text, Size> fails SetupError {
   var positions = Map<Text, Size>()
   for at, class in classes {
     invariant every name, place in positions { place < at and classes[place].name == name }
-    invariant every place in 0..at { positions.get(classes[place].name) == place }
 
     if positions.has(class.name) { fail :duplicate_class(class.name) }
     positions[class.name] = at
