@@ -1,0 +1,36 @@
+// Judges the balancer by the waits in a simulated service that gives each of two classes a slice of
+// its speed, and wastes a slice that isn't used.
+
+import balancer { Balancer, Class, Goal }
+import ./crew { Traffic }
+import ./pool_trial { Outcome, Trial }
+
+const limits: List<Goal> = [:limit("urgent", 20ms), :limit("bulk", 5s)]
+
+// A job takes 5 ms with all 1,000 shares.
+fn evenly(rate: F64) -> Traffic { Traffic { rate, job_seconds: 5.0 } }
+fn randomly(rate: F64) -> Traffic { Traffic { ..evenly(rate), is_random: true } }
+
+fn start(goals: [Goal], seed: Int = 1) -> Trial {
+  classes = ["urgent", "bulk"].map(name => Class { name, minimum: 50 })
+  Trial(Balancer(1000, classes, goals), true, seed, unit: :share)
+}
+
+// What happens in periods 61 to 300.
+fn outcome_of(urgent: Traffic, bulk: Traffic, seed: Int = 1) -> Outcome {
+  var trial = start(limits, seed)
+  _ = trial.run(60, [urgent, bulk])
+  trial.run(240, [urgent, bulk])
+}
+
+test "bulk work doesn't pile up while urgent work beats its limit" {
+  outcome = outcome_of(randomly(40.0), randomly(95.0), each(1..=10))
+  expect outcome.wait(0) <= 0.02
+  expect outcome.wait(1) <= 5.0
+}
+
+test "when only one limit can be met, it's the more important one" {
+  outcome = outcome_of(randomly(40.0), randomly(each(130.0, 200.0)), each(1..=5))
+  expect outcome.wait(0) <= 0.02
+  expect outcome.always_set_aside(limits[1..])
+}
