@@ -33,5 +33,6 @@ For a pool of workers, rules 6 and 8 need `unit: :worker`. Rule 6 is known to fa
 - A report's counts needn't add up, since work may be dropped. Without timings, a class is taken to be served in order, and dropped work to come first from the period's arrivals, and then from the oldest of the backlog.
 - Predictions leave out work that's expected to be dropped. That's as many arrivals as have lately been dropped, and with timings, as much of the backlog as seems to expire.
 - Timings overrule a backlog that the reports keep catching at a high or a low, if the wait is under a period and the backlog is no more than the period's arrivals.
+- With shares and timings, a class with a short queue is judged by about its last 1,000 items or 20 periods, whichever is less. So a small change in its speed takes that long to be followed, unless it makes the queue grow.
 - If a class stalls, and then drops its whole backlog and ends that period empty, the stall is forgotten. The weight that it drew is free at once.
 - A predicted wait that's too long for a Duration is given as the longest Duration.

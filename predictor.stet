@@ -4,6 +4,7 @@ part proofs/predictor
 
 import ./bisect { bisect }
 import ./ranges { product_grows, quotient_grows, root_grows, square_grows, sum_grows }
+import ./shares { SettledPrice }
 import ./stopwatch { Stopwatch }
 import ./workers { JobTimer, standby_workers }
 
@@ -194,6 +195,8 @@ type History {
   queue: Average = Average {},
   // How long work has been waiting with none of it completed.
   stalled_seconds: F64 = 0.0,
+  // This is only used for shares.
+  share_price: SettledPrice = SettledPrice(),
   // This is only used for workers.
   job_timer: JobTimer = JobTimer(),
 }
@@ -388,6 +391,7 @@ fn History.add(edit self, period: Period, queue: F64) {
   @queue.add(queue, period.seconds)
   @weight.add(F64(period.weight), period.seconds)
   @completion_rate.add(period.completions / period.seconds, period.seconds)
+  @share_price.add(@recent_share_price(), period, queue)
 }
 
 fn History.price(self, unit: WeightUnit) -> F64 {
@@ -395,12 +399,12 @@ fn History.price(self, unit: WeightUnit) -> F64 {
 
   if @is_empty() { return unknown_price }
   match unit {
-    :share => @share_price()
+    :share => @share_price.mean
     :worker => max(@job_timer.job_seconds(@stalled_seconds), shortest_job)
   }
 }
 
-fn History.share_price(self) -> F64 {
+fn History.recent_share_price(self) -> F64 {
   proved require @weight.mean >= 1e-21 and @completion_rate.seconds >= 1e-7
   claim ranges.is_price(result)
 
