@@ -26,6 +26,7 @@ For a pool of workers, rules 6 and 8 need `unit: :worker`. Rule 6 is known to fa
 - Weight goes, in this order, to the minimums of classes that have work, the goals that fit, margins on the kept limits, the first goal that's set aside, idle classes' minimums, and classes whose work is piling up. What's left is divided evenly, as far as the ratios allow.
 - A class has a use for workers until its jobs queue for under 5% of the time that they take. While another class could use them, it gets more only if a kept goal needs them.
 - A margin aims at 75% of the limit, or for workers, 75% of the way from a job's time to the limit. It lets a limited class give up at most a fifth of its weight in a period, apart from workers that it has no use for. It never costs a goal that fits.
+- A margin gives way while its class's mean wait, over about its last 20 periods, is under 95% of the way to its limit. It then leaves what the less important limits, and the first goal that's set aside, need in order to keep up and to work off half of a backlog in a period. It leaves nothing for a goal that would still be short by over 15% of the total. Without timings, only periods that averaged at least one item count toward that mean.
 - The first goal that's set aside is relaxed and not dropped. It takes all the weight that's left, so classes that only less important goals name may fall to their minimums. Of workers, it takes only enough to bring its wait within about 15% of a job's time, and then shares the rest with the other classes.
 - An idle class with a limit holds its minimum, and the weight that the limit would need if that fits, at that goal's place in the order. So a less important goal may be set aside for it.
 - A ratio is an equality, and not an upper bound. It's met by speeding up the slower side, and no class is held below its minimum to slow it down.

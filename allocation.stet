@@ -168,6 +168,22 @@ pub fn Allocation.cost(self, class: Size, scale: F64) -> i128 {
   @group(class).sum(member => i128(@shortfall(member, scale)))
 }
 
+// How much more weight a class's group would need to hold that class at `wait` for good, while
+// serving the `drained` part of today's backlogs in each period. It's below 0 if less would do.
+pub fn Allocation.lasting_cost(self, class: Size, wait: F64, drained: F64) -> F64 {
+  proved require class < @aims.size
+  claim never panics
+
+  scale = wait / @aims[class]
+  var cost = 0.0
+  for member in @group(class) {
+    needed = @forecasts[member].in_long_run(drained).weight_for(@aims[member] * scale)
+    cost += max(needed, F64(@pool.floors[member])) - F64(@pool.weights[member])
+  }
+
+  cost
+}
+
 fn Allocation.shortfalls(self, class: Size, scale: F64) -> List<Int> {
   proved require class < @aims.size
   claim never panics

@@ -237,6 +237,7 @@ fn Balancer.standings(self, reports: [Report]) -> List<Standing> {
     forecast: @predictors[at].forecast,
     is_idle: reports[at].is_idle(),
     has_queue: @predictors[at].has_queue(),
+    usual_wait: @predictors[at].usual_wait(),
   })
 }
 

@@ -20,6 +20,17 @@ const margin = 0.75
 // with an empty queue show that the weight was enough, and not that much less would be.
 const slowest_release = 0.8
 
+// A class is beating its limit while its usual wait is less than this far toward it.
+const thinnest_margin = 0.95
+
+// Such a class leaves enough for less important goals to work off this part of a backlog in a
+// period.
+const catch_up_rate = 0.5
+
+// By chance alone, goals that can be met may seem to need this part of the total more than there
+// is.
+const doubtful_overload = 0.15
+
 // A rule that's set aside only comes first until it's within this factor of its best wait. The rest
 // takes workers that mostly stand by, and other classes may need them just to keep up.
 const relaxed_slack = 1.1
@@ -36,6 +47,8 @@ pub data Standing {
   is_idle: Bool = false,
   // Whether its queue has lately been long enough for a weight to act on.
   has_queue: Bool = true,
+  // Its mean measured wait over many periods, if that's known.
+  usual_wait: F64? = none,
 }
 
 // The first `kept` rules are kept, and the rest are set aside. `dormant` has the positions of the
@@ -101,10 +114,7 @@ pub fn plan(total: Int, classes: [Standing], rules: [Rule]) -> Plan {
 
   (kept, dormant) = keep_rules(edit allocation, classes, rules)
   spec paid = allocation.pool
-  for rule in rules[..kept] {
-    if rule is :limit(limit) { add_margin(edit allocation, limit, classes[limit.class]) }
-  }
-
+  add_margins(edit allocation, classes, rules, kept)
   if rules.get(kept) is some(rule) { relax(edit allocation, rule) }
   for at, class in classes {
     invariant allocation.pool.follows(paid)
@@ -242,17 +252,75 @@ fn demand_of(rule: Rule, allocation: Allocation) -> Demand {
   }
 }
 
-fn add_margin(edit allocation: Allocation, limit: Limit, class: Standing) {
-  proved require limit.class < allocation.aims.size
+// Goals are only paid for one period ahead, which lets a class fall behind or stay there. So a
+// class that's beating its limit only gets a margin from what the less important goals can do
+// without.
+fn add_margins(edit allocation: Allocation, classes: [Standing], rules: [Rule], kept: Size) {
+  proved require classes.size == allocation.aims.size and kept <= rules.size
+  proved require every rule in rules { rule.is_about(classes.size) }
+  claim never panics
+  claim allocation.pool.follows(old allocation.pool)
+
+  for rule in rules[..kept] {
+    if rule is :limit(limit) and not classes[limit.class].is_beating(limit) {
+      add_margin(edit allocation, limit, classes[limit.class], allocation.pool.spare)
+    }
+  }
+
+  // A kept ratio goes on holding however long its classes wait.
+  reserves = List.filled_by(min(kept + 1, rules.size), at => {
+    if at < kept and rules[at] is :ratio(_) { 0 } else { reserve_for(rules[at], allocation) }
+  })
+
+  var reserved = reserves.sum(reserve => i128(reserve))
+  for at, rule in rules[..kept] {
+    reserved -= reserves[at]
+    if rule is :limit(limit) and classes[limit.class].is_beating(limit) {
+      budget = Int(max(allocation.pool.spare - reserved, 0))
+      add_margin(edit allocation, limit, classes[limit.class], budget)
+    }
+  }
+}
+
+fn Standing.is_beating(self, limit: Limit) -> Bool {
+  @usual_wait is some(wait) and wait < @wait_toward(limit, thinnest_margin)
+}
+
+// The wait that's this part of the way from the class's fixed wait to its limit.
+fn Standing.wait_toward(self, limit: Limit, part: F64) -> F64 {
+  fixed = @forecast.fixed_wait()
+  fixed + (limit.seconds - fixed) * part
+}
+
+// How much of the spare weight a rule needs in order to catch up and then hold for good. It gets
+// none in a true overload, where it never would.
+fn reserve_for(rule: Rule, allocation: Allocation) -> Int {
+  proved require rule.is_about(allocation.aims.size)
+  claim never panics
+  claim result >= 0
+
+  Demand { class, wait } = demand_of(rule, allocation)
+  Pool { spare, total, .. } = allocation.pool
+  if allocation.lasting_cost(class, wait, 0.0) > F64(spare) + doubtful_overload * F64(total) {
+    return 0
+  }
+
+  allocation.lasting_cost(class, wait, catch_up_rate).ceil().to_int_clamped(0, spare)
+}
+
+fn add_margin(edit allocation: Allocation, limit: Limit, class: Standing, budget: Int) {
+  proved require limit.class < allocation.aims.size and 0 <= budget <= allocation.pool.spare
   claim never panics
   claim allocation.pool.follows(old allocation.pool)
 
   held = (F64(class.last_weight) * slowest_release).to_int_clamped(1)
-  fixed = class.forecast.fixed_wait()
-  wanted = min(fixed + (limit.seconds - fixed) * margin, class.forecast.wait_at(held))
+  wanted = min(class.wait_toward(limit, margin), class.forecast.wait_at(held))
   wait = max(wanted, allocation.aims[limit.class] * allocation.best_scale(limit.class))
-  if not allocation.reach(limit.class, wait) and not class.is_idle {
-    allocation.spend(limit.class, allocation.pool.spare)
+  cost = allocation.cost(limit.class, wait / allocation.aims[limit.class])
+  if cost <= budget {
+    _ = allocation.reach(limit.class, wait)
+  } else if cost <= allocation.pool.spare or not class.is_idle {
+    allocation.spend(limit.class, budget)
   }
 }
 

@@ -35,6 +35,42 @@ test "a margin never costs a goal that fits" {
   expect plan(100, three(), [needs(0, 60), needs(1, 30)]).weights == [69, 30, 1]
 }
 
+// A class with no queue needs a weight of 60 for this, and 80 for its margin.
+const tight_limit: Rule = :limit(Limit { class: 0, seconds: 1.0 / 59.99 })
+
+// Such a class, whose usual wait is this part of its limit.
+fn usually_waiting(part: F64) -> Standing {
+  forecast = Forecast { seconds: 1.0, work: 0.0, price: 1.0 }
+  Standing { ..backlogged(), forecast, usual_wait: part / 59.99 }
+}
+
+// A class that needs about `arrivals` of the weight to keep up.
+fn behind(arrivals: F64, backlog: F64) -> Standing {
+  forecast = Forecast { seconds: 1.0, work: arrivals + backlog, arrivals, price: 1.0 }
+  Standing { ..backlogged(), forecast }
+}
+
+const loose_limit: Rule = :limit(Limit { class: 1, seconds: 100.0 })
+
+test "a class that's beating its limit leaves a kept limit enough to keep up" {
+  // That's 30 for the arrivals, 3 for half of the backlog, and a little for chance.
+  classes = [usually_waiting(0.9), behind(30.0, 6.0)]
+  expect plan(100, classes, [tight_limit, loose_limit]).weights == [66, 34]
+}
+
+test "a margin gives way to a goal that can catch up, unless its own class is near its limit" {
+  (part, weight) = each((0.94, 60), (0.96, 80))
+  behind_goal = each(loose_limit, ratio(0, 1, 1, 1000))
+  chosen = plan(100, [usually_waiting(part), behind(30.0, 1e6)], [tight_limit, behind_goal])
+  expect chosen.kept == 1 and chosen.weights[0] == weight
+}
+
+test "a margin doesn't give way in an overload of more than 15% of the total" {
+  (arrivals, weight) = each((54.0, 60), (56.0, 80))
+  classes = [usually_waiting(0.5), behind(arrivals, 1e6)]
+  expect plan(100, classes, [tight_limit, loose_limit]).weights[0] == weight
+}
+
 test "a limited class gives up weight gradually, unless a goal that fits needs it" {
   classes = [Standing { ..backlogged(), last_weight: 51 }, backlogged()]
   expect plan(100, classes, [needs(0, 3), needs(1, 500)]).weights[0] is 40..=41
@@ -116,6 +152,13 @@ fn Problem.of_kind(take self, kind: Kind, seed: Int) -> Problem {
     class.forecast.seconds = seconds
     class.forecast.correction = 0.25 * (16.0).pow(rng.float())
     class.forecast.burstiness = 0.25 * (16.0).pow(rng.float())
+  }
+
+  if kind.has_quiet_classes {
+    for edit class in @classes {
+      class.forecast.arrivals = class.forecast.work * rng.float()
+      class.usual_wait = 3.0 * rng.float()
+    }
   }
 
   self

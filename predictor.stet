@@ -38,6 +38,10 @@ pub spec fn Period.is_in_range(self) -> Bool {
 // or a rise in both would look like an overload until the slower one caught up.
 const memory = 0.65
 
+// How much of the usual wait is kept at each period. It takes far more work to tell whether a limit
+// is being met than to follow a change in the traffic.
+const long_memory = 0.95
+
 // When a long queue drains, it's remembered as at most this many times longer than it is now. It
 // would otherwise make the class look saturated for dozens of periods.
 const longest_remembered_queue = 4.0
@@ -64,6 +68,9 @@ const negligible_delay = 0.05
 // A wait may be this close below a job's time, so that rounding can't rule out a limit equal to it.
 const rounding = 1e-9
 
+// Over this many periods, letting a queue grow saves next to no weight.
+const long_run = 1e9
+
 // Predicts a class's wait at the end of the next period.
 //
 // With shares, the class is a queue with one server whose rate is in proportion to the weight. With
@@ -80,6 +87,8 @@ pub data Forecast {
   seconds: F64,
   // The backlog and the expected arrivals, without what's expected to be dropped.
   work: F64,
+  // The part of that work that's expected to come again in each period.
+  arrivals: F64 = 0.0,
   // The weight that buys one completion a second. For workers, that's the time that a job takes.
   price: F64,
   // What the model's waits are multiplied by, apart from the fixed wait, to make up for its earlier
@@ -115,6 +124,13 @@ pub fn Forecast.weight_for(self, wait: F64) -> F64 {
     :share => @shares_for(wait)
     :worker => @workers_for(wait)
   }
+}
+
+// The forecast for a weight that's held for good, and that in each period has to serve the arrivals
+// and the `drained` part of today's backlog.
+pub fn Forecast.in_long_run(self, drained: F64) -> Forecast {
+  each_period = @arrivals + (@work - @arrivals) * drained
+  Forecast { ..self, seconds: @seconds * long_run, work: each_period * long_run }
 }
 
 // Whether a whole weight is at least what the forecast asks for this wait.
@@ -188,11 +204,14 @@ fn Average.add(edit self, value: F64, seconds: F64) {
   @mean = min((@mean * kept + value * seconds) / @seconds, max(@mean, value))
 }
 
-// What a class's price is worked out from. Idle periods add nothing to it.
+// What a class's price and usual wait are worked out from. Idle periods add nothing to it.
 type History {
   completion_rate: Average = Average {},
   weight: Average = Average {},
   queue: Average = Average {},
+  // The work that was completed, and the sum of its waits, with older periods counting for less.
+  completed: F64 = 0.0,
+  waited: F64 = 0.0,
   // How long work has been waiting with none of it completed.
   stalled_seconds: F64 = 0.0,
   // This is only used for shares.
@@ -227,6 +246,11 @@ pub fn Predictor.new(unit: WeightUnit = :share) -> Predictor {
 // Whether recent periods had at least one item waiting or in service, on average.
 pub fn Predictor.has_queue(self) -> Bool { @history.queue.mean >= 1.0 }
 
+// The mean wait over the last twenty or so periods in which it could be told, if there are any.
+pub fn Predictor.usual_wait(self) -> F64? {
+  if @history.completed > 0.0 { @history.waited / @history.completed } else { none }
+}
+
 pub fn Predictor.observe(edit self, period: Period) {
   proved require period.is_in_range()
   claim never panics
@@ -260,6 +284,7 @@ pub fn Predictor.observe(edit self, period: Period) {
     rate = period.completions / period.seconds
     proof product_grows(wait, rate, ranges.longest_measured, 1e26)
     @history.stalled_seconds = 0.0
+    @history.add_wait(period, wait)
     if predicted is some(expected) { @correct(expected, wait, rate) }
 
     // By Little's law, the mean queue is the wait times the rate. But that leaves out the work
@@ -290,7 +315,8 @@ fn Predictor.forecast_work(edit self, period: Period, opening: F64) {
 
   @arrival_rate.add(period.kept_arrivals(opening) / period.seconds, period.seconds)
   @forecast.seconds = period.seconds
-  @forecast.work = period.backlog_to_serve(opening) + @arrival_rate.mean * period.seconds
+  @forecast.arrivals = @arrival_rate.mean * period.seconds
+  @forecast.work = period.backlog_to_serve(opening) + @forecast.arrivals
 }
 
 fn Period.drops_all_earlier_work(self) -> Bool { @backlog == 0.0 and @completions <= @arrivals }
@@ -392,6 +418,14 @@ fn History.add(edit self, period: Period, queue: F64) {
   @weight.add(F64(period.weight), period.seconds)
   @completion_rate.add(period.completions / period.seconds, period.seconds)
   @share_price.add(@recent_share_price(), period, queue)
+}
+
+fn History.add_wait(edit self, period: Period, wait: F64) {
+  // Counts alone say little about a queue that's mostly empty.
+  if period.timed_wait is none and wait * period.completions < period.seconds { return }
+
+  @completed = @completed * long_memory + period.completions
+  @waited = @waited * long_memory + period.completions * wait
 }
 
 fn History.price(self, unit: WeightUnit) -> F64 {

@@ -205,3 +205,14 @@ test "a backlog that turns up uncounted isn't expected to come again" {
   usual = period(200.0, 200.0, 0.0)
   expect after([usual, period(200.0, 200.0, 1000.0)]).forecast.work.is_near(1200.0, 1e-9)
 }
+
+test "the usual wait is a mean over the work of many periods" {
+  quick = List.filled(200, period(200.0, 200.0, 0.0, 0.1))
+  expect after(quick + [period(200.0, 200.0, 0.0, 1.1)]).usual_wait() is some(wait)
+    and wait.is_near(0.15, 0.001)
+}
+
+test "counts alone only give a usual wait if there's a queue" {
+  expect after([period(200.0, 200.0, 0.0)]).usual_wait() is none
+  expect after([period(200.0, 200.0, 50.0)]).usual_wait() == 0.5
+}
