@@ -14,6 +14,10 @@ pub data Traffic {
   // How many jobs arrive together, and when the first of them do.
   batch: Int = 1,
   start: Duration = 0s,
+  // No job arrives after this time.
+  stop: Duration? = none,
+  // No job is started during an outage.
+  has_outage: Bool = false,
   // A job is turned away if this many are waiting for a worker.
   room: Int? = none,
   // A job is dropped once it has waited this long for a worker.
@@ -43,7 +47,7 @@ pub fn Crew.run(edit self, period: Duration, workers: Int, traffic: Traffic) -> 
   var arrivals = 0, completions = 0, total_wait = 0, total_idle = 0
   loop {
     if traffic.patience is some(patience) { @drop_older_than(patience) }
-    while @started.size < workers and @waiting.pop_front() is some(arrived) {
+    while not traffic.has_outage and @started.size < workers and @waiting.pop_front() is some(arrived) {
       ends = @now + @draw(traffic.job_seconds, traffic.is_random)
       @started.push(Job { arrived, ends }, ends_sooner)
     }
@@ -60,6 +64,10 @@ pub fn Crew.run(edit self, period: Duration, workers: Int, traffic: Traffic) -> 
       }
 
       @next_arrival = @now + @draw(F64(traffic.batch) / traffic.rate, traffic.is_random)
+      if traffic.stop is some(stop) and @next_arrival > stop.micros() {
+        @next_arrival = Int.max_value()
+      }
+
       arrivals += traffic.batch
     } else {
       job = @started.pop(ends_sooner) else panic("a job was being served")
