@@ -1,0 +1,53 @@
+// Draws outages that hold up a quiet class's work, and runs it beside a flood that could use all
+// the weight.
+
+import balancer { Balancer, Class, Goal, WeightUnit }
+import random
+import ./crew { Traffic }
+import ./pool_trial { Trial }
+
+data Drawn {
+  quiet: Traffic,
+  limit: Duration,
+  unit: WeightUnit,
+  is_timed: Bool,
+  period: Duration,
+  periods_before: Int,
+  outage_periods: Int,
+}
+
+// Some quick jobs arrive at the start of each period. They stop during the outage or soon after it.
+fn draw(seed: Int, unit: WeightUnit, is_timed: Bool) -> Drawn {
+  var rng = random.new(seed)
+  period = rng.between(250, 4000) * 1ms
+  periods_before = if rng.chance(0.2) { 0 } else { rng.between(1, 30) }
+  outage_periods = (40.0).pow(rng.float()).to_int_clamped()
+  batch = rng.between(1, 4)
+  quiet = Traffic {
+    rate: F64(batch) / period.float_seconds(),
+    job_seconds: 0.2 * period.float_seconds() * rng.float(),
+    batch,
+    stop: period * (periods_before + rng.below(outage_periods + 3)),
+  }
+
+  limit = period * (300.0).pow(rng.float()).to_int_clamped() / 10
+  Drawn { quiet, limit, unit, is_timed, period, periods_before, outage_periods }
+}
+
+// How many jobs the flood completes in 50 periods, starting 60 after the time for the outage.
+fn Drawn.flood_served(self, has_outage: Bool) -> F64 {
+  seconds = @period.float_seconds()
+  flood = Traffic { rate: 120.0 / seconds, job_seconds: seconds }
+  classes = ["quiet", "flood"].map(name => Class { name, minimum: 2 })
+  goals: List<Goal> = [:limit("quiet", @limit), :limit("flood", @period)]
+  var trial = Trial(Balancer(100, classes, goals, @unit), @is_timed, 1, @period, @unit)
+  _ = trial.run(@periods_before, [@quiet, flood])
+  _ = trial.run(@outage_periods, [Traffic { ..@quiet, has_outage }, flood])
+  _ = trial.run(60, [@quiet, flood])
+  F64(trial.run(50, [@quiet, flood]).tallies[1].completions)
+}
+
+test "once an outage is well over, other work is served as if it had never happened" {
+  service = draw(each(0..40), each(WeightUnit.all), each(true, false))
+  expect service.flood_served(has_outage: true) >= 0.99 * service.flood_served(has_outage: false)
+}
