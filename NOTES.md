@@ -5,7 +5,6 @@
 - **Is a ratio that no number of workers can reach set aside, or dormant?** It's set aside with the goals below it, like any goal out of reach. That happens even under a light load, if a side's minimum is enough to serve it without a queue. It's dormant only if the slower side averages less than one job, waiting or in service.
 - **Should dropped work count against a goal?** It doesn't, since goals are about waits. A class with a short queue or quick timeouts can meet its limit on little weight, so beside an overloaded class it may drop most of its work. The alternative is a goal on the share that's dropped.
 - **May a report also give the time that a job takes?** Without it, a batch that queues for workers and is done between two reports looks like slow jobs. A tight limit that more workers could meet is then set aside, with the goals below it. Assuming quick jobs instead would break rule 8.
-- **How long should an idle class hold the weight for its limit?** It holds it for as long as it's idle, going by its last completed work. If an outage held that work up, this can be most of the shares, and less important work piles up. If the hold faded, rare urgent work would miss its limit.
 
 ## Rules that must always hold
 1. The weights are whole numbers that add up to the total I chose.
@@ -18,7 +17,7 @@
 8. No class's work keeps piling up while another class keeps workers, beyond its minimum, that it has no use for.
 9. No report causes a panic.
 
-For a pool of workers, rules 6 and 8 need `unit: :worker`. Rule 6 is known to fall short in the last two questions, and in the cases under "Getting good results" in README.md.
+For a pool of workers, rules 6 and 8 need `unit: :worker`. Rule 6 is known to fall short in the last question, and in the cases under "Getting good results" in README.md.
 
 ## Other rules that a user would notice
 - A wait is a class's mean time in its backlog over one period, including the time in service. It isn't a percentile or a maximum.

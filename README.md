@@ -58,6 +58,14 @@ The balancer then works out how long each class's jobs take, from the same repor
 
 Do leave it out for weighted fair queueing, round robin, or slices of a link or a processor. There it would mistake queueing for time in service, and set aside goals that could be met.
 
+## After an outage
+An idle class holds the weight that its limit would need, going by its past work. An outage makes that work look slow, so **work that was held up is forgotten 30 periods after the last of it is completed.** The class is then judged by its other work, and gives the weight back, by at least a fifth in each period. Work counts as held up if it waited over four times as long as is usual for its class, and either for more than a period or through the end of one in which the class completed nothing. If no usual wait is known yet, the second part is enough. Time alone never ends the hold for other work, however rare it is.
+
+The limit of this rule is that reports can't tell an outage from a slow job:
+- A job that really is that slow is forgotten too, so if the next comes over 30 periods later, it may miss its limit. Give such a class a minimum that's enough for it. If all of a class's jobs are slow, only the first is mistaken.
+- A smaller delay is taken for slow work, and holds weight until the class completes more. So is a second outage, if the class has had no work outside of the two.
+- Work that's served just after an outage, at the weight that it drew, can leave the class holding a few percent of the total too much.
+
 ## Getting good results
 - **A limit is on the mean wait, and single periods can miss it.** In the simulated overloads, up to a quarter of the periods did, most where the limit was far shorter than the period. Ratios hold on average too, and drift while a large backlog drains. Leave room if a miss is costly.
 - **Choose a period** in which a busy class completes dozens of items, and that's no longer than your tightest limit if you can.

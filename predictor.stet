@@ -68,6 +68,12 @@ const negligible_delay = 0.05
 // A wait may be this close below a job's time, so that rounding can't rule out a limit equal to it.
 const rounding = 1e-9
 
+// Work seldom waits this many times as long as usual by chance.
+const holdup_factor = 4.0
+
+// A holdup is forgotten this many periods after the last of its work is completed.
+const holdup_periods = 30
+
 // Over this many periods, letting a queue grow saves next to no weight.
 const long_run = 1e9
 
@@ -204,14 +210,27 @@ fn Average.add(edit self, value: F64, seconds: F64) {
   @mean = min((@mean * kept + value * seconds) / @seconds, max(@mean, value))
 }
 
+// The work that was completed, and the sum of its waits, with older periods counting for less.
+type WaitTally { completed: F64 = 0.0, waited: F64 = 0.0 }
+
+fn WaitTally.add(edit self, period: Period, wait: F64) {
+  // Counts alone say little about a queue that's mostly empty.
+  if period.timed_wait is none and wait * period.completions < period.seconds { return }
+
+  @completed = @completed * long_memory + period.completions
+  @waited = @waited * long_memory + period.completions * wait
+}
+
+fn WaitTally.mean(self) -> F64? {
+  if @completed > 0.0 { @waited / @completed } else { none }
+}
+
 // What a class's price and usual wait are worked out from. Idle periods add nothing to it.
 type History {
   completion_rate: Average = Average {},
   weight: Average = Average {},
   queue: Average = Average {},
-  // The work that was completed, and the sum of its waits, with older periods counting for less.
-  completed: F64 = 0.0,
-  waited: F64 = 0.0,
+  waits: WaitTally = WaitTally {},
   // How long work has been waiting with none of it completed.
   stalled_seconds: F64 = 0.0,
   // This is only used for shares.
@@ -223,6 +242,20 @@ type History {
   claim @weight.seconds == 0.0 or (@weight.mean >= 1e-21 and @completion_rate.seconds >= 1e-7)
   claim 0.0 <= @stalled_seconds <= ranges.longest_time
 
+// What has been learned about a class.
+type Model {
+  forecast: Forecast,
+  arrival_rate: Average = Average {},
+  history: History = History {},
+  // The history as it was when work was last completed.
+  before_stall: History = History {},
+}
+  claim @forecast.is_in_range() and @arrival_rate.mean <= 1e26
+
+// Work that was held up makes a class look slow, and only more work would show that it isn't. So a
+// second model learns from all but that work, and takes over once the holdup is well past.
+type Holdup { spared: Model, periods_left: Int }
+
 pub type Predictor {
   pub readonly forecast: Forecast,
   // The last period's mean wait, which is none if nothing was completed.
@@ -231,60 +264,110 @@ pub type Predictor {
   pub readonly has_dropped_stall: Bool = false,
   // This starts at the first report.
   stopwatch: Stopwatch? = none,
-  arrival_rate: Average = Average {},
-  history: History = History {},
-  // The history as it was when work was last completed.
-  before_stall: History = History {},
+  // Whether the last period left work waiting, and completed none.
+  was_stuck: Bool = false,
+  model: Model,
+  holdup: Holdup? = none,
 }
   claim @forecast.is_in_range() and 0.0 <= (@measured_wait else 0.0) <= ranges.longest_measured
-  claim @arrival_rate.mean <= 1e26
 
 pub fn Predictor.new(unit: WeightUnit = :share) -> Predictor {
-  Predictor { forecast: Forecast { seconds: 1.0, work: 0.0, price: unknown_price, unit } }
+  forecast = Forecast { seconds: 1.0, work: 0.0, price: unknown_price, unit }
+  Predictor { forecast, model: Model { forecast } }
 }
 
 // Whether recent periods had at least one item waiting or in service, on average.
-pub fn Predictor.has_queue(self) -> Bool { @history.queue.mean >= 1.0 }
+pub fn Predictor.has_queue(self) -> Bool { @model.history.queue.mean >= 1.0 }
 
 // The mean wait over the last twenty or so periods in which it could be told, if there are any.
-pub fn Predictor.usual_wait(self) -> F64? {
-  if @history.completed > 0.0 { @history.waited / @history.completed } else { none }
-}
+pub fn Predictor.usual_wait(self) -> F64? { @model.history.waits.mean() }
 
 pub fn Predictor.observe(edit self, period: Period) {
   proved require period.is_in_range()
   claim never panics
-
-  // A stall raises the price on a guess about the work that's stuck. If that work is all dropped,
-  // so is the guess, or an idle class would hold weight by it for good.
-  @has_dropped_stall = @history.stalled_seconds > 0.0 and period.drops_all_earlier_work()
-  if @has_dropped_stall {
-    @history = @before_stall
-    @forecast.price = @history.price(@forecast.unit)
-  }
-
-  // Until some work has been seen, the forecast is a placeholder and not a prediction.
-  predicted = if @history.is_empty() { none } else { some(@forecast.wait_at(period.weight)) }
 
   var stopwatch = @stopwatch.take() else period.starting_stopwatch()
   opening = stopwatch.backlog
   counted_wait = stopwatch.advance(period.seconds, period.completions, period.backlog)
   @stopwatch = stopwatch
   @measured_wait = counted_wait.map(counted => period.timed_wait else counted)
+  @has_dropped_stall = @model.is_stall_dropped(period)
+
+  @spare_from_holdup(period, opening)
+  @model.observe(period, opening, @measured_wait)
+  if @holdup is some(holdup) and holdup.periods_left <= 0 {
+    @model.give_way_to(holdup.spared)
+    @holdup = none
+  }
+
+  @was_stuck = period.backlog > 0.0 and period.completions == 0.0
+  @forecast = @model.forecast
+}
+
+// Work was held up if it waited far longer than usual, and either for over a period or through the
+// end of one that completed nothing.
+fn Predictor.spare_from_holdup(edit self, period: Period, opening: F64) {
+  proved require period.is_in_range() and ranges.is_count(opening)
+
+  usual = @holdup?.spared else @model
+  if @measured_wait is some(wait)
+      and wait > holdup_factor * (usual.history.waits.mean() else 0.0)
+      and (wait > period.seconds or @was_stuck) {
+    var spared = usual
+    spared.forget_stall()
+    spared.forecast_work(period, opening)
+    @holdup = Holdup { spared, periods_left: holdup_periods }
+  } else if edit @holdup is some(holdup) {
+    holdup.spared.observe(period, opening, @measured_wait)
+    holdup.periods_left -= 1
+  }
+}
+
+fn Model.give_way_to(edit self, take spared: Model) {
+  // If the class has had no other work, its jobs may just be slow. The next ones will tell.
+  if spared.history.is_empty() {
+    spared.history.waits = @history.waits
+    spared.before_stall = spared.history
+  }
+
+  self = spared
+}
+
+fn Model.is_stall_dropped(self, period: Period) -> Bool {
+  @history.stalled_seconds > 0.0 and period.drops_all_earlier_work()
+}
+
+fn Model.forget_stall(edit self) {
+  @history = @before_stall
+  @forecast.price = @history.price(@forecast.unit)
+}
+
+// Takes a period, with the backlog at its start and the mean wait of any work that it completed.
+fn Model.observe(edit self, period: Period, opening: F64, measured_wait: F64?) {
+  proved require period.is_in_range() and ranges.is_count(opening)
+  proved require 0.0 <= (measured_wait else 0.0) <= ranges.longest_measured
+  claim never panics
+
+  // A stall raises the price on a guess about the work that's stuck. If that work is all dropped,
+  // so is the guess, or an idle class would hold weight by it for good.
+  if @is_stall_dropped(period) { @forget_stall() }
+
+  // Until some work has been seen, the forecast is a placeholder and not a prediction.
+  predicted = if @history.is_empty() { none } else { some(@forecast.wait_at(period.weight)) }
 
   if @forecast.unit is :worker {
-    @history.job_timer.observe(period, opening, @measured_wait)
+    @history.job_timer.observe(period, opening, measured_wait)
     if predicted is some(expected) and period.completions > 0.0 {
       @learn_burstiness(expected, period, opening)
     }
   }
 
   @forecast_work(period, opening)
-  if @measured_wait is some(wait) {
+  if measured_wait is some(wait) {
     rate = period.completions / period.seconds
     proof product_grows(wait, rate, ranges.longest_measured, 1e26)
     @history.stalled_seconds = 0.0
-    @history.add_wait(period, wait)
+    @history.waits.add(period, wait)
     if predicted is some(expected) { @correct(expected, wait, rate) }
 
     // By Little's law, the mean queue is the wait times the rate. But that leaves out the work
@@ -310,7 +393,7 @@ fn Period.starting_stopwatch(self) -> Stopwatch {
   Stopwatch(opening, if @completions > 0.0 { opening * @seconds / @completions } else { @seconds })
 }
 
-fn Predictor.forecast_work(edit self, period: Period, opening: F64) {
+fn Model.forecast_work(edit self, period: Period, opening: F64) {
   proved require period.is_in_range() and ranges.is_count(opening)
 
   @arrival_rate.add(period.kept_arrivals(opening) / period.seconds, period.seconds)
@@ -360,7 +443,7 @@ fn shifted_end(start: F64, end: F64, mean: F64) -> F64 {
 }
 
 // Moves the correction until the predictions are right on average.
-fn Predictor.correct(edit self, predicted: F64, measured: F64, completion_rate: F64) {
+fn Model.correct(edit self, predicted: F64, measured: F64, completion_rate: F64) {
   proved require @forecast.unit is :worker or ranges.is_predicted(predicted)
   proved require 0.0 <= measured <= ranges.longest_measured and 0.0 <= completion_rate <= 1e26
 
@@ -378,7 +461,7 @@ fn Predictor.correct(edit self, predicted: F64, measured: F64, completion_rate: 
 
 // Moves the burstiness until as many jobs are left without a worker as the model expects. Even
 // traffic leaves none, and so comes to keep few workers standing by.
-fn Predictor.learn_burstiness(edit self, predicted: F64, period: Period, opening: F64) {
+fn Model.learn_burstiness(edit self, predicted: F64, period: Period, opening: F64) {
   proved require period.is_in_range() and ranges.is_count(opening)
 
   workers = F64(period.weight)
@@ -401,7 +484,7 @@ fn Predictor.learn_burstiness(edit self, predicted: F64, period: Period, opening
 
 // Each class has its own price, so classes may differ in how costly their work is, and the
 // service's capacity never has to be known.
-fn Predictor.learn_price(edit self, period: Period, queue: F64) {
+fn Model.learn_price(edit self, period: Period, queue: F64) {
   proved require period.is_in_range() and 0.0 <= queue <= 1e100
 
   @history.add(period, queue)
@@ -418,14 +501,6 @@ fn History.add(edit self, period: Period, queue: F64) {
   @weight.add(F64(period.weight), period.seconds)
   @completion_rate.add(period.completions / period.seconds, period.seconds)
   @share_price.add(@recent_share_price(), period, queue)
-}
-
-fn History.add_wait(edit self, period: Period, wait: F64) {
-  // Counts alone say little about a queue that's mostly empty.
-  if period.timed_wait is none and wait * period.completions < period.seconds { return }
-
-  @completed = @completed * long_memory + period.completions
-  @waited = @waited * long_memory + period.completions * wait
 }
 
 fn History.price(self, unit: WeightUnit) -> F64 {

@@ -216,3 +216,45 @@ test "counts alone only give a usual wait if there's a queue" {
   expect after([period(200.0, 200.0, 0.0)]).usual_wait() is none
   expect after([period(200.0, 200.0, 50.0)]).usual_wait() == 0.5
 }
+
+fn idle_for(periods: Int) -> List<Period> { List.filled(periods, period(0.0, 0.0, 0.0)) }
+
+// One item, which is completed this many periods after the one in which it arrived.
+fn item_taking(periods: Int) -> List<Period> {
+  [period(1.0, 0.0, 1.0)]
+    + List.filled(periods - 1, period(0.0, 0.0, 1.0))
+    + [period(0.0, 1.0, 0.0, 2.0 * F64(periods))]
+}
+
+test "a holdup is forgotten 30 periods after its last work, however often it happens" {
+  quick = List.filled(5, period(1.0, 1.0, 0.0, 0.1))
+  usual = after(quick).forecast
+  var periods = quick
+  for _ in 0..10 {
+    periods += item_taking(8) + idle_for(29)
+    expect after(periods).forecast.price > 10.0 * usual.price
+
+    periods += idle_for(1)
+    forecast = after(periods).forecast
+    expect forecast.price == usual.price and forecast.correction == usual.correction
+  }
+}
+
+test "work that follows a holdup still counts once that's forgotten" {
+  (quick, slower) = (period(1.0, 1.0, 0.0, 0.1), period(1.0, 1.0, 0.0, 1.5))
+  expect after([quick] + item_taking(8) + [slower] + idle_for(29)).forecast.price
+    == after([quick, slower]).forecast.price
+}
+
+test "a class that's always slow is only taken to be held up the first time" {
+  rare = item_taking(4) + idle_for(100)
+  expect after(rare).forecast.price == unknown_price
+  expect after(rare + rare).forecast.price == after(item_taking(4)).forecast.price
+}
+
+test "work is only held up if it waits over four times as long as usual" {
+  rare = item_taking(4) + idle_for(100)
+  (periods, is_forgotten) = each((15, false), (17, true))
+  price = after(rare + rare + item_taking(periods) + idle_for(30)).forecast.price
+  expect (price == after(rare + rare).forecast.price) == is_forgotten
+}

@@ -47,7 +47,9 @@ pub fn Crew.run(edit self, period: Duration, workers: Int, traffic: Traffic) -> 
   var arrivals = 0, completions = 0, total_wait = 0, total_idle = 0
   loop {
     if traffic.patience is some(patience) { @drop_older_than(patience) }
-    while not traffic.has_outage and @started.size < workers and @waiting.pop_front() is some(arrived) {
+    while not traffic.has_outage
+        and @started.size < workers
+        and @waiting.pop_front() is some(arrived) {
       ends = @now + @draw(traffic.job_seconds, traffic.is_random)
       @started.push(Job { arrived, ends }, ends_sooner)
     }
