@@ -35,7 +35,7 @@ pub data Tally {
   unused: F64 = 0.0,
 }
 
-pub data Outcome { tallies: List<Tally>, set_aside: List<List<Goal>> = [] }
+pub data Outcome { tallies: List<Tally>, set_aside: List<List<Goal>> = [], dormant: List<List<Goal>> = [] }
 
 pub fn Trial.run(edit self, periods: Int, traffic: [Traffic]) -> Outcome {
   var outcome = Outcome { tallies: List.filled(@crews.size, Tally {}) }
@@ -53,7 +53,9 @@ pub fn Trial.run(edit self, periods: Int, traffic: [Traffic]) -> Outcome {
       tally.unused += min(@crews[at].idle, beyond_minimum) / F64(periods)
     }
 
-    outcome.set_aside.push(@balancer.update(@period, reports).set_aside)
+    tuning = @balancer.update(@period, reports)
+    outcome.set_aside.push(tuning.set_aside)
+    outcome.dormant.push(tuning.dormant)
   }
 
   outcome

@@ -141,3 +141,26 @@ test "a ratio holds with a shorter or a longer period" {
   outcome = Case { ..each_other_period(), goals, is_random: true }.outcome()
   expect (outcome.wait(1) / outcome.wait(2)).is_near(0.1, 0.02)
 }
+
+const half_as_long: Goal = :ratio("standard", "bulk", 1, 2)
+
+test "in a nearly empty pool, a ratio that the jobs are too long for is dormant" {
+  goals: List<Goal> = [:limit("urgent", 1s), half_as_long, :limit("bulk", 5s)]
+  outcome = Case {
+    goals,
+    rates: [5.0, 10.0, 10.0],
+    job_seconds: [0.2; 3],
+    is_timed: each(true, false),
+  }.outcome()
+
+  expect outcome.always_set_aside([])
+  expect outcome.dormant.all(dormant => dormant == [half_as_long])
+  expect [0, 1, 2].all(class => outcome.wait(class).is_near(0.2, 1e-9))
+}
+
+test "a ratio that more workers would reach is set aside" {
+  goals: List<Goal> = [:limit("bulk", 1s), half_as_long, :limit("urgent", 1s)]
+  outcome = Case { goals, rates: [5.0, 300.0, 300.0], job_seconds: [0.2; 3] }.outcome()
+  expect outcome.wait(2) <= 1.0
+  expect outcome.always_set_aside(goals[1..])
+}
