@@ -250,7 +250,7 @@ fn slow_model(problem: Problem) -> Model {
     }
 
     fits = least_weights(problem, model.floors, model.paid_for + [rule]).sum() <= total
-    if not (fits or is_idle or has_nothing_to_speed_up(classes, model, rule)) { break }
+    if not (fits or is_idle or is_beyond_weights(classes, model, rule)) { break }
     if fits and (rule is :limit(_) or not is_idle) { model.paid_for.push(rule) }
     if is_idle or not fits { model.dormant.push(at) }
     model.kept += 1
@@ -291,13 +291,20 @@ fn least_weights(problem: Problem, floors: [Int], rules: [Rule]) -> List<Int> {
   weights
 }
 
-// Whether the rule is a ratio that would shorten the wait of no class with a queue.
-fn has_nothing_to_speed_up(classes: [Standing], model: Model, rule: Rule) -> Bool {
+// Whether the rule is a ratio that would shorten the wait of no class with a queue, or that asks
+// for a wait that no number of workers would bring.
+fn is_beyond_weights(classes: [Standing], model: Model, rule: Rule) -> Bool {
   before = longest_waits(classes, model.floors, model.paid_for)
   after = longest_waits(classes, model.floors, model.paid_for + [rule])
-  rule is :ratio(_) and every at, class in classes {
+  speeds_up_no_queue = every at, class in classes {
     not class.has_queue or after[at] >= before[at] * (1.0 - 1e-12)
   }
+
+  outruns_workers = any at, class in classes {
+    class.forecast.unit is :worker and after[at] < class.forecast.wait_at(Int.max_value())
+  }
+
+  rule is :ratio(_) and (speeds_up_no_queue or outruns_workers)
 }
 
 test "the goals that are kept hold, and the next one couldn't have been added" {

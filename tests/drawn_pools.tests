@@ -127,3 +127,24 @@ test "a ratio comes to hold, even if one side has to wait far longer than its jo
   outcome = pool.outcome([:ratio("0", "1", 1, times)])
   expect (outcome.wait(1) / outcome.wait(0) / F64(times)).is_near(1.0, 0.2)
 }
+
+test "a ratio that no number of workers could reach is dormant, and costs no other goal" {
+  pool = draw(each(0..pool_count))
+  count = pool.members.size
+  (slow, quick) = (pool.seed % count, (pool.seed + 1) % count)
+
+  // Even at the quick side's limit, the slow side would have to wait far less than its jobs take.
+  too_many = 4.0 * pool.members[quick].limit / pool.members[slow].traffic.job_seconds
+  ratio = Goal.ratio("{slow}", "{quick}", 1, too_many.ceil().to_int_clamped())
+
+  // Above that limit, it might be met by letting the quick side wait.
+  var goals = pool.limits()
+  goals.insert(quick + 1, ratio)
+  outcome = pool.outcome(goals)
+  for at, member in pool.members { expect outcome.wait(at) <= member.limit }
+
+  // In a random burst, it may go along with a more important goal.
+  for at, set_aside in outcome.set_aside {
+    expect outcome.dormant[at].has(ratio) or set_aside.has(goals[quick])
+  }
+}
