@@ -42,7 +42,7 @@ demo/main.stet takes a simulated service through an overload. Build it with `ste
 | `update(elapsed, reports)` | Returns a `Tuning`, or fails with a `ReportError` for a negative number, an empty period or the wrong number of reports. |
 | `Tuning.weights` | The weights for the next period. It assumes that you use them. |
 | `Tuning.set_aside` | The first goal that's predicted not to fit, and every goal below it. Each update decides afresh. |
-| `Tuning.dormant` | Goals with nothing to act on: a class is idle, or a ratio is out of reach but its slower side has next to no backlog. |
+| `Tuning.dormant` | Goals with nothing to act on: a class is idle, or a ratio is out of reach but its slower side has next to no backlog, or has jobs that take too long for any number of workers to reach it. They take no other goal down with them. |
 | `Tuning.measured_waits`, `predicted_waits` | The last period's mean waits, and those expected from the new weights. |
 
 ## Pools of workers

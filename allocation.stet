@@ -159,6 +159,14 @@ pub fn Allocation.best_scale(self, class: Size) -> F64 {
   scale
 }
 
+// Whether this scale would take any of a class's group below the time that its jobs take.
+pub fn Allocation.rules_out(self, class: Size, scale: F64) -> Bool {
+  proved require class < @aims.size
+  claim never panics
+
+  @group(class).any(member => @forecasts[member].rules_out(@aims[member] * scale))
+}
+
 // The weight that it would take to multiply the aims of a class's group by `scale`.
 pub fn Allocation.cost(self, class: Size, scale: F64) -> i128 {
   proved require class < @aims.size

@@ -87,7 +87,7 @@ pub data Tuning {
   // The goals that are predicted not to fit, from the most important to the least.
   set_aside: List<Goal>,
   // The other goals that have nothing to act on, because a class of theirs is idle, or because the
-  // slower side of a ratio that's out of reach has next to no backlog.
+  // slower side of a ratio that's out of reach has next to no backlog, or jobs that take too long.
   dormant: List<Goal>,
   // The last period's mean waits, with none for a class that completed nothing.
   measured_waits: List<Duration?>,

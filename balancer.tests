@@ -253,14 +253,16 @@ fn drawn_report(edit rng: random.Rng) -> Report {
   }
 }
 
-test "a ratio that's out of reach is dormant only if its slower side averages under one item" {
+test "a ratio that's out of reach is dormant only with under one item on average, or long jobs" {
   goals: List<Goal> = [:ratio("standard", "bulk", 1, 1000)]
-  var balancer = Balancer(20, [class("standard"), class("bulk", 10)], goals, each(WeightUnit.all))
+  unit = each(WeightUnit.all)
+  var balancer = Balancer(20, [class("standard"), class("bulk", 10)], goals, unit)
 
-  // At 100 items a second, a wait of 10ms is one item on average.
+  // At 100 items a second, a wait of 10ms is one item on average. For workers, it's a job's time.
   wait = each(9ms, 11ms)
   tuning = balancer.update(1s, List.filled(2, Report { ..report(100, 100, 0), mean_wait: wait }))
-  expect (tuning.dormant.size, tuning.set_aside.size) == if wait < 10ms { (1, 0) } else { (0, 1) }
+  is_dormant = wait < 10ms or unit is :worker
+  expect (tuning.dormant.size, tuning.set_aside.size) == if is_dormant { (1, 0) } else { (0, 1) }
 }
 
 test "a predicted wait that's too long for a Duration is the longest one" {

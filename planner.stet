@@ -116,6 +116,12 @@ pub fn plan(total: Int, classes: [Standing], rules: [Rule]) -> Plan {
   spec paid = allocation.pool
   add_margins(edit allocation, classes, rules, kept)
   if rules.get(kept) is some(rule) { relax(edit allocation, rule) }
+  for at in dormant {
+    if rules[at] is :ratio(ratio) and may_come_to_hold(ratio, allocation, classes, rules[..kept]) {
+      relax(edit allocation, rules[at])
+    }
+  }
+
   for at, class in classes {
     invariant allocation.pool.follows(paid)
 
@@ -218,10 +224,19 @@ fn keep_ratio(edit allocation: Allocation, classes: [Standing], ratio: Ratio) ->
     return :met
   }
 
-  // If the slower side has next to no backlog, no weight would help. That's no overload, and
-  // mustn't take the less important goals down with it.
-  has_queue = allocation.group(demand.class).any(class => classes[class].has_queue)
-  if has_queue { :out_of_reach } else { :dormant }
+  // If the slower side has next to no backlog, or its jobs take too long, no weight would help.
+  // That's no overload, and mustn't take the less important goals down with it.
+  would_weight_help = has_queue(allocation, classes, demand.class)
+    and not allocation.rules_out(demand.class, demand.wait / allocation.aims[demand.class])
+  if would_weight_help { :out_of_reach } else { :dormant }
+}
+
+// Whether any of a class's group has one.
+fn has_queue(allocation: Allocation, classes: [Standing], class: Size) -> Bool {
+  proved require classes.size == allocation.aims.size and class < classes.size
+  claim never panics
+
+  allocation.group(class).any(member => classes[member].has_queue)
 }
 
 // Gives an idle class back as much of its minimum as is spare. The others already have theirs.
@@ -324,7 +339,32 @@ fn add_margin(edit allocation: Allocation, limit: Limit, class: Standing, budget
   }
 }
 
-// Comes as close as it can to a rule that's set aside.
+// A ratio that's dormant because its slower side's jobs take too long can still be met by a queue
+// on its other side, unless a kept limit would stop that queue short.
+fn may_come_to_hold(
+  ratio: Ratio,
+  allocation: Allocation,
+  classes: [Standing],
+  kept: [Rule],
+) -> Bool {
+  proved require classes.size == allocation.aims.size
+  proved require ratio.first < classes.size and ratio.second < classes.size
+  proved require every rule in kept { rule.is_about(classes.size) }
+  claim never panics
+
+  if classes[ratio.first].is_idle or classes[ratio.second].is_idle { return false }
+  Demand { class: slower, wait } = demand_of(:ratio(ratio), allocation)
+  quicker = if slower == ratio.first { ratio.second } else { ratio.first }
+  scale = wait / allocation.aims[slower]
+
+  has_queue(allocation, classes, slower) and not kept.any(rule => {
+    rule is :limit(limit)
+      and allocation.are_tied(limit.class, quicker)
+      and allocation.rules_out(slower, scale * limit.seconds / allocation.aims[limit.class])
+  })
+}
+
+// Comes as close as it can to a rule that can't be met in the next period.
 fn relax(edit allocation: Allocation, rule: Rule) {
   proved require rule.is_about(allocation.aims.size)
   claim never panics

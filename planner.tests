@@ -301,7 +301,8 @@ fn is_beyond_weights(classes: [Standing], model: Model, rule: Rule) -> Bool {
   }
 
   outruns_workers = any at, class in classes {
-    class.forecast.unit is :worker and after[at] < class.forecast.wait_at(Int.max_value())
+    class.forecast.unit is :worker
+      and after[at] < class.forecast.wait_at(Int.max_value()) * (1.0 - 1e-12)
   }
 
   rule is :ratio(_) and (speeds_up_no_queue or outruns_workers)
@@ -359,4 +360,20 @@ test "beside a backlog, a class keeps its workers until queueing is 5% of a job'
   classes = [Standing { ..working(200.0), last_weight: 900 }, working(16.0, 1e6)]
   weights = plan(1000, classes, [:limit(Limit { class: 0, seconds: 5.0 })]).weights
   expect wait_with(classes, weights, 0, 0) <= 1.05 < wait_with(classes, weights, 0, -1)
+}
+
+test "a dormant ratio lets its quick side queue, unless a limit would stop that short" {
+  // Class 1 is falling behind on its minimum, and would have to wait 10 seconds.
+  classes = [working(16.0), Standing { ..working(16.0), minimum: 10, last_weight: 10 }]
+  (seconds, may_queue) = each((11.0, true), (9.0, false))
+  chosen = plan(100, classes, [ratio(0, 1, 1, 10), :limit(Limit { class: 1, seconds })])
+  expect chosen.kept == 2 and chosen.dormant == [0]
+  expect (chosen.weights[1] < 16) == may_queue
+}
+
+test "a ratio is dormant if a class that's tied to its slower side has jobs that take too long" {
+  quick_jobs = Forecast { seconds: 1.0, work: 1000.0, price: 0.01, unit: :worker }
+  classes = [working(4.0), Standing { ..working(4.0), forecast: quick_jobs }, working(4.0)]
+  chosen = plan(100, classes, [ratio(0, 1, 1, 1), ratio(1, 2, 1, 20)])
+  expect chosen.kept == 2 and chosen.dormant == [1]
 }

@@ -122,6 +122,9 @@ pub fn Forecast.fixed_wait(self) -> F64 {
   }
 }
 
+// Whether no weight at all would bring the wait down to this.
+pub fn Forecast.rules_out(self, wait: F64) -> Bool { wait < @fixed_wait() * (1.0 - rounding) }
+
 // The shortest wait that's worth spending weight on.
 pub fn Forecast.best_wait(self) -> F64 { @fixed_wait() * (1.0 + negligible_delay) }
 
@@ -162,7 +165,7 @@ pub fn Forecast.wait_at(self, weight: Int) -> F64 {
 }
 
 fn Forecast.workers_for(self, wait: F64) -> F64 {
-  if wait < @price * (1.0 - rounding) { return F64.infinity() }
+  if @rules_out(wait) { return F64.infinity() }
   queueing = max(wait - @price, 0.0) / @correction
   busy = @price * @work / (@seconds + @price + queueing)
   busy + @burstiness * standby_workers(busy, queueing / @price)

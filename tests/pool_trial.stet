@@ -35,7 +35,11 @@ pub data Tally {
   unused: F64 = 0.0,
 }
 
-pub data Outcome { tallies: List<Tally>, set_aside: List<List<Goal>> = [], dormant: List<List<Goal>> = [] }
+pub data Outcome {
+  tallies: List<Tally>,
+  set_aside: List<List<Goal>> = [],
+  dormant: List<List<Goal>> = [],
+}
 
 pub fn Trial.run(edit self, periods: Int, traffic: [Traffic]) -> Outcome {
   var outcome = Outcome { tallies: List.filled(@crews.size, Tally {}) }
