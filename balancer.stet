@@ -67,6 +67,9 @@ pub data Report {
   backlog: Int,
   // The mean wait of the completed items. Without it, the wait is worked out from the counts.
   mean_wait: Duration? = none,
+  // How much of that wait they spent in service. It's only used for workers. Without it, a batch
+  // that queues for them between two reports looks like slow jobs.
+  mean_service_time: Duration? = none,
 }
 
 pub type ReportError = period_not_positive | wrong_count(Int) | negative(Text)
@@ -157,6 +160,7 @@ pub fn Balancer.update(edit self, elapsed: Duration, reports: [Report]) -> Tunin
     == (elapsed <= 0s or reports.size != @classes.size or any report in reports {
       min(report.arrivals, min(report.completions, report.backlog)) < 0
         or (report.mean_wait is some(wait) and wait < 0s)
+        or (report.mean_service_time is some(service_time) and service_time < 0s)
     })
 
   claim never panics
@@ -265,7 +269,11 @@ fn check_reports(classes: [Class], elapsed: Duration, reports: [Report]) fails R
 fn Report.is_idle(self) -> Bool { @arrivals == 0 and @completions == 0 and @backlog == 0 }
 
 fn Report.has_negative(self) -> Bool {
-  @arrivals < 0 or @completions < 0 or @backlog < 0 or (@mean_wait is some(wait) and wait < 0s)
+  @arrivals < 0
+    or @completions < 0
+    or @backlog < 0
+    or (@mean_wait is some(wait) and wait < 0s)
+    or (@mean_service_time is some(service_time) and service_time < 0s)
 }
 
 fn Report.period(self, elapsed: Duration, weight: Int) -> Period {

@@ -112,10 +112,14 @@ test "a limit that real waits keep missing is set aside, though the first predic
 test "bad reports are refused" {
   var balancer = Balancer(100, three_classes(), promises())
   good = report(1, 1, 1)
-  bad = each(report(-1, 1, 1), report(1, -1, 1), report(1, 1, -1), Report {
-    ..good,
-    mean_wait: -1us,
-  })
+  bad = each(
+    report(-1, 1, 1),
+    report(1, -1, 1),
+    report(1, 1, -1),
+    Report { ..good, mean_wait: -1us },
+    Report { ..good, mean_service_time: -1us },
+    Report { ..report(0, 0, 0), mean_service_time: -1us },
+  )
 
   expect balancer.update(1s, [good, bad, good]) fails :negative("standard")
   expect balancer.update(1s, [good, good]) fails :wrong_count(3)
@@ -123,10 +127,29 @@ test "bad reports are refused" {
   expect balancer.weights == [34, 33, 33]
 }
 
+test "after a negative time in service, the next update answers as if it had never been given" {
+  var balancer = Balancer(100, three_classes(), promises(), unit: :worker)
+  good = Report { ..report(100, 100, 10), mean_wait: 100ms, mean_service_time: 100ms }
+  _ = balancer.update(1s, [good, good, good])
+
+  var untouched = copy balancer
+  bad = Report { ..report(900, 5, 900), mean_service_time: -1ms }
+  expect balancer.update(1s, [good, good, bad]) fails :negative("bulk")
+  expect balancer.update(1s, [good, good, good]) == untouched.update(1s, [good, good, good])
+}
+
 type Count = Int where it >= 0
 type Elapsed = Duration where it > 0s
 type Wait = Duration where it >= 0s
-data AnyReport { arrivals: Count, completions: Count, backlog: Count, mean_wait: Wait? }
+
+data AnyReport {
+  arrivals: Count,
+  completions: Count,
+  backlog: Count,
+  mean_wait: Wait?,
+  mean_service_time: Wait?,
+}
+
 data AnyPeriod { elapsed: Elapsed, reports: [AnyReport; 3] }
 
 test "any valid reports get an answer" (
@@ -148,6 +171,7 @@ test "any valid reports get an answer" (
     reports = period.reports.map(one => Report {
       ..report(one.arrivals, one.completions, one.backlog),
       mean_wait: one.mean_wait,
+      mean_service_time: one.mean_service_time,
     })
 
     tuning = balancer.update(period.elapsed, reports)

@@ -22,12 +22,14 @@ pub data Traffic {
   room: Int? = none,
   // A job is dropped once it has waited this long for a worker.
   patience: Duration? = none,
+  // Whether reports give the time in service.
+  is_service_timed: Bool = false,
 }
 
 // How many workers the traffic keeps busy.
 pub fn Traffic.load(self) -> F64 { @rate * @job_seconds }
 
-data Job { arrived: Int, ends: Int }
+data Job { arrived: Int, began: Int, ends: Int }
 
 pub type Crew {
   // The mean number of workers that had no job in the last period.
@@ -44,14 +46,14 @@ pub fn Crew.new(seed: Int) -> Crew { Crew { rng: random.new(seed) } }
 pub fn Crew.run(edit self, period: Duration, workers: Int, traffic: Traffic) -> Report {
   if @now == 0 { @next_arrival = traffic.start.micros() }
   end = @now + period.micros()
-  var arrivals = 0, completions = 0, total_wait = 0, total_idle = 0
+  var arrivals = 0, completions = 0, total_wait = 0, total_service = 0, total_idle = 0
   loop {
     if traffic.patience is some(patience) { @drop_older_than(patience) }
     while not traffic.has_outage
         and @started.size < workers
         and @waiting.pop_front() is some(arrived) {
       ends = @now + @draw(traffic.job_seconds, traffic.is_random)
-      @started.push(Job { arrived, ends }, ends_sooner)
+      @started.push(Job { arrived, began: @now, ends }, ends_sooner)
     }
 
     next = min(min(@next_arrival, end), @started.peek()?.ends else end)
@@ -75,12 +77,26 @@ pub fn Crew.run(edit self, period: Duration, workers: Int, traffic: Traffic) -> 
       job = @started.pop(ends_sooner) else panic("a job was being served")
       completions += 1
       total_wait += @now - job.arrived
+      total_service += @now - job.began
     }
   }
 
   @idle = F64(total_idle) / F64(period.micros())
-  mean_wait = if completions == 0 { none } else { some(total_wait / completions * 1us) }
-  Report { arrivals, completions, backlog: @waiting.size + @started.size, mean_wait }
+  Report {
+    arrivals,
+    completions,
+    backlog: @waiting.size + @started.size,
+    mean_wait: mean(total_wait, completions),
+    mean_service_time: if traffic.is_service_timed {
+      mean(total_service, completions)
+    } else {
+      none
+    },
+  }
+}
+
+fn mean(total_micros: Int, count: Int) -> Duration? {
+  if count == 0 { none } else { total_micros / count * 1us }
 }
 
 fn Crew.drop_older_than(edit self, age: Duration) {
