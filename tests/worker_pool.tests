@@ -164,3 +164,31 @@ test "a ratio that more workers would reach is set aside" {
   expect outcome.wait(2) <= 1.0
   expect outcome.always_set_aside(goals[1..])
 }
+
+const tight_limits: List<Goal> = [
+  :limit("urgent", 80ms),
+  :limit("standard", 2s),
+  :limit("bulk", 5s),
+]
+
+// Periods 61 to 300, beside standard and bulk work that keep 10 workers busy each.
+fn with_service_times(urgent: Traffic) -> Outcome {
+  other = Traffic { rate: 50.0, job_seconds: 0.2 }
+  traffic = [Traffic { ..urgent, is_service_timed: true }, other, other]
+  var trial = Case { goals: tight_limits }.start()
+  _ = trial.run(60, traffic)
+  trial.run(240, traffic)
+}
+
+test "given the time in service, a batch isn't taken for slow jobs" {
+  outcome = with_service_times(Traffic { rate: 100.0, job_seconds: 0.05, batch: 100, start: 100ms })
+  expect outcome.wait(0) <= 0.08
+  expect_limits_met(outcome)
+  expect outcome.always_set_aside([])
+}
+
+test "a limit that's shorter than the time in service is set aside" {
+  outcome = with_service_times(Traffic { rate: 100.0, job_seconds: 0.1 })
+  expect outcome.always_set_aside(tight_limits)
+  expect outcome.wait(0) < 0.12 and outcome.wait(1) < 1.0 and outcome.wait(2) < 1.0
+}
