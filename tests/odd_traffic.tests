@@ -84,8 +84,18 @@ test "with shares, the limits are met wherever in the period a batch arrives" {
   setting.expect_limits_met(setting.limit(1.5))
 }
 
-// Reports can't tell a batch's queueing from slow jobs, so a limit may be set aside though the
-// fixed split meets it. NOTES.md has that as an open question.
+test "with workers and their time in service, the limits are met wherever a batch arrives" {
+  var setting = each_batched(:worker)
+  setting.odd.is_service_timed = true
+  limit = setting.limit(each(1.1, 1.5))
+  outcome = setting.balanced(limit)
+  expect outcome.wait(0) <= limit.float_seconds()
+  expect outcome.wait(1) <= setting.period.float_seconds()
+  expect outcome.always_set_aside([])
+}
+
+// Without the time in service, a batch's queueing looks like slow jobs. So a limit may be set aside
+// though the fixed split meets it.
 test "with workers, a batch's limit is met or else set aside" {
   setting = each_batched(:worker)
   limit = setting.limit(1.5)
