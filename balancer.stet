@@ -284,6 +284,7 @@ fn Report.period(self, elapsed: Duration, weight: Int) -> Period {
     completions: F64(@completions),
     backlog: F64(@backlog),
     timed_wait: @mean_wait.map(wait => wait.float_seconds()),
+    service_time: @mean_service_time.map(service_time => service_time.float_seconds()),
   }
 }
 

@@ -267,6 +267,21 @@ test "a service in which everything takes longer by one factor gets the same ans
   }
 }
 
+test "a time in service has no effect with shares, or where nothing was completed" {
+  unit = each(WeightUnit.all)
+  var untold = Balancer(300, three_classes(), promises(), unit)
+  var told = copy untold, rng = random.new(each(0..30))
+  for _ in 0..20 {
+    reports = List.filled_by(3, _ => drawn_report(edit rng))
+    with_times = reports.map(one => {
+      if unit is :worker and one.completions > 0 { return one }
+      Report { ..one, mean_service_time: rng.below(2000) * 1ms }
+    })
+
+    expect told.update(1s, with_times) == untold.update(1s, reports)
+  }
+}
+
 // A class with work, which may be stalled or timed.
 fn drawn_report(edit rng: random.Rng) -> Report {
   Report {

@@ -23,6 +23,8 @@ pub data Period {
   backlog: F64,
   // The mean wait of the completed work, if the caller timed it.
   timed_wait: F64? = none,
+  // The same for its time in service.
+  service_time: F64? = none,
 }
 
 pub spec fn Period.is_in_range(self) -> Bool {

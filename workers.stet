@@ -26,7 +26,12 @@ const settling = 5.0
 // The two estimates seldom differ by this factor unless the jobs have changed.
 const largest_drift = 1.5
 
-// The time that workers spent on some jobs. No report gives it, since a wait includes queueing.
+// A report's time in service also stands for this many later periods that complete jobs without
+// one.
+const service_time_periods = 10
+
+// The time that workers spent on some jobs. If a report only gives their wait, that includes
+// queueing.
 data Effort {
   jobs: F64 = 0.0,
   // Going by how many were busy at the ends of each period, which is noisy if jobs are short.
@@ -48,7 +53,14 @@ fn Effort.per_job(self) -> F64 {
 }
 
 // Works out how long a job takes once a worker has started it.
-pub type JobTimer { in_service: F64, recent: Effort, settled: Effort }
+pub type JobTimer {
+  in_service: F64,
+  recent: Effort,
+  settled: Effort,
+  // The last time in service that a report gave, for as long as it stands.
+  pub readonly service_time: F64? = none,
+  periods_left: Int = 0,
+}
 
 pub fn JobTimer.new() -> JobTimer {
   JobTimer { in_service: 0.0, recent: Effort {}, settled: Effort {} }
@@ -64,18 +76,36 @@ pub fn JobTimer.observe(edit self, period: Period, opening: F64, mean_wait: F64?
   jobs = period.completions
   var effort = Effort { jobs, sampled: (at_start + @in_service) / 2.0 * period.seconds }
   if mean_wait is some(wait) {
-    effort.least = jobs * least_job_seconds(period, wait)
-    effort.most = jobs * wait
+    @update_service_time(period)
+    if @service_time is some(service_time) {
+      spent = jobs * service_time
+      effort = Effort { jobs, sampled: spent, least: spent, most: spent }
+    } else {
+      effort.least = jobs * least_job_seconds(period, wait)
+      effort.most = jobs * wait
+    }
   }
 
   // Without timings, only the jobs that are caught in service tell anything.
-  seen = if period.timed_wait is none { min(jobs, max(@in_service, 1.0)) } else { jobs }
+  is_timed = period.timed_wait is not none or @service_time is not none
+  seen = if is_timed { jobs } else { min(jobs, max(@in_service, 1.0)) }
   aging = min(seen / recent_jobs, 1.0 / recent_periods)
   @recent.add(effort, (-aging).exp())
   @settled.add(effort, (-aging / settling).exp())
 
   (recent, settled) = (@recent.per_job(), @settled.per_job())
   if max(recent, settled) > min(recent, settled) * largest_drift { @settled = @recent }
+}
+
+fn JobTimer.update_service_time(edit self, period: Period) {
+  if period.service_time is not none {
+    @service_time = period.service_time
+    @periods_left = service_time_periods
+  } else if @periods_left > 0 {
+    @periods_left -= 1
+  } else {
+    @service_time = none
+  }
 }
 
 // The mean time of a job, when none has been completed for `stalled_seconds`. The jobs in service

@@ -88,3 +88,30 @@ test "a flood of arrivals doesn't make the jobs that were completed look longer"
   timer.observe(Period { ..flood, timed_wait: 0.28 }, 0.0, 0.28)
   expect timer.job_seconds(0.0).is_near(0.1, 1e-9)
 }
+
+// A hundred jobs of 0.05 seconds arrive together, and are done before the report.
+const batch = Period {
+  seconds: 1.0,
+  weight: 34,
+  arrivals: 100.0,
+  completions: 100.0,
+  backlog: 0.0,
+  timed_wait: 0.099,
+}
+
+test "a time in service is taken as the jobs' time, whatever they waited" {
+  service_time = each(0.0, 0.05, 7.0)
+  var timer = JobTimer()
+  timer.observe(Period { ..batch, service_time }, 0.0, batch.timed_wait)
+  expect timer.job_seconds(0.0).is_near(service_time, 1e-9)
+}
+
+test "a time in service stands for ten more periods that don't give one" {
+  var timer = JobTimer()
+  timer.observe(Period { ..batch, service_time: 0.05 }, 0.0, batch.timed_wait)
+  for _ in 0..10 { timer.observe(batch, 0.0, batch.timed_wait) }
+  expect timer.job_seconds(0.0).is_near(0.05, 1e-9)
+
+  timer.observe(batch, 0.0, batch.timed_wait)
+  expect timer.job_seconds(0.0) > 0.051
+}
