@@ -64,6 +64,12 @@ const correction_gain = 0.1
 // some reason that no weight can mend.
 const largest_correction = 4.0
 
+// This much burstiness for each job is more than enough to give every job its own worker.
+const burstiness_per_job = 10.0
+
+// How much of the burstiness that batches called for is kept at a period that shows none.
+const batch_memory = 0.9
+
 // Unless a goal needs it, no worker is spent on queueing that's under this part of a job's time.
 const negligible_delay = 0.05
 
@@ -363,7 +369,11 @@ fn Model.observe(edit self, period: Period, opening: F64, measured_wait: F64?) {
   if @forecast.unit is :worker {
     @history.job_timer.observe(period, opening, measured_wait)
     if predicted is some(expected) and period.completions > 0.0 {
-      @learn_burstiness(expected, period, opening)
+      if @brief_queueing(period) is some(queueing) {
+        @learn_batching(expected, period, queueing)
+      } else {
+        @learn_burstiness(expected, period, opening)
+      }
     }
   }
 
@@ -484,7 +494,37 @@ fn Model.learn_burstiness(edit self, predicted: F64, period: Period, opening: F6
   // Such queues are rare but long, so a surprise may count for more here than in the correction.
   error = min((queued - expected) / (expected + 1.0), 4.0)
   burstiness = @forecast.burstiness * (1.0 + correction_gain * error)
-  @forecast.burstiness = burstiness.clamp(1.0 / largest_correction, largest_correction)
+  @set_burstiness(burstiness, most: @forecast.burstiness * batch_memory)
+}
+
+// How long the period's jobs queued for a worker, if that was timed. A queue that's longer than the
+// period isn't put down to batches, since it shows in the backlog.
+fn Model.brief_queueing(self, period: Period) -> F64? {
+  wait = try period.timed_wait
+  queueing = max(wait - try @history.job_timer.service_time, 0.0)
+  if queueing < period.seconds { queueing } else { none }
+}
+
+// Moves the burstiness until jobs queue for as long as the model expects. If they come in batches,
+// that takes far more workers standing by than random traffic would.
+fn Model.learn_batching(edit self, predicted: F64, period: Period, queueing: F64) {
+  job = @forecast.price
+  expected = max(predicted - job, 0.0) / @forecast.correction
+  error = min((queueing - expected) / (expected + negligible_delay * job), 4.0)
+
+  // If no job queues, only asking for fewer workers can show whether the batches have ended.
+  may_have_ended = @forecast.burstiness > 1.0
+    and queueing == 0.0
+    and F64(period.weight) < @forecast.weight_for(job) + 1.0
+  change = if may_have_ended { batch_memory } else { 1.0 + correction_gain * error }
+  most = max(@forecast.burstiness, burstiness_per_job * period.completions)
+  @set_burstiness(@forecast.burstiness * change, most)
+}
+
+// Keeps the burstiness in the correction's range, which batches can stretch as far as `most`.
+fn Model.set_burstiness(edit self, burstiness: F64, most: F64) {
+  @forecast.burstiness =
+    max(min(burstiness, max(most, largest_correction)), 1.0 / largest_correction)
 }
 
 // Each class has its own price, so classes may differ in how costly their work is, and the

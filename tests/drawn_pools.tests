@@ -30,6 +30,14 @@ fn draw(seed: Int) -> Drawn {
   Drawn { members, total, is_timed: rng.chance(0.5), seed }
 }
 
+// Each of the pools, with and without times in service.
+fn each_pool() -> Drawn {
+  var pool = draw(each(0..pool_count))
+  is_service_timed = each(false, true)
+  for edit member in pool.members { member.traffic.is_service_timed = is_service_timed }
+  pool
+}
+
 // The fewest workers that leave jobs queueing for half of what the limit allows, by Erlang's
 // formulas.
 fn Member.enough_workers(self) -> Int {
@@ -81,13 +89,13 @@ fn Member.useful_idlers(self) -> F64 {
 }
 
 test "when the workers can meet the limits, the measured waits come to meet them" {
-  pool = draw(each(0..pool_count))
+  pool = each_pool()
   outcome = pool.outcome(pool.limits())
   for at, member in pool.members { expect outcome.wait(at) <= member.limit }
 }
 
 test "a limit that no weight can reach is set aside, and no work piles up for it" {
-  var pool = draw(each(0..pool_count))
+  var pool = each_pool()
   hopeless = pool.seed % pool.members.size
   pool.members[hopeless].put_out_of_reach()
   outcome = pool.outcome(pool.limits())
@@ -101,7 +109,7 @@ test "a limit that no weight can reach is set aside, and no work piles up for it
 }
 
 test "while one class's work piles up, no other keeps workers that it has no use for" {
-  var pool = draw(each(0..pool_count))
+  var pool = each_pool()
   pool.flood_last()
   are_reachable = each(true, false)
   if not are_reachable { pool.members[0].put_out_of_reach() }
@@ -116,7 +124,7 @@ test "while one class's work piles up, no other keeps workers that it has no use
 }
 
 test "a ratio comes to hold, even if one side has to wait far longer than its jobs take" {
-  var pool = draw(each(0..pool_count))
+  var pool = each_pool()
 
   // The slow side needs more than its minimum, or nothing could make it wait.
   pool.members[1].traffic.job_seconds = 0.5
@@ -129,7 +137,7 @@ test "a ratio comes to hold, even if one side has to wait far longer than its jo
 }
 
 test "a ratio that no number of workers could reach is dormant, and costs no other goal" {
-  pool = draw(each(0..pool_count))
+  pool = each_pool()
   count = pool.members.size
   (slow, quick) = (pool.seed % count, (pool.seed + 1) % count)
 

@@ -171,6 +171,8 @@ const tight_limits: List<Goal> = [
   :limit("bulk", 5s),
 ]
 
+const batches = Traffic { rate: 100.0, job_seconds: 0.05, batch: 100, start: 100ms }
+
 // Periods 61 to 300, beside standard and bulk work that keep 10 workers busy each.
 fn with_service_times(urgent: Traffic) -> Outcome {
   other = Traffic { rate: 50.0, job_seconds: 0.2 }
@@ -181,7 +183,7 @@ fn with_service_times(urgent: Traffic) -> Outcome {
 }
 
 test "given the time in service, a batch isn't taken for slow jobs" {
-  outcome = with_service_times(Traffic { rate: 100.0, job_seconds: 0.05, batch: 100, start: 100ms })
+  outcome = with_service_times(batches)
   expect outcome.wait(0) <= 0.08
   expect_limits_met(outcome)
   expect outcome.always_set_aside([])
@@ -191,4 +193,31 @@ test "a limit that's shorter than the time in service is set aside" {
   outcome = with_service_times(Traffic { rate: 100.0, job_seconds: 0.1 })
   expect outcome.always_set_aside(tight_limits)
   expect outcome.wait(0) < 0.12 and outcome.wait(1) < 1.0 and outcome.wait(2) < 1.0
+}
+
+test "a batch's limit is met if only some reports give the time in service" {
+  other = Traffic { rate: 50.0, job_seconds: 0.2 }
+  var trial = Case { goals: tight_limits }.start()
+  gap = each(1, 9)
+  for round in 0..60 {
+    timed = trial.run(1, [Traffic { ..batches, is_service_timed: true }, other, other])
+    untimed = trial.run(gap, [batches, other, other])
+    if round < 30 { continue }
+    expect [timed, untimed].all(outcome => outcome.wait(0) <= 0.08 and outcome.always_set_aside([]))
+  }
+}
+
+test "the workers that batches needed go to a backlog once the batches end" {
+  urgent = Traffic { ..batches, is_service_timed: true }
+  (standard, flood) =
+    (Traffic { rate: 50.0, job_seconds: 0.2 }, Traffic { rate: 50.0, job_seconds: 3.0 })
+  case = Case { goals: [:limit("urgent", each(50ms, 55ms, 80ms))] }
+  var trial = case.start()
+  _ = trial.run(60, [urgent, standard, flood])
+
+  even = [Traffic { ..urgent, batch: 1 }, standard, flood]
+  _ = trial.run(200, even)
+  var fresh = case.start()
+  _ = fresh.run(60, even)
+  expect trial.run(20, even).tallies[0].unused <= fresh.run(20, even).tallies[0].unused + 1.0
 }
