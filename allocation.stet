@@ -177,7 +177,7 @@ pub fn Allocation.cost(self, class: Size, scale: F64) -> i128 {
 }
 
 // How much more weight a class's group would need to hold that class at `wait` for good, while
-// serving the `drained` part of today's backlogs in each period. It's below 0 if less would do.
+// serving the `drained` part of today's queues in each period. It's below 0 if less would do.
 pub fn Allocation.lasting_cost(self, class: Size, wait: F64, drained: F64) -> F64 {
   proved require class < @aims.size
   claim never panics
@@ -187,6 +187,18 @@ pub fn Allocation.lasting_cost(self, class: Size, wait: F64, drained: F64) -> F6
   for member in @group(class) {
     needed = @forecasts[member].in_long_run(drained).weight_for(@aims[member] * scale)
     cost += max(needed, F64(@pool.floors[member])) - F64(@pool.weights[member])
+  }
+
+  cost
+}
+
+// How much more weight it would take for every class to keep up with its arrivals.
+pub fn Allocation.cost_of_arrivals(self) -> F64 {
+  claim never panics
+
+  var cost = 0.0
+  for class, forecast in @forecasts {
+    cost += max(forecast.load() - F64(@pool.weights[class]), 0.0)
   }
 
   cost

@@ -278,7 +278,7 @@ fn add_margins(edit allocation: Allocation, classes: [Standing], rules: [Rule], 
 
   for rule in rules[..kept] {
     if rule is :limit(limit) and not classes[limit.class].is_beating(limit) {
-      add_margin(edit allocation, limit, classes[limit.class], allocation.pool.spare)
+      _ = add_margin(edit allocation, limit, classes[limit.class], reserved: 0)
     }
   }
 
@@ -287,14 +287,27 @@ fn add_margins(edit allocation: Allocation, classes: [Standing], rules: [Rule], 
     if at < kept and rules[at] is :ratio(_) { 0 } else { reserve_for(rules[at], allocation) }
   })
 
-  var reserved = reserves.sum(reserve => i128(reserve))
+  var reserved = reserves.sum(reserve => i128(reserve)), cut_short = List<Limit>()
   for at, rule in rules[..kept] {
     reserved -= reserves[at]
     if rule is :limit(limit) and classes[limit.class].is_beating(limit) {
-      budget = Int(max(allocation.pool.spare - reserved, 0))
-      add_margin(edit allocation, limit, classes[limit.class], budget)
+      if not add_margin(edit allocation, limit, classes[limit.class], reserved) {
+        cut_short.push(limit)
+      }
     }
   }
+
+  // In an overload, the kept limits wouldn't be the ones to get the rest of their reserves.
+  if kept < rules.size or is_overload(allocation.cost_of_arrivals(), allocation.pool) {
+    for limit in cut_short {
+      _ = add_margin(edit allocation, limit, classes[limit.class], reserved)
+    }
+  }
+}
+
+// Whether this cost is further beyond the spare weight than chance would explain.
+fn is_overload(cost: F64, pool: Pool) -> Bool {
+  cost > F64(pool.spare) + doubtful_overload * F64(pool.total)
 }
 
 fn Standing.is_beating(self, limit: Limit) -> Bool {
@@ -315,16 +328,15 @@ fn reserve_for(rule: Rule, allocation: Allocation) -> Int {
   claim result >= 0
 
   Demand { class, wait } = demand_of(rule, allocation)
-  Pool { spare, total, .. } = allocation.pool
-  if allocation.lasting_cost(class, wait, 0.0) > F64(spare) + doubtful_overload * F64(total) {
-    return 0
-  }
-
-  allocation.lasting_cost(class, wait, catch_up_rate).ceil().to_int_clamped(0, spare)
+  if is_overload(allocation.lasting_cost(class, wait, 0.0), allocation.pool) { return 0 }
+  allocation.lasting_cost(class, wait, catch_up_rate)
+    .ceil()
+    .to_int_clamped(0, allocation.pool.spare)
 }
 
-fn add_margin(edit allocation: Allocation, limit: Limit, class: Standing, budget: Int) {
-  proved require limit.class < allocation.aims.size and 0 <= budget <= allocation.pool.spare
+// Leaves `reserved` of the spare weight alone. Returns false if the rest wasn't enough.
+fn add_margin(edit allocation: Allocation, limit: Limit, class: Standing, reserved: i128) -> Bool {
+  proved require limit.class < allocation.aims.size and reserved >= 0
   claim never panics
   claim allocation.pool.follows(old allocation.pool)
 
@@ -332,11 +344,15 @@ fn add_margin(edit allocation: Allocation, limit: Limit, class: Standing, budget
   wanted = min(class.wait_toward(limit, margin), class.forecast.wait_at(held))
   wait = max(wanted, allocation.aims[limit.class] * allocation.best_scale(limit.class))
   cost = allocation.cost(limit.class, wait / allocation.aims[limit.class])
+  budget = Int(max(allocation.pool.spare - reserved, 0))
   if cost <= budget {
     _ = allocation.reach(limit.class, wait)
   } else if cost <= allocation.pool.spare or not class.is_idle {
     allocation.spend(limit.class, budget)
+    return false
   }
+
+  true
 }
 
 // A ratio that's dormant because its slower side's jobs take too long can still be met by a queue

@@ -58,6 +58,12 @@ test "a class that's beating its limit leaves a kept limit enough to keep up" {
   expect plan(100, classes, [tight_limit, loose_limit]).weights == [66, 34]
 }
 
+test "a margin gives up no weight that would only go to a flood" {
+  classes = [usually_waiting(0.9), behind(29.0, 6.0), behind(1000.0, 1e6)]
+  flood_goal: List<Rule> = each([], [:limit(Limit { class: 2, seconds: 1.0 })])
+  expect plan(100, classes, [tight_limit, loose_limit] + flood_goal).weights == [80, 1, 19]
+}
+
 test "a margin gives way to a goal that can catch up, unless its own class is near its limit" {
   (part, weight) = each((0.94, 60), (0.96, 80))
   behind_goal = each(loose_limit, ratio(0, 1, 1, 1000))

@@ -130,6 +130,9 @@ pub fn Forecast.fixed_wait(self) -> F64 {
   }
 }
 
+// The weight that the arrivals keep busy.
+pub fn Forecast.load(self) -> F64 { @price * @arrivals / @seconds }
+
 // Whether no weight at all would bring the wait down to this.
 pub fn Forecast.rules_out(self, wait: F64) -> Bool { wait < @fixed_wait() * (1.0 - rounding) }
 
@@ -144,9 +147,10 @@ pub fn Forecast.weight_for(self, wait: F64) -> F64 {
 }
 
 // The forecast for a weight that's held for good, and that in each period has to serve the arrivals
-// and the `drained` part of today's backlog.
+// and the `drained` part of today's queue.
 pub fn Forecast.in_long_run(self, drained: F64) -> Forecast {
-  each_period = @arrivals + (@work - @arrivals) * drained
+  in_service = @arrivals * @fixed_wait() / @seconds
+  each_period = @arrivals + max(@work - @arrivals - in_service, 0.0) * drained
   Forecast { ..self, seconds: @seconds * long_run, work: each_period * long_run }
 }
 
