@@ -12,7 +12,7 @@ pub type Allocation {
   pub readonly pool: Pool,
   pub readonly aims: List<F64>,
   pub readonly forecasts: List<Forecast>,
-  group_of: List<Size>,
+  pub readonly group_of: List<Size>,
   groups: List<List<Size>>,
 }
   claim @aims.size == @pool.weights.size and @forecasts.size == @aims.size
@@ -89,14 +89,15 @@ pub fn Allocation.tie(edit self, first: Size, second: Size) {
   @groups[into].extend(moved)
 }
 
-// Brings a class's aim down to `wait`. If that costs more than is spare, it changes nothing and
-// returns false.
-pub fn Allocation.reach(edit self, class: Size, wait: F64) -> Bool {
+// Brings a class's aim down to `wait`. If that costs more than `most` or than is spare, it changes
+// nothing and returns false.
+pub fn Allocation.reach(edit self, class: Size, wait: F64, most: Int = Int.max_value()) -> Bool {
   proved require class < @aims.size
   claim never panics
 
   scale = wait / @aims[class]
-  @buy(class, scale, @shortfalls(class, scale))
+  dues = @shortfalls(class, scale)
+  dues.sum(due => i128(due)) <= most and @buy(class, scale, dues)
 }
 
 // Does what `reach` does, but works out the class's own weight from `wait` itself. Going by way of

@@ -282,13 +282,11 @@ fn add_margins(edit allocation: Allocation, classes: [Standing], rules: [Rule], 
     }
   }
 
-  // A kept ratio goes on holding however long its classes wait.
-  reserves = List.filled_by(min(kept + 1, rules.size), at => {
-    if at < kept and rules[at] is :ratio(_) { 0 } else { reserve_for(rules[at], allocation) }
-  })
-
+  reserves = reserves_for(rules, kept, allocation)
   var reserved = reserves.sum(reserve => i128(reserve)), cut_short = List<Limit>()
   for at, rule in rules[..kept] {
+    invariant every limit in cut_short { limit.class < classes.size }
+
     reserved -= reserves[at]
     if rule is :limit(limit) and classes[limit.class].is_beating(limit) {
       if not add_margin(edit allocation, limit, classes[limit.class], reserved) {
@@ -320,6 +318,30 @@ fn Standing.wait_toward(self, limit: Limit, part: F64) -> F64 {
   fixed + (limit.seconds - fixed) * part
 }
 
+// A reserve for each kept rule, and for the first that's set aside. A kept ratio needs none, since
+// it holds however long its classes wait, and a group's tightest limit does for its others.
+fn reserves_for(rules: [Rule], kept: Size, allocation: Allocation) -> List<Int> {
+  proved require kept <= rules.size and every rule in rules { rule.is_about(allocation.aims.size) }
+  claim never panics
+  claim result.size >= kept and every reserve in result { reserve >= 0 }
+
+  var tightest = Map<Size, (Size, F64)>()
+  for at, rule in rules[..kept] {
+    :limit(limit) = rule else continue
+    (group, scale) =
+      (allocation.group_of[limit.class], limit.seconds / allocation.aims[limit.class])
+    if tightest.get(group) is some((_, least)) and least <= scale { continue }
+    tightest[group] = (at, scale)
+  }
+
+  List.filled_by(min(kept + 1, rules.size), at => {
+    is_tightest = rules[at] is :limit(limit)
+      and tightest.get(allocation.group_of[limit.class]) is some((place, _))
+      and place == at
+    if is_tightest or at == kept { reserve_for(rules[at], allocation) } else { 0 }
+  })
+}
+
 // How much of the spare weight a rule needs in order to catch up and then hold for good. It gets
 // none in a true overload, where it never would.
 fn reserve_for(rule: Rule, allocation: Allocation) -> Int {
@@ -343,16 +365,16 @@ fn add_margin(edit allocation: Allocation, limit: Limit, class: Standing, reserv
   held = (F64(class.last_weight) * slowest_release).to_int_clamped(1)
   wanted = min(class.wait_toward(limit, margin), class.forecast.wait_at(held))
   wait = max(wanted, allocation.aims[limit.class] * allocation.best_scale(limit.class))
-  cost = allocation.cost(limit.class, wait / allocation.aims[limit.class])
   budget = Int(max(allocation.pool.spare - reserved, 0))
-  if cost <= budget {
-    _ = allocation.reach(limit.class, wait)
-  } else if cost <= allocation.pool.spare or not class.is_idle {
+  if allocation.reach(limit.class, wait, budget) { return true }
+
+  // An idle class goes without a margin that all the spare weight wouldn't buy.
+  scale = wait / allocation.aims[limit.class]
+  if not class.is_idle or allocation.cost(limit.class, scale) <= allocation.pool.spare {
     allocation.spend(limit.class, budget)
-    return false
   }
 
-  true
+  false
 }
 
 // A ratio that's dormant because its slower side's jobs take too long can still be met by a queue

@@ -58,6 +58,13 @@ test "a class that's beating its limit leaves a kept limit enough to keep up" {
   expect plan(100, classes, [tight_limit, loose_limit]).weights == [66, 34]
 }
 
+test "a class with two limits has one reserve, for the tighter" {
+  classes = [usually_waiting(0.9), behind(30.0, 6.0)]
+  tighter: Rule = :limit(Limit { class: 1, seconds: 0.4 })
+  others: List<Rule> = each([loose_limit, tighter], [tighter, loose_limit])
+  expect plan(100, classes, [tight_limit] + others).weights == [64, 36]
+}
+
 test "a margin gives up no weight that would only go to a flood" {
   classes = [usually_waiting(0.9), behind(29.0, 6.0), behind(1000.0, 1e6)]
   flood_goal: List<Rule> = each([], [:limit(Limit { class: 2, seconds: 1.0 })])
