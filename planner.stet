@@ -318,42 +318,48 @@ fn Standing.wait_toward(self, limit: Limit, part: F64) -> F64 {
   fixed + (limit.seconds - fixed) * part
 }
 
-// A reserve for each kept rule, and for the first that's set aside. A kept ratio needs none, since
-// it holds however long its classes wait, and a group's tightest limit does for its others.
+// How much of the spare weight each rule needs in order to catch up and then hold for good. A rule
+// gets none if it never would, beside those above it.
 fn reserves_for(rules: [Rule], kept: Size, allocation: Allocation) -> List<Int> {
   proved require kept <= rules.size and every rule in rules { rule.is_about(allocation.aims.size) }
   claim never panics
-  claim result.size >= kept and every reserve in result { reserve >= 0 }
+  claim result.size == rules.size and every reserve in result { reserve >= 0 }
 
-  var tightest = Map<Size, (Size, F64)>()
-  for at, rule in rules[..kept] {
-    :limit(limit) = rule else continue
-    (group, scale) =
-      (allocation.group_of[limit.class], limit.seconds / allocation.aims[limit.class])
-    if tightest.get(group) is some((_, least)) and least <= scale { continue }
-    tightest[group] = (at, scale)
+  tightest = tightest_rules(rules, kept, allocation)
+  var reserves = List.filled(rules.size, 0), cost_so_far = 0.0
+  for at, rule in rules {
+    if not tightest.has(at) { continue }
+
+    Demand { class, wait } = demand_of(rule, allocation)
+    cost = cost_so_far + allocation.lasting_cost(class, wait, 0.0)
+    if is_overload(cost, allocation.pool) { continue }
+
+    cost_so_far = cost
+    wanted = allocation.lasting_cost(class, wait, catch_up_rate)
+    reserves[at] = wanted.ceil().to_int_clamped(0, allocation.pool.spare)
   }
 
-  List.filled_by(min(kept + 1, rules.size), at => {
-    is_tightest = rules[at] is :limit(limit)
-      and tightest.get(allocation.group_of[limit.class]) is some((place, _))
-      and place == at
-    if is_tightest or at == kept { reserve_for(rules[at], allocation) } else { 0 }
-  })
+  reserves
 }
 
-// How much of the spare weight a rule needs in order to catch up and then hold for good. It gets
-// none in a true overload, where it never would.
-fn reserve_for(rule: Rule, allocation: Allocation) -> Int {
-  proved require rule.is_about(allocation.aims.size)
+// The position of the rule that asks the most of each group, among the kept limits and the first
+// rule that's set aside. A kept ratio asks nothing more, since it holds however long its classes
+// wait.
+fn tightest_rules(rules: [Rule], kept: Size, allocation: Allocation) -> Set<Int> {
+  proved require every rule in rules { rule.is_about(allocation.aims.size) }
   claim never panics
-  claim result >= 0
 
-  Demand { class, wait } = demand_of(rule, allocation)
-  if is_overload(allocation.lasting_cost(class, wait, 0.0), allocation.pool) { return 0 }
-  allocation.lasting_cost(class, wait, catch_up_rate)
-    .ceil()
-    .to_int_clamped(0, allocation.pool.spare)
+  var by_group = Map<Size, (Int, F64)>()
+  for at, rule in rules {
+    if at > kept or (at < kept and rule is :ratio(_)) { continue }
+
+    Demand { class, wait } = demand_of(rule, allocation)
+    (group, scale) = (allocation.group_of[class], wait / allocation.aims[class])
+    if by_group.get(group) is some((_, least)) and least <= scale { continue }
+    by_group[group] = (at, scale)
+  }
+
+  Set.of(by_group.values().map(((at, _)) => at))
 }
 
 // Leaves `reserved` of the spare weight alone. Returns false if the rest wasn't enough.

@@ -84,6 +84,14 @@ test "a margin doesn't give way in an overload of more than 15% of the total" {
   expect plan(100, classes, [tight_limit, loose_limit]).weights[0] == weight
 }
 
+test "what the kept limits need in the long run counts toward an overload" {
+  // Class 1 needs next to nothing for one period, but 20 to keep up.
+  (arrivals, weight) = each((34.0, 60), (36.0, 80))
+  classes = [usually_waiting(0.5), behind(20.0, 0.0), behind(arrivals, 1e6)]
+  rules: List<Rule> = [tight_limit, loose_limit, :limit(Limit { class: 2, seconds: 100.0 })]
+  expect plan(100, classes, rules).weights[0] == weight
+}
+
 test "a limited class gives up weight gradually, unless a goal that fits needs it" {
   classes = [Standing { ..backlogged(), last_weight: 51 }, backlogged()]
   expect plan(100, classes, [needs(0, 3), needs(1, 500)]).weights[0] is 40..=41
