@@ -300,6 +300,7 @@ pub fn Predictor.usual_wait(self) -> F64? { @model.history.waits.mean() }
 pub fn Predictor.observe(edit self, period: Period) {
   proved require period.is_in_range()
   claim never panics
+  claim identical(@forecast.seconds, period.seconds)
 
   var stopwatch = @stopwatch.take() else period.starting_stopwatch()
   opening = stopwatch.backlog
@@ -310,9 +311,10 @@ pub fn Predictor.observe(edit self, period: Period) {
 
   @spare_from_holdup(period, opening)
   @model.observe(period, opening, @measured_wait)
-  if @holdup is some(holdup) and holdup.periods_left <= 0 {
-    @model.give_way_to(holdup.spared)
-    @holdup = none
+  if edit @holdup is some(holdup) and holdup.periods_left > 0 {
+    holdup.periods_left -= 1
+  } else if @holdup.take() is some(ended) {
+    @model.give_way_to(ended.spared)
   }
 
   @was_stuck = period.backlog > 0.0 and period.completions == 0.0
@@ -323,6 +325,7 @@ pub fn Predictor.observe(edit self, period: Period) {
 // end of one that completed nothing.
 fn Predictor.spare_from_holdup(edit self, period: Period, opening: F64) {
   proved require period.is_in_range() and ranges.is_count(opening)
+  claim if @holdup is some(holdup) { identical(holdup.spared.forecast.seconds, period.seconds) }
 
   usual = @holdup?.spared else @model
   if @measured_wait is some(wait)
@@ -334,7 +337,6 @@ fn Predictor.spare_from_holdup(edit self, period: Period, opening: F64) {
     @holdup = Holdup { spared, periods_left: holdup_periods }
   } else if edit @holdup is some(holdup) {
     holdup.spared.observe(period, opening, @measured_wait)
-    holdup.periods_left -= 1
   }
 }
 
@@ -362,6 +364,7 @@ fn Model.observe(edit self, period: Period, opening: F64, measured_wait: F64?) {
   proved require period.is_in_range() and ranges.is_count(opening)
   proved require 0.0 <= (measured_wait else 0.0) <= ranges.longest_measured
   claim never panics
+  claim identical(@forecast.seconds, period.seconds)
 
   // A stall raises the price on a guess about the work that's stuck. If that work is all dropped,
   // so is the guess, or an idle class would hold weight by it for good.
