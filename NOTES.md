@@ -1,9 +1,7 @@
 # Notes
 
 ## Open questions about the spec
-- **May a ratio keep work waiting while workers are idle?** It's read as yes. If both sides' jobs take equally long, only a queue can make one wait twice as long. That queue grows until the ratio holds and no further, but for a ratio such as 1 to 1,000, that's a long way. A more important limit on the class caps it.
-- **Should dropped work count against a goal?** It doesn't, since goals are about waits. A class with a short queue or quick timeouts can meet its limit on little weight, so beside an overloaded class it may drop most of its work. The alternative is a goal on the share that's dropped.
-- **May a report also give the time that a job takes?** Without it, a batch that queues for workers and is done between two reports looks like slow jobs. A tight limit that more workers could meet is then set aside, with the goals below it. Assuming quick jobs instead would break rule 8.
+There are none.
 
 ## Rules that must always hold
 1. The weights are whole numbers that add up to the total I chose.
@@ -11,12 +9,12 @@
 3. A goal is never set aside while a less important one is kept.
 4. A goal is set aside only when the predictions leave no way to keep it, and the goals that are kept get the weight that they need. A ratio that no number of workers could reach costs no other goal.
 5. Ratio goals that contradict each other are refused at setup, and those that agree never are.
-6. When my service can meet the goals, its measured waits come to meet them, even if the first predictions were wrong.
+6. When my service can meet the goals, its measured waits come to meet them, even if the first predictions were wrong or a class has fallen behind.
 7. A report that's refused changes nothing.
 8. No class's work keeps piling up while another class keeps workers, beyond its minimum, that it has no use for.
-9. No report causes a panic.
+9. No report causes a panic, whatever time in service it gives.
 
-For a pool of workers, rules 6 and 8 need `unit: :worker`. Rule 6 is known to fall short in the last question, and in the cases under "Getting good results" in README.md.
+For a pool of workers, rules 6 and 8 need `unit: :worker`, and for batches, rule 6 needs their time in service. Rule 6 is known to fall short in the cases under "After an outage" and "Getting good results" in README.md.
 
 ## Other rules that a user would notice
 - A wait is a class's mean time in its backlog over one period, including the time in service. It isn't a percentile or a maximum.
@@ -24,14 +22,17 @@ For a pool of workers, rules 6 and 8 need `unit: :worker`. Rule 6 is known to fa
 - Weight goes, in this order, to the minimums of classes that have work, the goals that fit, margins on the kept limits, the first goal that's set aside, dormant ratios that may come to hold, idle classes' minimums, and classes whose work is piling up. What's left is divided evenly, as far as the ratios allow.
 - A class has a use for workers until its jobs queue for under 5% of the time that they take. While another class could use them, it gets more only if a kept goal needs them.
 - A margin aims at 75% of the limit, or for workers, 75% of the way from a job's time to the limit. It lets a limited class give up at most a fifth of its weight in a period, apart from workers that it has no use for. It never costs a goal that fits.
-- A margin gives way while its class's mean wait, over about its last 20 periods, is under 95% of the way to its limit. It then leaves what the less important limits, and the first goal that's set aside, need in order to keep up and to work off half of a backlog in a period. It leaves nothing for a goal that would still be short by over 15% of the total. Without timings, only periods that averaged at least one item count toward that mean.
+- A margin gives way while its class's mean wait, over about its last 20 periods, is under 95% of the way to its limit. It then leaves what the less important limits, and the first goal that's set aside, need in order to keep up and to work off half of a backlog in a period. It leaves nothing for a goal that, beside those above it, would still be short by over 15% of the total. In such an overload, it only yields to the margins of the other kept limits. Without timings, only periods that averaged at least one item count toward that mean.
 - The first goal that's set aside is relaxed and not dropped. It takes all the weight that's left, so classes that only less important goals name may fall to their minimums. Of workers, it takes only enough to bring its wait within about 15% of a job's time, and then shares the rest with the other classes.
 - An idle class with a limit holds its minimum, and the weight that the limit would need if that fits, at that goal's place in the order. So a less important goal may be set aside for it.
-- A ratio is an equality, and not an upper bound. It's met by speeding up the slower side, and no class is held below its minimum to slow it down.
+- A ratio is an equality, and not an upper bound. It's met by speeding up the slower side, and no class is held below its minimum to slow it down. It may keep work waiting while workers are idle, since that queue grows until the ratio holds.
 - A ratio is dormant while its slower side's jobs take longer than the wait that it asks of them in the next period. Its other side is still left to queue, so that the ratio may come to hold, unless any kept limit would stop that queue short. Even a less important limit does that, since a dormant ratio costs no goal.
 - Ratios contradict each other if they disagree by any amount. Repeated goals, and loops of ratios that agree, are accepted.
 - A report's counts needn't add up, since work may be dropped. Without timings, a class is taken to be served in order, and dropped work to come first from the period's arrivals, and then from the oldest of the backlog.
+- Dropped work counts against no goal on waits. So a class with a short queue or quick timeouts can meet its limit on little weight, and drop most of its work.
 - Predictions leave out work that's expected to be dropped. That's as many arrivals as have lately been dropped, and with timings, as much of the backlog as seems to expire.
+- No limit requires timings, even one that's far shorter than the period.
+- Times in service are averaged over about the last 250 jobs, or 12 periods if that's more. One also stands for the next ten periods that complete jobs and don't give one. It's believed even if it's longer than the wait, and a negative one is refused even where it would have no effect.
 - Timings overrule a backlog that the reports keep catching at a high or a low, if the wait is under a period and the backlog is no more than the period's arrivals.
 - With shares and timings, a class with a short queue is judged by about its last 1,000 items or 20 periods, whichever is less. So a small change in its speed takes that long to be followed, unless it makes the queue grow.
 - If a class stalls, and then drops its whole backlog and ends that period empty, the stall is forgotten. The weight that it drew is free at once.

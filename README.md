@@ -54,12 +54,18 @@ var balancer = Balancer(100, classes, goals, unit: :worker)
 
 The balancer then works out how long each class's jobs take, from the same reports, and knows that more workers can't bring a wait below that. A shorter limit is set aside, with the goals below it, and the workers that its class can't use go to the others.
 
-**If you leave it out,** a weight is taken to be a share of the service's speed, where enough weight makes any wait as short as you like. A class whose jobs take most of its limit, or more, can then be given nearly every worker, while the other classes' work piles up without end. The balancer can't tell by itself, since a backlog of 16 looks the same whether it's queueing for one server or in the hands of 16 workers.
+**If a class's jobs come in batches or bursts, give `mean_service_time` in its reports, along with `mean_wait`.** It's the mean time that the period's completed jobs spent with a worker. It's then taken as the jobs' time, and the rest of the wait as queueing that more workers can shorten. Without it, a batch that's done between two reports looks like slow jobs, so a tight limit may be set aside though more workers would meet it. It's optional for each class and each period. It has no effect with shares, or if nothing was completed.
+
+```stet fragment
+Report { arrivals: 100, completions: 100, backlog: 0, mean_wait: 99ms, mean_service_time: 50ms }
+```
+
+**If you leave out `unit: :worker`,** a weight is taken to be a share of the service's speed, where enough weight makes any wait as short as you like. A class whose jobs take most of its limit, or more, can then be given nearly every worker, while the other classes' work piles up without end. The balancer can't tell by itself, since a backlog of 16 looks the same whether it's queueing for one server or in the hands of 16 workers.
 
 Do leave it out for weighted fair queueing, round robin, or slices of a link or a processor. There it would mistake queueing for time in service, and set aside goals that could be met.
 
 ## After an outage
-An idle class holds the weight that its limit would need, going by its past work. An outage makes that work look slow, so **work that was held up is forgotten 30 periods after the last of it is completed.** The class is then judged by its other work, and gives the weight back, by at least a fifth in each period. Work counts as held up if it waited over four times as long as is usual for its class, and either for more than a period or through the end of one in which the class completed nothing. If no usual wait is known yet, the second part is enough. Time alone never ends the hold for other work, however rare it is.
+An idle class holds the weight that its limit would need, going by its past work. An outage makes that work look slow, so **work that was held up is forgotten 30 periods after the last of it is completed.** The class is then judged by its other work, and gives the weight back to the classes that need it over the next few periods. Work counts as held up if it waited over four times as long as is usual for its class, and either for more than a period or through the end of one in which the class completed nothing. If no usual wait is known yet, the second part is enough. Time alone never ends the hold for other work, however rare it is.
 
 The limit of this rule is that reports can't tell an outage from a slow job:
 - A job that really is that slow is forgotten too, so if the next comes over 30 periods later, it may miss its limit. Give such a class a minimum that's enough for it. If all of a class's jobs are slow, only the first is mistaken.
@@ -68,11 +74,13 @@ The limit of this rule is that reports can't tell an outage from a slow job:
 
 ## Getting good results
 - **A limit is on the mean wait, and single periods can miss it.** In the simulated overloads, up to a quarter of the periods did, most where the limit was far shorter than the period. Ratios hold on average too, and drift while a large backlog drains. Leave room if a miss is costly.
+- **Leave the service some room if traffic is random.** A class aims at 75% of its limit, and goes up to about 95% if less important goals need the weight to keep up or catch up. Where the limits of two busy classes needed 95% of the shares, a limit of 5 s below one of 20 ms was met in all 100 runs. At 97% it was missed in 6, and at 99% in 80. It takes more room if the lower limit is far under a period, or if the upper class completes only a few items in one: misses then began at 85% to 90%.
 - **Choose a period** in which a busy class completes dozens of items, and that's no longer than your tightest limit if you can.
 - **Pass `mean_wait` in a report if you time your work.** Counts alone see a queue only at the ends of a period, so they're noisy for waits much shorter than that. With shares and limits under about a tenth of a period, the weights can swing so far that the less important limits are missed many times over. Counts also miss a batch that comes and goes between reports, and overstate the wait if old work expires.
 - **If a class drops work, give it a minimum that serves what you can't lose.** Dropped work counts against no goal. If most of a class's work expires under weighted fair queueing, it may also take weight in spells from the limits below it.
-- **Give a class whose work comes in batches a minimum that can clear one.** Weights follow a period behind: with a batch every ten periods, a limit was missed by 20% to 30%. With workers, a batch that's done between two reports looks like slow jobs, so a tight limit may be set aside though more workers would meet it.
+- **Give a class whose work comes in batches a minimum that can clear one.** Weights follow a period behind: with a batch every ten periods, a limit was missed by 20% to 30%. With workers, [give its time in service](#pools-of-workers) too. A rare batch may then also take workers in spells from the limits below it.
 - **Under a light load, weighted fair queueing can't hold a ratio,** since classes seldom compete. It may still be listed as kept.
+- **With workers, a ratio may keep work waiting while workers are idle.** It's an equality, so one of 1 to 1,000 can hold work for minutes. A more important limit on that class caps the wait.
 - **Choose a total in the hundreds or more,** if weights are shares. A ratio can be off by what one unit of weight is worth. One worker is worth a lot if the class has few, or if the period is far longer than its waits: a ratio of 0.5 came to about 0.53 with 20 busy workers, and to between 0.6 and 1 with two.
 - **With workers, leave a limit well above a job's time** if job times vary. Otherwise a run of slow jobs sets it aside for a while, with the goals below it.
 
@@ -98,8 +106,11 @@ None of that says whether a prediction is right. Working out the weight that a w
 - Idle classes' loans, what an idle class with a limit holds, and which goals are dormant. These are compared with the same model, and for limits, with every possible split among three classes. Both draw shares and workers, with and without idle classes.
 - The measuring and predicting of waits, and their correction for earlier errors, for shares and for workers.
 - That real waits come to meet the goals. With shares, this runs against a simulated service with random arrivals, with and without timings, where unused shares are passed on or wasted. Its period is 1 s, and for one overload also 250 ms and 4 s.
-- That a pool's waits come to meet the goals, and that no class keeps workers that it can't use while another's work piles up. These run against simulated workers, with even and random traffic, with and without timings. There are 40 drawn pools with a period of 1 s, and one fixed pool also has 150 ms and 4 s.
-- That limits are met when work is turned away, expires or comes in one batch each period, with shares or workers. A batch's limit with workers only has to be met within 1%, or set aside. Expiry and batches are only tested with timings.
-- That a stall is forgotten once its work is dropped.
+- That a pool's waits come to meet the goals, and that no class keeps workers that it can't use while another's work piles up. These run against simulated workers, with even and random traffic, with and without timings. There are 40 drawn pools with a period of 1 s, with and without times in service, and one fixed pool also has 150 ms and 4 s.
+- That limits are met when work is turned away, expires or comes in one batch each period, with shares or workers. With workers and no time in service, a batch's limit only has to be met within 1%, or set aside. Expiry and batches are only tested with timings.
+- That limits which a fixed split only just meets come to be met, also after a class has fallen behind. There are 20 drawn services each for shares and workers, all with timings.
+- That a ratio which no number of workers could reach is dormant, and costs no other goal.
+- That a time in service is taken as the jobs' time with workers, and otherwise has no effect.
+- That a stall is forgotten once its work is dropped, and an outage 30 periods after its work is completed.
 - Where the weight goes once the kept goals are paid for.
 - Which ratios a refused setup names, and which error a malformed setup or a bad report gets.
