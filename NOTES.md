@@ -9,10 +9,12 @@ There are none.
 3. A goal is never set aside while a less important one is kept.
 4. A goal is set aside only when the predictions leave no way to keep it, and the goals that are kept get the weight that they need. A ratio that no number of workers could reach costs no other goal.
 5. Ratio goals that contradict each other are refused at setup, and those that agree never are.
-6. When my service can meet the goals, its measured waits come to meet them, even if the first predictions were wrong or a class has fallen behind.
+6. When my service can meet the goals, its measured waits and on-time parts come to meet them, even if the first predictions were wrong or a class has fallen behind.
 7. A report that's refused changes nothing.
 8. No class's work keeps piling up while another class keeps workers, beyond its minimum, that it has no use for.
-9. No report causes a panic, whatever time in service it gives.
+9. No report causes a panic, whatever time in service or late count it gives.
+10. A dropped job never counts as on time.
+11. With no on-time goal, a valid late count changes no answer.
 
 For a pool of workers, rules 6 and 8 need `unit: :worker`, and for batches, rule 6 needs their time in service. Rule 6 is known to fall short in the cases under "After an outage" and "Getting good results" in README.md.
 
@@ -29,11 +31,16 @@ For a pool of workers, rules 6 and 8 need `unit: :worker`, and for batches, rule
 - A ratio is dormant while its slower side's jobs take longer than the wait that it asks of them in the next period. Its other side is still left to queue, so that the ratio may come to hold, unless any kept limit would stop that queue short. Even a less important limit does that, since a dormant ratio costs no goal.
 - Ratios contradict each other if they disagree by any amount. Repeated goals, and loops of ratios that agree, are accepted.
 - A report's counts needn't add up, since work may be dropped. Without timings, a class is taken to be served in order, and dropped work to come first from the period's arrivals, and then from the oldest of the backlog.
-- Dropped work counts against no goal on waits. So a class with a short queue or quick timeouts can meet its limit on little weight, and drop most of its work.
-- Predictions leave out work that's expected to be dropped. That's as many arrivals as have lately been dropped, and with timings, as much of the backlog as seems to expire.
+- Dropped work counts against no limit or ratio. So a class with a short queue or quick timeouts can meet its limit on little weight, and drop most of its work.
+- Predicted waits leave out work that's expected to be dropped. That's as many arrivals as have lately been dropped, and with timings, as much of the backlog as seems to expire.
 - No limit requires timings, even one that's far shorter than the period.
 - Times in service are averaged over about the last 250 jobs, or 12 periods if that's more. One also stands for the next ten periods that complete jobs and don't give one. It's believed even if it's longer than the wait, and a negative one is refused even where it would have no effect.
 - Timings overrule a backlog that the reports keep catching at a high or a low, if the wait is under a period and the backlog is no more than the period's arrivals.
 - With shares and timings, a class with a short queue is judged by about its last 1,000 items or 20 periods, whichever is less. So a small change in its speed takes that long to be followed, unless it makes the queue grow.
 - If a class stalls, and then drops its whole backlog and ends that period empty, the stall is forgotten. The weight that it drew is free at once.
 - A predicted wait that's too long for a Duration is given as the longest Duration.
+- An on-time goal is met when at least its part of the class's finished jobs, completed or dropped, were completed within the deadline. Dropped jobs are the last backlog, plus arrivals, less completions and the new backlog, or 0 if that's negative. The backlog before the first report counts as 0.
+- An on-time goal needs a deadline above 0, and a part above 0 and below 1. A class's on-time goals all have one deadline, and never contradict its limits or ratios.
+- A class with an on-time goal has to give its late count whenever it completed anything. Any class's late count has to be from 0 to its completions.
+- An on-time goal is kept, set aside, relaxed or dormant as a limit is, holds weight while its class is idle, and stops a ratio from slowing its class. A kept one gets enough to serve work that would otherwise be dropped.
+- With workers, an on-time goal is set aside if too many jobs would be late even with no queue.
