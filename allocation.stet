@@ -127,6 +127,21 @@ pub fn Allocation.reach_exactly(edit self, class: Size, wait: F64) -> Bool {
   @buy(class, scale, dues)
 }
 
+// Brings a class's weight up to `weight`, and speeds up its group to match. If that costs more than
+// `most` or than is spare, it changes nothing and returns false.
+pub fn Allocation.raise(edit self, class: Size, weight: Int, most: Int = Int.max_value()) -> Bool {
+  proved require class < @aims.size
+  claim never panics
+
+  held = @pool.weights[class]
+  scale = @forecasts[class].wait_at(weight) / @aims[class]
+  dues = @group(class).map(member => {
+    if member == class { max(weight, held) - held } else { @shortfall(member, scale) }
+  })
+
+  dues.sum(due => i128(due)) <= most and @buy(class, scale, dues)
+}
+
 // Spends exactly `units` on a class's group, and shortens its aims by as much as that buys.
 pub fn Allocation.spend(edit self, class: Size, units: Int) {
   require 0 <= units <= @pool.spare
@@ -179,14 +194,26 @@ pub fn Allocation.cost(self, class: Size, scale: F64) -> i128 {
 
 // How much more weight a class's group would need to hold that class at `wait` for good, while
 // serving the `drained` part of today's queues in each period. It's below 0 if less would do.
-pub fn Allocation.lasting_cost(self, class: Size, wait: F64, drained: F64) -> F64 {
+// `own_weight` is what the class itself needs, if that doesn't follow from its wait.
+pub fn Allocation.lasting_cost(
+  self,
+  class: Size,
+  wait: F64,
+  drained: F64,
+  own_weight: F64? = none,
+) -> F64 {
   proved require class < @aims.size
   claim never panics
 
   scale = wait / @aims[class]
   var cost = 0.0
   for member in @group(class) {
-    needed = @forecasts[member].in_long_run(drained).weight_for(@aims[member] * scale)
+    needed = if member == class and own_weight is some(weight) {
+      weight
+    } else {
+      @forecasts[member].in_long_run(drained).weight_for(@aims[member] * scale)
+    }
+
     cost += max(needed, F64(@pool.floors[member])) - F64(@pool.weights[member])
   }
 

@@ -4,13 +4,16 @@
 // the longest waits, which are those at the floors, and shorten only what each goal demands. Doing
 // that in order of importance finds the first goal that can't be added to those above it.
 //
+// An on-time goal asks for a weight. Ratios see it as a limit on the wait that this weight brings.
+//
 // Workers can only shorten a wait so far. So once the goals are paid for, no group is taken past
 // its best scale until every group has all that it can use.
 
 import ./allocation { Allocation }
+import ./on_time { OnTimeForecast }
 import ./pool { Pool, is_at_most }
 import ./predictor { Forecast }
-import ./rules { Limit, Ratio, Rule }
+import ./rules { Limit, OnTime, Ratio, Rule }
 
 // Where there's weight to spare, a limited class aims this far from its fixed wait toward its
 // limit. Aiming at the limit itself would miss it in every other period.
@@ -49,6 +52,8 @@ pub data Standing {
   has_queue: Bool = true,
   // Its mean measured wait over many periods, if that's known.
   usual_wait: F64? = none,
+  // This is only used if it has an on-time goal.
+  on_time: OnTimeForecast = OnTimeForecast {},
 }
 
 // The first `kept` rules are kept, and the rest are set aside. `dormant` has the positions of the
@@ -115,10 +120,10 @@ pub fn plan(total: Int, classes: [Standing], rules: [Rule]) -> Plan {
   (kept, dormant) = keep_rules(edit allocation, classes, rules)
   spec paid = allocation.pool
   add_margins(edit allocation, classes, rules, kept)
-  if rules.get(kept) is some(rule) { relax(edit allocation, rule) }
+  if rules.get(kept) is some(rule) { relax(edit allocation, classes, rule) }
   for at in dormant {
     if rules[at] is :ratio(ratio) and may_come_to_hold(ratio, allocation, classes, rules[..kept]) {
-      relax(edit allocation, rules[at])
+      relax(edit allocation, classes, rules[at])
     }
   }
 
@@ -169,6 +174,7 @@ fn keep_rules(
     verdict = match rule {
       :limit(limit) => keep_limit(edit allocation, classes[limit.class], limit)
       :ratio(ratio) => keep_ratio(edit allocation, classes, ratio)
+      :on_time(goal) => keep_on_time(edit allocation, classes[goal.class], goal)
     }
 
     match verdict {
@@ -207,6 +213,17 @@ fn keep_limit(edit allocation: Allocation, class: Standing, limit: Limit) -> Ver
   if class.is_idle { :dormant } else if is_reached { :met } else { :out_of_reach }
 }
 
+fn keep_on_time(edit allocation: Allocation, class: Standing, goal: OnTime) -> Verdict {
+  proved require goal.class < allocation.aims.size
+  claim never panics
+  claim allocation.pool.follows(old allocation.pool)
+
+  return_minimum(edit allocation, goal.class, class)
+  is_reached = class.on_time.whole_weight_for(goal.missed) is some(weight)
+    and allocation.raise(goal.class, weight)
+  if class.is_idle { :dormant } else if is_reached { :met } else { :out_of_reach }
+}
+
 fn keep_ratio(edit allocation: Allocation, classes: [Standing], ratio: Ratio) -> Verdict {
   proved require classes.size == allocation.aims.size
   proved require ratio.first < classes.size and ratio.second < classes.size
@@ -218,7 +235,7 @@ fn keep_ratio(edit allocation: Allocation, classes: [Standing], ratio: Ratio) ->
   // Setup has checked that this ratio agrees with the ones that tied its classes.
   if allocation.are_tied(ratio.first, ratio.second) { return :met }
 
-  demand = demand_of(:ratio(ratio), allocation)
+  demand = demand_of(:ratio(ratio), allocation, classes)
   if allocation.reach(demand.class, demand.wait) {
     allocation.tie(ratio.first, ratio.second)
     return :met
@@ -251,9 +268,13 @@ fn return_minimum(edit allocation: Allocation, at: Size, class: Standing) {
   }
 }
 
-fn demand_of(rule: Rule, allocation: Allocation) -> Demand {
+fn demand_of(rule: Rule, allocation: Allocation, classes: [Standing]) -> Demand {
   match rule {
     :limit(limit) => Demand { class: limit.class, wait: limit.seconds }
+    :on_time(OnTime { class, missed }) => {
+      weight = classes[class].on_time.weight_for(missed).ceil().to_int_clamped(1)
+      Demand { class, wait: classes[class].forecast.wait_at(weight) }
+    }
     :ratio(ratio) => {
       // Aims never get longer, so a ratio is met by speeding up whichever side is too slow.
       proportion = F64(ratio.first_part) / F64(ratio.second_part)
@@ -282,7 +303,7 @@ fn add_margins(edit allocation: Allocation, classes: [Standing], rules: [Rule], 
     }
   }
 
-  reserves = reserves_for(rules, kept, allocation)
+  reserves = reserves_for(rules, kept, allocation, classes)
   var reserved = reserves.sum(reserve => i128(reserve)), cut_short = List<Limit>()
   for at, rule in rules[..kept] {
     invariant every limit in cut_short { limit.class < classes.size }
@@ -320,32 +341,52 @@ fn Standing.wait_toward(self, limit: Limit, part: F64) -> F64 {
 
 // How much of the spare weight each rule needs in order to catch up and then hold for good. A rule
 // gets none if it never would, beside those above it.
-fn reserves_for(rules: [Rule], kept: Size, allocation: Allocation) -> List<Int> {
+fn reserves_for(
+  rules: [Rule],
+  kept: Size,
+  allocation: Allocation,
+  classes: [Standing],
+) -> List<Int> {
+  proved require classes.size == allocation.aims.size
   proved require kept <= rules.size and every rule in rules { rule.is_about(allocation.aims.size) }
   claim never panics
   claim result.size == rules.size and every reserve in result { reserve >= 0 }
 
-  tightest = tightest_rules(rules, kept, allocation)
+  tightest = tightest_rules(rules, kept, allocation, classes)
   var reserves = List.filled(rules.size, 0), cost_so_far = 0.0
   for at, rule in rules {
     if not tightest.has(at) { continue }
 
-    Demand { class, wait } = demand_of(rule, allocation)
-    cost = cost_so_far + allocation.lasting_cost(class, wait, 0.0)
+    cost = cost_so_far + lasting_cost(rule, allocation, classes, 0.0)
     if is_overload(cost, allocation.pool) { continue }
 
     cost_so_far = cost
-    wanted = allocation.lasting_cost(class, wait, catch_up_rate)
+    wanted = lasting_cost(rule, allocation, classes, catch_up_rate)
     reserves[at] = wanted.ceil().to_int_clamped(0, allocation.pool.spare)
   }
 
   reserves
 }
 
-// The position of the rule that asks the most of each group, among the kept limits and the first
-// rule that's set aside. A kept ratio asks nothing more, since it holds however long its classes
-// wait.
-fn tightest_rules(rules: [Rule], kept: Size, allocation: Allocation) -> Set<Int> {
+fn lasting_cost(rule: Rule, allocation: Allocation, classes: [Standing], drained: F64) -> F64 {
+  proved require classes.size == allocation.aims.size and rule.is_about(classes.size)
+  claim never panics
+
+  Demand { class, wait } = demand_of(rule, allocation, classes)
+  :on_time(goal) = rule else return allocation.lasting_cost(class, wait, drained)
+  weight = classes[class].on_time.in_long_run(drained).weight_for(goal.missed)
+  allocation.lasting_cost(class, wait, drained, weight)
+}
+
+// The position of the rule that asks the most of each group, among the kept rules and the first
+// that's set aside. A kept ratio asks nothing more, since it holds however long its classes wait.
+fn tightest_rules(
+  rules: [Rule],
+  kept: Size,
+  allocation: Allocation,
+  classes: [Standing],
+) -> Set<Int> {
+  proved require classes.size == allocation.aims.size
   proved require every rule in rules { rule.is_about(allocation.aims.size) }
   claim never panics
 
@@ -353,7 +394,7 @@ fn tightest_rules(rules: [Rule], kept: Size, allocation: Allocation) -> Set<Int>
   for at, rule in rules {
     if at > kept or (at < kept and rule is :ratio(_)) { continue }
 
-    Demand { class, wait } = demand_of(rule, allocation)
+    Demand { class, wait } = demand_of(rule, allocation, classes)
     (group, scale) = (allocation.group_of[class], wait / allocation.aims[class])
     if by_group.get(group) is some((_, least)) and least <= scale { continue }
     by_group[group] = (at, scale)
@@ -384,7 +425,7 @@ fn add_margin(edit allocation: Allocation, limit: Limit, class: Standing, reserv
 }
 
 // A ratio that's dormant because its slower side's jobs take too long can still be met by a queue
-// on its other side, unless a kept limit would stop that queue short.
+// on its other side, unless a kept limit or on-time goal would stop that queue short.
 fn may_come_to_hold(
   ratio: Ratio,
   allocation: Allocation,
@@ -397,24 +438,25 @@ fn may_come_to_hold(
   claim never panics
 
   if classes[ratio.first].is_idle or classes[ratio.second].is_idle { return false }
-  Demand { class: slower, wait } = demand_of(:ratio(ratio), allocation)
+  Demand { class: slower, wait } = demand_of(:ratio(ratio), allocation, classes)
   quicker = if slower == ratio.first { ratio.second } else { ratio.first }
   scale = wait / allocation.aims[slower]
 
   has_queue(allocation, classes, slower) and not kept.any(rule => {
-    rule is :limit(limit)
-      and allocation.are_tied(limit.class, quicker)
-      and allocation.rules_out(slower, scale * limit.seconds / allocation.aims[limit.class])
+    if rule is :ratio(_) { return false }
+    Demand { class, wait: longest } = demand_of(rule, allocation, classes)
+    allocation.are_tied(class, quicker)
+      and allocation.rules_out(slower, scale * longest / allocation.aims[class])
   })
 }
 
 // Comes as close as it can to a rule that can't be met in the next period.
-fn relax(edit allocation: Allocation, rule: Rule) {
-  proved require rule.is_about(allocation.aims.size)
+fn relax(edit allocation: Allocation, classes: [Standing], rule: Rule) {
+  proved require classes.size == allocation.aims.size and rule.is_about(classes.size)
   claim never panics
   claim allocation.pool.follows(old allocation.pool)
 
-  class = demand_of(rule, allocation).class
+  class = demand_of(rule, allocation, classes).class
   usable = allocation.cost(class, allocation.best_scale(class) * relaxed_slack)
   allocation.spend(class, Int(min(usable, i128(allocation.pool.spare))))
 

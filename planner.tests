@@ -1,6 +1,7 @@
 import random
+import ./on_time { OnTimeForecast }
 import ./predictor { WeightUnit }
-import ./rules { Limit, Ratio }
+import ./rules { Limit, OnTime, Ratio }
 
 // A class with so long a backlog that its wait is very nearly 1e9 / weight.
 fn backlogged(minimum: Int = 1) -> Standing {
@@ -127,6 +128,37 @@ test "importance decides between a limit and a ratio" {
   expect plan(90, two, [ratio(0, 1, 1, 2), needs(1, 50)]).weights == [60, 30]
 }
 
+// A backlogged class that needs exactly this weight for its on-time goal.
+fn punctual(weight: Int) -> Standing {
+  Standing { ..backlogged(), on_time: OnTimeForecast { headroom: F64(weight) - 0.01 } }
+}
+
+fn on_time(class: Size) -> Rule { :on_time(OnTime { class, missed: (-1.0).exp() }) }
+
+test "an on-time goal is kept, or set aside and relaxed, at its place in the list" {
+  classes = [punctual(60), backlogged()]
+  expect plan(100, classes, [on_time(0), needs(1, 40)])
+    == Plan { weights: [60, 40], kept: 2, dormant: [] }
+  expect plan(100, classes, [on_time(0), needs(1, 41)]).kept == 1
+  expect plan(100, classes, [needs(1, 45), on_time(0)])
+    == Plan { weights: [40, 60], kept: 1, dormant: [] }
+}
+
+test "an on-time goal speeds up the classes that are tied to its own" {
+  rules: List<Rule> = each([on_time(0), ratio(0, 1, 1, 2)], [ratio(0, 1, 1, 2), on_time(0)])
+
+  // The other class needs just over half of 60.
+  expect plan(91, [punctual(60), backlogged()], rules).kept == 2
+  expect plan(90, [punctual(60), backlogged()], rules).kept == 1
+}
+
+test "an idle class holds what its on-time goal would need, if that fits" {
+  (needed, held) = each((60, 60), (100, 1))
+  classes = [Standing { ..punctual(needed), is_idle: true }, backlogged()]
+  chosen = plan(100, classes, [on_time(0), needs(1, 500)])
+  expect chosen.dormant == [0] and chosen.weights[0] == held
+}
+
 data Problem { total: Int, classes: List<Standing>, rules: List<Rule> }
 
 // The ratios agree because they all come from one list of relative waits.
@@ -152,10 +184,14 @@ fn random_problem(seed: Int, class_count: Size, has_ratios: Bool) -> Problem {
   Problem { total, classes, rules }
 }
 
-data Kind { unit: WeightUnit, has_quiet_classes: Bool }
+data Kind { unit: WeightUnit, has_quiet_classes: Bool, has_on_time_goals: Bool }
 
 fn each_kind() -> Kind {
-  Kind { unit: each(WeightUnit.all), has_quiet_classes: each(false, true) }
+  Kind {
+    unit: each(WeightUnit.all),
+    has_quiet_classes: each(false, true),
+    has_on_time_goals: each(false, true),
+  }
 }
 
 // A quiet class is idle, or has work but no queue. Problems that may have those also vary in what
@@ -182,13 +218,43 @@ fn Problem.of_kind(take self, kind: Kind, seed: Int) -> Problem {
     }
   }
 
+  if kind.has_on_time_goals { @swap_in_on_time_goals(edit rng) }
   self
+}
+
+// Turns about half of the limits into on-time goals.
+fn Problem.swap_in_on_time_goals(edit self, edit rng: random.Rng) {
+  for edit class in @classes {
+    class.on_time = OnTimeForecast {
+      deadline: 0.05 + 3.0 * rng.float(),
+      arrivals: 40.0 * rng.float(),
+      backlog: 10.0 * rng.float(),
+      price: class.forecast.price,
+      headroom: 2.0 * rng.float(),
+    }
+  }
+
+  for edit rule in @rules {
+    if rule is :limit(Limit { class, .. }) and rng.chance(0.5) {
+      rule = :on_time(OnTime { class, missed: (0.001).pow(rng.float()) })
+    }
+  }
+}
+
+// The class of a limit or an on-time goal.
+fn only_class(rule: Rule) -> Size? {
+  match rule {
+    :limit(limit) => limit.class
+    :on_time(goal) => goal.class
+    :ratio(_) => none
+  }
 }
 
 // Whether the weights keep the rule. A ratio may be off by what one unit of weight is worth.
 fn keeps(rule: Rule, classes: [Standing], weights: [Int]) -> Bool {
   match rule {
     :limit(limit) => wait_with(classes, weights, limit.class, 0) <= limit.seconds
+    :on_time(goal) => classes[goal.class].on_time.missed_at(weights[goal.class]) <= goal.missed
     :ratio(Ratio { first, second, first_part, second_part }) => [
       (first, second_part, second, first_part),
       (second, first_part, first, second_part),
@@ -219,26 +285,26 @@ fn floors_of(classes: [Standing]) -> List<Int> {
   classes.map(class => if class.is_idle { 1 } else { class.minimum })
 }
 
-// Narrows the splits by each limit in turn. Returns how many limits leave any, and those splits.
+// Narrows the splits by each rule in turn. Returns how many rules leave any, and those splits.
 fn search_splits(problem: Problem) -> (Int, List<[Int; 3]>) {
   var splits = all_splits(problem.total, problem.classes)
   for at, rule in problem.rules {
-    :limit(Limit { class, seconds }) = rule else panic("only limits were drawn")
-    Standing { forecast, minimum, is_idle, .. } = problem.classes[class]
+    class = only_class(rule) else panic("no ratios were drawn")
+    Standing { minimum, is_idle, .. } = problem.classes[class]
     if is_idle {
       most = splits.map(split => split[class]).max() else panic("some split is left")
       splits.retain(split => split[class] >= min(minimum, most))
     }
 
-    waits = List.filled_by(problem.total, weight => forecast.wait_at(weight))
-    keeping = splits.filter(split => waits[split[class]] <= seconds)
+    is_kept_by = List.filled_by(problem.total, weight => keeps(rule, problem.classes, [weight; 3]))
+    keeping = splits.filter(split => is_kept_by[split[class]])
     if not keeping.is_empty() { splits = keeping } else if not is_idle { return (at, splits) }
   }
 
   (problem.rules.size, splits)
 }
 
-test "no split of the weights keeps more limits than the plan does" {
+test "no split of the weights keeps more limits and on-time goals than the plan does" {
   kind = each_kind()
   var overloads = 0
   for seed in 0..300 {
@@ -262,17 +328,18 @@ fn slow_model(problem: Problem) -> Model {
   for at, rule in rules {
     is_idle = match rule {
       :limit(limit) => classes[limit.class].is_idle
+      :on_time(goal) => classes[goal.class].is_idle
       :ratio(tie) => classes[tie.first].is_idle or classes[tie.second].is_idle
     }
 
-    if is_idle and rule is :limit(Limit { class, .. }) {
+    if is_idle and only_class(rule) is some(class) {
       weights = least_weights(problem, model.floors, model.paid_for)
       model.floors[class] = min(classes[class].minimum, weights[class] + total - weights.sum())
     }
 
     fits = least_weights(problem, model.floors, model.paid_for + [rule]).sum() <= total
-    if not (fits or is_idle or is_beyond_weights(classes, model, rule)) { break }
-    if fits and (rule is :limit(_) or not is_idle) { model.paid_for.push(rule) }
+    if not (fits or is_idle or is_beyond_weights(problem, model, rule)) { break }
+    if fits and (rule is not :ratio(_) or not is_idle) { model.paid_for.push(rule) }
     if is_idle or not fits { model.dormant.push(at) }
     model.kept += 1
   }
@@ -280,13 +347,29 @@ fn slow_model(problem: Problem) -> Model {
   model
 }
 
-// Shortens the waits at the floors until every rule holds.
-fn longest_waits(classes: [Standing], floors: [Int], rules: [Rule]) -> List<F64> {
+// Raises the floors until every on-time goal holds. It stops counting above the total.
+fn on_time_floors(problem: Problem, floors: [Int], rules: [Rule]) -> List<Int> {
+  var weights = copy floors
+  for rule in rules {
+    :on_time(OnTime { class, missed }) = rule else continue
+    forecast = problem.classes[class].on_time
+    while weights[class] <= problem.total and forecast.weight_for(missed) > F64(weights[class]) {
+      weights[class] += 1
+    }
+  }
+
+  weights
+}
+
+// Shortens the waits at those floors until every other rule holds.
+fn longest_waits(problem: Problem, minimums: [Int], rules: [Rule]) -> List<F64> {
+  (classes, floors) = (problem.classes, on_time_floors(problem, minimums, rules))
   var waits = List.filled_by(classes.size, at => classes[at].forecast.wait_at(floors[at]))
   for _ in 0..classes.size + 1 {
     for rule in rules {
       match rule {
         :limit(limit) => waits[limit.class] = min(waits[limit.class], limit.seconds)
+        :on_time(_) => {}
         :ratio(Ratio { first, second, first_part, second_part }) => {
           unit = min(waits[first] / F64(first_part), waits[second] / F64(second_part))
           waits[first] = unit * F64(first_part)
@@ -301,8 +384,8 @@ fn longest_waits(classes: [Standing], floors: [Int], rules: [Rule]) -> List<F64>
 
 // It stops counting once a weight is above the total.
 fn least_weights(problem: Problem, floors: [Int], rules: [Rule]) -> List<Int> {
-  var weights = copy floors
-  for at, wait in longest_waits(problem.classes, floors, rules) {
+  var weights = on_time_floors(problem, floors, rules)
+  for at, wait in longest_waits(problem, floors, rules) {
     forecast = problem.classes[at].forecast
     while weights[at] <= problem.total and forecast.wait_at(weights[at]) > wait * (1.0 + 1e-12) {
       weights[at] += 1
@@ -314,9 +397,10 @@ fn least_weights(problem: Problem, floors: [Int], rules: [Rule]) -> List<Int> {
 
 // Whether the rule is a ratio that would shorten the wait of no class with a queue, or that asks
 // for a wait that no number of workers would bring.
-fn is_beyond_weights(classes: [Standing], model: Model, rule: Rule) -> Bool {
-  before = longest_waits(classes, model.floors, model.paid_for)
-  after = longest_waits(classes, model.floors, model.paid_for + [rule])
+fn is_beyond_weights(problem: Problem, model: Model, rule: Rule) -> Bool {
+  classes = problem.classes
+  before = longest_waits(problem, model.floors, model.paid_for)
+  after = longest_waits(problem, model.floors, model.paid_for + [rule])
   speeds_up_no_queue = every at, class in classes {
     not class.has_queue or after[at] >= before[at] * (1.0 - 1e-12)
   }
@@ -388,6 +472,17 @@ test "a dormant ratio lets its quick side queue, unless a limit would stop that 
   classes = [working(16.0), Standing { ..working(16.0), minimum: 10, last_weight: 10 }]
   (seconds, may_queue) = each((11.0, true), (9.0, false))
   chosen = plan(100, classes, [ratio(0, 1, 1, 10), :limit(Limit { class: 1, seconds })])
+  expect chosen.kept == 2 and chosen.dormant == [0]
+  expect (chosen.weights[1] < 16) == may_queue
+}
+
+test "an on-time goal stops a dormant ratio's queue where a limit would" {
+  // This goal needs the weight at which class 1 waits about half of its deadline.
+  (deadline, may_queue) = each((22.0, true), (10.0, false))
+  forecast = OnTimeForecast { deadline, arrivals: 16.0, backlog: 16.0, price: 1.0 }
+  classes = [working(16.0), Standing { ..working(16.0), minimum: 10, on_time: forecast }]
+  goal: Rule = :on_time(OnTime { class: 1, missed: (-4.0).exp() })
+  chosen = plan(100, classes, [ratio(0, 1, 1, 10), goal])
   expect chosen.kept == 2 and chosen.dormant == [0]
   expect (chosen.weights[1] < 16) == may_queue
 }

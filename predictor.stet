@@ -83,7 +83,7 @@ const holdup_factor = 4.0
 const holdup_periods = 30
 
 // Over this many periods, letting a queue grow saves next to no weight.
-const long_run = 1e9
+pub const long_run = 1e9
 
 // Predicts a class's wait at the end of the next period.
 //

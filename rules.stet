@@ -1,11 +1,14 @@
 // Goals in the form that the rest of the package works with, where a class is a position.
 
-pub type Rule = limit(Limit) | ratio(Ratio)
+pub type Rule = limit(Limit) | ratio(Ratio) | on_time(OnTime)
 
 pub data Limit { class: Size, seconds: F64 }
 
 // The wait of `first` is to the wait of `second` as `first_part` is to `second_part`.
 pub data Ratio { first: Size, second: Size, first_part: Part, second_part: Part }
+
+// At most the `missed` part of the class's jobs may be late or dropped.
+pub data OnTime { class: Size, missed: F64 }
 
 pub type Part = Int where it >= 1
 
@@ -14,6 +17,7 @@ pub spec fn Rule.is_about(self, class_count: Int) -> Bool {
   match self {
     :limit(limit) => limit.class < class_count
     :ratio(ratio) => ratio.first < class_count and ratio.second < class_count
+    :on_time(goal) => goal.class < class_count
   }
 }
 

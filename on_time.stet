@@ -1,0 +1,52 @@
+// Predicts the part of a class's jobs that miss its deadline, by being late or dropped. Times are
+// in seconds.
+
+import ./bisect { bisect }
+import ./predictor { long_run }
+
+// A queue may stand at 1 / (1 + this * rarity) of the deadline, so the rarer that misses have to
+// be, the more of the deadline is left for chance.
+const queue_caution = 0.25
+
+// The weight that a class needs has two terms. One keeps up with the work, and the other is
+// headroom against chance. Long waits have an exponential tail, so each `headroom` of weight makes
+// misses e times as rare. The number of such steps is a part's *rarity*.
+pub data OnTimeForecast {
+  seconds: F64 = 1.0,
+  deadline: F64 = 1.0,
+  // The jobs that are expected in a period, including any that would be dropped.
+  arrivals: F64 = 0.0,
+  backlog: F64 = 0.0,
+  // The weight that buys one completion a second.
+  price: F64 = 0.0,
+  headroom: F64 = 0.0,
+}
+
+// The weight at which only this part of the jobs are missed, by the end of the next period.
+pub fn OnTimeForecast.weight_for(self, missed: F64) -> F64 {
+  rarity = -missed.ln()
+  wait = @deadline / (1.0 + queue_caution * rarity)
+  @price * (@backlog + @arrivals) / (@seconds + wait) + @headroom * rarity
+}
+
+// Whether a whole weight is at least what the forecast asks for this missed part.
+pub spec fn OnTimeForecast.is_enough(self, weight: Int, missed: F64) -> Bool {
+  @whole_weight_for(missed) is some(needed) and needed <= weight
+}
+
+// This is none if no Int is enough.
+pub fn OnTimeForecast.whole_weight_for(self, missed: F64) -> Int? {
+  @weight_for(missed).ceil().to_int()
+}
+
+// The inverse of weight_for.
+pub fn OnTimeForecast.missed_at(self, weight: Int) -> F64 {
+  bisect(0.0, 1.0, missed => @weight_for(missed) <= F64(weight)).1
+}
+
+// The forecast for a weight that's held for good, and that in each period has to serve the arrivals
+// and the `drained` part of today's backlog.
+pub fn OnTimeForecast.in_long_run(self, drained: F64) -> OnTimeForecast {
+  arrivals = (@arrivals + @backlog * drained) * long_run
+  OnTimeForecast { ..self, seconds: @seconds * long_run, arrivals, backlog: 0.0 }
+}

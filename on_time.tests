@@ -1,0 +1,20 @@
+// Forty jobs a second, which each take 5 ms with a weight of 1,000.
+const steady = OnTimeForecast { deadline: 0.1, arrivals: 40.0, price: 5.0, headroom: 50.0 }
+
+test "each step of headroom makes misses e times as rare" {
+  lasting = steady.in_long_run(0.0)
+  rarity = each(1.0, 3.0, 7.0)
+  expect lasting.weight_for((-rarity).exp()).is_near(200.0 + 50.0 * rarity, 1e-6)
+}
+
+test "missed_at undoes weight_for, and more weight never means more misses" {
+  forecast = OnTimeForecast { ..steady, deadline: each(0.1, 10.0), backlog: each(0.0, 9.0) }
+  weight = each(250, 400, 1000)
+  missed = forecast.missed_at(weight)
+  expect forecast.weight_for(missed).is_near(F64(weight), 1e-6)
+  expect 0.0 < forecast.missed_at(weight + 1) < missed
+}
+
+test "a backlog that can't be cleared in time makes every job late" {
+  expect OnTimeForecast { ..steady, backlog: 500.0 }.missed_at(1000) == 1.0
+}
