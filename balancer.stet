@@ -1,14 +1,17 @@
-// Retunes the service weights of traffic classes so that their waits meet limits and ratios.
+// Retunes the service weights of traffic classes so that their waits meet limits, ratios and
+// on-time goals.
 
 pub module
 
 part terms
 
 import ./contradiction { find_contradiction }
+import ./on_time { OnTimeForecast }
 import ./planner { Standing, plan }
 import ./pool { Pool }
 import ./predictor { Period, Predictor }
-import ./rules { Limit, Part, Ratio, Rule, Waits, are_in_ratio }
+import ./punctuality { Finished, Punctuality }
+import ./rules { Limit, OnTime, Part, Ratio, Rule, Waits, are_in_ratio }
 
 // A kind of traffic that has its own queue. While it has work, its weight is at least `minimum`.
 pub data Class { name: Text, minimum: Int = 1 }
@@ -17,12 +20,15 @@ pub data Class { name: Text, minimum: Int = 1 }
 // at a time. The reports can't settle it, since they don't show how much work is in service.
 pub type WeightUnit = predictor.WeightUnit
 
-// A promise about mean waits, which names its classes.
+// A promise about waits, which names its classes.
 pub type Goal =
-  // `:limit("urgent", 1s)` says that urgent work waits at most a second.
+  // `:limit("urgent", 1s)` says that urgent work waits at most a second, on average.
   | limit(Text, Duration)
   // `:ratio("standard", "bulk", 1, 2)` says that standard work waits half as long as bulk work.
   | ratio(Text, Text, Int, Int)
+  // `:on_time("urgent", 100ms, 95, 100)` says that of every 100 urgent jobs that are completed or
+  // dropped, at least 95 are completed within 100 ms.
+  | on_time(Text, Duration, Int, Int)
 
 Goal is Shown {
   fn text(self) -> Text {
@@ -30,6 +36,7 @@ Goal is Shown {
       :limit(class, wait) => "{class} waits at most {wait}"
       :ratio(first, second, first_part, second_part) =>
         "{first} waits {first_part}/{second_part} as long as {second}"
+      :on_time(class, deadline, part, whole) => "{class} has {part}/{whole} done within {deadline}"
     }
   }
 }
@@ -43,6 +50,9 @@ pub type SetupError =
   | not_positive(Goal)
   // These ratios can't all hold, though any fewer of them could.
   | contradictory_ratios(List<Goal>)
+  | part_not_below_one(Goal)
+  // A report has one late count, so a class can only have one deadline.
+  | different_deadlines(Text)
 
 SetupError is Shown {
   fn text(self) -> Text {
@@ -55,12 +65,15 @@ SetupError is Shown {
       :not_positive(goal) => "the numbers in a goal have to be above 0: {goal}"
       :contradictory_ratios(goals) =>
         "these ratios can't all hold: {goals.map(goal => goal.text()).join("; ")}"
+      :part_not_below_one(goal) => "the part in an on-time goal has to be below 1: {goal}"
+      :different_deadlines(name) => "the on-time goals of {name} have different deadlines"
     }
   }
 }
 
 // What happened to one class since the last update.
 pub data Report {
+  // This includes work that was turned away.
   arrivals: Int,
   completions: Int,
   // How many items have arrived and aren't yet completed or dropped.
@@ -70,9 +83,17 @@ pub data Report {
   // How much of that wait they spent in service. It's only used for workers. Without it, a batch
   // that queues for them between two reports looks like slow jobs.
   mean_service_time: Duration? = none,
+  // How many of the completed items waited longer than the class's deadline. A class with an
+  // on-time goal has to give it if it completed anything.
+  late_count: Int? = none,
 }
 
-pub type ReportError = period_not_positive | wrong_count(Int) | negative(Text)
+pub type ReportError =
+  | period_not_positive
+  | wrong_count(Int)
+  | negative(Text)
+  | late_count_missing(Text)
+  | more_late_than_completed(Text)
 
 ReportError is Shown {
   fn text(self) -> Text {
@@ -80,11 +101,13 @@ ReportError is Shown {
       :period_not_positive => "a period has to be longer than 0"
       :wrong_count(expected) => "there has to be one report for each class, or {expected} in all"
       :negative(name) => "the report for {name} has a negative number"
+      :late_count_missing(name) => "the report for {name} needs a late count, for its on-time goal"
+      :more_late_than_completed(name) => "the report for {name} has more late jobs than completions"
     }
   }
 }
 
-// The answer to a period's reports. Weights and waits are in the order of the classes.
+// The answer to a period's reports. Weights, waits and parts are in the order of the classes.
 pub data Tuning {
   weights: List<Int>,
   // The goals that are predicted not to fit, from the most important to the least.
@@ -96,6 +119,12 @@ pub data Tuning {
   measured_waits: List<Duration?>,
   // The waits that the new weights are predicted to bring about by the end of the next period.
   predicted_waits: List<Duration>,
+  // The part of the last period's finished jobs that were on time, from 0 to 1. It's none for a
+  // class that finished nothing, or that has no on-time goal.
+  measured_on_time: List<F64?> = [],
+  // The part that the new weights are predicted to put on time by the end of the next period, with
+  // none for a class that has no on-time goal.
+  predicted_on_time: List<F64?> = [],
 }
 
 pub type Balancer {
@@ -106,7 +135,12 @@ pub type Balancer {
   pub readonly weights: List<Int>,
   rules: List<Rule>,
   predictors: List<Predictor>,
+  // This is none for a class with no on-time goal.
+  punctualities: List<Punctuality?>,
+  // The last backlogs that were reported.
+  backlogs: List<Int>,
 }
+  claim @punctualities.size == @classes.size and @backlogs.size == @classes.size
   claim @rules.size == @goals.size and @predictors.size == @classes.size
   claim @classes.size > 0 and @classes.sum(class => class.minimum) <= @total
   claim every class in @classes { class.minimum >= 1 }
@@ -142,6 +176,7 @@ pub fn Balancer.new(
   check_minimums(total, classes)
   positions = positions_by_name(classes)
   rules = goals.map(goal => rule_for(goal, positions))
+  deadlines = deadlines_by_name(goals)
   proof same_ratios(rules, goals, classes)
   if find_contradiction(classes.size, rules) is some(blamed) {
     fail :contradictory_ratios(goals_at(goals, blamed))
@@ -149,7 +184,12 @@ pub fn Balancer.new(
 
   weights = Pool.new(total, classes.map(class => class.minimum)).finish()
   predictors = List.filled(classes.size, Predictor(unit))
-  Balancer { total, classes, goals, weights, rules, predictors }
+  punctualities = classes.map(class => {
+    deadlines.get(class.name).map(deadline => Punctuality(deadline.float_seconds()))
+  })
+
+  backlogs = List.filled(classes.size, 0)
+  Balancer { total, classes, goals, weights, rules, predictors, punctualities, backlogs }
 }
 
 // Takes a report for each class, in their order, about the `elapsed` time for which the current
@@ -157,11 +197,19 @@ pub fn Balancer.new(
 pub fn Balancer.update(edit self, elapsed: Duration, reports: [Report]) -> Tuning
     fails ReportError {
   claim fails
-    == (elapsed <= 0s or reports.size != @classes.size or any report in reports {
-      min(report.arrivals, min(report.completions, report.backlog)) < 0
-        or (report.mean_wait is some(wait) and wait < 0s)
-        or (report.mean_service_time is some(service_time) and service_time < 0s)
-    })
+    == (elapsed <= 0s
+      or reports.size != @classes.size
+      or any report in reports {
+        min(report.arrivals, min(report.completions, report.backlog)) < 0
+          or (report.mean_wait is some(wait) and wait < 0s)
+          or (report.mean_service_time is some(service_time) and service_time < 0s)
+          or (report.late_count is some(late) and not (0 <= late <= report.completions))
+      }
+      or any at, report in reports {
+        report.late_count is none
+          and report.completions > 0
+          and has_deadline(@classes[at].name, @goals)
+      })
 
   claim never panics
   claim terminates
@@ -213,8 +261,16 @@ pub fn Balancer.update(edit self, elapsed: Duration, reports: [Report]) -> Tunin
   }
 
   check_reports(@classes, elapsed, reports)
+  @check_late_counts(reports)
+  measured_on_time = @measured_on_time(reports)
   for at, report in reports {
-    @predictors[at].observe(report.period(elapsed, @weights[at]))
+    period = report.period(elapsed, @weights[at])
+    @predictors[at].observe(period)
+    if edit @punctualities[at] is some(punctuality) {
+      punctuality.observe(period, report.finished(@backlogs[at]), @predictors[at])
+    }
+
+    @backlogs[at] = report.backlog
   }
 
   standings = @standings(reports)
@@ -227,6 +283,8 @@ pub fn Balancer.update(edit self, elapsed: Duration, reports: [Report]) -> Tunin
     dormant: goals_at(@goals, chosen.dormant),
     measured_waits: @predictors.map(predictor => predictor.measured_wait.map(duration)),
     predicted_waits: @predicted_waits(),
+    measured_on_time,
+    predicted_on_time: @predicted_on_time(),
   }
 }
 
@@ -242,6 +300,7 @@ fn Balancer.standings(self, reports: [Report]) -> List<Standing> {
     is_idle: reports[at].is_idle(),
     has_queue: @predictors[at].has_queue(),
     usual_wait: @predictors[at].usual_wait(),
+    on_time: @punctualities[at]?.forecast else OnTimeForecast {},
   })
 }
 
@@ -249,6 +308,24 @@ fn Balancer.predicted_waits(self) -> List<Duration> {
   claim never panics
 
   List.filled_by(@weights.size, at => duration(@predictors[at].forecast.wait_at(@weights[at])))
+}
+
+fn Balancer.measured_on_time(self, reports: [Report]) -> List<F64?> {
+  proved require reports.size == @classes.size
+  claim never panics
+
+  List.filled_by(reports.size, at => {
+    if @punctualities[at] is none { return none }
+    reports[at].finished(@backlogs[at]).part_on_time()
+  })
+}
+
+fn Balancer.predicted_on_time(self) -> List<F64?> {
+  claim never panics
+
+  List.filled_by(@weights.size, at => {
+    @punctualities[at].map(punctuality => 1.0 - punctuality.forecast.missed_at(@weights[at]))
+  })
 }
 
 fn goals_at(goals: [Goal], positions: [Size]) -> List<Goal> {
@@ -266,6 +343,18 @@ fn check_reports(classes: [Class], elapsed: Duration, reports: [Report]) fails R
   }
 }
 
+fn Balancer.check_late_counts(self, reports: [Report]) fails ReportError {
+  proved require reports.size == @classes.size
+
+  for at, report in reports {
+    if report.late_count is some(late) {
+      if late > report.completions { fail :more_late_than_completed(@classes[at].name) }
+    } else if report.completions > 0 and @punctualities[at] is not none {
+      fail :late_count_missing(@classes[at].name)
+    }
+  }
+}
+
 fn Report.is_idle(self) -> Bool { @arrivals == 0 and @completions == 0 and @backlog == 0 }
 
 fn Report.has_negative(self) -> Bool {
@@ -274,6 +363,15 @@ fn Report.has_negative(self) -> Bool {
     or @backlog < 0
     or (@mean_wait is some(wait) and wait < 0s)
     or (@mean_service_time is some(service_time) and service_time < 0s)
+    or (@late_count is some(late) and late < 0)
+}
+
+// Dropped jobs are what the counts leave over. Only a report with no completions may lack a late
+// count here.
+fn Report.finished(self, last_backlog: Int) -> Finished {
+  late = @late_count else 0
+  dropped = max(i128(last_backlog) + @arrivals - @completions - @backlog, 0)
+  Finished { on_time: F64(@completions - late), late: F64(late), dropped: F64(dropped) }
 }
 
 fn Report.period(self, elapsed: Duration, weight: Int) -> Period {
@@ -334,7 +432,25 @@ fn rule_for(goal: Goal, positions: Map<Text, Size>) -> Rule fails SetupError {
       first_part: Part.of(first_part) else fail :not_positive(goal),
       second_part: Part.of(second_part) else fail :not_positive(goal),
     })
+    :on_time(class, deadline, part, whole) => {
+      if deadline <= 0s or part <= 0 or whole <= 0 { fail :not_positive(goal) }
+      if part >= whole { fail :part_not_below_one(goal) }
+      :on_time(OnTime {
+        class: position_of(class, positions),
+        missed: F64(whole - part) / F64(whole),
+      })
+    }
   }
+}
+
+fn deadlines_by_name(goals: [Goal]) -> Map<Text, Duration> fails SetupError {
+  var deadlines = Map<Text, Duration>()
+  for goal in goals {
+    :on_time(class, deadline, _, _) = goal else continue
+    if deadlines.get_or_insert(class, deadline) != deadline { fail :different_deadlines(class) }
+  }
+
+  deadlines
 }
 
 fn position_of(name: Str, positions: Map<Text, Size>) -> Size fails SetupError {

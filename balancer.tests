@@ -150,6 +150,14 @@ data AnyReport {
   mean_service_time: Wait?,
 }
 
+fn AnyReport.report(self) -> Report {
+  Report {
+    ..report(@arrivals, @completions, @backlog),
+    mean_wait: @mean_wait,
+    mean_service_time: @mean_service_time,
+  }
+}
+
 data AnyPeriod { elapsed: Elapsed, reports: [AnyReport; 3] }
 
 test "any valid reports get an answer" (
@@ -168,12 +176,7 @@ test "any valid reports get an answer" (
   total = max(extra, 15)
   var balancer = Balancer(total, three_classes(), goals, each(WeightUnit.all))
   for period in periods {
-    reports = period.reports.map(one => Report {
-      ..report(one.arrivals, one.completions, one.backlog),
-      mean_wait: one.mean_wait,
-      mean_service_time: one.mean_service_time,
-    })
-
+    reports = period.reports.map(one => one.report())
     tuning = balancer.update(period.elapsed, reports)
     expect tuning.weights.sum() == total
     expect tuning.predicted_waits.all(wait => wait >= 0s)
@@ -342,4 +345,119 @@ test "a stalled class whose queue was dropped doesn't go on holding weight while
   }
 
   expect balancer.weights == [1, 99]
+}
+
+const promptly: Goal = :on_time("urgent", 100ms, 95, 100)
+
+fn on_time_balancer(goals: [Goal] = [promptly, :limit("bulk", 5s)]) -> Balancer {
+  Balancer(1000, [class("urgent", 50), class("bulk", 50)], goals)
+}
+
+expect "{promptly}" == "urgent has 95/100 done within 100ms"
+
+test "an on-time goal needs a class, a deadline above 0, and a part between 0 and 1" {
+  expect on_time_balancer([:on_time("x", 1s, 1, 2)]) fails :unknown_class("x")
+  expect on_time_balancer([:on_time("urgent", each(0s, -1s), 95, 100)]) fails :not_positive(_)
+  expect on_time_balancer([:on_time("urgent", 1s, each(100, 101), 100)]) fails :part_not_below_one(
+    _
+  )
+
+  (part, whole) = each((0, 100), (-1, 100), (1, 0), (-95, -100))
+  expect on_time_balancer([:on_time("urgent", 1s, part, whole)]) fails :not_positive(_)
+}
+
+test "a class's on-time goals share one deadline, and contradict no limit or ratio" {
+  expect on_time_balancer([promptly, :on_time("urgent", 1s, 99, 100)]) fails :different_deadlines(
+    "urgent"
+  )
+
+  goals: List<Goal> = [
+    promptly,
+    :on_time("urgent", 100ms, 99, 100),
+    :on_time("bulk", 1s, 1, 2),
+    :limit("urgent", 1h),
+    :ratio("urgent", "bulk", 1000, 1),
+  ]
+
+  expect on_time_balancer(goals).goals == goals
+}
+
+// Urgent's report, beside one of nothing but zeros.
+fn urgent_alone(arrivals: Int, completions: Int, backlog: Int, late_count: Int?) -> List<Report> {
+  [Report { arrivals, completions, backlog, late_count }, report(0, 0, 0)]
+}
+
+test "the measured part counts dropped jobs as missed" {
+  var balancer = on_time_balancer()
+  first = balancer.update(1s, urgent_alone(100, 80, 10, 8))
+  expect first.measured_on_time == [some(0.8), none]
+  expect first.predicted_on_time[0] is some(part) and 0.0 <= part <= 1.0
+  expect first.predicted_on_time[1] is none
+
+  var untouched = copy balancer
+  expect balancer.update(1s, urgent_alone(100, 80, 10, 81)) fails :more_late_than_completed(
+    "urgent"
+  )
+  expect balancer.update(1s, urgent_alone(100, 80, 10, -1)) fails :negative("urgent")
+  expect balancer.update(1s, urgent_alone(100, 80, 10, none)) fails :late_count_missing("urgent")
+
+  idle = urgent_alone(0, 0, 0, none)
+  emptied = balancer.update(1s, idle)
+  expect emptied == untouched.update(1s, idle)
+  expect emptied.measured_on_time == [some(0.0), none]
+
+  quiet = balancer.update(1s, idle)
+  expect quiet.measured_on_time == [none, none] and quiet.dormant.has(promptly)
+  expect balancer.update(1s, urgent_alone(10, 20, 0, 5)).measured_on_time == [some(0.75), none]
+}
+
+test "dropped jobs are counted exactly, however large the counts are" {
+  huge = Int.max_value()
+  var balancer = on_time_balancer()
+  expect balancer.update(1s, urgent_alone(huge, 1, huge - 2, 0)).measured_on_time[0] == 0.5
+  expect balancer.update(1s, urgent_alone(huge, huge, 0, 0)).measured_on_time[0] == 0.5
+}
+
+test "a class with no on-time goal has its late count checked, and otherwise ignored" {
+  var untold = Balancer(300, three_classes(), promises(), each(WeightUnit.all))
+  var told = copy untold, rng = random.new(each(0..30))
+  good = report(5, 5, 0)
+  expect told.update(1s, [good, good, Report { ..good, late_count: -1 }]) fails :negative("bulk")
+  expect told.update(1s, [
+    good,
+    good,
+    Report { ..good, late_count: 6 },
+  ]) fails :more_late_than_completed("bulk")
+  for _ in 0..20 {
+    reports = List.filled_by(3, _ => drawn_report(edit rng))
+    counted = reports.map(one => Report { ..one, late_count: rng.between(0, one.completions) })
+    expect told.update(1s, counted) == untold.update(1s, reports)
+  }
+}
+
+test "any valid reports get on-time parts from 0 to 1" (
+  periods: List<(AnyPeriod, Count)>,
+  extra: Count,
+  deadline: Elapsed,
+  whole: Part,
+) {
+  goals: List<Goal> = [
+    :on_time("urgent", deadline, 1, max(whole, 2)),
+    :ratio("urgent", "bulk", whole, 1),
+    :on_time("bulk", 1s, 9, 10),
+    :on_time("urgent", deadline, max(whole, 2) - 1, max(whole, 2)),
+  ]
+
+  total = max(extra, 15)
+  var balancer = Balancer(total, three_classes(), goals, each(WeightUnit.all))
+  for (period, late) in periods {
+    reports =
+      period.reports.map(one => Report { ..one.report(), late_count: min(late, one.completions) })
+    tuning = balancer.update(period.elapsed, reports)
+    expect tuning.weights.sum() == total
+    expect tuning.predicted_on_time.map(part => part is not none) == [true, false, true]
+    for part in tuning.measured_on_time + tuning.predicted_on_time {
+      expect part is none or (part is some(known) and 0.0 <= known <= 1.0)
+    }
+  }
 }

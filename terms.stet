@@ -8,6 +8,22 @@ spec fn is_well_formed(total: Int, classes: [Class], goals: [Goal]) -> Bool {
     and classes.sum(class => class.minimum) <= total
     and every class in classes { class.minimum >= 1 }
     and every goal in goals { goal.is_well_formed(classes) }
+    and deadlines_agree(goals)
+}
+
+spec fn deadlines_agree(goals: [Goal]) -> Bool {
+  every goal in goals {
+    every other in goals {
+      if goal is :on_time(class, deadline, _, _)
+          and other is :on_time(other_class, other_deadline, _, _) {
+        class != other_class or deadline == other_deadline
+      }
+    }
+  }
+}
+
+spec fn has_deadline(name: Str, goals: [Goal]) -> Bool {
+  any goal in goals { goal is :on_time(class, _, _, _) and class == name }
 }
 
 spec fn have_distinct_names(classes: [Class]) -> Bool {
@@ -23,6 +39,8 @@ spec fn Goal.is_well_formed(self, classes: [Class]) -> Bool {
       and place_of(second, classes) < classes.size
       and first_part > 0
       and second_part > 0
+    :on_time(class, deadline, part, whole) =>
+      place_of(class, classes) < classes.size and deadline > 0s and 0 < part < whole
   }
 }
 
@@ -96,8 +114,14 @@ spec fn stands_for(rule: Rule, goal: Goal, classes: [Class]) -> Bool {
       and ratio.second == place_of(second, classes)
       and ratio.first_part == first_part
       and ratio.second_part == second_part
+    :on_time(class, _, part, whole) => rule is :on_time(on_time)
+      and on_time.class == place_of(class, classes)
+      and identical(on_time.missed, missed_part(part, whole))
   }
 }
+
+// The part of the jobs that an on-time goal allows to be late or dropped.
+spec fn missed_part(part: Int, whole: Int) -> F64 { F64(whole - part) / F64(whole) }
 
 proof fn same_ratios(rules: [Rule], goals: [Goal], classes: [Class]) {
   require stand_for(rules, goals, classes)
