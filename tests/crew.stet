@@ -24,6 +24,8 @@ pub data Traffic {
   patience: Duration? = none,
   // Whether reports give the time in service.
   is_service_timed: Bool = false,
+  // Reports count the jobs that waited longer than this.
+  deadline: Duration? = none,
 }
 
 // How many workers the traffic keeps busy.
@@ -34,6 +36,8 @@ data Job { arrived: Int, began: Int, ends: Int }
 pub type Crew {
   // The mean number of workers that had no job in the last period.
   pub readonly idle: F64 = 0.0,
+  // How many jobs were turned away or expired in the last period.
+  pub readonly dropped: Int = 0,
   now: Int = 0,
   next_arrival: Int = 0,
   waiting: Deque<Int> = Deque(),
@@ -46,7 +50,8 @@ pub fn Crew.new(seed: Int) -> Crew { Crew { rng: random.new(seed) } }
 pub fn Crew.run(edit self, period: Duration, workers: Int, traffic: Traffic) -> Report {
   if @now == 0 { @next_arrival = traffic.start.micros() }
   end = @now + period.micros()
-  var arrivals = 0, completions = 0, total_wait = 0, total_service = 0, total_idle = 0
+  @dropped = 0
+  var arrivals = 0, completions = 0, late = 0, total_wait = 0, total_service = 0, total_idle = 0
   loop {
     if traffic.patience is some(patience) { @drop_older_than(patience) }
     while not traffic.has_outage
@@ -63,8 +68,11 @@ pub fn Crew.run(edit self, period: Duration, workers: Int, traffic: Traffic) -> 
 
     if @now == @next_arrival {
       for _ in 0..traffic.batch {
-        if traffic.room is some(room) and @waiting.size >= room { break }
-        @waiting.push_back(@now)
+        if traffic.room is some(room) and @waiting.size >= room {
+          @dropped += 1
+        } else {
+          @waiting.push_back(@now)
+        }
       }
 
       @next_arrival = @now + @draw(F64(traffic.batch) / traffic.rate, traffic.is_random)
@@ -76,6 +84,7 @@ pub fn Crew.run(edit self, period: Duration, workers: Int, traffic: Traffic) -> 
     } else {
       job = @started.pop(ends_sooner) else panic("a job was being served")
       completions += 1
+      if traffic.deadline is some(deadline) and @now - job.arrived > deadline.micros() { late += 1 }
       total_wait += @now - job.arrived
       total_service += @now - job.began
     }
@@ -92,6 +101,7 @@ pub fn Crew.run(edit self, period: Duration, workers: Int, traffic: Traffic) -> 
     } else {
       none
     },
+    late_count: traffic.deadline.map(_ => late),
   }
 }
 
@@ -102,6 +112,7 @@ fn mean(total_micros: Int, count: Int) -> Duration? {
 fn Crew.drop_older_than(edit self, age: Duration) {
   while @waiting.first() is some(arrived) and @now - arrived > age.micros() {
     _ = @waiting.pop_front()
+    @dropped += 1
   }
 }
 

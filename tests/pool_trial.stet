@@ -29,6 +29,9 @@ pub fn Trial.new(
 pub data Tally {
   completions: Int = 0,
   total_wait: F64 = 0.0,
+  late: Int = 0,
+  dropped: Int = 0,
+  mean_weight: F64 = 0.0,
   // How much longer its backlog got.
   growth: Int = 0,
   // The mean number of its workers, beyond its minimum, that had no job.
@@ -39,6 +42,7 @@ pub data Outcome {
   tallies: List<Tally>,
   set_aside: List<List<Goal>> = [],
   dormant: List<List<Goal>> = [],
+  predicted_on_time: List<List<F64?>> = [],
 }
 
 pub fn Trial.run(edit self, periods: Int, traffic: [Traffic]) -> Outcome {
@@ -52,6 +56,9 @@ pub fn Trial.run(edit self, periods: Int, traffic: [Traffic]) -> Outcome {
       edit tally = outcome.tallies[at]
       tally.completions += report.completions
       tally.total_wait += (report.mean_wait else 0s).float_seconds() * F64(report.completions)
+      tally.late += report.late_count else 0
+      tally.dropped += @crews[at].dropped
+      tally.mean_weight += F64(weight) / F64(periods)
       tally.growth += report.arrivals - report.completions
       beyond_minimum = F64(weight - @balancer.classes[at].minimum)
       tally.unused += min(@crews[at].idle, beyond_minimum) / F64(periods)
@@ -60,6 +67,7 @@ pub fn Trial.run(edit self, periods: Int, traffic: [Traffic]) -> Outcome {
     tuning = @balancer.update(@period, reports)
     outcome.set_aside.push(tuning.set_aside)
     outcome.dormant.push(tuning.dormant)
+    outcome.predicted_on_time.push(tuning.predicted_on_time)
   }
 
   outcome
@@ -81,3 +89,14 @@ pub fn Outcome.wait(self, class: Size) -> F64 {
 }
 
 pub fn Outcome.always_set_aside(self, goals: [Goal]) -> Bool { @set_aside.all(one => one == goals) }
+
+// Whether just these goals were set aside in at least four periods of five.
+pub fn Outcome.mostly_set_aside(self, goals: [Goal]) -> Bool {
+  5 * @set_aside.count(one => one == goals) >= 4 * @set_aside.size
+}
+
+// The part of a class's completed and dropped jobs that were on time.
+pub fn Outcome.on_time(self, class: Size) -> F64 {
+  Tally { completions, late, dropped, .. } = @tallies[class]
+  F64(completions - late) / F64(completions + dropped)
+}
