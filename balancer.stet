@@ -301,6 +301,7 @@ fn Balancer.standings(self, reports: [Report]) -> List<Standing> {
     has_queue: @predictors[at].has_queue(),
     usual_wait: @predictors[at].usual_wait(),
     on_time: @punctualities[at]?.forecast else OnTimeForecast {},
+    usually_missed: @punctualities[at]?.usually_missed(),
   })
 }
 

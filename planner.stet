@@ -52,8 +52,10 @@ pub data Standing {
   has_queue: Bool = true,
   // Its mean measured wait over many periods, if that's known.
   usual_wait: F64? = none,
-  // This is only used if it has an on-time goal.
+  // These are only used if it has an on-time goal.
   on_time: OnTimeForecast = OnTimeForecast {},
+  // The part of its jobs that were late or dropped over many periods, if that's known.
+  usually_missed: F64? = none,
 }
 
 // The first `kept` rules are kept, and the rest are set aside. `dormant` has the positions of the
@@ -298,35 +300,41 @@ fn add_margins(edit allocation: Allocation, classes: [Standing], rules: [Rule], 
   claim allocation.pool.follows(old allocation.pool)
 
   for rule in rules[..kept] {
-    if rule is :limit(limit) and not classes[limit.class].is_beating(limit) {
-      _ = add_margin(edit allocation, limit, classes[limit.class], reserved: 0)
-    }
+    if not is_beaten(rule, classes) { _ = add_margin(edit allocation, classes, rule, reserved: 0) }
   }
 
   reserves = reserves_for(rules, kept, allocation, classes)
-  var reserved = reserves.sum(reserve => i128(reserve)), cut_short = List<Limit>()
+  var reserved = reserves.sum(reserve => i128(reserve)), cut_short = List<Rule>()
   for at, rule in rules[..kept] {
-    invariant every limit in cut_short { limit.class < classes.size }
+    invariant every earlier in cut_short { earlier.is_about(classes.size) }
 
     reserved -= reserves[at]
-    if rule is :limit(limit) and classes[limit.class].is_beating(limit) {
-      if not add_margin(edit allocation, limit, classes[limit.class], reserved) {
-        cut_short.push(limit)
-      }
+    if is_beaten(rule, classes) and not add_margin(edit allocation, classes, rule, reserved) {
+      cut_short.push(rule)
     }
   }
 
   // In an overload, the kept limits wouldn't be the ones to get the rest of their reserves.
   if kept < rules.size or is_overload(allocation.cost_of_arrivals(), allocation.pool) {
-    for limit in cut_short {
-      _ = add_margin(edit allocation, limit, classes[limit.class], reserved)
-    }
+    for rule in cut_short { _ = add_margin(edit allocation, classes, rule, reserved) }
   }
 }
 
 // Whether this cost is further beyond the spare weight than chance would explain.
 fn is_overload(cost: F64, pool: Pool) -> Bool {
   cost > F64(pool.spare) + doubtful_overload * F64(pool.total)
+}
+
+fn is_beaten(rule: Rule, classes: [Standing]) -> Bool {
+  proved require rule.is_about(classes.size)
+  claim never panics
+
+  match rule {
+    :limit(limit) => classes[limit.class].is_beating(limit)
+    :on_time(goal) =>
+      classes[goal.class].usually_missed is some(missed) and missed < margin * goal.missed
+    :ratio(_) => false
+  }
 }
 
 fn Standing.is_beating(self, limit: Limit) -> Bool {
@@ -404,15 +412,59 @@ fn tightest_rules(
 }
 
 // Leaves `reserved` of the spare weight alone. Returns false if the rest wasn't enough.
-fn add_margin(edit allocation: Allocation, limit: Limit, class: Standing, reserved: i128) -> Bool {
-  proved require limit.class < allocation.aims.size and reserved >= 0
+fn add_margin(
+  edit allocation: Allocation,
+  classes: [Standing],
+  rule: Rule,
+  reserved: i128,
+) -> Bool {
+  proved require classes.size == allocation.aims.size and rule.is_about(classes.size)
+  proved require reserved >= 0
+  claim never panics
+  claim allocation.pool.follows(old allocation.pool)
+
+  budget = Int(max(allocation.pool.spare - reserved, 0))
+  match rule {
+    :limit(limit) => add_limit_margin(edit allocation, limit, classes[limit.class], budget)
+    :on_time(goal) => add_on_time_margin(edit allocation, goal, classes[goal.class], budget)
+    :ratio(_) => true
+  }
+}
+
+fn add_on_time_margin(
+  edit allocation: Allocation,
+  goal: OnTime,
+  class: Standing,
+  budget: Int,
+) -> Bool {
+  proved require goal.class < allocation.aims.size and 0 <= budget <= allocation.pool.spare
+  claim never panics
+  claim allocation.pool.follows(old allocation.pool)
+
+  weight = class.on_time.whole_weight_for(goal.missed.pow(1.0 / margin)) else return true
+  if allocation.raise(goal.class, weight, budget) { return true }
+
+  // An idle class goes without a margin that all the spare weight wouldn't buy.
+  if not class.is_idle or weight - allocation.pool.weights[goal.class] <= allocation.pool.spare {
+    allocation.spend(goal.class, budget)
+  }
+
+  false
+}
+
+fn add_limit_margin(
+  edit allocation: Allocation,
+  limit: Limit,
+  class: Standing,
+  budget: Int,
+) -> Bool {
+  proved require limit.class < allocation.aims.size and 0 <= budget <= allocation.pool.spare
   claim never panics
   claim allocation.pool.follows(old allocation.pool)
 
   held = (F64(class.last_weight) * slowest_release).to_int_clamped(1)
   wanted = min(class.wait_toward(limit, margin), class.forecast.wait_at(held))
   wait = max(wanted, allocation.aims[limit.class] * allocation.best_scale(limit.class))
-  budget = Int(max(allocation.pool.spare - reserved, 0))
   if allocation.reach(limit.class, wait, budget) { return true }
 
   // An idle class goes without a margin that all the spare weight wouldn't buy.

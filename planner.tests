@@ -144,6 +144,12 @@ test "an on-time goal is kept, or set aside and relaxed, at its place in the lis
     == Plan { weights: [40, 60], kept: 1, dormant: [] }
 }
 
+test "an on-time goal's margin gives way to a goal that can catch up, unless it's nearly missed" {
+  (part, weight) = each((0.7, 60), (0.8, 80))
+  class = Standing { ..punctual(60), usually_missed: part * (-1.0).exp() }
+  expect plan(100, [class, behind(30.0, 1e6)], [on_time(0), loose_limit]).weights[0] == weight
+}
+
 test "an on-time goal speeds up the classes that are tied to its own" {
   rules: List<Rule> = each([on_time(0), ratio(0, 1, 1, 2)], [ratio(0, 1, 1, 2), on_time(0)])
 
@@ -153,7 +159,7 @@ test "an on-time goal speeds up the classes that are tied to its own" {
 }
 
 test "an idle class holds what its on-time goal would need, if that fits" {
-  (needed, held) = each((60, 60), (100, 1))
+  (needed, held) = each((60, 80), (90, 90), (100, 1))
   classes = [Standing { ..punctual(needed), is_idle: true }, backlogged()]
   chosen = plan(100, classes, [on_time(0), needs(1, 500)])
   expect chosen.dormant == [0] and chosen.weights[0] == held

@@ -209,10 +209,12 @@ fn Forecast.wait_with_shares(self, weight: Int) -> F64 {
 }
 
 // A mean over time, in which older periods count for less.
-type Average { mean: F64 = 0.0, seconds: F64 = 0.0 }
+pub type Average { pub readonly mean: F64 = 0.0, seconds: F64 = 0.0 }
   claim 0.0 <= @mean <= 1e100 and 0.0 <= @seconds <= 1e14
 
-fn Average.add(edit self, value: F64, seconds: F64) {
+pub fn Average.new() -> Average { Average {} }
+
+pub fn Average.add(edit self, value: F64, seconds: F64) {
   proved require 0.0 <= value <= 1e100 and ranges.is_period(seconds)
   claim @mean <= old @mean or @mean <= value
   claim @seconds >= 1e-7

@@ -2,29 +2,124 @@
 // weight. Times are in seconds.
 
 import ./on_time { OnTimeForecast }
-import ./predictor { Period, Predictor }
+import ./predictor { Average, Period, Predictor }
+
+// Counts alone may not show how long a job takes, so the headroom starts as this part of the
+// weight.
+const untimed_headroom = 0.15
+
+// Each missed job counts as this many, so that a goal with no margin is met more often than not.
+const caution = 1.25
+
+// The headroom rests on about this many missed jobs, or periods if that's more.
+const remembered_misses = 30.0
+const remembered_periods = 20.0
+
+// However rare misses are, they're forgotten in about this many periods.
+const longest_memory = 100.0
+
+// With no misses to go by, the first guess counts as this many.
+const first_misses = 1.5
+
+// One period moves the logarithm of the headroom by at most this.
+const largest_step = 0.5
+
+// With a short queue, each period counts for this part of the price.
+const price_gain = 0.03
+
+// A queue that stays this long counts for a quarter of the price, and a longer one for up to all.
+const telling_queue = 8.0
 
 // The jobs that were completed or dropped in one period.
 pub data Finished { on_time: F64, late: F64, dropped: F64 }
 
-fn Finished.count(self) -> F64 { @on_time + @late + @dropped }
+fn Finished.missed(self) -> F64 { @late + @dropped }
+fn Finished.count(self) -> F64 { @on_time + @missed() }
 
 // This is none if no job finished.
 pub fn Finished.part_on_time(self) -> F64? {
   if @count() > 0.0 { @on_time / @count() } else { none }
 }
 
-pub type Punctuality { pub readonly forecast: OnTimeForecast }
+pub type Punctuality {
+  pub readonly forecast: OnTimeForecast,
+  arrival_rate: Average = Average(),
+  // How many periods have completed any jobs.
+  periods: F64 = 0.0,
+  // The jobs that the headroom was learned from, with older ones counting for less.
+  missed: F64 = 0.0,
+  finished: F64 = 0.0,
+}
 
 pub fn Punctuality.new(deadline: F64) -> Punctuality {
   Punctuality { forecast: OnTimeForecast { deadline } }
 }
 
+// The part of its jobs that the class has lately missed, if it has finished any.
+pub fn Punctuality.usually_missed(self) -> F64? {
+  if @finished > 0.0 { @missed / @finished } else { none }
+}
+
 // Takes a period that `waits` has already observed.
-pub fn Punctuality.observe(edit self, period: Period, _finished: Finished, waits: Predictor) {
+pub fn Punctuality.observe(edit self, period: Period, finished: Finished, waits: Predictor) {
+  if @periods > 0.0 and finished.count() > 0.0 { @correct(period, finished) }
+  if waits.measured_wait is some(wait) { @learn_share_price(period, wait) }
+
+  @arrival_rate.add(period.arrivals / period.seconds, period.seconds)
   @forecast.seconds = period.seconds
-  @forecast.arrivals = period.arrivals
-  @forecast.backlog = period.backlog
-  @forecast.price = waits.forecast.price
-  @forecast.headroom = waits.forecast.price / @forecast.deadline
+  @forecast.arrivals = @arrival_rate.mean * period.seconds
+  @forecast.backlog = waits.forecast.work - waits.forecast.arrivals
+}
+
+// Moves the headroom until as many jobs are missed as were predicted.
+fn Punctuality.correct(edit self, period: Period, finished: Finished) {
+  // Misses say nothing about chance if the weight couldn't even keep up.
+  spare = F64(period.weight) - @forecast.weight_for(1.0)
+  if spare <= 0.0 { return }
+
+  expected = @forecast.missed_at(period.weight) * finished.count()
+  missed = caution * finished.missed()
+  window = max(remembered_misses, remembered_periods * expected)
+  known = first_misses + min(@missed, window)
+  surprise = ((known + missed) / (known + expected)).ln()
+
+  // The rarer the misses, the less headroom it takes to change them by a given factor.
+  rarity = -((@missed + expected + missed) / (@finished + finished.count())).ln()
+  step = (surprise / max(rarity, 1.0)).clamp(-largest_step, largest_step)
+
+  // A headroom that already predicts most jobs to be missed would only wind up.
+  @forecast.headroom = min(@forecast.headroom * step.exp(), max(@forecast.headroom, 2.0 * spare))
+
+  kept = 1.0 - max(expected / window, 1.0 / longest_memory)
+  @missed = @missed * kept + finished.missed()
+  @finished = @finished * kept + finished.count()
+}
+
+// The price for waits follows each period closely, so it drops by half whenever even traffic stops
+// queueing, and to nothing when counts catch no queue. This one holds to what a queue last showed.
+fn Punctuality.learn_share_price(edit self, period: Period, wait: F64) {
+  rate = period.completions / period.seconds
+  queue = wait * rate
+  seen = F64(period.weight) * queue / (queue + 1.0) / rate
+
+  standing = min(queue, min(@forecast.backlog, period.backlog))
+  telling = standing / (standing + telling_queue)
+  gain = max(max(1.0 / (@periods + 1.0), price_gain), telling * telling)
+  price = @forecast.price + gain * (seen - @forecast.price)
+
+  if @periods == 0.0 {
+    @forecast.headroom = first_headroom(period, price, @forecast.deadline)
+  } else if period.timed_wait is not none and @forecast.price > 0.0 {
+    @forecast.headroom *= price / @forecast.price
+  }
+
+  @forecast.price = price
+  @periods += 1.0
+}
+
+// With random job times, the headroom is the weight at which a mean job takes the whole deadline.
+// A rare class starts at half of that, since it would take long to show that it needs less.
+fn first_headroom(period: Period, price: F64, deadline: F64) -> F64 {
+  if period.timed_wait is none { return untimed_headroom * F64(period.weight) }
+  (1.0 - 0.5 / period.completions.sqrt()) * price / deadline
 }

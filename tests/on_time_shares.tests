@@ -1,0 +1,64 @@
+// Judges on-time goals in a simulated service that gives each of two classes a slice of its speed,
+// and wastes a slice that isn't used.
+
+import balancer { Balancer, Class, Goal }
+import ./crew { Traffic }
+import ./pool_trial { Outcome, Trial }
+
+const promptly: Goal = :on_time("urgent", 100ms, 95, 100)
+const bulk_limit: Goal = :limit("bulk", 5s)
+
+// A job takes 5 ms with all 1,000 shares.
+fn evenly(rate: F64) -> Traffic { Traffic { rate, job_seconds: 5.0 } }
+fn randomly(rate: F64) -> Traffic { Traffic { ..evenly(rate), is_random: true } }
+
+const urgent = Traffic { ..randomly(40.0), deadline: 100ms }
+
+fn start(goals: [Goal], seed: Int = 1, is_timed: Bool = true) -> Trial {
+  classes = ["urgent", "bulk"].map(name => Class { name, minimum: 50 })
+  Trial(Balancer(1000, classes, goals), is_timed, seed, unit: :share)
+}
+
+// What happens in periods 61 to 300.
+fn settled(take trial: Trial, traffic: [Traffic]) -> Outcome {
+  _ = trial.run(60, traffic)
+  trial.run(240, traffic)
+}
+
+test "in an overload, an on-time goal is met and leaves the rest of the weight" {
+  trial = start([promptly, bulk_limit], each(1..=10), is_timed: each(true, false))
+  outcome = settled(trial, [urgent, randomly(200.0)])
+  expect outcome.on_time(0) >= 0.95
+  expect outcome.mostly_set_aside([bulk_limit]) and outcome.tallies[1].mean_weight >= 500.0
+
+  predicted = outcome.predicted_on_time.filter_map(parts => parts[0]).sum() / 240.0
+  expect predicted.is_near(outcome.on_time(0), 0.02)
+}
+
+test "an on-time goal and a ratio are met together" {
+  trial = start([promptly, :ratio("urgent", "bulk", 1, 4)], each(1..=10))
+  outcome = settled(trial, [urgent, randomly(100.0)])
+  expect outcome.on_time(0) >= 0.95
+  expect 0.2 <= outcome.wait(0) / outcome.wait(1) <= 0.3
+  expect outcome.mostly_set_aside([])
+}
+
+test "each of a class's on-time goals has its own place in the order" {
+  goals: List<Goal> = [
+    :on_time("urgent", 100ms, 80, 100),
+    bulk_limit,
+    :on_time("urgent", 100ms, 999, 1000),
+  ]
+  outcome = settled(start(goals, each(1..=10)), [urgent, randomly(120.0)])
+  expect outcome.on_time(0) >= 0.8 and outcome.wait(1) <= 5.0
+  expect outcome.mostly_set_aside(goals[2..])
+}
+
+test "rare work keeps the weight to be on time while its class is idle" {
+  goal: Goal = :on_time("urgent", 20ms, 9, 10)
+  rare = Traffic { ..evenly(1.0 / 30.0), deadline: 20ms }
+  outcome = settled(start([goal, bulk_limit], is_timed: each(true, false)), [rare, evenly(200.0)])
+  expect outcome.on_time(0) == 1.0
+  expect every at, goals in outcome.dormant { goals.has(goal) == (at % 30 != 0) }
+  expect outcome.always_set_aside([bulk_limit]) and outcome.tallies[1].mean_weight >= 500.0
+}
