@@ -20,13 +20,25 @@ pub data OnTimeForecast {
   // The weight that buys one completion a second.
   price: F64 = 0.0,
   headroom: F64 = 0.0,
+  // The part of the misses that are drops. The rest are late.
+  drop_share: F64 = 0.0,
 }
 
 // The weight at which only this part of the jobs are missed, by the end of the next period.
 pub fn OnTimeForecast.weight_for(self, missed: F64) -> F64 {
   rarity = -missed.ln()
-  wait = @deadline / (1.0 + queue_caution * rarity)
-  @price * (@backlog + @arrivals) / (@seconds + wait) + @headroom * rarity
+  @price * @rate_for(missed, @deadline / (1.0 + queue_caution * rarity)) + @headroom * rarity
+}
+
+// The completions a second that leave a queue of this wait.
+fn OnTimeForecast.rate_for(self, missed: F64, wait: F64) -> F64 {
+  // The jobs that may be dropped take no service.
+  kept_rate = @arrivals * (1.0 - @drop_share * missed) / @seconds
+  excess = @backlog - kept_rate * wait
+
+  // A class that drops work has no room to let its queue grow.
+  to_clear = if excess < 0.0 { excess * (1.0 - @drop_share) } else { excess }
+  kept_rate + to_clear / (@seconds + wait)
 }
 
 // Whether a whole weight is at least what the forecast asks for this missed part.

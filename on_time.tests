@@ -18,3 +18,15 @@ test "missed_at undoes weight_for, and more weight never means more misses" {
 test "a backlog that can't be cleared in time makes every job late" {
   expect OnTimeForecast { ..steady, backlog: 500.0 }.missed_at(1000) == 1.0
 }
+
+test "a class that drops work needs the weight for all but the jobs that it may miss" {
+  full = OnTimeForecast {
+    deadline: 1.0,
+    arrivals: 120.0,
+    backlog: 20.0,
+    price: 5.0,
+    drop_share: 1.0,
+  }
+
+  expect full.weight_for(0.01).is_near(594.0, 1e-9) and full.weight_for(0.5).is_near(300.0, 1e-9)
+}

@@ -8,8 +8,8 @@ import ./predictor { Average, Period, Predictor }
 // weight.
 const untimed_headroom = 0.15
 
-// Each missed job counts as this many, so that a goal with no margin is met more often than not.
-const caution = 1.25
+// Misses count for up to this much extra, so that a goal with no margin is met more often than not.
+const caution = 0.25
 
 // The headroom rests on about this many missed jobs, or periods if that's more.
 const remembered_misses = 30.0
@@ -23,6 +23,10 @@ const first_misses = 1.5
 
 // One period moves the logarithm of the headroom by at most this.
 const largest_step = 0.5
+
+// How much of the earlier misses is kept at each period that has any, in telling what kind they
+// are.
+const drop_memory = 0.8
 
 // With a short queue, each period counts for this part of the price.
 const price_gain = 0.03
@@ -49,6 +53,9 @@ pub type Punctuality {
   // The jobs that the headroom was learned from, with older ones counting for less.
   missed: F64 = 0.0,
   finished: F64 = 0.0,
+  // The last few periods that had any misses.
+  recent_late: F64 = 0.0,
+  recent_dropped: F64 = 0.0,
 }
 
 pub fn Punctuality.new(deadline: F64) -> Punctuality {
@@ -63,6 +70,7 @@ pub fn Punctuality.usually_missed(self) -> F64? {
 // Takes a period that `waits` has already observed.
 pub fn Punctuality.observe(edit self, period: Period, finished: Finished, waits: Predictor) {
   if @periods > 0.0 and finished.count() > 0.0 { @correct(period, finished) }
+  if finished.missed() > 0.0 { @learn_drop_share(finished) }
   if waits.measured_wait is some(wait) { @learn_share_price(period, wait) }
 
   @arrival_rate.add(period.arrivals / period.seconds, period.seconds)
@@ -77,8 +85,9 @@ fn Punctuality.correct(edit self, period: Period, finished: Finished) {
   spare = F64(period.weight) - @forecast.weight_for(1.0)
   if spare <= 0.0 { return }
 
-  expected = @forecast.missed_at(period.weight) * finished.count()
-  missed = caution * finished.missed()
+  predicted = @forecast.missed_at(period.weight)
+  expected = predicted * finished.count()
+  missed = finished.missed() * (1.0 + caution * (1.0 - predicted))
   window = max(remembered_misses, remembered_periods * expected)
   known = first_misses + min(@missed, window)
   surprise = ((known + missed) / (known + expected)).ln()
@@ -93,6 +102,12 @@ fn Punctuality.correct(edit self, period: Period, finished: Finished) {
   kept = 1.0 - max(expected / window, 1.0 / longest_memory)
   @missed = @missed * kept + finished.missed()
   @finished = @finished * kept + finished.count()
+}
+
+fn Punctuality.learn_drop_share(edit self, finished: Finished) {
+  @recent_late = @recent_late * drop_memory + finished.late
+  @recent_dropped = @recent_dropped * drop_memory + finished.dropped
+  @forecast.drop_share = @recent_dropped / (@recent_dropped + @recent_late)
 }
 
 // The price for waits follows each period closely, so it drops by half whenever even traffic stops

@@ -62,3 +62,26 @@ test "rare work keeps the weight to be on time while its class is idle" {
   expect every at, goals in outcome.dormant { goals.has(goal) == (at % 30 != 0) }
   expect outcome.always_set_aside([bulk_limit]) and outcome.tallies[1].mean_weight >= 500.0
 }
+
+// A job is turned away if 20 are in the backlog.
+fn with_short_queue(traffic: Traffic) -> Traffic { Traffic { ..traffic, room: 19, deadline: 1s } }
+
+test "an on-time goal gets the weight to serve work that would be turned away" {
+  trial = start([:on_time("urgent", 1s, 99, 100), bulk_limit], is_timed: each(true, false))
+  outcome = settled(trial, [with_short_queue(evenly(120.0)), evenly(200.0)])
+  expect outcome.on_time(0) >= 0.99
+  expect outcome.mostly_set_aside([bulk_limit]) and outcome.tallies[1].mean_weight >= 250.0
+}
+
+test "a goal that allows for drops is kept, though not all of the work can be served" {
+  trial = start([:on_time("urgent", 1s, 1, 2), bulk_limit], each(1..=3))
+  outcome = settled(trial, [with_short_queue(randomly(260.0)), evenly(200.0)])
+  expect outcome.on_time(0) >= 0.5
+  expect outcome.always_set_aside([bulk_limit]) and outcome.tallies[1].mean_weight >= 150.0
+}
+
+test "dropped work counts against an on-time goal, and not against a limit" {
+  goals: List<Goal> = [:limit("urgent", 1s), :on_time("urgent", 1s, 99, 100)]
+  outcome = settled(start(goals), [with_short_queue(evenly(300.0)), evenly(5.0)])
+  expect outcome.always_set_aside(goals[1..])
+}
