@@ -4,8 +4,8 @@
 import ./bisect { bisect }
 import ./predictor { long_run }
 
-// A queue may stand at 1 / (1 + this * rarity) of the deadline, so the rarer that misses have to
-// be, the more of the deadline is left for chance.
+// A queue may stand at 1 / (1 + this * rarity) of the slack, so the rarer that misses have to
+// be, the more of it is left for chance.
 const queue_caution = 0.25
 
 // The weight that a class needs has two terms. One keeps up with the work, and the other is
@@ -22,13 +22,31 @@ pub data OnTimeForecast {
   headroom: F64 = 0.0,
   // The part of the misses that are drops. The rest are late.
   drop_share: F64 = 0.0,
+  // For workers, the mean time that a job takes, and the part that take longer than the deadline.
+  fixed_wait: F64 = 0.0,
+  too_long: F64 = 0.0,
 }
 
 // The weight at which only this part of the jobs are missed, by the end of the next period.
 pub fn OnTimeForecast.weight_for(self, missed: F64) -> F64 {
-  rarity = -missed.ln()
-  @price * @rate_for(missed, @deadline / (1.0 + queue_caution * rarity)) + @headroom * rarity
+  if missed <= @too_long { return F64.infinity() }
+  avoidable = @avoidable(missed)
+  rarity = -avoidable.ln()
+
+  // A job's own time has such a tail too.
+  slack = max(@deadline - @fixed_wait * max(rarity, 1.0), 0.0)
+  wait = @fixed_wait + slack / (1.0 + queue_caution * rarity)
+  @price * @rate_for(avoidable, wait) + @headroom * rarity
 }
+
+// The missed part whose rarity is this many times that of `missed`.
+pub fn OnTimeForecast.rarer(self, missed: F64, factor: F64) -> F64 {
+  if missed <= @too_long { return missed }
+  @too_long + (1.0 - @too_long) * @avoidable(missed).pow(factor)
+}
+
+// The same misses, as a part of the jobs that aren't too long.
+fn OnTimeForecast.avoidable(self, missed: F64) -> F64 { (missed - @too_long) / (1.0 - @too_long) }
 
 // The completions a second that leave a queue of this wait.
 fn OnTimeForecast.rate_for(self, missed: F64, wait: F64) -> F64 {
@@ -57,8 +75,9 @@ pub fn OnTimeForecast.missed_at(self, weight: Int) -> F64 {
 }
 
 // The forecast for a weight that's held for good, and that in each period has to serve the arrivals
-// and the `drained` part of today's backlog.
+// and the `drained` part of today's queue.
 pub fn OnTimeForecast.in_long_run(self, drained: F64) -> OnTimeForecast {
-  arrivals = (@arrivals + @backlog * drained) * long_run
+  queue = max(@backlog - @arrivals * @fixed_wait / @seconds, 0.0)
+  arrivals = (@arrivals + queue * drained) * long_run
   OnTimeForecast { ..self, seconds: @seconds * long_run, arrivals, backlog: 0.0 }
 }

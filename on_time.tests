@@ -30,3 +30,10 @@ test "a class that drops work needs the weight for all but the jobs that it may 
 
   expect full.weight_for(0.01).is_near(594.0, 1e-9) and full.weight_for(0.5).is_near(300.0, 1e-9)
 }
+
+test "no weight puts the jobs that are too long on time" {
+  forecast = OnTimeForecast { ..steady, too_long: 0.2 }
+  expect forecast.whole_weight_for(each(0.05, 0.2)) is none
+  expect forecast.missed_at(Int.max_value()).is_near(0.2, 1e-9)
+  expect forecast.rarer(0.6, 2.0).is_near(0.4, 1e-9)
+}

@@ -441,7 +441,8 @@ fn add_on_time_margin(
   claim never panics
   claim allocation.pool.follows(old allocation.pool)
 
-  weight = class.on_time.whole_weight_for(goal.missed.pow(1.0 / margin)) else return true
+  weight =
+    class.on_time.whole_weight_for(class.on_time.rarer(goal.missed, 1.0 / margin)) else return true
   if allocation.raise(goal.class, weight, budget) { return true }
 
   // An idle class goes without a margin that all the spare weight wouldn't buy.

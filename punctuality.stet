@@ -1,12 +1,16 @@
 // Measures the part of one class's jobs that are on time, and learns how that depends on its
 // weight. Times are in seconds.
 
+import ./long_jobs { LongJobs }
 import ./on_time { OnTimeForecast }
-import ./predictor { Average, Period, Predictor }
+import ./predictor { Average, Period, Predictor, WeightUnit }
 
 // Counts alone may not show how long a job takes, so the headroom starts as this part of the
 // weight.
 const untimed_headroom = 0.15
+
+// Or for workers, as at least this many, so that a few periods of misses can raise it to any size.
+const fewest_workers = 0.1
 
 // Misses count for up to this much extra, so that a goal with no margin is met more often than not.
 const caution = 0.25
@@ -56,6 +60,10 @@ pub type Punctuality {
   // The last few periods that had any misses.
   recent_late: F64 = 0.0,
   recent_dropped: F64 = 0.0,
+  // What random traffic would have called for, when jobs were last completed.
+  random_headroom: F64 = 0.0,
+  // This is only used for workers.
+  long_jobs: LongJobs = LongJobs(),
 }
 
 pub fn Punctuality.new(deadline: F64) -> Punctuality {
@@ -64,28 +72,61 @@ pub fn Punctuality.new(deadline: F64) -> Punctuality {
 
 // The part of its jobs that the class has lately missed, if it has finished any.
 pub fn Punctuality.usually_missed(self) -> F64? {
-  if @finished > 0.0 { @missed / @finished } else { none }
+  if @finished == 0.0 { return none }
+  @forecast.too_long + (1.0 - @forecast.too_long) * @missed / @finished
 }
 
 // Takes a period that `waits` has already observed.
 pub fn Punctuality.observe(edit self, period: Period, finished: Finished, waits: Predictor) {
-  if @periods > 0.0 and finished.count() > 0.0 { @correct(period, finished) }
-  if finished.missed() > 0.0 { @learn_drop_share(finished) }
-  if waits.measured_wait is some(wait) { @learn_share_price(period, wait) }
+  var avoidable = finished
+  if waits.forecast.unit is :worker and period.completions > 0.0 {
+    avoidable.late -= @long_jobs.observe(period, finished.late, @forecast.deadline, waits.forecast)
+  }
+
+  if @periods > 0.0 and avoidable.count() > 0.0 { @correct(period, avoidable) }
+  if avoidable.missed() > 0.0 { @learn_drop_share(avoidable) }
+
+  longest_wait = overruled_wait(period, finished, @forecast.deadline, waits) else F64.infinity()
+  if waits.forecast.unit is :worker {
+    @forecast.price = min(waits.forecast.price, longest_wait)
+    @forecast.fixed_wait = @forecast.price
+    @forecast.too_long = @long_jobs.part()
+  } else if waits.measured_wait is some(wait) {
+    @learn_share_price(period, min(wait, longest_wait))
+  }
 
   @arrival_rate.add(period.arrivals / period.seconds, period.seconds)
   @forecast.seconds = period.seconds
   @forecast.arrivals = @arrival_rate.mean * period.seconds
   @forecast.backlog = waits.forecast.work - waits.forecast.arrivals
+  if period.completions > 0.0 {
+    @forecast.backlog = min(@forecast.backlog, longest_wait * period.completions / period.seconds)
+    @scale_headroom(period, waits.forecast.unit)
+  }
 }
 
-// Moves the headroom until as many jobs are missed as were predicted.
+// Without timings, a batch that every report catches looks like a long queue. If that would have
+// made most jobs late, and it didn't, their mean wait is taken to be well within the deadline.
+fn overruled_wait(period: Period, finished: Finished, deadline: F64, waits: Predictor) -> F64? {
+  // The number of busy workers varies by chance, and so does the wait that's counted from it.
+  doubt = min(waits.forecast.fixed_wait(), deadline)
+  is_overruled = period.timed_wait is none
+    and finished.late < finished.on_time
+    and waits.measured_wait is some(wait)
+    and wait > deadline + doubt
+  if is_overruled { deadline / 3.0 } else { none }
+}
+
+// Moves the headroom until as many jobs are missed as were predicted. It leaves out jobs that are
+// too long, or they'd draw ever more workers.
 fn Punctuality.correct(edit self, period: Period, finished: Finished) {
+  forecast = OnTimeForecast { ..@forecast, too_long: 0.0 }
+
   // Misses say nothing about chance if the weight couldn't even keep up.
-  spare = F64(period.weight) - @forecast.weight_for(1.0)
+  spare = F64(period.weight) - forecast.weight_for(1.0)
   if spare <= 0.0 { return }
 
-  predicted = @forecast.missed_at(period.weight)
+  predicted = forecast.missed_at(period.weight)
   expected = predicted * finished.count()
   missed = finished.missed() * (1.0 + caution * (1.0 - predicted))
   window = max(remembered_misses, remembered_periods * expected)
@@ -120,21 +161,38 @@ fn Punctuality.learn_share_price(edit self, period: Period, wait: F64) {
   standing = min(queue, min(@forecast.backlog, period.backlog))
   telling = standing / (standing + telling_queue)
   gain = max(max(1.0 / (@periods + 1.0), price_gain), telling * telling)
-  price = @forecast.price + gain * (seen - @forecast.price)
+  @forecast.price += gain * (seen - @forecast.price)
+}
 
+// Starts the headroom, or keeps it in proportion as the jobs and the service change.
+fn Punctuality.scale_headroom(edit self, period: Period, unit: WeightUnit) {
+  usual = random_headroom(@forecast, unit)
+  is_known = unit is :worker or period.timed_wait is not none
   if @periods == 0.0 {
-    @forecast.headroom = first_headroom(period, price, @forecast.deadline)
-  } else if period.timed_wait is not none and @forecast.price > 0.0 {
-    @forecast.headroom *= price / @forecast.price
+    // A rare class starts at half, since it would take long to show that it needs less.
+    guess = (1.0 - 0.5 / period.completions.sqrt()) * usual
+    @forecast.headroom = if is_known and guess > 0.0 {
+      guess
+    } else {
+      untimed_headroom * F64(period.weight)
+    }
+  } else if is_known and @random_headroom > 0.0 {
+    @forecast.headroom *= usual / @random_headroom
   }
 
-  @forecast.price = price
+  @random_headroom = usual
   @periods += 1.0
 }
 
-// With random job times, the headroom is the weight at which a mean job takes the whole deadline.
-// A rare class starts at half of that, since it would take long to show that it needs less.
-fn first_headroom(period: Period, price: F64, deadline: F64) -> F64 {
-  if period.timed_wait is none { return untimed_headroom * F64(period.weight) }
-  (1.0 - 0.5 / period.completions.sqrt()) * price / deadline
+// The headroom that random arrivals and job times would call for.
+fn random_headroom(forecast: OnTimeForecast, unit: WeightUnit) -> F64 {
+  match unit {
+    :share => forecast.price / forecast.deadline
+    :worker => {
+      // Each spare worker makes a queue less likely, and works one off sooner.
+      load = forecast.price * forecast.arrivals / forecast.seconds
+      slack_in_jobs = max(forecast.deadline / forecast.price - 1.0, 0.0)
+      max(1.0 / (1.0 / (0.6 * load.sqrt() + 0.1) + slack_in_jobs), fewest_workers)
+    }
+  }
 }

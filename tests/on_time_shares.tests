@@ -85,3 +85,11 @@ test "dropped work counts against an on-time goal, and not against a limit" {
   outcome = settled(start(goals), [with_short_queue(evenly(300.0)), evenly(5.0)])
   expect outcome.always_set_aside(goals[1..])
 }
+
+test "late counts overrule a backlog that every report catches just after a batch" {
+  batches = Traffic { rate: 100.0, job_seconds: 1.0, batch: 100, start: 990ms, deadline: 200ms }
+  trial = start([:on_time("urgent", 200ms, 95, 100), bulk_limit], is_timed: each(true, false))
+  outcome = settled(trial, [batches, evenly(200.0)])
+  expect outcome.on_time(0) >= 0.95
+  expect outcome.mostly_set_aside([bulk_limit]) and outcome.tallies[1].mean_weight >= 450.0
+}

@@ -1,0 +1,67 @@
+// Judges on-time goals in a simulated pool of 100 workers.
+
+import balancer { Balancer, Class, Goal }
+import ./crew { Traffic }
+import ./pool_trial { Outcome, Trial }
+
+const limits: List<Goal> = [:limit("standard", 2s), :limit("bulk", 5s)]
+
+fn randomly(rate: F64) -> Traffic {
+  Traffic { rate, job_seconds: 0.2, is_random: true, is_service_timed: true }
+}
+
+fn within(deadline: Duration) -> Goal { :on_time("urgent", deadline, 95, 100) }
+
+// Each of five runs, with and without mean waits.
+fn each_trial(goal: Goal) -> Trial {
+  classes = ["urgent", "standard", "bulk"].map(name => Class { name, minimum: 5 })
+  Trial(Balancer(100, classes, [goal] + limits, unit: :worker), each(true, false), each(1..=5))
+}
+
+// What happens in the 240 periods that follow the next 60.
+fn settled(edit trial: Trial, urgent: Traffic, bulk_rate: F64) -> Outcome {
+  traffic = [urgent, randomly(100.0), randomly(bulk_rate)]
+  _ = trial.run(60, traffic)
+  trial.run(240, traffic)
+}
+
+test "in an overload, an on-time goal is met and leaves the rest of the workers" {
+  var trial = each_trial(within(800ms))
+  outcome = settled(edit trial, Traffic { ..randomly(100.0), deadline: 800ms }, 400.0)
+  expect outcome.on_time(0) >= 0.95 and outcome.wait(1) <= 2.0
+  expect outcome.mostly_set_aside(limits[1..]) and outcome.tallies[2].mean_weight >= 45.0
+}
+
+// Even with no queue, only 78% of these would be on time.
+const too_slow = Traffic { ..randomly(100.0), deadline: 300ms }
+
+test "a goal that too many jobs are too long for is set aside, and others get the workers" {
+  var trial = each_trial(within(300ms))
+  outcome = settled(edit trial, too_slow, 200.0)
+  expect outcome.mostly_set_aside([within(300ms)] + limits)
+  expect outcome.on_time(0) >= 0.7 and outcome.wait(1) < 1.0 and outcome.wait(2) < 1.0
+}
+
+test "such a goal keeps no workers from a flood, and comes back when its jobs get quicker" {
+  var trial = each_trial(within(300ms))
+  slow = settled(edit trial, too_slow, 400.0)
+  expect slow.always_set_aside([within(300ms)] + limits) and slow.tallies[0].mean_weight <= 25.0
+
+  quick = settled(edit trial, Traffic { ..too_slow, job_seconds: 0.07 }, 500.0)
+  expect quick.on_time(0) >= 0.95 and quick.mostly_set_aside(limits[1..])
+}
+
+test "a batch's queueing isn't taken for jobs that are too long" {
+  var trial = each_trial(within(160ms))
+  batches = Traffic {
+    rate: 100.0,
+    job_seconds: 0.05,
+    batch: 100,
+    start: each(0s, 990ms),
+    is_service_timed: each(true, false),
+    deadline: 160ms,
+  }
+
+  outcome = settled(edit trial, batches, 400.0)
+  expect outcome.on_time(0) >= 0.95 and outcome.mostly_set_aside(limits[1..])
+}
