@@ -461,3 +461,20 @@ test "any valid reports get on-time parts from 0 to 1" (
     }
   }
 }
+
+test "an on-time goal isn't kept while its class completes nothing" {
+  var balancer = Balancer(
+    1000,
+    [class("urgent"), class("bulk")],
+    [promptly, :limit("bulk", 1s)],
+    each(WeightUnit.all),
+  )
+
+  // Its work is either stuck or all turned away.
+  (arrivals, backlog) = each((0, 5), (5, 0))
+  reports = [report(arrivals, 0, backlog), report(100, 100, 900)]
+  for _ in 0..30 { _ = balancer.update(1s, reports) }
+  tuning = balancer.update(1s, reports)
+  expect tuning.set_aside.has(promptly)
+  expect tuning.predicted_on_time[0] is some(part) and part < 0.95
+}

@@ -296,6 +296,9 @@ pub fn Predictor.new(unit: WeightUnit = :share) -> Predictor {
 // Whether recent periods had at least one item waiting or in service, on average.
 pub fn Predictor.has_queue(self) -> Bool { @model.history.queue.mean >= 1.0 }
 
+// Whether work has been waiting with none of it completed.
+pub fn Predictor.is_stalled(self) -> Bool { @model.history.stalled_seconds > 0.0 }
+
 // The mean wait over the last twenty or so periods in which it could be told, if there are any.
 pub fn Predictor.usual_wait(self) -> F64? { @model.history.waits.mean() }
 

@@ -9,8 +9,12 @@ import ./predictor { Average, Period, Predictor, WeightUnit }
 // weight.
 const untimed_headroom = 0.15
 
-// Or for workers, as at least this many, so that a few periods of misses can raise it to any size.
+// For workers it starts as at least this many, however short their jobs seem.
 const fewest_workers = 0.1
+
+// It stays above this part of what random traffic would need, so that after any length of calm, a
+// few periods of misses can bring it back.
+const thinnest_headroom = 0.02
 
 // Misses count for up to this much extra, so that a goal with no margin is met more often than not.
 const caution = 0.25
@@ -62,6 +66,8 @@ pub type Punctuality {
   recent_dropped: F64 = 0.0,
   // What random traffic would have called for, when jobs were last completed.
   random_headroom: F64 = 0.0,
+  // This is only used for shares.
+  share_price: F64 = 0.0,
   // This is only used for workers.
   long_jobs: LongJobs = LongJobs(),
 }
@@ -78,31 +84,49 @@ pub fn Punctuality.usually_missed(self) -> F64? {
 
 // Takes a period that `waits` has already observed.
 pub fn Punctuality.observe(edit self, period: Period, finished: Finished, waits: Predictor) {
+  proved require period.is_in_range()
+
   var avoidable = finished
   if waits.forecast.unit is :worker and period.completions > 0.0 {
     avoidable.late -= @long_jobs.observe(period, finished.late, @forecast.deadline, waits.forecast)
   }
 
-  if @periods > 0.0 and avoidable.count() > 0.0 { @correct(period, avoidable) }
+  if @forecast.headroom > 0.0 and avoidable.count() > 0.0 { @correct(period, avoidable) }
   if avoidable.missed() > 0.0 { @learn_drop_share(avoidable) }
 
   longest_wait = overruled_wait(period, finished, @forecast.deadline, waits) else F64.infinity()
   if waits.forecast.unit is :worker {
     @forecast.price = min(waits.forecast.price, longest_wait)
     @forecast.fixed_wait = @forecast.price
-    @forecast.too_long = @long_jobs.part()
-  } else if waits.measured_wait is some(wait) {
-    @learn_share_price(period, min(wait, longest_wait))
+
+    // Jobs that are stuck are in no late count yet.
+    stuck = if waits.is_stalled() { 1.0 - @forecast.deadline / @forecast.price } else { 0.0 }
+    @forecast.too_long = max(@long_jobs.part(), stuck)
+  } else {
+    if waits.measured_wait is some(wait) { @learn_share_price(period, min(wait, longest_wait)) }
+    @forecast.price = if waits.is_stalled() {
+      max(@share_price, waits.forecast.price)
+    } else {
+      @share_price
+    }
   }
+
+  @forecast_work(period, waits)
+  if period.completions > 0.0 {
+    @forecast.backlog = min(@forecast.backlog, longest_wait * period.completions / period.seconds)
+    @scale_headroom(period, waits.forecast.unit)
+  } else if finished.dropped > 0.0 and @forecast.headroom == 0.0 {
+    @forecast.headroom = untimed_headroom * F64(period.weight)
+  }
+}
+
+fn Punctuality.forecast_work(edit self, period: Period, waits: Predictor) {
+  proved require period.is_in_range()
 
   @arrival_rate.add(period.arrivals / period.seconds, period.seconds)
   @forecast.seconds = period.seconds
   @forecast.arrivals = @arrival_rate.mean * period.seconds
   @forecast.backlog = waits.forecast.work - waits.forecast.arrivals
-  if period.completions > 0.0 {
-    @forecast.backlog = min(@forecast.backlog, longest_wait * period.completions / period.seconds)
-    @scale_headroom(period, waits.forecast.unit)
-  }
 }
 
 // Without timings, a batch that every report catches looks like a long queue. If that would have
@@ -161,7 +185,7 @@ fn Punctuality.learn_share_price(edit self, period: Period, wait: F64) {
   standing = min(queue, min(@forecast.backlog, period.backlog))
   telling = standing / (standing + telling_queue)
   gain = max(max(1.0 / (@periods + 1.0), price_gain), telling * telling)
-  @forecast.price += gain * (seen - @forecast.price)
+  @share_price += gain * (seen - @share_price)
 }
 
 // Starts the headroom, or keeps it in proportion as the jobs and the service change.
@@ -171,15 +195,13 @@ fn Punctuality.scale_headroom(edit self, period: Period, unit: WeightUnit) {
   if @periods == 0.0 {
     // A rare class starts at half, since it would take long to show that it needs less.
     guess = (1.0 - 0.5 / period.completions.sqrt()) * usual
-    @forecast.headroom = if is_known and guess > 0.0 {
-      guess
-    } else {
-      untimed_headroom * F64(period.weight)
-    }
+    first = if is_known and guess > 0.0 { guess } else { untimed_headroom * F64(period.weight) }
+    @forecast.headroom = max(@forecast.headroom, first)
   } else if is_known and @random_headroom > 0.0 {
     @forecast.headroom *= usual / @random_headroom
   }
 
+  @forecast.headroom = max(@forecast.headroom, thinnest_headroom * usual)
   @random_headroom = usual
   @periods += 1.0
 }

@@ -93,3 +93,11 @@ test "late counts overrule a backlog that every report catches just after a batc
   expect outcome.on_time(0) >= 0.95
   expect outcome.mostly_set_aside([bulk_limit]) and outcome.tallies[1].mean_weight >= 450.0
 }
+
+test "after a long calm, a goal is soon met with traffic that's far less even" {
+  var trial = start([:on_time("urgent", 1s, 95, 100), bulk_limit], each(1..=3))
+  calm = Traffic { ..evenly(20.0), deadline: 1s }
+  _ = trial.run(2000, [calm, evenly(20.0)])
+  bursty = Traffic { ..calm, batch: 20, is_random: true }
+  expect settled(trial, [bursty, evenly(200.0)]).on_time(0) >= 0.95
+}
