@@ -7,10 +7,11 @@ part terms
 
 import ./contradiction { find_contradiction }
 import ./on_time { OnTimeForecast }
+import ./on_time_model { Finished }
 import ./planner { Standing, plan }
 import ./pool { Pool }
 import ./predictor { Period, Predictor }
-import ./punctuality { Finished, Punctuality }
+import ./punctuality { Punctuality }
 import ./rules { Limit, OnTime, Part, Ratio, Rule, Waits, are_in_ratio }
 
 // A kind of traffic that has its own queue. While it has work, its weight is at least `minimum`.
@@ -184,8 +185,9 @@ pub fn Balancer.new(
 
   weights = Pool.new(total, classes.map(class => class.minimum)).finish()
   predictors = List.filled(classes.size, Predictor(unit))
-  punctualities = classes.map(class => {
-    deadlines.get(class.name).map(deadline => Punctuality(deadline.float_seconds()))
+  punctualities = List.filled_by(classes.size, at => {
+    deadlines.get(classes[at].name)
+      .map(deadline => Punctuality(deadline.float_seconds(), weights[at]))
   })
 
   backlogs = List.filled(classes.size, 0)
@@ -300,7 +302,7 @@ fn Balancer.standings(self, reports: [Report]) -> List<Standing> {
     is_idle: reports[at].is_idle(),
     has_queue: @predictors[at].has_queue(),
     usual_wait: @predictors[at].usual_wait(),
-    on_time: @punctualities[at]?.forecast else OnTimeForecast {},
+    on_time: @punctualities[at]?.forecast() else OnTimeForecast {},
     usually_missed: @punctualities[at]?.usually_missed(),
   })
 }
@@ -325,7 +327,7 @@ fn Balancer.predicted_on_time(self) -> List<F64?> {
   claim never panics
 
   List.filled_by(@weights.size, at => {
-    @punctualities[at].map(punctuality => 1.0 - punctuality.forecast.missed_at(@weights[at]))
+    @punctualities[at].map(punctuality => 1.0 - punctuality.forecast().missed_at(@weights[at]))
   })
 }
 

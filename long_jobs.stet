@@ -56,6 +56,9 @@ pub fn LongJobs.observe(
 
 // How many of the late jobs their queueing doesn't explain, if that can be told.
 fn LongJobs.long_among(self, late: F64, period: Period, deadline: F64, waits: Forecast) -> F64? {
+  // Every job had a worker at once, whatever else the reports show.
+  if max(@opening + period.arrivals, period.completions) <= F64(period.weight) { return late }
+
   (job, queueing) = (waits.fixed_wait(), try @queueing_in(period, waits))
   if queueing > longest_queueing * job { return none }
 

@@ -77,10 +77,10 @@ const negligible_delay = 0.05
 const rounding = 1e-9
 
 // Work seldom waits this many times as long as usual by chance.
-const holdup_factor = 4.0
+pub const holdup_factor = 4.0
 
 // A holdup is forgotten this many periods after the last of its work is completed.
-const holdup_periods = 30
+pub const holdup_periods = 30
 
 // Over this many periods, letting a queue grow saves next to no weight.
 pub const long_run = 1e9
@@ -279,6 +279,8 @@ pub type Predictor {
   pub readonly measured_wait: F64? = none,
   // Whether the last period ended a stall by dropping all the work that was stuck.
   pub readonly has_dropped_stall: Bool = false,
+  // Whether the last period completed work that was held up.
+  pub readonly was_held_up: Bool = false,
   // This starts at the first report.
   stopwatch: Stopwatch? = none,
   // Whether the last period left work waiting, and completed none.
@@ -333,9 +335,10 @@ fn Predictor.spare_from_holdup(edit self, period: Period, opening: F64) {
   claim if @holdup is some(holdup) { identical(holdup.spared.forecast.seconds, period.seconds) }
 
   usual = @holdup?.spared else @model
-  if @measured_wait is some(wait)
-      and wait > holdup_factor * (usual.history.waits.mean() else 0.0)
-      and (wait > period.seconds or @was_stuck) {
+  @was_held_up = @measured_wait is some(wait)
+    and wait > holdup_factor * (usual.history.waits.mean() else 0.0)
+    and (wait > period.seconds or @was_stuck)
+  if @was_held_up {
     var spared = usual
     spared.forget_stall()
     spared.forecast_work(period, opening)

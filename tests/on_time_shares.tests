@@ -101,3 +101,34 @@ test "after a long calm, a goal is soon met with traffic that's far less even" {
   bursty = Traffic { ..calm, batch: 20, is_random: true }
   expect settled(trial, [bursty, evenly(200.0)]).on_time(0) >= 0.95
 }
+
+const strictly: Goal = :on_time("urgent", 100ms, 99, 100)
+
+test "the weight that one spike or outage drew is given back" {
+  var trial = start([strictly, bulk_limit], each(1..=5), is_timed: each(true, false))
+  bulk = randomly(200.0)
+  _ = trial.run(100, [urgent, bulk])
+  _ = trial.run(3, [
+    each(Traffic { ..urgent, rate: 180.0 }, Traffic { ..urgent, has_outage: true }),
+    bulk,
+  ])
+
+  // Urgent needs about 430.
+  outcome = settled(trial, [urgent, bulk])
+  expect outcome.on_time(0) >= 0.99 and outcome.tallies[0].mean_weight <= 620.0
+}
+
+test "spikes that keep coming are planned for" {
+  var trial = start([promptly, bulk_limit], each(1..=5))
+  var late = 0, completions = 0
+  for round in 0..12 {
+    for (periods, rate) in [(48, 10.0), (2, 110.0)] {
+      tally = trial.run(periods, [Traffic { ..urgent, rate }, evenly(200.0)]).tallies[0]
+      if round < 4 { continue }
+      late += tally.late
+      completions += tally.completions
+    }
+  }
+
+  expect 20 * late <= completions
+}

@@ -35,11 +35,11 @@ fn draw(seed: Int, unit: WeightUnit, is_timed: Bool) -> Drawn {
 }
 
 // How many jobs the flood completes in 50 periods, starting 60 after the time for the outage.
-fn Drawn.flood_served(self, has_outage: Bool) -> F64 {
+fn Drawn.flood_served(self, goal: Goal, has_outage: Bool) -> F64 {
   seconds = @period.float_seconds()
   flood = Traffic { rate: 120.0 / seconds, job_seconds: seconds }
   classes = ["quiet", "flood"].map(name => Class { name, minimum: 2 })
-  goals: List<Goal> = [:limit("quiet", @limit), :limit("flood", @period)]
+  goals: List<Goal> = [goal, :limit("flood", @period)]
   var trial = Trial(Balancer(100, classes, goals, @unit), @is_timed, 1, @period, @unit)
   _ = trial.run(@periods_before, [@quiet, flood])
   _ = trial.run(@outage_periods, [Traffic { ..@quiet, has_outage }, flood])
@@ -49,5 +49,24 @@ fn Drawn.flood_served(self, has_outage: Bool) -> F64 {
 
 test "once an outage is well over, other work is served as if it had never happened" {
   service = draw(each(0..40), each(WeightUnit.all), each(true, false))
-  expect service.flood_served(has_outage: true) >= 0.99 * service.flood_served(has_outage: false)
+  goal: Goal = :limit("quiet", service.limit)
+  expect service.flood_served(goal, has_outage: true)
+    >= 0.99 * service.flood_served(goal, has_outage: false)
+}
+
+test "so it is beside an on-time goal, whether the outage held up its work or dropped it" {
+  var service = draw(each(0..40), each(WeightUnit.all), each(true, false))
+  service.quiet.deadline = service.limit
+  service.quiet.patience = each(none, some(service.period / 2), some(service.period * 3))
+  goal: Goal = :on_time("quiet", service.limit, 9, 10)
+
+  // The jobs that the outage took would have shown how little the class needs. So it may hold as
+  // much as if its work had stopped sooner.
+  var stopped = copy service
+  stopped.quiet.stop = service.period * (service.periods_before - 1)
+  unharmed = min(
+    service.flood_served(goal, has_outage: false),
+    stopped.flood_served(goal, has_outage: false),
+  )
+  expect service.flood_served(goal, has_outage: true) >= 0.99 * unharmed
 }
