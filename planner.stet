@@ -16,7 +16,8 @@ import ./predictor { Forecast }
 import ./rules { Limit, OnTime, Ratio, Rule }
 
 // Where there's weight to spare, a limited class aims this far from its fixed wait toward its
-// limit. Aiming at the limit itself would miss it in every other period.
+// limit. Aiming at the limit itself would miss it in every other period. An on-time goal aims at
+// its part being done within this much of its deadline.
 const margin = 0.75
 
 // Where there's weight to spare, a limited class keeps this share of its last weight. A few periods
@@ -25,6 +26,9 @@ const slowest_release = 0.8
 
 // A class is beating its limit while its usual wait is less than this far toward it.
 const thinnest_margin = 0.95
+
+// The same for an on-time goal. Misses come in clusters, so it takes more to be sure of them.
+const thinnest_on_time_margin = 0.85
 
 // Such a class leaves enough for less important goals to work off this part of a backlog in a
 // period.
@@ -331,14 +335,18 @@ fn is_beaten(rule: Rule, classes: [Standing]) -> Bool {
 
   match rule {
     :limit(limit) => classes[limit.class].is_beating(limit)
-    :on_time(goal) =>
-      classes[goal.class].usually_missed is some(missed) and missed < margin * goal.missed
+    :on_time(goal) => classes[goal.class].is_beating_on_time(goal)
     :ratio(_) => false
   }
 }
 
 fn Standing.is_beating(self, limit: Limit) -> Bool {
   @usual_wait is some(wait) and wait < @wait_toward(limit, thinnest_margin)
+}
+
+fn Standing.is_beating_on_time(self, goal: OnTime) -> Bool {
+  @usually_missed is some(missed)
+    and missed < @on_time.rarer(goal.missed, 1.0 / thinnest_on_time_margin)
 }
 
 // The wait that's this part of the way from the class's fixed wait to its limit.
@@ -441,8 +449,10 @@ fn add_on_time_margin(
   claim never panics
   claim allocation.pool.follows(old allocation.pool)
 
-  weight =
-    class.on_time.whole_weight_for(class.on_time.rarer(goal.missed, 1.0 / margin)) else return true
+  // A dormant goal may be beyond any weight.
+  missed = class.on_time.rarer(goal.missed, 1.0 / margin)
+  wanted = class.on_time.whole_weight_for(missed) else return true
+  weight = max(wanted, class.held_weight())
   if allocation.raise(goal.class, weight, budget) { return true }
 
   // An idle class goes without a margin that all the spare weight wouldn't buy.
@@ -463,8 +473,7 @@ fn add_limit_margin(
   claim never panics
   claim allocation.pool.follows(old allocation.pool)
 
-  held = (F64(class.last_weight) * slowest_release).to_int_clamped(1)
-  wanted = min(class.wait_toward(limit, margin), class.forecast.wait_at(held))
+  wanted = min(class.wait_toward(limit, margin), class.forecast.wait_at(class.held_weight()))
   wait = max(wanted, allocation.aims[limit.class] * allocation.best_scale(limit.class))
   if allocation.reach(limit.class, wait, budget) { return true }
 
@@ -476,6 +485,8 @@ fn add_limit_margin(
 
   false
 }
+
+fn Standing.held_weight(self) -> Int { (F64(@last_weight) * slowest_release).to_int_clamped(1) }
 
 // A ratio that's dormant because its slower side's jobs take too long can still be met by a queue
 // on its other side, unless a kept limit or on-time goal would stop that queue short.

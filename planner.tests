@@ -145,9 +145,15 @@ test "an on-time goal is kept, or set aside and relaxed, at its place in the lis
 }
 
 test "an on-time goal's margin gives way to a goal that can catch up, unless it's nearly missed" {
-  (part, weight) = each((0.7, 60), (0.8, 80))
+  (part, weight) = each((0.8, 60), (0.9, 80))
   class = Standing { ..punctual(60), usually_missed: part * (-1.0).exp() }
   expect plan(100, [class, behind(30.0, 1e6)], [on_time(0), loose_limit]).weights[0] == weight
+}
+
+test "a class with an on-time goal gives up weight gradually, unless a goal that fits needs it" {
+  classes = [Standing { ..punctual(3), last_weight: 50 }, backlogged()]
+  expect plan(100, classes, [on_time(0), needs(1, 500)]).weights == [40, 60]
+  expect plan(100, classes, [on_time(0), needs(1, 97)]).weights == [3, 97]
 }
 
 test "an on-time goal speeds up the classes that are tied to its own" {
@@ -486,7 +492,10 @@ test "an on-time goal stops a dormant ratio's queue where a limit would" {
   // This goal needs the weight at which class 1 waits about half of its deadline.
   (deadline, may_queue) = each((22.0, true), (10.0, false))
   forecast = OnTimeForecast { deadline, arrivals: 16.0, backlog: 16.0, price: 1.0 }
-  classes = [working(16.0), Standing { ..working(16.0), minimum: 10, on_time: forecast }]
+  classes = [
+    working(16.0),
+    Standing { ..working(16.0), minimum: 10, last_weight: 10, on_time: forecast },
+  ]
   goal: Rule = :on_time(OnTime { class: 1, missed: (-4.0).exp() })
   chosen = plan(100, classes, [ratio(0, 1, 1, 10), goal])
   expect chosen.kept == 2 and chosen.dormant == [0]
