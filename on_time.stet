@@ -20,6 +20,8 @@ pub data OnTimeForecast {
   // The weight that buys one completion a second.
   price: F64 = 0.0,
   headroom: F64 = 0.0,
+  // What the headroom would be if arrivals and job times were random.
+  random_headroom: F64 = 0.0,
   // The part of the misses that are drops. The rest are late.
   drop_share: F64 = 0.0,
   // For workers, the mean time that a job takes, and the part that take longer than the deadline.

@@ -42,6 +42,9 @@ const price_gain = 0.03
 // A queue that stays this long counts for a quarter of the price, and a longer one for up to all.
 const telling_queue = 8.0
 
+// A mean queue is seldom this many times as long as a report's backlog by chance.
+const hidden_queue = 6.0
+
 // The jobs that were completed or dropped in one period.
 pub data Finished { on_time: F64, late: F64, dropped: F64 }
 
@@ -65,9 +68,8 @@ pub type OnTimeModel {
   // The last few periods that had any misses.
   recent_late: F64 = 0.0,
   recent_dropped: F64 = 0.0,
-  // The arrival rate when jobs were last completed, and the headroom for random traffic at it.
+  // The arrival rate when jobs were last completed.
   working_rate: F64 = 0.0,
-  random_headroom: F64 = 0.0,
   // This is only used for shares.
   share_price: F64 = 0.0,
   // This is only used for workers.
@@ -99,29 +101,15 @@ pub fn OnTimeModel.observe(edit self, period: Period, finished: Finished, waits:
   if @forecast.headroom > 0.0 and avoidable.count() > 0.0 { @correct(period, avoidable) }
   if avoidable.missed() > 0.0 { @learn_drop_share(avoidable) }
 
-  longest_wait = overruled_wait(period, finished, @forecast.deadline, waits) else F64.infinity()
-  if waits.forecast.unit is :worker {
-    @forecast.price = min(waits.forecast.price, longest_wait)
-    @forecast.fixed_wait = @forecast.price
-
-    // Jobs that are stuck are in no late count yet.
-    stuck = if waits.is_stalled() { 1.0 - @forecast.deadline / @forecast.price } else { 0.0 }
-    @forecast.too_long = max(@long_jobs.part(), stuck)
-  } else {
-    if waits.measured_wait is some(wait) { @learn_share_price(period, min(wait, longest_wait)) }
-    @forecast.price = if waits.is_stalled() {
-      max(@share_price, waits.forecast.price)
-    } else {
-      @share_price
-    }
+  is_batch = is_caught_batch(period, finished, @forecast.deadline, waits)
+  match waits.forecast.unit {
+    :share => @learn_share_price(period, waits, is_batch)
+    :worker => @learn_job_time(waits, is_batch)
   }
 
   @forecast_work(period, waits)
-  if period.completions > 0.0 {
-    @forecast.backlog = min(@forecast.backlog, longest_wait * period.completions / period.seconds)
-    @working_rate = @arrival_rate.mean
-  }
-
+  if is_batch { @forecast.backlog = 0.0 }
+  if period.completions > 0.0 { @working_rate = @arrival_rate.mean }
   @scale_headroom(period, waits.forecast.unit)
   if @periods == 0.0 and finished.count() > 0.0 { @guess_headroom(period, waits.forecast.unit) }
   if period.completions > 0.0 { @periods += 1.0 }
@@ -137,16 +125,15 @@ pub fn OnTimeModel.forecast_work(edit self, period: Period, waits: Predictor) {
   @forecast.backlog = waits.forecast.work - waits.forecast.arrivals
 }
 
-// Without timings, a batch that every report catches looks like a long queue. If that would have
-// made most jobs late, and it didn't, their mean wait is taken to be well within the deadline.
-fn overruled_wait(period: Period, finished: Finished, deadline: F64, waits: Predictor) -> F64? {
+// Without timings, a batch that every report catches looks like a long queue. But that would have
+// made most jobs late.
+fn is_caught_batch(period: Period, finished: Finished, deadline: F64, waits: Predictor) -> Bool {
   // The number of busy workers varies by chance, and so does the wait that's counted from it.
   doubt = min(waits.forecast.fixed_wait(), deadline)
-  is_overruled = period.timed_wait is none
+  period.timed_wait is none
     and finished.late < finished.on_time
     and waits.measured_wait is some(wait)
     and wait > deadline + doubt
-  if is_overruled { deadline / 3.0 } else { none }
 }
 
 // Moves the headroom until as many jobs are missed as were predicted. It leaves out jobs that are
@@ -165,17 +152,20 @@ fn OnTimeModel.correct(edit self, period: Period, finished: Finished) {
 
   // The past says little about the headroom if nearly every job was missed.
   variance = if @finished > 0.0 { @missed * (1.0 - @missed / @finished) } else { 0.0 }
-  known = first_misses + min(variance, window)
+
+  // A burst of misses has to be made up for in full before the headroom comes down again.
+  known = first_misses + if missed > expected { min(variance, window) } else { variance }
   surprise = ((known + missed) / (known + expected)).ln()
 
   // The rarer the misses, the less headroom it takes to change them by a given factor.
   rarity = -((@missed + expected + missed) / (@finished + finished.count())).ln()
   step = (surprise / max(rarity, 1.0)).clamp(-largest_step, largest_step)
 
-  // A headroom that already predicts most jobs to be missed would only wind up.
-  @forecast.headroom = min(@forecast.headroom * step.exp(), max(@forecast.headroom, 2.0 * spare))
+  // No headroom predicts that every job is missed, so it would wind up for as long as they are.
+  most = max(@forecast.headroom, 2.0 * spare / rarity.clamp(0.1, 1.0))
+  @forecast.headroom = min(@forecast.headroom * step.exp(), most)
 
-  kept = 1.0 - max(expected / window, 1.0 / longest_memory)
+  kept = 1.0 - max(expected / max(window, variance), 1.0 / longest_memory)
   @missed = @missed * kept + finished.missed()
   @finished = @finished * kept + finished.count()
 }
@@ -188,39 +178,60 @@ fn OnTimeModel.learn_drop_share(edit self, finished: Finished) {
 
 // The price for waits follows each period closely, so it drops by half whenever even traffic stops
 // queueing, and to nothing when counts catch no queue. This one holds to what a queue last showed.
-fn OnTimeModel.learn_share_price(edit self, period: Period, wait: F64) {
-  rate = period.completions / period.seconds
-  queue = wait * rate
-  seen = F64(period.weight) * queue / (queue + 1.0) / rate
+fn OnTimeModel.learn_share_price(edit self, period: Period, waits: Predictor, is_batch: Bool) {
+  if waits.measured_wait is some(measured) {
+    wait = if is_batch { 0.0 } else { measured }
+    rate = period.completions / period.seconds
+    queue = wait * rate
+    var busy = queue / (queue + 1.0)
 
-  standing = min(queue, min(@forecast.backlog, period.backlog))
-  telling = standing / (standing + telling_queue)
-  gain = max(max(1.0 / (@periods + 1.0), price_gain), telling * telling)
-  @share_price += gain * (seen - @share_price)
+    // A queue that the reports missed is a batch, which is done in twice its mean wait.
+    if queue > hidden_queue * (period.backlog + 1.0) {
+      busy = min(busy, 2.0 * wait / period.seconds)
+    }
+
+    standing = min(queue, min(@forecast.backlog, period.backlog))
+    telling = standing / (standing + telling_queue)
+    gain = max(max(1.0 / (@periods + 1.0), price_gain), telling * telling)
+    @share_price += gain * (F64(period.weight) * busy / rate - @share_price)
+  }
+
+  @forecast.price = max(@share_price, if waits.is_stalled() { waits.forecast.price } else { 0.0 })
+}
+
+fn OnTimeModel.learn_job_time(edit self, waits: Predictor, is_batch: Bool) {
+  // A batch that's caught makes every worker look busy all the time.
+  job = min(waits.forecast.price, if is_batch { @forecast.deadline / 3.0 } else { F64.infinity() })
+  @forecast.price = job
+  @forecast.fixed_wait = job
+
+  // Jobs that are stuck are in no late count yet.
+  stuck = if waits.is_stalled() { 1.0 - @forecast.deadline / job } else { 0.0 }
+  @forecast.too_long = max(@long_jobs.part(), stuck)
 }
 
 // Keeps the headroom in proportion as the jobs and the service change.
 fn OnTimeModel.scale_headroom(edit self, period: Period, unit: WeightUnit) {
-  before = replace(edit @random_headroom, match unit {
+  before = replace(edit @forecast.random_headroom, match unit {
     :share => @share_price / @forecast.deadline
     :worker => random_workers(@forecast.price, @working_rate, @forecast.deadline)
   })
 
   if shows_job_time(period, unit) and before > 0.0 {
-    @forecast.headroom *= @random_headroom / before
+    @forecast.headroom *= @forecast.random_headroom / before
   }
 
   if @periods > 0.0 {
-    @forecast.headroom = max(@forecast.headroom, thinnest_headroom * @random_headroom)
+    @forecast.headroom = max(@forecast.headroom, thinnest_headroom * @forecast.random_headroom)
   }
 }
 
 // Makes a first guess, unless drops have already raised the headroom above it.
 fn OnTimeModel.guess_headroom(edit self, period: Period, unit: WeightUnit) {
   jobs = max(period.completions, 1.0)
-  guess = if shows_job_time(period, unit) and @random_headroom > 0.0 {
+  guess = if shows_job_time(period, unit) and @forecast.random_headroom > 0.0 {
     // A rare class starts at half, since it would take long to show that it needs less.
-    (1.0 - 0.5 / jobs.sqrt()) * @random_headroom
+    (1.0 - 0.5 / jobs.sqrt()) * @forecast.random_headroom
   } else {
     // The jobs can't have taken longer than the period, so a long deadline calls for less.
     @first_weight * min(period.seconds / jobs / @forecast.deadline, untimed_headroom)

@@ -450,8 +450,7 @@ fn add_on_time_margin(
   claim allocation.pool.follows(old allocation.pool)
 
   // A dormant goal may be beyond any weight.
-  missed = class.on_time.rarer(goal.missed, 1.0 / margin)
-  wanted = class.on_time.whole_weight_for(missed) else return true
+  wanted = class.on_time.whole_weight_for(class.missed_with_margin(goal)) else return true
   weight = max(wanted, class.held_weight())
   if allocation.raise(goal.class, weight, budget) { return true }
 
@@ -484,6 +483,15 @@ fn add_limit_margin(
   }
 
   false
+}
+
+// Some misses may come whatever the weight is, and a margin that chased them would grow without
+// end. So a class that's beating its goal gets no more of one than random traffic would.
+fn Standing.missed_with_margin(self, goal: OnTime) -> F64 {
+  OnTimeForecast { headroom, random_headroom, .. } = @on_time
+  is_cut = @is_beating_on_time(goal) and headroom > random_headroom
+  part = if is_cut { random_headroom / headroom } else { 1.0 }
+  @on_time.rarer(goal.missed, 1.0 + (1.0 / margin - 1.0) * part)
 }
 
 fn Standing.held_weight(self) -> Int { (F64(@last_weight) * slowest_release).to_int_clamped(1) }

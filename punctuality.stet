@@ -11,8 +11,11 @@ import ./predictor { Period, Predictor, holdup_factor, holdup_periods }
 // A spike misses at least this part of a period's jobs, and far more than is usual.
 const smallest_spike = 0.25
 
+// It also has this many times the arrivals that were expected, or that were completed.
+const smallest_upset = 1.4
+
 // A spike that comes within this many periods of work of the last is part of the traffic.
-const calm_periods = 200
+const calm_periods = 1000
 
 type Setback { spared: OnTimeModel, periods_left: Int }
 
@@ -38,7 +41,7 @@ pub fn Punctuality.observe(edit self, period: Period, finished: Finished, waits:
   proved require period.is_in_range()
   claim never panics
 
-  @is_set_back = @judge(finished, waits)
+  @is_set_back = @judge(period, finished, waits)
   if @is_set_back {
     var spared = @setback?.spared else @model
     spared.forecast_work(period, waits)
@@ -56,14 +59,14 @@ pub fn Punctuality.observe(edit self, period: Period, finished: Finished, waits:
 }
 
 // Returns whether the period is part of a setback.
-fn Punctuality.judge(edit self, finished: Finished, waits: Predictor) -> Bool {
+fn Punctuality.judge(edit self, period: Period, finished: Finished, waits: Predictor) -> Bool {
   usual = @setback?.spared else @model
   is_unusual =
     finished.missed() > holdup_factor * (usual.usually_missed() else 0.0) * finished.count()
   is_all_dropped = finished.dropped > 0.0 and finished.dropped == finished.count()
   is_spike = is_unusual
     and finished.missed() > smallest_spike * finished.count()
-    and (usual.is_settled() or is_all_dropped)
+    and (is_all_dropped or (usual.is_settled() and is_upset(period, usual.forecast)))
   is_first_spike = is_spike and @calm_needed == 0
   if is_spike {
     @calm_needed = calm_periods
@@ -74,4 +77,11 @@ fn Punctuality.judge(edit self, finished: Finished, waits: Predictor) -> Bool {
   is_outage =
     waits.was_held_up or waits.has_dropped_stall or (is_all_dropped and finished.dropped > 1.0)
   is_outage or is_first_spike or (@is_set_back and is_unusual)
+}
+
+// Whether the traffic or the service changed sharply. Otherwise misses show that the weight was too
+// low, and forgetting them would only bring them again.
+fn is_upset(period: Period, forecast: OnTimeForecast) -> Bool {
+  expected = forecast.arrivals * period.seconds / forecast.seconds
+  period.arrivals > smallest_upset * min(expected, period.completions)
 }

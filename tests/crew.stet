@@ -22,6 +22,8 @@ pub data Traffic {
   room: Int? = none,
   // A job is dropped once it has waited this long for a worker.
   patience: Duration? = none,
+  // This part of the arrivals is turned away, however much room there is.
+  rejected: F64 = 0.0,
   // Whether reports give the time in service.
   is_service_timed: Bool = false,
   // Reports count the jobs that waited longer than this.
@@ -68,7 +70,8 @@ pub fn Crew.run(edit self, period: Duration, workers: Int, traffic: Traffic) -> 
 
     if @now == @next_arrival {
       for _ in 0..traffic.batch {
-        if traffic.room is some(room) and @waiting.size >= room {
+        is_rejected = traffic.rejected > 0.0 and @rng.chance(traffic.rejected)
+        if is_rejected or (traffic.room is some(room) and @waiting.size >= room) {
           @dropped += 1
         } else {
           @waiting.push_back(@now)

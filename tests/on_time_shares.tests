@@ -132,3 +132,11 @@ test "spikes that keep coming are planned for" {
 
   expect 20 * late <= completions
 }
+
+test "a margin doesn't chase drops that no weight would stop" {
+  var trial = start([promptly, bulk_limit], each(1..=3))
+  traffic = [Traffic { ..urgent, rejected: 0.015 }, evenly(200.0)]
+  _ = trial.run(600, traffic)
+  outcome = trial.run(240, traffic)
+  expect outcome.on_time(0) >= 0.95 and outcome.tallies[1].mean_weight >= 500.0
+}
