@@ -41,6 +41,9 @@ pub fn OnTimeForecast.weight_for(self, missed: F64) -> F64 {
   @price * @rate_for(avoidable, wait) + @headroom * rarity
 }
 
+// The weight that the arrivals would keep busy, if none were dropped.
+pub fn OnTimeForecast.load(self) -> F64 { @price * @arrivals / @seconds }
+
 // The missed part whose rarity is this many times that of `missed`.
 pub fn OnTimeForecast.rarer(self, missed: F64, factor: F64) -> F64 {
   if missed <= @too_long { return missed }

@@ -99,6 +99,10 @@ pub fn OnTimeModel.observe(edit self, period: Period, finished: Finished, waits:
   }
 
   if @forecast.headroom > 0.0 and avoidable.count() > 0.0 { @correct(period, avoidable) }
+  if waits.forecast.unit is :worker and finished.dropped > 0.0 and @recent_dropped == 0.0 {
+    @allow_for_no_queue(period)
+  }
+
   if avoidable.missed() > 0.0 { @learn_drop_share(avoidable) }
 
   is_batch = is_caught_batch(period, finished, @forecast.deadline, waits)
@@ -168,6 +172,14 @@ fn OnTimeModel.correct(edit self, period: Period, finished: Finished) {
   kept = 1.0 - max(expected / max(window, variance), 1.0 / longest_memory)
   @missed = @missed * kept + finished.missed()
   @finished = @finished * kept + finished.count()
+}
+
+// The first guess counts on a queue for jobs to wait in. If the first drops leave none, that guess
+// is far too low, and rare misses would take long to show by how much.
+fn OnTimeModel.allow_for_no_queue(edit self, period: Period) {
+  if @periods == 0.0 or period.backlog > F64(period.weight) { return }
+  job = @forecast.fixed_wait
+  @forecast.headroom = max(@forecast.headroom, random_workers(job, @working_rate, deadline: job))
 }
 
 fn OnTimeModel.learn_drop_share(edit self, finished: Finished) {

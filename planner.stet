@@ -529,7 +529,14 @@ fn relax(edit allocation: Allocation, classes: [Standing], rule: Rule) {
   claim allocation.pool.follows(old allocation.pool)
 
   class = demand_of(rule, allocation, classes).class
-  usable = allocation.cost(class, allocation.best_scale(class) * relaxed_slack)
+  var usable = allocation.cost(class, allocation.best_scale(class) * relaxed_slack)
+
+  // A wait leaves out the work that's dropped, though workers could serve it.
+  if rule is :on_time(_) {
+    busy = classes[class].on_time.load().ceil().to_int_clamped(0)
+    usable = max(usable, i128(busy) - allocation.pool.weights[class])
+  }
+
   allocation.spend(class, Int(min(usable, i128(allocation.pool.spare))))
 
   // Any weight that's left would otherwise speed up the side that's already too quick.

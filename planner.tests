@@ -456,6 +456,12 @@ test "no goal, kept or set aside, takes workers that it can't use from a backlog
   expect weights[0] <= 21 and weights[1] <= 21
 }
 
+test "an on-time goal that's set aside gets workers for the jobs that its class is dropping" {
+  on_time_forecast = OnTimeForecast { arrivals: 40.0, price: 1.0, too_long: 0.5 }
+  classes = [Standing { ..working(16.0), on_time: on_time_forecast }, working(16.0, 1e4)]
+  expect plan(100, classes, [on_time(0)]) == Plan { weights: [40, 60], kept: 0, dormant: [] }
+}
+
 test "rounding never decides whether a limit is kept" {
   class = working(16.0, each(0.0, 7.0, 1e4))
   for total in 1..=20 {

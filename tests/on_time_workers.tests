@@ -65,3 +65,16 @@ test "a batch's queueing isn't taken for jobs that are too long" {
   outcome = settled(edit trial, batches, 400.0)
   expect outcome.on_time(0) >= 0.95 and outcome.mostly_set_aside(limits[1..])
 }
+
+test "a pool with no queue gets the workers that it needs to drop little" {
+  var trial = each_trial(within(2s))
+  urgent = Traffic { ..randomly(50.0), deadline: 2s, patience: 0s, batch: each(1, 5) }
+  outcome = settled(edit trial, urgent, 400.0)
+  expect outcome.on_time(0) >= 0.95 and outcome.mostly_set_aside(limits[1..])
+}
+
+test "a pool with no queue soon meets a goal that allows very few drops" {
+  var trial = each_trial(:on_time("urgent", 3s, 998, 1000))
+  urgent = Traffic { ..randomly(100.0), deadline: 3s, patience: 0s }
+  expect settled(edit trial, urgent, 400.0).on_time(0) >= 0.998
+}
