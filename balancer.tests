@@ -478,3 +478,13 @@ test "an on-time goal isn't kept while its class completes nothing" {
   expect tuning.set_aside.has(promptly)
   expect tuning.predicted_on_time[0] is some(part) and part < 0.95
 }
+
+test "a mean wait after many periods without one doesn't set an on-time goal aside" {
+  var balancer = on_time_balancer()
+  _ = balancer.update(1s, urgent_alone(41, 40, 1, 0))
+  _ = balancer.update(1s, urgent_alone(39, 40, 0, 0))
+  (plain, bulk) = (Report { ..report(40, 40, 0), late_count: 1 }, report(0, 0, 0))
+  untimed = Report { ..plain, mean_wait: each(none, some(0s)) }
+  for _ in 0..500 { _ = balancer.update(1s, [untimed, bulk]) }
+  expect balancer.update(1s, [Report { ..plain, mean_wait: 20ms }, bulk]).set_aside.is_empty()
+}

@@ -9,12 +9,15 @@ import ./predictor { Average, Period, Predictor, WeightUnit }
 // class's first weight.
 const untimed_headroom = 0.15
 
-// For workers it starts as at least this many, however short their jobs seem.
-const fewest_workers = 0.1
+// Random traffic is taken to need at least this much, however short its jobs seem.
+const least_headroom = 0.1
 
 // It stays above this part of what random traffic would need, so that after any length of calm, a
 // few periods of misses can bring it back.
 const thinnest_headroom = 0.02
+
+// With shares, it only follows the price while it's under this many times that need.
+const widest_headroom = 20.0
 
 // Misses count for up to this much extra, so that a goal with no margin is met more often than not.
 const caution = 0.25
@@ -41,6 +44,10 @@ const price_gain = 0.03
 
 // A queue that stays this long counts for a quarter of the price, and a longer one for up to all.
 const telling_queue = 8.0
+
+// This many jobs seldom seem quicker by this factor unless the service has changed.
+const telling_jobs = 10.0
+const largest_drift = 3.0
 
 // A mean queue is seldom this many times as long as a report's backlog by chance.
 const hidden_queue = 6.0
@@ -206,6 +213,12 @@ fn OnTimeModel.learn_share_price(edit self, period: Period, waits: Predictor, is
     telling = standing / (standing + telling_queue)
     gain = max(max(1.0 / (@periods + 1.0), price_gain), telling * telling)
     @share_price += gain * (F64(period.weight) * busy / rate - @share_price)
+
+    // Jobs take no longer than they wait, or than the time between them.
+    if period.completions >= telling_jobs {
+      longest_job = min(period.timed_wait else F64.infinity(), 1.0 / rate)
+      @share_price = min(@share_price, largest_drift * F64(period.weight) * longest_job)
+    }
   }
 
   @forecast.price = max(@share_price, if waits.is_stalled() { waits.forecast.price } else { 0.0 })
@@ -229,12 +242,15 @@ fn OnTimeModel.scale_headroom(edit self, period: Period, unit: WeightUnit) {
     :worker => random_workers(@forecast.price, @working_rate, @forecast.deadline)
   })
 
-  if shows_job_time(period, unit) and before > 0.0 {
+  // A price near 0 is no measure of the headroom, and may grow by any factor.
+  is_in_proportion = unit is :worker or @forecast.headroom < widest_headroom * before
+  if shows_job_time(period, unit) and before > 0.0 and is_in_proportion {
     @forecast.headroom *= @forecast.random_headroom / before
   }
 
   if @periods > 0.0 {
-    @forecast.headroom = max(@forecast.headroom, thinnest_headroom * @forecast.random_headroom)
+    least = thinnest_headroom * max(@forecast.random_headroom, least_headroom)
+    @forecast.headroom = max(@forecast.headroom, least)
   }
 }
 
@@ -261,5 +277,5 @@ fn shows_job_time(period: Period, unit: WeightUnit) -> Bool {
 fn random_workers(job: F64, rate: F64, deadline: F64) -> F64 {
   less_likely = 1.0 / (0.6 * (job * rate).sqrt() + 0.1)
   sooner = max(deadline / job - 1.0, 0.0)
-  max(1.0 / (less_likely + sooner), fewest_workers)
+  max(1.0 / (less_likely + sooner), least_headroom)
 }

@@ -21,13 +21,15 @@ type Queue {
 pub type Service {
   // The work that's done in a second.
   pub capacity: F64,
+  // Reports count the items that waited longer than this.
+  pub deadline: Duration? = none,
   scheduler: Scheduler,
   queues: List<Queue>,
   now: F64,
   rng: random.Rng,
 }
 
-data Tally { arrivals: Int = 0, completions: Int = 0, total_wait: F64 = 0.0 }
+data Tally { arrivals: Int = 0, completions: Int = 0, late: Int = 0, total_wait: F64 = 0.0 }
 type Event = end_of_period | arrival(Size) | completion(Size)
 
 // Each class has the mean work that its items need.
@@ -66,6 +68,10 @@ pub fn Service.run(
         arrived = @queues[class].arrival_times.pop_front() else panic("an item was being served")
         @queues[class].work_left = exponential(edit @rng) * @queues[class].mean_cost
         tallies[class].completions += 1
+        if @deadline is some(deadline) and @now - arrived > deadline.float_seconds() {
+          tallies[class].late += 1
+        }
+
         tallies[class].total_wait += @now - arrived
       }
     }
@@ -108,7 +114,7 @@ fn Tally.report(self, backlog: Int) -> Report {
     Duration.from_float_seconds(@total_wait / F64(@completions))
   }
 
-  Report { arrivals: @arrivals, completions: @completions, backlog, mean_wait }
+  Report { arrivals: @arrivals, completions: @completions, backlog, mean_wait, late_count: @late }
 }
 
 fn exponential(edit rng: random.Rng) -> F64 { (1.0 - rng.float()).ln().abs() }

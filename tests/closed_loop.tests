@@ -127,3 +127,31 @@ test "rare urgent work meets its limit amid an overload" {
   var run = trial(each_setting(), promises(300ms))
   expect run.run(300, [0.5, 110.0, 110.0]).wait(0) < 0.3
 }
+
+fn Outcome.on_time(self, class: Size) -> F64 {
+  late = @reports.sum(period => period[class].late_count else 0)
+  1.0 - F64(late) / F64(@reports.sum(period => period[class].completions))
+}
+
+test "under overload, urgent work is on time and the ratio holds" {
+  goals: List<Goal> = [:on_time("urgent", 100ms, 95, 100), :ratio("standard", "bulk", 1, 2)]
+  var run = trial(each_setting(), goals)
+  run.service.deadline = 100ms
+  _ = run.run(60, [40.0, 90.0, 90.0])
+  outcome = run.run(240, [40.0, 90.0, 90.0])
+  expect outcome.on_time(0) >= 0.95 and outcome.ratio().is_near(0.5, 0.03)
+}
+
+test "urgent work stays on time as other work comes and goes" {
+  var run = trial(each_setting(), [:on_time("urgent", 100ms, 95, 100), :limit("bulk", 1s)])
+  run.service.deadline = 100ms
+  var outcome = Outcome {}
+  for round in 0..8 {
+    for (periods, bulk_rate) in [(60, 5.0), (10, 300.0)] {
+      reports = run.run(periods, [40.0, 5.0, bulk_rate]).reports
+      if round >= 2 { outcome.reports += reports }
+    }
+  }
+
+  expect outcome.on_time(0) >= 0.95
+}

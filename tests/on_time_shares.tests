@@ -140,3 +140,10 @@ test "a margin doesn't chase drops that no weight would stop" {
   outcome = trial.run(240, traffic)
   expect outcome.on_time(0) >= 0.95 and outcome.tallies[1].mean_weight >= 500.0
 }
+
+test "weight is given back once a slow service speeds up" {
+  var trial = start([promptly, bulk_limit], each(1..=3))
+  _ = trial.run(100, [Traffic { ..urgent, rate: 2.0, job_seconds: 300.0 }, evenly(200.0)])
+  outcome = settled(trial, [urgent, evenly(200.0)])
+  expect outcome.on_time(0) >= 0.95 and outcome.tallies[1].mean_weight >= 450.0
+}
