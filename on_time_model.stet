@@ -23,8 +23,11 @@ const widest_headroom = 20.0
 const caution = 0.25
 
 // The headroom rests on about this many missed jobs, or periods if that's more.
-const remembered_misses = 30.0
-const remembered_periods = 20.0
+const remembered_misses = 50.0
+const remembered_periods = 40.0
+
+// It takes this many periods of work to tell what's usual for a class.
+const settling_periods = 20.0
 
 // However rare misses are, they're forgotten in about this many periods.
 const longest_memory = 100.0
@@ -79,8 +82,9 @@ pub type OnTimeModel {
   working_rate: F64 = 0.0,
   // This is only used for shares.
   share_price: F64 = 0.0,
-  // This is only used for workers.
+  // These are only used for workers.
   long_jobs: LongJobs = LongJobs(),
+  allows_for_no_queue: Bool = false,
 }
 
 pub fn OnTimeModel.new(deadline: F64, first_weight: Int) -> OnTimeModel {
@@ -93,8 +97,7 @@ pub fn OnTimeModel.usually_missed(self) -> F64? {
   @forecast.too_long + (1.0 - @forecast.too_long) * @missed / @finished
 }
 
-// Whether the class has had enough work to tell what's usual for it.
-pub fn OnTimeModel.is_settled(self) -> Bool { @periods >= remembered_periods }
+pub fn OnTimeModel.is_settled(self) -> Bool { @periods >= settling_periods }
 
 // Takes a period that `waits` has already observed.
 pub fn OnTimeModel.observe(edit self, period: Period, finished: Finished, waits: Predictor) {
@@ -106,10 +109,7 @@ pub fn OnTimeModel.observe(edit self, period: Period, finished: Finished, waits:
   }
 
   if @forecast.headroom > 0.0 and avoidable.count() > 0.0 { @correct(period, avoidable) }
-  if waits.forecast.unit is :worker and finished.dropped > 0.0 and @recent_dropped == 0.0 {
-    @allow_for_no_queue(period)
-  }
-
+  if waits.forecast.unit is :worker and finished.dropped > 0.0 { @allow_for_no_queue(period) }
   if avoidable.missed() > 0.0 { @learn_drop_share(avoidable) }
 
   is_batch = is_caught_batch(period, finished, @forecast.deadline, waits)
@@ -181,10 +181,11 @@ fn OnTimeModel.correct(edit self, period: Period, finished: Finished) {
   @finished = @finished * kept + finished.count()
 }
 
-// The first guess counts on a queue for jobs to wait in. If the first drops leave none, that guess
+// The first guess counts on a queue for jobs to wait in. If drops leave none, that guess
 // is far too low, and rare misses would take long to show by how much.
 fn OnTimeModel.allow_for_no_queue(edit self, period: Period) {
-  if @periods == 0.0 or period.backlog > F64(period.weight) { return }
+  if @allows_for_no_queue or @periods == 0.0 or period.backlog > F64(period.weight) { return }
+  @allows_for_no_queue = true
   job = @forecast.fixed_wait
   @forecast.headroom = max(@forecast.headroom, random_workers(job, @working_rate, deadline: job))
 }

@@ -28,7 +28,10 @@ const slowest_release = 0.8
 const thinnest_margin = 0.95
 
 // The same for an on-time goal. Misses come in clusters, so it takes more to be sure of them.
-const thinnest_on_time_margin = 0.85
+const thinnest_on_time_margin = 0.9
+
+// However little random traffic would need, such a goal may have this part of its margin.
+const least_cut_margin = 0.33
 
 // Such a class leaves enough for less important goals to work off this part of a backlog in a
 // period.
@@ -486,11 +489,11 @@ fn add_limit_margin(
 }
 
 // Some misses may come whatever the weight is, and a margin that chased them would grow without
-// end. So a class that's beating its goal gets no more of one than random traffic would.
+// end. So a class that's beating its goal gets little more of one than random traffic would.
 fn Standing.missed_with_margin(self, goal: OnTime) -> F64 {
   OnTimeForecast { headroom, random_headroom, .. } = @on_time
   is_cut = @is_beating_on_time(goal) and headroom > random_headroom
-  part = if is_cut { random_headroom / headroom } else { 1.0 }
+  part = if is_cut { max(random_headroom / headroom, least_cut_margin) } else { 1.0 }
   @on_time.rarer(goal.missed, 1.0 + (1.0 / margin - 1.0) * part)
 }
 

@@ -150,6 +150,13 @@ test "an on-time goal's margin gives way to a goal that can catch up, unless it'
   expect plan(100, [class, behind(30.0, 1e6)], [on_time(0), loose_limit]).weights[0] == weight
 }
 
+test "a class that's beating its on-time goal gets little more margin than random traffic would" {
+  (random_headroom, weight) = each((90.0, 80), (29.9, 70), (0.0, 67))
+  var class = Standing { ..punctual(60), usually_missed: 0.1 }
+  class.on_time.random_headroom = random_headroom
+  expect plan(100, [class, behind(1000.0, 1e6)], [on_time(0), loose_limit]).weights[0] == weight
+}
+
 test "a class with an on-time goal gives up weight gradually, unless a goal that fits needs it" {
   classes = [Standing { ..punctual(3), last_weight: 50 }, backlogged()]
   expect plan(100, classes, [on_time(0), needs(1, 500)]).weights == [40, 60]
