@@ -132,6 +132,14 @@ pub fn Allocation.reach_exactly(edit self, class: Size, wait: F64) -> Bool {
 pub fn Allocation.raise(edit self, class: Size, weight: Int, most: Int = Int.max_value()) -> Bool {
   proved require class < @aims.size
   claim never panics
+  claim if result { @pool.weights[class] >= weight }
+
+  // With no ties, it's only refused if it has to be, and takes no more than it needs.
+  claim if @has_no_ties() and most >= old @pool.spare {
+    result == (weight <= old @pool.weights[class] + old @pool.spare)
+  }
+
+  claim if @has_no_ties() { @pool.only_raises(old @pool, class, weight) }
 
   held = @pool.weights[class]
   scale = @forecasts[class].wait_at(weight) / @aims[class]

@@ -148,6 +148,9 @@ pub type Balancer {
   claim @weights.size == @classes.size and @weights.sum() == @total
   claim every weight in @weights { weight >= 1 }
   claim stand_for(@rules, @goals, @classes)
+  claim every at, class in @classes {
+    (@punctualities[at] is not none) == has_deadline(class.name, @goals)
+  }
 
 // List the goals from the most important to the least. Each class starts with its minimum and an
 // even share of the rest of `total`. If a class's weight is its number of workers, pass
@@ -168,6 +171,10 @@ pub fn Balancer.new(
 
   claim if succeeds {
     result.total == total and result.classes == classes and result.goals == goals
+  }
+
+  claim if succeeds {
+    every backlog in result.backlogs { backlog == 0 }
   }
 
   claim if succeeds {
@@ -245,8 +252,34 @@ pub fn Balancer.update(edit self, elapsed: Duration, reports: [Report]) -> Tunin
     }
   }
 
-  // If the goals down to the first that's set aside are all limits, no split of the total is
-  // predicted to meet them all.
+  // So does a kept on-time goal.
+  claim if succeeds {
+    every at in 0..@goals.size - result.set_aside.size {
+      if @goals[at] is :on_time(name, _, part, whole)
+          and reports[place_of(name, @classes)].has_work() {
+        @is_enough_on_time(result.weights, name, part, whole)
+      }
+    }
+  }
+
+  // Just the classes with an on-time goal get parts, and a dropped job never counts as on time.
+  claim if succeeds {
+    every at, report in reports {
+      if has_deadline(@classes[at].name, @goals) {
+        identical(result.measured_on_time[at], report.part_on_time(old @backlogs[at]))
+          and result.predicted_on_time[at] is not none
+      } else {
+        result.measured_on_time[at] is none and result.predicted_on_time[at] is none
+      }
+    }
+  }
+
+  claim if succeeds {
+    every at, report in reports { @backlogs[at] == report.backlog }
+  }
+
+  // If there's no ratio down to the first goal that's set aside, no split of the total is predicted
+  // to meet all of those goals.
   claim if succeeds {
     every split: List<Int> {
       if @meets_limits(split, reports, @goals.size - result.set_aside.size + 1) {
@@ -319,7 +352,9 @@ fn Balancer.measured_on_time(self, reports: [Report]) -> List<F64?> {
 
   List.filled_by(reports.size, at => {
     if @punctualities[at] is none { return none }
-    reports[at].finished(@backlogs[at]).part_on_time()
+    report = reports[at]
+    finished = report.completions + report.dropped(@backlogs[at])
+    if finished == 0 { none } else { F64(report.on_time()) / F64(finished) }
   })
 }
 
@@ -369,12 +404,20 @@ fn Report.has_negative(self) -> Bool {
     or (@late_count is some(late) and late < 0)
 }
 
-// Dropped jobs are what the counts leave over. Only a report with no completions may lack a late
-// count here.
+// Only a report with no completions may lack a late count here.
+fn Report.on_time(self) -> i128 { i128(@completions) - (@late_count else 0) }
+
+// Dropped jobs are what the counts leave over.
+fn Report.dropped(self, last_backlog: Int) -> i128 {
+  max(i128(last_backlog) + @arrivals - @completions - @backlog, 0)
+}
+
 fn Report.finished(self, last_backlog: Int) -> Finished {
-  late = @late_count else 0
-  dropped = max(i128(last_backlog) + @arrivals - @completions - @backlog, 0)
-  Finished { on_time: F64(@completions - late), late: F64(late), dropped: F64(dropped) }
+  Finished {
+    on_time: F64(@on_time()),
+    late: F64(@late_count else 0),
+    dropped: F64(@dropped(last_backlog)),
+  }
 }
 
 fn Report.period(self, elapsed: Duration, weight: Int) -> Period {
@@ -447,8 +490,13 @@ fn rule_for(goal: Goal, positions: Map<Text, Size>) -> Rule fails SetupError {
 }
 
 fn deadlines_by_name(goals: [Goal]) -> Map<Text, Duration> fails SetupError {
+  claim succeeds == deadlines_agree(goals)
+  claim if succeeds { are_deadlines(result, goals) }
+
   var deadlines = Map<Text, Duration>()
-  for goal in goals {
+  for at, goal in goals {
+    invariant are_deadlines(deadlines, goals[..at])
+
     :on_time(class, deadline, _, _) = goal else continue
     if deadlines.get_or_insert(class, deadline) != deadline { fail :different_deadlines(class) }
   }

@@ -61,11 +61,6 @@ pub data Finished { on_time: F64, late: F64, dropped: F64 }
 pub fn Finished.missed(self) -> F64 { @late + @dropped }
 pub fn Finished.count(self) -> F64 { @on_time + @missed() }
 
-// This is none if no job finished.
-pub fn Finished.part_on_time(self) -> F64? {
-  if @count() > 0.0 { @on_time / @count() } else { none }
-}
-
 pub type OnTimeModel {
   pub readonly forecast: OnTimeForecast,
   first_weight: F64,

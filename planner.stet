@@ -74,19 +74,20 @@ type Verdict = met | dormant | out_of_reach
 // What a rule asks for, given the aims so far.
 data Demand { class: Size, wait: F64 }
 
-// Whether the rule isn't a limit on a class that has work, or else that class has the weight that
-// it needs.
+// Whether the rule is a ratio, or else its class is idle or has the weight that it needs.
 spec fn is_paid_for(rule: Rule, classes: [Standing], weights: [Int]) -> Bool {
-  if rule is :limit(limit) {
-    classes.get(limit.class) is some(class)
+  match rule {
+    :limit(limit) => classes.get(limit.class) is some(class)
       and weights.get(limit.class) is some(weight)
       and (class.is_idle or class.forecast.is_enough(weight, limit.seconds))
-  } else {
-    true
+    :on_time(goal) => classes.get(goal.class) is some(class)
+      and weights.get(goal.class) is some(weight)
+      and (class.is_idle or class.on_time.is_enough(weight, goal.missed))
+    :ratio(_) => true
   }
 }
 
-// Whether the first `count` rules are all limits, and `split` is enough for those and for the
+// Whether none of the first `count` rules is a ratio, and `split` is enough for those and for the
 // minimums.
 pub spec fn meets_limits(split: [Int], classes: [Standing], rules: [Rule], count: Int) -> Bool {
   split.size == classes.size
@@ -95,10 +96,15 @@ pub spec fn meets_limits(split: [Int], classes: [Standing], rules: [Rule], count
       split[at] >= if class.is_idle { 1 } else { class.minimum }
     }
     and every at in 0..count {
-      rules[at] is :limit(limit)
-        and classes.get(limit.class) is some(class)
-        and split[limit.class] >= class.minimum
-        and class.forecast.is_enough(split[limit.class], limit.seconds)
+      match rules[at] {
+        :limit(limit) => classes.get(limit.class) is some(class)
+          and split[limit.class] >= class.minimum
+          and class.forecast.is_enough(split[limit.class], limit.seconds)
+        :on_time(goal) => classes.get(goal.class) is some(class)
+          and split[goal.class] >= class.minimum
+          and class.on_time.is_enough(split[goal.class], goal.missed)
+        :ratio(_) => false
+      }
     }
 }
 
@@ -226,6 +232,21 @@ fn keep_on_time(edit allocation: Allocation, class: Standing, goal: OnTime) -> V
   proved require goal.class < allocation.aims.size
   claim never panics
   claim allocation.pool.follows(old allocation.pool)
+  claim result is :out_of_reach
+    or class.is_idle
+    or class.on_time.is_enough(allocation.pool.weights[goal.class], goal.missed)
+
+  // It stays within any split that's enough for this goal and the earlier ones.
+  claim every split: List<Int> {
+    if (old allocation).has_no_ties()
+        and is_at_most(old allocation.pool.weights, split)
+        and split[goal.class] >= class.minimum
+        and class.on_time.is_enough(split[goal.class], goal.missed) {
+      allocation.has_no_ties()
+        and is_at_most(allocation.pool.weights, split)
+        and (result is not :out_of_reach or split.sum() > allocation.pool.total)
+    }
+  }
 
   return_minimum(edit allocation, goal.class, class)
   is_reached = class.on_time.whole_weight_for(goal.missed) is some(weight)

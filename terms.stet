@@ -32,6 +32,12 @@ spec fn have_distinct_names(classes: [Class]) -> Bool {
   }
 }
 
+spec fn are_deadlines(deadlines: Map<Text, Duration>, goals: [Goal]) -> Bool {
+  every goal in goals {
+    if goal is :on_time(class, deadline, _, _) { deadlines.get(class) == deadline }
+  } and every name, _ in deadlines { has_deadline(name, goals) }
+}
+
 spec fn Goal.is_well_formed(self, classes: [Class]) -> Bool {
   match self {
     :limit(class, wait) => place_of(class, classes) < classes.size and wait > 0s
@@ -76,8 +82,17 @@ spec fn Balancer.is_enough(self, split: [Int], name: Str, wait: Duration) -> Boo
     and @predictors[at].forecast.is_enough(split[at], wait.float_seconds())
 }
 
-// Whether the first `count` goals are all limits, and the split is enough for them. It also has to
-// give their classes, and any that had work, their minimums.
+// The same for an on-time goal's part.
+spec fn Balancer.is_enough_on_time(self, split: [Int], name: Str, part: Int, whole: Int) -> Bool {
+  at = place_of(name, @classes)
+  at < split.size
+    and at < @punctualities.size
+    and @punctualities[at] is some(punctuality)
+    and punctuality.forecast().is_enough(split[at], missed_part(part, whole))
+}
+
+// Whether none of the first `count` goals is a ratio, and the split is enough for them. It also has
+// to give their classes, and any that had work, their minimums.
 spec fn Balancer.meets_limits(self, split: [Int], reports: [Report], count: Int) -> Bool {
   split.size == @classes.size
     and reports.size == @classes.size
@@ -86,10 +101,21 @@ spec fn Balancer.meets_limits(self, split: [Int], reports: [Report], count: Int)
       split[at] >= if reports[at].has_work() { class.minimum } else { 1 }
     }
     and every at in 0..count {
-      @goals[at] is :limit(name, wait)
-        and @is_enough(split, name, wait)
-        and split[place_of(name, @classes)] >= @classes[place_of(name, @classes)].minimum
+      match @goals[at] {
+        :limit(name, wait) => @is_enough(split, name, wait)
+          and split[place_of(name, @classes)] >= @classes[place_of(name, @classes)].minimum
+        :on_time(name, _, part, whole) => @is_enough_on_time(split, name, part, whole)
+          and split[place_of(name, @classes)] >= @classes[place_of(name, @classes)].minimum
+        :ratio(_, _, _, _) => false
+      }
     }
+}
+
+// The part of a report's completed and dropped jobs that were completed and weren't late.
+spec fn Report.part_on_time(self, last_backlog: Int) -> F64? {
+  dropped = max(last_backlog + @arrivals - @completions - @backlog, 0)
+  if @completions + dropped == 0 { return none }
+  F64(@completions - (@late_count else 0)) / F64(@completions + dropped)
 }
 
 spec fn are_positions(positions: Map<Text, Size>, classes: [Class]) -> Bool {
@@ -134,6 +160,9 @@ proof fn same_limits(balancer: Balancer, reports: [Report], standings: [Standing
     standing.minimum == balancer.classes[at].minimum
       and standing.is_idle != reports[at].has_work()
       and identical(standing.forecast, balancer.predictors[at].forecast)
+      and if balancer.punctualities[at] is some(punctuality) {
+        identical(standing.on_time, punctuality.forecast())
+      }
   }
 
   claim every split: List<Int> {
