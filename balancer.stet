@@ -267,7 +267,8 @@ pub fn Balancer.update(edit self, elapsed: Duration, reports: [Report]) -> Tunin
     every at, report in reports {
       if has_deadline(@classes[at].name, @goals) {
         identical(result.measured_on_time[at], report.part_on_time(old @backlogs[at]))
-          and result.predicted_on_time[at] is not none
+          and result.predicted_on_time[at] is some(part)
+          and 0.0 <= part <= 1.0
       } else {
         result.measured_on_time[at] is none and result.predicted_on_time[at] is none
       }
@@ -360,6 +361,13 @@ fn Balancer.measured_on_time(self, reports: [Report]) -> List<F64?> {
 
 fn Balancer.predicted_on_time(self) -> List<F64?> {
   claim never panics
+  claim result.size == @classes.size and every at, part in result {
+    if part is some(known) {
+      @punctualities[at] is not none and 0.0 <= known <= 1.0
+    } else {
+      @punctualities[at] is none
+    }
+  }
 
   List.filled_by(@weights.size, at => {
     @punctualities[at].map(punctuality => 1.0 - punctuality.forecast().missed_at(@weights[at]))

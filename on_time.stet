@@ -76,6 +76,8 @@ pub fn OnTimeForecast.whole_weight_for(self, missed: F64) -> Int? {
 
 // The inverse of weight_for.
 pub fn OnTimeForecast.missed_at(self, weight: Int) -> F64 {
+  claim 0.0 <= result <= 1.0
+
   bisect(0.0, 1.0, missed => @weight_for(missed) <= F64(weight)).1
 }
 
