@@ -147,3 +147,14 @@ test "weight is given back once a slow service speeds up" {
   outcome = settled(trial, [urgent, evenly(200.0)])
   expect outcome.on_time(0) >= 0.95 and outcome.tallies[1].mean_weight >= 450.0
 }
+
+test "two classes meet their on-time goals, or else the more important one does" {
+  bulk_goal: Goal = :on_time("bulk", 200ms, 95, 100)
+  (rate, fits) = each((90.0, true), (130.0, false))
+  outcome = settled(start([promptly, bulk_goal], each(1..=5)), [
+    urgent,
+    Traffic { ..randomly(rate), deadline: 200ms },
+  ])
+  expect outcome.on_time(0) >= 0.95 and (outcome.on_time(1) >= 0.95) == fits
+  expect outcome.mostly_set_aside(if fits { [] } else { [bulk_goal] })
+}

@@ -78,3 +78,13 @@ test "a pool with no queue soon meets a goal that allows very few drops" {
   urgent = Traffic { ..randomly(100.0), deadline: 3s, patience: 0s }
   expect settled(edit trial, urgent, 400.0).on_time(0) >= 0.998
 }
+
+test "a ratio only slows a class as far as its on-time goal allows" {
+  (deadline, may_queue) = each((3s, true), (800ms, false))
+  classes = ["urgent", "standard", "bulk"].map(name => Class { name, minimum: 5 })
+  goals: List<Goal> = [within(deadline), :ratio("urgent", "standard", 5, 1)]
+  var trial = Trial(Balancer(100, classes, goals, unit: :worker), true, each(1..=3))
+  outcome = settled(edit trial, Traffic { ..randomly(100.0), deadline }, 100.0)
+  expect outcome.on_time(0) >= 0.95
+  expect (outcome.wait(0) > 4.0 * outcome.wait(1)) == may_queue
+}
