@@ -1,7 +1,7 @@
 # Notes
 
 ## Open questions about the spec
-There are none.
+- Should an on-time goal draw weight for drops that no weight would stop, such as canceled jobs? The counts can't tell those from work that's turned away for want of room, and guessing from idle workers set aside goals that could be met. So every drop is taken to be for want of weight, and a class with many such drops can keep workers that it has no use for, against rule 8. A count of canceled jobs in the report would settle it.
 
 ## Rules that must always hold
 1. The weights are whole numbers that add up to the total I chose.
@@ -16,19 +16,19 @@ There are none.
 10. A dropped job never counts as on time.
 11. With no on-time goal, a valid late count changes no answer.
 
-For a pool of workers, rules 6 and 8 need `unit: :worker`, and for batches, rule 6 needs their time in service. Rule 6 is known to fall short in the cases under "After an outage" and "Getting good results" in README.md.
+For a pool of workers, rules 6 and 8 need `unit: :worker`, and for batches, rule 6 needs their time in service. Rule 6 is known to fall short in the cases under "Where it can be missed", "After an outage" and "Getting good results" in README.md.
 
 ## Other rules that a user would notice
 - A wait is a class's mean time in its backlog over one period, including the time in service. It isn't a percentile or a maximum.
 - A minimum is at least 1. It's lent out only if the class had no work at all in the last period, and only to goals. Work that then arrives waits on a small weight until the next report.
-- Weight goes, in this order, to the minimums of classes that have work, the goals that fit, margins on the kept limits, the first goal that's set aside, dormant ratios that may come to hold, idle classes' minimums, and classes whose work is piling up. What's left is divided evenly, as far as the ratios allow.
-- A class has a use for workers until its jobs queue for under 5% of the time that they take. While another class could use them, it gets more only if a kept goal needs them.
+- Weight goes, in this order, to the minimums of classes that have work, the goals that fit, margins on the kept limits and on-time goals, the first goal that's set aside, dormant ratios that may come to hold, idle classes' minimums, and classes whose work is piling up. What's left is divided evenly, as far as the ratios allow.
+- A class has a use for workers until its jobs queue for under 5% of the time that they take. While another class could use them, it gets more only if a kept goal needs them, or for the margin of a kept on-time goal.
 - A margin aims at 75% of the limit, or for workers, 75% of the way from a job's time to the limit. It lets a limited class give up at most a fifth of its weight in a period, apart from workers that it has no use for. It never costs a goal that fits.
 - A margin gives way while its class's mean wait, over about its last 20 periods, is under 95% of the way to its limit. It then leaves what the less important limits, and the first goal that's set aside, need in order to keep up and to work off half of a backlog in a period. It leaves nothing for a goal that, beside those above it, would still be short by over 15% of the total. In such an overload, it only yields to the margins of the other kept limits. Without timings, only periods that averaged at least one item count toward that mean.
 - The first goal that's set aside is relaxed and not dropped. It takes all the weight that's left, so classes that only less important goals name may fall to their minimums. Of workers, it takes only enough to bring its wait within about 15% of a job's time, and then shares the rest with the other classes.
-- An idle class with a limit holds its minimum, and the weight that the limit would need if that fits, at that goal's place in the order. So a less important goal may be set aside for it.
+- An idle class with a limit or an on-time goal holds its minimum, and the weight that the goal would need if that fits, at that goal's place in the order. So a less important goal may be set aside for it.
 - A ratio is an equality, and not an upper bound. It's met by speeding up the slower side, and no class is held below its minimum to slow it down. It may keep work waiting while workers are idle, since that queue grows until the ratio holds.
-- A ratio is dormant while its slower side's jobs take longer than the wait that it asks of them in the next period. Its other side is still left to queue, so that the ratio may come to hold, unless any kept limit would stop that queue short. Even a less important limit does that, since a dormant ratio costs no goal.
+- A ratio is dormant while its slower side's jobs take longer than the wait that it asks of them in the next period. Its other side is still left to queue, so that the ratio may come to hold, unless any kept limit or on-time goal would stop that queue short. Even a less important limit does that, since a dormant ratio costs no goal.
 - Ratios contradict each other if they disagree by any amount. Repeated goals, and loops of ratios that agree, are accepted.
 - A report's counts needn't add up, since work may be dropped. Without timings, a class is taken to be served in order, and dropped work to come first from the period's arrivals, and then from the oldest of the backlog.
 - Dropped work counts against no limit or ratio. So a class with a short queue or quick timeouts can meet its limit on little weight, and drop most of its work.
@@ -39,8 +39,9 @@ For a pool of workers, rules 6 and 8 need `unit: :worker`, and for batches, rule
 - With shares and timings, a class with a short queue is judged by about its last 1,000 items or 20 periods, whichever is less. So a small change in its speed takes that long to be followed, unless it makes the queue grow.
 - If a class stalls, and then drops its whole backlog and ends that period empty, the stall is forgotten. The weight that it drew is free at once.
 - A predicted wait that's too long for a Duration is given as the longest Duration.
-- An on-time goal is met when at least its part of the class's finished jobs, completed or dropped, were completed within the deadline. Dropped jobs are the last backlog, plus arrivals, less completions and the new backlog, or 0 if that's negative. The backlog before the first report counts as 0.
-- An on-time goal needs a deadline above 0, and a part above 0 and below 1. A class's on-time goals all have one deadline, and never contradict its limits or ratios.
-- A class with an on-time goal has to give its late count whenever it completed anything. Any class's late count has to be from 0 to its completions.
-- An on-time goal is kept, set aside, relaxed or dormant as a limit is, holds weight while its class is idle, and stops a ratio from slowing its class. A kept one gets enough to serve work that would otherwise be dropped.
-- With workers, an on-time goal is set aside if too many jobs would be late even with no queue.
+- An on-time goal's margin aims at its part being done within 75% of the deadline, and it gives up at most a fifth of its weight in a period. The margin gives way as a limit's does, while the class's recent misses are those of a part that's done within 90% of the deadline. Such a class also gets only a third of the margin, or as much as random traffic would if that's more.
+- Predicted on-time parts count each miss as up to 1.25, so they're a little pessimistic. Like predicted waits, they're for the end of the next period.
+- An on-time goal stops a ratio from slowing its class as a limit would, at the wait that the goal's weight is predicted to bring.
+- An on-time goal that's set aside takes at least the workers that its arrivals would keep busy, dropped or not, if those are spare.
+- A class whose report is all zeros is idle, and its on-time goals are dormant, even if that report shows its last backlog to have been dropped.
+- For an on-time goal, a spike is forgotten 30 periods later, as an outage is, unless there was another in the last 1,000 periods of work. A spike is a period that misses over a quarter of its jobs, and four times as many as usual, and either completes none or has 40% more arrivals than were expected or completed.

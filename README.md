@@ -1,5 +1,5 @@
 # balancer
-Retunes the service weights of traffic classes so that their mean waits meet limits and ratios. Once a period, you report each class's arrivals, completions and backlog. It predicts the next period's waits, corrects for its earlier errors, and returns the weights to serve by, with any goals that it had to set aside. It reads no clock and does no scheduling, so it suits weighted fair queueing, round robin or, [if you say so](#pools-of-workers), a pool of workers for each class. A wait includes the time in service, and a backlog includes the work in service.
+Retunes the service weights of traffic classes so that their mean waits meet limits and ratios, and [enough of their jobs are on time](#on-time-goals). Once a period, you report each class's arrivals, completions and backlog. It predicts the next period's waits, corrects for its earlier errors, and returns the weights to serve by, with any goals that it had to set aside. It reads no clock and does no scheduling, so it suits weighted fair queueing, round robin or, [if you say so](#pools-of-workers), a pool of workers for each class. A wait includes the time in service, and a backlog includes the work in service.
 
 Add it with `stet add PATH-TO-THIS-FOLDER scope/balancer`.
 
@@ -39,11 +39,42 @@ demo/main.stet takes a simulated service through an overload. Build it with `ste
 | Call | What it does |
 |-|-|
 | `Balancer(total, classes, goals, unit: :share)` | Starts each class at its minimum plus an even share. The optional `unit` says whether a unit of weight is a `:share` or a `:worker`. It fails with a `SetupError`, which for contradictory ratios names the ones at fault. |
-| `update(elapsed, reports)` | Returns a `Tuning`, or fails with a `ReportError` for a negative number, an empty period or the wrong number of reports. |
+| `update(elapsed, reports)` | Returns a `Tuning`, or fails with a `ReportError` for a negative number, an empty period, the wrong number of reports, or a late count that's missing or above the completions. |
 | `Tuning.weights` | The weights for the next period. It assumes that you use them. |
 | `Tuning.set_aside` | The first goal that's predicted not to fit, and every goal below it. Each update decides afresh. |
 | `Tuning.dormant` | Goals with nothing to act on: a class is idle, or a ratio is out of reach but its slower side has next to no backlog, or has jobs that take too long for any number of workers to reach it. They take no other goal down with them. |
 | `Tuning.measured_waits`, `predicted_waits` | The last period's mean waits, and those expected from the new weights. |
+| `Tuning.measured_on_time`, `predicted_on_time` | The same for the part of a class's jobs that are on time, from 0 to 1. Both are none for a class with no on-time goal, and the first is none if no job finished. |
+
+## On-time goals
+A limit is on the mean wait of completed work, so it can be kept while many jobs are late or turned away. **To promise that 95 of every 100 jobs are done within 100 ms, use an on-time goal.** It counts a dropped job as one that wasn't on time.
+
+```stet fragment
+classes = [Class { name: "urgent", minimum: 50 }, Class { name: "bulk", minimum: 50 }]
+var balancer = Balancer(1000, classes, [:on_time("urgent", 100ms, 95, 100), :limit("bulk", 5s)])
+
+tuning = balancer.update(1s, [
+  // Eight of the completed jobs took over 100 ms. Ten more were dropped, as the counts show.
+  Report { arrivals: 100, completions: 80, backlog: 10, late_count: 8 },
+  Report { arrivals: 0, completions: 0, backlog: 0 },
+])
+
+part = tuning.measured_on_time[0]  // 0.8, or 72 of 90
+```
+
+- The deadline has to be above 0, and the part between 0 and 1. A class may have several on-time goals, at different places in the list, but only one deadline.
+- **The class has to give its `late_count` whenever it completed anything.** That's how many of the completed jobs waited longer than the deadline. Mean waits stay optional.
+- **Count work that you turn away as arrivals.** Dropped jobs are the last backlog, plus arrivals, less completions and the new backlog. The backlog before the first report counts as 0.
+- The goal is kept, set aside or dormant as a limit is, with shares or workers. With workers, it's also set aside if too many jobs would be late even with no queue.
+
+### Where it can be missed
+In 2,000 runs of drawn services beside a flood, every goal that a fixed split met with a little room was met over periods 101 to 400. But:
+- **It's met over many periods, and single ones can miss it badly.** Weights follow a period behind, so a sudden rise in the traffic makes jobs late. The balancer also finds the least weight by trying less, so with very even traffic and a tight deadline, most jobs are late in about one period of every few hundred.
+- **It learns from misses, so a high part or a rare class takes long.** At 999/1000 and 40 jobs a second, a few hundred periods may miss the goal by chance. So may 99/100 if jobs come in random bursts, and a rare class's first jobs may be late. Such a class may also hold nearly twice the weight that it needs for hundreds of periods, most of all without mean waits.
+- **A lone spike is forgotten, so the next may be missed too.** If it comes within 1,000 periods of work, it's planned for from then on.
+- **Leave the service some room.** Where two classes' goals needed about 94% of the shares, the less important one was missed in some runs, with as few as 85% on time for 95%. At 88%, both were met in all 20 runs.
+- **It takes every drop to be for want of weight,** and with shares, every late job too. If jobs are canceled or held up elsewhere, and those come to over about 60% of the misses that the goal allows, the class can draw nearly all the weight or workers from the goals below it. Leave such jobs out of the counts if you can.
+- **With batches, give `mean_wait`, and for workers `mean_service_time`.** Without them, a batch that every report catches can draw too much weight if the deadline is near a period.
 
 ## Pools of workers
 **If a class's weight is its number of workers, and each does one job at a time, pass `unit: :worker`.** That goes for threads, processes, connections and the like. The total and the minimums are then numbers of workers too.
@@ -65,7 +96,7 @@ Report { arrivals: 100, completions: 100, backlog: 0, mean_wait: 99ms, mean_serv
 Do leave it out for weighted fair queueing, round robin, or slices of a link or a processor. There it would mistake queueing for time in service, and set aside goals that could be met.
 
 ## After an outage
-An idle class holds the weight that its limit would need, going by its past work. An outage makes that work look slow, so **work that was held up is forgotten 30 periods after the last of it is completed.** The class is then judged by its other work, and gives the weight back to the classes that need it over the next few periods. Work counts as held up if it waited over four times as long as is usual for its class, and either for more than a period or through the end of one in which the class completed nothing. If no usual wait is known yet, the second part is enough. Time alone never ends the hold for other work, however rare it is.
+An idle class holds the weight that its limit or on-time goal would need, going by its past work. An outage makes that work look slow, so **work that was held up is forgotten 30 periods after the last of it is completed.** The class is then judged by its other work, and gives the weight back to the classes that need it over the next few periods. Work counts as held up if it waited over four times as long as is usual for its class, and either for more than a period or through the end of one in which the class completed nothing. If no usual wait is known yet, the second part is enough. Time alone never ends the hold for other work, however rare it is. For an on-time goal, a period that drops several jobs and completes none is forgotten in the same way.
 
 The limit of this rule is that reports can't tell an outage from a slow job:
 - A job that really is that slow is forgotten too, so if the next comes over 30 periods later, it may miss its limit. Give such a class a minimum that's enough for it. If all of a class's jobs are slow, only the first is mistaken.
@@ -77,33 +108,34 @@ The limit of this rule is that reports can't tell an outage from a slow job:
 - **Leave the service some room if traffic is random.** A class aims at 75% of its limit, and goes up to about 95% if less important goals need the weight to keep up or catch up. Where the limits of two busy classes needed 95% of the shares, a limit of 5 s below one of 20 ms was met in all 100 runs. At 97% it was missed in 6, and at 99% in 80. It takes more room if the lower limit is far under a period, or if the upper class completes only a few items in one: misses then began at 85% to 90%.
 - **Choose a period** in which a busy class completes dozens of items, and that's no longer than your tightest limit if you can.
 - **Pass `mean_wait` in a report if you time your work.** Counts alone see a queue only at the ends of a period, so they're noisy for waits much shorter than that. With shares and limits under about a tenth of a period, the weights can swing so far that the less important limits are missed many times over. Counts also miss a batch that comes and goes between reports, and overstate the wait if old work expires.
-- **If a class drops work, give it a minimum that serves what you can't lose.** Dropped work counts against no goal. If most of a class's work expires under weighted fair queueing, it may also take weight in spells from the limits below it.
+- **If a class drops work, give it a minimum that serves what you can't lose.** Dropped work counts against no limit or ratio, though it does against [an on-time goal](#on-time-goals). If most of a class's work expires under weighted fair queueing, it may also take weight in spells from the limits below it.
 - **Give a class whose work comes in batches a minimum that can clear one.** Weights follow a period behind: with a batch every ten periods, a limit was missed by 20% to 30%. With workers, [give its time in service](#pools-of-workers) too. A rare batch may then also take workers in spells from the limits below it.
 - **Under a light load, weighted fair queueing can't hold a ratio,** since classes seldom compete. It may still be listed as kept.
 - **With workers, a ratio may keep work waiting while workers are idle.** It's an equality, so one of 1 to 1,000 can hold work for minutes. A more important limit on that class caps the wait.
 - **Choose a total in the hundreds or more,** if weights are shares. A ratio can be off by what one unit of weight is worth. One worker is worth a lot if the class has few, or if the period is far longer than its waits: a ratio of 0.5 came to about 0.53 with 20 busy workers, and to between 0.6 and 1 with two.
 - **With workers, leave a limit well above a job's time** if job times vary. Otherwise a run of slow jobs sets it aside for a while, with the goals below it.
 
-An update takes about 0.2 ms for 100 classes and 2 ms for 1,000. Classes that are all chained by ratios cost more, by the square of their number: 11 ms for 1,000, and 1 s for 10,000, whose setup needs about 200 MB. With workers, an update takes about 1 ms for 100 classes and 10 ms for 1,000, or 3 s for 10,000 that are all chained.
+An update takes about 0.2 ms for 100 classes and 2 ms for 1,000. Classes that are all chained by ratios cost more, by the square of their number: 11 ms for 1,000, and 1 s for 10,000, whose setup needs about 200 MB. With workers, an update takes about 1 ms for 100 classes and 10 ms for 1,000, or 3 s for 10,000 that are all chained. If every class has an on-time goal, 1,000 take about 12 ms with shares and 45 ms with workers, and 10,000 that are all chained take 6 s.
 
 ## What's proved
 Of a setup:
-- It's accepted exactly if it's well formed and some waits above 0 would satisfy all of its ratios. So ratios that contradict each other are always refused, and those that agree never are. Well formed means that there's at least one class, the names differ, the minimums are at least 1 and fit in the total, and each goal names your classes and has numbers above 0.
+- It's accepted exactly if it's well formed and some waits above 0 would satisfy all of its ratios. So ratios that contradict each other are always refused, and those that agree never are. Well formed means that there's at least one class, the names differ, the minimums are at least 1 and fit in the total, and each goal names your classes and has numbers above 0. Each on-time goal also has a part below 1, and the same deadline as any other for its class.
 - It ends and doesn't panic, unless memory runs out, or the stack does while it multiplies big integers.
 
 Of an update, with shares or workers:
 - It ends and doesn't panic, whatever you report and for however many periods, unless memory runs out.
-- It's refused exactly in the three cases above, and then changes nothing.
+- It's refused exactly in the cases above, and then changes nothing.
 - The weights are whole numbers of at least 1, and add up to the total.
-- A class that reports a backlog, an arrival or a completion gets at least its minimum. If it has a limit that's kept, it also gets the weight that the limit is predicted to need.
+- A class that reports a backlog, an arrival or a completion gets at least its minimum. If it has a limit or an on-time goal that's kept, it also gets the weight that this is predicted to need.
 - The goals that are set aside are always the last ones in your list.
-- If your list begins with some limits, they're all kept whenever a split of the total is predicted to meet them. That split has to give their classes, and those that had work, their minimums, and every other class 1.
+- If your list begins with some limits and on-time goals, they're all kept whenever a split of the total is predicted to meet them. That split has to give their classes, and those that had work, their minimums, and every other class 1.
+- Just the classes with an on-time goal get on-time parts. The measured one is the completions that weren't late, divided by the completed and dropped jobs, so a dropped job never counts as on time. The predicted one is from 0 to 1.
 
-None of that says whether a prediction is right. Working out the weight that a wait needs is only tested.
+None of that says whether a prediction is right. Working out the weight that a wait or an on-time part needs is only tested.
 
 ## What's only tested
 - Where the cut in the goals falls from the first ratio on, and that a kept ratio gets the weights that it's predicted to need. These are compared with a slow model of five classes.
-- Idle classes' loans, what an idle class with a limit holds, and which goals are dormant. These are compared with the same model, and for limits, with every possible split among three classes. Both draw shares and workers, with and without idle classes.
+- Idle classes' loans, what an idle class with a limit or an on-time goal holds, and which goals are dormant. These are compared with the same model, and for those two kinds of goal, with every possible split among three classes. Both draw shares and workers, with and without idle classes.
 - The measuring and predicting of waits, and their correction for earlier errors, for shares and for workers.
 - That real waits come to meet the goals. With shares, this runs against a simulated service with random arrivals, with and without timings, where unused shares are passed on or wasted. Its period is 1 s, and for one overload also 250 ms and 4 s.
 - That a pool's waits come to meet the goals, and that no class keeps workers that it can't use while another's work piles up. These run against simulated workers, with even and random traffic, with and without timings. There are 40 drawn pools with a period of 1 s, with and without times in service, and one fixed pool also has 150 ms and 4 s.
@@ -112,5 +144,8 @@ None of that says whether a prediction is right. Working out the weight that a w
 - That a ratio which no number of workers could reach is dormant, and costs no other goal.
 - That a time in service is taken as the jobs' time with workers, and otherwise has no effect.
 - That a stall is forgotten once its work is dropped, and an outage 30 periods after its work is completed.
+- That real jobs come to be on time, and that the goal leaves the rest of the weight. There are 60 drawn services each for shares and workers, with and without timings, whose work may come in batches, be turned away or expire. Fixed ones cover ratios, several goals, rare work, fair queueing, spikes and pools with no queue, and drawn outages are run too. Job times are exact or exponential in all of them.
+- That with workers, an on-time goal is set aside if too many jobs are too long for it.
+- That a late count changes no answer for a class with no on-time goal.
 - Where the weight goes once the kept goals are paid for.
 - Which ratios a refused setup names, and which error a malformed setup or a bad report gets.
