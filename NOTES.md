@@ -1,26 +1,31 @@
 # Notes
 
 ## Open questions about the spec
-- Should an on-time goal draw weight for drops that no weight would stop, such as canceled jobs? The counts can't tell those from work that's turned away for want of room, and guessing from idle workers set aside goals that could be met. So every drop is taken to be for want of weight, and a class with many such drops can keep workers that it has no use for, against rule 8. A count of canceled jobs in the report would settle it.
+- Should a smaller total leave every class its minimum? Scaling in proportion can take a class below it. Rule 2 outranks that for a class with a backlog, and no class goes to 0. Any other is scaled as the ticket says, even if it had work or hasn't reported yet. So minimums of 10, 5 and 5 that start at a total of 100 get 8, 6 and 6 at 20, until the next update.
+- What if a period has more canceled jobs than arrivals? Taking them off would give a negative count, which is refused as before. README.md says to report 0, so the rest count as dropped.
 
 ## Rules that must always hold
-1. The weights are whole numbers that add up to the total I chose.
-2. A class with a backlog never gets less than its minimum.
+1. The weights are whole numbers that add up to the total I last chose.
+2. A class with a backlog never gets less than its minimum, even from a change of total.
 3. A goal is never set aside while a less important one is kept.
 4. A goal is set aside only when the predictions leave no way to keep it, and the goals that are kept get the weight that they need. A ratio that no number of workers could reach costs no other goal.
 5. Ratio goals that contradict each other are refused at setup, and those that agree never are.
 6. When my service can meet the goals, its measured waits and on-time parts come to meet them, even if the first predictions were wrong or a class has fallen behind.
 7. A report that's refused changes nothing.
-8. No class's work keeps piling up while another class keeps workers, beyond its minimum, that it has no use for.
+8. No class's work keeps piling up while another class keeps workers, beyond its minimum, that it has no use for. This assumes that I take canceled jobs off the arrivals of the period in which they're canceled.
 9. No report causes a panic, whatever time in service or late count it gives.
 10. A dropped job never counts as on time.
 11. With no on-time goal, a valid late count changes no answer.
+12. A change of total forgets nothing that was learned about a class, or its last backlog.
+13. A refused change of total changes nothing, and no change causes a panic.
+14. If I never change the total, I get exactly the answers that I did before it could be changed.
 
 For a pool of workers, rules 6 and 8 need `unit: :worker`, and for batches, rule 6 needs their time in service. Rule 6 is known to fall short in the cases under "Where it can be missed", "After an outage" and "Getting good results" in README.md.
 
 ## Other rules that a user would notice
 - A wait is a class's mean time in its backlog over one period, including the time in service. It isn't a percentile or a maximum.
-- A minimum is at least 1. It's lent out only if the class had no work at all in the last period, and only to goals. Work that then arrives waits on a small weight until the next report.
+- A minimum is at least 1. An update lends it out only if the class had no work at all in the last period, and only to goals. Work that then arrives waits on a small weight until the next report.
+- A change of total scales the current weights in proportion, and looks at no goal. If that would leave a class with a backlog below its minimum, or any class at 0, that class gets just its minimum, or 1. The others pay for it in proportion to what they have above their own such floors.
 - Weight goes, in this order, to the minimums of classes that have work, the goals that fit, margins on the kept limits and on-time goals, the first goal that's set aside, dormant ratios that may come to hold, idle classes' minimums, and classes whose work is piling up. What's left is divided evenly, as far as the ratios allow.
 - A class has a use for workers until its jobs queue for under 5% of the time that they take. While another class could use them, it gets more only if a kept goal needs them, or for the margin of a kept on-time goal.
 - A margin aims at 75% of the limit, or for workers, 75% of the way from a job's time to the limit. It lets a limited class give up at most a fifth of its weight in a period, apart from workers that it has no use for. It never costs a goal that fits.
@@ -31,6 +36,7 @@ For a pool of workers, rules 6 and 8 need `unit: :worker`, and for batches, rule
 - A ratio is dormant while its slower side's jobs take longer than the wait that it asks of them in the next period. Its other side is still left to queue, so that the ratio may come to hold, unless any kept limit or on-time goal would stop that queue short. Even a less important limit does that, since a dormant ratio costs no goal.
 - Ratios contradict each other if they disagree by any amount. Repeated goals, and loops of ratios that agree, are accepted.
 - A report's counts needn't add up, since work may be dropped. Without timings, a class is taken to be served in order, and dropped work to come first from the period's arrivals, and then from the oldest of the backlog.
+- Every drop is taken to be for want of weight, and reports have no count of canceled jobs.
 - Dropped work counts against no limit or ratio. So a class with a short queue or quick timeouts can meet its limit on little weight, and drop most of its work.
 - Predicted waits leave out work that's expected to be dropped. That's as many arrivals as have lately been dropped, and with timings, as much of the backlog as seems to expire.
 - No limit requires timings, even one that's far shorter than the period.
