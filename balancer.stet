@@ -13,6 +13,7 @@ import ./pool { Pool }
 import ./predictor { Period, Predictor }
 import ./punctuality { Punctuality }
 import ./rules { Limit, OnTime, Part, Ratio, Rule, Waits, are_in_ratio }
+import ./scaling { scale }
 
 // A kind of traffic that has its own queue. While it has work, its weight is at least `minimum`.
 pub data Class { name: Text, minimum: Int = 1 }
@@ -322,6 +323,18 @@ pub fn Balancer.update(edit self, elapsed: Duration, reports: [Report]) -> Tunin
     measured_on_time,
     predicted_on_time: @predicted_on_time(),
   }
+}
+
+// Changes the total between two periods, and returns the weights to serve by until the next update.
+// They're the current ones scaled in proportion, except that a class with a backlog keeps its
+// minimum, and any other keeps at least 1. A unit of weight has to be worth what it was.
+pub fn Balancer.change_total(edit self, total: Int) -> List<Int> fails SetupError {
+  check_minimums(total, @classes)
+  floors =
+    List.filled_by(@classes.size, at => if @backlogs[at] > 0 { @classes[at].minimum } else { 1 })
+  @weights = scale(total, @weights, floors)
+  @total = total
+  @weights
 }
 
 fn Balancer.standings(self, reports: [Report]) -> List<Standing> {
