@@ -73,6 +73,8 @@ pub fn Trial.run(edit self, periods: Int, traffic: [Traffic]) -> Outcome {
   outcome
 }
 
+pub fn Trial.change_total(edit self, total: Int) { _ = @balancer.change_total(total) }
+
 fn Trial.serve(edit self, class: Size, weight: Int, traffic: Traffic) -> Report {
   match @unit {
     :worker => @crews[class].run(@period, weight, traffic)

@@ -1,0 +1,49 @@
+// Judges the balancer in simulated services that grow and shrink while it runs.
+
+import balancer { Balancer, Class, Goal }
+import ./crew { Traffic }
+import ./pool_trial { Outcome, Trial }
+
+const limits: List<Goal> = [:limit("urgent", 1s), :limit("standard", 2s), :limit("bulk", 5s)]
+
+// What happens in periods 151 to 300, if the total changes after 100. The work needs 80 workers.
+fn resized_pool(before: Int, after: Int) -> Outcome {
+  classes = ["urgent", "standard", "bulk"].map(name => Class { name, minimum: 5 })
+  traffic = [100.0, 100.0, 200.0].map(rate => Traffic { rate, job_seconds: 0.2, is_random: true })
+  var trial = Trial(Balancer(before, classes, limits, unit: :worker), true, each(1..=5))
+  _ = trial.run(100, traffic)
+  trial.change_total(after)
+  _ = trial.run(50, traffic)
+  trial.run(150, traffic)
+}
+
+test "a pool that grows out of an overload keeps every goal" {
+  outcome = resized_pool(70, 120)
+  expect [0, 1, 2].all(class => outcome.wait(class) < 0.5)
+  expect outcome.mostly_set_aside([])
+}
+
+test "a pool that shrinks into an overload sets aside only the last goal" {
+  outcome = resized_pool(120, 70)
+  expect outcome.wait(0) <= 1.0 and outcome.wait(1) <= 2.0
+  expect outcome.mostly_set_aside(limits[2..])
+}
+
+// A job takes 5 ms with 1,000 shares, whatever the total is.
+const flood = Traffic { rate: 200.0, job_seconds: 5.0 }
+
+fn two_classes() -> List<Class> { ["urgent", "bulk"].map(name => Class { name, minimum: 50 }) }
+
+test "rare work stays on time through changes of total" {
+  goals: List<Goal> = [:on_time("urgent", 20ms, 9, 10), :limit("bulk", 5s)]
+  traffic = [Traffic { ..flood, rate: 1.0 / 30.0, deadline: 20ms }, flood]
+  var trial = Trial(Balancer(1000, two_classes(), goals), each(true, false), 1, unit: :share)
+  _ = trial.run(100, traffic)
+
+  for (total, periods) in [(800, 90), (1100, 110)] {
+    trial.change_total(total)
+    outcome = trial.run(periods, traffic)
+    expect outcome.tallies[0].completions == 3 and outcome.on_time(0) == 1.0
+    expect outcome.tallies[1].mean_weight >= 400.0
+  }
+}
