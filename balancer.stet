@@ -191,7 +191,7 @@ pub fn Balancer.new(
     fail :contradictory_ratios(goals_at(goals, blamed))
   }
 
-  weights = Pool.new(total, classes.map(class => class.minimum)).finish()
+  weights = starting_weights(total, classes)
   predictors = List.filled(classes.size, Predictor(unit))
   punctualities = List.filled_by(classes.size, at => {
     deadlines.get(classes[at].name)
@@ -334,7 +334,15 @@ pub fn Balancer.change_total(edit self, total: Int) -> List<Int> fails SetupErro
     List.filled_by(@classes.size, at => if @backlogs[at] > 0 { @classes[at].minimum } else { 1 })
   @weights = scale(total, @weights, floors)
   @total = total
+  for at, weight in starting_weights(total, @classes) {
+    if edit @punctualities[at] is some(punctuality) { punctuality.set_first_weight(weight) }
+  }
+
   @weights
+}
+
+fn starting_weights(total: Int, classes: [Class]) -> List<Int> {
+  Pool.new(total, classes.map(class => class.minimum)).finish()
 }
 
 fn Balancer.standings(self, reports: [Report]) -> List<Standing> {

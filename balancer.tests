@@ -595,3 +595,18 @@ test "any totals between any valid reports keep the sum and the minimums" (
     for at, one in reports { backlogs[at] = one.backlog }
   }
 }
+
+test "a total that's changed before the first report gets the answers of a setup with that total" {
+  classes = [class("urgent", 50), class("bulk", 50)]
+  goals: List<Goal> = [promptly, :limit("bulk", 5s)]
+  unit = each(WeightUnit.all)
+  var fresh = Balancer(1000, classes, goals, unit)
+  var changed = Balancer(each(100, 100_000), classes, goals, unit)
+  expect changed.change_total(1000) == fresh.weights
+
+  // With no timings, urgent's need starts as a guess.
+  reports = [Report { ..report(40, 40, 0), late_count: 1 }, report(100, 100, 900)]
+  for _ in 0..10 {
+    expect changed.update(1s, reports) == fresh.update(1s, reports)
+  }
+}

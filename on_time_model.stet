@@ -63,6 +63,7 @@ pub fn Finished.count(self) -> F64 { @on_time + @missed() }
 
 pub type OnTimeModel {
   pub readonly forecast: OnTimeForecast,
+  // What setup would give the class at the current total. It's only used for a first guess.
   first_weight: F64,
   arrival_rate: Average = Average(),
   // How many periods have completed any jobs.
@@ -85,6 +86,8 @@ pub type OnTimeModel {
 pub fn OnTimeModel.new(deadline: F64, first_weight: Int) -> OnTimeModel {
   OnTimeModel { forecast: OnTimeForecast { deadline }, first_weight: F64(first_weight) }
 }
+
+pub fn OnTimeModel.set_first_weight(edit self, weight: Int) { @first_weight = F64(weight) }
 
 // The part of its jobs that the class has lately missed, if it has finished any.
 pub fn OnTimeModel.usually_missed(self) -> F64? {

@@ -32,6 +32,11 @@ pub fn Punctuality.new(deadline: F64, first_weight: Int) -> Punctuality {
   Punctuality { model: OnTimeModel(deadline, first_weight) }
 }
 
+pub fn Punctuality.set_first_weight(edit self, weight: Int) {
+  @model.set_first_weight(weight)
+  if edit @setback is some(setback) { setback.spared.set_first_weight(weight) }
+}
+
 pub fn Punctuality.forecast(self) -> OnTimeForecast { @model.forecast }
 
 pub fn Punctuality.usually_missed(self) -> F64? { @model.usually_missed() }
