@@ -26,7 +26,7 @@ For a pool of workers, rules 6 and 8 need `unit: :worker`, and for batches, rule
 - A wait is a class's mean time in its backlog over one period, including the time in service. It isn't a percentile or a maximum.
 - A minimum is at least 1. An update lends it out only if the class had no work at all in the last period, and only to goals. Work that then arrives waits on a small weight until the next report.
 - A change of total scales the current weights in proportion, and looks at no goal. If that would leave a class with a backlog below its minimum, or any class at 0, that class gets just its minimum, or 1. The others pay for it in proportion to what they have above their own such floors.
-- Without timings, the first guess at what an on-time goal needs goes by the total when its class's first jobs finish, and not by the one at setup.
+- Without timings, the first guess at what an on-time goal needs goes by the total when its class's first jobs finish, and not by the one at setup. Until a job is missed or timed, it counts for at most twice the largest guess that a smaller total would give. It's restored if the total grows before jobs have shown that less will do.
 - Weight goes, in this order, to the minimums of classes that have work, the goals that fit, margins on the kept limits and on-time goals, the first goal that's set aside, dormant ratios that may come to hold, idle classes' minimums, and classes whose work is piling up. What's left is divided evenly, as far as the ratios allow.
 - A class has a use for workers until its jobs queue for under 5% of the time that they take. While another class could use them, it gets more only if a kept goal needs them, or for the margin of a kept on-time goal.
 - A margin aims at 75% of the limit, or for workers, 75% of the way from a job's time to the limit. It lets a limited class give up at most a fifth of its weight in a period, apart from workers that it has no use for. It never costs a goal that fits.

@@ -9,6 +9,9 @@ import ./predictor { Average, Period, Predictor, WeightUnit }
 // class's first weight.
 const untimed_headroom = 0.15
 
+// If the total then falls, such a guess only counts for up to this part of the new first weight.
+const widest_guess = 2.0 * untimed_headroom
+
 // Random traffic is taken to need at least this much, however short its jobs seem.
 const least_headroom = 0.1
 
@@ -63,7 +66,7 @@ pub fn Finished.count(self) -> F64 { @on_time + @missed() }
 
 pub type OnTimeModel {
   pub readonly forecast: OnTimeForecast,
-  // What setup would give the class at the current total. It's only used for a first guess.
+  // What setup would give the class at the current total. It's only used for guesses.
   first_weight: F64,
   arrival_rate: Average = Average(),
   // How many periods have completed any jobs.
@@ -76,8 +79,10 @@ pub type OnTimeModel {
   recent_dropped: F64 = 0.0,
   // The arrival rate when jobs were last completed.
   working_rate: F64 = 0.0,
-  // This is only used for shares.
+  // These are only used for shares.
   share_price: F64 = 0.0,
+  // What's left of a guess from the first weight, once jobs have shown that less headroom will do.
+  untimed_guess: F64 = 0.0,
   // These are only used for workers.
   long_jobs: LongJobs = LongJobs(),
   allows_for_no_queue: Bool = false,
@@ -101,6 +106,9 @@ pub fn OnTimeModel.is_settled(self) -> Bool { @periods >= settling_periods }
 pub fn OnTimeModel.observe(edit self, period: Period, finished: Finished, waits: Predictor) {
   proved require period.is_in_range()
 
+  @fit_guess()
+  headroom = @forecast.headroom
+
   var avoidable = finished
   if waits.forecast.unit is :worker and period.completions > 0.0 {
     avoidable.late -= @long_jobs.observe(period, finished.late, @forecast.deadline, waits.forecast)
@@ -120,6 +128,8 @@ pub fn OnTimeModel.observe(edit self, period: Period, finished: Finished, waits:
   if is_batch { @forecast.backlog = 0.0 }
   if period.completions > 0.0 { @working_rate = @arrival_rate.mean }
   @scale_headroom(period, waits.forecast.unit)
+  if @forecast.headroom < headroom { @untimed_guess = min(@untimed_guess, @forecast.headroom) }
+  if shows_job_time(period, waits.forecast.unit) { @untimed_guess = 0.0 }
   if @periods == 0.0 and finished.count() > 0.0 { @guess_headroom(period, waits.forecast.unit) }
   if period.completions > 0.0 { @periods += 1.0 }
 }
@@ -261,10 +271,21 @@ fn OnTimeModel.guess_headroom(edit self, period: Period, unit: WeightUnit) {
     (1.0 - 0.5 / jobs.sqrt()) * @forecast.random_headroom
   } else {
     // The jobs can't have taken longer than the period, so a long deadline calls for less.
-    @first_weight * min(period.seconds / jobs / @forecast.deadline, untimed_headroom)
+    @untimed_guess =
+      @first_weight * min(period.seconds / jobs / @forecast.deadline, untimed_headroom)
+    @untimed_guess
   }
 
   @forecast.headroom = max(@forecast.headroom, guess)
+}
+
+// A guess from a far larger total may ask for more weight than there now is. A rare class would
+// then hold only its minimum, and never show that it needs less. So until a job is missed, the
+// guess follows the total down, and it always follows it back up.
+fn OnTimeModel.fit_guess(edit self) {
+  most = widest_guess * @first_weight
+  if @untimed_guess > most and @missed == 0.0 { @forecast.headroom = min(@forecast.headroom, most) }
+  @forecast.headroom = max(@forecast.headroom, min(@untimed_guess, most))
 }
 
 fn shows_job_time(period: Period, unit: WeightUnit) -> Bool {

@@ -31,13 +31,14 @@ test "a pool that shrinks into an overload sets aside only the last goal" {
 
 // A job takes 5 ms with 1,000 shares, whatever the total is.
 const flood = Traffic { rate: 200.0, job_seconds: 5.0 }
+const rare = Traffic { ..flood, rate: 1.0 / 30.0, deadline: 20ms }
+const rare_goals: List<Goal> = [:on_time("urgent", 20ms, 9, 10), :limit("bulk", 5s)]
 
 fn two_classes() -> List<Class> { ["urgent", "bulk"].map(name => Class { name, minimum: 50 }) }
 
 test "rare work stays on time through changes of total" {
-  goals: List<Goal> = [:on_time("urgent", 20ms, 9, 10), :limit("bulk", 5s)]
-  traffic = [Traffic { ..flood, rate: 1.0 / 30.0, deadline: 20ms }, flood]
-  var trial = Trial(Balancer(1000, two_classes(), goals), each(true, false), 1, unit: :share)
+  traffic = [rare, flood]
+  var trial = Trial(Balancer(1000, two_classes(), rare_goals), each(true, false), 1, unit: :share)
   _ = trial.run(100, traffic)
 
   for (total, periods) in [(800, 90), (1100, 110)] {
@@ -46,4 +47,25 @@ test "rare work stays on time through changes of total" {
     expect outcome.tallies[0].completions == 3 and outcome.on_time(0) == 1.0
     expect outcome.tallies[1].mean_weight >= 400.0
   }
+}
+
+// With no timings, urgent's need starts as a guess from the total. It's really 250.
+fn rare_untimed_work(totals: [Int]) -> Outcome {
+  traffic = [rare, flood]
+  var trial = Trial(Balancer(totals[0], two_classes(), rare_goals), false, 1, unit: :share)
+  for total in totals[1..] {
+    _ = trial.run(100, traffic)
+    trial.change_total(total)
+  }
+
+  trial.run(300, traffic)
+}
+
+test "a guess from a far larger total doesn't cost rare work its goal" {
+  outcome = rare_untimed_work([each(3000, 10_000, 1_000_000), 1000])
+  expect outcome.on_time(0) == 1.0 and outcome.tallies[1].mean_weight >= 400.0
+}
+
+test "nor is a guess lost in a spell at a far smaller total" {
+  expect rare_untimed_work([1000, each(100, 200, 300), 1000]).on_time(0) == 1.0
 }
