@@ -36,8 +36,8 @@ fn draw(seed: Int, unit: WeightUnit, is_timed: Bool) -> Drawn {
   Drawn { traffic, unit, is_timed, period, seed }
 }
 
-// What happens in periods 101 to 400.
-fn Drawn.outcome(self, minimums: [Int; 2], goals: [Goal]) -> Outcome {
+// What happens in periods 101 to 400. Before those, it has 30 at each of the `earlier_totals`.
+fn Drawn.outcome(self, minimums: [Int; 2], goals: [Goal], earlier_totals: [Int] = []) -> Outcome {
   classes = [
     Class { name: "drawn", minimum: minimums[0] },
     Class { name: "flood", minimum: minimums[1] },
@@ -48,21 +48,40 @@ fn Drawn.outcome(self, minimums: [Int; 2], goals: [Goal]) -> Outcome {
   }
 
   var trial = Trial(Balancer(total, classes, goals, @unit), @is_timed, @seed, @period, @unit)
+  for earlier in earlier_totals {
+    trial.change_total(earlier)
+    _ = trial.run(30, [@traffic, flood])
+  }
+
+  trial.change_total(total)
   _ = trial.run(100, [@traffic, flood])
   trial.run(300, [@traffic, flood])
 }
 
 fn Drawn.fixed(self) -> Outcome { @outcome([total / 3, total - total / 3], []) }
 
-test "an on-time goal that a fixed split meets comes to be met, and leaves the rest to a flood" {
-  service = draw(each(0..draw_count), each(WeightUnit.all), each(true, false))
+fn expect_goal_met(service: Drawn, earlier_totals: [Int] = []) {
   deadline = service.traffic.deadline else panic("a deadline was drawn")
 
   // The goal allows a fifth more misses than the fixed split has, and one job in a hundred.
   part = (990.0 - 1200.0 * (1.0 - service.fixed().on_time(0))).to_int_clamped(1)
   flood_limit: Goal = :limit("flood", service.period)
-  outcome = service.outcome([2, 2], [:on_time("drawn", deadline, part, 1000), flood_limit])
+  outcome =
+    service.outcome([2, 2], [:on_time("drawn", deadline, part, 1000), flood_limit], earlier_totals)
   expect outcome.on_time(0) >= F64(part) / 1000.0
   expect outcome.mostly_set_aside([flood_limit])
   expect outcome.tallies[0].mean_weight <= 1.6 * F64(total / 3)
+}
+
+test "an on-time goal that a fixed split meets comes to be met, and leaves the rest to a flood" {
+  expect_goal_met(draw(each(0..draw_count), each(WeightUnit.all), each(true, false)))
+}
+
+test "so it does after the total has gone up and down" {
+  service = draw(each(0..20), each(WeightUnit.all), each(true, false))
+  var rng = random.new(service.seed)
+
+  // These are from a fifth of the last total to five times it.
+  totals = List.filled_by(4, _ => (F64(total) * (25.0).pow(rng.float()) / 5.0).to_int_clamped())
+  expect_goal_met(service, totals)
 }

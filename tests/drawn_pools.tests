@@ -64,14 +64,19 @@ fn Drawn.limits(self) -> List<Goal> {
   })
 }
 
-// What happens once the balancer has had a minute to settle.
-fn Drawn.outcome(self, goals: [Goal]) -> Outcome {
+fn Drawn.traffic(self) -> List<Traffic> { @members.map(member => member.traffic) }
+
+fn Drawn.start(self, goals: [Goal]) -> Trial {
   classes =
     List.filled_by(@members.size, at => Class { name: "{at}", minimum: @members[at].minimum })
-  traffic = @members.map(member => member.traffic)
-  var trial = Trial(Balancer(@total, classes, goals, unit: :worker), @is_timed, @seed)
-  _ = trial.run(60, traffic)
-  trial.run(240, traffic)
+  Trial(Balancer(@total, classes, goals, unit: :worker), @is_timed, @seed)
+}
+
+// What happens once the balancer has had a minute to settle.
+fn Drawn.outcome(self, goals: [Goal]) -> Outcome {
+  var trial = @start(goals)
+  _ = trial.run(60, @traffic())
+  trial.run(240, @traffic())
 }
 
 // Gives the least important class more work than the whole pool could do.
@@ -155,4 +160,19 @@ test "a ratio that no number of workers could reach is dormant, and costs no oth
   for at, set_aside in outcome.set_aside {
     expect outcome.dormant[at].has(ratio) or set_aside.has(goals[quick])
   }
+}
+
+test "the limits come to be met after the pool has grown and shrunk" {
+  pool = each_pool()
+  var trial = pool.start(pool.limits()), rng = random.new(pool.seed)
+  least = max(pool.total / 2, pool.members.sum(member => member.minimum))
+  for _ in 0..6 {
+    trial.change_total(rng.between(least, 3 * pool.total))
+    _ = trial.run(rng.between(1, 10), pool.traffic())
+  }
+
+  trial.change_total(pool.total)
+  _ = trial.run(60, pool.traffic())
+  outcome = trial.run(240, pool.traffic())
+  for at, member in pool.members { expect outcome.wait(at) <= member.limit }
 }
