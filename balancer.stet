@@ -11,9 +11,9 @@ import ./on_time_model { Finished }
 import ./planner { Standing, plan }
 import ./pool { Pool }
 import ./predictor { Period, Predictor }
-import ./punctuality { Punctuality }
+import ./punctuality { Punctuality, knows_the_same }
 import ./rules { Limit, OnTime, Part, Ratio, Rule, Waits, are_in_ratio }
-import ./scaling { scale }
+import ./scaling { is_in_proportion, scale }
 
 // A kind of traffic that has its own queue. While it has work, its weight is at least `minimum`.
 pub data Class { name: Text, minimum: Int = 1 }
@@ -148,6 +148,7 @@ pub type Balancer {
   claim every class in @classes { class.minimum >= 1 }
   claim @weights.size == @classes.size and @weights.sum() == @total
   claim every weight in @weights { weight >= 1 }
+  claim every at, class in @classes { @backlogs[at] <= 0 or @weights[at] >= class.minimum }
   claim stand_for(@rules, @goals, @classes)
   claim every at, class in @classes {
     (@punctualities[at] is not none) == has_deadline(class.name, @goals)
@@ -306,14 +307,13 @@ pub fn Balancer.update(edit self, elapsed: Duration, reports: [Report]) -> Tunin
     if edit @punctualities[at] is some(punctuality) {
       punctuality.observe(period, report.finished(@backlogs[at]), @predictors[at])
     }
-
-    @backlogs[at] = report.backlog
   }
 
   standings = @standings(reports)
   chosen = plan(@total, standings, @rules)
   proof same_limits(self, reports, standings, chosen.kept + 1)
   @weights = chosen.weights
+  @backlogs = reports.map(report => report.backlog)
   Tuning {
     weights: @weights,
     set_aside: @goals[chosen.kept..],
@@ -329,19 +329,67 @@ pub fn Balancer.update(edit self, elapsed: Duration, reports: [Report]) -> Tunin
 // They're the current ones scaled in proportion, except that a class with a backlog keeps its
 // minimum, and any other keeps at least 1. A unit of weight has to be worth what it was.
 pub fn Balancer.change_total(edit self, total: Int) -> List<Int> fails SetupError {
+  claim fails == (@classes.sum(class => class.minimum) > total)
+  claim if fails { fails :minimums_exceed_total and identical(self, old self) }
+  claim never panics
+  claim terminates
+  claim if succeeds {
+    @total == total and @weights == result and result.sum() == total
+  }
+
+  claim if succeeds and total == old @total { result == old @weights }
+
+  // A class with a backlog keeps its minimum.
+  claim if succeeds {
+    every at, class in @classes {
+      result[at] >= if @backlogs[at] > 0 { class.minimum } else { 1 }
+    }
+  }
+
+  // If the exact proportions would leave every class that much, they're only rounded.
+  claim if succeeds and every at, class in @classes {
+    old @weights[at] * total >= old @total * if @backlogs[at] > 0 { class.minimum } else { 1 }
+  } {
+    is_in_proportion(result, total, old @weights)
+  }
+
+  // Nothing that was learned is forgotten.
+  claim identical(self, Balancer {
+    ..old self,
+    total: @total,
+    weights: @weights,
+    punctualities: @punctualities,
+  })
+
+  claim every at, earlier in old @punctualities { knows_the_same(@punctualities[at], earlier) }
+
   check_minimums(total, @classes)
-  floors =
-    List.filled_by(@classes.size, at => if @backlogs[at] > 0 { @classes[at].minimum } else { 1 })
-  @weights = scale(total, @weights, floors)
+  @weights = scale(total, @weights, @floors())
   @total = total
   for at, weight in starting_weights(total, @classes) {
+    invariant @punctualities.size == old @punctualities.size
+      and every class, earlier in old @punctualities {
+        knows_the_same(@punctualities[class], earlier)
+      }
+
     if edit @punctualities[at] is some(punctuality) { punctuality.set_first_weight(weight) }
   }
 
   @weights
 }
 
+// The least that a change of total leaves each class.
+fn Balancer.floors(self) -> List<Int> {
+  claim never panics
+
+  List.filled_by(@classes.size, at => if @backlogs[at] > 0 { @classes[at].minimum } else { 1 })
+}
+
 fn starting_weights(total: Int, classes: [Class]) -> List<Int> {
+  proved require classes.size > 0 and classes.sum(class => class.minimum) <= total
+  proved require every class in classes { class.minimum >= 1 }
+  claim never panics
+
   Pool.new(total, classes.map(class => class.minimum)).finish()
 }
 

@@ -92,6 +92,9 @@ pub fn OnTimeModel.new(deadline: F64, first_weight: Int) -> OnTimeModel {
   OnTimeModel { forecast: OnTimeForecast { deadline }, first_weight: F64(first_weight) }
 }
 
+// All of it but the first weight.
+pub spec fn OnTimeModel.learned(self) -> OnTimeModel { OnTimeModel { ..self, first_weight: 0.0 } }
+
 pub fn OnTimeModel.set_first_weight(edit self, weight: Int) { @first_weight = F64(weight) }
 
 // The part of its jobs that the class has lately missed, if it has finished any.

@@ -32,7 +32,19 @@ pub fn Punctuality.new(deadline: F64, first_weight: Int) -> Punctuality {
   Punctuality { model: OnTimeModel(deadline, first_weight) }
 }
 
+// Whether they differ in nothing but the first weight.
+pub spec fn knows_the_same(one: Punctuality?, other: Punctuality?) -> Bool {
+  identical(one?.learned(), other?.learned())
+}
+
+spec fn Punctuality.learned(self) -> Punctuality {
+  setback = @setback.map(known => Setback { ..known, spared: known.spared.learned() })
+  Punctuality { ..self, model: @model.learned(), setback }
+}
+
 pub fn Punctuality.set_first_weight(edit self, weight: Int) {
+  claim knows_the_same(self, old self)
+
   @model.set_first_weight(weight)
   if edit @setback is some(setback) { setback.spared.set_first_weight(weight) }
 }
