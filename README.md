@@ -40,11 +40,35 @@ demo/main.stet takes a simulated service through an overload. Build it with `ste
 |-|-|
 | `Balancer(total, classes, goals, unit: :share)` | Starts each class at its minimum plus an even share. The optional `unit` says whether a unit of weight is a `:share` or a `:worker`. It fails with a `SetupError`, which for contradictory ratios names the ones at fault. |
 | `update(elapsed, reports)` | Returns a `Tuning`, or fails with a `ReportError` for a negative number, an empty period, the wrong number of reports, or a late count that's missing or above the completions. |
+| `change_total(total)` | [Changes the total](#changing-the-total) between periods, and returns the weights to serve by until the next update. It fails with `:minimums_exceed_total`, as setup would. |
 | `Tuning.weights` | The weights for the next period. It assumes that you use them. |
 | `Tuning.set_aside` | The first goal that's predicted not to fit, and every goal below it. Each update decides afresh. |
 | `Tuning.dormant` | Goals with nothing to act on: a class is idle, or a ratio is out of reach but its slower side has next to no backlog, or has jobs that take too long for any number of workers to reach it. They take no other goal down with them. |
 | `Tuning.measured_waits`, `predicted_waits` | The last period's mean waits, and those expected from the new weights. |
 | `Tuning.measured_on_time`, `predicted_on_time` | The same for the part of a class's jobs that are on time, from 0 to 1. Both are none for a class with no on-time goal, and the first is none if no job finished. |
+
+## Changing the total
+When your service scales up or down, call `change_total` between two periods, as often as you like. The balancer keeps what it has learned, and later updates divide the new total.
+
+```stet fragment
+classes = [
+  Class { name: "urgent", minimum: 10 },
+  Class { name: "standard", minimum: 5 },
+  Class { name: "bulk", minimum: 5 },
+]
+
+var balancer = Balancer(100, classes, [:limit("urgent", 1s)], unit: :worker)  // [37, 32, 31]
+
+// Serve by these until the next update, and report on that period as usual.
+weights = balancer.change_total(150)  // [56, 48, 46]
+```
+
+- **A unit of weight has to be worth what it was,** so twice the total means twice the workers, or twice the speed.
+- The current weights are scaled in proportion and rounded down. The units that are left over go to the largest remainders, and in a tie to the class that's listed first.
+- **A class with a backlog in its last report keeps its minimum,** and any other keeps at least 1. If the proportions would give it less, the other classes make up the difference. A class with no backlog, or no report yet, can be scaled below its minimum until the next update.
+- **The scaled weights look at no goal.** So after a cut, even the most important goal may be missed until the next update.
+- **With shares, a large change can leave a class holding too much.** After a cut to a tenth, a busy class did so for up to about 20 periods, with goals set aside in some, and a rare class for hundreds. After a cut to a hundredth, a rare class's limit was set aside and missed for about 15 of its jobs. With very even traffic, a spell at a total that's too small for an on-time goal left its class with most of the weight for up to 700 periods.
+- **Give `mean_wait` for a rare class with an on-time goal,** if weights are shares. Otherwise its need starts as a guess from the total at its first job, and a few jobs may be late if that total was far smaller than today's.
 
 ## On-time goals
 A limit is on the mean wait of completed work, so it can be kept while many jobs are late or turned away. **To promise that 95 of every 100 jobs are done within 100 ms, use an on-time goal.** It counts a dropped job as one that wasn't on time.
@@ -65,6 +89,7 @@ part = tuning.measured_on_time[0]  // 0.8, or 72 of 90
 - The deadline has to be above 0, and the part between 0 and 1. A class may have several on-time goals, at different places in the list, but only one deadline.
 - **The class has to give its `late_count` whenever it completed anything.** That's how many of the completed jobs waited longer than the deadline. Mean waits stay optional.
 - **Count work that you turn away as arrivals.** Dropped jobs are the last backlog, plus arrivals, less completions and the new backlog. The backlog before the first report counts as 0.
+- **Take canceled jobs off the arrivals of the period in which they're canceled,** even if they arrived earlier. Otherwise they count as dropped. Arrivals can't be negative, so if more were canceled than arrived, report 0, and the rest count as dropped.
 - The goal is kept, set aside or dormant as a limit is, with shares or workers. With workers, it's also set aside if too many jobs would be late even with no queue.
 
 ### Where it can be missed
@@ -73,7 +98,7 @@ In 2,000 runs of drawn services beside a flood, every goal that a fixed split me
 - **It learns from misses, so a high part or a rare class takes long.** At 999/1000 and 40 jobs a second, a few hundred periods may miss the goal by chance. So may 99/100 if jobs come in random bursts, and a rare class's first jobs may be late. Such a class may also hold nearly twice the weight that it needs for hundreds of periods, most of all without mean waits.
 - **A lone spike is forgotten, so the next may be missed too.** If it comes within 1,000 periods of work, it's planned for from then on.
 - **Leave the service some room.** Where two classes' goals needed about 94% of the shares, the less important one was missed in some runs, with as few as 85% on time for 95%. At 88%, both were met in all 20 runs.
-- **It takes every drop to be for want of weight,** and with shares, every late job too. If jobs are canceled or held up elsewhere, and those come to over about 60% of the misses that the goal allows, the class can draw nearly all the weight or workers from the goals below it. Leave such jobs out of the counts if you can.
+- **It takes every drop to be for want of weight,** and with shares, every late job too. If jobs are missed that no weight would save, and those come to over about 60% of the misses that the goal allows, the class can draw nearly all the weight or workers from the goals below it. So take canceled jobs off the arrivals, as above, or it may keep workers that it has no use for. Leave jobs that are held up elsewhere out of the counts if you can.
 - **With batches, give `mean_wait`, and for workers `mean_service_time`.** Without them, a batch that every report catches can draw too much weight if the deadline is near a period.
 
 ## Pools of workers
@@ -115,7 +140,7 @@ The limit of this rule is that reports can't tell an outage from a slow job:
 - **Choose a total in the hundreds or more,** if weights are shares. A ratio can be off by what one unit of weight is worth. One worker is worth a lot if the class has few, or if the period is far longer than its waits: a ratio of 0.5 came to about 0.53 with 20 busy workers, and to between 0.6 and 1 with two.
 - **With workers, leave a limit well above a job's time** if job times vary. Otherwise a run of slow jobs sets it aside for a while, with the goals below it.
 
-An update takes about 0.2 ms for 100 classes and 2 ms for 1,000. Classes that are all chained by ratios cost more, by the square of their number: 11 ms for 1,000, and 1 s for 10,000, whose setup needs about 200 MB. With workers, an update takes about 1 ms for 100 classes and 10 ms for 1,000, or 3 s for 10,000 that are all chained. If every class has an on-time goal, 1,000 take about 12 ms with shares and 45 ms with workers, and 10,000 that are all chained take 6 s.
+An update takes about 0.2 ms for 100 classes and 2 ms for 1,000. Classes that are all chained by ratios cost more, by the square of their number: 11 ms for 1,000, and 1 s for 10,000, whose setup needs about 200 MB. With workers, an update takes about 1 ms for 100 classes and 10 ms for 1,000, or 3 s for 10,000 that are all chained. If every class has an on-time goal, 1,000 take about 12 ms with shares and 45 ms with workers, and 10,000 that are all chained take 6 s. A change of total takes about 1 ms for 10,000 classes.
 
 ## What's proved
 Of a setup:
@@ -130,6 +155,13 @@ Of an update, with shares or workers:
 - The goals that are set aside are always the last ones in your list.
 - If your list begins with some limits and on-time goals, they're all kept whenever a split of the total is predicted to meet them. That split has to give their classes, and those that had work, their minimums, and every other class 1.
 - Just the classes with an on-time goal get on-time parts. The measured one is the completions that weren't late, divided by the completed and dropped jobs, so a dropped job never counts as on time. The predicted one is from 0 to 1.
+
+Of a change of total:
+- It ends and doesn't panic, unless memory runs out.
+- It's refused exactly if the minimums don't fit in the new total, with the error that's named above, and then changes nothing.
+- The weights are at least 1 and add up to the new total, and a class with a backlog gets at least its minimum. The balancer's own total and weights are the new ones.
+- If the exact proportions would give every class that much, each weight is less than one unit from its own. Changing to the current total leaves the weights as they are.
+- It changes nothing else, apart from the starting weights that guesses go by. So it leaves the last backlogs and all that was learned.
 
 None of that says whether a prediction is right. Working out the weight that a wait or an on-time part needs is only tested.
 
@@ -147,5 +179,7 @@ None of that says whether a prediction is right. Working out the weight that a w
 - That real jobs come to be on time, and that the goal leaves the rest of the weight. There are 60 drawn services each for shares and workers, with and without timings, whose work may come in batches, be turned away or expire. Fixed ones cover ratios, several goals, rare work, fair queueing, spikes and pools with no queue, and drawn outages are run too. Job times are exact or exponential in all of them.
 - That with workers, an on-time goal is set aside if too many jobs are too long for it.
 - That a late count changes no answer for a class with no on-time goal.
+- Which classes get the units that a change of total leaves over, which is compared with a slow model, and who pays for a minimum. Also that changing to the current total, or to a multiple and back, changes no later answer.
+- That goals come to be met after changes of total. There are 20 drawn services with an on-time goal each for shares and workers, 40 drawn pools with limits, and fixed ones for overloads and rare work.
 - Where the weight goes once the kept goals are paid for.
 - Which ratios a refused setup names, and which error a malformed setup or a bad report gets.

@@ -75,7 +75,7 @@ SetupError is Shown {
 
 // What happened to one class since the last update.
 pub data Report {
-  // This includes work that was turned away.
+  // This includes work that was turned away. Take off any that was canceled in this period.
   arrivals: Int,
   completions: Int,
   // How many items have arrived and aren't yet completed or dropped.

@@ -504,6 +504,12 @@ test "a change of total scales the current weights, and the next update divides 
   expect balancer.update(1s, List.filled(3, report(100, 100, 10))).weights.sum() == 150
 }
 
+test "the README's example of a change of total" {
+  var balancer = scalable_balancer(:worker)
+  expect balancer.weights == [37, 32, 31]
+  expect balancer.change_total(150) == [56, 48, 46]
+}
+
 test "a change of total is exact, however large the total is" {
   var smaller = scalable_balancer(each(WeightUnit.all))
   var largest = copy smaller
@@ -609,4 +615,12 @@ test "a total that's changed before the first report gets the answers of a setup
   for _ in 0..10 {
     expect changed.update(1s, reports) == fresh.update(1s, reports)
   }
+}
+
+test "a canceled job that's taken off a later period's arrivals isn't counted as dropped" {
+  var balancer = on_time_balancer()
+  _ = balancer.update(1s, urgent_alone(100, 90, 10, 0))
+
+  // Four of that backlog are canceled, and the rest are completed with 100 new jobs.
+  expect balancer.update(1s, urgent_alone(100 - 4, 106, 0, 0)).measured_on_time[0] == 1.0
 }
