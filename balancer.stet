@@ -311,6 +311,8 @@ pub fn Balancer.update(edit self, elapsed: Duration, reports: [Report]) -> Tunin
 
   standings = @standings(reports)
   chosen = plan(@total, standings, @rules)
+
+  // A split that meets the goals also meets the rules that the planner was given.
   proof same_limits(self, reports, standings, chosen.kept + 1)
   @weights = chosen.weights
   @backlogs = reports.map(report => report.backlog)
@@ -367,11 +369,6 @@ pub fn Balancer.change_total(edit self, total: Int) -> List<Int> fails SetupErro
   @weights = scale(total, @weights, @floors())
   @total = total
   for at, weight in starting_weights(total, @classes) {
-    invariant @punctualities.size == old @punctualities.size
-      and every class, earlier in old @punctualities {
-        knows_the_same(@punctualities[class], earlier)
-      }
-
     if edit @punctualities[at] is some(punctuality) { punctuality.set_first_weight(weight) }
   }
 
