@@ -149,21 +149,21 @@ Of a setup:
 
 Of an update, with shares or workers:
 - It ends and doesn't panic, whatever you report and for however many periods, unless memory runs out.
-- It's refused exactly in the cases above, and then changes nothing.
+- It's refused exactly if the period isn't above 0, the number of reports is wrong, a number is negative, or a late count is above the completions or is missing where it's needed. It then changes nothing.
 - The weights are whole numbers of at least 1, and add up to the total.
 - A class that reports a backlog, an arrival or a completion gets at least its minimum. If it has a limit or an on-time goal that's kept, it also gets the weight that this is predicted to need.
 - The goals that are set aside are always the last ones in your list.
-- If your list begins with some limits and on-time goals, they're all kept whenever a split of the total is predicted to meet them. That split has to give their classes, and those that had work, their minimums, and every other class 1.
-- Just the classes with an on-time goal get on-time parts. The measured one is the completions that weren't late, divided by the completed and dropped jobs, so a dropped job never counts as on time. The predicted one is from 0 to 1.
+- The limits and on-time goals at the top of your list, above any ratio, aren't set aside needlessly. If some split of the total is predicted to meet one of them and all those above it, that goal is kept. The split has to give a class its minimum if it had work or has one of those goals, and otherwise at least 1.
+- Only a class with an on-time goal gets `measured_on_time` and `predicted_on_time`. The measured part is the completions that weren't late, divided by the completed and dropped jobs, so a dropped job never counts as on time in it. The predicted part is from 0 to 1.
 
 Of a change of total:
 - It ends and doesn't panic, unless memory runs out.
-- It's refused exactly if the minimums don't fit in the new total, with the error that's named above, and then changes nothing.
-- The weights are at least 1 and add up to the new total, and a class with a backlog gets at least its minimum. The balancer's own total and weights are the new ones.
-- If the exact proportions would give every class that much, each weight is less than one unit from its own. Changing to the current total leaves the weights as they are.
-- It changes nothing else, apart from the starting weights that guesses go by. So it leaves the last backlogs and all that was learned.
+- It's refused exactly if the minimums don't fit in the new total. It then fails with `:minimums_exceed_total`, and changes nothing.
+- The weights are at least 1 and add up to the new total, and a class with a backlog in its last report gets at least its minimum. The balancer's own total and weights are the new ones.
+- Each weight is less than one unit from the old weight scaled exactly, unless exact scaling would take some class below 1, or one with a backlog below its minimum. Changing to the current total leaves the weights as they are.
+- The call leaves the last backlogs and all that was learned as they were. Later updates may fit a first guess at an on-time goal's need to the new total, and that's only tested.
 
-None of that says whether a prediction is right. Working out the weight that a wait or an on-time part needs is only tested.
+**None of that says that a prediction is right, or that a kept goal is really met.** Working out the weight that a goal needs is only tested, and so are the values in `predicted_waits` and `predicted_on_time`. A wrong prediction can set aside a goal that your service could meet, or keep one that it misses.
 
 ## What's only tested
 - Where the cut in the goals falls from the first ratio on, and that a kept ratio gets the weights that it's predicted to need. These are compared with a slow model of five classes.
