@@ -26,6 +26,8 @@ pub data Traffic {
   rejected: F64 = 0.0,
   // Whether reports give the time in service.
   is_service_timed: Bool = false,
+  // The balancer is only told the mean wait in one period of this many.
+  timing_gap: Int = 1,
   // Reports count the jobs that waited longer than this.
   deadline: Duration? = none,
 }

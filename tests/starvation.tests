@@ -1,0 +1,36 @@
+// Runs a quiet class beside a busy one, in services where a fixed split would serve both.
+
+import balancer { Balancer, Class, Goal }
+import ./crew { Traffic }
+import ./pool_trial { Outcome, Trial }
+
+// A job takes 5 ms with 1,000 shares.
+fn evenly(rate: F64) -> Traffic { Traffic { rate, job_seconds: 5.0 } }
+fn randomly(rate: F64) -> Traffic { Traffic { ..evenly(rate), is_random: true } }
+
+fn start(goals: [Goal], seed: Int = 1) -> Trial {
+  classes = ["urgent", "bulk"].map(name => Class { name, minimum: 50 })
+  Trial(Balancer(1000, classes, goals), true, seed, unit: :share)
+}
+
+// What happens in periods 301 to 600.
+fn settled(take trial: Trial, traffic: [Traffic]) -> Outcome {
+  _ = trial.run(300, traffic)
+  trial.run(300, traffic)
+}
+
+test "an on-time goal starves nobody if only some reports give a mean wait" {
+  urgent = Traffic { ..evenly(10.0), start: 10ms, deadline: 100ms, timing_gap: each(2, 5) }
+  trial = start([:on_time("urgent", 100ms, 99, 100), :limit("bulk", 2s)])
+  outcome = settled(trial, [urgent, evenly(80.0)])
+  expect outcome.on_time(0) >= 0.99 and outcome.wait(1) <= 2.0
+  expect outcome.mostly_set_aside([])
+}
+
+test "a limit starves nobody if only some reports give a mean wait" {
+  urgent = Traffic { ..randomly(10.0), timing_gap: each(2, 5) }
+  trial = start([:limit("urgent", 20ms), :limit("bulk", 2s)], each(1..=5))
+  outcome = settled(trial, [urgent, randomly(100.0)])
+  expect outcome.wait(0) <= 0.02 and outcome.wait(1) <= 2.0
+  expect outcome.mostly_set_aside([])
+}
