@@ -106,3 +106,20 @@ test "with workers, a batch's limit is met or else set aside" {
   expect outcome.wait(0) <= 1.01 * limit.float_seconds()
     or outcome.set_aside.all(goals => goals.has(:limit("odd", limit)))
 }
+
+test "the limits are met with batches or expiry, if only some reports give a mean wait" {
+  unit = each(WeightUnit.all)
+  var setting = if each(true, false) { each_batched(unit) } else { each_expiring(unit) }
+  setting.odd.is_service_timed = true
+  setting.odd.timing_gap = 2 + setting.seed % 4
+  setting.expect_limits_met(setting.limit(1.5))
+}
+
+fn each_expiring(unit: WeightUnit) -> Setting {
+  var rng = random.new(each(0..draw_count))
+  var setting = draw(edit rng, unit)
+  setting.odd.rate *= (20.0).pow(rng.float())
+  setting.odd.is_random = rng.chance(0.5)
+  setting.odd.patience = setting.period * rng.between(2, 30) / 10
+  setting
+}
