@@ -18,7 +18,6 @@
 11. With no on-time goal, a valid late count changes no answer.
 12. A change of total forgets nothing that was learned about a class, or its last backlog.
 13. A refused change of total changes nothing, and no change causes a panic.
-14. If I never change the total, I get exactly the answers that I did before it could be changed.
 
 For a pool of workers, rules 6 and 8 need `unit: :worker`, and for batches, rule 6 needs their time in service. Rule 6 is known to fall short in the cases under "Where it can be missed", "After an outage" and "Getting good results" in README.md.
 
@@ -41,6 +40,8 @@ For a pool of workers, rules 6 and 8 need `unit: :worker`, and for batches, rule
 - Dropped work counts against no limit or ratio. So a class with a short queue or quick timeouts can meet its limit on little weight, and drop most of its work.
 - Predicted waits leave out work that's expected to be dropped. That's as many arrivals as have lately been dropped, and with timings, as much of the backlog as seems to expire.
 - No limit requires timings, even one that's far shorter than the period.
+- A mean wait also stands for the next 100 periods that complete jobs and don't give one. Those teach nothing about the class's speed, unless the last mean wait showed a queue of at least 5, and within a factor of 1.5 of the reported backlog. Their backlogs are taken to be off by as much as that one was.
+- When a mean wait follows jobs that were judged by counts alone, what was learned about the class is dropped, and it's learned afresh.
 - Times in service are averaged over about the last 250 jobs, or 12 periods if that's more. One also stands for the next ten periods that complete jobs and don't give one. It's believed even if it's longer than the wait, and a negative one is refused even where it would have no effect.
 - Timings overrule a backlog that the reports keep catching at a high or a low, if the wait is under a period and the backlog is no more than the period's arrivals.
 - With shares and timings, a class with a short queue is judged by about its last 1,000 items or 20 periods, whichever is less. So a small change in its speed takes that long to be followed, unless it makes the queue grow.

@@ -12,6 +12,7 @@ import ./planner { Standing, plan }
 import ./pool { Pool }
 import ./predictor { Period, Predictor }
 import ./punctuality { Punctuality, knows_the_same }
+import ./reader { Reader }
 import ./rules { Limit, OnTime, Part, Ratio, Rule, Waits, are_in_ratio }
 import ./scaling { is_in_proportion, scale }
 
@@ -136,6 +137,7 @@ pub type Balancer {
   // The weights to serve by now, in the order of the classes.
   pub readonly weights: List<Int>,
   rules: List<Rule>,
+  readers: List<Reader>,
   predictors: List<Predictor>,
   // This is none for a class with no on-time goal.
   punctualities: List<Punctuality?>,
@@ -144,6 +146,7 @@ pub type Balancer {
 }
   claim @punctualities.size == @classes.size and @backlogs.size == @classes.size
   claim @rules.size == @goals.size and @predictors.size == @classes.size
+  claim @readers.size == @classes.size
   claim @classes.size > 0 and @classes.sum(class => class.minimum) <= @total
   claim every class in @classes { class.minimum >= 1 }
   claim @weights.size == @classes.size and @weights.sum() == @total
@@ -193,6 +196,7 @@ pub fn Balancer.new(
   }
 
   weights = starting_weights(total, classes)
+  readers = List.filled(classes.size, Reader())
   predictors = List.filled(classes.size, Predictor(unit))
   punctualities = List.filled_by(classes.size, at => {
     deadlines.get(classes[at].name)
@@ -200,7 +204,7 @@ pub fn Balancer.new(
   })
 
   backlogs = List.filled(classes.size, 0)
-  Balancer { total, classes, goals, weights, rules, predictors, punctualities, backlogs }
+  Balancer { total, classes, goals, weights, rules, readers, predictors, punctualities, backlogs }
 }
 
 // Takes a report for each class, in their order, about the `elapsed` time for which the current
@@ -302,7 +306,7 @@ pub fn Balancer.update(edit self, elapsed: Duration, reports: [Report]) -> Tunin
   @check_late_counts(reports)
   measured_on_time = @measured_on_time(reports)
   for at, report in reports {
-    period = report.period(elapsed, @weights[at])
+    period = @readers[at].read(report.period(elapsed, @weights[at]))
     @predictors[at].observe(period)
     if edit @punctualities[at] is some(punctuality) {
       punctuality.observe(period, report.finished(@backlogs[at]), @predictors[at])

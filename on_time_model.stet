@@ -92,6 +92,14 @@ pub fn OnTimeModel.new(deadline: F64, first_weight: Int) -> OnTimeModel {
   OnTimeModel { forecast: OnTimeForecast { deadline }, first_weight: F64(first_weight) }
 }
 
+// A model of the same class that has learned nothing.
+pub fn OnTimeModel.restarted(self) -> OnTimeModel {
+  OnTimeModel {
+    forecast: OnTimeForecast { deadline: @forecast.deadline },
+    first_weight: @first_weight,
+  }
+}
+
 // All of it but the first weight.
 pub spec fn OnTimeModel.learned(self) -> OnTimeModel { OnTimeModel { ..self, first_weight: 0.0 } }
 
@@ -210,7 +218,7 @@ fn OnTimeModel.learn_drop_share(edit self, finished: Finished) {
 // The price for waits follows each period closely, so it drops by half whenever even traffic stops
 // queueing, and to nothing when counts catch no queue. This one holds to what a queue last showed.
 fn OnTimeModel.learn_share_price(edit self, period: Period, waits: Predictor, is_batch: Bool) {
-  if waits.measured_wait is some(measured) {
+  if period.timing is not :skipped and waits.measured_wait is some(measured) {
     wait = if is_batch { 0.0 } else { measured }
     rate = period.completions / period.seconds
     queue = wait * rate

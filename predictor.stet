@@ -14,6 +14,15 @@ pub type WeightUnit =
   // A worker that does one job at a time. More of them shorten the queue, but not the job.
   | worker
 
+// How a period's timing compares with the earlier ones. Counts see a short queue as either nothing
+// or a whole job, so what they teach mustn't be mixed with what timings do.
+pub type Timing =
+  | unchanged
+  // Its work was timed, and the earlier work was only counted.
+  | started
+  // Its work wasn't timed, and recent work was.
+  | skipped
+
 // What happened to a class in one period.
 pub data Period {
   seconds: F64,
@@ -25,7 +34,10 @@ pub data Period {
   timed_wait: F64? = none,
   // The same for its time in service.
   service_time: F64? = none,
+  timing: Timing = :unchanged,
 }
+
+pub fn Period.is_timed(self) -> Bool { @completions > 0.0 and @timed_wait is not none }
 
 pub spec fn Period.is_in_range(self) -> Bool {
   ranges.is_period(@seconds)
@@ -81,6 +93,11 @@ pub const holdup_factor = 4.0
 
 // A holdup is forgotten this many periods after the last of its work is completed.
 pub const holdup_periods = 30
+
+// Counts can stand in for timings if those show a queue this long, and within this factor of the
+// one that was reported.
+const countable_queue = 5.0
+const largest_miscount = 1.5
 
 // Over this many periods, letting a queue grow saves next to no weight.
 pub const long_run = 1e9
@@ -259,6 +276,23 @@ type History {
   claim @weight.seconds == 0.0 or (@weight.mean >= 1e-21 and @completion_rate.seconds >= 1e-7)
   claim 0.0 <= @stalled_seconds <= ranges.longest_time
 
+// The last backlog that came with a timing, and how much work a new item had to wait for.
+type TimedBacklog { reported: F64 = 0.0, to_serve: F64 = 0.0 }
+
+fn TimedBacklog.bears_out_counts(self) -> Bool {
+  (less, more) = (min(@reported, @to_serve), max(@reported, @to_serve))
+  less >= countable_queue and more <= less * largest_miscount
+}
+
+// The same for a later backlog, which is taken to be off by as much.
+fn TimedBacklog.to_serve_of(self, backlog: F64) -> F64 {
+  if backlog < @reported {
+    backlog / @reported * @to_serve
+  } else {
+    backlog - @reported + @to_serve
+  }
+}
+
 // What has been learned about a class.
 type Model {
   forecast: Forecast,
@@ -266,6 +300,7 @@ type Model {
   history: History = History {},
   // The history as it was when work was last completed.
   before_stall: History = History {},
+  timed_backlog: TimedBacklog = TimedBacklog {},
 }
   claim @forecast.is_in_range() and @arrival_rate.mean <= 1e26
 
@@ -310,6 +345,8 @@ pub fn Predictor.observe(edit self, period: Period) {
   claim identical(@forecast.seconds, period.seconds)
 
   var stopwatch = @stopwatch.take() else period.starting_stopwatch()
+  if period.timing is :started { self = Predictor(@forecast.unit) }
+
   opening = stopwatch.backlog
   counted_wait = stopwatch.advance(period.seconds, period.completions, period.backlog)
   @stopwatch = stopwatch
@@ -378,8 +415,14 @@ fn Model.observe(edit self, period: Period, opening: F64, measured_wait: F64?) {
   // so is the guess, or an idle class would hold weight by it for good.
   if @is_stall_dropped(period) { @forget_stall() }
 
-  // Until some work has been seen, the forecast is a placeholder and not a prediction.
-  predicted = if @history.is_empty() { none } else { some(@forecast.wait_at(period.weight)) }
+  if period.timing is :skipped and not @timed_backlog.bears_out_counts() {
+    return @pass_over(period, opening, measured_wait)
+  }
+
+  // Until some work has been seen, the forecast is a placeholder and not a prediction. Between
+  // timings, it isn't judged by the counts.
+  is_judged = not @history.is_empty() and period.timing is not :skipped
+  predicted = if is_judged { some(@forecast.wait_at(period.weight)) } else { none }
 
   if @forecast.unit is :worker {
     @history.job_timer.observe(period, opening, measured_wait)
@@ -402,7 +445,8 @@ fn Model.observe(edit self, period: Period, opening: F64, measured_wait: F64?) {
 
     // By Little's law, the mean queue is the wait times the rate. But that leaves out the work
     // that's still waiting, which may be most of it.
-    @learn_price(period, max(wait * rate, min(opening, period.backlog)))
+    standing = min(min(opening, period.backlog), period.backlog_to_serve(opening))
+    @learn_price(period, max(wait * rate, standing))
     @before_stall = @history
   } else {
     // A single item that has only just arrived says nothing about the service.
@@ -412,6 +456,19 @@ fn Model.observe(edit self, period: Period, opening: F64, measured_wait: F64?) {
       @learn_price(period, queue)
     }
   }
+}
+
+// Takes the traffic of a period and any time in service, but learns nothing from its counted wait,
+// or from a stall that it ends.
+fn Model.pass_over(edit self, period: Period, opening: F64, counted_wait: F64?) {
+  proved require period.is_in_range() and ranges.is_count(opening)
+
+  if @forecast.unit is :worker and period.service_time is not none {
+    @before_stall.job_timer.observe(period, opening, counted_wait)
+  }
+
+  @forget_stall()
+  @forecast_work(period, opening)
 }
 
 // The first report may come from a service that was already running. If so, its backlog is taken to
@@ -429,7 +486,17 @@ fn Model.forecast_work(edit self, period: Period, opening: F64) {
   @arrival_rate.add(period.kept_arrivals(opening) / period.seconds, period.seconds)
   @forecast.seconds = period.seconds
   @forecast.arrivals = @arrival_rate.mean * period.seconds
-  @forecast.work = period.backlog_to_serve(opening) + @forecast.arrivals
+
+  to_serve = if period.timing is :skipped {
+    @timed_backlog.to_serve_of(period.backlog)
+  } else {
+    period.backlog_to_serve(opening)
+  }
+
+  @forecast.work = to_serve + @forecast.arrivals
+  if period.is_timed() {
+    @timed_backlog = TimedBacklog { reported: period.backlog, to_serve }
+  }
 }
 
 fn Period.drops_all_earlier_work(self) -> Bool { @backlog == 0.0 and @completions <= @arrivals }

@@ -58,6 +58,7 @@ pub fn Punctuality.observe(edit self, period: Period, finished: Finished, waits:
   proved require period.is_in_range()
   claim never panics
 
+  if period.timing is :started { self = Punctuality { model: @model.restarted() } }
   @is_set_back = @judge(period, finished, waits)
   if @is_set_back {
     var spared = @setback?.spared else @model

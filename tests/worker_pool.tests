@@ -221,3 +221,14 @@ test "the workers that batches needed go to a backlog once the batches end" {
   _ = fresh.run(60, even)
   expect trial.run(20, even).tallies[0].unused <= fresh.run(20, even).tallies[0].unused + 1.0
 }
+
+test "between mean waits, a pool's counts still show that its jobs have got slower" {
+  quick = Traffic { rate: 100.0, job_seconds: 0.2, timing_gap: 10 }
+  flood = Traffic { rate: 60.0, job_seconds: 2.0 }
+  var trial = Case { goals: limits[..1] }.start()
+  _ = trial.run(103, [quick, flood, flood])
+
+  slower = [Traffic { ..quick, job_seconds: 0.5 }, flood, flood]
+  _ = trial.run(20, slower)
+  expect trial.run(100, slower).wait(0) <= 1.0
+}
