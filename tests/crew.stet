@@ -11,6 +11,8 @@ pub data Traffic {
   job_seconds: F64,
   // Whether arrivals are Poisson and job times exponential. Otherwise both are exact.
   is_random: Bool = false,
+  // Whether job times are exact even so.
+  has_exact_jobs: Bool = false,
   // How many jobs arrive together, and when the first of them do.
   batch: Int = 1,
   start: Duration = 0s,
@@ -24,6 +26,8 @@ pub data Traffic {
   patience: Duration? = none,
   // This part of the arrivals is turned away, however much room there is.
   rejected: F64 = 0.0,
+  // This many more jobs are in the backlog. They use no service, and don't finish.
+  hung: Int = 0,
   // Whether reports give the time in service.
   is_service_timed: Bool = false,
   // The balancer is only told the mean wait in one period of this many.
@@ -42,6 +46,7 @@ pub type Crew {
   pub readonly idle: F64 = 0.0,
   // How many jobs were turned away or expired in the last period.
   pub readonly dropped: Int = 0,
+  hung: Int = 0,
   now: Int = 0,
   next_arrival: Int = 0,
   waiting: Deque<Int> = Deque(),
@@ -61,7 +66,7 @@ pub fn Crew.run(edit self, period: Duration, workers: Int, traffic: Traffic) -> 
     while not traffic.has_outage
         and @started.size < workers
         and @waiting.pop_front() is some(arrived) {
-      ends = @now + @draw(traffic.job_seconds, traffic.is_random)
+      ends = @now + @draw(traffic.job_seconds, traffic.is_random and not traffic.has_exact_jobs)
       @started.push(Job { arrived, began: @now, ends }, ends_sooner)
     }
 
@@ -95,11 +100,13 @@ pub fn Crew.run(edit self, period: Duration, workers: Int, traffic: Traffic) -> 
     }
   }
 
+  arrivals += max(traffic.hung - @hung, 0)
+  @hung = traffic.hung
   @idle = F64(total_idle) / F64(period.micros())
   Report {
     arrivals,
     completions,
-    backlog: @waiting.size + @started.size,
+    backlog: @waiting.size + @started.size + @hung,
     mean_wait: mean(total_wait, completions),
     mean_service_time: if traffic.is_service_timed {
       mean(total_service, completions)

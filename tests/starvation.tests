@@ -34,3 +34,21 @@ test "a limit starves nobody if only some reports give a mean wait" {
   expect outcome.wait(0) <= 0.02 and outcome.wait(1) <= 2.0
   expect outcome.mostly_set_aside([])
 }
+
+test "one hung job in a quiet class starves nobody" {
+  urgent = Traffic {
+    ..evenly(1.0),
+    start: 10ms,
+    is_random: each(false, true),
+    has_exact_jobs: true,
+  }
+
+  var trial = start([:limit("urgent", 100ms), :limit("bulk", 2s)], each(1..=5))
+  _ = trial.run(100, [urgent, evenly(80.0)])
+
+  traffic = [Traffic { ..urgent, hung: 1 }, evenly(80.0)]
+  _ = trial.run(200, traffic)
+  outcome = trial.run(300, traffic)
+  expect outcome.wait(0) <= 0.1 and outcome.wait(1) <= 2.0
+  expect outcome.mostly_set_aside([])
+}
