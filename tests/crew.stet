@@ -30,7 +30,7 @@ pub data Traffic {
   hung: Int = 0,
   // Whether reports give the time in service.
   is_service_timed: Bool = false,
-  // The balancer is only told the mean wait in one period of this many.
+  // The balancer is only told the mean wait in one of this many periods that complete jobs.
   timing_gap: Int = 1,
   // Reports count the jobs that waited longer than this.
   deadline: Duration? = none,
@@ -46,6 +46,8 @@ pub type Crew {
   pub readonly idle: F64 = 0.0,
   // How many jobs were turned away or expired in the last period.
   pub readonly dropped: Int = 0,
+  // How many periods have completed any.
+  pub readonly working_periods: Int = 0,
   hung: Int = 0,
   now: Int = 0,
   next_arrival: Int = 0,
@@ -100,6 +102,7 @@ pub fn Crew.run(edit self, period: Duration, workers: Int, traffic: Traffic) -> 
     }
   }
 
+  if completions > 0 { @working_periods += 1 }
   arrivals += max(traffic.hung - @hung, 0)
   @hung = traffic.hung
   @idle = F64(total_idle) / F64(period.micros())

@@ -77,3 +77,16 @@ test "both goals are met with a mean wait in every report, or in only some" {
   service.quiet.timing_gap = each(1, 2, 5, 10)
   service.expect_goals_met(service.start())
 }
+
+test "both goals are met however many jobs hang, and whenever they do" {
+  var rng = random.new(each(0..draw_count))
+  var service = draw(edit rng, each(WeightUnit.all))
+  service.quiet.timing_gap = each(1, 5)
+  var trial = service.start()
+  for _ in 0..rng.between(1, 3) {
+    _ = trial.run(rng.below(3) * rng.below(50), [service.quiet, service.busy])
+    service.quiet.hung += (300.0).pow(rng.float() * rng.float()).to_int_clamped()
+  }
+
+  service.expect_goals_met(trial)
+}

@@ -11,7 +11,6 @@ pub type Trial {
   period: Duration,
   unit: WeightUnit,
   crews: List<Crew>,
-  periods_run: Int = 0,
 }
 
 pub fn Trial.new(
@@ -49,11 +48,10 @@ pub data Outcome {
 pub fn Trial.run(edit self, periods: Int, traffic: [Traffic]) -> Outcome {
   var outcome = Outcome { tallies: List.filled(@crews.size, Tally {}) }
   for _ in 0..periods {
-    @periods_run += 1
     var reports = List<Report>()
     for at, weight in copy @balancer.weights {
       report = @serve(at, weight, traffic[at])
-      is_timed = @is_timed and @periods_run % traffic[at].timing_gap == 0
+      is_timed = @is_timed and @crews[at].working_periods % traffic[at].timing_gap == 0
       reports.push(if is_timed { report } else { Report { ..report, mean_wait: none } })
 
       edit tally = outcome.tallies[at]
