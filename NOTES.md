@@ -41,6 +41,7 @@ For a pool of workers, rules 6 and 8 need `unit: :worker`, and for batches, rule
 - Predicted waits leave out work that's expected to be dropped. That's as many arrivals as have lately been dropped, and with timings, as much of the backlog as seems to expire.
 - No limit requires timings, even one that's far shorter than the period.
 - A mean wait also stands for the next 100 periods that complete jobs and don't give one. Those teach nothing about the class's speed, unless the last mean wait showed a queue of at least 5, and within a factor of 1.5 of the reported backlog. Their backlogs are taken to be off by as much as that one was.
+- Hung jobs are left out of a class's backlog in every prediction, as if they'd been dropped, but they count against no on-time goal. A backlog isn't found to be hung in a period that drops work. With workers, hung jobs are taken to hold none.
 - When a mean wait follows jobs that were judged by counts alone, what was learned about the class is dropped, and it's learned afresh.
 - Times in service are averaged over about the last 250 jobs, or 12 periods if that's more. One also stands for the next ten periods that complete jobs and don't give one. It's believed even if it's longer than the wait, and a negative one is refused even where it would have no effect.
 - Timings overrule a backlog that the reports keep catching at a high or a low, if the wait is under a period and the backlog is no more than the period's arrivals.

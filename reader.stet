@@ -1,6 +1,7 @@
 // Reads each period of one class in the light of the earlier ones, before anything is learned from
 // it. Taken by itself, a report can make a class look far slower or quicker than it is.
 
+import ./hung_jobs { HungJobs }
 import ./predictor { Period, Timing }
 
 // A mean wait also stands for this many later periods that complete jobs without one.
@@ -11,6 +12,7 @@ pub type Reader {
   timing_left: Int = 0,
   // Whether the last completed jobs were judged by counts alone.
   is_counting: Bool = false,
+  hung_jobs: HungJobs = HungJobs(),
 }
 
 pub fn Reader.new() -> Reader { Reader {} }
@@ -20,7 +22,11 @@ pub fn Reader.read(edit self, reported: Period) -> Period {
   claim never panics
   claim result.is_in_range() and identical(result.seconds, reported.seconds)
 
-  Period { ..reported, timing: @timing_of(reported) }
+  timing = @timing_of(reported)
+
+  // Only timings would show that jobs are no longer being overtaken.
+  if @is_counting { @hung_jobs = HungJobs() }
+  Period { ..reported, timing, backlog: @hung_jobs.observe(reported) }
 }
 
 fn Reader.timing_of(edit self, period: Period) -> Timing {

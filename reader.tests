@@ -25,3 +25,38 @@ test "timings only start over after jobs that were judged by counts alone" {
   expect last_of([timed] + List.filled(100, counted) + [timed]).timing == :unchanged
   expect last_of([timed] + List.filled(101, counted) + [timed]).timing == :started
 }
+
+// A period in which one more job is done in `wait`, while this backlog stays.
+fn beside(backlog: F64, wait: F64) -> Period { period(1.0, 1.0, backlog, wait) }
+
+fn stuck(backlog: F64) -> Period { period(0.0, 0.0, backlog) }
+
+const two_arrive = period(2.0, 0.0, 2.0)
+
+test "a backlog is hung if it has stood over four times as long as newer jobs wait" {
+  expect last_of([two_arrive, beside(2.0, 0.24)]).backlog == 0.0
+  expect last_of([two_arrive, beside(2.0, 0.26)]).backlog == 2.0
+  expect last_of([two_arrive, stuck(2.0), beside(2.0, 0.49)]).backlog == 0.0
+  expect last_of([two_arrive, stuck(2.0), beside(2.0, 0.51)]).backlog == 2.0
+}
+
+test "a backlog isn't hung if it's new, or the waits account for a quarter of it" {
+  expect last_of([timed, period(3.0, 1.0, 2.0, 0.01)]).backlog == 2.0
+  expect last_of([two_arrive, period(10.0, 10.0, 2.0, 0.049)]).backlog == 0.0
+  expect last_of([two_arrive, period(10.0, 10.0, 2.0, 0.051)]).backlog == 2.0
+}
+
+test "nor is it without a timed job, or while work is dropped" {
+  last = each(stuck(2.0), period(1.0, 1.0, 2.0), period(2.0, 1.0, 2.0, 0.01))
+  expect last_of([timed, two_arrive, last]).backlog == 2.0
+}
+
+test "hung jobs are left out until they go, a wait is long or timings stop" {
+  hung = [two_arrive, beside(2.0, 0.01)]
+  expect last_of(hung + List.filled(500, stuck(2.0)) + [period(3.0, 0.0, 5.0)]).backlog == 3.0
+  expect last_of(hung + [stuck(0.0), two_arrive]).backlog == 2.0
+  expect last_of(hung + [beside(2.0, 0.9)]).backlog == 0.0
+  expect last_of(hung + [beside(2.0, 1.0)]).backlog == 2.0
+  expect last_of(hung + List.filled(100, period(1.0, 1.0, 2.0))).backlog == 0.0
+  expect last_of(hung + List.filled(101, period(1.0, 1.0, 2.0))).backlog == 2.0
+}
