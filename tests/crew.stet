@@ -26,6 +26,8 @@ pub data Traffic {
   patience: Duration? = none,
   // This part of the arrivals is turned away, however much room there is.
   rejected: F64 = 0.0,
+  // Whether a new job time also applies to what's left of the jobs in service.
+  changes_speed: Bool = false,
   // This many more jobs are in the backlog. They use no service, and don't finish.
   hung: Int = 0,
   // Whether reports give the time in service.
@@ -49,6 +51,7 @@ pub type Crew {
   // How many periods have completed any.
   pub readonly working_periods: Int = 0,
   hung: Int = 0,
+  job_seconds: F64 = 0.0,
   now: Int = 0,
   next_arrival: Int = 0,
   waiting: Deque<Int> = Deque(),
@@ -60,6 +63,8 @@ pub fn Crew.new(seed: Int) -> Crew { Crew { rng: random.new(seed) } }
 
 pub fn Crew.run(edit self, period: Duration, workers: Int, traffic: Traffic) -> Report {
   if @now == 0 { @next_arrival = traffic.start.micros() }
+  if traffic.changes_speed { @stretch_jobs(traffic.job_seconds / @job_seconds) }
+  @job_seconds = traffic.job_seconds
   end = @now + period.micros()
   @dropped = 0
   var arrivals = 0, completions = 0, late = 0, total_wait = 0, total_service = 0, total_idle = 0
@@ -122,6 +127,14 @@ pub fn Crew.run(edit self, period: Duration, workers: Int, traffic: Traffic) -> 
 
 fn mean(total_micros: Int, count: Int) -> Duration? {
   if count == 0 { none } else { total_micros / count * 1us }
+}
+
+fn Crew.stretch_jobs(edit self, factor: F64) {
+  jobs = replace(edit @started, Heap())
+  for job in jobs.unordered() {
+    ends = @now + @draw(F64(job.ends - @now) / 1e6 * factor, is_random: false)
+    @started.push(Job { ..job, ends }, ends_sooner)
+  }
 }
 
 fn Crew.drop_older_than(edit self, age: Duration) {

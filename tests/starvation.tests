@@ -8,8 +8,8 @@ import ./pool_trial { Outcome, Trial }
 fn evenly(rate: F64) -> Traffic { Traffic { rate, job_seconds: 5.0 } }
 fn randomly(rate: F64) -> Traffic { Traffic { ..evenly(rate), is_random: true } }
 
-fn start(goals: [Goal], seed: Int = 1) -> Trial {
-  classes = ["urgent", "bulk"].map(name => Class { name, minimum: 50 })
+fn start(goals: [Goal], seed: Int = 1, minimum: Int = 50) -> Trial {
+  classes = ["urgent", "bulk"].map(name => Class { name, minimum })
   Trial(Balancer(1000, classes, goals), true, seed, unit: :share)
 }
 
@@ -50,5 +50,27 @@ test "one hung job in a quiet class starves nobody" {
   _ = trial.run(200, traffic)
   outcome = trial.run(300, traffic)
   expect outcome.wait(0) <= 0.1 and outcome.wait(1) <= 2.0
+  expect outcome.mostly_set_aside([])
+}
+
+test "both limits come to be met after a short outage or cut" {
+  traffic = each(
+    [Traffic { ..evenly(0.5), start: 900ms }, evenly(60.0)],
+    [Traffic { ..evenly(0.5), start: 500ms }, evenly(60.0)].map(one => Traffic {
+      ..one,
+      changes_speed: true,
+    }),
+  )
+
+  var trial = start([:limit("urgent", 50ms), :limit("bulk", 1s)], minimum: 1)
+  _ = trial.run(100, traffic)
+  has_outage = each(true, false)
+  if not has_outage { trial.change_total(100) }
+  _ = trial.run(10, traffic.map(one => Traffic { ..one, has_outage }))
+  trial.change_total(1000)
+  _ = trial.run(190, traffic)
+
+  outcome = trial.run(300, traffic)
+  expect outcome.wait(0) <= 0.05 and outcome.wait(1) <= 1.0
   expect outcome.mostly_set_aside([])
 }
