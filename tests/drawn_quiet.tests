@@ -90,3 +90,22 @@ test "both goals are met however many jobs hang, and whenever they do" {
 
   service.expect_goals_met(trial)
 }
+
+test "both goals come to be met after an outage or a cut, even one at the start" {
+  var rng = random.new(each(0..draw_count))
+  var service = draw(edit rng, each(WeightUnit.all))
+
+  // An idle class may be left with its minimum, so this one is idle between most of its jobs.
+  service.quiet.rate = 1.0 / (1.0 + 3.0 * rng.float()) / service.period.float_seconds()
+  service.quiet.changes_speed = rng.chance(0.5)
+  service.quiet.has_exact_jobs = rng.chance(0.7)
+  traffic = [service.quiet, service.busy]
+  var trial = service.start()
+  _ = trial.run(each(0, 100), traffic)
+
+  has_outage = each(true, false)
+  if not has_outage { trial.change_total(service.total / rng.between(4, 10)) }
+  _ = trial.run(rng.between(3, 40), traffic.map(one => Traffic { ..one, has_outage }))
+  trial.change_total(service.total)
+  service.expect_goals_met(trial)
+}
