@@ -42,6 +42,7 @@ For a pool of workers, rules 6 and 8 need `unit: :worker`, and for batches, rule
 - No limit requires timings, even one that's far shorter than the period.
 - A mean wait also stands for the next 100 periods that complete jobs and don't give one. Those teach nothing about the class's speed, unless the last mean wait showed a queue of at least 5, and within a factor of 1.5 of the reported backlog. Their backlogs are taken to be off by as much as that one was.
 - Hung jobs are left out of a class's backlog in every prediction, as if they'd been dropped, but they count against no on-time goal. A backlog isn't found to be hung in a period that drops work. With workers, hung jobs are taken to hold none.
+- With shares, an idle class's next job is taken to run at the weight at which it began, or any lower one since. For 20 periods of work after being idle, a class's speed is judged by the weight that it had while it was busy, if that's below its mean weight.
 - When a mean wait follows jobs that were judged by counts alone, what was learned about the class is dropped, and it's learned afresh.
 - Times in service are averaged over about the last 250 jobs, or 12 periods if that's more. One also stands for the next ten periods that complete jobs and don't give one. It's believed even if it's longer than the wait, and a negative one is refused even where it would have no effect.
 - Timings overrule a backlog that the reports keep catching at a high or a low, if the wait is under a period and the backlog is no more than the period's arrivals.
@@ -54,3 +55,4 @@ For a pool of workers, rules 6 and 8 need `unit: :worker`, and for batches, rule
 - An on-time goal that's set aside takes at least the workers that its arrivals would keep busy, dropped or not, if those are spare.
 - A class whose report is all zeros is idle, and its on-time goals are dormant, even if that report shows its last backlog to have been dropped.
 - For an on-time goal, a spike is forgotten 30 periods later, as an outage is, unless there was another in the last 1,000 periods of work. A spike is a period that misses over a quarter of its jobs, and four times as many as usual, and either completes none or has 40% more arrivals than were expected or completed.
+- With shares, so is a period that misses every job, at a weight that was predicted to miss over half of them and more than the class's goals allow. If the class was lately idle, such a period doesn't put off the forgetting of an earlier one.

@@ -196,11 +196,12 @@ pub fn Balancer.new(
   }
 
   weights = starting_weights(total, classes)
-  readers = List.filled(classes.size, Reader())
+  readers = List.filled(classes.size, Reader(unit))
   predictors = List.filled(classes.size, Predictor(unit))
+  allowed = most_missed(classes.size, rules)
   punctualities = List.filled_by(classes.size, at => {
     deadlines.get(classes[at].name)
-      .map(deadline => Punctuality(deadline.float_seconds(), weights[at]))
+      .map(deadline => Punctuality(deadline.float_seconds(), allowed[at], weights[at]))
   })
 
   backlogs = List.filled(classes.size, 0)
@@ -580,6 +581,20 @@ fn deadlines_by_name(goals: [Goal]) -> Map<Text, Duration> fails SetupError {
   }
 
   deadlines
+}
+
+// For each class, the largest part of its jobs that any on-time goal allows it to miss.
+fn most_missed(class_count: Size, rules: [Rule]) -> List<F64> {
+  proved require every rule in rules { rule.is_about(class_count) }
+  claim never panics
+  claim result.size == class_count
+
+  var parts = List.filled(class_count, 0.0)
+  for rule in rules {
+    if rule is :on_time(goal) { parts[goal.class] = max(parts[goal.class], goal.missed) }
+  }
+
+  parts
 }
 
 fn position_of(name: Str, positions: Map<Text, Size>) -> Size fails SetupError {

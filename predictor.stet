@@ -35,7 +35,11 @@ pub data Period {
   // The same for its time in service.
   service_time: F64? = none,
   timing: Timing = :unchanged,
+  // Whether one of the last few periods had no work.
+  was_lately_idle: Bool = false,
 }
+
+pub fn Period.is_idle(self) -> Bool { @arrivals == 0.0 and @completions == 0.0 and @backlog == 0.0 }
 
 pub fn Period.is_timed(self) -> Bool { @completions > 0.0 and @timed_wait is not none }
 
@@ -263,6 +267,8 @@ fn WaitTally.mean(self) -> F64? {
 type History {
   completion_rate: Average = Average {},
   weight: Average = Average {},
+  // The same, with each period counting for as long as the class was busy in it.
+  busy_weight: Average = Average {},
   queue: Average = Average {},
   waits: WaitTally = WaitTally {},
   // How long work has been waiting with none of it completed.
@@ -626,8 +632,9 @@ fn History.add(edit self, period: Period, queue: F64) {
   @queue.mean = min(@queue.mean, longest_remembered_queue * (queue + 1.0))
   @queue.add(queue, period.seconds)
   @weight.add(F64(period.weight), period.seconds)
+  @busy_weight.add(F64(period.weight), period.seconds * busy_share(queue))
   @completion_rate.add(period.completions / period.seconds, period.seconds)
-  @share_price.add(@recent_share_price(), period, queue)
+  @share_price.add(@recent_share_price(period.was_lately_idle), period, queue)
 }
 
 fn History.price(self, unit: WeightUnit) -> F64 {
@@ -640,15 +647,22 @@ fn History.price(self, unit: WeightUnit) -> F64 {
   }
 }
 
-fn History.recent_share_price(self) -> F64 {
+fn History.recent_share_price(self, was_lately_idle: Bool) -> F64 {
   proved require @weight.mean >= 1e-21 and @completion_rate.seconds >= 1e-7
   claim ranges.is_price(result)
 
   // A stalled class is taken to be halfway through one item, which keeps its price finite.
   slowest_rate = 0.5 / (@stalled_seconds + @completion_rate.seconds)
-  length = max(@queue.mean, shortest_queue)
-  busy_share = length / (length + 1.0)
   rate = max(@completion_rate.mean, slowest_rate)
-  proof price_is_in_range(@weight.mean, length, rate)
-  @weight.mean * busy_share / rate
+
+  // A class may hold next to nothing while it's idle, and everything once it has work. A queue that
+  // formed at the one weight mustn't be put down to the other.
+  weight = if was_lately_idle { min(@weight.mean, @busy_weight.mean) } else { @weight.mean }
+  weight * busy_share(@queue.mean) / rate
+}
+
+// The part of the time for which one server is busy, if this is its mean queue.
+fn busy_share(queue: F64) -> F64 {
+  length = max(queue, shortest_queue)
+  length / (length + 1.0)
 }

@@ -19,7 +19,12 @@ const calm_periods = 1000
 
 type Setback { spared: OnTimeModel, periods_left: Int }
 
+// A weight is hopeless if it's predicted to miss over this part of the jobs, even with no queue.
+const hopeless_part = 0.5
+
 pub type Punctuality {
+  // The part of its jobs that the class's loosest goal allows it to miss.
+  allowed: F64,
   model: OnTimeModel,
   setback: Setback? = none,
   // Whether the last period was part of the setback.
@@ -28,8 +33,8 @@ pub type Punctuality {
   calm_needed: Int = 0,
 }
 
-pub fn Punctuality.new(deadline: F64, first_weight: Int) -> Punctuality {
-  Punctuality { model: OnTimeModel(deadline, first_weight) }
+pub fn Punctuality.new(deadline: F64, allowed: F64, first_weight: Int) -> Punctuality {
+  Punctuality { allowed, model: OnTimeModel(deadline, first_weight) }
 }
 
 // Whether they differ in nothing but the first weight.
@@ -58,12 +63,20 @@ pub fn Punctuality.observe(edit self, period: Period, finished: Finished, waits:
   proved require period.is_in_range()
   claim never panics
 
-  if period.timing is :started { self = Punctuality { model: @model.restarted() } }
-  @is_set_back = @judge(period, finished, waits)
+  if period.timing is :started {
+    self = Punctuality { allowed: @allowed, model: @model.restarted() }
+  }
+
+  is_hopeless = waits.forecast.unit is :share and @is_hopeless(period, finished)
+  @is_set_back = @judge(period, finished, waits) or is_hopeless
   if @is_set_back {
     var spared = @setback?.spared else @model
     spared.forecast_work(period, waits)
-    @setback = Setback { spared, periods_left: holdup_periods }
+
+    // An idle class is left with its minimum if its goal seems not to fit. So the setback itself
+    // may be why its jobs are missed, and that mustn't prolong it.
+    running = if is_hopeless and period.was_lately_idle { @setback?.periods_left } else { none }
+    @setback = Setback { spared, periods_left: running else holdup_periods }
   } else if edit @setback is some(setback) {
     setback.spared.observe(period, finished, waits)
   }
@@ -74,6 +87,15 @@ pub fn Punctuality.observe(edit self, period: Period, finished: Finished, waits:
   } else if @setback.take() is some(ended) {
     @model = ended.spared
   }
+}
+
+// Whether every job was missed, at a weight that was known to be far too low. That says nothing
+// about how much more it takes.
+fn Punctuality.is_hopeless(self, period: Period, finished: Finished) -> Bool {
+  rarity = -max(hopeless_part, @allowed).ln()
+  finished.on_time == 0.0
+    and finished.missed() > 0.0
+    and F64(period.weight) < @model.forecast.headroom * rarity
 }
 
 // Returns whether the period is part of a setback.

@@ -2,31 +2,42 @@
 // it. Taken by itself, a report can make a class look far slower or quicker than it is.
 
 import ./hung_jobs { HungJobs }
-import ./predictor { Period, Timing }
+import ./predictor { Period, Timing, WeightUnit }
 
 // A mean wait also stands for this many later periods that complete jobs without one.
 const timing_periods = 100
 
+// The weight that a class had while it was idle shows in its averages for about this many periods
+// that complete jobs.
+const waking_periods = 20
+
 pub type Reader {
-  // For how many more such periods the last mean wait stands.
+  unit: WeightUnit,
+  // For how many more periods the last mean wait stands.
   timing_left: Int = 0,
   // Whether the last completed jobs were judged by counts alone.
   is_counting: Bool = false,
   hung_jobs: HungJobs = HungJobs(),
+  // For how many more periods the class counts as lately idle.
+  waking_left: Int = 0,
+  // The weight at which its first job since it was idle began, until that's done.
+  first_job_weight: Int? = none,
 }
 
-pub fn Reader.new() -> Reader { Reader {} }
+pub fn Reader.new(unit: WeightUnit = :share) -> Reader { Reader { unit } }
 
 pub fn Reader.read(edit self, reported: Period) -> Period {
   proved require reported.is_in_range()
   claim never panics
   claim result.is_in_range() and identical(result.seconds, reported.seconds)
 
-  timing = @timing_of(reported)
+  var period = Period { ..reported, timing: @timing_of(reported) }
 
   // Only timings would show that jobs are no longer being overtaken.
   if @is_counting { @hung_jobs = HungJobs() }
-  Period { ..reported, timing, backlog: @hung_jobs.observe(reported) }
+  period.backlog = @hung_jobs.observe(reported)
+  if @unit is :share { @allow_for_idling(edit period) }
+  period
 }
 
 fn Reader.timing_of(edit self, period: Period) -> Timing {
@@ -40,4 +51,20 @@ fn Reader.timing_of(edit self, period: Period) -> Timing {
   if @is_counting { return :unchanged }
   @timing_left -= 1
   :skipped
+}
+
+// A job that begins at an idle class's weight may be slow for that alone. If it were put down to
+// the weight that it then draws, the class would seem to need more than there is, and so be left
+// with its minimum whenever it's idle.
+fn Reader.allow_for_idling(edit self, edit period: Period) {
+  if @first_job_weight is some(weight) { period.weight = min(period.weight, weight) }
+  is_first_job = @waking_left == waking_periods and period.completions == 0.0
+  @first_job_weight = if is_first_job and period.backlog > 0.0 { period.weight } else { none }
+
+  period.was_lately_idle = @waking_left > 0
+  if period.is_idle() {
+    @waking_left = waking_periods
+  } else if period.completions > 0.0 and @waking_left > 0 {
+    @waking_left -= 1
+  }
 }

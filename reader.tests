@@ -60,3 +60,21 @@ test "hung jobs are left out until they go, a wait is long or timings stop" {
   expect last_of(hung + List.filled(100, period(1.0, 1.0, 2.0))).backlog == 0.0
   expect last_of(hung + List.filled(101, period(1.0, 1.0, 2.0))).backlog == 2.0
 }
+
+fn boosted(one: Period) -> Period { Period { ..one, weight: 900 } }
+
+test "an idle class's next job is put down to the weight at which it began" {
+  stall = [idle, two_arrive] + List.filled(each(0, 5), boosted(stuck(2.0)))
+  done = boosted(period(0.0, 1.0, 1.0))
+  expect last_of(stall + [done]).weight == 50
+  expect last_of(stall + [done, boosted(stuck(1.0))]).weight == 900
+  expect last_of(stall + [Period { ..done, weight: 10 }]).weight == 10
+}
+
+test "no other job is" {
+  expect last_of([idle, timed, two_arrive, boosted(stuck(2.0))]).weight == 900
+
+  var reader = Reader(:worker)
+  expect [idle, two_arrive, boosted(stuck(2.0))].map(one => reader.read(one).weight)
+    == [50, 50, 900]
+}
