@@ -74,3 +74,23 @@ test "both limits come to be met after a short outage or cut" {
   expect outcome.wait(0) <= 0.05 and outcome.wait(1) <= 1.0
   expect outcome.mostly_set_aside([])
 }
+
+// What happens in periods 2,001 to 5,000.
+fn with_high_part(urgent: Traffic, bulk: Traffic, seed: Int = 1) -> Outcome {
+  deadline = urgent.deadline else panic("urgent has a deadline")
+  var trial = start([:on_time("urgent", deadline, 999, 1000), :limit("bulk", 5s)], seed)
+  _ = trial.run(2000, [urgent, bulk])
+  trial.run(3000, [urgent, bulk])
+}
+
+test "a high part doesn't make a quiet class hold over twice its need" {
+  outcome = with_high_part(Traffic { ..evenly(1.0), start: 10ms, deadline: 20ms }, evenly(80.0))
+  expect outcome.on_time(0) >= 0.999 and outcome.wait(1) <= 5.0
+  expect outcome.mostly_set_aside([]) and outcome.tallies[0].mean_weight <= 500.0
+}
+
+test "a high part is still met if the jobs are random, and leaves the rest to a flood" {
+  outcome =
+    with_high_part(Traffic { ..randomly(5.0), deadline: 100ms }, randomly(200.0), each(1..=3))
+  expect outcome.on_time(0) >= 0.999 and outcome.tallies[1].mean_weight >= 400.0
+}
