@@ -109,3 +109,24 @@ test "both goals come to be met after an outage or a cut, even one at the start"
   trial.change_total(service.total)
   service.expect_goals_met(trial)
 }
+
+test "however high its part, a class with even jobs comes down to twice its need" {
+  var rng = random.new(each(0..draw_count))
+  service = draw(edit rng, :share)
+
+  // It has 0.5 to 5 jobs in a period, and they need 200 shares.
+  seconds = service.period.float_seconds()
+  deadline = service.limit / 2
+  rate = 0.5 * (10.0).pow(rng.float()) / seconds
+  quiet = Traffic { ..service.quiet, rate, is_random: false, deadline }
+  traffic = [quiet, Traffic { rate: 5.0 / seconds, job_seconds: 400.0 * seconds }]
+
+  whole = each(100, 1000, 1_000_000)
+  classes = ["quiet", "flood"].map(name => Class { name, minimum: 50 })
+  goals: List<Goal> = [:on_time("quiet", deadline, whole - 1, whole), :limit("flood", 1s)]
+  var trial = Trial(Balancer(1000, classes, goals), true, 1, service.period, :share)
+  _ = trial.run(max((300.0 / rate / seconds).to_int_clamped(), 100), traffic)
+
+  outcome = trial.run(300, traffic)
+  expect outcome.on_time(0) == 1.0 and outcome.tallies[0].mean_weight <= 400.0
+}
