@@ -56,3 +56,4 @@ For a pool of workers, rules 6 and 8 need `unit: :worker`, and for batches, rule
 - A class whose report is all zeros is idle, and its on-time goals are dormant, even if that report shows its last backlog to have been dropped.
 - For an on-time goal, a spike is forgotten 30 periods later, as an outage is, unless there was another in the last 1,000 periods of work. A spike is a period that misses over a quarter of its jobs, and four times as many as usual, and either completes none or has 40% more arrivals than were expected or completed.
 - With shares, so is a period that misses every job, at a weight that was predicted to miss over half of them and more than the class's goals allow. If the class was lately idle, such a period doesn't put off the forgetting of an earlier one.
+- A job's need is its wait times its class's weight, over the deadline. Where a period completes several, all that their mean is above the usual is put down to one of them. A late or dropped job needed at least the weight that it had.

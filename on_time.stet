@@ -22,6 +22,8 @@ pub data OnTimeForecast {
   headroom: F64 = 0.0,
   // What the headroom would be if arrivals and job times were random.
   random_headroom: F64 = 0.0,
+  // However rare misses have to be, the second term is no more than this.
+  most_against_chance: F64 = F64.infinity(),
   // The part of the misses that are drops. The rest are late.
   drop_share: F64 = 0.0,
   // For workers, the mean time that a job takes, and the part that take longer than the deadline.
@@ -38,7 +40,7 @@ pub fn OnTimeForecast.weight_for(self, missed: F64) -> F64 {
   // A job's own time has such a tail too.
   slack = max(@deadline - @fixed_wait * max(rarity, 1.0), 0.0)
   wait = @fixed_wait + slack / (1.0 + queue_caution * rarity)
-  @price * @rate_for(avoidable, wait) + @headroom * rarity
+  @price * @rate_for(avoidable, wait) + min(@headroom * rarity, @most_against_chance)
 }
 
 // The weight that the arrivals would keep busy, if none were dropped.

@@ -4,6 +4,7 @@
 import ./long_jobs { LongJobs }
 import ./on_time { OnTimeForecast }
 import ./predictor { Average, Period, Predictor, WeightUnit }
+import ./slowest_job { SlowestJob }
 
 // Counts alone may not show how long a job takes, so the headroom starts as this part of the
 // class's first weight.
@@ -81,6 +82,7 @@ pub type OnTimeModel {
   working_rate: F64 = 0.0,
   // These are only used for shares.
   share_price: F64 = 0.0,
+  slowest_job: SlowestJob = SlowestJob(),
   // What's left of a guess from the first weight, once jobs have shown that less headroom will do.
   untimed_guess: F64 = 0.0,
   // These are only used for workers.
@@ -135,6 +137,7 @@ pub fn OnTimeModel.observe(edit self, period: Period, finished: Finished, waits:
     :worker => @learn_job_time(waits, is_batch)
   }
 
+  if waits.forecast.unit is :share { @time_jobs(period, finished) }
   @forecast_work(period, waits)
   if is_batch { @forecast.backlog = 0.0 }
   if period.completions > 0.0 { @working_rate = @arrival_rate.mean }
@@ -155,6 +158,12 @@ pub fn OnTimeModel.forecast_work(edit self, period: Period, waits: Predictor) {
   @forecast.backlog = waits.forecast.work - waits.forecast.arrivals
 }
 
+// Takes only what a period shows about the size of the jobs.
+pub fn OnTimeModel.time_jobs(edit self, period: Period, finished: Finished) {
+  @slowest_job.observe(period, finished.missed(), @forecast.deadline)
+  @forecast.most_against_chance = @slowest_job.enough_weight()
+}
+
 // Without timings, a batch that every report catches looks like a long queue. But that would have
 // made most jobs late.
 fn is_caught_batch(period: Period, finished: Finished, deadline: F64, waits: Predictor) -> Bool {
@@ -169,7 +178,7 @@ fn is_caught_batch(period: Period, finished: Finished, deadline: F64, waits: Pre
 // Moves the headroom until as many jobs are missed as were predicted. It leaves out jobs that are
 // too long, or they'd draw ever more workers.
 fn OnTimeModel.correct(edit self, period: Period, finished: Finished) {
-  forecast = OnTimeForecast { ..@forecast, too_long: 0.0 }
+  forecast = OnTimeForecast { ..@forecast, too_long: 0.0, most_against_chance: F64.infinity() }
 
   // Misses say nothing about chance if the weight couldn't even keep up.
   spare = F64(period.weight) - forecast.weight_for(1.0)

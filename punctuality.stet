@@ -72,6 +72,7 @@ pub fn Punctuality.observe(edit self, period: Period, finished: Finished, waits:
   if @is_set_back {
     var spared = @setback?.spared else @model
     spared.forecast_work(period, waits)
+    if is_hopeless and not waits.was_held_up { spared.time_jobs(period, finished) }
 
     // An idle class is left with its minimum if its goal seems not to fit. So the setback itself
     // may be why its jobs are missed, and that mustn't prolong it.
