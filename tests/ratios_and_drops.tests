@@ -1,0 +1,49 @@
+// Runs ratios between pools of workers whose classes drop work that would wait too long.
+
+import balancer { Balancer, Class, Goal }
+import ./crew { Traffic }
+import ./pool_trial { Outcome, Trial }
+
+// This keeps 20 workers busy.
+const usual = Traffic { rate: 100.0, job_seconds: 0.2, is_random: true }
+const short_queue = Traffic { ..usual, room: 20 }
+
+fn start(ratio: Goal, seed: Int) -> Trial {
+  classes = ["urgent", "bulk"].map(name => Class { name, minimum: 5 })
+  Trial(Balancer(100, classes, [ratio], unit: :worker), true, seed)
+}
+
+// What happens in the 300 periods that follow the next 300.
+fn settled(take trial: Trial, traffic: [Traffic]) -> Outcome {
+  _ = trial.run(300, traffic)
+  trial.run(300, traffic)
+}
+
+// The part of a class's finished jobs that were dropped.
+fn Outcome.lost(self, class: Size) -> F64 {
+  tally = @tallies[class]
+  F64(tally.dropped) / F64(tally.dropped + tally.completions)
+}
+
+// The part of the periods in which a goal was dormant.
+fn Outcome.dormant_part(self) -> F64 {
+  F64(@dormant.count(goals => not goals.is_empty())) / F64(@dormant.size)
+}
+
+test "a ratio gives way where it would make a class lose work while workers are idle" {
+  ratio: Goal = :ratio("urgent", "bulk", 1, each(10, 2))
+  outcome = settled(start(ratio, each(1..=5)), [usual, short_queue])
+  expect outcome.lost(1) < 0.05 and outcome.wait(0) < 0.25
+  expect outcome.dormant_part() >= 0.8 and outcome.always_set_aside([])
+}
+
+const half_as_long: Goal = :ratio("urgent", "bulk", 1, 2)
+
+fn expect_half_as_long(outcome: Outcome) {
+  expect 1.7 <= outcome.wait(1) / outcome.wait(0) <= 2.3
+  expect outcome.dormant_part() <= 0.1 and outcome.always_set_aside([])
+}
+
+test "a ratio that causes no drops holds while workers are idle" {
+  expect_half_as_long(settled(start(half_as_long, each(1..=5)), [usual, usual]))
+}
