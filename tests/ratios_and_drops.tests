@@ -1,6 +1,7 @@
 // Runs ratios between pools of workers whose classes drop work that would wait too long.
 
 import balancer { Balancer, Class, Goal }
+import random
 import ./crew { Traffic }
 import ./pool_trial { Outcome, Trial }
 
@@ -46,4 +47,41 @@ fn expect_half_as_long(outcome: Outcome) {
 
 test "a ratio that causes no drops holds while workers are idle" {
   expect_half_as_long(settled(start(half_as_long, each(1..=5)), [usual, usual]))
+}
+
+data Drawn { traffic: List<Traffic>, ratios: List<Goal>, total: Int, is_timed: Bool, seed: Int }
+
+// Up to four classes are chained by ratios, in any order. Some have a short queue or quick
+// timeouts, and the pool has twice the workers that they all keep busy, and more.
+fn draw(seed: Int) -> Drawn {
+  var rng = random.new(seed), ratios = List<Goal>()
+  traffic = List.filled_by(rng.between(2, 4), _ => {
+    job_seconds = 0.1 * (20.0).pow(rng.float())
+    rate = min(F64(rng.between(5, 20)) / job_seconds, 50.0)
+    var one = Traffic { rate, job_seconds, is_random: rng.chance(0.7) }
+    if rng.chance(0.4) { one.room = rng.between(1, 30) }
+    if rng.chance(0.3) { one.patience = rng.below(1000) * 1ms }
+    one
+  })
+
+  for at in 1..traffic.size {
+    ratios.push(:ratio("{at - 1}", "{at}", rng.between(1, 10), rng.between(1, 10)))
+  }
+
+  rng.shuffle(edit ratios)
+  total = (2.0 * traffic.sum(one => one.load())).to_int_clamped() + 10 * traffic.size
+  Drawn { traffic, ratios, total, is_timed: rng.chance(0.7), seed }
+}
+
+fn Drawn.outcome(self, goals: [Goal]) -> Outcome {
+  classes = List.filled_by(@traffic.size, at => Class { name: "{at}" })
+  var trial = Trial(Balancer(@total, classes, goals, unit: :worker), @is_timed, @seed)
+  _ = trial.run(100, @traffic)
+  trial.run(300, @traffic)
+}
+
+test "in a pool with workers to spare, ratios cost no class more than a few of its jobs" {
+  pool = draw(each(0..40))
+  (tied, free) = (pool.outcome(pool.ratios), pool.outcome([]))
+  for class in 0..pool.traffic.size { expect tied.lost(class) <= free.lost(class) + 0.02 }
 }
