@@ -18,8 +18,9 @@
 11. With no on-time goal, a valid late count changes no answer.
 12. A change of total forgets nothing that was learned about a class, or its last backlog.
 13. A refused change of total changes nothing, and no change causes a panic.
+14. No ratio keeps a class dropping work while workers stand idle.
 
-For a pool of workers, rules 6 and 8 need `unit: :worker`, and for batches, rule 6 needs their time in service. Rule 6 is known to fall short in the cases under "Where it can be missed", "After an outage" and "Getting good results" in README.md.
+For a pool of workers, rules 6, 8 and 14 need `unit: :worker`, and for batches, rule 6 needs their time in service. Rule 6 is known to fall short in the cases under "Where it can be missed", "After an outage" and "Getting good results" in README.md.
 
 ## Other rules that a user would notice
 - A wait is a class's mean time in its backlog over one period, including the time in service. It isn't a percentile or a maximum.
@@ -32,8 +33,9 @@ For a pool of workers, rules 6 and 8 need `unit: :worker`, and for batches, rule
 - A margin gives way while its class's mean wait, over about its last 20 periods, is under 95% of the way to its limit. It then leaves what the less important limits, and the first goal that's set aside, need in order to keep up and to work off half of a backlog in a period. It leaves nothing for a goal that, beside those above it, would still be short by over 15% of the total. In such an overload, it only yields to the margins of the other kept limits. Without timings, only periods that averaged at least one item count toward that mean.
 - The first goal that's set aside is relaxed and not dropped. It takes all the weight that's left, so classes that only less important goals name may fall to their minimums. Of workers, it takes only enough to bring its wait within about 15% of a job's time, and then shares the rest with the other classes.
 - An idle class with a limit or an on-time goal holds its minimum, and the weight that the goal would need if that fits, at that goal's place in the order. So a less important goal may be set aside for it.
-- A ratio is an equality, and not an upper bound. It's met by speeding up the slower side, and no class is held below its minimum to slow it down. It may keep work waiting while workers are idle, since that queue grows until the ratio holds.
+- A ratio is an equality, and not an upper bound. It's met by speeding up the slower side, and no class is held below its minimum to slow it down. It may keep work waiting while workers are idle, since that queue grows until the ratio holds or work is dropped.
 - A ratio is dormant while its slower side's jobs take longer than the wait that it asks of them in the next period. Its other side is still left to queue, so that the ratio may come to hold, unless any kept limit or on-time goal would stop that queue short. Even a less important limit does that, since a dormant ratio costs no goal.
+- A ratio gives way for a class only if it keeps that class, or one that's tied to it by a more important ratio, waiting longer than its workers need to. So in a chain, the others still hold. Workers are spare if some are left once every class has all that it can use, with the ratio or without it.
 - Ratios contradict each other if they disagree by any amount. Repeated goals, and loops of ratios that agree, are accepted.
 - A report's counts needn't add up, since work may be dropped. Without timings, a class is taken to be served in order, and dropped work to come first from the period's arrivals, and then from the oldest of the backlog.
 - Every drop is taken to be for want of weight, and reports have no count of canceled jobs.

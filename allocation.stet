@@ -176,11 +176,17 @@ pub fn Allocation.best_scale(self, class: Size) -> F64 {
   claim never panics
 
   var scale = 0.0
-  for member in @group(class) {
-    scale = max(scale, @forecasts[member].best_wait() / @aims[member])
-  }
+  for member in @group(class) { scale = max(scale, @own_best_scale(member)) }
 
   scale
+}
+
+// The same for a class by itself.
+pub fn Allocation.own_best_scale(self, class: Size) -> F64 {
+  proved require class < @aims.size
+  claim never panics
+
+  @forecasts[class].best_wait() / @aims[class]
 }
 
 // Whether this scale would take any of a class's group below the time that its jobs take.

@@ -8,6 +8,7 @@ part terms
 import ./contradiction { find_contradiction }
 import ./on_time { OnTimeForecast }
 import ./on_time_model { Finished }
+import ./overflow { Overflow }
 import ./planner { Standing, plan }
 import ./pool { Pool }
 import ./predictor { Period, Predictor }
@@ -117,6 +118,7 @@ pub data Tuning {
   set_aside: List<Goal>,
   // The other goals that have nothing to act on, because a class of theirs is idle, or because the
   // slower side of a ratio that's out of reach has next to no backlog, or jobs that take too long.
+  // A ratio is also dormant if it would make a class drop work while workers are spare.
   dormant: List<Goal>,
   // The last period's mean waits, with none for a class that completed nothing.
   measured_waits: List<Duration?>,
@@ -141,12 +143,13 @@ pub type Balancer {
   predictors: List<Predictor>,
   // This is none for a class with no on-time goal.
   punctualities: List<Punctuality?>,
+  overflows: List<Overflow>,
   // The last backlogs that were reported.
   backlogs: List<Int>,
 }
   claim @punctualities.size == @classes.size and @backlogs.size == @classes.size
   claim @rules.size == @goals.size and @predictors.size == @classes.size
-  claim @readers.size == @classes.size
+  claim @readers.size == @classes.size and @overflows.size == @classes.size
   claim @classes.size > 0 and @classes.sum(class => class.minimum) <= @total
   claim every class in @classes { class.minimum >= 1 }
   claim @weights.size == @classes.size and @weights.sum() == @total
@@ -204,8 +207,20 @@ pub fn Balancer.new(
       .map(deadline => Punctuality(deadline.float_seconds(), allowed[at], weights[at]))
   })
 
+  overflows = List.filled(classes.size, Overflow())
   backlogs = List.filled(classes.size, 0)
-  Balancer { total, classes, goals, weights, rules, readers, predictors, punctualities, backlogs }
+  Balancer {
+    total,
+    classes,
+    goals,
+    weights,
+    rules,
+    readers,
+    predictors,
+    punctualities,
+    overflows,
+    backlogs,
+  }
 }
 
 // Takes a report for each class, in their order, about the `elapsed` time for which the current
@@ -312,6 +327,8 @@ pub fn Balancer.update(edit self, elapsed: Duration, reports: [Report]) -> Tunin
     if edit @punctualities[at] is some(punctuality) {
       punctuality.observe(period, report.finished(@backlogs[at]), @predictors[at])
     }
+
+    @overflows[at].observe(report.dropped(@backlogs[at]) > 0, report.completions > 0)
   }
 
   standings = @standings(reports)
@@ -320,6 +337,8 @@ pub fn Balancer.update(edit self, elapsed: Duration, reports: [Report]) -> Tunin
   // A split that meets the goals also meets the rules that the planner was given.
   proof same_limits(self, reports, standings, chosen.kept + 1)
   @weights = chosen.weights
+  for edit overflow in @overflows { overflow.is_slowed = false }
+  for at in chosen.slowed { @overflows[at].is_slowed = true }
   @backlogs = reports.map(report => report.backlog)
   Tuning {
     weights: @weights,
@@ -409,6 +428,7 @@ fn Balancer.standings(self, reports: [Report]) -> List<Standing> {
     usual_wait: @predictors[at].usual_wait(),
     on_time: @punctualities[at]?.forecast() else OnTimeForecast {},
     usually_missed: @punctualities[at]?.usually_missed(),
+    overflows: @overflows[at].is_recent(),
   })
 }
 

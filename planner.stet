@@ -63,11 +63,21 @@ pub data Standing {
   on_time: OnTimeForecast = OnTimeForecast {},
   // The part of its jobs that were late or dropped over many periods, if that's known.
   usually_missed: F64? = none,
+  // Whether it has lately dropped work that a ratio kept waiting.
+  overflows: Bool = false,
 }
 
 // The first `kept` rules are kept, and the rest are set aside. `dormant` has the positions of the
 // kept rules that have nothing to act on.
-pub data Plan { weights: List<Int>, kept: Size, dormant: List<Size> }
+pub data Plan {
+  weights: List<Int>,
+  kept: Size,
+  dormant: List<Size>,
+  // Whether any weight was left once every group had all that it could use.
+  has_spare: Bool = false,
+  // The classes that could have used those workers, but for a ratio.
+  slowed: List<Size> = [],
+}
 
 type Verdict = met | dormant | out_of_reach
 
@@ -124,6 +134,42 @@ pub fn plan(total: Int, classes: [Standing], rules: [Rule]) -> Plan {
   }
 
   claim result.kept <= rules.size and every at in result.dormant { at < result.kept }
+  claim every at in result.slowed { at < classes.size }
+  claim every at in 0..result.kept { is_paid_for(rules[at], classes, result.weights) }
+  claim every split: List<Int> {
+    if meets_limits(split, classes, rules, result.kept + 1) { split.sum() > total }
+  }
+
+  exempt = overflowing(classes)
+  yielded = plan_with(total, classes, rules, exempt)
+  if exempt.is_empty() or yielded.has_spare { return yielded }
+
+  // With no workers to spare, the ratios hold, unless that's what would leave some idle.
+  held = plan_with(total, classes, rules, exempt: [])
+  if held.slowed.any(class => classes[class].overflows) { yielded } else { held }
+}
+
+fn overflowing(classes: [Standing]) -> List<Size> {
+  claim never panics
+  claim every at in result { at < classes.size }
+
+  List.filled_by(classes.size, at => Size(at)).filter(at => classes[at].overflows)
+}
+
+// Ratios give way sooner than slow the `exempt` classes.
+fn plan_with(total: Int, classes: [Standing], rules: [Rule], exempt: [Size]) -> Plan {
+  proved require classes.size > 0 and classes.sum(class => class.minimum) <= total
+  proved require every class in classes { class.minimum >= 1 }
+  proved require every rule in rules { rule.is_about(classes.size) }
+  proved require every at in exempt { at < classes.size }
+  claim never panics
+  claim result.weights.size == classes.size and result.weights.sum() == total
+  claim every at, class in classes {
+    result.weights[at] >= if class.is_idle { 1 } else { class.minimum }
+  }
+
+  claim result.kept <= rules.size and every at in result.dormant { at < result.kept }
+  claim every at in result.slowed { at < classes.size }
   claim every at in 0..result.kept { is_paid_for(rules[at], classes, result.weights) }
   claim every split: List<Int> {
     if meets_limits(split, classes, rules, result.kept + 1) { split.sum() > total }
@@ -132,13 +178,14 @@ pub fn plan(total: Int, classes: [Standing], rules: [Rule]) -> Plan {
   pool = Pool.new(total, classes.map(class => if class.is_idle { 1 } else { class.minimum }))
   var allocation = Allocation(pool, classes.map(class => class.forecast))
 
-  (kept, dormant) = keep_rules(edit allocation, classes, rules)
+  (kept, dormant) = keep_rules(edit allocation, classes, rules, exempt)
   spec paid = allocation.pool
   add_margins(edit allocation, classes, rules, kept)
-  if rules.get(kept) is some(rule) { relax(edit allocation, classes, rule) }
+  if rules.get(kept) is some(rule) { relax(edit allocation, classes, rule, exempt) }
   for at in dormant {
-    if rules[at] is :ratio(ratio) and may_come_to_hold(ratio, allocation, classes, rules[..kept]) {
-      relax(edit allocation, classes, rules[at])
+    if rules[at] is :ratio(ratio)
+        and may_come_to_hold(ratio, allocation, classes, rules[..kept], exempt) {
+      relax(edit allocation, classes, rules[at], exempt)
     }
   }
 
@@ -149,8 +196,10 @@ pub fn plan(total: Int, classes: [Standing], rules: [Rule]) -> Plan {
   }
 
   relieve_backlogs(edit allocation, classes)
+  has_spare = allocation.pool.spare > 0
+  slowed = if has_spare { slowed_classes(allocation) } else { [] }
   divide_spare(edit allocation)
-  Plan { weights: allocation.pool.finish(), kept, dormant }
+  Plan { weights: allocation.pool.finish(), kept, dormant, has_spare, slowed }
 }
 
 // Pays for the rules in order. Returns how many come before the first that's out of reach, and
@@ -159,7 +208,9 @@ fn keep_rules(
   edit allocation: Allocation,
   classes: [Standing],
   rules: [Rule],
+  exempt: [Size],
 ) -> (Size, List<Size>) {
+  proved require every at in exempt { at < classes.size }
   proved require is_for(allocation, classes) and allocation.has_no_ties()
   proved require every rule in rules { rule.is_about(classes.size) }
   proved require every at, class in classes {
@@ -188,7 +239,7 @@ fn keep_rules(
 
     verdict = match rule {
       :limit(limit) => keep_limit(edit allocation, classes[limit.class], limit)
-      :ratio(ratio) => keep_ratio(edit allocation, classes, ratio)
+      :ratio(ratio) => keep_ratio(edit allocation, classes, ratio, exempt)
       :on_time(goal) => keep_on_time(edit allocation, classes[goal.class], goal)
     }
 
@@ -254,7 +305,13 @@ fn keep_on_time(edit allocation: Allocation, class: Standing, goal: OnTime) -> V
   if class.is_idle { :dormant } else if is_reached { :met } else { :out_of_reach }
 }
 
-fn keep_ratio(edit allocation: Allocation, classes: [Standing], ratio: Ratio) -> Verdict {
+fn keep_ratio(
+  edit allocation: Allocation,
+  classes: [Standing],
+  ratio: Ratio,
+  exempt: [Size],
+) -> Verdict {
+  proved require every at in exempt { at < classes.size }
   proved require classes.size == allocation.aims.size
   proved require ratio.first < classes.size and ratio.second < classes.size
   claim never panics
@@ -266,6 +323,8 @@ fn keep_ratio(edit allocation: Allocation, classes: [Standing], ratio: Ratio) ->
   if allocation.are_tied(ratio.first, ratio.second) { return :met }
 
   demand = demand_of(:ratio(ratio), allocation, classes)
+  scale = demand.wait / allocation.aims[demand.class]
+  if would_slow(exempt, allocation, ratio, demand.class, scale) { return :dormant }
   if allocation.reach(demand.class, demand.wait) {
     allocation.tie(ratio.first, ratio.second)
     return :met
@@ -273,9 +332,29 @@ fn keep_ratio(edit allocation: Allocation, classes: [Standing], ratio: Ratio) ->
 
   // If the slower side has next to no backlog, or its jobs take too long, no weight would help.
   // That's no overload, and mustn't take the less important goals down with it.
-  would_weight_help = has_queue(allocation, classes, demand.class)
-    and not allocation.rules_out(demand.class, demand.wait / allocation.aims[demand.class])
+  would_weight_help =
+    has_queue(allocation, classes, demand.class) and not allocation.rules_out(demand.class, scale)
   if would_weight_help { :out_of_reach } else { :dormant }
+}
+
+// Whether tying a ratio's sides, with the aims of its `slower` one scaled, would keep any of the
+// `exempt` classes waiting. A group stops speeding up once any of its classes has to.
+fn would_slow(
+  exempt: [Size],
+  allocation: Allocation,
+  ratio: Ratio,
+  slower: Size,
+  scale: F64,
+) -> Bool {
+  proved require ratio.first < allocation.aims.size and ratio.second < allocation.aims.size
+  proved require slower < allocation.aims.size and every at in exempt { at < allocation.aims.size }
+  claim never panics
+
+  if exempt.is_empty() { return false }
+  quicker = if slower == ratio.first { ratio.second } else { ratio.first }
+  stops_first = allocation.best_scale(slower) > allocation.best_scale(quicker) * scale
+  waiting = if stops_first { quicker } else { slower }
+  exempt.any(class => allocation.are_tied(class, waiting))
 }
 
 // Whether any of a class's group has one.
@@ -521,13 +600,16 @@ fn Standing.missed_with_margin(self, goal: OnTime) -> F64 {
 fn Standing.held_weight(self) -> Int { (F64(@last_weight) * slowest_release).to_int_clamped(1) }
 
 // A ratio that's dormant because its slower side's jobs take too long can still be met by a queue
-// on its other side, unless a kept limit or on-time goal would stop that queue short.
+// on its other side, unless a kept limit or on-time goal would stop that queue short, or it
+// would overflow.
 fn may_come_to_hold(
   ratio: Ratio,
   allocation: Allocation,
   classes: [Standing],
   kept: [Rule],
+  exempt: [Size],
 ) -> Bool {
+  proved require every at in exempt { at < classes.size }
   proved require classes.size == allocation.aims.size
   proved require ratio.first < classes.size and ratio.second < classes.size
   proved require every rule in kept { rule.is_about(classes.size) }
@@ -537,6 +619,7 @@ fn may_come_to_hold(
   Demand { class: slower, wait } = demand_of(:ratio(ratio), allocation, classes)
   quicker = if slower == ratio.first { ratio.second } else { ratio.first }
   scale = wait / allocation.aims[slower]
+  if would_slow(exempt, allocation, ratio, slower, scale) { return false }
 
   has_queue(allocation, classes, slower) and not kept.any(rule => {
     if rule is :ratio(_) { return false }
@@ -547,7 +630,8 @@ fn may_come_to_hold(
 }
 
 // Comes as close as it can to a rule that can't be met in the next period.
-fn relax(edit allocation: Allocation, classes: [Standing], rule: Rule) {
+fn relax(edit allocation: Allocation, classes: [Standing], rule: Rule, exempt: [Size]) {
+  proved require every at in exempt { at < classes.size }
   proved require classes.size == allocation.aims.size and rule.is_about(classes.size)
   claim never panics
   claim allocation.pool.follows(old allocation.pool)
@@ -564,7 +648,9 @@ fn relax(edit allocation: Allocation, classes: [Standing], rule: Rule) {
   allocation.spend(class, Int(min(usable, i128(allocation.pool.spare))))
 
   // Any weight that's left would otherwise speed up the side that's already too quick.
-  if rule is :ratio(ratio) { allocation.tie(ratio.first, ratio.second) }
+  if rule is :ratio(ratio) and not would_slow(exempt, allocation, ratio, class, scale: 1.0) {
+    allocation.tie(ratio.first, ratio.second)
+  }
 }
 
 // Sends spare weight where work is piling up, whether or not a goal asks for it.
@@ -597,6 +683,17 @@ fn relieving_scale(allocation: Allocation, classes: [Standing], leader: Size) ->
   }
 
   scale
+}
+
+// The classes that could use more workers, if they weren't tied to one that can't.
+fn slowed_classes(allocation: Allocation) -> List<Size> {
+  claim never panics
+  claim every at in result { at < allocation.aims.size }
+
+  allocation.leaders().flat_map(leader => {
+    best = allocation.best_scale(leader)
+    allocation.group(leader).filter(class => allocation.own_best_scale(class) < best)
+  })
 }
 
 // Gives each group a share of what's spare by its number of classes, which keeps its ratios.

@@ -437,7 +437,7 @@ test "the goals that are kept hold, and the next one couldn't have been added" {
   var overloads = 0
   for seed in 0..2000 {
     problem = random_problem(seed, 5, true).of_kind(kind, seed)
-    Plan { weights, kept, dormant } = plan(problem.total, problem.classes, problem.rules)
+    Plan { weights, kept, dormant, .. } = plan(problem.total, problem.classes, problem.rules)
     model = slow_model(problem)
     expect kept == model.kept and dormant == model.dormant
     expect model.paid_for.all(rule => keeps(rule, problem.classes, weights))

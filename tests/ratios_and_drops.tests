@@ -49,6 +49,35 @@ test "a ratio that causes no drops holds while workers are idle" {
   expect_half_as_long(settled(start(half_as_long, each(1..=5)), [usual, usual]))
 }
 
+test "so does one whose quicker side drops work" {
+  urgent = Traffic { ..usual, rejected: 0.05 }
+  expect_half_as_long(settled(start(half_as_long, each(1..=3)), [urgent, usual]))
+}
+
+test "a ratio is tried again after 100 periods, and holds if the queue has room by then" {
+  var trial = start(half_as_long, each(1..=3))
+  while trial.run(1, [usual, short_queue]).lost(1) == 0.0 {}
+  expect trial.run(99, [usual, usual]).dormant_part() == 1.0
+  expect_half_as_long(trial.run(300, [usual, usual]))
+}
+
+test "a ratio gives way to a class that could use every spare worker" {
+  flood = Traffic { ..short_queue, rate: 600.0 }
+  outcome = settled(start(:ratio("urgent", "bulk", 1, 10), each(1..=3)), [usual, flood])
+  expect outcome.tallies[1].mean_weight >= 70.0 and outcome.dormant_part() >= 0.95
+}
+
+test "with no workers to spare, a ratio holds though it has made a class drop work" {
+  var trial = start(half_as_long, each(1..=3))
+  while trial.run(1, [usual, short_queue]).lost(1) == 0.0 {}
+
+  overload = [Traffic { ..usual, rate: 300.0 }, Traffic { ..usual, rate: 300.0, room: 200 }]
+  _ = trial.run(20, overload)
+  outcome = trial.run(60, overload)
+  expect outcome.lost(1) > 0.2
+  expect_half_as_long(outcome)
+}
+
 data Drawn { traffic: List<Traffic>, ratios: List<Goal>, total: Int, is_timed: Bool, seed: Int }
 
 // Up to four classes are chained by ratios, in any order. Some have a short queue or quick
