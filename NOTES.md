@@ -42,7 +42,7 @@ For a pool of workers, rules 6, 8 and 14 need `unit: :worker`, and for batches, 
 - Dropped work counts against no limit or ratio. So a class with a short queue or quick timeouts can meet its limit on little weight, and drop most of its work.
 - Predicted waits leave out work that's expected to be dropped. That's as many arrivals as have lately been dropped, and with timings, as much of the backlog as seems to expire.
 - No limit requires timings, even one that's far shorter than the period.
-- A mean wait also stands for the next 100 periods that complete jobs and don't give one. Those teach nothing about the class's speed, unless the last mean wait showed a queue of at least 5, and within a factor of 1.5 of the reported backlog. Their backlogs are taken to be off by as much as that one was.
+- A mean wait also stands for the next 100 periods that complete jobs and don't give one. Those teach nothing about the class's speed, unless the last mean wait showed a queue of at least 5 that roughly matched the reported backlog. Their backlogs are taken to be off by as much as that one was.
 - Hung jobs are left out of a class's backlog in every prediction, as if they'd been dropped, but they count against no on-time goal. A backlog isn't found to be hung in a period that drops work. With workers, hung jobs are taken to hold none.
 - With shares, an idle class's next job is taken to run at the weight at which it began, or any lower one since. For 20 periods of work after being idle, a class's speed is judged by the weight that it had while it was busy, if that's below its mean weight.
 - When a mean wait follows jobs that were judged by counts alone, what was learned about the class is dropped, and it's learned afresh.

@@ -41,8 +41,6 @@ pub data Period {
 
 pub fn Period.is_idle(self) -> Bool { @arrivals == 0.0 and @completions == 0.0 and @backlog == 0.0 }
 
-pub fn Period.is_timed(self) -> Bool { @completions > 0.0 and @timed_wait is not none }
-
 pub spec fn Period.is_in_range(self) -> Bool {
   ranges.is_period(@seconds)
     and @weight >= 1
@@ -98,10 +96,13 @@ pub const holdup_factor = 4.0
 // A holdup is forgotten this many periods after the last of its work is completed.
 pub const holdup_periods = 30
 
-// Counts can stand in for timings if those show a queue this long, and within this factor of the
-// one that was reported.
+// Counts can stand in for timings if those show a queue this long, and move the backlog by no more
+// than this factor.
 const countable_queue = 5.0
 const largest_miscount = 1.5
+
+// Timings lag a backlog that's growing, but seldom by this factor.
+const longest_lag = 4.0
 
 // Over this many periods, letting a queue grow saves next to no weight.
 pub const long_run = 1e9
@@ -282,15 +283,16 @@ type History {
   claim @weight.seconds == 0.0 or (@weight.mean >= 1e-21 and @completion_rate.seconds >= 1e-7)
   claim 0.0 <= @stalled_seconds <= ranges.longest_time
 
-// The last backlog that came with a timing, and how much work a new item had to wait for.
-type TimedBacklog { reported: F64 = 0.0, to_serve: F64 = 0.0 }
+// The last backlog that came with a timing, how much work a new item had to wait for, and the mean
+// queue that the timing showed.
+type TimedBacklog { reported: F64 = 0.0, to_serve: F64 = 0.0, queue: F64 = 0.0 }
 
 fn TimedBacklog.bears_out_counts(self) -> Bool {
-  (less, more) = (min(@reported, @to_serve), max(@reported, @to_serve))
-  less >= countable_queue and more <= less * largest_miscount
+  @queue >= max(countable_queue, @reported / longest_lag)
+    and max(@reported, @to_serve) <= min(@reported, @to_serve) * largest_miscount
 }
 
-// The same for a later backlog, which is taken to be off by as much.
+// How much work a new item has to wait for in a later backlog, which is taken to be off by as much.
 fn TimedBacklog.to_serve_of(self, backlog: F64) -> F64 {
   if backlog < @reported {
     backlog / @reported * @to_serve
@@ -500,8 +502,9 @@ fn Model.forecast_work(edit self, period: Period, opening: F64) {
   }
 
   @forecast.work = to_serve + @forecast.arrivals
-  if period.is_timed() {
-    @timed_backlog = TimedBacklog { reported: period.backlog, to_serve }
+  if period.completions > 0.0 and period.timed_wait is some(wait) {
+    queue = wait * period.completions / period.seconds
+    @timed_backlog = TimedBacklog { reported: period.backlog, to_serve, queue }
   }
 }
 

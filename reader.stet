@@ -42,7 +42,7 @@ pub fn Reader.read(edit self, reported: Period) -> Period {
 
 fn Reader.timing_of(edit self, period: Period) -> Timing {
   if period.completions == 0.0 { return :unchanged }
-  if period.is_timed() {
+  if period.timed_wait is not none {
     @timing_left = timing_periods
     return if replace(edit @is_counting, false) { :started } else { :unchanged }
   }

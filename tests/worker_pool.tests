@@ -232,3 +232,12 @@ test "between mean waits, a pool's counts still show that its jobs have got slow
   _ = trial.run(20, slower)
   expect trial.run(100, slower).wait(0) <= 1.0
 }
+
+test "between mean waits, hung jobs aren't counted as slow ones" {
+  (hung, other) =
+    (Traffic { rate: 0.3, job_seconds: 1.6, timing_gap: 2, hung: 5 }, Case {}.traffic()[1])
+  var trial = Case { goals: [:limit("urgent", 3s)] }.start()
+  _ = trial.run(100, [Traffic { ..hung, hung: 0 }, other, other])
+  _ = trial.run(100, [hung, other, other])
+  expect trial.run(300, [hung, other, other]).mostly_set_aside([])
+}
