@@ -115,8 +115,15 @@ pub fn OnTimeModel.usually_missed(self) -> F64? {
 
 pub fn OnTimeModel.is_settled(self) -> Bool { @periods >= settling_periods }
 
-// Takes a period that `waits` has already observed.
-pub fn OnTimeModel.observe(edit self, period: Period, finished: Finished, waits: Predictor) {
+// Takes a period that `waits` has already observed. Unless it `corrects`, its misses don't move the
+// headroom.
+pub fn OnTimeModel.observe(
+  edit self,
+  period: Period,
+  finished: Finished,
+  waits: Predictor,
+  corrects: Bool = true,
+) {
   proved require period.is_in_range()
 
   @fit_guess()
@@ -127,7 +134,10 @@ pub fn OnTimeModel.observe(edit self, period: Period, finished: Finished, waits:
     avoidable.late -= @long_jobs.observe(period, finished.late, @forecast.deadline, waits.forecast)
   }
 
-  if @forecast.headroom > 0.0 and avoidable.count() > 0.0 { @correct(period, avoidable) }
+  if corrects and @forecast.headroom > 0.0 and avoidable.count() > 0.0 {
+    @correct(period, avoidable)
+  }
+
   if waits.forecast.unit is :worker and finished.dropped > 0.0 { @allow_for_no_queue(period) }
   if avoidable.missed() > 0.0 { @learn_drop_share(avoidable) }
 
@@ -158,8 +168,7 @@ pub fn OnTimeModel.forecast_work(edit self, period: Period, waits: Predictor) {
   @forecast.backlog = waits.forecast.work - waits.forecast.arrivals
 }
 
-// Takes only what a period shows about the size of the jobs.
-pub fn OnTimeModel.time_jobs(edit self, period: Period, finished: Finished) {
+fn OnTimeModel.time_jobs(edit self, period: Period, finished: Finished) {
   @slowest_job.observe(period, finished.missed(), @forecast.deadline)
   @forecast.most_against_chance = @slowest_job.enough_weight()
 }

@@ -71,8 +71,11 @@ pub fn Punctuality.observe(edit self, period: Period, finished: Finished, waits:
   @is_set_back = @judge(period, finished, waits) or is_hopeless
   if @is_set_back {
     var spared = @setback?.spared else @model
-    spared.forecast_work(period, waits)
-    if is_hopeless and not waits.was_held_up { spared.time_jobs(period, finished) }
+    if is_hopeless and period.was_lately_idle and not waits.was_held_up {
+      spared.observe(period, finished, waits, corrects: false)
+    } else {
+      spared.forecast_work(period, waits)
+    }
 
     // An idle class is left with its minimum if its goal seems not to fit. So the setback itself
     // may be why its jobs are missed, and that mustn't prolong it.

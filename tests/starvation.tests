@@ -94,3 +94,14 @@ test "a high part is still met if the jobs are random, and leaves the rest to a 
     with_high_part(Traffic { ..randomly(5.0), deadline: 100ms }, randomly(200.0), each(1..=3))
   expect outcome.on_time(0) >= 0.999 and outcome.tallies[1].mean_weight >= 400.0
 }
+
+test "a rare class is on time again after a spell of slow jobs" {
+  urgent = Traffic { ..evenly(1.0 / 7.0), start: 500ms, deadline: 20ms, changes_speed: true }
+  var trial = start([:on_time("urgent", 20ms, 9, 10), :limit("bulk", 1s)])
+  _ = trial.run(100, [urgent, evenly(60.0)])
+  _ = trial.run(40, [Traffic { ..urgent, job_seconds: 50.0 }, evenly(60.0)])
+  _ = trial.run(1000, [urgent, evenly(60.0)])
+
+  outcome = trial.run(500, [urgent, evenly(60.0)])
+  expect outcome.on_time(0) >= 0.9 and outcome.wait(1) <= 1.0
+}
