@@ -18,11 +18,15 @@ pub type HungJobs {
   standing: F64 = 0.0,
   seconds: F64 = 0.0,
 }
+  claim ranges.is_backlog(@count) and ranges.is_backlog(@standing)
 
 pub fn HungJobs.new() -> HungJobs { HungJobs {} }
 
 // Returns the period's backlog without its hung jobs.
 pub fn HungJobs.observe(edit self, period: Period) -> F64 {
+  proved require period.is_in_range()
+  claim 0.0 <= result <= period.backlog
+
   @count = min(@count, period.backlog)
   @standing = min(@standing, period.backlog)
   @seconds += period.seconds

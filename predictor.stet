@@ -46,7 +46,7 @@ pub spec fn Period.is_in_range(self) -> Bool {
     and @weight >= 1
     and ranges.is_reported(@arrivals)
     and ranges.is_reported(@completions)
-    and ranges.is_reported(@backlog)
+    and ranges.is_backlog(@backlog)
     and 0.0 <= (@timed_wait else 0.0) <= ranges.longest_measured
 }
 
@@ -67,6 +67,9 @@ const shortest_queue = 0.000_001
 
 // For the same reason, a worker's job counts as taking at least this long.
 const shortest_job = 1e-9
+
+// Work keeps a class busy for at least the shortest time that a report can give.
+const shortest_busy = 0.000_001
 
 // Until a class has had work, it's taken to need next to no weight.
 const unknown_price = 0.000_001
@@ -286,6 +289,7 @@ type History {
 // The last backlog that came with a timing, how much work a new item had to wait for, and the mean
 // queue that the timing showed.
 type TimedBacklog { reported: F64 = 0.0, to_serve: F64 = 0.0, queue: F64 = 0.0 }
+  claim ranges.is_backlog(@reported) and 0.0 <= @to_serve <= 3e39
 
 fn TimedBacklog.bears_out_counts(self) -> Bool {
   @queue >= max(countable_queue, @reported / longest_lag)
@@ -294,6 +298,9 @@ fn TimedBacklog.bears_out_counts(self) -> Bool {
 
 // How much work a new item has to wait for in a later backlog, which is taken to be off by as much.
 fn TimedBacklog.to_serve_of(self, backlog: F64) -> F64 {
+  proved require ranges.is_backlog(backlog)
+  claim 0.0 <= result <= 4e39
+
   if backlog < @reported {
     backlog / @reported * @to_serve
   } else {
@@ -495,12 +502,12 @@ fn Model.forecast_work(edit self, period: Period, opening: F64) {
   @forecast.seconds = period.seconds
   @forecast.arrivals = @arrival_rate.mean * period.seconds
 
-  to_serve = if period.timing is :skipped {
-    @timed_backlog.to_serve_of(period.backlog)
-  } else {
-    period.backlog_to_serve(opening)
+  if period.timing is :skipped {
+    @forecast.work = @timed_backlog.to_serve_of(period.backlog) + @forecast.arrivals
+    return
   }
 
+  to_serve = period.backlog_to_serve(opening)
   @forecast.work = to_serve + @forecast.arrivals
   if period.completions > 0.0 and period.timed_wait is some(wait) {
     queue = wait * period.completions / period.seconds
@@ -635,7 +642,7 @@ fn History.add(edit self, period: Period, queue: F64) {
   @queue.mean = min(@queue.mean, longest_remembered_queue * (queue + 1.0))
   @queue.add(queue, period.seconds)
   @weight.add(F64(period.weight), period.seconds)
-  @busy_weight.add(F64(period.weight), period.seconds * busy_share(queue))
+  @busy_weight.add(F64(period.weight), max(period.seconds * busy_share(queue), shortest_busy))
   @completion_rate.add(period.completions / period.seconds, period.seconds)
   @share_price.add(@recent_share_price(period.was_lately_idle), period, queue)
 }
@@ -651,7 +658,8 @@ fn History.price(self, unit: WeightUnit) -> F64 {
 }
 
 fn History.recent_share_price(self, was_lately_idle: Bool) -> F64 {
-  proved require @weight.mean >= 1e-21 and @completion_rate.seconds >= 1e-7
+  proved require @weight.mean >= 1e-21 and @busy_weight.mean >= 1e-21
+  proved require @completion_rate.seconds >= 1e-7
   claim ranges.is_price(result)
 
   // A stalled class is taken to be halfway through one item, which keeps its price finite.
@@ -666,6 +674,9 @@ fn History.recent_share_price(self, was_lately_idle: Bool) -> F64 {
 
 // The part of the time for which one server is busy, if this is its mean queue.
 fn busy_share(queue: F64) -> F64 {
+  proved require 0.0 <= queue <= 1e100
+  claim 1e-51 <= result <= 1.0 by { busy_share_is_in_range(max(queue, shortest_queue)) }
+
   length = max(queue, shortest_queue)
   length / (length + 1.0)
 }

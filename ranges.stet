@@ -6,6 +6,9 @@
 pub spec fn is_period(seconds: F64) -> Bool { 9e-7 <= seconds <= 1e13 }
 pub spec fn is_reported(count: F64) -> Bool { count == 0.0 or 1.0 <= count <= 1e19 }
 
+// What's left of a reported backlog without its hung jobs.
+pub spec fn is_backlog(count: F64) -> Bool { 0.0 <= count <= 1e19 }
+
 // A count that may be the sum of a few reported ones.
 pub spec fn is_count(count: F64) -> Bool { 0.0 <= count <= 1e20 }
 

@@ -23,6 +23,7 @@ pub type Reader {
   // The weight at which its first job since it was idle began, until that's done.
   first_job_weight: Int? = none,
 }
+  claim (@first_job_weight else 1) >= 1
 
 pub fn Reader.new(unit: WeightUnit = :share) -> Reader { Reader { unit } }
 
@@ -57,6 +58,9 @@ fn Reader.timing_of(edit self, period: Period) -> Timing {
 // the weight that it then draws, the class would seem to need more than there is, and so be left
 // with its minimum whenever it's idle.
 fn Reader.allow_for_idling(edit self, edit period: Period) {
+  proved require period.is_in_range()
+  claim period.is_in_range() and identical(period.seconds, old period.seconds)
+
   if @first_job_weight is some(weight) { period.weight = min(period.weight, weight) }
   is_first_job = @waking_left == waking_periods and period.completions == 0.0
   @first_job_weight = if is_first_job and period.backlog > 0.0 { period.weight } else { none }

@@ -34,7 +34,7 @@ pub fn Stopwatch.new(backlog: F64, age: F64) -> Stopwatch {
 pub fn Stopwatch.advance(edit self, seconds: F64, completions: F64, backlog: F64) -> F64? {
   proved require ranges.is_period(seconds)
     and ranges.is_reported(completions)
-    and ranges.is_reported(backlog)
+    and ranges.is_backlog(backlog)
   claim if result is some(wait) { 0.0 <= wait <= ranges.longest_measured }
 
   // Items that were dropped count as never having joined. If more were dropped than arrived, the

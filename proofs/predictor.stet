@@ -3,14 +3,12 @@
 
 part of predictor
 
-proof fn price_is_in_range(weight: F64, length: F64, rate: F64) {
-  require 1e-21 <= weight <= 1e19 and 1e-6 <= length <= 1e100 and 1e-35 <= rate <= 1e26
-  claim ranges.is_price(weight * (length / (length + 1.0)) / rate)
+proof fn busy_share_is_in_range(length: F64) {
+  require 1e-6 <= length <= 1e100
+  claim 1e-51 <= length / (length + 1.0) <= 1.0
 
-  busy_share = length / (length + 1.0)
   sum_grows(length, 1.0, 1e100, 1.0)
   if length > 1e50 { quotient_grows(1e50, 2e100, length, length + 1.0) }
-  prove 1e-51 <= busy_share <= 1.0
 }
 
 proof fn share_wait_is_in_range(forecast: Forecast, weight: Int) {
