@@ -1,8 +1,7 @@
 # Notes
 
 ## Open questions about the spec
-- Should a smaller total leave every class its minimum? Scaling in proportion can take a class below it. Rule 2 outranks that for a class with a backlog, and no class goes to 0. Any other is scaled as the ticket says, even if it had work or hasn't reported yet. So minimums of 10, 5 and 5 that start at a total of 100 get 8, 6 and 6 at 20, until the next update.
-- What if a period has more canceled jobs than arrivals? Taking them off would give a negative count, which is refused as before. README.md says to report 0, so the rest count as dropped.
+None.
 
 ## Rules that must always hold
 1. The weights are whole numbers that add up to the total I last chose.
@@ -12,7 +11,7 @@
 5. Ratio goals that contradict each other are refused at setup, and those that agree never are.
 6. When my service can meet the goals, its measured waits and on-time parts come to meet them, even if the first predictions were wrong or a class has fallen behind.
 7. A report that's refused changes nothing.
-8. No class's work keeps piling up while another class keeps workers, beyond its minimum, that it has no use for. This assumes that I take canceled jobs off the arrivals of the period in which they're canceled.
+8. No class's work keeps piling up while another class keeps workers, beyond its minimum, that it has no use for. This assumes that I take canceled jobs off the arrivals, as README.md says.
 9. No report causes a panic, whatever time in service or late count it gives.
 10. A dropped job never counts as on time.
 11. With no on-time goal, a valid late count changes no answer.
@@ -25,7 +24,7 @@ For a pool of workers, rules 6, 8 and 14 need `unit: :worker`, and for batches, 
 ## Other rules that a user would notice
 - A wait is a class's mean time in its backlog over one period, including the time in service. It isn't a percentile or a maximum.
 - A minimum is at least 1. An update lends it out only if the class had no work at all in the last period, and only to goals. Work that then arrives waits on a small weight until the next report.
-- A change of total scales the current weights in proportion, and looks at no goal. If that would leave a class with a backlog below its minimum, or any class at 0, that class gets just its minimum, or 1. The others pay for it in proportion to what they have above their own such floors.
+- A change of total scales the current weights in proportion, and looks at no goal. Only a class with a backlog is sure of its minimum. If scaling would leave a class with a backlog below its minimum, or any class at 0, that class gets just its minimum, or 1. The others pay for it in proportion to what they have above their own such floors.
 - Without timings, the first guess at what an on-time goal needs goes by the total when its class's first jobs finish, and not by the one at setup. Until a job is missed or timed, it counts for at most twice the largest guess that a smaller total would give. It's restored if the total grows before jobs have shown that less will do.
 - Weight goes, in this order, to the minimums of classes that have work, the goals that fit, margins on the kept limits and on-time goals, the first goal that's set aside, dormant ratios that may come to hold, idle classes' minimums, and classes whose work is piling up. What's left is divided evenly, as far as the ratios allow.
 - A class has a use for workers until its jobs queue for under 5% of the time that they take. While another class could use them, it gets more only if a kept goal needs them, or for the margin of a kept on-time goal.

@@ -89,7 +89,7 @@ part = tuning.measured_on_time[0]  // 0.8, or 72 of 90
 - The deadline has to be above 0, and the part between 0 and 1. A class may have several on-time goals, at different places in the list, but only one deadline.
 - **The class has to give its `late_count` whenever it completed anything.** That's how many of the completed jobs waited longer than the deadline. Mean waits stay optional.
 - **Count work that you turn away as arrivals.** Dropped jobs are the last backlog, plus arrivals, less completions and the new backlog. The backlog before the first report counts as 0.
-- **Take canceled jobs off the arrivals of the period in which they're canceled,** even if they arrived earlier. Otherwise they count as dropped. Arrivals can't be negative, so if more were canceled than arrived, report 0, and the rest count as dropped.
+- **Take canceled jobs off the arrivals of the period in which they're canceled,** even if they arrived earlier. Otherwise they count as dropped. Arrivals can't be negative, so **if more were canceled than arrived, report 0 arrivals, and leave the rest in the backlog that you report** until a period has arrivals to take them off. Until then they look like waiting work, and may draw weight.
 - The goal is kept, set aside or dormant as a limit is, with shares or workers. With workers, it's also set aside if too many jobs would be late even with no queue.
 
 ### Where it can be missed

@@ -624,3 +624,12 @@ test "a canceled job that's taken off a later period's arrivals isn't counted as
   // Four of that backlog are canceled, and the rest are completed with 100 new jobs.
   expect balancer.update(1s, urgent_alone(100 - 4, 106, 0, 0)).measured_on_time[0] == 1.0
 }
+
+test "nor are canceled jobs that are left in the backlog until there are arrivals to take them off" {
+  var balancer = on_time_balancer()
+  _ = balancer.update(1s, urgent_alone(100, 80, 20, 0))
+
+  // Ten of that backlog are canceled and ten are completed, with no new jobs until the next period.
+  expect balancer.update(1s, urgent_alone(0, 10, 10, 0)).measured_on_time[0] == 1.0
+  expect balancer.update(1s, urgent_alone(100 - 10, 100, 0, 0)).measured_on_time[0] == 1.0
+}
