@@ -1,7 +1,8 @@
 # Notes
 
 ## Open questions about the spec
-None.
+- Should a ratio give way for drops that it didn't cause? Reports don't say why a job was dropped, so any drop by a class that a ratio slows makes that ratio dormant for 100 periods, if workers are spare. That keeps rule 14 at the cost of the ratio.
+- Should a ratio give way for drops with shares too? The ticket speaks of workers, and no share is ever spare, so it doesn't.
 
 ## Rules that must always hold
 1. The weights are whole numbers that add up to the total I last chose.
@@ -9,7 +10,7 @@ None.
 3. A goal is never set aside while a less important one is kept.
 4. A goal is set aside only when the predictions leave no way to keep it, and the goals that are kept get the weight that they need. A ratio that no number of workers could reach costs no other goal.
 5. Ratio goals that contradict each other are refused at setup, and those that agree never are.
-6. When my service can meet the goals, its measured waits and on-time parts come to meet them, even if the first predictions were wrong or a class has fallen behind.
+6. When my service can meet the goals, its measured waits and on-time parts come to meet them, even if the first predictions were wrong or a class has fallen behind, and after an outage or a cut. Within README.md's limits, that also goes with hung jobs or sampled timings.
 7. A report that's refused changes nothing.
 8. No class's work keeps piling up while another class keeps workers, beyond its minimum, that it has no use for. This assumes that I take canceled jobs off the arrivals, as README.md says.
 9. No report causes a panic, whatever time in service or late count it gives.
@@ -19,7 +20,7 @@ None.
 13. A refused change of total changes nothing, and no change causes a panic.
 14. No ratio keeps a class dropping work while workers stand idle.
 
-For a pool of workers, rules 6, 8 and 14 need `unit: :worker`, and for batches, rule 6 needs their time in service. Rule 6 is known to fall short in the cases under "Where it can be missed", "After an outage" and "Getting good results" in README.md.
+For a pool of workers, rules 6, 8 and 14 need `unit: :worker`, and for batches, rule 6 needs their time in service. Rule 6 is known to fall short in the cases under "Where it can be missed", "High parts and quiet classes", "Hung jobs", "After an outage" and "Getting good results" in README.md.
 
 ## Other rules that a user would notice
 - A wait is a class's mean time in its backlog over one period, including the time in service. It isn't a percentile or a maximum.
@@ -41,10 +42,10 @@ For a pool of workers, rules 6, 8 and 14 need `unit: :worker`, and for batches, 
 - Dropped work counts against no limit or ratio. So a class with a short queue or quick timeouts can meet its limit on little weight, and drop most of its work.
 - Predicted waits leave out work that's expected to be dropped. That's as many arrivals as have lately been dropped, and with timings, as much of the backlog as seems to expire.
 - No limit requires timings, even one that's far shorter than the period.
-- A mean wait also stands for the next 100 periods that complete jobs and don't give one. Those teach nothing about the class's speed, unless the last mean wait showed a queue of at least 5 that roughly matched the reported backlog. Their backlogs are taken to be off by as much as that one was.
-- Hung jobs are left out of a class's backlog in every prediction, as if they'd been dropped, but they count against no on-time goal. A backlog isn't found to be hung in a period that drops work. With workers, hung jobs are taken to hold none.
+- Between timings, a class's backlog is taken to be off by as much as it was at the last one. Its counts only tell its speed if that timing showed a queue of at least 5 that roughly matched the reported backlog. `measured_waits` still comes from the counts.
+- Hung jobs count against no on-time goal, and a class that has any isn't idle, so it keeps its minimum.
 - With shares, an idle class's next job is taken to run at the weight at which it began, or any lower one since. For 20 periods of work after being idle, a class's speed is judged by the weight that it had while it was busy, if that's below its mean weight.
-- When a mean wait follows jobs that were judged by counts alone, what was learned about the class is dropped, and it's learned afresh.
+- A class's first mean wait drops all that was learned from its counts, even at the start.
 - Times in service are averaged over about the last 250 jobs, or 12 periods if that's more. One also stands for the next ten periods that complete jobs and don't give one. It's believed even if it's longer than the wait, and a negative one is refused even where it would have no effect.
 - Timings overrule a backlog that the reports keep catching at a high or a low, if the wait is under a period and the backlog is no more than the period's arrivals.
 - With shares and timings, a class with a short queue is judged by about its last 1,000 items or 20 periods, whichever is less. So a small change in its speed takes that long to be followed, unless it makes the queue grow.
@@ -57,4 +58,4 @@ For a pool of workers, rules 6, 8 and 14 need `unit: :worker`, and for batches, 
 - A class whose report is all zeros is idle, and its on-time goals are dormant, even if that report shows its last backlog to have been dropped.
 - For an on-time goal, a spike is forgotten 30 periods later, as an outage is, unless there was another in the last 1,000 periods of work. A spike is a period that misses over a quarter of its jobs, and four times as many as usual, and either completes none or has 40% more arrivals than were expected or completed.
 - With shares, so is a period that misses every job, at a weight that was predicted to miss over half of them and more than the class's goals allow. If the class was lately idle, such a period doesn't put off the forgetting of an earlier one.
-- A job's need is its wait times its class's weight, over the deadline. Where a period completes several, all that their mean is above the usual is put down to one of them. A late or dropped job needed at least the weight that it had.
+- For a class's slowest job, a job's need is its wait times its class's weight, over the deadline. Where a period completes several, all that their mean is above the usual is put down to one of them. A late or dropped job needed at least the weight that it had.

@@ -43,7 +43,7 @@ demo/main.stet takes a simulated service through an overload. Build it with `ste
 | `change_total(total)` | [Changes the total](#changing-the-total) between periods, and returns the weights to serve by until the next update. It fails with `:minimums_exceed_total`, as setup would. |
 | `Tuning.weights` | The weights for the next period. It assumes that you use them. |
 | `Tuning.set_aside` | The first goal that's predicted not to fit, and every goal below it. Each update decides afresh. |
-| `Tuning.dormant` | Goals with nothing to act on: a class is idle, or a ratio is out of reach but its slower side has next to no backlog, or has jobs that take too long for any number of workers to reach it. They take no other goal down with them. |
+| `Tuning.dormant` | Goals with nothing to act on: a class is idle, or a ratio is out of reach but its slower side has next to no backlog, or has jobs that take too long for any number of workers to reach it. So is a ratio that [would make a class drop work](#ratios-and-dropped-work). They take no other goal down with them. |
 | `Tuning.measured_waits`, `predicted_waits` | The last period's mean waits, and those expected from the new weights. |
 | `Tuning.measured_on_time`, `predicted_on_time` | The same for the part of a class's jobs that are on time, from 0 to 1. Both are none for a class with no on-time goal, and the first is none if no job finished. |
 
@@ -67,7 +67,7 @@ weights = balancer.change_total(150)  // [56, 48, 46]
 - The current weights are scaled in proportion and rounded down. The units that are left over go to the largest remainders, and in a tie to the class that's listed first.
 - **A class with a backlog in its last report keeps its minimum,** and any other keeps at least 1. If the proportions would give it less, the other classes make up the difference. A class with no backlog, or no report yet, can be scaled below its minimum until the next update.
 - **The scaled weights look at no goal.** So after a cut, even the most important goal may be missed until the next update.
-- **With shares, a large change can leave a class holding too much.** After a cut to a tenth, a busy class did so for up to about 20 periods, with goals set aside in some, and a rare class for hundreds. After a cut to a hundredth, a rare class's limit was set aside and missed for about 15 of its jobs. With very even traffic, a spell at a total that's too small for an on-time goal left its class with most of the weight for up to 700 periods.
+- **With shares, a large change can leave a class holding too much.** After a cut to a tenth, a busy class did so for up to about 20 periods, with goals set aside in some, and a rare class for hundreds. After a cut to a hundredth, a rare class's limit was set aside and missed for about 15 of its jobs. After a spell at a total that's too small for an on-time goal, its class can hold most of the weight for about 50 periods, or longer if some of its jobs were on time.
 - **Give `mean_wait` for a rare class with an on-time goal,** if weights are shares. Otherwise its need starts as a guess from the total at its first job, and a few jobs may be late if that total was far smaller than today's.
 
 ## On-time goals
@@ -92,10 +92,18 @@ part = tuning.measured_on_time[0]  // 0.8, or 72 of 90
 - **Take canceled jobs off the arrivals of the period in which they're canceled,** even if they arrived earlier. Otherwise they count as dropped. Arrivals can't be negative, so **if more were canceled than arrived, report 0 arrivals, and leave the rest in the backlog that you report** until a period has arrivals to take them off. Until then they look like waiting work, and may draw weight.
 - The goal is kept, set aside or dormant as a limit is, with shares or workers. With workers, it's also set aside if too many jobs would be late even with no queue.
 
+### High parts and quiet classes
+With shares, a class starts out with enough for job times that vary widely, which at 999/1000 is several times what even jobs need. **Once it has given mean waits for 200 jobs, in at least 30 periods, it needs at most 1.5 times the weight that would have put its slowest job on time,** on top of what keeps up with its work. So a quiet class with even jobs comes down to under twice its need, however high its part is. It still gets its share of weight that no class needs.
+
+The limit of this rule is that it goes by the slowest job that it has seen:
+- One slow job raises the bound, and fades over about 10,000 timed periods. So does a job that's late or dropped, or that queued behind another. An [outage](#after-an-outage) that's forgotten doesn't. With random arrivals, a class may hold about three times its need.
+- A mean wait hides which job was slow, so the bound is loose if a period completes several jobs whose waits differ. It does next to nothing for exponential job times, which need the caution.
+- The first job that's over 1.5 times as slow as any before it may be late.
+
 ### Where it can be missed
 In 2,000 runs of drawn services beside a flood, every goal that a fixed split met with a little room was met over periods 101 to 400. But:
 - **It's met over many periods, and single ones can miss it badly.** Weights follow a period behind, so a sudden rise in the traffic makes jobs late. The balancer also finds the least weight by trying less, so with very even traffic and a tight deadline, most jobs are late in about one period of every few hundred.
-- **It learns from misses, so a high part or a rare class takes long.** At 999/1000 and 40 jobs a second, a few hundred periods may miss the goal by chance. So may 99/100 if jobs come in random bursts, and a rare class's first jobs may be late. Such a class may also hold nearly twice the weight that it needs for hundreds of periods, most of all without mean waits.
+- **It learns from misses, so a high part or a rare class takes long.** At 999/1000 and 40 jobs a second, a few hundred periods may miss the goal by chance. So may 99/100 if jobs come in random bursts, and a rare class's first jobs may be late. Such a class may also hold far more weight than it needs, until [its mean waits show better](#high-parts-and-quiet-classes), or for thousands of jobs without them.
 - **A lone spike is forgotten, so the next may be missed too.** If it comes within 1,000 periods of work, it's planned for from then on.
 - **Leave the service some room.** Where two classes' goals needed about 94% of the shares, the less important one was missed in some runs, with as few as 85% on time for 95%. At 88%, both were met in all 20 runs.
 - **It takes every drop to be for want of weight,** and with shares, every late job too. If jobs are missed that no weight would save, and those come to over about 60% of the misses that the goal allows, the class can draw nearly all the weight or workers from the goals below it. So take canceled jobs off the arrivals, as above, or it may keep workers that it has no use for. Leave jobs that are held up elsewhere out of the counts if you can.
@@ -120,19 +128,43 @@ Report { arrivals: 100, completions: 100, backlog: 0, mean_wait: 99ms, mean_serv
 
 Do leave it out for weighted fair queueing, round robin, or slices of a link or a processor. There it would mistake queueing for time in service, and set aside goals that could be met.
 
+### Ratios and dropped work
+A ratio can keep a class waiting while workers are idle, but not keep it dropping work. **If a class drops a job while a ratio slows it and workers are spare, that ratio is dormant for the class's next 100 periods that complete jobs.** Then it's tried again. With no workers to spare, it holds as usual.
+
+The limit of this rule is that only a drop shows that a queue is full:
+- Each try costs about one period's drops. With room for 20 jobs and a ratio of 1 to 10, a class lost under 1% of its work. In long chains of ratios as steep as 1 to 100, one lost about 4%.
+- Any drop counts, even one that the ratio didn't cause. So a slowed class that always turns a few jobs away keeps its ratio dormant.
+- It doesn't apply to shares, since a class can always use more of them. There, give a class a minimum that serves what you can't lose.
+
+## Sampling your timings
+**Give `mean_wait` in at least one of every ten periods in which the class completes jobs,** or else in none. Check that your sampling doesn't keep missing the periods in which a rare class has its jobs.
+
+Between timings, the class's speed is taken to be what they last showed, unless its queue is long enough to tell from the counts. So with a timing in every fifth report, a change in that speed can take five times as long to be followed. After 100 such periods with no timing, the class is judged by counts alone, and its next timing starts its learning afresh.
+
+## Hung jobs
+A limit is on completed work, so a job that never finishes shouldn't draw weight. **If a backlog stands through a period whose completed jobs waited under a quarter as long, it's taken to be hung, and is left out of the predictions.** Periods just before that completed nothing count as part of that one. The backlog also has to be over four times the queue that those waits account for, since a busy class always has some. It counts again once a mean wait is as long as such a period.
+
+The limit of this rule is that only a quick, timed job can tell a hung one from a queue:
+- Until the class completes one, a hung job looks like an outage, and can take nearly all the weight. That lasts for good if the class has no more work, or gives no mean waits.
+- If the class's other jobs are never that quick, or it drops work in every period, its hung jobs are taken for a queue. Leave them out of the backlog yourself if you can.
+- With workers, a hung job is taken to hold none. If yours do, add them to the class's minimum.
+
 ## After an outage
 An idle class holds the weight that its limit or on-time goal would need, going by its past work. An outage makes that work look slow, so **work that was held up is forgotten 30 periods after the last of it is completed.** The class is then judged by its other work, and gives the weight back to the classes that need it over the next few periods. Work counts as held up if it waited over four times as long as is usual for its class, and either for more than a period or through the end of one in which the class completed nothing. If no usual wait is known yet, the second part is enough. Time alone never ends the hold for other work, however rare it is. For an on-time goal, a period that drops several jobs and completes none is forgotten in the same way.
+
+An outage or a cut in the total can also make a goal seem not to fit, and its class then holds just its minimum while it's idle. Jobs that are slow for that reason aren't held against it, so the goals come to be met again. In the drawn services, that took under 300 periods.
 
 The limit of this rule is that reports can't tell an outage from a slow job:
 - A job that really is that slow is forgotten too, so if the next comes over 30 periods later, it may miss its limit. Give such a class a minimum that's enough for it. If all of a class's jobs are slow, only the first is mistaken.
 - A smaller delay is taken for slow work, and holds weight until the class completes more. So is a second outage, if the class has had no work outside of the two.
+- If a rare class's jobs are far slower for hundreds of periods, that isn't forgotten. With shares, its on-time goal may then seem not to fit for good, and be missed. A minimum that's enough for its usual jobs prevents that.
 - Work that's served just after an outage, at the weight that it drew, can leave the class holding a few percent of the total too much.
 
 ## Getting good results
 - **A limit is on the mean wait, and single periods can miss it.** In the simulated overloads, up to a quarter of the periods did, most where the limit was far shorter than the period. Ratios hold on average too, and drift while a large backlog drains. Leave room if a miss is costly.
 - **Leave the service some room if traffic is random.** A class aims at 75% of its limit, and goes up to about 95% if less important goals need the weight to keep up or catch up. Where the limits of two busy classes needed 95% of the shares, a limit of 5 s below one of 20 ms was met in all 100 runs. At 97% it was missed in 6, and at 99% in 80. It takes more room if the lower limit is far under a period, or if the upper class completes only a few items in one: misses then began at 85% to 90%.
 - **Choose a period** in which a busy class completes dozens of items, and that's no longer than your tightest limit if you can.
-- **Pass `mean_wait` in a report if you time your work.** Counts alone see a queue only at the ends of a period, so they're noisy for waits much shorter than that. With shares and limits under about a tenth of a period, the weights can swing so far that the less important limits are missed many times over. Counts also miss a batch that comes and goes between reports, and overstate the wait if old work expires.
+- **Pass `mean_wait` in a report if you time your work,** or in [a sample of them](#sampling-your-timings). Counts alone see a queue only at the ends of a period, so they're noisy for waits much shorter than that. With shares and limits under about a tenth of a period, the weights can swing so far that the less important limits are missed many times over. Counts also miss a batch that comes and goes between reports, and overstate the wait if old work expires.
 - **If a class drops work, give it a minimum that serves what you can't lose.** Dropped work counts against no limit or ratio, though it does against [an on-time goal](#on-time-goals). If most of a class's work expires under weighted fair queueing, it may also take weight in spells from the limits below it.
 - **Give a class whose work comes in batches a minimum that can clear one.** Weights follow a period behind: with a batch every ten periods, a limit was missed by 20% to 30%. With workers, [give its time in service](#pools-of-workers) too. A rare batch may then also take workers in spells from the limits below it.
 - **Under a light load, weighted fair queueing can't hold a ratio,** since classes seldom compete. It may still be listed as kept.
@@ -140,7 +172,7 @@ The limit of this rule is that reports can't tell an outage from a slow job:
 - **Choose a total in the hundreds or more,** if weights are shares. A ratio can be off by what one unit of weight is worth. One worker is worth a lot if the class has few, or if the period is far longer than its waits: a ratio of 0.5 came to about 0.53 with 20 busy workers, and to between 0.6 and 1 with two.
 - **With workers, leave a limit well above a job's time** if job times vary. Otherwise a run of slow jobs sets it aside for a while, with the goals below it.
 
-An update takes about 0.2 ms for 100 classes and 2 ms for 1,000. Classes that are all chained by ratios cost more, by the square of their number: 11 ms for 1,000, and 1 s for 10,000, whose setup needs about 200 MB. With workers, an update takes about 1 ms for 100 classes and 10 ms for 1,000, or 3 s for 10,000 that are all chained. If every class has an on-time goal, 1,000 take about 12 ms with shares and 45 ms with workers, and 10,000 that are all chained take 6 s. A change of total takes about 1 ms for 10,000 classes.
+An update takes about 0.2 ms for 100 classes and 2 ms for 1,000. Classes that are all chained by ratios cost more, by the square of their number: 11 ms for 1,000, and 1 s for 10,000, whose setup needs about 200 MB. With workers, an update takes about 1 ms for 100 classes and 10 ms for 1,000, or 3 s for 10,000 that are all chained. If every class has an on-time goal, 1,000 take about 12 ms with shares and 45 ms with workers, and 10,000 that are all chained take 6 s. While a ratio is giving way to drops, an update can take twice as long. A change of total takes about 1 ms for 10,000 classes.
 
 ## What's proved
 Of a setup:
@@ -176,6 +208,9 @@ Of a change of total:
 - That a ratio which no number of workers could reach is dormant, and costs no other goal.
 - That a time in service is taken as the jobs' time with workers, and otherwise has no effect.
 - That a stall is forgotten once its work is dropped, and an outage 30 periods after its work is completed.
+- That a quiet class and a busy one both meet their goals with sampled timings, with hung jobs, and after an outage or a cut. There are 30 drawn services each for shares and workers, all with some timings. Sampling is also run with batches and expiry.
+- That a quiet class with even jobs comes down to twice its need at a high part, in 30 drawn services.
+- That a ratio gives way to drops while workers are spare, and otherwise holds. In 40 drawn pools, no class loses over 2% more of its jobs than with no goal.
 - That real jobs come to be on time, and that the goal leaves the rest of the weight. There are 60 drawn services each for shares and workers, with and without timings, whose work may come in batches, be turned away or expire. Fixed ones cover ratios, several goals, rare work, fair queueing, spikes and pools with no queue, and drawn outages are run too. Job times are exact or exponential in all of them.
 - That with workers, an on-time goal is set aside if too many jobs are too long for it.
 - That a late count changes no answer for a class with no on-time goal.
