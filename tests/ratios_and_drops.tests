@@ -114,3 +114,18 @@ test "in a pool with workers to spare, ratios cost no class more than a few of i
   (tied, free) = (pool.outcome(pool.ratios), pool.outcome([]))
   for class in 0..pool.traffic.size { expect tied.lost(class) <= free.lost(class) + 0.02 }
 }
+
+test "nor do they if the classes that drop nothing have on-time goals" {
+  var pool = draw(each(0..40)), on_time = List<Goal>()
+  for at in 0..pool.traffic.size {
+    edit one = pool.traffic[at]
+    if one.room is not none or one.patience is not none { continue }
+    deadline = Duration.from_float_seconds(4.0 * one.job_seconds) else panic("jobs are short")
+    one.deadline = deadline
+    on_time.push(:on_time("{at}", deadline, 9, 10))
+  }
+
+  tied = pool.outcome(each(pool.ratios + on_time, on_time + pool.ratios))
+  free = pool.outcome(on_time)
+  for class in 0..pool.traffic.size { expect tied.lost(class) <= free.lost(class) + 0.02 }
+}
