@@ -210,7 +210,7 @@ Of a change of total:
 - That a stall is forgotten once its work is dropped, and an outage 30 periods after its work is completed.
 - That a quiet class and a busy one both meet their goals with sampled timings, with hung jobs, and after an outage or a cut. There are 30 drawn services each for shares and workers, all with some timings. Sampling is also run with batches and expiry.
 - That a quiet class with even jobs comes down to twice its need at a high part, in 30 drawn services.
-- That a ratio gives way to drops while workers are spare, and otherwise holds. In 40 drawn pools, no class loses over 2% more of its jobs than with no goal.
+- That a ratio gives way to drops while workers are spare, and otherwise holds. In 40 drawn pools, with and without on-time goals, no class loses over 2% more of its jobs than with no ratio.
 - That real jobs come to be on time, and that the goal leaves the rest of the weight. There are 60 drawn services each for shares and workers, with and without timings, whose work may come in batches, be turned away or expire. Fixed ones cover ratios, several goals, rare work, fair queueing, spikes and pools with no queue, and drawn outages are run too. Job times are exact or exponential in all of them.
 - That with workers, an on-time goal is set aside if too many jobs are too long for it.
 - That a late count changes no answer for a class with no on-time goal.

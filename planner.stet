@@ -557,9 +557,17 @@ fn add_on_time_margin(
   weight = max(wanted, class.held_weight())
   if allocation.raise(goal.class, weight, budget) { return true }
 
+  // A class that's tied to this one may be unable to speed up so far, and would get idle workers.
+  scale = class.forecast.wait_at(weight) / allocation.aims[goal.class]
+  usable = if allocation.rules_out(goal.class, scale) {
+    Int(min(allocation.cost(goal.class, allocation.best_scale(goal.class)), i128(budget)))
+  } else {
+    budget
+  }
+
   // An idle class goes without a margin that all the spare weight wouldn't buy.
   if not class.is_idle or weight - allocation.pool.weights[goal.class] <= allocation.pool.spare {
-    allocation.spend(goal.class, budget)
+    allocation.spend(goal.class, usable)
   }
 
   false
