@@ -76,6 +76,13 @@ test "the deeper the overload, the more goals are set aside" {
   expect balancer.update(1s, List.filled(3, report(100, 100, backlog))).set_aside == goals[kept..]
 }
 
+test "a limit that's listed twice is accepted, and both copies are set aside together" {
+  goals: List<Goal> = [:limit("urgent", 1s), :limit("urgent", 1s)]
+  var balancer = Balancer(1000, [class("urgent", 50), class("bulk", 50)], goals)
+  tuning = balancer.update(1s, List.filled(2, report(100, 100, 900)))
+  expect tuning.weights == [950, 50] and tuning.set_aside == goals
+}
+
 test "the same counts over a longer period are a longer wait" {
   // The backlog is three periods' work.
   (elapsed, fits) = each((1ms, true), (250ms, true), (2s, false), (1h, false))

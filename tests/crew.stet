@@ -13,6 +13,8 @@ pub data Traffic {
   is_random: Bool = false,
   // Whether job times are exact even so.
   has_exact_jobs: Bool = false,
+  // Some jobs may take their own time.
+  long_job: LongJob? = none,
   // How many jobs arrive together, and when the first of them do.
   batch: Int = 1,
   start: Duration = 0s,
@@ -38,7 +40,10 @@ pub data Traffic {
   deadline: Duration? = none,
 }
 
-// How many workers the traffic keeps busy.
+// The last of every `one_in` jobs that are started takes this long.
+pub data LongJob { one_in: Int, job_seconds: F64 }
+
+// How many workers the traffic keeps busy, apart from any long jobs.
 pub fn Traffic.load(self) -> F64 { @rate * @job_seconds }
 
 data Job { arrived: Int, began: Int, ends: Int }
@@ -51,6 +56,7 @@ pub type Crew {
   // How many periods have completed any.
   pub readonly working_periods: Int = 0,
   hung: Int = 0,
+  jobs_started: Int = 0,
   job_seconds: F64 = 0.0,
   now: Int = 0,
   next_arrival: Int = 0,
@@ -73,7 +79,14 @@ pub fn Crew.run(edit self, period: Duration, workers: Int, traffic: Traffic) -> 
     while not traffic.has_outage
         and @started.size < workers
         and @waiting.pop_front() is some(arrived) {
-      ends = @now + @draw(traffic.job_seconds, traffic.is_random and not traffic.has_exact_jobs)
+      @jobs_started += 1
+      seconds = if traffic.long_job is some(long) and @jobs_started % long.one_in == 0 {
+        long.job_seconds
+      } else {
+        traffic.job_seconds
+      }
+
+      ends = @now + @draw(seconds, traffic.is_random and not traffic.has_exact_jobs)
       @started.push(Job { arrived, began: @now, ends }, ends_sooner)
     }
 

@@ -1,4 +1,4 @@
-// Runs ratios between pools of workers whose classes drop work that would wait too long.
+// Runs ratios between classes that drop work that would wait too long.
 
 import balancer { Balancer, Class, Goal }
 import random
@@ -76,6 +76,25 @@ test "with no workers to spare, a ratio holds though it has made a class drop wo
   outcome = trial.run(60, overload)
   expect outcome.lost(1) > 0.2
   expect_half_as_long(outcome)
+}
+
+test "a ratio gives way to drops that it didn't cause" {
+  bulk = Traffic { ..usual, rejected: 0.01 }
+  outcome = settled(start(half_as_long, each(1..=5)), [usual, bulk])
+  expect outcome.dormant_part() >= 0.8 and outcome.always_set_aside([])
+  expect outcome.wait(0) < 0.25 and outcome.wait(1) < 0.25
+}
+
+test "with shares, a ratio holds though it makes a class drop work" {
+  // Bulk turns a job away if one is in service and nine are waiting.
+  urgent = Traffic { rate: 60.0, job_seconds: 5.0, is_random: true }
+  classes = ["urgent", "bulk"].map(name => Class { name, minimum: 50 })
+  balancer = Balancer(1000, classes, [:ratio("urgent", "bulk", 1, 10)])
+  trial = Trial(balancer, true, each(1..=5), unit: :share)
+  outcome = settled(trial, [urgent, Traffic { ..urgent, room: 9 }])
+  expect outcome.dormant_part() == 0.0 and outcome.always_set_aside([])
+  expect 9.0 <= outcome.wait(1) / outcome.wait(0) <= 11.0
+  expect outcome.lost(1) > 0.1
 }
 
 data Drawn { traffic: List<Traffic>, ratios: List<Goal>, total: Int, is_timed: Bool, seed: Int }

@@ -1,0 +1,53 @@
+// Judges the balancer when some of a class's jobs never finish, or take so long that they seem to.
+
+import balancer { Balancer, Class, Goal, Report }
+import ./crew { LongJob, Traffic }
+import ./pool_trial { Trial }
+
+const bulk_limit: Goal = :limit("bulk", 1s)
+const flooded = Report { arrivals: 200, completions: 100, backlog: 900 }
+const only_hung = [Report { arrivals: 0, completions: 0, backlog: 1 }, flooded]
+
+// Urgent's first job hangs, and 50 quick ones overtake it. Then it has no more work for 99 periods.
+fn left_with_a_hung_job() -> Balancer {
+  classes = ["urgent", "bulk"].map(name => Class { name, minimum: 50 })
+  var balancer = Balancer(1000, classes, [:on_time("urgent", 100ms, 9, 10), bulk_limit])
+  _ = balancer.update(1s, [Report { arrivals: 1, completions: 0, backlog: 1 }, flooded])
+
+  quick = Report { arrivals: 1, completions: 1, backlog: 1, mean_wait: 1ms, late_count: 0 }
+  for _ in 0..50 { _ = balancer.update(1s, [quick, flooded]) }
+  for _ in 0..99 { _ = balancer.update(1s, only_hung) }
+  balancer
+}
+
+test "a class with only a hung job holds just its minimum, isn't idle, and misses nothing" {
+  var balancer = left_with_a_hung_job()
+  tuning = balancer.update(1s, only_hung)
+  expect tuning.weights == [50, 950] and tuning.set_aside == [bulk_limit]
+  expect tuning.dormant.is_empty() and tuning.measured_on_time[0] is none
+}
+
+test "a class with only a hung job keeps its minimum through a cut" {
+  var balancer = left_with_a_hung_job()
+  _ = balancer.update(1s, only_hung)
+  expect balancer.change_total(200) == [50, 150]
+
+  tuning = balancer.update(1s, only_hung)
+  expect tuning.weights == [50, 150] and tuning.set_aside == [bulk_limit]
+}
+
+test "a minimum that covers a class's long jobs keeps its quick ones on time in an overload" {
+  classes = [Class { name: "urgent", minimum: 20 }, Class { name: "bulk", minimum: 5 }]
+  goals: List<Goal> = [:on_time("urgent", 300ms, 9, 10), :limit("bulk", 10s)]
+  long_job = LongJob { one_in: 20, job_seconds: 60.0 }
+  traffic = [
+    Traffic { rate: 5.0, job_seconds: 0.05, long_job, deadline: 300ms },
+    Traffic { rate: 120.0, job_seconds: 1.0 },
+  ]
+
+  var trial = Trial(Balancer(100, classes, goals, unit: :worker), true, 1)
+  _ = trial.run(600, traffic)
+  outcome = trial.run(600, traffic)
+  expect outcome.on_time(0) == 0.95
+  expect outcome.always_set_aside(goals[1..])
+}
