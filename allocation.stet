@@ -5,8 +5,8 @@
 // whose aims all change by the same scale.
 
 import ./bisect { bisect }
+import ./forecast { Forecast }
 import ./pool { Pool }
-import ./predictor { Forecast }
 
 pub type Allocation {
   pub readonly pool: Pool,

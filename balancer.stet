@@ -6,12 +6,13 @@ pub module
 part terms
 
 import ./contradiction { find_contradiction }
+import ./forecast
 import ./on_time { OnTimeForecast }
-import ./on_time_model { Finished }
 import ./overflow { Overflow }
+import ./period { Finished, Period }
 import ./planner { Standing, plan }
 import ./pool { Pool }
-import ./predictor { Period, Predictor }
+import ./predictor { Predictor }
 import ./punctuality { Punctuality, knows_the_same }
 import ./reader { Reader }
 import ./rules { Limit, OnTime, Part, Ratio, Rule, Waits, are_in_ratio }
@@ -22,7 +23,7 @@ pub data Class { name: Text, minimum: Int = 1 }
 
 // What one unit of weight is: a `:share` of the service's speed, or a `:worker` that does one job
 // at a time. The reports can't settle it, since they don't show how much work is in service.
-pub type WeightUnit = predictor.WeightUnit
+pub type WeightUnit = forecast.WeightUnit
 
 // A promise about waits, which names its classes.
 pub type Goal =

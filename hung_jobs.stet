@@ -3,7 +3,7 @@
 // If a class is served in order, the jobs that it completes have waited about as long as its
 // backlog has stood. So a backlog that outlasts far quicker jobs isn't in their way.
 
-import ./predictor { Period }
+import ./period { Period }
 import ./ranges
 
 // A backlog is hung if it has stood over this many times as long as the completed jobs waited, and

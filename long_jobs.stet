@@ -1,7 +1,8 @@
 // Works out what part of a class's jobs take longer than its deadline once a worker has started
 // them. No number of workers puts those on time. Times are in seconds.
 
-import ./predictor { Forecast, Period }
+import ./forecast { Forecast }
+import ./period { Period }
 
 // Once jobs queue for this part of their time, the late count says little about how long they take.
 const longest_queueing = 0.25

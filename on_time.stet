@@ -2,7 +2,7 @@
 // in seconds.
 
 import ./bisect { bisect }
-import ./predictor { long_run }
+import ./forecast { long_run }
 
 // A queue may stand at 1 / (1 + this * rarity) of the slack, so the rarer that misses have to
 // be, the more of it is left for chance.

@@ -1,9 +1,11 @@
 // Measures the part of one class's jobs that are on time, and learns how that depends on its
 // weight. Times are in seconds.
 
+import ./forecast { WeightUnit }
 import ./long_jobs { LongJobs }
 import ./on_time { OnTimeForecast }
-import ./predictor { Average, Period, Predictor, WeightUnit }
+import ./period { Finished, Period }
+import ./predictor { Average, Predictor }
 import ./slowest_job { SlowestJob }
 
 // Counts alone may not show how long a job takes, so the headroom starts as this part of the
@@ -58,12 +60,6 @@ const largest_drift = 3.0
 
 // A mean queue is seldom this many times as long as a report's backlog by chance.
 const hidden_queue = 6.0
-
-// The jobs that were completed or dropped in one period.
-pub data Finished { on_time: F64, late: F64, dropped: F64 }
-
-pub fn Finished.missed(self) -> F64 { @late + @dropped }
-pub fn Finished.count(self) -> F64 { @on_time + @missed() }
 
 pub type OnTimeModel {
   pub readonly forecast: OnTimeForecast,

@@ -10,9 +10,9 @@
 // its best scale until every group has all that it can use.
 
 import ./allocation { Allocation }
+import ./forecast { Forecast }
 import ./on_time { OnTimeForecast }
 import ./pool { Pool, is_at_most }
-import ./predictor { Forecast }
 import ./rules { Limit, OnTime, Ratio, Rule }
 
 // Where there's weight to spare, a limited class aims this far from its fixed wait toward its

@@ -1,6 +1,6 @@
 import random
+import ./forecast { WeightUnit }
 import ./on_time { OnTimeForecast }
-import ./predictor { WeightUnit }
 import ./rules { Limit, OnTime, Ratio }
 
 // A class with so long a backlog that its wait is very nearly 1e9 / weight.

@@ -1,54 +1,11 @@
 // Learns how one class's wait depends on its weight. Times are in seconds.
 
-part proofs/predictor
-
-import ./bisect { bisect }
-import ./ranges { product_grows, quotient_grows, root_grows, square_grows, sum_grows }
+import ./forecast { Forecast, WeightUnit, largest_correction, negligible_delay }
+import ./period { Period }
+import ./ranges { product_grows, quotient_grows, sum_grows }
 import ./shares { SettledPrice }
 import ./stopwatch { Stopwatch }
-import ./workers { JobTimer, standby_workers }
-
-pub type WeightUnit =
-  // A share of the service's speed. With twice the weight, an item can be served in half the time.
-  | share
-  // A worker that does one job at a time. More of them shorten the queue, but not the job.
-  | worker
-
-// How a period's timing compares with the earlier ones. Counts see a short queue as either nothing
-// or a whole job, so what they teach mustn't be mixed with what timings do.
-pub type Timing =
-  | unchanged
-  // Its work was timed, and the earlier work was only counted.
-  | started
-  // Its work wasn't timed, and recent work was.
-  | skipped
-
-// What happened to a class in one period.
-pub data Period {
-  seconds: F64,
-  weight: Int,
-  arrivals: F64,
-  completions: F64,
-  backlog: F64,
-  // The mean wait of the completed work, if the caller timed it.
-  timed_wait: F64? = none,
-  // The same for its time in service.
-  service_time: F64? = none,
-  timing: Timing = :unchanged,
-  // Whether one of the last few periods had no work.
-  was_lately_idle: Bool = false,
-}
-
-pub fn Period.is_idle(self) -> Bool { @arrivals == 0.0 and @completions == 0.0 and @backlog == 0.0 }
-
-pub spec fn Period.is_in_range(self) -> Bool {
-  ranges.is_period(@seconds)
-    and @weight >= 1
-    and ranges.is_reported(@arrivals)
-    and ranges.is_reported(@completions)
-    and ranges.is_backlog(@backlog)
-    and 0.0 <= (@timed_wait else 0.0) <= ranges.longest_measured
-}
+import ./workers { JobTimer }
 
 // How much of what was learned is kept at each period. Arrivals and completions have to share it,
 // or a rise in both would look like an overload until the slower one caught up.
@@ -77,21 +34,11 @@ const unknown_price = 0.000_001
 // The share of each period's prediction error that goes into the correction.
 const correction_gain = 0.1
 
-// The correction stays within this factor, so that it can't wind up while the model is wrong for
-// some reason that no weight can mend.
-const largest_correction = 4.0
-
 // This much burstiness for each job is more than enough to give every job its own worker.
 const burstiness_per_job = 10.0
 
 // How much of the burstiness that batches called for is kept at a period that shows none.
 const batch_memory = 0.9
-
-// Unless a goal needs it, no worker is spent on queueing that's under this part of a job's time.
-const negligible_delay = 0.05
-
-// A wait may be this close below a job's time, so that rounding can't rule out a limit equal to it.
-const rounding = 1e-9
 
 // Work seldom waits this many times as long as usual by chance.
 pub const holdup_factor = 4.0
@@ -106,132 +53,6 @@ const largest_miscount = 1.5
 
 // Timings lag a backlog that's growing, but seldom by this factor.
 const longest_lag = 4.0
-
-// Over this many periods, letting a queue grow saves next to no weight.
-pub const long_run = 1e9
-
-// Predicts a class's wait at the end of the next period.
-//
-// With shares, the class is a queue with one server whose rate is in proportion to the weight. With
-// q items in it, that server is busy q / (q + 1) of the time, and a new item waits (q + 1) / rate.
-// Balancing what comes in with what goes out gives
-//
-//   rate = work / (seconds + wait) + 1 / wait
-//
-// The first term rules under a backlog, and the second when queues come only from chance.
-//
-// With workers, the first term is the same, and gives the number that are busy. The second becomes
-// those that stand by, and no number of them brings the wait below the time that a job takes.
-pub data Forecast {
-  seconds: F64,
-  // The backlog and the expected arrivals, without what's expected to be dropped.
-  work: F64,
-  // The part of that work that's expected to come again in each period.
-  arrivals: F64 = 0.0,
-  // The weight that buys one completion a second. For workers, that's the time that a job takes.
-  price: F64,
-  // What the model's waits are multiplied by, apart from the fixed wait, to make up for its earlier
-  // errors.
-  correction: F64 = 1.0,
-  unit: WeightUnit = :share,
-  // How many workers have to stand by, for each one that random traffic would need.
-  burstiness: F64 = 1.0,
-}
-
-// A worker's wait comes from a search of the floats, so it's a number whatever the forecast holds.
-pub spec fn Forecast.is_in_range(self) -> Bool {
-  @unit is :worker
-    or (ranges.is_period(@seconds)
-      and 0.0 <= @work <= 1e40
-      and ranges.is_price(@price)
-      and 1.0 / largest_correction <= @correction <= largest_correction)
-}
-
-// The part of a wait that no weight can shorten.
-pub fn Forecast.fixed_wait(self) -> F64 {
-  match @unit {
-    :share => 0.0
-    :worker => @price
-  }
-}
-
-// The weight that the arrivals keep busy.
-pub fn Forecast.load(self) -> F64 { @price * @arrivals / @seconds }
-
-// Whether no weight at all would bring the wait down to this.
-pub fn Forecast.rules_out(self, wait: F64) -> Bool { wait < @fixed_wait() * (1.0 - rounding) }
-
-// The shortest wait that's worth spending weight on.
-pub fn Forecast.best_wait(self) -> F64 { @fixed_wait() * (1.0 + negligible_delay) }
-
-pub fn Forecast.weight_for(self, wait: F64) -> F64 {
-  match @unit {
-    :share => @shares_for(wait)
-    :worker => @workers_for(wait)
-  }
-}
-
-// The forecast for a weight that's held for good, and that in each period has to serve the arrivals
-// and the `drained` part of today's queue.
-pub fn Forecast.in_long_run(self, drained: F64) -> Forecast {
-  in_service = @arrivals * @fixed_wait() / @seconds
-  each_period = @arrivals + max(@work - @arrivals - in_service, 0.0) * drained
-  Forecast { ..self, seconds: @seconds * long_run, work: each_period * long_run }
-}
-
-// Whether a whole weight is at least what the forecast asks for this wait.
-pub spec fn Forecast.is_enough(self, weight: Int, wait: F64) -> Bool {
-  @whole_weight_for(wait) is some(needed) and needed <= weight
-}
-
-// This is none if no Int is enough.
-pub fn Forecast.whole_weight_for(self, wait: F64) -> Int? { @weight_for(wait).ceil().to_int() }
-
-// The inverse of weight_for.
-pub fn Forecast.wait_at(self, weight: Int) -> F64 {
-  claim if @is_in_range() and weight >= 1 {
-    result >= 0.0 and (@unit is :worker or ranges.is_predicted(result))
-  }
-
-  claim never panics
-
-  match @unit {
-    :share => @wait_with_shares(weight)
-    :worker => bisect(0.0, F64.max_value(), wait => @workers_for(wait) <= F64(weight)).1
-  }
-}
-
-fn Forecast.workers_for(self, wait: F64) -> F64 {
-  if @rules_out(wait) { return F64.infinity() }
-  queueing = max(wait - @price, 0.0) / @correction
-  busy = @price * @work / (@seconds + @price + queueing)
-  busy + @burstiness * standby_workers(busy, queueing / @price)
-}
-
-fn Forecast.shares_for(self, wait: F64) -> F64 {
-  modeled = wait / @correction
-  @price * (@work / (@seconds + modeled) + 1.0 / modeled)
-}
-
-// This is the positive root of a quadratic.
-fn Forecast.wait_with_shares(self, weight: Int) -> F64 {
-  claim if @unit is :share and @is_in_range() and weight >= 1 { ranges.is_predicted(result) } by {
-    share_wait_is_in_range(self, weight)
-  }
-
-  rate = F64(weight) / @price
-  excess = @work + 1.0 - rate * @seconds
-  root = (excess * excess + 4.0 * rate * @seconds).sqrt()
-
-  // These are equal, but each would lose its precision to cancellation on the other side.
-  modeled = if excess > 0.0 {
-    (excess + root) / (2.0 * rate)
-  } else {
-    2.0 * @seconds / (root - excess)
-  }
-
-  modeled * @correction
-}
 
 // A mean over time, in which older periods count for less.
 pub type Average { pub readonly mean: F64 = 0.0, seconds: F64 = 0.0 }
@@ -359,7 +180,7 @@ pub fn Predictor.observe(edit self, period: Period) {
   claim never panics
   claim identical(@forecast.seconds, period.seconds)
 
-  var stopwatch = @stopwatch.take() else period.starting_stopwatch()
+  var stopwatch = @stopwatch.take() else starting_stopwatch(period)
   if period.timing is :started { self = Predictor(@forecast.unit) }
 
   opening = stopwatch.backlog
@@ -488,11 +309,12 @@ fn Model.pass_over(edit self, period: Period, opening: F64, counted_wait: F64?) 
 
 // The first report may come from a service that was already running. If so, its backlog is taken to
 // have built up at the rate at which it's being served.
-fn Period.starting_stopwatch(self) -> Stopwatch {
-  proved require @is_in_range()
+fn starting_stopwatch(first: Period) -> Stopwatch {
+  proved require first.is_in_range()
 
-  opening = max(@backlog + @completions - @arrivals, 0.0)
-  Stopwatch(opening, if @completions > 0.0 { opening * @seconds / @completions } else { @seconds })
+  Period { seconds, arrivals, completions, backlog, .. } = first
+  opening = max(backlog + completions - arrivals, 0.0)
+  Stopwatch(opening, if completions > 0.0 { opening * seconds / completions } else { seconds })
 }
 
 fn Model.forecast_work(edit self, period: Period, opening: F64) {
@@ -513,46 +335,6 @@ fn Model.forecast_work(edit self, period: Period, opening: F64) {
     queue = wait * period.completions / period.seconds
     @timed_backlog = TimedBacklog { reported: period.backlog, to_serve, queue }
   }
-}
-
-fn Period.drops_all_earlier_work(self) -> Bool { @backlog == 0.0 and @completions <= @arrivals }
-
-// The arrivals, less the work that was dropped. That takes no service, so it delays nothing.
-fn Period.kept_arrivals(self, opening: F64) -> F64 {
-  (@backlog - opening + @completions).clamp(0.0, @arrivals)
-}
-
-// How much work a new item has to wait for.
-fn Period.backlog_to_serve(self, opening: F64) -> F64 {
-  proved require @is_in_range() and ranges.is_count(opening)
-  claim 0.0 <= result <= 2e39
-
-  wait = @timed_wait else return @backlog
-  if @completions == 0.0 { return @backlog }
-
-  // By Little's law, this is the mean queue of work that went on to be completed.
-  rate = @completions / @seconds
-  proof product_grows(wait, rate, ranges.longest_measured, 1e26)
-  queue = wait * rate
-
-  // A backlog may lose as large a share as was dropped in this period.
-  served = @completions / max(opening + @arrivals - @backlog, @completions)
-  (at_start, at_end) = (opening * served, @backlog * served)
-
-  // A queue that comes and goes within a period may be caught at a high or a low by every report.
-  if wait < @seconds and @backlog <= @arrivals { return shifted_end(at_start, at_end, queue) }
-
-  queue.clamp(at_end, @backlog)
-}
-
-// Moves both ends of a period by the least that puts its `mean` between them, and returns the
-// later.
-fn shifted_end(start: F64, end: F64, mean: F64) -> F64 {
-  proved require ranges.is_count(start) and ranges.is_count(end) and 0.0 <= mean <= 1e39
-  claim 0.0 <= result <= 2e39
-
-  nearest = mean.clamp(min(start, end), max(start, end))
-  end + (mean - nearest)
 }
 
 // Moves the correction until the predictions are right on average.
@@ -679,4 +461,12 @@ fn busy_share(queue: F64) -> F64 {
 
   length = max(queue, shortest_queue)
   length / (length + 1.0)
+}
+
+proof fn busy_share_is_in_range(length: F64) {
+  require 1e-6 <= length <= 1e100
+  claim 1e-51 <= length / (length + 1.0) <= 1.0
+
+  sum_grows(length, 1.0, 1e100, 1.0)
+  if length > 1e50 { quotient_grows(1e50, 2e100, length, length + 1.0) }
 }

@@ -33,20 +33,6 @@ test "under a long backlog, twice the weight serves twice the work" {
   expect after([period(200.0, 200.0, 10_000.0)]).forecast.wait_at(100).is_near(49.0, 0.01)
 }
 
-test "weight_for undoes wait_at, and more weight never means a longer wait" {
-  forecast = Forecast {
-    seconds: each(1e-6, 1.0, 1e9),
-    work: each(0.0, 7.0, 1e18),
-    price: each(1e-20, 0.5, 1e20),
-    correction: each(0.25, 1.0, 3.0),
-  }
-
-  weight = each(1, 1000, 1 << 61)
-  wait = forecast.wait_at(weight)
-  expect (forecast.weight_for(wait) / F64(weight)).is_near(1.0, 1e-9)
-  expect 0.0 < forecast.wait_at(2 * weight) < wait
-}
-
 test "a stalled class looks slower and slower, and soon recovers" {
   stall = List.filled(500, period(0.0, 0.0, 5.0))
   long_wait = after(stall).forecast.wait_at(50)
@@ -89,22 +75,6 @@ test "a long spell of errors is unlearned once it ends" {
   spell = List.filled(1000, period(200.0, 200.0, 300.0, each(0.0, 1e9)))
   steady = List.filled(60, period(200.0, 200.0, 300.0))
   expect after(spell + steady).forecast.wait_at(50).is_near(3.0, 0.05)
-}
-
-test "more workers shorten a wait, but never below the time that a job takes" {
-  forecast = Forecast {
-    seconds: each(0.01, 1.0, 60.0),
-    work: each(0.0, 36.0, 1e6),
-    price: each(0.001, 0.8, 30.0),
-    correction: each(0.25, 3.0),
-    unit: :worker,
-  }
-
-  workers = each(1, 20, 1000)
-  wait = forecast.wait_at(workers)
-  expect forecast.weight_for(wait) <= F64(workers) < forecast.weight_for(wait * 0.999)
-  expect forecast.wait_at(workers + 1) <= wait
-  expect forecast.wait_at(Int.max_value()).is_near(forecast.price, 1e-6)
 }
 
 test "workers that haven't yet finished a job aren't taken to be quick" {

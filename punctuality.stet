@@ -5,8 +5,9 @@
 // learns from all but the setback, and later takes over.
 
 import ./on_time { OnTimeForecast }
-import ./on_time_model { Finished, OnTimeModel }
-import ./predictor { Period, Predictor, holdup_factor, holdup_periods }
+import ./on_time_model { OnTimeModel }
+import ./period { Finished, Period }
+import ./predictor { Predictor, holdup_factor, holdup_periods }
 
 // A spike misses at least this part of a period's jobs, and far more than is usual.
 const smallest_spike = 0.25

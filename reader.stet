@@ -1,8 +1,9 @@
 // Reads each period of one class in the light of the earlier ones, before anything is learned from
 // it. Taken by itself, a report can make a class look far slower or quicker than it is.
 
+import ./forecast { WeightUnit }
 import ./hung_jobs { HungJobs }
-import ./predictor { Period, Timing, WeightUnit }
+import ./period { Period, Timing }
 
 // A mean wait also stands for this many later periods that complete jobs without one.
 const timing_periods = 100

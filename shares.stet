@@ -1,6 +1,6 @@
 // What's particular to a class whose weight is a share of the service's speed.
 
-import ./predictor { Period }
+import ./period { Period }
 import ./ranges
 
 // The settled price rests on about this many items, or periods if that's fewer.

@@ -3,7 +3,7 @@
 // Misses can't show that less weight would do until thousands of them were expected and didn't
 // come. Timings can, since a job's wait times its weight says how large it was.
 
-import ./predictor { Period }
+import ./period { Period }
 
 // It takes this many timed jobs, in this many periods, to have seen a slow one.
 const telling_jobs = 200.0

@@ -2,18 +2,8 @@
 // Times are in seconds.
 
 import ./bisect { bisect }
-import ./predictor { Period }
-
-// Queueing for less than this share of a job's time counts as not queueing at all.
-const shortest_delay = 0.001
-
-// How many workers it takes, beyond the `load` that are busy on average, for random traffic to
-// queue for no more than `delay` times a job's time. It's a fit to the inverse of Erlang's C
-// formula.
-pub fn standby_workers(load: F64, delay: F64) -> F64 {
-  spread = 0.4 * load.sqrt() + 0.1
-  spread * (1.0 + 1.0 / (spread * max(delay, shortest_delay))).ln()
-}
+import ./forecast { standby_workers }
+import ./period { Period }
 
 // The recent estimate of a job's time rests on about this many jobs, or periods if that's more.
 const recent_jobs = 50.0

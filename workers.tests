@@ -1,19 +1,3 @@
-// Erlang's C formula for the mean time in the queue, as a multiple of a job's time.
-fn erlang_delay(load: F64, workers: Int) -> F64 {
-  var blocked = 1.0
-  for count in 1..=workers { blocked = load * blocked / (F64(count) + load * blocked) }
-  blocked / (1.0 - load / F64(workers) * (1.0 - blocked)) / (F64(workers) - load)
-}
-
-test "the workers that stand by are within one of what Erlang's formula asks for" {
-  load = each(0.1, 0.5, 2.0, 16.0, 200.0)
-  var workers = load.to_int_clamped() + 1
-  while erlang_delay(load, workers) > 0.01 {
-    expect (load + standby_workers(load, erlang_delay(load, workers))).is_near(F64(workers), 1.0)
-    workers += 1
-  }
-}
-
 // Some seconds in which 20 jobs arrive and 20 are completed.
 fn JobTimer.run(edit self, periods: Int, workers: Int, backlog: F64, wait: F64) {
   period = Period {

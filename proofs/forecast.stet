@@ -1,15 +1,7 @@
 // Why the formulas for shares never overflow or reach 0. Each lemma follows one of them a step at a
 // time, so it has to change when that formula does.
 
-part of predictor
-
-proof fn busy_share_is_in_range(length: F64) {
-  require 1e-6 <= length <= 1e100
-  claim 1e-51 <= length / (length + 1.0) <= 1.0
-
-  sum_grows(length, 1.0, 1e100, 1.0)
-  if length > 1e50 { quotient_grows(1e50, 2e100, length, length + 1.0) }
-}
+part of forecast
 
 proof fn share_wait_is_in_range(forecast: Forecast, weight: Int) {
   require forecast.unit is :share and forecast.is_in_range() and 1 <= weight <= Int.max_value()
