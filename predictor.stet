@@ -1,11 +1,11 @@
 // Learns how one class's wait depends on its weight. Times are in seconds.
 
-import ./forecast { Forecast, WeightUnit, largest_correction, negligible_delay }
+import ./forecast { Forecast, WeightUnit, largest_correction }
 import ./period { Period }
 import ./ranges { product_grows, quotient_grows, sum_grows }
 import ./shares { SettledPrice }
 import ./stopwatch { Stopwatch }
-import ./workers { JobTimer }
+import ./workers { JobTimer, next_burstiness }
 
 // How much of what was learned is kept at each period. Arrivals and completions have to share it,
 // or a rise in both would look like an overload until the slower one caught up.
@@ -33,12 +33,6 @@ const unknown_price = 0.000_001
 
 // The share of each period's prediction error that goes into the correction.
 const correction_gain = 0.1
-
-// This much burstiness for each job is more than enough to give every job its own worker.
-const burstiness_per_job = 10.0
-
-// How much of the burstiness that batches called for is kept at a period that shows none.
-const batch_memory = 0.9
 
 // Work seldom waits this many times as long as usual by chance.
 pub const holdup_factor = 4.0
@@ -263,11 +257,8 @@ fn Model.observe(edit self, period: Period, opening: F64, measured_wait: F64?) {
   if @forecast.unit is :worker {
     @history.job_timer.observe(period, opening, measured_wait)
     if predicted is some(expected) and period.completions > 0.0 {
-      if @brief_queueing(period) is some(queueing) {
-        @learn_batching(expected, period, queueing)
-      } else {
-        @learn_burstiness(expected, period, opening)
-      }
+      @forecast.burstiness =
+        next_burstiness(@forecast, @history.job_timer, period, opening, expected)
     }
   }
 
@@ -352,59 +343,6 @@ fn Model.correct(edit self, predicted: F64, measured: F64, completion_rate: F64)
   trust = min(max(predicted, measured) * completion_rate, 1.0)
   correction = @forecast.correction * (1.0 + correction_gain * trust * error)
   @forecast.correction = correction.clamp(1.0 / largest_correction, largest_correction)
-}
-
-// Moves the burstiness until as many jobs are left without a worker as the model expects. Even
-// traffic leaves none, and so comes to keep few workers standing by.
-fn Model.learn_burstiness(edit self, predicted: F64, period: Period, opening: F64) {
-  proved require period.is_in_range() and ranges.is_count(opening)
-
-  workers = F64(period.weight)
-  expected = workers * max(predicted / @forecast.price - 1.0, 0.0) / @forecast.correction
-
-  // If the report missed most of the backlog, only means are known. The workers weren't all busy
-  // all the time, so the jobs in service come from Little's law too.
-  backlog = period.backlog_to_serve(opening)
-  queued = if backlog > 2.0 * period.backlog {
-    max(backlog - @forecast.price * period.completions / period.seconds, 0.0)
-  } else {
-    max(period.backlog - workers, 0.0)
-  }
-
-  // Such queues are rare but long, so a surprise may count for more here than in the correction.
-  error = min((queued - expected) / (expected + 1.0), 4.0)
-  burstiness = @forecast.burstiness * (1.0 + correction_gain * error)
-  @set_burstiness(burstiness, most: @forecast.burstiness * batch_memory)
-}
-
-// How long the period's jobs queued for a worker, if that was timed. A queue that's longer than the
-// period isn't put down to batches, since it shows in the backlog.
-fn Model.brief_queueing(self, period: Period) -> F64? {
-  wait = try period.timed_wait
-  queueing = max(wait - try @history.job_timer.service_time, 0.0)
-  if queueing < period.seconds { queueing } else { none }
-}
-
-// Moves the burstiness until jobs queue for as long as the model expects. If they come in batches,
-// that takes far more workers standing by than random traffic would.
-fn Model.learn_batching(edit self, predicted: F64, period: Period, queueing: F64) {
-  job = @forecast.price
-  expected = max(predicted - job, 0.0) / @forecast.correction
-  error = min((queueing - expected) / (expected + negligible_delay * job), 4.0)
-
-  // If no job queues, only asking for fewer workers can show whether the batches have ended.
-  may_have_ended = @forecast.burstiness > 1.0
-    and queueing == 0.0
-    and F64(period.weight) < @forecast.weight_for(job) + 1.0
-  change = if may_have_ended { batch_memory } else { 1.0 + correction_gain * error }
-  most = max(@forecast.burstiness, burstiness_per_job * period.completions)
-  @set_burstiness(@forecast.burstiness * change, most)
-}
-
-// Keeps the burstiness in the correction's range, which batches can stretch as far as `most`.
-fn Model.set_burstiness(edit self, burstiness: F64, most: F64) {
-  @forecast.burstiness =
-    max(min(burstiness, max(most, largest_correction)), 1.0 / largest_correction)
 }
 
 // Each class has its own price, so classes may differ in how costly their work is, and the
