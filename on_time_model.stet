@@ -1,11 +1,12 @@
 // Measures the part of one class's jobs that are on time, and learns how that depends on its
 // weight. Times are in seconds.
 
+import ./average { Average }
 import ./forecast { WeightUnit }
 import ./long_jobs { LongJobs }
 import ./on_time { OnTimeForecast }
 import ./period { Finished, Period }
-import ./predictor { Average, Predictor }
+import ./predictor { Predictor }
 import ./slowest_job { SlowestJob }
 
 // Counts alone may not show how long a job takes, so the headroom starts as this part of the

@@ -1,35 +1,12 @@
 // Learns how one class's wait depends on its weight. Times are in seconds.
 
+import ./average { Average }
 import ./forecast { Forecast, WeightUnit, largest_correction }
+import ./history { History, unknown_price }
 import ./period { Period }
-import ./ranges { product_grows, quotient_grows, sum_grows }
-import ./shares { SettledPrice }
+import ./ranges { product_grows }
 import ./stopwatch { Stopwatch }
-import ./workers { JobTimer, next_burstiness }
-
-// How much of what was learned is kept at each period. Arrivals and completions have to share it,
-// or a rise in both would look like an overload until the slower one caught up.
-const memory = 0.65
-
-// How much of the usual wait is kept at each period. It takes far more work to tell whether a limit
-// is being met than to follow a change in the traffic.
-const long_memory = 0.95
-
-// When a long queue drains, it's remembered as at most this many times longer than it is now. It
-// would otherwise make the class look saturated for dozens of periods.
-const longest_remembered_queue = 4.0
-
-// An empty queue counts as this long, so that every predicted wait is above 0 and has a ratio.
-const shortest_queue = 0.000_001
-
-// For the same reason, a worker's job counts as taking at least this long.
-const shortest_job = 1e-9
-
-// Work keeps a class busy for at least the shortest time that a report can give.
-const shortest_busy = 0.000_001
-
-// Until a class has had work, it's taken to need next to no weight.
-const unknown_price = 0.000_001
+import ./workers { next_burstiness }
 
 // The share of each period's prediction error that goes into the correction.
 const correction_gain = 0.1
@@ -47,59 +24,6 @@ const largest_miscount = 1.5
 
 // Timings lag a backlog that's growing, but seldom by this factor.
 const longest_lag = 4.0
-
-// A mean over time, in which older periods count for less.
-pub type Average { pub readonly mean: F64 = 0.0, seconds: F64 = 0.0 }
-  claim 0.0 <= @mean <= 1e100 and 0.0 <= @seconds <= 1e14
-
-pub fn Average.new() -> Average { Average {} }
-
-pub fn Average.add(edit self, value: F64, seconds: F64) {
-  proved require 0.0 <= value <= 1e100 and ranges.is_period(seconds)
-  claim @mean <= old @mean or @mean <= value
-  claim @seconds >= 1e-7
-  claim if value >= 1.0 { @mean >= 1e-21 }
-
-  kept = @seconds * memory
-  @seconds = kept + seconds
-
-  // Rounding could put the new mean just above both of its parts.
-  @mean = min((@mean * kept + value * seconds) / @seconds, max(@mean, value))
-}
-
-// The work that was completed, and the sum of its waits, with older periods counting for less.
-type WaitTally { completed: F64 = 0.0, waited: F64 = 0.0 }
-
-fn WaitTally.add(edit self, period: Period, wait: F64) {
-  // Counts alone say little about a queue that's mostly empty.
-  if period.timed_wait is none and wait * period.completions < period.seconds { return }
-
-  @completed = @completed * long_memory + period.completions
-  @waited = @waited * long_memory + period.completions * wait
-}
-
-fn WaitTally.mean(self) -> F64? {
-  if @completed > 0.0 { @waited / @completed } else { none }
-}
-
-// What a class's price and usual wait are worked out from. Idle periods add nothing to it.
-type History {
-  completion_rate: Average = Average {},
-  weight: Average = Average {},
-  // The same, with each period counting for as long as the class was busy in it.
-  busy_weight: Average = Average {},
-  queue: Average = Average {},
-  waits: WaitTally = WaitTally {},
-  // How long work has been waiting with none of it completed.
-  stalled_seconds: F64 = 0.0,
-  // This is only used for shares.
-  share_price: SettledPrice = SettledPrice(),
-  // This is only used for workers.
-  job_timer: JobTimer = JobTimer(),
-}
-  claim @completion_rate.mean <= 1e26 and @weight.mean <= 1e19
-  claim @weight.seconds == 0.0 or (@weight.mean >= 1e-21 and @completion_rate.seconds >= 1e-7)
-  claim 0.0 <= @stalled_seconds <= ranges.longest_time
 
 // The last backlog that came with a timing, how much work a new item had to wait for, and the mean
 // queue that the timing showed.
@@ -126,10 +50,10 @@ fn TimedBacklog.to_serve_of(self, backlog: F64) -> F64 {
 // What has been learned about a class.
 type Model {
   forecast: Forecast,
-  arrival_rate: Average = Average {},
-  history: History = History {},
+  arrival_rate: Average = Average(),
+  history: History = History(),
   // The history as it was when work was last completed.
-  before_stall: History = History {},
+  before_stall: History = History(),
   timed_backlog: TimedBacklog = TimedBacklog {},
 }
   claim @forecast.is_in_range() and @arrival_rate.mean <= 1e26
@@ -160,14 +84,11 @@ pub fn Predictor.new(unit: WeightUnit = :share) -> Predictor {
   Predictor { forecast, model: Model { forecast } }
 }
 
-// Whether recent periods had at least one item waiting or in service, on average.
-pub fn Predictor.has_queue(self) -> Bool { @model.history.queue.mean >= 1.0 }
+pub fn Predictor.has_queue(self) -> Bool { @model.history.has_queue() }
 
-// Whether work has been waiting with none of it completed.
-pub fn Predictor.is_stalled(self) -> Bool { @model.history.stalled_seconds > 0.0 }
+pub fn Predictor.is_stalled(self) -> Bool { @model.history.is_stalled() }
 
-// The mean wait over the last twenty or so periods in which it could be told, if there are any.
-pub fn Predictor.usual_wait(self) -> F64? { @model.history.waits.mean() }
+pub fn Predictor.usual_wait(self) -> F64? { @model.history.usual_wait() }
 
 pub fn Predictor.observe(edit self, period: Period) {
   proved require period.is_in_range()
@@ -203,7 +124,7 @@ fn Predictor.spare_from_holdup(edit self, period: Period, opening: F64) {
 
   usual = @holdup?.spared else @model
   @was_held_up = @measured_wait is some(wait)
-    and wait > holdup_factor * (usual.history.waits.mean() else 0.0)
+    and wait > holdup_factor * (usual.history.usual_wait() else 0.0)
     and (wait > period.seconds or @was_stuck)
   if @was_held_up {
     var spared = usual
@@ -218,7 +139,7 @@ fn Predictor.spare_from_holdup(edit self, period: Period, opening: F64) {
 fn Model.give_way_to(edit self, take spared: Model) {
   // If the class has had no other work, its jobs may just be slow. The next ones will tell.
   if spared.history.is_empty() {
-    spared.history.waits = @history.waits
+    spared.history.adopt_usual_wait(@history)
     spared.before_stall = spared.history
   }
 
@@ -226,7 +147,7 @@ fn Model.give_way_to(edit self, take spared: Model) {
 }
 
 fn Model.is_stall_dropped(self, period: Period) -> Bool {
-  @history.stalled_seconds > 0.0 and period.drops_all_earlier_work()
+  @history.is_stalled() and period.drops_all_earlier_work()
 }
 
 fn Model.forget_stall(edit self) {
@@ -266,21 +187,20 @@ fn Model.observe(edit self, period: Period, opening: F64, measured_wait: F64?) {
   if measured_wait is some(wait) {
     rate = period.completions / period.seconds
     proof product_grows(wait, rate, ranges.longest_measured, 1e26)
-    @history.stalled_seconds = 0.0
-    @history.waits.add(period, wait)
     if predicted is some(expected) { @correct(expected, wait, rate) }
 
     // By Little's law, the mean queue is the wait times the rate. But that leaves out the work
     // that's still waiting, which may be most of it.
     standing = min(min(opening, period.backlog), period.backlog_to_serve(opening))
-    @learn_price(period, max(wait * rate, standing))
+    @history.add_work(period, wait, max(wait * rate, standing))
+    @forecast.price = @history.price(@forecast.unit)
     @before_stall = @history
   } else {
     // A single item that has only just arrived says nothing about the service.
     queue = (opening + period.backlog) / 2.0
     if period.backlog > 0.0 and queue >= 1.0 {
-      @history.stalled_seconds += period.seconds
-      @learn_price(period, queue)
+      @history.add_stall(period, queue)
+      @forecast.price = @history.price(@forecast.unit)
     }
   }
 }
@@ -343,68 +263,4 @@ fn Model.correct(edit self, predicted: F64, measured: F64, completion_rate: F64)
   trust = min(max(predicted, measured) * completion_rate, 1.0)
   correction = @forecast.correction * (1.0 + correction_gain * trust * error)
   @forecast.correction = correction.clamp(1.0 / largest_correction, largest_correction)
-}
-
-// Each class has its own price, so classes may differ in how costly their work is, and the
-// service's capacity never has to be known.
-fn Model.learn_price(edit self, period: Period, queue: F64) {
-  proved require period.is_in_range() and 0.0 <= queue <= 1e100
-
-  @history.add(period, queue)
-  @forecast.price = @history.price(@forecast.unit)
-}
-
-fn History.is_empty(self) -> Bool { @weight.seconds == 0.0 }
-
-fn History.add(edit self, period: Period, queue: F64) {
-  proved require period.is_in_range() and 0.0 <= queue <= 1e100
-
-  @queue.mean = min(@queue.mean, longest_remembered_queue * (queue + 1.0))
-  @queue.add(queue, period.seconds)
-  @weight.add(F64(period.weight), period.seconds)
-  @busy_weight.add(F64(period.weight), max(period.seconds * busy_share(queue), shortest_busy))
-  @completion_rate.add(period.completions / period.seconds, period.seconds)
-  @share_price.add(@recent_share_price(period.was_lately_idle), period, queue)
-}
-
-fn History.price(self, unit: WeightUnit) -> F64 {
-  claim unit is :worker or ranges.is_price(result)
-
-  if @is_empty() { return unknown_price }
-  match unit {
-    :share => @share_price.mean
-    :worker => max(@job_timer.job_seconds(@stalled_seconds), shortest_job)
-  }
-}
-
-fn History.recent_share_price(self, was_lately_idle: Bool) -> F64 {
-  proved require @weight.mean >= 1e-21 and @busy_weight.mean >= 1e-21
-  proved require @completion_rate.seconds >= 1e-7
-  claim ranges.is_price(result)
-
-  // A stalled class is taken to be halfway through one item, which keeps its price finite.
-  slowest_rate = 0.5 / (@stalled_seconds + @completion_rate.seconds)
-  rate = max(@completion_rate.mean, slowest_rate)
-
-  // A class may hold next to nothing while it's idle, and everything once it has work. A queue that
-  // formed at the one weight mustn't be put down to the other.
-  weight = if was_lately_idle { min(@weight.mean, @busy_weight.mean) } else { @weight.mean }
-  weight * busy_share(@queue.mean) / rate
-}
-
-// The part of the time for which one server is busy, if this is its mean queue.
-fn busy_share(queue: F64) -> F64 {
-  proved require 0.0 <= queue <= 1e100
-  claim 1e-51 <= result <= 1.0 by { busy_share_is_in_range(max(queue, shortest_queue)) }
-
-  length = max(queue, shortest_queue)
-  length / (length + 1.0)
-}
-
-proof fn busy_share_is_in_range(length: F64) {
-  require 1e-6 <= length <= 1e100
-  claim 1e-51 <= length / (length + 1.0) <= 1.0
-
-  sum_grows(length, 1.0, 1e100, 1.0)
-  if length > 1e50 { quotient_grows(1e50, 2e100, length, length + 1.0) }
 }
