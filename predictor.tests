@@ -1,4 +1,5 @@
 import random
+import ./history { unknown_price }
 
 // A period of two seconds at a weight of 50.
 fn period(arrivals: F64, completions: F64, backlog: F64, timed_wait: F64? = none) -> Period {
