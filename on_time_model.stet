@@ -8,13 +8,7 @@ import ./on_time { OnTimeForecast }
 import ./period { Finished, Period }
 import ./predictor { Predictor }
 import ./slowest_job { SlowestJob }
-
-// Counts alone may not show how long a job takes, so the headroom starts as this part of the
-// class's first weight.
-const untimed_headroom = 0.15
-
-// If the total then falls, such a guess only counts for up to this part of the new first weight.
-const widest_guess = 2.0 * untimed_headroom
+import ./untimed_guess { UntimedGuess }
 
 // Random traffic is taken to need at least this much, however short its jobs seem.
 const least_headroom = 0.1
@@ -64,8 +58,7 @@ const hidden_queue = 6.0
 
 pub type OnTimeModel {
   pub readonly forecast: OnTimeForecast,
-  // What setup would give the class at the current total. It's only used for guesses.
-  first_weight: F64,
+  guess: UntimedGuess,
   arrival_rate: Average = Average(),
   // How many periods have completed any jobs.
   periods: F64 = 0.0,
@@ -80,29 +73,28 @@ pub type OnTimeModel {
   // These are only used for shares.
   share_price: F64 = 0.0,
   slowest_job: SlowestJob = SlowestJob(),
-  // What's left of a guess from the first weight, once jobs have shown that less headroom will do.
-  untimed_guess: F64 = 0.0,
   // These are only used for workers.
   long_jobs: LongJobs = LongJobs(),
   allows_for_no_queue: Bool = false,
 }
 
 pub fn OnTimeModel.new(deadline: F64, first_weight: Int) -> OnTimeModel {
-  OnTimeModel { forecast: OnTimeForecast { deadline }, first_weight: F64(first_weight) }
+  OnTimeModel { forecast: OnTimeForecast { deadline }, guess: UntimedGuess(first_weight) }
 }
 
 // A model of the same class that has learned nothing.
 pub fn OnTimeModel.restarted(self) -> OnTimeModel {
-  OnTimeModel {
-    forecast: OnTimeForecast { deadline: @forecast.deadline },
-    first_weight: @first_weight,
-  }
+  var guess = copy @guess
+  guess.forget()
+  OnTimeModel { forecast: OnTimeForecast { deadline: @forecast.deadline }, guess }
 }
 
 // All of it but the first weight.
-pub spec fn OnTimeModel.learned(self) -> OnTimeModel { OnTimeModel { ..self, first_weight: 0.0 } }
+pub spec fn OnTimeModel.learned(self) -> OnTimeModel {
+  OnTimeModel { ..self, guess: @guess.learned() }
+}
 
-pub fn OnTimeModel.set_first_weight(edit self, weight: Int) { @first_weight = F64(weight) }
+pub fn OnTimeModel.set_first_weight(edit self, weight: Int) { @guess.set_first_weight(weight) }
 
 // The part of its jobs that the class has lately missed, if it has finished any.
 pub fn OnTimeModel.usually_missed(self) -> F64? {
@@ -123,7 +115,7 @@ pub fn OnTimeModel.observe(
 ) {
   proved require period.is_in_range()
 
-  @fit_guess()
+  @forecast.headroom = @guess.fit(@forecast.headroom, has_missed_none: @missed == 0.0)
   headroom = @forecast.headroom
 
   var avoidable = finished
@@ -149,8 +141,8 @@ pub fn OnTimeModel.observe(
   if is_batch { @forecast.backlog = 0.0 }
   if period.completions > 0.0 { @working_rate = @arrival_rate.mean }
   @scale_headroom(period, waits.forecast.unit)
-  if @forecast.headroom < headroom { @untimed_guess = min(@untimed_guess, @forecast.headroom) }
-  if shows_job_time(period, waits.forecast.unit) { @untimed_guess = 0.0 }
+  if @forecast.headroom < headroom { @guess.lower_to(@forecast.headroom) }
+  if shows_job_time(period, waits.forecast.unit) { @guess.forget() }
   if @periods == 0.0 and finished.count() > 0.0 { @guess_headroom(period, waits.forecast.unit) }
   if period.completions > 0.0 { @periods += 1.0 }
 }
@@ -296,22 +288,10 @@ fn OnTimeModel.guess_headroom(edit self, period: Period, unit: WeightUnit) {
     // A rare class starts at half, since it would take long to show that it needs less.
     (1.0 - 0.5 / jobs.sqrt()) * @forecast.random_headroom
   } else {
-    // The jobs can't have taken longer than the period, so a long deadline calls for less.
-    @untimed_guess =
-      @first_weight * min(period.seconds / jobs / @forecast.deadline, untimed_headroom)
-    @untimed_guess
+    @guess.make(period, @forecast.deadline)
   }
 
   @forecast.headroom = max(@forecast.headroom, guess)
-}
-
-// A guess from a far larger total may ask for more weight than there now is. A rare class would
-// then hold only its minimum, and never show that it needs less. So until a job is missed, the
-// guess follows the total down, and it always follows it back up.
-fn OnTimeModel.fit_guess(edit self) {
-  most = widest_guess * @first_weight
-  if @untimed_guess > most and @missed == 0.0 { @forecast.headroom = min(@forecast.headroom, most) }
-  @forecast.headroom = max(@forecast.headroom, min(@untimed_guess, most))
 }
 
 fn shows_job_time(period: Period, unit: WeightUnit) -> Bool {
