@@ -2,7 +2,6 @@
 // weight. Times are in seconds.
 
 import ./average { Average }
-import ./forecast { WeightUnit }
 import ./long_jobs { LongJobs }
 import ./on_time { OnTimeForecast }
 import ./period { Finished, Period }
@@ -68,14 +67,24 @@ pub type OnTimeModel {
   // The last few periods that had any misses.
   recent_late: F64 = 0.0,
   recent_dropped: F64 = 0.0,
-  // The arrival rate when jobs were last completed.
-  working_rate: F64 = 0.0,
   // These are only used for shares.
   share_price: F64 = 0.0,
   slowest_job: SlowestJob = SlowestJob(),
   // These are only used for workers.
   long_jobs: LongJobs = LongJobs(),
   allows_for_no_queue: Bool = false,
+  // The arrival rate when jobs were last completed.
+  working_rate: F64 = 0.0,
+}
+
+// What a period showed about the headroom, in terms that are the same for shares and workers.
+data Evidence {
+  // What random arrivals and job times would now call for.
+  random_headroom: F64,
+  // Whether the period showed how long jobs take.
+  shows_job_time: Bool,
+  // Whether the headroom should change by the same factor as what random traffic calls for.
+  is_in_proportion: Bool,
 }
 
 pub fn OnTimeModel.new(deadline: F64, first_weight: Int) -> OnTimeModel {
@@ -104,47 +113,45 @@ pub fn OnTimeModel.usually_missed(self) -> F64? {
 
 pub fn OnTimeModel.is_settled(self) -> Bool { @periods >= settling_periods }
 
-// Takes a period that `waits` has already observed. Unless it `corrects`, its misses don't move the
-// headroom.
-pub fn OnTimeModel.observe(
+// Takes a period that `waits` has already observed. Each step needs the one before it:
+//
+// 1. The headroom is fitted to the current total.
+// 2. The misses correct it. They're judged by the forecast that was made for this period, so
+//    nothing else in that may have changed yet.
+// 3. The service and the traffic are learned, which makes the forecast for the next period.
+// 4. The headroom is settled in the light of those.
+pub fn OnTimeModel.observe(edit self, period: Period, finished: Finished, waits: Predictor) {
+  proved require period.is_in_range()
+
+  fitted = @fit_headroom()
+  evidence = match waits.forecast.unit {
+    :share => {
+      @correct(period, finished)
+      @learn_with_shares(period, finished, waits)
+    }
+    :worker => {
+      avoidable = @without_long_jobs(period, finished, waits)
+      @correct(period, avoidable)
+      @learn_with_workers(period, finished, avoidable, waits)
+    }
+  }
+
+  @settle_headroom(period, finished, evidence, fitted)
+}
+
+// Takes a period whose shares were far too few for any job to be on time. Its misses say nothing
+// about the headroom, so it has all of `observe`'s steps but the second.
+pub fn OnTimeModel.observe_hopeless(
   edit self,
   period: Period,
   finished: Finished,
   waits: Predictor,
-  corrects: Bool = true,
 ) {
   proved require period.is_in_range()
 
-  @forecast.headroom = @guess.fit(@forecast.headroom, has_missed_none: @missed == 0.0)
-  headroom = @forecast.headroom
-
-  var avoidable = finished
-  if waits.forecast.unit is :worker and period.completions > 0.0 {
-    avoidable.late -= @long_jobs.observe(period, finished.late, @forecast.deadline, waits.forecast)
-  }
-
-  if corrects and @forecast.headroom > 0.0 and avoidable.count() > 0.0 {
-    @correct(period, avoidable)
-  }
-
-  if waits.forecast.unit is :worker and finished.dropped > 0.0 { @allow_for_no_queue(period) }
-  if avoidable.missed() > 0.0 { @learn_drop_share(avoidable) }
-
-  is_batch = is_caught_batch(period, finished, @forecast.deadline, waits)
-  match waits.forecast.unit {
-    :share => @learn_share_price(period, waits, is_batch)
-    :worker => @learn_job_time(waits, is_batch)
-  }
-
-  if waits.forecast.unit is :share { @time_jobs(period, finished) }
-  @forecast_work(period, waits)
-  if is_batch { @forecast.backlog = 0.0 }
-  if period.completions > 0.0 { @working_rate = @arrival_rate.mean }
-  @scale_headroom(period, waits.forecast.unit)
-  if @forecast.headroom < headroom { @guess.lower_to(@forecast.headroom) }
-  if shows_job_time(period, waits.forecast.unit) { @guess.forget() }
-  if @periods == 0.0 and finished.count() > 0.0 { @guess_headroom(period, waits.forecast.unit) }
-  if period.completions > 0.0 { @periods += 1.0 }
+  fitted = @fit_headroom()
+  evidence = @learn_with_shares(period, finished, waits)
+  @settle_headroom(period, finished, evidence, fitted)
 }
 
 // Takes only the traffic of a period, and learns nothing from how it was served.
@@ -157,25 +164,28 @@ pub fn OnTimeModel.forecast_work(edit self, period: Period, waits: Predictor) {
   @forecast.backlog = waits.forecast.work - waits.forecast.arrivals
 }
 
-fn OnTimeModel.time_jobs(edit self, period: Period, finished: Finished) {
-  @slowest_job.observe(period, finished.missed(), @forecast.deadline)
-  @forecast.most_against_chance = @slowest_job.enough_weight()
+// Returns the new headroom.
+fn OnTimeModel.fit_headroom(edit self) -> F64 {
+  @forecast.headroom = @guess.fit(@forecast.headroom, has_missed_none: @missed == 0.0)
+  @forecast.headroom
 }
 
-// Without timings, a batch that every report catches looks like a long queue. But that would have
-// made most jobs late.
-fn is_caught_batch(period: Period, finished: Finished, deadline: F64, waits: Predictor) -> Bool {
-  // The number of busy workers varies by chance, and so does the wait that's counted from it.
-  doubt = min(waits.forecast.fixed_wait(), deadline)
-  period.timed_wait is none
-    and finished.late < finished.on_time
-    and waits.measured_wait is some(wait)
-    and wait > deadline + doubt
+// Counts the late jobs that would have been late with no queue, and returns the other jobs.
+fn OnTimeModel.without_long_jobs(
+  edit self,
+  period: Period,
+  finished: Finished,
+  waits: Predictor,
+) -> Finished {
+  if period.completions == 0.0 { return finished }
+  long = @long_jobs.observe(period, finished.late, @forecast.deadline, waits.forecast)
+  Finished { ..finished, late: finished.late - long }
 }
 
 // Moves the headroom until as many jobs are missed as were predicted. It leaves out jobs that are
 // too long, or they'd draw ever more workers.
 fn OnTimeModel.correct(edit self, period: Period, finished: Finished) {
+  if not (@forecast.headroom > 0.0 and finished.count() > 0.0) { return }
   forecast = OnTimeForecast { ..@forecast, too_long: 0.0, most_against_chance: F64.infinity() }
 
   // Misses say nothing about chance if the weight couldn't even keep up.
@@ -207,19 +217,30 @@ fn OnTimeModel.correct(edit self, period: Period, finished: Finished) {
   @finished = @finished * kept + finished.count()
 }
 
-// The first guess counts on a queue for jobs to wait in. If drops leave none, that guess
-// is far too low, and rare misses would take long to show by how much.
-fn OnTimeModel.allow_for_no_queue(edit self, period: Period) {
-  if @allows_for_no_queue or @periods == 0.0 or period.backlog > F64(period.weight) { return }
-  @allows_for_no_queue = true
-  job = @forecast.fixed_wait
-  @forecast.headroom = max(@forecast.headroom, random_workers(job, @working_rate, deadline: job))
-}
+fn OnTimeModel.learn_with_shares(
+  edit self,
+  period: Period,
+  finished: Finished,
+  waits: Predictor,
+) -> Evidence {
+  proved require period.is_in_range()
 
-fn OnTimeModel.learn_drop_share(edit self, finished: Finished) {
-  @recent_late = @recent_late * drop_memory + finished.late
-  @recent_dropped = @recent_dropped * drop_memory + finished.dropped
-  @forecast.drop_share = @recent_dropped / (@recent_dropped + @recent_late)
+  @learn_drop_share(finished)
+  @slowest_job.observe(period, finished.missed(), @forecast.deadline)
+  @forecast.most_against_chance = @slowest_job.enough_weight()
+
+  // The price goes by the last period's backlog, so it comes before the traffic.
+  is_batch = is_caught_batch(period, finished, @forecast.deadline, waits)
+  @learn_share_price(period, waits, is_batch)
+  @learn_traffic(period, waits, is_batch)
+
+  // A price near 0 is no measure of the headroom, and may grow by any factor.
+  is_timed = period.timed_wait is not none
+  Evidence {
+    random_headroom: @share_price / @forecast.deadline,
+    shows_job_time: is_timed,
+    is_in_proportion: is_timed and @forecast.headroom < widest_headroom * @forecast.random_headroom,
+  }
 }
 
 // The price for waits follows each period closely, so it drops by half whenever even traffic stops
@@ -251,6 +272,41 @@ fn OnTimeModel.learn_share_price(edit self, period: Period, waits: Predictor, is
   @forecast.price = max(@share_price, if waits.is_stalled() { waits.forecast.price } else { 0.0 })
 }
 
+// `avoidable` is what's left of `finished` without its long jobs.
+fn OnTimeModel.learn_with_workers(
+  edit self,
+  period: Period,
+  finished: Finished,
+  avoidable: Finished,
+  waits: Predictor,
+) -> Evidence {
+  proved require period.is_in_range()
+
+  // This goes by the earlier periods' job time and rate, so it comes before those are learned.
+  if finished.dropped > 0.0 { @allow_for_no_queue(period) }
+
+  @learn_drop_share(avoidable)
+  is_batch = is_caught_batch(period, finished, @forecast.deadline, waits)
+  @learn_job_time(waits, is_batch)
+  @learn_traffic(period, waits, is_batch)
+  if period.completions > 0.0 { @working_rate = @arrival_rate.mean }
+
+  Evidence {
+    random_headroom: random_workers(@forecast.price, @working_rate, @forecast.deadline),
+    shows_job_time: true,
+    is_in_proportion: true,
+  }
+}
+
+// The first guess counts on a queue for jobs to wait in. If drops leave none, that guess
+// is far too low, and rare misses would take long to show by how much.
+fn OnTimeModel.allow_for_no_queue(edit self, period: Period) {
+  if @allows_for_no_queue or @periods == 0.0 or period.backlog > F64(period.weight) { return }
+  @allows_for_no_queue = true
+  job = @forecast.fixed_wait
+  @forecast.headroom = max(@forecast.headroom, random_workers(job, @working_rate, deadline: job))
+}
+
 fn OnTimeModel.learn_job_time(edit self, waits: Predictor, is_batch: Bool) {
   // A batch that's caught makes every worker look busy all the time.
   job = min(waits.forecast.price, if is_batch { @forecast.deadline / 3.0 } else { F64.infinity() })
@@ -262,16 +318,67 @@ fn OnTimeModel.learn_job_time(edit self, waits: Predictor, is_batch: Bool) {
   @forecast.too_long = max(@long_jobs.part(), stuck)
 }
 
-// Keeps the headroom in proportion as the jobs and the service change.
-fn OnTimeModel.scale_headroom(edit self, period: Period, unit: WeightUnit) {
-  before = replace(edit @forecast.random_headroom, match unit {
-    :share => @share_price / @forecast.deadline
-    :worker => random_workers(@forecast.price, @working_rate, @forecast.deadline)
-  })
+// The headroom that random arrivals and job times call for. Each spare worker makes a queue less
+// likely, and works one off sooner.
+fn random_workers(job: F64, rate: F64, deadline: F64) -> F64 {
+  less_likely = 1.0 / (0.6 * (job * rate).sqrt() + 0.1)
+  sooner = max(deadline / job - 1.0, 0.0)
+  max(1.0 / (less_likely + sooner), least_headroom)
+}
 
-  // A price near 0 is no measure of the headroom, and may grow by any factor.
-  is_in_proportion = unit is :worker or @forecast.headroom < widest_headroom * before
-  if shows_job_time(period, unit) and before > 0.0 and is_in_proportion {
+fn OnTimeModel.learn_drop_share(edit self, finished: Finished) {
+  if finished.missed() > 0.0 {
+    @recent_late = @recent_late * drop_memory + finished.late
+    @recent_dropped = @recent_dropped * drop_memory + finished.dropped
+    @forecast.drop_share = @recent_dropped / (@recent_dropped + @recent_late)
+  }
+}
+
+// Without timings, a batch that every report catches looks like a long queue. But that would have
+// made most jobs late.
+fn is_caught_batch(period: Period, finished: Finished, deadline: F64, waits: Predictor) -> Bool {
+  // The number of busy workers varies by chance, and so does the wait that's counted from it.
+  doubt = min(waits.forecast.fixed_wait(), deadline)
+  period.timed_wait is none
+    and finished.late < finished.on_time
+    and waits.measured_wait is some(wait)
+    and wait > deadline + doubt
+}
+
+fn OnTimeModel.learn_traffic(edit self, period: Period, waits: Predictor, is_batch: Bool) {
+  proved require period.is_in_range()
+
+  @forecast_work(period, waits)
+  if is_batch { @forecast.backlog = 0.0 }
+}
+
+// Ends a period that began with the `fitted` headroom.
+fn OnTimeModel.settle_headroom(
+  edit self,
+  period: Period,
+  finished: Finished,
+  evidence: Evidence,
+  fitted: F64,
+) {
+  @scale_headroom(evidence)
+
+  // An earlier guess gives way to what the period showed, before any new one is made.
+  if evidence.shows_job_time {
+    @guess.forget()
+  } else if @forecast.headroom < fitted {
+    @guess.lower_to(@forecast.headroom)
+  }
+
+  if @periods == 0.0 and finished.count() > 0.0 { @start_headroom(period, evidence) }
+
+  // This comes last, since the steps above tell the class's first jobs by it.
+  if period.completions > 0.0 { @periods += 1.0 }
+}
+
+// Keeps the headroom in proportion as the jobs and the service change.
+fn OnTimeModel.scale_headroom(edit self, evidence: Evidence) {
+  before = replace(edit @forecast.random_headroom, evidence.random_headroom)
+  if evidence.is_in_proportion and before > 0.0 {
     @forecast.headroom *= @forecast.random_headroom / before
   }
 
@@ -281,27 +388,14 @@ fn OnTimeModel.scale_headroom(edit self, period: Period, unit: WeightUnit) {
   }
 }
 
-// Makes a first guess, unless drops have already raised the headroom above it.
-fn OnTimeModel.guess_headroom(edit self, period: Period, unit: WeightUnit) {
-  jobs = max(period.completions, 1.0)
-  guess = if shows_job_time(period, unit) and @forecast.random_headroom > 0.0 {
+// Makes a first estimate, unless drops have already raised the headroom above it.
+fn OnTimeModel.start_headroom(edit self, period: Period, evidence: Evidence) {
+  first = if evidence.shows_job_time and evidence.random_headroom > 0.0 {
     // A rare class starts at half, since it would take long to show that it needs less.
-    (1.0 - 0.5 / jobs.sqrt()) * @forecast.random_headroom
+    (1.0 - 0.5 / max(period.completions, 1.0).sqrt()) * evidence.random_headroom
   } else {
     @guess.make(period, @forecast.deadline)
   }
 
-  @forecast.headroom = max(@forecast.headroom, guess)
-}
-
-fn shows_job_time(period: Period, unit: WeightUnit) -> Bool {
-  unit is :worker or period.timed_wait is not none
-}
-
-// The headroom that random arrivals and job times call for. Each spare worker makes a queue less
-// likely, and works one off sooner.
-fn random_workers(job: F64, rate: F64, deadline: F64) -> F64 {
-  less_likely = 1.0 / (0.6 * (job * rate).sqrt() + 0.1)
-  sooner = max(deadline / job - 1.0, 0.0)
-  max(1.0 / (less_likely + sooner), least_headroom)
+  @forecast.headroom = max(@forecast.headroom, first)
 }

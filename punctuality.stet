@@ -73,7 +73,7 @@ pub fn Punctuality.observe(edit self, period: Period, finished: Finished, waits:
   if @is_set_back {
     var spared = @setback?.spared else @model
     if is_hopeless and period.was_lately_idle and not waits.was_held_up {
-      spared.observe(period, finished, waits, corrects: false)
+      spared.observe_hopeless(period, finished, waits)
     } else {
       spared.forecast_work(period, waits)
     }
