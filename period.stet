@@ -83,3 +83,4 @@ pub data Finished { on_time: F64, late: F64, dropped: F64 }
 
 pub fn Finished.missed(self) -> F64 { @late + @dropped }
 pub fn Finished.count(self) -> F64 { @on_time + @missed() }
+pub fn Finished.is_all_dropped(self) -> Bool { @dropped > 0.0 and @dropped == @count() }

@@ -18,10 +18,19 @@ const smallest_upset = 1.4
 // A spike that comes within this many periods of work of the last is part of the traffic.
 const calm_periods = 1000
 
-type Setback { spared: OnTimeModel, periods_left: Int }
-
 // A weight is hopeless if it's predicted to miss over this part of the jobs, even with no queue.
 const hopeless_part = 0.5
+
+type PeriodKind =
+  | usual
+  // It's part of a setback, and puts off the forgetting of it.
+  | setback
+  // Its weight was hopeless, and its class was lately idle. An idle class is left with its minimum
+  // if its goal seems not to fit. So a setback may itself be why these jobs were missed, and they
+  // mustn't prolong it.
+  | starved
+
+type Setback { spared: OnTimeModel, periods_left: Int }
 
 pub type Punctuality {
   // The part of its jobs that the class's loosest goal allows it to miss.
@@ -68,30 +77,74 @@ pub fn Punctuality.observe(edit self, period: Period, finished: Finished, waits:
     self = Punctuality { allowed: @allowed, model: @model.restarted() }
   }
 
-  is_hopeless = waits.forecast.unit is :share and @is_hopeless(period, finished)
-  @is_set_back = @judge(period, finished, waits) or is_hopeless
-  if @is_set_back {
-    var spared = @setback?.spared else @model
-    if is_hopeless and period.was_lately_idle and not waits.was_held_up {
-      spared.observe_hopeless(period, finished, waits)
-    } else {
-      spared.forecast_work(period, waits)
-    }
+  // The period is judged by what was known before it.
+  is_spike = @is_spike(period, finished)
+  kind = @kind_of(period, finished, waits, is_spike)
+  @is_set_back = kind is not :usual
+  @count_calm(finished, is_spike)
 
-    // An idle class is left with its minimum if its goal seems not to fit. So the setback itself
-    // may be why its jobs are missed, and that mustn't prolong it.
-    running = if is_hopeless and period.was_lately_idle { @setback?.periods_left } else { none }
-    @setback = Setback { spared, periods_left: running else holdup_periods }
-  } else if edit @setback is some(setback) {
-    setback.spared.observe(period, finished, waits)
-  }
-
+  // A new setback starts from the model as it was before the period.
+  @spare_from_setback(kind, period, finished, waits)
   @model.observe(period, finished, waits)
   if edit @setback is some(setback) and setback.periods_left > 0 and not waits.has_dropped_stall {
     setback.periods_left -= 1
   } else if @setback.take() is some(ended) {
     @model = ended.spared
   }
+}
+
+// Tells the spared model as much of the period as is no part of a setback.
+fn Punctuality.spare_from_setback(
+  edit self,
+  kind: PeriodKind,
+  period: Period,
+  finished: Finished,
+  waits: Predictor,
+) {
+  proved require period.is_in_range()
+
+  if kind is not :usual and @setback is none {
+    @setback = Setback { spared: @model, periods_left: holdup_periods }
+  }
+
+  if edit @setback is some(setback) {
+    match kind {
+      :usual => setback.spared.observe(period, finished, waits)
+      :setback => {
+        setback.spared.forecast_work(period, waits)
+        setback.periods_left = holdup_periods
+      }
+      :starved if waits.was_held_up => setback.spared.forecast_work(period, waits)
+      :starved => setback.spared.observe_hopeless(period, finished, waits)
+    }
+  }
+}
+
+fn Punctuality.count_calm(edit self, finished: Finished, is_spike: Bool) {
+  if is_spike {
+    @calm_needed = calm_periods
+  } else if finished.count() > 0.0 and @calm_needed > 0 {
+    @calm_needed -= 1
+  }
+}
+
+fn Punctuality.kind_of(
+  self,
+  period: Period,
+  finished: Finished,
+  waits: Predictor,
+  is_spike: Bool,
+) -> PeriodKind {
+  if waits.forecast.unit is :share and @is_hopeless(period, finished) {
+    return if period.was_lately_idle { :starved } else { :setback }
+  }
+
+  is_outage = waits.was_held_up
+    or waits.has_dropped_stall
+    or (finished.is_all_dropped() and finished.dropped > 1.0)
+  is_first_spike = is_spike and @calm_needed == 0
+  goes_on = @is_set_back and @misses_unusually(finished)
+  if is_outage or is_first_spike or goes_on { :setback } else { :usual }
 }
 
 // Whether every job was missed, at a weight that was known to be far too low. That says nothing
@@ -103,26 +156,20 @@ fn Punctuality.is_hopeless(self, period: Period, finished: Finished) -> Bool {
     and F64(period.weight) < @model.forecast.headroom * rarity
 }
 
-// Returns whether the period is part of a setback.
-fn Punctuality.judge(edit self, period: Period, finished: Finished, waits: Predictor) -> Bool {
-  usual = @setback?.spared else @model
-  is_unusual =
-    finished.missed() > holdup_factor * (usual.usually_missed() else 0.0) * finished.count()
-  is_all_dropped = finished.dropped > 0.0 and finished.dropped == finished.count()
-  is_spike = is_unusual
+fn Punctuality.is_spike(self, period: Period, finished: Finished) -> Bool {
+  usual = @usual_model()
+  @misses_unusually(finished)
     and finished.missed() > smallest_spike * finished.count()
-    and (is_all_dropped or (usual.is_settled() and is_upset(period, usual.forecast)))
-  is_first_spike = is_spike and @calm_needed == 0
-  if is_spike {
-    @calm_needed = calm_periods
-  } else if finished.count() > 0.0 and @calm_needed > 0 {
-    @calm_needed -= 1
-  }
-
-  is_outage =
-    waits.was_held_up or waits.has_dropped_stall or (is_all_dropped and finished.dropped > 1.0)
-  is_outage or is_first_spike or (@is_set_back and is_unusual)
+    and (finished.is_all_dropped() or (usual.is_settled() and is_upset(period, usual.forecast)))
 }
+
+fn Punctuality.misses_unusually(self, finished: Finished) -> Bool {
+  usual_part = @usual_model().usually_missed() else 0.0
+  finished.missed() > holdup_factor * usual_part * finished.count()
+}
+
+// The model that has learned from no setback.
+fn Punctuality.usual_model(self) -> read OnTimeModel { @setback?.spared else @model }
 
 // Whether the traffic or the service changed sharply. Otherwise misses show that the weight was too
 // low, and forgetting them would only bring them again.
