@@ -9,7 +9,7 @@ import ./contradiction { find_contradiction }
 import ./forecast
 import ./on_time { OnTimeForecast }
 import ./overflow { Overflow }
-import ./period { Finished, Period }
+import ./period { Finished, ReportedPeriod }
 import ./planner { Standing, plan }
 import ./pool { Pool }
 import ./predictor { Predictor }
@@ -323,7 +323,7 @@ pub fn Balancer.update(edit self, elapsed: Duration, reports: [Report]) -> Tunin
   @check_late_counts(reports)
   measured_on_time = @measured_on_time(reports)
   for at, report in reports {
-    period = @readers[at].read(report.period(elapsed, @weights[at]))
+    period = @readers[at].read(report.period(elapsed, @weights[at], @backlogs[at]))
     @predictors[at].observe(period)
     if edit @punctualities[at] is some(punctuality) {
       punctuality.observe(period, report.finished(@backlogs[at]), @predictors[at])
@@ -520,12 +520,13 @@ fn Report.finished(self, last_backlog: Int) -> Finished {
   }
 }
 
-fn Report.period(self, elapsed: Duration, weight: Int) -> Period {
-  Period {
+fn Report.period(self, elapsed: Duration, weight: Int, last_backlog: Int) -> ReportedPeriod {
+  ReportedPeriod {
     seconds: elapsed.float_seconds(),
     weight,
     arrivals: F64(@arrivals),
     completions: F64(@completions),
+    last_backlog: F64(last_backlog),
     backlog: F64(@backlog),
     timed_wait: @mean_wait.map(wait => wait.float_seconds()),
     service_time: @mean_service_time.map(service_time => service_time.float_seconds()),

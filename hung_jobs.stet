@@ -3,7 +3,7 @@
 // If a class is served in order, the jobs that it completes have waited about as long as its
 // backlog has stood. So a backlog that outlasts far quicker jobs isn't in their way.
 
-import ./period { Period }
+import ./period { ReportedPeriod }
 import ./ranges
 
 // A backlog is hung if it has stood over this many times as long as the completed jobs waited, and
@@ -12,9 +12,7 @@ const overtaking_factor = 4.0
 
 pub type HungJobs {
   count: F64 = 0.0,
-  // The last backlog that was reported.
-  opening: F64 = 0.0,
-  // How much of that has stood with nothing completed, and for how long.
+  // How much of the backlog has stood with nothing completed, and for how long.
   standing: F64 = 0.0,
   seconds: F64 = 0.0,
 }
@@ -23,7 +21,7 @@ pub type HungJobs {
 pub fn HungJobs.new() -> HungJobs { HungJobs {} }
 
 // Returns the period's backlog without its hung jobs.
-pub fn HungJobs.observe(edit self, period: Period) -> F64 {
+pub fn HungJobs.observe(edit self, period: ReportedPeriod) -> F64 {
   proved require period.is_in_range()
   claim 0.0 <= result <= period.backlog
 
@@ -42,13 +40,12 @@ pub fn HungJobs.observe(edit self, period: Period) -> F64 {
     @seconds = 0.0
   }
 
-  @opening = period.backlog
   period.backlog - @count
 }
 
-fn HungJobs.is_overtaken(self, period: Period, wait: F64) -> Bool {
+fn HungJobs.is_overtaken(self, period: ReportedPeriod, wait: F64) -> Bool {
   // Work that expires also stands in the backlog, and shows in no wait.
-  has_drops = @opening + period.arrivals > period.completions + period.backlog
+  has_drops = period.last_backlog + period.arrivals > period.completions + period.backlog
   queue = wait * period.completions / @seconds
   not has_drops
     and @seconds > overtaking_factor * wait

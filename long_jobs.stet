@@ -12,15 +12,16 @@ const remembered_jobs = 200.0
 const fewest_periods = 10.0
 const most_periods = 100.0
 
-// In each of these sums, older periods count for less.
 pub type LongJobs {
+  // In these four sums, older periods count for less.
   long: F64 = 0.0,
   completed: F64 = 0.0,
   // The backlogs that the reports caught, and the least that they averaged between reports.
   caught: F64 = 0.0,
   implied: F64 = 0.0,
-  // The backlog at the end of the last period.
-  opening: F64 = 0.0,
+  // The backlog, without hung jobs, that was left by the last period that completed any jobs. It
+  // stands in for the next such period's opening backlog, whatever has arrived in between.
+  unhung_after_last_work: F64 = 0.0,
 }
 
 pub fn LongJobs.new() -> LongJobs { LongJobs {} }
@@ -45,7 +46,7 @@ pub fn LongJobs.observe(
 
   expected = @part() * period.completions
   seen = @long_among(late, period, deadline, waits)
-  @opening = period.backlog
+  @unhung_after_last_work = period.backlog
 
   // A period that shows nothing still ages the estimate, or a wrong one could stand for good.
   aging = max(seen else 0.0, expected) / remembered_jobs
@@ -58,7 +59,9 @@ pub fn LongJobs.observe(
 // How many of the late jobs their queueing doesn't explain, if that can be told.
 fn LongJobs.long_among(self, late: F64, period: Period, deadline: F64, waits: Forecast) -> F64? {
   // Every job had a worker at once, whatever else the reports show.
-  if max(@opening + period.arrivals, period.completions) <= F64(period.weight) { return late }
+  if max(@unhung_after_last_work + period.arrivals, period.completions) <= F64(period.weight) {
+    return late
+  }
 
   (job, queueing) = (waits.fixed_wait(), try @queueing_in(period, waits))
   if queueing > longest_queueing * job { return none }
@@ -86,6 +89,6 @@ fn LongJobs.queueing_in(self, period: Period, waits: Forecast) -> F64? {
   if @implied > 2.0 * @caught and period.completions > workers { return none }
 
   job = waits.fixed_wait()
-  at_ends = job * max(max(@opening, period.backlog) / workers - 1.0, 0.0)
+  at_ends = job * max(max(@unhung_after_last_work, period.backlog) / workers - 1.0, 0.0)
   max(waits.wait_at(period.weight) - job, at_ends)
 }

@@ -2,6 +2,31 @@
 
 import ./ranges { product_grows }
 
+// A period just as the caller reported it. Only the Reader takes one, and it makes a Period of it.
+pub data ReportedPeriod {
+  seconds: F64,
+  // The weight that the class was served by.
+  weight: Int,
+  arrivals: F64,
+  completions: F64,
+  // The backlogs at its start and its end, with any hung jobs. The first report starts with 0.
+  last_backlog: F64 = 0.0,
+  backlog: F64,
+  // The mean wait of the completed work, if the caller timed it.
+  timed_wait: F64? = none,
+  // The same for its time in service.
+  service_time: F64? = none,
+}
+
+pub spec fn ReportedPeriod.is_in_range(self) -> Bool {
+  ranges.is_period(@seconds)
+    and @weight >= 1
+    and ranges.is_reported(@arrivals)
+    and ranges.is_reported(@completions)
+    and ranges.is_backlog(@backlog)
+    and 0.0 <= (@timed_wait else 0.0) <= ranges.longest_measured
+}
+
 // How a period's timing compares with the earlier ones. Counts see a short queue as either nothing
 // or a whole job, so what they teach mustn't be mixed with what timings do.
 pub type Timing =
@@ -11,16 +36,17 @@ pub type Timing =
   // Its work wasn't timed, and recent work was.
   | skipped
 
-// What happened to a class in one period.
+// A period as the Reader has read it, which is what's learned from. Wherever one comes with an
+// `opening` backlog, that leaves out hung jobs too.
 pub data Period {
   seconds: F64,
+  // The weight that its work is put down to, which may be less than the class was served by.
   weight: Int,
   arrivals: F64,
   completions: F64,
+  // The backlog at its end, without any hung jobs.
   backlog: F64,
-  // The mean wait of the completed work, if the caller timed it.
   timed_wait: F64? = none,
-  // The same for its time in service.
   service_time: F64? = none,
   timing: Timing = :unchanged,
   // Whether one of the last few periods had no work.

@@ -53,7 +53,7 @@ pub fn Predictor.observe(edit self, period: Period) {
   var stopwatch = @stopwatch.take() else starting_stopwatch(period)
   if period.timing is :started { self = Predictor(@forecast.unit) }
 
-  opening = stopwatch.backlog
+  opening = stopwatch.unhung_backlog
   counted_wait = stopwatch.advance(period.seconds, period.completions, period.backlog)
   @stopwatch = stopwatch
   @measured_wait = counted_wait.map(counted => period.timed_wait else counted)

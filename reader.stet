@@ -3,7 +3,7 @@
 
 import ./forecast { WeightUnit }
 import ./hung_jobs { HungJobs }
-import ./period { Period, Timing }
+import ./period { Period, ReportedPeriod, Timing }
 
 // A mean wait also stands for this many later periods that complete jobs without one.
 const timing_periods = 100
@@ -28,21 +28,35 @@ pub type Reader {
 
 pub fn Reader.new(unit: WeightUnit = :share) -> Reader { Reader { unit } }
 
-pub fn Reader.read(edit self, reported: Period) -> Period {
+pub fn Reader.read(edit self, reported: ReportedPeriod) -> Period {
   proved require reported.is_in_range()
   claim never panics
   claim result.is_in_range() and identical(result.seconds, reported.seconds)
 
-  var period = Period { ..reported, timing: @timing_of(reported) }
+  timing = @track_timing(reported)
 
   // Only timings would show that jobs are no longer being overtaken.
   if @is_counting { @hung_jobs = HungJobs() }
-  period.backlog = @hung_jobs.observe(reported)
+  backlog = @hung_jobs.observe(reported)
+
+  ReportedPeriod { seconds, weight, arrivals, completions, timed_wait, service_time, .. } = reported
+  var period = Period {
+    seconds,
+    weight,
+    arrivals,
+    completions,
+    backlog,
+    timed_wait,
+    service_time,
+    timing,
+  }
+
   if @unit is :share { @allow_for_idling(edit period) }
   period
 }
 
-fn Reader.timing_of(edit self, period: Period) -> Timing {
+// Returns how the period's timing compares with the earlier ones.
+fn Reader.track_timing(edit self, period: ReportedPeriod) -> Timing {
   if period.completions == 0.0 { return :unchanged }
   if period.timed_wait is not none {
     @timing_left = timing_periods

@@ -1,11 +1,22 @@
-fn period(arrivals: F64, completions: F64, backlog: F64, timed_wait: F64? = none) -> Period {
-  Period { seconds: 1.0, weight: 50, arrivals, completions, backlog, timed_wait }
+fn period(
+  arrivals: F64,
+  completions: F64,
+  backlog: F64,
+  timed_wait: F64? = none,
+) -> ReportedPeriod {
+  ReportedPeriod { seconds: 1.0, weight: 50, arrivals, completions, backlog, timed_wait }
 }
 
-// How the last of the periods is read.
-fn last_of(periods: [Period]) -> Period {
-  var reader = Reader()
-  periods.map(one => reader.read(one)).pop() else panic("there's a period")
+// How the periods are read, if each starts with the backlog that the one before it left.
+fn read_all(periods: [ReportedPeriod], unit: WeightUnit = :share) -> List<Period> {
+  var reader = Reader(unit), backlog = 0.0
+  periods.map(one => {
+    reader.read(ReportedPeriod { ..one, last_backlog: replace(edit backlog, one.backlog) })
+  })
+}
+
+fn last_of(periods: [ReportedPeriod]) -> Period {
+  read_all(periods).last() else panic("there's a period")
 }
 
 const timed = period(1.0, 1.0, 0.0, 0.01)
@@ -27,9 +38,9 @@ test "timings only start over after jobs that were judged by counts alone" {
 }
 
 // A period in which one more job is done in `wait`, while this backlog stays.
-fn beside(backlog: F64, wait: F64) -> Period { period(1.0, 1.0, backlog, wait) }
+fn beside(backlog: F64, wait: F64) -> ReportedPeriod { period(1.0, 1.0, backlog, wait) }
 
-fn stuck(backlog: F64) -> Period { period(0.0, 0.0, backlog) }
+fn stuck(backlog: F64) -> ReportedPeriod { period(0.0, 0.0, backlog) }
 
 const two_arrive = period(2.0, 0.0, 2.0)
 
@@ -61,20 +72,19 @@ test "hung jobs are left out until they go, a wait is long or timings stop" {
   expect last_of(hung + List.filled(101, period(1.0, 1.0, 2.0))).backlog == 2.0
 }
 
-fn boosted(one: Period) -> Period { Period { ..one, weight: 900 } }
+fn boosted(one: ReportedPeriod) -> ReportedPeriod { ReportedPeriod { ..one, weight: 900 } }
 
 test "an idle class's next job is put down to the weight at which it began" {
   stall = [idle, two_arrive] + List.filled(each(0, 5), boosted(stuck(2.0)))
   done = boosted(period(0.0, 1.0, 1.0))
   expect last_of(stall + [done]).weight == 50
   expect last_of(stall + [done, boosted(stuck(1.0))]).weight == 900
-  expect last_of(stall + [Period { ..done, weight: 10 }]).weight == 10
+  expect last_of(stall + [ReportedPeriod { ..done, weight: 10 }]).weight == 10
 }
 
 test "no other job is" {
   expect last_of([idle, timed, two_arrive, boosted(stuck(2.0))]).weight == 900
 
-  var reader = Reader(:worker)
-  expect [idle, two_arrive, boosted(stuck(2.0))].map(one => reader.read(one).weight)
-    == [50, 50, 900]
+  with_workers = read_all([idle, two_arrive, boosted(stuck(2.0))], :worker)
+  expect with_workers.map(one => one.weight) == [50, 50, 900]
 }

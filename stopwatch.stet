@@ -9,9 +9,14 @@ import ./ranges
 // Items that are still waiting, and the span of time in which they arrived.
 data Batch { count: F64, from: F64, to: F64 }
 
-// It holds at most one batch for each period whose arrivals are still in the backlog.
-pub type Stopwatch { now: F64, pub readonly backlog: F64, batches: Deque<Batch> }
-  claim 0.0 <= @now <= ranges.longest_time and ranges.is_count(@backlog)
+pub type Stopwatch {
+  now: F64,
+  // The items that it's timing, which are the last period's backlog without its hung jobs.
+  pub readonly unhung_backlog: F64,
+  // There's at most one for each period whose arrivals are among those.
+  batches: Deque<Batch>,
+}
+  claim 0.0 <= @now <= ranges.longest_time and ranges.is_count(@unhung_backlog)
   claim every batch in @batches { batch.is_in_range() }
 
 spec fn Batch.is_in_range(self) -> Bool {
@@ -27,7 +32,7 @@ pub fn Stopwatch.new(backlog: F64, age: F64) -> Stopwatch {
     batches.push_back(Batch { count: backlog, from: -age, to: 0.0 })
   }
 
-  Stopwatch { now: 0.0, backlog, batches }
+  Stopwatch { now: 0.0, unhung_backlog: backlog, batches }
 }
 
 // Returns the mean wait of the period's completions, or none if there weren't any.
@@ -39,7 +44,7 @@ pub fn Stopwatch.advance(edit self, seconds: F64, completions: F64, backlog: F64
 
   // Items that were dropped count as never having joined. If more were dropped than arrived, the
   // oldest ones go.
-  joined = backlog - @backlog + completions
+  joined = backlog - @unhung_backlog + completions
   if joined > 0.0 {
     @batches.push_back(Batch { count: joined, from: @now, to: @now + seconds })
   }
@@ -48,7 +53,7 @@ pub fn Stopwatch.advance(edit self, seconds: F64, completions: F64, backlog: F64
 
   total_age = @remove_oldest(completions)
   @now += seconds
-  @backlog = backlog
+  @unhung_backlog = backlog
   if completions == 0.0 { return none }
 
   proof ranges.quotient_grows(total_age, completions, 1e72, 1.0)
