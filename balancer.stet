@@ -3,14 +3,14 @@
 
 pub module
 
-part terms
+part class_state, terms
 
 import ./contradiction { find_contradiction }
 import ./forecast
 import ./on_time { OnTimeForecast }
 import ./overflow { Overflow }
 import ./period { Finished, ReportedPeriod }
-import ./planner { Standing, plan }
+import ./planner { Plan, Standing, plan }
 import ./pool { Pool }
 import ./predictor { Predictor }
 import ./punctuality { Punctuality, knows_the_same }
@@ -139,26 +139,22 @@ pub type Balancer {
   pub readonly goals: List<Goal>,
   // The weights to serve by now, in the order of the classes.
   pub readonly weights: List<Int>,
+  // The classes that those weights keep waiting for a ratio, while workers are spare.
+  slowed: Set<Size> = Set(),
   rules: List<Rule>,
-  readers: List<Reader>,
-  predictors: List<Predictor>,
-  // This is none for a class with no on-time goal.
-  punctualities: List<Punctuality?>,
-  overflows: List<Overflow>,
-  // The last backlogs that were reported.
-  backlogs: List<Int>,
+  states: List<ClassState>,
 }
-  claim @punctualities.size == @classes.size and @backlogs.size == @classes.size
-  claim @rules.size == @goals.size and @predictors.size == @classes.size
-  claim @readers.size == @classes.size and @overflows.size == @classes.size
+  claim @rules.size == @goals.size and @states.size == @classes.size
   claim @classes.size > 0 and @classes.sum(class => class.minimum) <= @total
   claim every class in @classes { class.minimum >= 1 }
   claim @weights.size == @classes.size and @weights.sum() == @total
   claim every weight in @weights { weight >= 1 }
-  claim every at, class in @classes { @backlogs[at] <= 0 or @weights[at] >= class.minimum }
+  claim every at, class in @classes {
+    @states[at].reported_backlog <= 0 or @weights[at] >= class.minimum
+  }
   claim stand_for(@rules, @goals, @classes)
   claim every at, class in @classes {
-    (@punctualities[at] is not none) == has_deadline(class.name, @goals)
+    (@states[at].punctuality is not none) == has_deadline(class.name, @goals)
   }
 
 // List the goals from the most important to the least. Each class starts with its minimum and an
@@ -183,7 +179,7 @@ pub fn Balancer.new(
   }
 
   claim if succeeds {
-    every backlog in result.backlogs { backlog == 0 }
+    every state in result.states { state.reported_backlog == 0 }
   }
 
   claim if succeeds {
@@ -200,28 +196,14 @@ pub fn Balancer.new(
   }
 
   weights = starting_weights(total, classes)
-  readers = List.filled(classes.size, Reader(unit))
-  predictors = List.filled(classes.size, Predictor(unit))
   allowed = most_missed(classes.size, rules)
-  punctualities = List.filled_by(classes.size, at => {
-    deadlines.get(classes[at].name)
+  states = List.filled_by(classes.size, at => {
+    punctuality = deadlines.get(classes[at].name)
       .map(deadline => Punctuality(deadline.float_seconds(), allowed[at], weights[at]))
+    ClassState(unit, punctuality)
   })
 
-  overflows = List.filled(classes.size, Overflow())
-  backlogs = List.filled(classes.size, 0)
-  Balancer {
-    total,
-    classes,
-    goals,
-    weights,
-    rules,
-    readers,
-    predictors,
-    punctualities,
-    overflows,
-    backlogs,
-  }
+  Balancer { total, classes, goals, weights, rules, states }
 }
 
 // Takes a report for each class, in their order, about the `elapsed` time for which the current
@@ -289,7 +271,10 @@ pub fn Balancer.update(edit self, elapsed: Duration, reports: [Report]) -> Tunin
   claim if succeeds {
     every at, report in reports {
       if has_deadline(@classes[at].name, @goals) {
-        identical(result.measured_on_time[at], report.part_on_time(old @backlogs[at]))
+        identical(
+          result.measured_on_time[at],
+          report.part_on_time(old @states[at].reported_backlog),
+        )
           and result.predicted_on_time[at] is some(part)
           and 0.0 <= part <= 1.0
       } else {
@@ -299,7 +284,7 @@ pub fn Balancer.update(edit self, elapsed: Duration, reports: [Report]) -> Tunin
   }
 
   claim if succeeds {
-    every at, report in reports { @backlogs[at] == report.backlog }
+    every at, report in reports { @states[at].reported_backlog == report.backlog }
   }
 
   // If there's no ratio down to the first goal that's set aside, no split of the total is predicted
@@ -314,38 +299,30 @@ pub fn Balancer.update(edit self, elapsed: Duration, reports: [Report]) -> Tunin
 
   // Each class's forecast is for a period as long as this one.
   claim if succeeds {
-    every predictor in @predictors {
-      identical(predictor.forecast.seconds, elapsed.float_seconds())
+    every state in @states {
+      identical(state.predictor.forecast.seconds, elapsed.float_seconds())
     }
   }
 
   check_reports(@classes, elapsed, reports)
   @check_late_counts(reports)
   measured_on_time = @measured_on_time(reports)
-  for at, report in reports {
-    period = @readers[at].read(report.period(elapsed, @weights[at], @backlogs[at]))
-    @predictors[at].observe(period)
-    if edit @punctualities[at] is some(punctuality) {
-      punctuality.observe(period, report.finished(@backlogs[at]), @predictors[at])
-    }
+  observe_all(edit @states, reports, elapsed, @weights, @slowed)
+  standings = List.filled_by(@classes.size, at => {
+    @states[at].standing(@classes[at].minimum, @weights[at], reports[at].is_idle())
+  })
 
-    @overflows[at].observe(report.dropped(@backlogs[at]) > 0, report.completions > 0)
-  }
-
-  standings = @standings(reports)
-  chosen = plan(@total, standings, @rules)
+  Plan { weights, kept, dormant, slowed, .. } = plan(@total, standings, @rules)
+  @weights = weights
+  @slowed = Set.of(slowed)
 
   // A split that meets the goals also meets the rules that the planner was given.
-  proof same_limits(self, reports, standings, chosen.kept + 1)
-  @weights = chosen.weights
-  for edit overflow in @overflows { overflow.is_slowed = false }
-  for at in chosen.slowed { @overflows[at].is_slowed = true }
-  @backlogs = reports.map(report => report.backlog)
+  proof same_limits(self, reports, standings, kept + 1)
   Tuning {
     weights: @weights,
-    set_aside: @goals[chosen.kept..],
-    dormant: goals_at(@goals, chosen.dormant),
-    measured_waits: @predictors.map(predictor => predictor.measured_wait.map(duration)),
+    set_aside: @goals[kept..],
+    dormant: goals_at(@goals, dormant),
+    measured_waits: @states.map(state => state.predictor.measured_wait.map(duration)),
     predicted_waits: @predicted_waits(),
     measured_on_time,
     predicted_on_time: @predicted_on_time(),
@@ -369,33 +346,27 @@ pub fn Balancer.change_total(edit self, total: Int) -> List<Int> fails SetupErro
   // A class with a backlog keeps its minimum.
   claim if succeeds {
     every at, class in @classes {
-      result[at] >= if @backlogs[at] > 0 { class.minimum } else { 1 }
+      result[at] >= if @states[at].reported_backlog > 0 { class.minimum } else { 1 }
     }
   }
 
   // If the exact proportions would leave every class that much, they're only rounded.
   claim if succeeds and every at, class in @classes {
-    old @weights[at] * total >= old @total * if @backlogs[at] > 0 { class.minimum } else { 1 }
+    old @weights[at] * total
+      >= old @total * if @states[at].reported_backlog > 0 { class.minimum } else { 1 }
   } {
     is_in_proportion(result, total, old @weights)
   }
 
   // Nothing that was learned is forgotten.
-  claim identical(self, Balancer {
-    ..old self,
-    total: @total,
-    weights: @weights,
-    punctualities: @punctualities,
-  })
+  claim identical(self, Balancer { ..old self, total: @total, weights: @weights, states: @states })
 
-  claim every at, earlier in old @punctualities { knows_the_same(@punctualities[at], earlier) }
+  claim every at, earlier in old @states { @states[at].knows_the_same_as(earlier) }
 
   check_minimums(total, @classes)
   @weights = scale(total, @weights, @floors())
   @total = total
-  for at, weight in starting_weights(total, @classes) {
-    if edit @punctualities[at] is some(punctuality) { punctuality.set_first_weight(weight) }
-  }
+  for at, weight in starting_weights(total, @classes) { @states[at].set_first_weight(weight) }
 
   @weights
 }
@@ -404,7 +375,11 @@ pub fn Balancer.change_total(edit self, total: Int) -> List<Int> fails SetupErro
 fn Balancer.floors(self) -> List<Int> {
   claim never panics
 
-  List.filled_by(@classes.size, at => if @backlogs[at] > 0 { @classes[at].minimum } else { 1 })
+  List.filled_by(@classes.size, at => if @states[at].reported_backlog > 0 {
+    @classes[at].minimum
+  } else {
+    1
+  })
 }
 
 fn starting_weights(total: Int, classes: [Class]) -> List<Int> {
@@ -415,55 +390,56 @@ fn starting_weights(total: Int, classes: [Class]) -> List<Int> {
   Pool.new(total, classes.map(class => class.minimum)).finish()
 }
 
-fn Balancer.standings(self, reports: [Report]) -> List<Standing> {
-  proved require reports.size == @classes.size
+// Takes the reports on a period in which the classes had these weights.
+fn observe_all(
+  edit states: [ClassState],
+  reports: [Report],
+  elapsed: Duration,
+  weights: [Int],
+  slowed: Set<Size>,
+) {
+  proved require reports.size == states.size and weights.size == states.size and elapsed > 0s
+  proved require every report in reports { not report.has_negative() }
+  proved require every weight in weights { weight >= 1 }
   claim never panics
+  claim every at, state in states {
+    state.reported_backlog == reports[at].backlog
+      and (state.punctuality is none) == (old states[at].punctuality is none)
+      and identical(state.predictor.forecast.seconds, elapsed.float_seconds())
+  }
 
-  List.filled_by(@classes.size, at => Standing {
-    minimum: @classes[at].minimum,
-    // Weight that was for work that has been dropped needn't be given up gradually.
-    last_weight: if @predictors[at].has_dropped_stall { 1 } else { @weights[at] },
-    forecast: @predictors[at].forecast,
-    is_idle: reports[at].is_idle(),
-    has_queue: @predictors[at].has_queue(),
-    usual_wait: @predictors[at].usual_wait(),
-    on_time: @punctualities[at]?.forecast() else OnTimeForecast {},
-    usually_missed: @punctualities[at]?.usually_missed(),
-    overflows: @overflows[at].is_recent(),
-  })
+  for at, report in reports {
+    states[at].observe(report, elapsed, weights[at], was_slowed: slowed.has(at))
+  }
 }
 
 fn Balancer.predicted_waits(self) -> List<Duration> {
   claim never panics
 
-  List.filled_by(@weights.size, at => duration(@predictors[at].forecast.wait_at(@weights[at])))
+  List.filled_by(
+    @weights.size,
+    at => duration(@states[at].predictor.forecast.wait_at(@weights[at])),
+  )
 }
 
 fn Balancer.measured_on_time(self, reports: [Report]) -> List<F64?> {
   proved require reports.size == @classes.size
   claim never panics
 
-  List.filled_by(reports.size, at => {
-    if @punctualities[at] is none { return none }
-    report = reports[at]
-    finished = report.completions + report.dropped(@backlogs[at])
-    if finished == 0 { none } else { F64(report.on_time()) / F64(finished) }
-  })
+  List.filled_by(reports.size, at => @states[at].measured_on_time(reports[at]))
 }
 
 fn Balancer.predicted_on_time(self) -> List<F64?> {
   claim never panics
   claim result.size == @classes.size and every at, part in result {
     if part is some(known) {
-      @punctualities[at] is not none and 0.0 <= known <= 1.0
+      @states[at].punctuality is not none and 0.0 <= known <= 1.0
     } else {
-      @punctualities[at] is none
+      @states[at].punctuality is none
     }
   }
 
-  List.filled_by(@weights.size, at => {
-    @punctualities[at].map(punctuality => 1.0 - punctuality.forecast().missed_at(@weights[at]))
-  })
+  List.filled_by(@weights.size, at => @states[at].predicted_on_time(@weights[at]))
 }
 
 fn goals_at(goals: [Goal], positions: [Size]) -> List<Goal> {
@@ -487,7 +463,7 @@ fn Balancer.check_late_counts(self, reports: [Report]) fails ReportError {
   for at, report in reports {
     if report.late_count is some(late) {
       if late > report.completions { fail :more_late_than_completed(@classes[at].name) }
-    } else if report.completions > 0 and @punctualities[at] is not none {
+    } else if report.completions > 0 and @states[at].punctuality is not none {
       fail :late_count_missing(@classes[at].name)
     }
   }
@@ -502,35 +478,6 @@ fn Report.has_negative(self) -> Bool {
     or (@mean_wait is some(wait) and wait < 0s)
     or (@mean_service_time is some(service_time) and service_time < 0s)
     or (@late_count is some(late) and late < 0)
-}
-
-// Only a report with no completions may lack a late count here.
-fn Report.on_time(self) -> i128 { i128(@completions) - (@late_count else 0) }
-
-// Dropped jobs are what the counts leave over.
-fn Report.dropped(self, last_backlog: Int) -> i128 {
-  max(i128(last_backlog) + @arrivals - @completions - @backlog, 0)
-}
-
-fn Report.finished(self, last_backlog: Int) -> Finished {
-  Finished {
-    on_time: F64(@on_time()),
-    late: F64(@late_count else 0),
-    dropped: F64(@dropped(last_backlog)),
-  }
-}
-
-fn Report.period(self, elapsed: Duration, weight: Int, last_backlog: Int) -> ReportedPeriod {
-  ReportedPeriod {
-    seconds: elapsed.float_seconds(),
-    weight,
-    arrivals: F64(@arrivals),
-    completions: F64(@completions),
-    last_backlog: F64(last_backlog),
-    backlog: F64(@backlog),
-    timed_wait: @mean_wait.map(wait => wait.float_seconds()),
-    service_time: @mean_service_time.map(service_time => service_time.float_seconds()),
-  }
 }
 
 // A wait that's too long for a Duration, at about 36,000 years, becomes the longest one.

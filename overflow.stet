@@ -4,18 +4,15 @@
 // That's done after this many periods that complete jobs.
 const retry_periods = 100
 
-pub type Overflow {
-  // Whether the current weights keep the class waiting for a ratio, while workers are spare.
-  pub is_slowed: Bool = false,
-  periods_left: Int = 0,
-}
+pub type Overflow { periods_left: Int = 0 }
 
 pub fn Overflow.new() -> Overflow { Overflow {} }
 
 pub fn Overflow.is_recent(self) -> Bool { @periods_left > 0 }
 
-pub fn Overflow.observe(edit self, has_drops: Bool, has_completions: Bool) {
-  if @is_slowed and has_drops {
+// `was_slowed` is whether a ratio kept the class waiting in the period, while workers were spare.
+pub fn Overflow.observe(edit self, was_slowed: Bool, has_drops: Bool, has_completions: Bool) {
+  if was_slowed and has_drops {
     @periods_left = retry_periods
   } else if has_completions and @periods_left > 0 {
     @periods_left -= 1

@@ -78,16 +78,16 @@ spec fn Report.has_work(self) -> Bool { @backlog > 0 or @arrivals > 0 or @comple
 spec fn Balancer.is_enough(self, split: [Int], name: Str, wait: Duration) -> Bool {
   at = place_of(name, @classes)
   at < split.size
-    and at < @predictors.size
-    and @predictors[at].forecast.is_enough(split[at], wait.float_seconds())
+    and at < @states.size
+    and @states[at].predictor.forecast.is_enough(split[at], wait.float_seconds())
 }
 
 // The same for an on-time goal's part.
 spec fn Balancer.is_enough_on_time(self, split: [Int], name: Str, part: Int, whole: Int) -> Bool {
   at = place_of(name, @classes)
   at < split.size
-    and at < @punctualities.size
-    and @punctualities[at] is some(punctuality)
+    and at < @states.size
+    and @states[at].punctuality is some(punctuality)
     and punctuality.forecast().is_enough(split[at], missed_part(part, whole))
 }
 
@@ -116,6 +116,12 @@ spec fn Report.part_on_time(self, last_backlog: Int) -> F64? {
   dropped = max(last_backlog + @arrivals - @completions - @backlog, 0)
   if @completions + dropped == 0 { return none }
   F64(@completions - (@late_count else 0)) / F64(@completions + dropped)
+}
+
+// Whether they differ in nothing but the weight that setup would give the class.
+spec fn ClassState.knows_the_same_as(self, other: ClassState) -> Bool {
+  identical(self, ClassState { ..other, punctuality: @punctuality })
+    and knows_the_same(@punctuality, other.punctuality)
 }
 
 spec fn are_positions(positions: Map<Text, Size>, classes: [Class]) -> Bool {
@@ -159,8 +165,8 @@ proof fn same_limits(balancer: Balancer, reports: [Report], standings: [Standing
   require every at, standing in standings {
     standing.minimum == balancer.classes[at].minimum
       and standing.is_idle != reports[at].has_work()
-      and identical(standing.forecast, balancer.predictors[at].forecast)
-      and if balancer.punctualities[at] is some(punctuality) {
+      and identical(standing.forecast, balancer.states[at].predictor.forecast)
+      and if balancer.states[at].punctuality is some(punctuality) {
         identical(standing.on_time, punctuality.forecast())
       }
   }
