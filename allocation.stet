@@ -14,9 +14,12 @@ pub type Allocation {
   pub readonly forecasts: List<Forecast>,
   pub readonly group_of: List<Size>,
   groups: List<List<Size>>,
+  // The classes that mustn't be kept waiting by a tie.
+  exempt: List<Size>,
 }
   claim @aims.size == @pool.weights.size and @forecasts.size == @aims.size
   claim @group_of.size == @aims.size and is_grouping(@group_of, @groups)
+  claim every class in @exempt { class < @aims.size }
   // Weight that a class has been given is never taken back.
   claim every method {
     @pool.follows(old @pool) and identical(@forecasts, old @forecasts)
@@ -38,8 +41,13 @@ pub spec fn Allocation.has_no_ties(self) -> Bool {
   every group in @groups { group.size == 1 }
 }
 
-pub fn Allocation.new(take pool: Pool, take forecasts: List<Forecast>) -> Allocation {
+pub fn Allocation.new(
+  take pool: Pool,
+  take forecasts: List<Forecast>,
+  exempt: [Size] = [],
+) -> Allocation {
   proved require forecasts.size == pool.weights.size
+  proved require every class in exempt { class < forecasts.size }
   claim identical(result.pool, old pool)
     and identical(result.forecasts, old forecasts)
     and result.has_no_ties()
@@ -52,6 +60,7 @@ pub fn Allocation.new(take pool: Pool, take forecasts: List<Forecast>) -> Alloca
     forecasts,
     group_of: List.filled_by(count, class => Size(class)),
     groups: List.filled_by(count, class => List.filled(1, Size(class))),
+    exempt,
   }
 }
 
@@ -182,11 +191,34 @@ pub fn Allocation.best_scale(self, class: Size) -> F64 {
 }
 
 // The same for a class by itself.
-pub fn Allocation.own_best_scale(self, class: Size) -> F64 {
+fn Allocation.own_best_scale(self, class: Size) -> F64 {
   proved require class < @aims.size
   claim never panics
 
   @forecasts[class].best_wait() / @aims[class]
+}
+
+// The classes that could use more workers, if they weren't tied to one that can't.
+pub fn Allocation.slowed_classes(self) -> List<Size> {
+  claim never panics
+  claim every at in result { at < @aims.size }
+
+  @leaders().flat_map(leader => {
+    best = @best_scale(leader)
+    @group(leader).filter(class => @own_best_scale(class) < best)
+  })
+}
+
+// Whether tying two classes, with the aims of the `slower` one scaled, would keep an exempt class
+// waiting. A group stops speeding up once any of its classes has to.
+pub fn Allocation.would_slow_exempt(self, slower: Size, quicker: Size, scale: F64) -> Bool {
+  proved require slower < @aims.size and quicker < @aims.size
+  claim never panics
+
+  if @exempt.is_empty() { return false }
+  stops_first = @best_scale(slower) > @best_scale(quicker) * scale
+  waiting = if stops_first { quicker } else { slower }
+  @exempt.any(class => @are_tied(class, waiting))
 }
 
 // Whether this scale would take any of a class's group below the time that its jobs take.

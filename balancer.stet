@@ -312,7 +312,7 @@ pub fn Balancer.update(edit self, elapsed: Duration, reports: [Report]) -> Tunin
     @states[at].standing(@classes[at].minimum, @weights[at], reports[at].is_idle())
   })
 
-  Plan { weights, kept, dormant, slowed, .. } = plan(@total, standings, @rules)
+  Plan { weights, kept, dormant, slowed } = plan(@total, standings, @rules)
   @weights = weights
   @slowed = Set.of(slowed)
 

@@ -73,11 +73,12 @@ pub data Plan {
   weights: List<Int>,
   kept: Size,
   dormant: List<Size>,
-  // Whether any weight was left once every group had all that it could use.
-  has_spare: Bool = false,
-  // The classes that could have used those workers, but for a ratio.
+  // The classes that could have used spare workers, but for a ratio.
   slowed: List<Size> = [],
 }
+
+// A plan, and whether any weight was left once every group had all that it could use.
+data Draft { plan: Plan, has_spare: Bool }
 
 type Verdict = met | dormant | out_of_reach
 
@@ -123,30 +124,37 @@ spec fn is_for(allocation: Allocation, classes: [Standing]) -> Bool {
     and every at, class in classes { identical(allocation.forecasts[at], class.forecast) }
 }
 
+// What every plan has to be.
+spec fn Plan.is_sound(self, total: Int, classes: [Standing], rules: [Rule]) -> Bool {
+  @weights.size == classes.size
+    and @weights.sum() == total
+    and every at, class in classes {
+      @weights[at] >= if class.is_idle { 1 } else { class.minimum }
+    }
+    and @kept <= rules.size
+    and every at in @dormant { at < @kept }
+    and every at in @slowed { at < classes.size }
+    and every at in 0..@kept { is_paid_for(rules[at], classes, @weights) }
+    and every split: List<Int> {
+      if meets_limits(split, classes, rules, @kept + 1) { split.sum() > total }
+    }
+}
+
 pub fn plan(total: Int, classes: [Standing], rules: [Rule]) -> Plan {
   require classes.size > 0 and classes.sum(class => class.minimum) <= total
   require every class in classes { class.minimum >= 1 }
   proved require every rule in rules { rule.is_about(classes.size) }
   claim never panics
-  claim result.weights.size == classes.size and result.weights.sum() == total
-  claim every at, class in classes {
-    result.weights[at] >= if class.is_idle { 1 } else { class.minimum }
-  }
+  claim result.is_sound(total, classes, rules)
 
-  claim result.kept <= rules.size and every at in result.dormant { at < result.kept }
-  claim every at in result.slowed { at < classes.size }
-  claim every at in 0..result.kept { is_paid_for(rules[at], classes, result.weights) }
-  claim every split: List<Int> {
-    if meets_limits(split, classes, rules, result.kept + 1) { split.sum() > total }
-  }
-
+  // Ratios give way to the classes that they've lately made drop work.
   exempt = overflowing(classes)
-  yielded = plan_with(total, classes, rules, exempt)
-  if exempt.is_empty() or yielded.has_spare { return yielded }
+  yielded = draft(total, classes, rules, exempt)
+  if exempt.is_empty() or yielded.has_spare { return yielded.plan }
 
   // With no workers to spare, the ratios hold, unless that's what would leave some idle.
-  held = plan_with(total, classes, rules, exempt: [])
-  if held.slowed.any(class => classes[class].overflows) { yielded } else { held }
+  held = draft(total, classes, rules, exempt: []).plan
+  if held.slowed.any(class => classes[class].overflows) { yielded.plan } else { held }
 }
 
 fn overflowing(classes: [Standing]) -> List<Size> {
@@ -157,35 +165,24 @@ fn overflowing(classes: [Standing]) -> List<Size> {
 }
 
 // Ratios give way sooner than slow the `exempt` classes.
-fn plan_with(total: Int, classes: [Standing], rules: [Rule], exempt: [Size]) -> Plan {
+fn draft(total: Int, classes: [Standing], rules: [Rule], exempt: [Size]) -> Draft {
   proved require classes.size > 0 and classes.sum(class => class.minimum) <= total
   proved require every class in classes { class.minimum >= 1 }
   proved require every rule in rules { rule.is_about(classes.size) }
   proved require every at in exempt { at < classes.size }
   claim never panics
-  claim result.weights.size == classes.size and result.weights.sum() == total
-  claim every at, class in classes {
-    result.weights[at] >= if class.is_idle { 1 } else { class.minimum }
-  }
-
-  claim result.kept <= rules.size and every at in result.dormant { at < result.kept }
-  claim every at in result.slowed { at < classes.size }
-  claim every at in 0..result.kept { is_paid_for(rules[at], classes, result.weights) }
-  claim every split: List<Int> {
-    if meets_limits(split, classes, rules, result.kept + 1) { split.sum() > total }
-  }
+  claim result.plan.is_sound(total, classes, rules)
 
   pool = Pool.new(total, classes.map(class => if class.is_idle { 1 } else { class.minimum }))
-  var allocation = Allocation(pool, classes.map(class => class.forecast))
+  var allocation = Allocation(pool, classes.map(class => class.forecast), exempt)
 
-  (kept, dormant) = keep_rules(edit allocation, classes, rules, exempt)
+  (kept, dormant) = keep_rules(edit allocation, classes, rules)
   spec paid = allocation.pool
   add_margins(edit allocation, classes, rules, kept)
-  if rules.get(kept) is some(rule) { relax(edit allocation, classes, rule, exempt) }
+  if rules.get(kept) is some(rule) { relax(edit allocation, classes, rule) }
   for at in dormant {
-    if rules[at] is :ratio(ratio)
-        and may_come_to_hold(ratio, allocation, classes, rules[..kept], exempt) {
-      relax(edit allocation, classes, rules[at], exempt)
+    if rules[at] is :ratio(ratio) and may_come_to_hold(ratio, allocation, classes, rules[..kept]) {
+      relax(edit allocation, classes, rules[at])
     }
   }
 
@@ -197,9 +194,9 @@ fn plan_with(total: Int, classes: [Standing], rules: [Rule], exempt: [Size]) -> 
 
   relieve_backlogs(edit allocation, classes)
   has_spare = allocation.pool.spare > 0
-  slowed = if has_spare { slowed_classes(allocation) } else { [] }
+  slowed = if has_spare { allocation.slowed_classes() } else { [] }
   divide_spare(edit allocation)
-  Plan { weights: allocation.pool.finish(), kept, dormant, has_spare, slowed }
+  Draft { plan: Plan { weights: allocation.pool.finish(), kept, dormant, slowed }, has_spare }
 }
 
 // Pays for the rules in order. Returns how many come before the first that's out of reach, and
@@ -208,9 +205,7 @@ fn keep_rules(
   edit allocation: Allocation,
   classes: [Standing],
   rules: [Rule],
-  exempt: [Size],
 ) -> (Size, List<Size>) {
-  proved require every at in exempt { at < classes.size }
   proved require is_for(allocation, classes) and allocation.has_no_ties()
   proved require every rule in rules { rule.is_about(classes.size) }
   proved require every at, class in classes {
@@ -239,7 +234,7 @@ fn keep_rules(
 
     verdict = match rule {
       :limit(limit) => keep_limit(edit allocation, classes[limit.class], limit)
-      :ratio(ratio) => keep_ratio(edit allocation, classes, ratio, exempt)
+      :ratio(ratio) => keep_ratio(edit allocation, classes, ratio)
       :on_time(goal) => keep_on_time(edit allocation, classes[goal.class], goal)
     }
 
@@ -305,13 +300,7 @@ fn keep_on_time(edit allocation: Allocation, class: Standing, goal: OnTime) -> V
   if class.is_idle { :dormant } else if is_reached { :met } else { :out_of_reach }
 }
 
-fn keep_ratio(
-  edit allocation: Allocation,
-  classes: [Standing],
-  ratio: Ratio,
-  exempt: [Size],
-) -> Verdict {
-  proved require every at in exempt { at < classes.size }
+fn keep_ratio(edit allocation: Allocation, classes: [Standing], ratio: Ratio) -> Verdict {
   proved require classes.size == allocation.aims.size
   proved require ratio.first < classes.size and ratio.second < classes.size
   claim never panics
@@ -324,7 +313,10 @@ fn keep_ratio(
 
   demand = demand_of(:ratio(ratio), allocation, classes)
   scale = demand.wait / allocation.aims[demand.class]
-  if would_slow(exempt, allocation, ratio, demand.class, scale) { return :dormant }
+  if allocation.would_slow_exempt(demand.class, ratio.other_side(demand.class), scale) {
+    return :dormant
+  }
+
   if allocation.reach(demand.class, demand.wait) {
     allocation.tie(ratio.first, ratio.second)
     return :met
@@ -335,26 +327,6 @@ fn keep_ratio(
   would_weight_help =
     has_queue(allocation, classes, demand.class) and not allocation.rules_out(demand.class, scale)
   if would_weight_help { :out_of_reach } else { :dormant }
-}
-
-// Whether tying a ratio's sides, with the aims of its `slower` one scaled, would keep any of the
-// `exempt` classes waiting. A group stops speeding up once any of its classes has to.
-fn would_slow(
-  exempt: [Size],
-  allocation: Allocation,
-  ratio: Ratio,
-  slower: Size,
-  scale: F64,
-) -> Bool {
-  proved require ratio.first < allocation.aims.size and ratio.second < allocation.aims.size
-  proved require slower < allocation.aims.size and every at in exempt { at < allocation.aims.size }
-  claim never panics
-
-  if exempt.is_empty() { return false }
-  quicker = if slower == ratio.first { ratio.second } else { ratio.first }
-  stops_first = allocation.best_scale(slower) > allocation.best_scale(quicker) * scale
-  waiting = if stops_first { quicker } else { slower }
-  exempt.any(class => allocation.are_tied(class, waiting))
 }
 
 // Whether any of a class's group has one.
@@ -615,9 +587,7 @@ fn may_come_to_hold(
   allocation: Allocation,
   classes: [Standing],
   kept: [Rule],
-  exempt: [Size],
 ) -> Bool {
-  proved require every at in exempt { at < classes.size }
   proved require classes.size == allocation.aims.size
   proved require ratio.first < classes.size and ratio.second < classes.size
   proved require every rule in kept { rule.is_about(classes.size) }
@@ -625,9 +595,9 @@ fn may_come_to_hold(
 
   if classes[ratio.first].is_idle or classes[ratio.second].is_idle { return false }
   Demand { class: slower, wait } = demand_of(:ratio(ratio), allocation, classes)
-  quicker = if slower == ratio.first { ratio.second } else { ratio.first }
+  quicker = ratio.other_side(slower)
   scale = wait / allocation.aims[slower]
-  if would_slow(exempt, allocation, ratio, slower, scale) { return false }
+  if allocation.would_slow_exempt(slower, quicker, scale) { return false }
 
   has_queue(allocation, classes, slower) and not kept.any(rule => {
     if rule is :ratio(_) { return false }
@@ -638,8 +608,7 @@ fn may_come_to_hold(
 }
 
 // Comes as close as it can to a rule that can't be met in the next period.
-fn relax(edit allocation: Allocation, classes: [Standing], rule: Rule, exempt: [Size]) {
-  proved require every at in exempt { at < classes.size }
+fn relax(edit allocation: Allocation, classes: [Standing], rule: Rule) {
   proved require classes.size == allocation.aims.size and rule.is_about(classes.size)
   claim never panics
   claim allocation.pool.follows(old allocation.pool)
@@ -656,7 +625,8 @@ fn relax(edit allocation: Allocation, classes: [Standing], rule: Rule, exempt: [
   allocation.spend(class, Int(min(usable, i128(allocation.pool.spare))))
 
   // Any weight that's left would otherwise speed up the side that's already too quick.
-  if rule is :ratio(ratio) and not would_slow(exempt, allocation, ratio, class, scale: 1.0) {
+  if rule is :ratio(ratio)
+      and not allocation.would_slow_exempt(class, ratio.other_side(class), scale: 1.0) {
     allocation.tie(ratio.first, ratio.second)
   }
 }
@@ -691,17 +661,6 @@ fn relieving_scale(allocation: Allocation, classes: [Standing], leader: Size) ->
   }
 
   scale
-}
-
-// The classes that could use more workers, if they weren't tied to one that can't.
-fn slowed_classes(allocation: Allocation) -> List<Size> {
-  claim never panics
-  claim every at in result { at < allocation.aims.size }
-
-  allocation.leaders().flat_map(leader => {
-    best = allocation.best_scale(leader)
-    allocation.group(leader).filter(class => allocation.own_best_scale(class) < best)
-  })
 }
 
 // Gives each group a share of what's spare by its number of classes, which keeps its ratios.

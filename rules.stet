@@ -7,6 +7,10 @@ pub data Limit { class: Size, seconds: F64 }
 // The wait of `first` is to the wait of `second` as `first_part` is to `second_part`.
 pub data Ratio { first: Size, second: Size, first_part: Part, second_part: Part }
 
+pub fn Ratio.other_side(self, class: Size) -> Size {
+  if class == @first { @second } else { @first }
+}
+
 // At most the `missed` part of the class's jobs may be late or dropped.
 pub data OnTime { class: Size, missed: F64 }
 
