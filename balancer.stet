@@ -7,16 +7,18 @@ part class_state, terms
 
 import ./contradiction { find_contradiction }
 import ./forecast
+import ./keeping
 import ./on_time { OnTimeForecast }
 import ./overflow { Overflow }
 import ./period { Finished, ReportedPeriod }
-import ./planner { Plan, Standing, plan }
+import ./planner { Plan, plan }
 import ./pool { Pool }
 import ./predictor { Predictor }
 import ./punctuality { Punctuality, knows_the_same }
 import ./reader { Reader }
 import ./rules { Limit, OnTime, Part, Ratio, Rule, Waits, are_in_ratio }
 import ./scaling { is_in_proportion, scale }
+import ./standing { Standing }
 
 // A kind of traffic that has its own queue. While it has work, its weight is at least `minimum`.
 pub data Class { name: Text, minimum: Int = 1 }

@@ -1,5 +1,5 @@
 import random
-import ./forecast { WeightUnit }
+import ./forecast { Forecast, WeightUnit }
 import ./on_time { OnTimeForecast }
 import ./rules { Limit, OnTime, Ratio }
 

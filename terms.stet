@@ -173,7 +173,7 @@ proof fn same_limits(balancer: Balancer, reports: [Report], standings: [Standing
 
   claim every split: List<Int> {
     if balancer.meets_limits(split, reports, count) {
-      planner.meets_limits(split, standings, balancer.rules, count)
+      keeping.meets_limits(split, standings, balancer.rules, count)
     }
   }
 }
