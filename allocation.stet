@@ -285,7 +285,8 @@ fn Allocation.shortfalls(self, class: Size, scale: F64) -> List<Int> {
   @group(class).map(member => @shortfall(member, scale))
 }
 
-fn Allocation.shortfall(self, class: Size, scale: F64) -> Int {
+// The weight that it would take to multiply just this class's aim by `scale`.
+pub fn Allocation.shortfall(self, class: Size, scale: F64) -> Int {
   if scale >= 1.0 { 0 } else { @shortfall_for(class, @aims[class] * scale) }
 }
 

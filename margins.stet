@@ -33,6 +33,10 @@ const catch_up_rate = 0.5
 // is.
 const doubtful_overload = 0.15
 
+// A margin that its budget didn't cover. Its class is `short` by so much weight, and that class's
+// group could use `usable` of the budget.
+data Unpaid { class: Size, short: Int, usable: Int }
+
 // Goals are only paid for one period ahead, which lets a class fall behind or stay there. So a
 // class that's beating its limit only gets a margin from what the less important goals can do
 // without.
@@ -171,50 +175,56 @@ fn add_margin(
   claim allocation.pool.follows(old allocation.pool)
 
   budget = Int(max(allocation.pool.spare - reserved, 0))
-  match rule {
-    :limit(limit) => add_limit_margin(edit allocation, limit, classes[limit.class], budget)
-    :on_time(goal) => add_on_time_margin(edit allocation, goal, classes[goal.class], budget)
-    :ratio(_) => true
+  unpaid = match rule {
+    :limit(limit) => buy_limit_margin(edit allocation, limit, classes[limit.class], budget)
+    :on_time(goal) => buy_on_time_margin(edit allocation, goal, classes[goal.class], budget)
+    :ratio(_) => none
   }
+
+  // An idle class goes without a margin that all the spare weight wouldn't buy. It's tied to no
+  // other class, so what it's short by is the whole cost.
+  Unpaid { class, short, usable } = unpaid else return true
+  if not classes[class].is_idle or short <= allocation.pool.spare {
+    allocation.spend(class, usable)
+  }
+
+  false
 }
 
-fn add_limit_margin(
+// Buys the whole margin and returns none, or else buys nothing.
+fn buy_limit_margin(
   edit allocation: Allocation,
   limit: Limit,
   class: Standing,
   budget: Int,
-) -> Bool {
+) -> Unpaid? {
   proved require limit.class < allocation.aims.size and 0 <= budget <= allocation.pool.spare
   claim never panics
   claim allocation.pool.follows(old allocation.pool)
 
   wanted = min(wait_toward(class, limit, margin), class.forecast.wait_at(held_weight(class)))
   wait = max(wanted, allocation.aims[limit.class] * allocation.best_scale(limit.class))
-  if allocation.reach(limit.class, wait, budget) { return true }
+  if allocation.reach(limit.class, wait, budget) { return none }
 
-  // An idle class goes without a margin that all the spare weight wouldn't buy.
-  scale = wait / allocation.aims[limit.class]
-  if not class.is_idle or allocation.cost(limit.class, scale) <= allocation.pool.spare {
-    allocation.spend(limit.class, budget)
-  }
-
-  false
+  short = allocation.shortfall(limit.class, wait / allocation.aims[limit.class])
+  Unpaid { class: limit.class, short, usable: budget }
 }
 
-fn add_on_time_margin(
+// The same for an on-time goal.
+fn buy_on_time_margin(
   edit allocation: Allocation,
   goal: OnTime,
   class: Standing,
   budget: Int,
-) -> Bool {
+) -> Unpaid? {
   proved require goal.class < allocation.aims.size and 0 <= budget <= allocation.pool.spare
   claim never panics
   claim allocation.pool.follows(old allocation.pool)
 
-  // A dormant goal may be beyond any weight.
-  wanted = class.on_time.whole_weight_for(missed_with_margin(class, goal)) else return true
+  // A dormant goal may be beyond any weight, and then has no margin.
+  wanted = try class.on_time.whole_weight_for(missed_with_margin(class, goal))
   weight = max(wanted, held_weight(class))
-  if allocation.raise(goal.class, weight, budget) { return true }
+  if allocation.raise(goal.class, weight, budget) { return none }
 
   // A class that's tied to this one may be unable to speed up so far, and would get idle workers.
   scale = class.forecast.wait_at(weight) / allocation.aims[goal.class]
@@ -224,12 +234,7 @@ fn add_on_time_margin(
     budget
   }
 
-  // An idle class goes without a margin that all the spare weight wouldn't buy.
-  if not class.is_idle or weight - allocation.pool.weights[goal.class] <= allocation.pool.spare {
-    allocation.spend(goal.class, usable)
-  }
-
-  false
+  Unpaid { class: goal.class, short: weight - allocation.pool.weights[goal.class], usable }
 }
 
 // Some misses may come whatever the weight is, and a margin that chased them would grow without
