@@ -50,9 +50,9 @@ pub fn Predictor.observe(edit self, period: Period) {
   claim never panics
   claim identical(@forecast.seconds, period.seconds)
 
-  var stopwatch = @stopwatch.take() else starting_stopwatch(period)
-  if period.timing is :started { self = Predictor(@forecast.unit) }
+  if period.timing is :started { @start_over() }
 
+  var stopwatch = @stopwatch.take() else starting_stopwatch(period)
   opening = stopwatch.unhung_backlog
   counted_wait = stopwatch.advance(period.seconds, period.completions, period.backlog)
   @stopwatch = stopwatch
@@ -63,12 +63,20 @@ pub fn Predictor.observe(edit self, period: Period) {
   @model.observe(period, opening, @measured_wait)
   if edit @holdup is some(holdup) and holdup.periods_left > 0 {
     holdup.periods_left -= 1
-  } else if @holdup.take() is some(ended) {
+  } else if @holdup is some(ended) {
     @model.give_way_to(ended.spared)
+    @holdup = none
   }
 
   @was_stuck = period.backlog > 0.0 and period.completions == 0.0
   @forecast = @model.forecast
+}
+
+// Forgets all that was learned. The stopwatch runs on, since the same items are still waiting.
+fn Predictor.start_over(edit self) {
+  @model = WaitModel(@forecast.unit)
+  @holdup = none
+  @was_stuck = false
 }
 
 // Work was held up if it waited far longer than usual, and either for over a period or through the
@@ -77,17 +85,21 @@ fn Predictor.spare_from_holdup(edit self, period: Period, opening: F64) {
   proved require period.is_in_range() and ranges.is_count(opening)
   claim if @holdup is some(holdup) { identical(holdup.spared.forecast.seconds, period.seconds) }
 
-  usual = @holdup?.spared else @model
   @was_held_up = @measured_wait is some(wait)
-    and wait > holdup_factor * (usual.history.usual_wait() else 0.0)
+    and wait > holdup_factor * (@usual_model().history.usual_wait() else 0.0)
     and (wait > period.seconds or @was_stuck)
   if @was_held_up {
-    var spared = usual
+    var spared = @usual_model()
     spared.pass_over(period, opening)
     @holdup = Holdup { spared, periods_left: holdup_periods }
   } else if edit @holdup is some(holdup) {
     holdup.spared.observe(period, opening, @measured_wait)
   }
+}
+
+// The model that has learned from no holdup. Going through `?.` would copy it.
+fn Predictor.usual_model(self) -> read WaitModel {
+  if @holdup is some(holdup) { holdup.spared } else { @model }
 }
 
 // The first report may come from a service that was already running. If so, its backlog is taken to

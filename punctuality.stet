@@ -169,7 +169,9 @@ fn Punctuality.misses_unusually(self, finished: Finished) -> Bool {
 }
 
 // The model that has learned from no setback.
-fn Punctuality.usual_model(self) -> read OnTimeModel { @setback?.spared else @model }
+fn Punctuality.usual_model(self) -> read OnTimeModel {
+  if @setback is some(setback) { setback.spared } else { @model }
+}
 
 // Whether the traffic or the service changed sharply. Otherwise misses show that the weight was too
 // low, and forgetting them would only bring them again.
