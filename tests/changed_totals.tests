@@ -1,8 +1,8 @@
 // Judges the balancer in simulated services that grow and shrink while it runs.
 
-import balancer { Balancer, Class, Goal }
+import balancer { Class, Goal }
 import ./crew { Traffic }
-import ./pool_trial { Outcome, Trial }
+import ./trial { Outcome, Trial }
 
 const limits: List<Goal> = [:limit("urgent", 1s), :limit("standard", 2s), :limit("bulk", 5s)]
 
@@ -10,7 +10,7 @@ const limits: List<Goal> = [:limit("urgent", 1s), :limit("standard", 2s), :limit
 fn resized_pool(before: Int, after: Int) -> Outcome {
   classes = ["urgent", "standard", "bulk"].map(name => Class { name, minimum: 5 })
   traffic = [100.0, 100.0, 200.0].map(rate => Traffic { rate, job_seconds: 0.2, is_random: true })
-  var trial = Trial(Balancer(before, classes, limits, unit: :worker), true, each(1..=5))
+  var trial = Trial(before, classes, limits, :worker, seed: each(1..=5))
   _ = trial.run(100, traffic)
   trial.change_total(after)
   _ = trial.run(50, traffic)
@@ -38,7 +38,7 @@ fn two_classes() -> List<Class> { ["urgent", "bulk"].map(name => Class { name, m
 
 test "rare work stays on time through changes of total" {
   traffic = [rare, flood]
-  var trial = Trial(Balancer(1000, two_classes(), rare_goals), each(true, false), 1, unit: :share)
+  var trial = Trial(1000, two_classes(), rare_goals, :share, is_timed: each(true, false))
   _ = trial.run(100, traffic)
 
   for (total, periods) in [(800, 90), (1100, 110)] {
@@ -52,7 +52,7 @@ test "rare work stays on time through changes of total" {
 // With no timings, urgent's need starts as a guess from the total. It's really 250.
 fn rare_untimed_work(totals: [Int]) -> Outcome {
   traffic = [rare, flood]
-  var trial = Trial(Balancer(totals[0], two_classes(), rare_goals), false, 1, unit: :share)
+  var trial = Trial(totals[0], two_classes(), rare_goals, :share, is_timed: false)
   for total in totals[1..] {
     _ = trial.run(100, traffic)
     trial.change_total(total)

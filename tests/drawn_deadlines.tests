@@ -1,10 +1,10 @@
 // Draws all kinds of traffic for a class with an on-time goal, and runs it beside a flood. The goal
 // comes from a fixed split, so the service is known to be able to meet it.
 
-import balancer { Balancer, Class, Goal, WeightUnit }
+import balancer { Class, Goal, WeightUnit }
 import random
 import ./crew { Traffic }
-import ./pool_trial { Outcome, Trial }
+import ./trial { Outcome, Trial }
 
 const draw_count = 60
 
@@ -47,7 +47,7 @@ fn Drawn.outcome(self, minimums: [Int; 2], goals: [Goal], earlier_totals: [Int] 
     job_seconds: @period.float_seconds() * F64(total) / 25.0,
   }
 
-  var trial = Trial(Balancer(total, classes, goals, @unit), @is_timed, @seed, @period, @unit)
+  var trial = Trial(total, classes, goals, @unit, @seed, @is_timed, @period)
   for earlier in earlier_totals {
     trial.change_total(earlier)
     _ = trial.run(30, [@traffic, flood])

@@ -1,9 +1,9 @@
 // Draws pools of workers with all kinds of traffic, and checks what must hold in every one.
 
-import balancer { Balancer, Class, Goal }
+import balancer { Class, Goal }
 import random
 import ./crew { Traffic }
-import ./pool_trial { Outcome, Trial }
+import ./trial { Outcome, Trial }
 
 const pool_count = 40
 
@@ -69,7 +69,7 @@ fn Drawn.traffic(self) -> List<Traffic> { @members.map(member => member.traffic)
 fn Drawn.start(self, goals: [Goal]) -> Trial {
   classes =
     List.filled_by(@members.size, at => Class { name: "{at}", minimum: @members[at].minimum })
-  Trial(Balancer(@total, classes, goals, unit: :worker), @is_timed, @seed)
+  Trial(@total, classes, goals, :worker, @seed, @is_timed)
 }
 
 // What happens once the balancer has had a minute to settle.

@@ -1,10 +1,10 @@
 // Draws a class with little work and a tight goal, and runs it beside a busy one. A fixed split
 // meets both goals with room to spare, so the balancer has to, whatever misleads it.
 
-import balancer { Balancer, Class, Goal, WeightUnit }
+import balancer { Class, Goal, WeightUnit }
 import random
 import ./crew { Traffic }
-import ./pool_trial { Trial }
+import ./trial { Trial }
 
 const draw_count = 30
 
@@ -53,8 +53,7 @@ fn Drawn.start(self) -> Trial {
     :limit("quiet", @limit)
   }
 
-  balancer = Balancer(@total, classes, [goal, :limit("busy", @period * 3)], @unit)
-  Trial(balancer, true, @seed, @period, @unit)
+  Trial(@total, classes, [goal, :limit("busy", @period * 3)], @unit, @seed, period: @period)
 }
 
 // Judges the 400 periods that follow the next 300.
@@ -124,7 +123,7 @@ test "however high its part, a class with even jobs comes down to twice its need
   whole = each(100, 1000, 1_000_000)
   classes = ["quiet", "flood"].map(name => Class { name, minimum: 50 })
   goals: List<Goal> = [:on_time("quiet", deadline, whole - 1, whole), :limit("flood", 1s)]
-  var trial = Trial(Balancer(1000, classes, goals), true, 1, service.period, :share)
+  var trial = Trial(1000, classes, goals, :share, period: service.period)
   _ = trial.run(max((300.0 / rate / seconds).to_int_clamped(), 100), traffic)
 
   outcome = trial.run(300, traffic)

@@ -2,7 +2,7 @@
 
 import balancer { Balancer, Class, Goal, Report }
 import ./crew { LongJob, Traffic }
-import ./pool_trial { Trial }
+import ./trial { Trial }
 
 const bulk_limit: Goal = :limit("bulk", 1s)
 const flooded = Report { arrivals: 200, completions: 100, backlog: 900 }
@@ -45,7 +45,7 @@ test "a minimum that covers a class's long jobs keeps its quick ones on time in 
     Traffic { rate: 120.0, job_seconds: 1.0 },
   ]
 
-  var trial = Trial(Balancer(100, classes, goals, unit: :worker), true, 1)
+  var trial = Trial(100, classes, goals, :worker)
   _ = trial.run(600, traffic)
   outcome = trial.run(600, traffic)
   expect outcome.on_time(0) == 0.95

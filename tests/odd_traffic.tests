@@ -2,10 +2,10 @@
 // class and a flood. The limits come from a fixed split, so the service is known to be able to meet
 // them.
 
-import balancer { Balancer, Class, Goal, WeightUnit }
+import balancer { Class, Goal, WeightUnit }
 import random
 import ./crew { Traffic }
-import ./pool_trial { Outcome, Trial }
+import ./trial { Outcome, Trial }
 
 const draw_count = 20
 const names: List<Text> = ["odd", "ordinary", "flood"]
@@ -28,8 +28,8 @@ fn Setting.outcome(self, minimum: Int, goals: [Goal]) -> Outcome {
   ordinary = Traffic { rate, job_seconds: 0.6 * F64(fixed_weight) / rate }
   flood = Traffic { rate, job_seconds: 4.0 * F64(fixed_weight) / rate }
 
-  balancer = Balancer(3 * fixed_weight, names.map(name => Class { name, minimum }), goals, @unit)
-  var trial = Trial(balancer, @is_timed, @seed, @period, @unit)
+  classes = names.map(name => Class { name, minimum })
+  var trial = Trial(3 * fixed_weight, classes, goals, @unit, @seed, @is_timed, @period)
   _ = trial.run(100, [@odd, ordinary, flood])
   trial.run(100, [@odd, ordinary, flood])
 }

@@ -1,9 +1,9 @@
 // Judges on-time goals in a simulated service that gives each of two classes a slice of its speed,
 // and wastes a slice that isn't used.
 
-import balancer { Balancer, Class, Goal }
+import balancer { Class, Goal }
 import ./crew { Traffic }
-import ./pool_trial { Outcome, Trial }
+import ./trial { Outcome, Trial }
 
 const promptly: Goal = :on_time("urgent", 100ms, 95, 100)
 const bulk_limit: Goal = :limit("bulk", 5s)
@@ -16,7 +16,7 @@ const urgent = Traffic { ..randomly(40.0), deadline: 100ms }
 
 fn start(goals: [Goal], seed: Int = 1, is_timed: Bool = true) -> Trial {
   classes = ["urgent", "bulk"].map(name => Class { name, minimum: 50 })
-  Trial(Balancer(1000, classes, goals), is_timed, seed, unit: :share)
+  Trial(1000, classes, goals, :share, seed, is_timed)
 }
 
 // What happens in periods 61 to 300.

@@ -1,8 +1,8 @@
 // Judges on-time goals in a simulated pool of 100 workers.
 
-import balancer { Balancer, Class, Goal }
+import balancer { Class, Goal }
 import ./crew { Traffic }
-import ./pool_trial { Outcome, Trial }
+import ./trial { Outcome, Trial }
 
 const limits: List<Goal> = [:limit("standard", 2s), :limit("bulk", 5s)]
 
@@ -15,7 +15,7 @@ fn within(deadline: Duration) -> Goal { :on_time("urgent", deadline, 95, 100) }
 // Each of five runs, with and without mean waits.
 fn each_trial(goal: Goal) -> Trial {
   classes = ["urgent", "standard", "bulk"].map(name => Class { name, minimum: 5 })
-  Trial(Balancer(100, classes, [goal] + limits, unit: :worker), each(true, false), each(1..=5))
+  Trial(100, classes, [goal] + limits, :worker, seed: each(1..=5), is_timed: each(true, false))
 }
 
 // What happens in the 240 periods that follow the next 60.
@@ -83,7 +83,7 @@ test "a ratio only slows a class as far as its on-time goal allows" {
   (deadline, may_queue) = each((3s, true), (800ms, false))
   classes = ["urgent", "standard", "bulk"].map(name => Class { name, minimum: 5 })
   goals: List<Goal> = [within(deadline), :ratio("urgent", "standard", 5, 1)]
-  var trial = Trial(Balancer(100, classes, goals, unit: :worker), true, each(1..=3))
+  var trial = Trial(100, classes, goals, :worker, seed: each(1..=3))
   outcome = settled(edit trial, Traffic { ..randomly(100.0), deadline }, 100.0)
   expect outcome.on_time(0) >= 0.95
   expect (outcome.wait(0) > 4.0 * outcome.wait(1)) == may_queue

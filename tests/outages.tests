@@ -1,10 +1,10 @@
 // Draws outages that hold up a quiet class's work, and runs it beside a flood that could use all
 // the weight.
 
-import balancer { Balancer, Class, Goal, WeightUnit }
+import balancer { Class, Goal, WeightUnit }
 import random
 import ./crew { Traffic }
-import ./pool_trial { Trial }
+import ./trial { Trial }
 
 data Drawn {
   quiet: Traffic,
@@ -40,7 +40,7 @@ fn Drawn.flood_served(self, goal: Goal, has_outage: Bool) -> F64 {
   flood = Traffic { rate: 120.0 / seconds, job_seconds: seconds }
   classes = ["quiet", "flood"].map(name => Class { name, minimum: 2 })
   goals: List<Goal> = [goal, :limit("flood", @period)]
-  var trial = Trial(Balancer(100, classes, goals, @unit), @is_timed, 1, @period, @unit)
+  var trial = Trial(100, classes, goals, @unit, is_timed: @is_timed, period: @period)
   _ = trial.run(@periods_before, [@quiet, flood])
   _ = trial.run(@outage_periods, [Traffic { ..@quiet, has_outage }, flood])
   _ = trial.run(60, [@quiet, flood])

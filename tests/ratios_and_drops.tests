@@ -1,9 +1,9 @@
 // Runs ratios between classes that drop work that would wait too long.
 
-import balancer { Balancer, Class, Goal }
+import balancer { Class, Goal }
 import random
 import ./crew { Traffic }
-import ./pool_trial { Outcome, Trial }
+import ./trial { Outcome, Trial }
 
 // This keeps 20 workers busy.
 const usual = Traffic { rate: 100.0, job_seconds: 0.2, is_random: true }
@@ -11,7 +11,7 @@ const short_queue = Traffic { ..usual, room: 20 }
 
 fn start(ratio: Goal, seed: Int) -> Trial {
   classes = ["urgent", "bulk"].map(name => Class { name, minimum: 5 })
-  Trial(Balancer(100, classes, [ratio], unit: :worker), true, seed)
+  Trial(100, classes, [ratio], :worker, seed)
 }
 
 // What happens in the 300 periods that follow the next 300.
@@ -89,8 +89,7 @@ test "with shares, a ratio holds though it makes a class drop work" {
   // Bulk turns a job away if one is in service and nine are waiting.
   urgent = Traffic { rate: 60.0, job_seconds: 5.0, is_random: true }
   classes = ["urgent", "bulk"].map(name => Class { name, minimum: 50 })
-  balancer = Balancer(1000, classes, [:ratio("urgent", "bulk", 1, 10)])
-  trial = Trial(balancer, true, each(1..=5), unit: :share)
+  trial = Trial(1000, classes, [:ratio("urgent", "bulk", 1, 10)], :share, seed: each(1..=5))
   outcome = settled(trial, [urgent, Traffic { ..urgent, room: 9 }])
   expect outcome.dormant_part() == 0.0 and outcome.always_set_aside([])
   expect 9.0 <= outcome.wait(1) / outcome.wait(0) <= 11.0
@@ -123,7 +122,7 @@ fn draw(seed: Int) -> Drawn {
 
 fn Drawn.outcome(self, goals: [Goal]) -> Outcome {
   classes = List.filled_by(@traffic.size, at => Class { name: "{at}" })
-  var trial = Trial(Balancer(@total, classes, goals, unit: :worker), @is_timed, @seed)
+  var trial = Trial(@total, classes, goals, :worker, @seed, @is_timed)
   _ = trial.run(100, @traffic)
   trial.run(300, @traffic)
 }

@@ -1,9 +1,9 @@
 // Judges the balancer by the waits in a simulated service that gives each of two classes a slice of
 // its speed, and wastes a slice that isn't used.
 
-import balancer { Balancer, Class, Goal }
+import balancer { Class, Goal }
 import ./crew { Traffic }
-import ./pool_trial { Outcome, Trial }
+import ./trial { Outcome, Trial }
 
 const limits: List<Goal> = [:limit("urgent", 20ms), :limit("bulk", 5s)]
 
@@ -13,7 +13,7 @@ fn randomly(rate: F64) -> Traffic { Traffic { ..evenly(rate), is_random: true } 
 
 fn start(goals: [Goal], seed: Int = 1) -> Trial {
   classes = ["urgent", "bulk"].map(name => Class { name, minimum: 50 })
-  Trial(Balancer(1000, classes, goals), true, seed, unit: :share)
+  Trial(1000, classes, goals, :share, seed)
 }
 
 // What happens in periods 61 to 300.

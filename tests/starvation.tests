@@ -1,8 +1,8 @@
 // Runs a quiet class beside a busy one, in services where a fixed split would serve both.
 
-import balancer { Balancer, Class, Goal }
+import balancer { Class, Goal }
 import ./crew { Traffic }
-import ./pool_trial { Outcome, Trial }
+import ./trial { Outcome, Trial }
 
 // A job takes 5 ms with 1,000 shares.
 fn evenly(rate: F64) -> Traffic { Traffic { rate, job_seconds: 5.0 } }
@@ -10,7 +10,7 @@ fn randomly(rate: F64) -> Traffic { Traffic { ..evenly(rate), is_random: true } 
 
 fn start(goals: [Goal], seed: Int = 1, minimum: Int = 50) -> Trial {
   classes = ["urgent", "bulk"].map(name => Class { name, minimum })
-  Trial(Balancer(1000, classes, goals), true, seed, unit: :share)
+  Trial(1000, classes, goals, :share, seed)
 }
 
 // What happens in periods 301 to 600.

@@ -1,10 +1,10 @@
 // Draws services with little weight to spare. A fixed split meets every limit, but leaves too
 // little for the more important classes to beat theirs by much.
 
-import balancer { Balancer, Class, Goal, WeightUnit }
+import balancer { Class, Goal, WeightUnit }
 import random
 import ./crew { Traffic }
-import ./pool_trial { Outcome, Trial }
+import ./trial { Outcome, Trial }
 
 data Member { traffic: Traffic, fixed_weight: Int }
 
@@ -31,7 +31,7 @@ fn draw(seed: Int, unit: WeightUnit, surge_periods: Int) -> Drawn {
 fn Drawn.outcome(self, minimums: [Int], goals: [Goal]) -> Outcome {
   classes = List.filled_by(minimums.size, at => Class { name: "{at}", minimum: minimums[at] })
   total = @members.sum(member => member.fixed_weight)
-  var trial = Trial(Balancer(total, classes, goals, @unit), true, @seed, unit: @unit)
+  var trial = Trial(total, classes, goals, @unit, @seed)
 
   usual = @members.map(member => member.traffic)
   var surge = copy usual

@@ -1,8 +1,8 @@
 // Judges the balancer by the waits in a simulated pool of workers.
 
-import balancer { Balancer, Class, Goal, Report }
+import balancer { Class, Goal, Report }
 import ./crew { Crew, Traffic }
-import ./pool_trial { Outcome, Trial }
+import ./trial { Outcome, Trial }
 
 const limits: List<Goal> = [:limit("urgent", 1s), :limit("standard", 2s), :limit("bulk", 5s)]
 
@@ -27,7 +27,7 @@ fn Case.traffic(self) -> List<Traffic> {
 
 fn Case.start(self) -> Trial {
   classes = ["urgent", "standard", "bulk"].map(name => Class { name, minimum: 5 })
-  Trial(Balancer(100, classes, @goals, unit: :worker), @is_timed, @seed, @period)
+  Trial(100, classes, @goals, :worker, @seed, @is_timed, @period)
 }
 
 // What happens in 240 periods, once it has had both a minute and 60 periods to settle.

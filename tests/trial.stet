@@ -1,7 +1,7 @@
-// Runs the balancer against simulated workers, with one unit of weight for each. With shares, each
-// class has one worker whose speed is its weight.
+// Runs a balancer against a simulated service, and tallies what happens. With workers, each class
+// has a crew of as many as its weight. With shares, it has one worker whose speed is its weight.
 
-import balancer { Balancer, Goal, Report, WeightUnit }
+import balancer { Balancer, Class, Goal, Report, WeightUnit }
 import ./crew { Crew, Traffic }
 
 pub type Trial {
@@ -13,16 +13,18 @@ pub type Trial {
   crews: List<Crew>,
 }
 
+// Sets up a balancer, and a service that serves by the same unit.
 pub fn Trial.new(
-  take balancer: Balancer,
-  is_timed: Bool,
-  seed: Int,
+  total: Int,
+  classes: [Class],
+  goals: [Goal],
+  unit: WeightUnit,
+  seed: Int = 1,
+  is_timed: Bool = true,
   period: Duration = 1s,
-  unit: WeightUnit = :worker,
 ) -> Trial {
-  count = balancer.classes.size
-  crews = List.filled_by(count, at => Crew(seed * count + at))
-  Trial { balancer, is_timed, period, unit, crews }
+  crews = List.filled_by(classes.size, at => Crew(seed * classes.size + at))
+  Trial { balancer: Balancer(total, classes, goals, unit), is_timed, period, unit, crews }
 }
 
 // What happened to a class in some periods.
