@@ -9,7 +9,7 @@ const limits: List<Goal> = [:limit("urgent", 1s), :limit("standard", 2s), :limit
 // What happens in periods 151 to 300, if the total changes after 100. The work needs 80 workers.
 fn resized_pool(before: Int, after: Int) -> Outcome {
   classes = ["urgent", "standard", "bulk"].map(name => Class { name, minimum: 5 })
-  traffic = [100.0, 100.0, 200.0].map(rate => Traffic { rate, job_seconds: 0.2, is_random: true })
+  traffic = [100.0, 100.0, 200.0].map(rate => Traffic { rate, job_size: 0.2, is_random: true })
   var trial = Trial(before, classes, limits, :worker, seed: each(1..=5))
   _ = trial.run(100, traffic)
   trial.change_total(after)
@@ -30,7 +30,7 @@ test "a pool that shrinks into an overload sets aside only the last goal" {
 }
 
 // A job takes 5 ms with 1,000 shares, whatever the total is.
-const flood = Traffic { rate: 200.0, job_seconds: 5.0 }
+const flood = Traffic { rate: 200.0, job_size: 5.0 }
 const rare = Traffic { ..flood, rate: 1.0 / 30.0, deadline: 20ms }
 const rare_goals: List<Goal> = [:on_time("urgent", 20ms, 9, 10), :limit("bulk", 5s)]
 

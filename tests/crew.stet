@@ -8,12 +8,14 @@ import random
 pub data Traffic {
   // Jobs a second.
   rate: F64,
-  job_seconds: F64,
+  // The seconds that a job takes with one unit of weight, be that a worker or a share. More workers
+  // leave that time as it is, and more shares divide it.
+  job_size: F64,
   // Whether arrivals are Poisson and job times exponential. Otherwise both are exact.
   is_random: Bool = false,
   // Whether job times are exact even so.
   has_exact_jobs: Bool = false,
-  // Some jobs may take their own time.
+  // Some jobs may have a size of their own.
   long_job: LongJob? = none,
   // How many jobs arrive together, and when the first of them do.
   batch: Int = 1,
@@ -40,11 +42,11 @@ pub data Traffic {
   deadline: Duration? = none,
 }
 
-// The last of every `one_in` jobs that are started takes this long.
-pub data LongJob { one_in: Int, job_seconds: F64 }
+// The last of every `one_in` jobs that are started has this size.
+pub data LongJob { one_in: Int, job_size: F64 }
 
-// How many workers the traffic keeps busy, apart from any long jobs.
-pub fn Traffic.load(self) -> F64 { @rate * @job_seconds }
+// How much weight the traffic keeps busy, apart from any long jobs.
+pub fn Traffic.load(self) -> F64 { @rate * @job_size }
 
 data Job { arrived: Int, began: Int, ends: Int }
 
@@ -67,10 +69,18 @@ pub type Crew {
 
 pub fn Crew.new(seed: Int) -> Crew { Crew { rng: random.new(seed) } }
 
-pub fn Crew.run(edit self, period: Duration, workers: Int, traffic: Traffic) -> Report {
+// Serves for one period, with workers that each get through `speed` of a job's size in a second.
+pub fn Crew.run(
+  edit self,
+  period: Duration,
+  workers: Int,
+  traffic: Traffic,
+  speed: Int = 1,
+) -> Report {
   if @now == 0 { @next_arrival = traffic.start.micros() }
-  if traffic.changes_speed { @stretch_jobs(traffic.job_seconds / @job_seconds) }
-  @job_seconds = traffic.job_seconds
+  job_seconds = traffic.job_size / F64(speed)
+  if traffic.changes_speed { @stretch_jobs(job_seconds / @job_seconds) }
+  @job_seconds = job_seconds
   end = @now + period.micros()
   @dropped = 0
   var arrivals = 0, completions = 0, late = 0, total_wait = 0, total_service = 0, total_idle = 0
@@ -81,9 +91,9 @@ pub fn Crew.run(edit self, period: Duration, workers: Int, traffic: Traffic) -> 
         and @waiting.pop_front() is some(arrived) {
       @jobs_started += 1
       seconds = if traffic.long_job is some(long) and @jobs_started % long.one_in == 0 {
-        long.job_seconds
+        long.job_size / F64(speed)
       } else {
-        traffic.job_seconds
+        job_seconds
       }
 
       ends = @now + @draw(seconds, traffic.is_random and not traffic.has_exact_jobs)

@@ -20,7 +20,7 @@ fn draw(seed: Int, unit: WeightUnit, is_timed: Bool) -> Drawn {
   rate = F64(rng.between(20, 200)) / period.float_seconds()
   var traffic = Traffic {
     rate,
-    job_seconds: (0.3 + 0.6 * rng.float()) * F64(total / 3) / rate,
+    job_size: (0.3 + 0.6 * rng.float()) * F64(total / 3) / rate,
     is_random: rng.chance(0.7),
     batch: if rng.chance(0.3) { rng.between(2, 10) } else { 1 },
     is_service_timed: rng.chance(0.5),
@@ -44,7 +44,7 @@ fn Drawn.outcome(self, minimums: [Int; 2], goals: [Goal], earlier_totals: [Int] 
   ]
   flood = Traffic {
     rate: 50.0 / @period.float_seconds(),
-    job_seconds: @period.float_seconds() * F64(total) / 25.0,
+    job_size: @period.float_seconds() * F64(total) / 25.0,
   }
 
   var trial = Trial(total, classes, goals, @unit, @seed, @is_timed, @period)

@@ -17,12 +17,12 @@ fn draw(seed: Int) -> Drawn {
   var rng = random.new(seed), members = List<Member>()
   is_random = rng.chance(0.5)
   for _ in 0..rng.between(2, 5) {
-    job_seconds = 0.05 * (60.0).pow(rng.float())
-    rate = 4.0 + min(100.0, 30.0 / job_seconds) * rng.float()
+    job_size = 0.05 * (60.0).pow(rng.float())
+    rate = 4.0 + min(100.0, 30.0 / job_size) * rng.float()
     members.push(Member {
-      traffic: Traffic { rate, job_seconds, is_random },
+      traffic: Traffic { rate, job_size, is_random },
       minimum: rng.between(1, 3),
-      limit: job_seconds * 1.2 * (10.0).pow(rng.float()),
+      limit: job_size * 1.2 * (10.0).pow(rng.float()),
     })
   }
 
@@ -48,10 +48,8 @@ fn Member.enough_workers(self) -> Int {
     blocked = load * blocked / (F64(workers) + load * blocked)
     if F64(workers) <= load { continue }
     delayed = blocked / (1.0 - load / F64(workers) * (1.0 - blocked))
-    queueing = delayed * @traffic.job_seconds / (F64(workers) - load)
-    if not @traffic.is_random or queueing <= (@limit - @traffic.job_seconds) / 2.0 {
-      return workers
-    }
+    queueing = delayed * @traffic.job_size / (F64(workers) - load)
+    if not @traffic.is_random or queueing <= (@limit - @traffic.job_size) / 2.0 { return workers }
   }
 }
 
@@ -82,11 +80,11 @@ fn Drawn.outcome(self, goals: [Goal]) -> Outcome {
 // Gives the least important class more work than the whole pool could do.
 fn Drawn.flood_last(edit self) {
   edit traffic = @members[@members.size - 1].traffic
-  traffic.job_seconds = max(traffic.job_seconds, 0.5)
-  traffic.rate = 1.2 * F64(@total) / traffic.job_seconds
+  traffic.job_size = max(traffic.job_size, 0.5)
+  traffic.rate = 1.2 * F64(@total) / traffic.job_size
 }
 
-fn Member.put_out_of_reach(edit self) { @limit = @traffic.job_seconds / 2.0 }
+fn Member.put_out_of_reach(edit self) { @limit = @traffic.job_size / 2.0 }
 
 // Random traffic has a use for some idle workers, which grows by the square root of its load.
 fn Member.useful_idlers(self) -> F64 {
@@ -109,7 +107,7 @@ test "a limit that no weight can reach is set aside, and no work piles up for it
   goal = pool.limits()[hopeless]
   expect outcome.set_aside.all(goals => goals.has(goal))
   for at, member in pool.members {
-    expect outcome.wait(at) <= 1.0 + 2.0 * member.traffic.job_seconds
+    expect outcome.wait(at) <= 1.0 + 2.0 * member.traffic.job_size
   }
 }
 
@@ -132,10 +130,10 @@ test "a ratio comes to hold, even if one side has to wait far longer than its jo
   var pool = each_pool()
 
   // The slow side needs more than its minimum, or nothing could make it wait.
-  pool.members[1].traffic.job_seconds = 0.5
+  pool.members[1].traffic.job_size = 0.5
   pool.members[1].traffic.rate = 40.0
   pool.total += 30
-  times = (4.0 / pool.members[0].traffic.job_seconds).ceil().to_int() else panic("jobs take time")
+  times = (4.0 / pool.members[0].traffic.job_size).ceil().to_int() else panic("jobs take time")
 
   outcome = pool.outcome([:ratio("0", "1", 1, times)])
   expect (outcome.wait(1) / outcome.wait(0) / F64(times)).is_near(1.0, 0.2)
@@ -147,7 +145,7 @@ test "a ratio that no number of workers could reach is dormant, and costs no oth
   (slow, quick) = (pool.seed % count, (pool.seed + 1) % count)
 
   // Even at the quick side's limit, the slow side would have to wait far less than its jobs take.
-  too_many = 4.0 * pool.members[quick].limit / pool.members[slow].traffic.job_seconds
+  too_many = 4.0 * pool.members[quick].limit / pool.members[slow].traffic.job_size
   ratio = Goal.ratio("{slow}", "{quick}", 1, too_many.ceil().to_int_clamped())
 
   // Above that limit, it might be met by letting the quick side wait.

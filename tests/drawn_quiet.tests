@@ -30,7 +30,7 @@ fn draw(edit rng: random.Rng, unit: WeightUnit) -> Drawn {
   is_random = rng.chance(0.5)
   quiet = Traffic {
     rate: 0.25 * (80.0).pow(rng.float()) / seconds,
-    job_seconds: job.float_seconds() * if unit is :share { 200.0 } else { 1.0 },
+    job_size: job.float_seconds() * if unit is :share { 200.0 } else { 1.0 },
     is_random,
     start: period * rng.below(1000) / 1000,
     deadline: if rng.chance(0.5) {
@@ -40,7 +40,7 @@ fn draw(edit rng: random.Rng, unit: WeightUnit) -> Drawn {
     },
   }
 
-  busy = Traffic { rate: 40.0 / seconds, job_seconds: 0.01 * F64(total) * seconds }
+  busy = Traffic { rate: 40.0 / seconds, job_size: 0.01 * F64(total) * seconds }
   minimum = if rng.chance(0.5) { 1 } else { total / 20 }
   Drawn { quiet, busy, limit: job * 2, minimum, total, unit, period, seed: rng.below(1000) }
 }
@@ -118,7 +118,7 @@ test "however high its part, a class with even jobs comes down to twice its need
   deadline = service.limit / 2
   rate = 0.5 * (10.0).pow(rng.float()) / seconds
   quiet = Traffic { ..service.quiet, rate, is_random: false, deadline }
-  traffic = [quiet, Traffic { rate: 5.0 / seconds, job_seconds: 400.0 * seconds }]
+  traffic = [quiet, Traffic { rate: 5.0 / seconds, job_size: 400.0 * seconds }]
 
   whole = each(100, 1000, 1_000_000)
   classes = ["quiet", "flood"].map(name => Class { name, minimum: 50 })

@@ -39,10 +39,10 @@ test "a class with only a hung job keeps its minimum through a cut" {
 test "a minimum that covers a class's long jobs keeps its quick ones on time in an overload" {
   classes = [Class { name: "urgent", minimum: 20 }, Class { name: "bulk", minimum: 5 }]
   goals: List<Goal> = [:on_time("urgent", 300ms, 9, 10), :limit("bulk", 10s)]
-  long_job = LongJob { one_in: 20, job_seconds: 60.0 }
+  long_job = LongJob { one_in: 20, job_size: 60.0 }
   traffic = [
-    Traffic { rate: 5.0, job_seconds: 0.05, long_job, deadline: 300ms },
-    Traffic { rate: 120.0, job_seconds: 1.0 },
+    Traffic { rate: 5.0, job_size: 0.05, long_job, deadline: 300ms },
+    Traffic { rate: 120.0, job_size: 1.0 },
   ]
 
   var trial = Trial(100, classes, goals, :worker)

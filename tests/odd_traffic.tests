@@ -19,14 +19,14 @@ data Setting { odd: Traffic, unit: WeightUnit, is_timed: Bool, period: Duration,
 fn draw(edit rng: random.Rng, unit: WeightUnit) -> Setting {
   period = rng.between(250, 4000) * 1ms
   rate = F64(rng.between(50, 150)) / period.float_seconds()
-  odd = Traffic { rate, job_seconds: F64(fixed_weight) / rate }
+  odd = Traffic { rate, job_size: F64(fixed_weight) / rate }
   Setting { odd, unit, is_timed: true, period, seed: rng.below(1000) }
 }
 
 fn Setting.outcome(self, minimum: Int, goals: [Goal]) -> Outcome {
   rate = 50.0 / @period.float_seconds()
-  ordinary = Traffic { rate, job_seconds: 0.6 * F64(fixed_weight) / rate }
-  flood = Traffic { rate, job_seconds: 4.0 * F64(fixed_weight) / rate }
+  ordinary = Traffic { rate, job_size: 0.6 * F64(fixed_weight) / rate }
+  flood = Traffic { rate, job_size: 4.0 * F64(fixed_weight) / rate }
 
   classes = names.map(name => Class { name, minimum })
   var trial = Trial(3 * fixed_weight, classes, goals, @unit, @seed, @is_timed, @period)
@@ -73,9 +73,9 @@ fn each_batched(unit: WeightUnit) -> Setting {
   var setting = draw(edit rng, unit)
   batch = (100.0 * (15.0).pow(rng.float())).to_int_clamped()
   rate = F64(batch) / setting.period.float_seconds()
-  job_seconds = 0.05 * (16.0).pow(rng.float()) * F64(fixed_weight) / rate
+  job_size = 0.05 * (16.0).pow(rng.float()) * F64(fixed_weight) / rate
   start = setting.period * each(1, 50, 99) / 100
-  setting.odd = Traffic { rate, job_seconds, batch, start }
+  setting.odd = Traffic { rate, job_size, batch, start }
   setting
 }
 

@@ -9,7 +9,7 @@ const promptly: Goal = :on_time("urgent", 100ms, 95, 100)
 const bulk_limit: Goal = :limit("bulk", 5s)
 
 // A job takes 5 ms with all 1,000 shares.
-fn evenly(rate: F64) -> Traffic { Traffic { rate, job_seconds: 5.0 } }
+fn evenly(rate: F64) -> Traffic { Traffic { rate, job_size: 5.0 } }
 fn randomly(rate: F64) -> Traffic { Traffic { ..evenly(rate), is_random: true } }
 
 const urgent = Traffic { ..randomly(40.0), deadline: 100ms }
@@ -87,7 +87,7 @@ test "dropped work counts against an on-time goal, and not against a limit" {
 }
 
 test "late counts overrule a backlog that every report catches just after a batch" {
-  batches = Traffic { rate: 100.0, job_seconds: 1.0, batch: 100, start: 990ms, deadline: 200ms }
+  batches = Traffic { rate: 100.0, job_size: 1.0, batch: 100, start: 990ms, deadline: 200ms }
   trial = start([:on_time("urgent", 200ms, 95, 100), bulk_limit], is_timed: each(true, false))
   outcome = settled(trial, [batches, evenly(200.0)])
   expect outcome.on_time(0) >= 0.95
@@ -143,7 +143,7 @@ test "a margin doesn't chase drops that no weight would stop" {
 
 test "weight is given back once a slow service speeds up" {
   var trial = start([promptly, bulk_limit], each(1..=3))
-  _ = trial.run(100, [Traffic { ..urgent, rate: 2.0, job_seconds: 300.0 }, evenly(200.0)])
+  _ = trial.run(100, [Traffic { ..urgent, rate: 2.0, job_size: 300.0 }, evenly(200.0)])
   outcome = settled(trial, [urgent, evenly(200.0)])
   expect outcome.on_time(0) >= 0.95 and outcome.tallies[1].mean_weight >= 450.0
 }

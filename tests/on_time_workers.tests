@@ -7,7 +7,7 @@ import ./trial { Outcome, Trial }
 const limits: List<Goal> = [:limit("standard", 2s), :limit("bulk", 5s)]
 
 fn randomly(rate: F64) -> Traffic {
-  Traffic { rate, job_seconds: 0.2, is_random: true, is_service_timed: true }
+  Traffic { rate, job_size: 0.2, is_random: true, is_service_timed: true }
 }
 
 fn within(deadline: Duration) -> Goal { :on_time("urgent", deadline, 95, 100) }
@@ -47,7 +47,7 @@ test "such a goal keeps no workers from a flood, and comes back when its jobs ge
   slow = settled(edit trial, too_slow, 400.0)
   expect slow.always_set_aside([within(300ms)] + limits) and slow.tallies[0].mean_weight <= 25.0
 
-  quick = settled(edit trial, Traffic { ..too_slow, job_seconds: 0.07 }, 500.0)
+  quick = settled(edit trial, Traffic { ..too_slow, job_size: 0.07 }, 500.0)
   expect quick.on_time(0) >= 0.95 and quick.mostly_set_aside(limits[1..])
 }
 
@@ -55,7 +55,7 @@ test "a batch's queueing isn't taken for jobs that are too long" {
   var trial = each_trial(within(160ms))
   batches = Traffic {
     rate: 100.0,
-    job_seconds: 0.05,
+    job_size: 0.05,
     batch: 100,
     start: each(0s, 990ms),
     is_service_timed: each(true, false),

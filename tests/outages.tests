@@ -25,7 +25,7 @@ fn draw(seed: Int, unit: WeightUnit, is_timed: Bool) -> Drawn {
   batch = rng.between(1, 4)
   quiet = Traffic {
     rate: F64(batch) / period.float_seconds(),
-    job_seconds: 0.2 * period.float_seconds() * rng.float(),
+    job_size: 0.2 * period.float_seconds() * rng.float(),
     batch,
     stop: period * (periods_before + rng.below(outage_periods + 3)),
   }
@@ -37,7 +37,7 @@ fn draw(seed: Int, unit: WeightUnit, is_timed: Bool) -> Drawn {
 // How many jobs the flood completes in 50 periods, starting 60 after the time for the outage.
 fn Drawn.flood_served(self, goal: Goal, has_outage: Bool) -> F64 {
   seconds = @period.float_seconds()
-  flood = Traffic { rate: 120.0 / seconds, job_seconds: seconds }
+  flood = Traffic { rate: 120.0 / seconds, job_size: seconds }
   classes = ["quiet", "flood"].map(name => Class { name, minimum: 2 })
   goals: List<Goal> = [goal, :limit("flood", @period)]
   var trial = Trial(100, classes, goals, @unit, is_timed: @is_timed, period: @period)

@@ -6,7 +6,7 @@ import ./crew { Traffic }
 import ./trial { Outcome, Trial }
 
 // This keeps 20 workers busy.
-const usual = Traffic { rate: 100.0, job_seconds: 0.2, is_random: true }
+const usual = Traffic { rate: 100.0, job_size: 0.2, is_random: true }
 const short_queue = Traffic { ..usual, room: 20 }
 
 fn start(ratio: Goal, seed: Int) -> Trial {
@@ -87,7 +87,7 @@ test "a ratio gives way to drops that it didn't cause" {
 
 test "with shares, a ratio holds though it makes a class drop work" {
   // Bulk turns a job away if one is in service and nine are waiting.
-  urgent = Traffic { rate: 60.0, job_seconds: 5.0, is_random: true }
+  urgent = Traffic { rate: 60.0, job_size: 5.0, is_random: true }
   classes = ["urgent", "bulk"].map(name => Class { name, minimum: 50 })
   trial = Trial(1000, classes, [:ratio("urgent", "bulk", 1, 10)], :share, seed: each(1..=5))
   outcome = settled(trial, [urgent, Traffic { ..urgent, room: 9 }])
@@ -103,9 +103,9 @@ data Drawn { traffic: List<Traffic>, ratios: List<Goal>, total: Int, is_timed: B
 fn draw(seed: Int) -> Drawn {
   var rng = random.new(seed), ratios = List<Goal>()
   traffic = List.filled_by(rng.between(2, 4), _ => {
-    job_seconds = 0.1 * (20.0).pow(rng.float())
-    rate = min(F64(rng.between(5, 20)) / job_seconds, 50.0)
-    var one = Traffic { rate, job_seconds, is_random: rng.chance(0.7) }
+    job_size = 0.1 * (20.0).pow(rng.float())
+    rate = min(F64(rng.between(5, 20)) / job_size, 50.0)
+    var one = Traffic { rate, job_size, is_random: rng.chance(0.7) }
     if rng.chance(0.4) { one.room = rng.between(1, 30) }
     if rng.chance(0.3) { one.patience = rng.below(1000) * 1ms }
     one
@@ -138,7 +138,7 @@ test "nor do they if the classes that drop nothing have on-time goals" {
   for at in 0..pool.traffic.size {
     edit one = pool.traffic[at]
     if one.room is not none or one.patience is not none { continue }
-    deadline = Duration.from_float_seconds(4.0 * one.job_seconds) else panic("jobs are short")
+    deadline = Duration.from_float_seconds(4.0 * one.job_size) else panic("jobs are short")
     one.deadline = deadline
     on_time.push(:on_time("{at}", deadline, 9, 10))
   }

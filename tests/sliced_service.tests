@@ -8,7 +8,7 @@ import ./trial { Outcome, Trial }
 const limits: List<Goal> = [:limit("urgent", 20ms), :limit("bulk", 5s)]
 
 // A job takes 5 ms with all 1,000 shares.
-fn evenly(rate: F64) -> Traffic { Traffic { rate, job_seconds: 5.0 } }
+fn evenly(rate: F64) -> Traffic { Traffic { rate, job_size: 5.0 } }
 fn randomly(rate: F64) -> Traffic { Traffic { ..evenly(rate), is_random: true } }
 
 fn start(goals: [Goal], seed: Int = 1) -> Trial {

@@ -5,7 +5,7 @@ import ./crew { Traffic }
 import ./trial { Outcome, Trial }
 
 // A job takes 5 ms with 1,000 shares.
-fn evenly(rate: F64) -> Traffic { Traffic { rate, job_seconds: 5.0 } }
+fn evenly(rate: F64) -> Traffic { Traffic { rate, job_size: 5.0 } }
 fn randomly(rate: F64) -> Traffic { Traffic { ..evenly(rate), is_random: true } }
 
 fn start(goals: [Goal], seed: Int = 1, minimum: Int = 50) -> Trial {
@@ -99,7 +99,7 @@ test "a rare class is on time again after a spell of slow jobs" {
   urgent = Traffic { ..evenly(1.0 / 7.0), start: 500ms, deadline: 20ms, changes_speed: true }
   var trial = start([:on_time("urgent", 20ms, 9, 10), :limit("bulk", 1s)])
   _ = trial.run(100, [urgent, evenly(60.0)])
-  _ = trial.run(40, [Traffic { ..urgent, job_seconds: 50.0 }, evenly(60.0)])
+  _ = trial.run(40, [Traffic { ..urgent, job_size: 50.0 }, evenly(60.0)])
   _ = trial.run(1000, [urgent, evenly(60.0)])
 
   outcome = trial.run(500, [urgent, evenly(60.0)])

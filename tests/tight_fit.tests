@@ -21,8 +21,8 @@ fn draw(seed: Int, unit: WeightUnit, surge_periods: Int) -> Drawn {
     fixed_weight = rng.between(20, 50) * if unit is :share { 10 } else { 1 }
     busy = if at == count - 1 { 0.88 + 0.06 * rng.float() } else { 0.3 + 0.4 * rng.float() }
     rate = 40.0 + 60.0 * rng.float()
-    job_seconds = busy * F64(fixed_weight) / rate
-    Member { traffic: Traffic { rate, job_seconds, is_random }, fixed_weight }
+    job_size = busy * F64(fixed_weight) / rate
+    Member { traffic: Traffic { rate, job_size, is_random }, fixed_weight }
   })
 
   Drawn { members, unit, surge_periods, seed }

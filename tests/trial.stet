@@ -81,10 +81,7 @@ pub fn Trial.change_total(edit self, total: Int) { _ = @balancer.change_total(to
 fn Trial.serve(edit self, class: Size, weight: Int, traffic: Traffic) -> Report {
   match @unit {
     :worker => @crews[class].run(@period, weight, traffic)
-    :share => {
-      job_seconds = traffic.job_seconds / F64(weight)
-      @crews[class].run(@period, 1, Traffic { ..traffic, job_seconds })
-    }
+    :share => @crews[class].run(@period, 1, traffic, speed: weight)
   }
 }
 

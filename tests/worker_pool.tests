@@ -10,7 +10,7 @@ const limits: List<Goal> = [:limit("urgent", 1s), :limit("standard", 2s), :limit
 data Case {
   goals: List<Goal> = limits,
   rates: [F64; 3] = [20.0, 100.0, 100.0],
-  job_seconds: [F64; 3] = [0.8, 0.2, 0.2],
+  job_size: [F64; 3] = [0.8, 0.2, 0.2],
   is_random: Bool = false,
   is_timed: Bool = true,
   seed: Int = 1,
@@ -20,7 +20,7 @@ data Case {
 fn Case.traffic(self) -> List<Traffic> {
   List.filled_by(3, at => Traffic {
     rate: @rates[at],
-    job_seconds: @job_seconds[at],
+    job_size: @job_size[at],
     is_random: @is_random,
   })
 }
@@ -53,7 +53,7 @@ test "the simulated workers count jobs in service as backlog, and service as wai
 }
 
 test "every limit is kept when urgent jobs take most of theirs" {
-  outcome = Case { job_seconds: [each(0.8, 0.9), 0.2, 0.2], is_timed: each(true, false) }.outcome()
+  outcome = Case { job_size: [each(0.8, 0.9), 0.2, 0.2], is_timed: each(true, false) }.outcome()
   expect_limits_met(outcome)
   expect outcome.always_set_aside([])
 }
@@ -74,7 +74,7 @@ test "a ratio holds between classes whose jobs take equally long" {
 }
 
 test "a limit that's shorter than the jobs is set aside, and starves nobody" {
-  outcome = Case { job_seconds: [1.2, 0.2, 0.2], is_timed: each(true, false) }.outcome()
+  outcome = Case { job_size: [1.2, 0.2, 0.2], is_timed: each(true, false) }.outcome()
   expect outcome.always_set_aside(limits)
   expect outcome.wait(0) < 1.5
   expect outcome.wait(1) < 5.0
@@ -90,7 +90,7 @@ test "with too few workers for bulk work, its goal alone is set aside" {
 }
 
 test "a limit is kept if jobs take exactly that long" {
-  outcome = Case { job_seconds: [1.0, 0.2, 0.2], is_timed: each(true, false) }.outcome()
+  outcome = Case { job_size: [1.0, 0.2, 0.2], is_timed: each(true, false) }.outcome()
   expect_limits_met(outcome)
   expect outcome.always_set_aside([])
 }
@@ -98,16 +98,14 @@ test "a limit is kept if jobs take exactly that long" {
 test "a goal that's set aside keeps no workers standing by that others need to keep up" {
   // The work needs 97 workers.
   outcome =
-    Case { rates: [20.0, 180.0, 185.0], job_seconds: [1.2, 0.2, 0.2], is_random: true }.outcome()
+    Case { rates: [20.0, 180.0, 185.0], job_size: [1.2, 0.2, 0.2], is_random: true }.outcome()
   expect [0, 1, 2].all(class => outcome.wait(class) < 1.5)
 }
 
 test "the goals come back after a spell of slow jobs or heavy traffic" {
   usual = Case { is_random: each(false, true), is_timed: each(true, false) }
-  spell = each(
-    Case { ..usual, job_seconds: [3.0, 0.2, 0.2] },
-    Case { ..usual, rates: [40.0, 200.0, 250.0] },
-  )
+  spell =
+    each(Case { ..usual, job_size: [3.0, 0.2, 0.2] }, Case { ..usual, rates: [40.0, 200.0, 250.0] })
   var trial = usual.start()
   _ = trial.run(30, usual.traffic())
   expect trial.run(30, spell.traffic()).set_aside[29].has(limits[2])
@@ -149,7 +147,7 @@ test "in a nearly empty pool, a ratio that the jobs are too long for is dormant"
   outcome = Case {
     goals,
     rates: [5.0, 10.0, 10.0],
-    job_seconds: [0.2; 3],
+    job_size: [0.2; 3],
     is_timed: each(true, false),
   }.outcome()
 
@@ -160,7 +158,7 @@ test "in a nearly empty pool, a ratio that the jobs are too long for is dormant"
 
 test "a ratio that more workers would reach is set aside" {
   goals: List<Goal> = [:limit("bulk", 1s), half_as_long, :limit("urgent", 1s)]
-  outcome = Case { goals, rates: [5.0, 300.0, 300.0], job_seconds: [0.2; 3] }.outcome()
+  outcome = Case { goals, rates: [5.0, 300.0, 300.0], job_size: [0.2; 3] }.outcome()
   expect outcome.wait(2) <= 1.0
   expect outcome.always_set_aside(goals[1..])
 }
@@ -171,11 +169,11 @@ const tight_limits: List<Goal> = [
   :limit("bulk", 5s),
 ]
 
-const batches = Traffic { rate: 100.0, job_seconds: 0.05, batch: 100, start: 100ms }
+const batches = Traffic { rate: 100.0, job_size: 0.05, batch: 100, start: 100ms }
 
 // Periods 61 to 300, beside standard and bulk work that keep 10 workers busy each.
 fn with_service_times(urgent: Traffic) -> Outcome {
-  other = Traffic { rate: 50.0, job_seconds: 0.2 }
+  other = Traffic { rate: 50.0, job_size: 0.2 }
   traffic = [Traffic { ..urgent, is_service_timed: true }, other, other]
   var trial = Case { goals: tight_limits }.start()
   _ = trial.run(60, traffic)
@@ -190,13 +188,13 @@ test "given the time in service, a batch isn't taken for slow jobs" {
 }
 
 test "a limit that's shorter than the time in service is set aside" {
-  outcome = with_service_times(Traffic { rate: 100.0, job_seconds: 0.1 })
+  outcome = with_service_times(Traffic { rate: 100.0, job_size: 0.1 })
   expect outcome.always_set_aside(tight_limits)
   expect outcome.wait(0) < 0.12 and outcome.wait(1) < 1.0 and outcome.wait(2) < 1.0
 }
 
 test "a batch's limit is met if only some reports give the time in service" {
-  other = Traffic { rate: 50.0, job_seconds: 0.2 }
+  other = Traffic { rate: 50.0, job_size: 0.2 }
   var trial = Case { goals: tight_limits }.start()
   gap = each(1, 9)
   for round in 0..60 {
@@ -209,8 +207,7 @@ test "a batch's limit is met if only some reports give the time in service" {
 
 test "the workers that batches needed go to a backlog once the batches end" {
   urgent = Traffic { ..batches, is_service_timed: true }
-  (standard, flood) =
-    (Traffic { rate: 50.0, job_seconds: 0.2 }, Traffic { rate: 50.0, job_seconds: 3.0 })
+  (standard, flood) = (Traffic { rate: 50.0, job_size: 0.2 }, Traffic { rate: 50.0, job_size: 3.0 })
   case = Case { goals: [:limit("urgent", each(50ms, 55ms, 80ms))] }
   var trial = case.start()
   _ = trial.run(60, [urgent, standard, flood])
@@ -223,19 +220,19 @@ test "the workers that batches needed go to a backlog once the batches end" {
 }
 
 test "between mean waits, a pool's counts still show that its jobs have got slower" {
-  quick = Traffic { rate: 100.0, job_seconds: 0.2, timing_gap: 10 }
-  flood = Traffic { rate: 60.0, job_seconds: 2.0 }
+  quick = Traffic { rate: 100.0, job_size: 0.2, timing_gap: 10 }
+  flood = Traffic { rate: 60.0, job_size: 2.0 }
   var trial = Case { goals: limits[..1] }.start()
   _ = trial.run(103, [quick, flood, flood])
 
-  slower = [Traffic { ..quick, job_seconds: 0.5 }, flood, flood]
+  slower = [Traffic { ..quick, job_size: 0.5 }, flood, flood]
   _ = trial.run(20, slower)
   expect trial.run(100, slower).wait(0) <= 1.0
 }
 
 test "between mean waits, hung jobs aren't counted as slow ones" {
   (hung, other) =
-    (Traffic { rate: 0.3, job_seconds: 1.6, timing_gap: 2, hung: 5 }, Case {}.traffic()[1])
+    (Traffic { rate: 0.3, job_size: 1.6, timing_gap: 2, hung: 5 }, Case {}.traffic()[1])
   var trial = Case { goals: [:limit("urgent", 3s)] }.start()
   _ = trial.run(100, [Traffic { ..hung, hung: 0 }, other, other])
   _ = trial.run(100, [hung, other, other])
