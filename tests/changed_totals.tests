@@ -2,6 +2,7 @@
 
 import balancer { Class, Goal }
 import ./crew { Traffic }
+import ./slices { evenly, two_slices }
 import ./trial { Outcome, Trial }
 
 const limits: List<Goal> = [:limit("urgent", 1s), :limit("standard", 2s), :limit("bulk", 5s)]
@@ -13,8 +14,7 @@ fn resized_pool(before: Int, after: Int) -> Outcome {
   var trial = Trial(before, classes, limits, :worker, seed: each(1..=5))
   _ = trial.run(100, traffic)
   trial.change_total(after)
-  _ = trial.run(50, traffic)
-  trial.run(150, traffic)
+  trial.run(150, traffic, after: 50)
 }
 
 test "a pool that grows out of an overload keeps every goal" {
@@ -29,16 +29,13 @@ test "a pool that shrinks into an overload sets aside only the last goal" {
   expect outcome.mostly_set_aside(limits[2..])
 }
 
-// A job takes 5 ms with 1,000 shares, whatever the total is.
-const flood = Traffic { rate: 200.0, job_size: 5.0 }
-const rare = Traffic { ..flood, rate: 1.0 / 30.0, deadline: 20ms }
+const flood = evenly(200.0)
+const rare = Traffic { ..evenly(1.0 / 30.0), deadline: 20ms }
 const rare_goals: List<Goal> = [:on_time("urgent", 20ms, 9, 10), :limit("bulk", 5s)]
-
-fn two_classes() -> List<Class> { ["urgent", "bulk"].map(name => Class { name, minimum: 50 }) }
 
 test "rare work stays on time through changes of total" {
   traffic = [rare, flood]
-  var trial = Trial(1000, two_classes(), rare_goals, :share, is_timed: each(true, false))
+  var trial = two_slices(rare_goals, is_timed: each(true, false))
   _ = trial.run(100, traffic)
 
   for (total, periods) in [(800, 90), (1100, 110)] {
@@ -52,7 +49,8 @@ test "rare work stays on time through changes of total" {
 // With no timings, urgent's need starts as a guess from the total. It's really 250.
 fn rare_untimed_work(totals: [Int]) -> Outcome {
   traffic = [rare, flood]
-  var trial = Trial(totals[0], two_classes(), rare_goals, :share, is_timed: false)
+  classes = ["urgent", "bulk"].map(name => Class { name, minimum: 50 })
+  var trial = Trial(totals[0], classes, rare_goals, :share, is_timed: false)
   for total in totals[1..] {
     _ = trial.run(100, traffic)
     trial.change_total(total)

@@ -54,8 +54,7 @@ fn Drawn.outcome(self, minimums: [Int; 2], goals: [Goal], earlier_totals: [Int] 
   }
 
   trial.change_total(total)
-  _ = trial.run(100, [@traffic, flood])
-  trial.run(300, [@traffic, flood])
+  trial.run(300, [@traffic, flood], after: 100)
 }
 
 fn Drawn.fixed(self) -> Outcome { @outcome([total / 3, total - total / 3], []) }

@@ -73,8 +73,7 @@ fn Drawn.start(self, goals: [Goal]) -> Trial {
 // What happens once the balancer has had a minute to settle.
 fn Drawn.outcome(self, goals: [Goal]) -> Outcome {
   var trial = @start(goals)
-  _ = trial.run(60, @traffic())
-  trial.run(240, @traffic())
+  trial.run(240, @traffic(), after: 60)
 }
 
 // Gives the least important class more work than the whole pool could do.
@@ -170,7 +169,6 @@ test "the limits come to be met after the pool has grown and shrunk" {
   }
 
   trial.change_total(pool.total)
-  _ = trial.run(60, pool.traffic())
-  outcome = trial.run(240, pool.traffic())
+  outcome = trial.run(240, pool.traffic(), after: 60)
   for at, member in pool.members { expect outcome.wait(at) <= member.limit }
 }

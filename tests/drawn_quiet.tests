@@ -58,8 +58,7 @@ fn Drawn.start(self) -> Trial {
 
 // Judges the 400 periods that follow the next 300.
 fn Drawn.expect_goals_met(self, take trial: Trial) {
-  _ = trial.run(300, [@quiet, @busy])
-  outcome = trial.run(400, [@quiet, @busy])
+  outcome = trial.run(400, [@quiet, @busy], after: 300)
   if @quiet.deadline is none {
     expect outcome.wait(0) <= @limit.float_seconds()
   } else {

@@ -46,8 +46,7 @@ test "a minimum that covers a class's long jobs keeps its quick ones on time in 
   ]
 
   var trial = Trial(100, classes, goals, :worker)
-  _ = trial.run(600, traffic)
-  outcome = trial.run(600, traffic)
+  outcome = trial.run(600, traffic, after: 600)
   expect outcome.on_time(0) == 0.95
   expect outcome.always_set_aside(goals[1..])
 }

@@ -30,8 +30,7 @@ fn Setting.outcome(self, minimum: Int, goals: [Goal]) -> Outcome {
 
   classes = names.map(name => Class { name, minimum })
   var trial = Trial(3 * fixed_weight, classes, goals, @unit, @seed, @is_timed, @period)
-  _ = trial.run(100, [@odd, ordinary, flood])
-  trial.run(100, [@odd, ordinary, flood])
+  trial.run(100, [@odd, ordinary, flood], after: 100)
 }
 
 // The odd class's wait in the fixed split, times `slack`.

@@ -2,11 +2,11 @@
 
 import balancer { Class, Goal }
 import ./crew { Traffic }
-import ./trial { Outcome, Trial }
+import ./trial { Trial }
 
 const limits: List<Goal> = [:limit("standard", 2s), :limit("bulk", 5s)]
 
-fn randomly(rate: F64) -> Traffic {
+fn pool_jobs(rate: F64) -> Traffic {
   Traffic { rate, job_size: 0.2, is_random: true, is_service_timed: true }
 }
 
@@ -18,36 +18,35 @@ fn each_trial(goal: Goal) -> Trial {
   Trial(100, classes, [goal] + limits, :worker, seed: each(1..=5), is_timed: each(true, false))
 }
 
-// What happens in the 240 periods that follow the next 60.
-fn settled(edit trial: Trial, urgent: Traffic, bulk_rate: F64) -> Outcome {
-  traffic = [urgent, randomly(100.0), randomly(bulk_rate)]
-  _ = trial.run(60, traffic)
-  trial.run(240, traffic)
+// The traffic of all three classes. Standard work keeps 20 workers busy.
+fn beside_others(urgent: Traffic, bulk_rate: F64) -> List<Traffic> {
+  [urgent, pool_jobs(100.0), pool_jobs(bulk_rate)]
 }
 
 test "in an overload, an on-time goal is met and leaves the rest of the workers" {
   var trial = each_trial(within(800ms))
-  outcome = settled(edit trial, Traffic { ..randomly(100.0), deadline: 800ms }, 400.0)
+  outcome =
+    trial.run(240, beside_others(Traffic { ..pool_jobs(100.0), deadline: 800ms }, 400.0), after: 60)
   expect outcome.on_time(0) >= 0.95 and outcome.wait(1) <= 2.0
   expect outcome.mostly_set_aside(limits[1..]) and outcome.tallies[2].mean_weight >= 45.0
 }
 
 // Even with no queue, only 78% of these would be on time.
-const too_slow = Traffic { ..randomly(100.0), deadline: 300ms }
+const too_slow = Traffic { ..pool_jobs(100.0), deadline: 300ms }
 
 test "a goal that too many jobs are too long for is set aside, and others get the workers" {
   var trial = each_trial(within(300ms))
-  outcome = settled(edit trial, too_slow, 200.0)
+  outcome = trial.run(240, beside_others(too_slow, 200.0), after: 60)
   expect outcome.mostly_set_aside([within(300ms)] + limits)
   expect outcome.on_time(0) >= 0.7 and outcome.wait(1) < 1.0 and outcome.wait(2) < 1.0
 }
 
 test "such a goal keeps no workers from a flood, and comes back when its jobs get quicker" {
   var trial = each_trial(within(300ms))
-  slow = settled(edit trial, too_slow, 400.0)
+  slow = trial.run(240, beside_others(too_slow, 400.0), after: 60)
   expect slow.always_set_aside([within(300ms)] + limits) and slow.tallies[0].mean_weight <= 25.0
 
-  quick = settled(edit trial, Traffic { ..too_slow, job_size: 0.07 }, 500.0)
+  quick = trial.run(240, beside_others(Traffic { ..too_slow, job_size: 0.07 }, 500.0), after: 60)
   expect quick.on_time(0) >= 0.95 and quick.mostly_set_aside(limits[1..])
 }
 
@@ -62,21 +61,21 @@ test "a batch's queueing isn't taken for jobs that are too long" {
     deadline: 160ms,
   }
 
-  outcome = settled(edit trial, batches, 400.0)
+  outcome = trial.run(240, beside_others(batches, 400.0), after: 60)
   expect outcome.on_time(0) >= 0.95 and outcome.mostly_set_aside(limits[1..])
 }
 
 test "a pool with no queue gets the workers that it needs to drop little" {
   var trial = each_trial(within(2s))
-  urgent = Traffic { ..randomly(50.0), deadline: 2s, patience: 0s, batch: each(1, 5) }
-  outcome = settled(edit trial, urgent, 400.0)
+  urgent = Traffic { ..pool_jobs(50.0), deadline: 2s, patience: 0s, batch: each(1, 5) }
+  outcome = trial.run(240, beside_others(urgent, 400.0), after: 60)
   expect outcome.on_time(0) >= 0.95 and outcome.mostly_set_aside(limits[1..])
 }
 
 test "a pool with no queue soon meets a goal that allows very few drops" {
   var trial = each_trial(:on_time("urgent", 3s, 998, 1000))
-  urgent = Traffic { ..randomly(100.0), deadline: 3s, patience: 0s }
-  expect settled(edit trial, urgent, 400.0).on_time(0) >= 0.998
+  urgent = Traffic { ..pool_jobs(100.0), deadline: 3s, patience: 0s }
+  expect trial.run(240, beside_others(urgent, 400.0), after: 60).on_time(0) >= 0.998
 }
 
 test "a ratio only slows a class as far as its on-time goal allows" {
@@ -84,7 +83,8 @@ test "a ratio only slows a class as far as its on-time goal allows" {
   classes = ["urgent", "standard", "bulk"].map(name => Class { name, minimum: 5 })
   goals: List<Goal> = [within(deadline), :ratio("urgent", "standard", 5, 1)]
   var trial = Trial(100, classes, goals, :worker, seed: each(1..=3))
-  outcome = settled(edit trial, Traffic { ..randomly(100.0), deadline }, 100.0)
+  outcome =
+    trial.run(240, beside_others(Traffic { ..pool_jobs(100.0), deadline }, 100.0), after: 60)
   expect outcome.on_time(0) >= 0.95
   expect (outcome.wait(0) > 4.0 * outcome.wait(1)) == may_queue
 }

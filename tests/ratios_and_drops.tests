@@ -3,21 +3,16 @@
 import balancer { Class, Goal }
 import random
 import ./crew { Traffic }
+import ./slices { randomly, two_slices }
 import ./trial { Outcome, Trial }
 
 // This keeps 20 workers busy.
 const usual = Traffic { rate: 100.0, job_size: 0.2, is_random: true }
 const short_queue = Traffic { ..usual, room: 20 }
 
-fn start(ratio: Goal, seed: Int) -> Trial {
+fn two_pools(ratio: Goal, seed: Int) -> Trial {
   classes = ["urgent", "bulk"].map(name => Class { name, minimum: 5 })
   Trial(100, classes, [ratio], :worker, seed)
-}
-
-// What happens in the 300 periods that follow the next 300.
-fn settled(take trial: Trial, traffic: [Traffic]) -> Outcome {
-  _ = trial.run(300, traffic)
-  trial.run(300, traffic)
 }
 
 // The part of a class's finished jobs that were dropped.
@@ -33,7 +28,7 @@ fn Outcome.dormant_part(self) -> F64 {
 
 test "a ratio gives way where it would make a class lose work while workers are idle" {
   ratio: Goal = :ratio("urgent", "bulk", 1, each(10, 2))
-  outcome = settled(start(ratio, each(1..=5)), [usual, short_queue])
+  outcome = two_pools(ratio, each(1..=5)).run(300, [usual, short_queue], after: 300)
   expect outcome.lost(1) < 0.05 and outcome.wait(0) < 0.25
   expect outcome.dormant_part() >= 0.8 and outcome.always_set_aside([])
 }
@@ -46,16 +41,16 @@ fn expect_half_as_long(outcome: Outcome) {
 }
 
 test "a ratio that causes no drops holds while workers are idle" {
-  expect_half_as_long(settled(start(half_as_long, each(1..=5)), [usual, usual]))
+  expect_half_as_long(two_pools(half_as_long, each(1..=5)).run(300, [usual, usual], after: 300))
 }
 
 test "so does one whose quicker side drops work" {
   urgent = Traffic { ..usual, rejected: 0.05 }
-  expect_half_as_long(settled(start(half_as_long, each(1..=3)), [urgent, usual]))
+  expect_half_as_long(two_pools(half_as_long, each(1..=3)).run(300, [urgent, usual], after: 300))
 }
 
 test "a ratio is tried again after 100 periods, and holds if the queue has room by then" {
-  var trial = start(half_as_long, each(1..=3))
+  var trial = two_pools(half_as_long, each(1..=3))
   while trial.run(1, [usual, short_queue]).lost(1) == 0.0 {}
   expect trial.run(99, [usual, usual]).dormant_part() == 1.0
   expect_half_as_long(trial.run(300, [usual, usual]))
@@ -63,34 +58,33 @@ test "a ratio is tried again after 100 periods, and holds if the queue has room 
 
 test "a ratio gives way to a class that could use every spare worker" {
   flood = Traffic { ..short_queue, rate: 600.0 }
-  outcome = settled(start(:ratio("urgent", "bulk", 1, 10), each(1..=3)), [usual, flood])
+  outcome =
+    two_pools(:ratio("urgent", "bulk", 1, 10), each(1..=3)).run(300, [usual, flood], after: 300)
   expect outcome.tallies[1].mean_weight >= 70.0 and outcome.dormant_part() >= 0.95
 }
 
 test "with no workers to spare, a ratio holds though it has made a class drop work" {
-  var trial = start(half_as_long, each(1..=3))
+  var trial = two_pools(half_as_long, each(1..=3))
   while trial.run(1, [usual, short_queue]).lost(1) == 0.0 {}
 
   overload = [Traffic { ..usual, rate: 300.0 }, Traffic { ..usual, rate: 300.0, room: 200 }]
-  _ = trial.run(20, overload)
-  outcome = trial.run(60, overload)
+  outcome = trial.run(60, overload, after: 20)
   expect outcome.lost(1) > 0.2
   expect_half_as_long(outcome)
 }
 
 test "a ratio gives way to drops that it didn't cause" {
   bulk = Traffic { ..usual, rejected: 0.01 }
-  outcome = settled(start(half_as_long, each(1..=5)), [usual, bulk])
+  outcome = two_pools(half_as_long, each(1..=5)).run(300, [usual, bulk], after: 300)
   expect outcome.dormant_part() >= 0.8 and outcome.always_set_aside([])
   expect outcome.wait(0) < 0.25 and outcome.wait(1) < 0.25
 }
 
 test "with shares, a ratio holds though it makes a class drop work" {
   // Bulk turns a job away if one is in service and nine are waiting.
-  urgent = Traffic { rate: 60.0, job_size: 5.0, is_random: true }
-  classes = ["urgent", "bulk"].map(name => Class { name, minimum: 50 })
-  trial = Trial(1000, classes, [:ratio("urgent", "bulk", 1, 10)], :share, seed: each(1..=5))
-  outcome = settled(trial, [urgent, Traffic { ..urgent, room: 9 }])
+  traffic = [randomly(60.0), Traffic { ..randomly(60.0), room: 9 }]
+  var trial = two_slices([:ratio("urgent", "bulk", 1, 10)], each(1..=5))
+  outcome = trial.run(300, traffic, after: 300)
   expect outcome.dormant_part() == 0.0 and outcome.always_set_aside([])
   expect 9.0 <= outcome.wait(1) / outcome.wait(0) <= 11.0
   expect outcome.lost(1) > 0.1
@@ -123,8 +117,7 @@ fn draw(seed: Int) -> Drawn {
 fn Drawn.outcome(self, goals: [Goal]) -> Outcome {
   classes = List.filled_by(@traffic.size, at => Class { name: "{at}" })
   var trial = Trial(@total, classes, goals, :worker, @seed, @is_timed)
-  _ = trial.run(100, @traffic)
-  trial.run(300, @traffic)
+  trial.run(300, @traffic, after: 100)
 }
 
 test "in a pool with workers to spare, ratios cost no class more than a few of its jobs" {

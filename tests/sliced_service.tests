@@ -1,26 +1,17 @@
 // Judges the balancer by the waits in a simulated service that gives each of two classes a slice of
 // its speed, and wastes a slice that isn't used.
 
-import balancer { Class, Goal }
+import balancer { Goal }
 import ./crew { Traffic }
-import ./trial { Outcome, Trial }
+import ./slices { evenly, randomly, two_slices }
+import ./trial { Outcome }
 
 const limits: List<Goal> = [:limit("urgent", 20ms), :limit("bulk", 5s)]
 
-// A job takes 5 ms with all 1,000 shares.
-fn evenly(rate: F64) -> Traffic { Traffic { rate, job_size: 5.0 } }
-fn randomly(rate: F64) -> Traffic { Traffic { ..evenly(rate), is_random: true } }
-
-fn start(goals: [Goal], seed: Int = 1) -> Trial {
-  classes = ["urgent", "bulk"].map(name => Class { name, minimum: 50 })
-  Trial(1000, classes, goals, :share, seed)
-}
-
 // What happens in periods 61 to 300.
 fn outcome_of(urgent: Traffic, bulk: Traffic, seed: Int = 1) -> Outcome {
-  var trial = start(limits, seed)
-  _ = trial.run(60, [urgent, bulk])
-  trial.run(240, [urgent, bulk])
+  var trial = two_slices(limits, seed)
+  trial.run(240, [urgent, bulk], after: 60)
 }
 
 test "bulk work doesn't pile up while urgent work beats its limit" {
@@ -37,7 +28,7 @@ test "when only one limit can be met, it's the more important one" {
 
 test "an idle class doesn't keep the weight that an outage drew" {
   (urgent, bulk) = (Traffic { ..evenly(1.0), stop: 20s }, evenly(120.0))
-  var trial = start([:limit("urgent", 5s), :limit("bulk", 5s)])
+  var trial = two_slices([:limit("urgent", 5s), :limit("bulk", 5s)])
   _ = trial.run(20, [urgent, bulk])
   _ = trial.run(15, [Traffic { ..urgent, has_outage: true }, bulk])
   expect trial.run(165, [urgent, bulk]).wait(0).is_near(15.0, 0.1)

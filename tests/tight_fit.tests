@@ -37,8 +37,7 @@ fn Drawn.outcome(self, minimums: [Int], goals: [Goal]) -> Outcome {
   var surge = copy usual
   surge[surge.size - 1].rate *= 2.0
   _ = trial.run(@surge_periods, surge)
-  _ = trial.run(200, usual)
-  trial.run(200, usual)
+  trial.run(200, usual, after: 200)
 }
 
 test "limits that a fixed split meets come to be met, also once a class has fallen behind" {

@@ -47,7 +47,13 @@ pub data Outcome {
   predicted_on_time: List<List<F64?>> = [],
 }
 
-pub fn Trial.run(edit self, periods: Int, traffic: [Traffic]) -> Outcome {
+// What happens in this many periods. They come `after` so many more, which aren't counted.
+pub fn Trial.run(edit self, periods: Int, traffic: [Traffic], after: Int = 0) -> Outcome {
+  _ = @run_crews(after, traffic)
+  @run_crews(periods, traffic)
+}
+
+fn Trial.run_crews(edit self, periods: Int, traffic: [Traffic]) -> Outcome {
   var outcome = Outcome { tallies: List.filled(@crews.size, Tally {}) }
   for _ in 0..periods {
     var reports = List<Report>()

@@ -109,9 +109,7 @@ test "the goals come back after a spell of slow jobs or heavy traffic" {
   var trial = usual.start()
   _ = trial.run(30, usual.traffic())
   expect trial.run(30, spell.traffic()).set_aside[29].has(limits[2])
-  _ = trial.run(40, usual.traffic())
-
-  outcome = trial.run(60, usual.traffic())
+  outcome = trial.run(60, usual.traffic(), after: 40)
   expect_limits_met(outcome)
   expect outcome.always_set_aside([])
 }
@@ -176,8 +174,7 @@ fn with_service_times(urgent: Traffic) -> Outcome {
   other = Traffic { rate: 50.0, job_size: 0.2 }
   traffic = [Traffic { ..urgent, is_service_timed: true }, other, other]
   var trial = Case { goals: tight_limits }.start()
-  _ = trial.run(60, traffic)
-  trial.run(240, traffic)
+  trial.run(240, traffic, after: 60)
 }
 
 test "given the time in service, a batch isn't taken for slow jobs" {
