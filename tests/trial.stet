@@ -1,7 +1,8 @@
 // Runs a balancer against a simulated service, and tallies what happens. With workers, each class
 // has a crew of as many as its weight. With shares, it has one worker whose speed is its weight.
 
-import balancer { Balancer, Class, Goal, Report, WeightUnit }
+import balancer { Balancer, Class, Goal, Report, Tuning, WeightUnit }
+import ../demo/service { Service }
 import ./crew { Crew, Traffic }
 
 pub type Trial {
@@ -53,6 +54,22 @@ pub fn Trial.run(edit self, periods: Int, traffic: [Traffic], after: Int = 0) ->
   @run_crews(periods, traffic)
 }
 
+// What happens in this many periods if the demo's service does the work, in place of the crews. It
+// drops nothing and has no workers, so those aren't tallied.
+pub fn Trial.run_service(edit self, edit service: Service, periods: Int, rates: [F64]) -> Outcome {
+  var outcome = Outcome { tallies: List.filled(rates.size, Tally {}) }
+  for _ in 0..periods {
+    reports = service.run(@period, @balancer.weights, rates)
+    for at, report in reports {
+      outcome.tallies[at].add(report, @balancer.weights[at], periods)
+    }
+
+    outcome.add(@balancer.update(@period, reports.map(report => as_told(report, @is_timed))))
+  }
+
+  outcome
+}
+
 fn Trial.run_crews(edit self, periods: Int, traffic: [Traffic]) -> Outcome {
   var outcome = Outcome { tallies: List.filled(@crews.size, Tally {}) }
   for _ in 0..periods {
@@ -60,26 +77,38 @@ fn Trial.run_crews(edit self, periods: Int, traffic: [Traffic]) -> Outcome {
     for at, weight in copy @balancer.weights {
       report = @serve(at, weight, traffic[at])
       is_timed = @is_timed and @crews[at].working_periods % traffic[at].timing_gap == 0
-      reports.push(if is_timed { report } else { Report { ..report, mean_wait: none } })
+      reports.push(as_told(report, is_timed))
 
       edit tally = outcome.tallies[at]
-      tally.completions += report.completions
-      tally.total_wait += (report.mean_wait else 0s).float_seconds() * F64(report.completions)
-      tally.late += report.late_count else 0
+      tally.add(report, weight, periods)
       tally.dropped += @crews[at].dropped
-      tally.mean_weight += F64(weight) / F64(periods)
-      tally.growth += report.arrivals - report.completions
       beyond_minimum = F64(weight - @balancer.classes[at].minimum)
       tally.unused += min(@crews[at].idle, beyond_minimum) / F64(periods)
     }
 
-    tuning = @balancer.update(@period, reports)
-    outcome.set_aside.push(tuning.set_aside)
-    outcome.dormant.push(tuning.dormant)
-    outcome.predicted_on_time.push(tuning.predicted_on_time)
+    outcome.add(@balancer.update(@period, reports))
   }
 
   outcome
+}
+
+fn as_told(report: Report, is_timed: Bool) -> Report {
+  if is_timed { report } else { Report { ..report, mean_wait: none } }
+}
+
+// Takes the report on one of so many `periods`, and the weight that it was served by.
+fn Tally.add(edit self, report: Report, weight: Int, periods: Int) {
+  @completions += report.completions
+  @total_wait += (report.mean_wait else 0s).float_seconds() * F64(report.completions)
+  @late += report.late_count else 0
+  @mean_weight += F64(weight) / F64(periods)
+  @growth += report.arrivals - report.completions
+}
+
+fn Outcome.add(edit self, tuning: Tuning) {
+  @set_aside.push(tuning.set_aside)
+  @dormant.push(tuning.dormant)
+  @predicted_on_time.push(tuning.predicted_on_time)
 }
 
 pub fn Trial.change_total(edit self, total: Int) { _ = @balancer.change_total(total) }
