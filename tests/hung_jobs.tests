@@ -1,7 +1,10 @@
 // Judges the balancer when some of a class's jobs never finish, or take so long that they seem to.
 
-import balancer { Balancer, Class, Goal, Report }
+import balancer { Balancer, Class, Goal, Report, WeightUnit }
+import random
 import ./crew { LongJob, Traffic }
+import ./quiet_class { draw_quiet, quiet_draws }
+import ./slices { evenly, two_slices }
 import ./trial { Trial }
 
 const bulk_limit: Goal = :limit("bulk", 1s)
@@ -34,6 +37,36 @@ test "a class with only a hung job keeps its minimum through a cut" {
 
   tuning = balancer.update(1s, only_hung)
   expect tuning.weights == [50, 150] and tuning.set_aside == [bulk_limit]
+}
+
+test "one hung job in a quiet class starves nobody" {
+  urgent = Traffic {
+    ..evenly(1.0),
+    start: 10ms,
+    is_random: each(false, true),
+    has_exact_jobs: true,
+  }
+
+  var trial = two_slices([:limit("urgent", 100ms), :limit("bulk", 2s)], each(1..=5))
+  _ = trial.run(100, [urgent, evenly(80.0)])
+
+  traffic = [Traffic { ..urgent, hung: 1 }, evenly(80.0)]
+  outcome = trial.run(300, traffic, after: 200)
+  expect outcome.wait(0) <= 0.1 and outcome.wait(1) <= 2.0
+  expect outcome.mostly_set_aside([])
+}
+
+test "both goals are met however many jobs hang, and whenever they do" {
+  var rng = random.new(each(0..quiet_draws))
+  var service = draw_quiet(edit rng, each(WeightUnit.all))
+  service.quiet.timing_gap = each(1, 5)
+  var trial = service.start()
+  for _ in 0..rng.between(1, 3) {
+    _ = trial.run(rng.below(3) * rng.below(50), [service.quiet, service.busy])
+    service.quiet.hung += (300.0).pow(rng.float() * rng.float()).to_int_clamped()
+  }
+
+  service.expect_goals_met(trial)
 }
 
 test "a minimum that covers a class's long jobs keeps its quick ones on time in an overload" {

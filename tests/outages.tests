@@ -1,11 +1,13 @@
-// Draws outages that hold up a quiet class's work, and runs it beside a flood that could use all
-// the weight.
+// Judges how the balancer recovers from an outage, a cut in the total or a spell of slow jobs.
 
 import balancer { Class, Goal, WeightUnit }
 import random
 import ./crew { Traffic }
+import ./quiet_class { draw_quiet, quiet_draws }
+import ./slices { evenly, two_slices }
 import ./trial { Trial }
 
+// An outage that holds up a quiet class's work, beside a flood that could use all the weight.
 data Drawn {
   quiet: Traffic,
   limit: Duration,
@@ -69,4 +71,64 @@ test "so it is beside an on-time goal, whether the outage held up its work or dr
     stopped.flood_served(goal, has_outage: false),
   )
   expect service.flood_served(goal, has_outage: true) >= 0.99 * unharmed
+}
+
+test "an idle class doesn't keep the weight that an outage drew" {
+  (urgent, bulk) = (Traffic { ..evenly(1.0), stop: 20s }, evenly(120.0))
+  var trial = two_slices([:limit("urgent", 5s), :limit("bulk", 5s)])
+  _ = trial.run(20, [urgent, bulk])
+  _ = trial.run(15, [Traffic { ..urgent, has_outage: true }, bulk])
+  expect trial.run(165, [urgent, bulk]).wait(0).is_near(15.0, 0.1)
+
+  outcome = trial.run(100, [urgent, bulk])
+  expect outcome.wait(1) <= 5.0
+  expect outcome.always_set_aside([])
+}
+
+test "both limits come to be met after a short outage or cut" {
+  traffic = each(
+    [Traffic { ..evenly(0.5), start: 900ms }, evenly(60.0)],
+    [Traffic { ..evenly(0.5), start: 500ms }, evenly(60.0)].map(one => Traffic {
+      ..one,
+      changes_speed: true,
+    }),
+  )
+
+  var trial = two_slices([:limit("urgent", 50ms), :limit("bulk", 1s)], minimum: 1)
+  _ = trial.run(100, traffic)
+  has_outage = each(true, false)
+  if not has_outage { trial.change_total(100) }
+  _ = trial.run(10, traffic.map(one => Traffic { ..one, has_outage }))
+  trial.change_total(1000)
+  outcome = trial.run(300, traffic, after: 190)
+  expect outcome.wait(0) <= 0.05 and outcome.wait(1) <= 1.0
+  expect outcome.mostly_set_aside([])
+}
+
+test "both goals come to be met after an outage or a cut, even one at the start" {
+  var rng = random.new(each(0..quiet_draws))
+  var service = draw_quiet(edit rng, each(WeightUnit.all))
+
+  // An idle class may be left with its minimum, so this one is idle between most of its jobs.
+  service.quiet.rate = 1.0 / (1.0 + 3.0 * rng.float()) / service.period.float_seconds()
+  service.quiet.changes_speed = rng.chance(0.5)
+  service.quiet.has_exact_jobs = rng.chance(0.7)
+  traffic = [service.quiet, service.busy]
+  var trial = service.start()
+  _ = trial.run(each(0, 100), traffic)
+
+  has_outage = each(true, false)
+  if not has_outage { trial.change_total(service.total / rng.between(4, 10)) }
+  _ = trial.run(rng.between(3, 40), traffic.map(one => Traffic { ..one, has_outage }))
+  trial.change_total(service.total)
+  service.expect_goals_met(trial)
+}
+
+test "a rare class is on time again after a spell of slow jobs" {
+  urgent = Traffic { ..evenly(1.0 / 7.0), start: 500ms, deadline: 20ms, changes_speed: true }
+  var trial = two_slices([:on_time("urgent", 20ms, 9, 10), :limit("bulk", 1s)])
+  _ = trial.run(100, [urgent, evenly(60.0)])
+  _ = trial.run(40, [Traffic { ..urgent, job_size: 50.0 }, evenly(60.0)])
+  outcome = trial.run(500, [urgent, evenly(60.0)], after: 1000)
+  expect outcome.on_time(0) >= 0.9 and outcome.wait(1) <= 1.0
 }

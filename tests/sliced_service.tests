@@ -26,18 +26,6 @@ test "when only one limit can be met, it's the more important one" {
   expect outcome.always_set_aside(limits[1..])
 }
 
-test "an idle class doesn't keep the weight that an outage drew" {
-  (urgent, bulk) = (Traffic { ..evenly(1.0), stop: 20s }, evenly(120.0))
-  var trial = two_slices([:limit("urgent", 5s), :limit("bulk", 5s)])
-  _ = trial.run(20, [urgent, bulk])
-  _ = trial.run(15, [Traffic { ..urgent, has_outage: true }, bulk])
-  expect trial.run(165, [urgent, bulk]).wait(0).is_near(15.0, 0.1)
-
-  outcome = trial.run(100, [urgent, bulk])
-  expect outcome.wait(1) <= 5.0
-  expect outcome.always_set_aside([])
-}
-
 test "rare work keeps the weight for its limit while its class is idle" {
   outcome = outcome_of(evenly(1.0 / each(30.0, 100.0)), evenly(200.0))
   expect outcome.wait(0) <= 0.02
