@@ -4,6 +4,7 @@ import balancer { Balancer, Class, Goal, Report, WeightUnit }
 import random
 import ./crew { LongJob, Traffic }
 import ./quiet_class { draw_quiet, quiet_draws }
+import ./scripted { urgent_and_bulk }
 import ./slices { evenly, two_slices }
 import ./trial { Trial }
 
@@ -13,8 +14,7 @@ const only_hung = [Report { arrivals: 0, completions: 0, backlog: 1 }, flooded]
 
 // Urgent's first job hangs, and 50 quick ones overtake it. Then it has no more work for 99 periods.
 fn left_with_a_hung_job() -> Balancer {
-  classes = ["urgent", "bulk"].map(name => Class { name, minimum: 50 })
-  var balancer = Balancer(1000, classes, [:on_time("urgent", 100ms, 9, 10), bulk_limit])
+  var balancer = urgent_and_bulk([:on_time("urgent", 100ms, 9, 10), bulk_limit])
   _ = balancer.update(1s, [Report { arrivals: 1, completions: 0, backlog: 1 }, flooded])
 
   quick = Report { arrivals: 1, completions: 1, backlog: 1, mean_wait: 1ms, late_count: 0 }

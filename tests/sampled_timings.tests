@@ -1,19 +1,28 @@
 // Judges the balancer when only some of a class's reports give a mean wait.
 
-import balancer { Balancer, Class, Report, WeightUnit }
+import balancer { Report, WeightUnit }
 import random
 import ./crew { Traffic }
 import ./quiet_class { draw_quiet, quiet_draws }
+import ./scripted { report, urgent_alone, urgent_and_bulk }
 import ./slices { evenly, randomly, two_slices }
 
 test "between mean waits, the measured wait comes from the counts" {
-  classes = ["urgent", "bulk"].map(name => Class { name, minimum: 50 })
-  var balancer = Balancer(1000, classes, [:limit("urgent", 1s)])
-  counted = Report { arrivals: 100, completions: 100, backlog: 50 }
-  idle = Report { arrivals: 0, completions: 0, backlog: 0 }
+  var balancer = urgent_and_bulk([:limit("urgent", 1s)])
+  (counted, idle) = (report(100, 100, 50), report(0, 0, 0))
   timed = Report { ..counted, mean_wait: 200ms }
   expect balancer.update(1s, [timed, idle]).measured_waits[0] == 200ms
   expect balancer.update(1s, [counted, idle]).measured_waits[0] == 500ms
+}
+
+test "a mean wait after many periods without one doesn't set an on-time goal aside" {
+  var balancer = urgent_and_bulk()
+  _ = balancer.update(1s, urgent_alone(41, 40, 1, 0))
+  _ = balancer.update(1s, urgent_alone(39, 40, 0, 0))
+  (plain, bulk) = (Report { ..report(40, 40, 0), late_count: 1 }, report(0, 0, 0))
+  untimed = Report { ..plain, mean_wait: each(none, some(0s)) }
+  for _ in 0..500 { _ = balancer.update(1s, [untimed, bulk]) }
+  expect balancer.update(1s, [Report { ..plain, mean_wait: 20ms }, bulk]).set_aside.is_empty()
 }
 
 test "an on-time goal starves nobody if only some reports give a mean wait" {
