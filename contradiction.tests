@@ -40,7 +40,9 @@ fn can_be_satisfied(draws: [Draw]) -> Bool {
   false
 }
 
-test "it agrees with a search of all waits, and blames no ratio without need" (drawn: List<Draw>) {
+test "contradictions match a search of all waits, and blame no ratio without need" (
+  drawn: List<Draw>,
+) {
   // Every prefix is tried, since a long list nearly always has a contradiction.
   for count in 0..=drawn.size {
     draws = drawn[..count]

@@ -91,7 +91,7 @@ fn workers_after(count: Int, timed_wait: F64) -> Forecast {
   predictor.forecast
 }
 
-test "an error in workers' queueing is corrected too, and the time that a job takes is left alone" {
+test "an error in workers' queueing is corrected, and the time that a job takes is left alone" {
   timed = each(1.5, 7.0)
   expect workers_after(1, timed).wait_at(50).is_near(3.0, 0.1)
 
@@ -211,7 +211,7 @@ test "a holdup is forgotten 30 periods after its last work, however often it hap
   }
 }
 
-test "work that follows a holdup still counts once that's forgotten" {
+test "work that follows a holdup still counts once the holdup is forgotten" {
   (quick, slower) = (period(1.0, 1.0, 0.0, 0.1), period(1.0, 1.0, 0.0, 1.5))
   expect after([quick] + item_taking(8) + [slower] + idle_for(29)).forecast.price
     == after([quick, slower]).forecast.price

@@ -57,7 +57,7 @@ test "a backlog isn't hung if it's new, or the waits account for a quarter of it
   expect last_of([two_arrive, period(10.0, 10.0, 2.0, 0.051)]).backlog == 2.0
 }
 
-test "nor is it without a timed job, or while work is dropped" {
+test "a backlog isn't hung without a timed job, or while work is dropped" {
   last = each(stuck(2.0), period(1.0, 1.0, 2.0), period(2.0, 1.0, 2.0, 0.01))
   expect last_of([timed, two_arrive, last]).backlog == 2.0
 }
@@ -82,7 +82,7 @@ test "an idle class's next job is put down to the weight at which it began" {
   expect last_of(stall + [ReportedPeriod { ..done, weight: 10 }]).weight == 10
 }
 
-test "no other job is" {
+test "a job is put down to its current weight if its class wasn't idle, or has workers" {
   expect last_of([idle, timed, two_arrive, boosted(stuck(2.0))]).weight == 900
 
   with_workers = read_all([idle, two_arrive, boosted(stuck(2.0))], :worker)

@@ -16,7 +16,7 @@ fn after(periods: [Period]) -> SlowestJob {
   slowest
 }
 
-test "it takes 200 timed jobs in 30 periods to know what's enough" {
+test "the slowest job only bounds a class's need after 200 timed jobs in 30 periods" {
   (count, jobs) = each((200, 1.0), (30, 100.0))
   periods = List.filled(count, period(jobs))
   expect after(periods).enough_weight().is_near(15.0, 1e-9)

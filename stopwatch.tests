@@ -7,7 +7,7 @@ test "a steady queue follows Little's law" {
   }
 }
 
-test "in a growing queue, it gives the wait of the items that were completed" {
+test "in a growing queue, the stopwatch gives the wait of the items that were completed" {
   // Items arrive twice as fast as they're served, so one that's done at time t arrived at t / 2.
   var stopwatch = Stopwatch(0.0, 0.0)
   for period in 0..20 {

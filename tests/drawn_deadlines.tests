@@ -76,7 +76,7 @@ test "an on-time goal that a fixed split meets comes to be met, and leaves the r
   expect_goal_met(draw(each(0..draw_count), each(WeightUnit.all), each(true, false)))
 }
 
-test "so it does after the total has gone up and down" {
+test "an on-time goal that a fixed split meets comes to be met after the total goes up and down" {
   service = draw(each(0..20), each(WeightUnit.all), each(true, false))
   var rng = random.new(service.seed)
 

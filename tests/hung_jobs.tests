@@ -56,7 +56,7 @@ test "one hung job in a quiet class starves nobody" {
   expect outcome.mostly_set_aside([])
 }
 
-test "both goals are met however many jobs hang, and whenever they do" {
+test "a quiet and a busy class meet their goals however many jobs hang, and whenever they do" {
   var rng = random.new(each(0..quiet_draws))
   var service = draw_quiet(edit rng, each(WeightUnit.all))
   service.quiet.timing_gap = each(1, 5)

@@ -46,7 +46,7 @@ test "a canceled job that's taken off a later period's arrivals isn't counted as
   expect balancer.update(1s, urgent_alone(100 - 4, 106, 0, 0)).measured_on_time[0] == 1.0
 }
 
-test "nor are canceled jobs that are left in the backlog until there are arrivals to take them off" {
+test "canceled jobs that stay in the backlog until there are arrivals aren't counted as dropped" {
   var balancer = urgent_and_bulk()
   _ = balancer.update(1s, urgent_alone(100, 80, 20, 0))
 

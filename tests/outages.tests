@@ -56,7 +56,7 @@ test "once an outage is well over, other work is served as if it had never happe
     >= 0.99 * service.flood_served(goal, has_outage: false)
 }
 
-test "so it is beside an on-time goal, whether the outage held up its work or dropped it" {
+test "an on-time goal gives back the weight that an outage drew by holding up or dropping its work" {
   var service = draw(each(0..40), each(WeightUnit.all), each(true, false))
   service.quiet.deadline = service.limit
   service.quiet.patience = each(none, some(service.period / 2), some(service.period * 3))
@@ -85,7 +85,7 @@ test "an idle class doesn't keep the weight that an outage drew" {
   expect outcome.always_set_aside([])
 }
 
-test "both limits come to be met after a short outage or cut" {
+test "a rare and a busy class come to meet their limits after a short outage or cut" {
   traffic = each(
     [Traffic { ..evenly(0.5), start: 900ms }, evenly(60.0)],
     [Traffic { ..evenly(0.5), start: 500ms }, evenly(60.0)].map(one => Traffic {
@@ -105,7 +105,7 @@ test "both limits come to be met after a short outage or cut" {
   expect outcome.mostly_set_aside([])
 }
 
-test "both goals come to be met after an outage or a cut, even one at the start" {
+test "a quiet and a busy class meet their goals after an outage or a cut, even one at the start" {
   var rng = random.new(each(0..quiet_draws))
   var service = draw_quiet(edit rng, each(WeightUnit.all))
 

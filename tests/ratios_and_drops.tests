@@ -44,7 +44,7 @@ test "a ratio that causes no drops holds while workers are idle" {
   expect_half_as_long(two_pools(half_as_long, each(1..=5)).run(300, [usual, usual], after: 300))
 }
 
-test "so does one whose quicker side drops work" {
+test "a ratio whose quicker side drops work holds while workers are idle" {
   urgent = Traffic { ..usual, rejected: 0.05 }
   expect_half_as_long(two_pools(half_as_long, each(1..=3)).run(300, [urgent, usual], after: 300))
 }
@@ -126,7 +126,7 @@ test "in a pool with workers to spare, ratios cost no class more than a few of i
   for class in 0..pool.traffic.size { expect tied.lost(class) <= free.lost(class) + 0.02 }
 }
 
-test "nor do they if the classes that drop nothing have on-time goals" {
+test "with workers to spare, ratios beside on-time goals cost no class more than a few of its jobs" {
   var pool = draw(each(0..40)), on_time = List<Goal>()
   for at in 0..pool.traffic.size {
     edit one = pool.traffic[at]

@@ -64,6 +64,6 @@ test "a guess from a far larger total doesn't cost rare work its goal" {
   expect outcome.on_time(0) == 1.0 and outcome.tallies[1].mean_weight >= 400.0
 }
 
-test "nor is a guess lost in a spell at a far smaller total" {
+test "a guess at rare work's need isn't lost in a spell at a far smaller total" {
   expect rare_untimed_work([1000, each(100, 200, 300), 1000]).on_time(0) == 1.0
 }

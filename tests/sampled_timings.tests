@@ -41,7 +41,7 @@ test "a limit starves nobody if only some reports give a mean wait" {
   expect outcome.mostly_set_aside([])
 }
 
-test "both goals are met with a mean wait in every report, or in only some" {
+test "a quiet and a busy class meet their goals with a mean wait in every report, or in only some" {
   var rng = random.new(each(0..quiet_draws))
   var service = draw_quiet(edit rng, each(WeightUnit.all))
   service.quiet.timing_gap = each(1, 2, 5, 10)
