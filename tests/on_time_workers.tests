@@ -41,7 +41,7 @@ test "a goal that too many jobs are too long for is set aside, and others get th
   expect outcome.on_time(0) >= 0.7 and outcome.wait(1) < 1.0 and outcome.wait(2) < 1.0
 }
 
-test "a goal whose jobs are too long keeps no workers from a flood, and is back once they're quick" {
+test "a goal with overlong jobs keeps no workers from a flood, and is back once they're quick" {
   var trial = each_trial(within(300ms))
   slow = trial.run(240, beside_others(too_slow, 400.0), after: 60)
   expect slow.always_set_aside([within(300ms)] + limits) and slow.tallies[0].mean_weight <= 25.0

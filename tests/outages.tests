@@ -56,7 +56,7 @@ test "once an outage is well over, other work is served as if it had never happe
     >= 0.99 * service.flood_served(goal, has_outage: false)
 }
 
-test "an on-time goal gives back the weight that an outage drew by holding up or dropping its work" {
+test "an on-time goal gives back the weight that an outage drew by delaying or dropping work" {
   var service = draw(each(0..40), each(WeightUnit.all), each(true, false))
   service.quiet.deadline = service.limit
   service.quiet.patience = each(none, some(service.period / 2), some(service.period * 3))

@@ -126,7 +126,7 @@ test "in a pool with workers to spare, ratios cost no class more than a few of i
   for class in 0..pool.traffic.size { expect tied.lost(class) <= free.lost(class) + 0.02 }
 }
 
-test "with workers to spare, ratios beside on-time goals cost no class more than a few of its jobs" {
+test "with workers to spare, ratios beside on-time goals cost no class more than a few jobs" {
   var pool = draw(each(0..40)), on_time = List<Goal>()
   for at in 0..pool.traffic.size {
     edit one = pool.traffic[at]
