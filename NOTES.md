@@ -6,7 +6,7 @@
 3. A goal is never set aside while a less important one is kept.
 4. A goal is set aside only when the predictions leave no way to keep it, and the goals that are kept get the weight that they need. A ratio that no number of workers could reach costs no other goal.
 5. Ratio goals that contradict each other are refused at setup, and those that agree never are.
-6. When my service can meet the goals, its measured waits and on-time parts come to meet them. That holds even if the first predictions were wrong or a class has fallen behind, after an outage or a cut, and with hung jobs or sampled timings. It falls short only within README.md's limits.
+6. When my service can meet the goals, its measured waits and on-time parts come to meet them. That holds even if the first predictions were wrong or a class has fallen behind, after an outage or a cut, and with hung jobs or sampled timings. It's known to fall short in all the cases under [Limits](README.md#limits) in README.md.
 7. No report or change of total causes a panic, and one that's refused changes nothing.
 8. No class's work keeps piling up while another class keeps workers, beyond its minimum, that it has no use for. This assumes that I take canceled jobs off the arrivals, as README.md says.
 9. No ratio keeps a class dropping work while workers stand idle. Any drop counts, whatever caused it. With shares, a ratio doesn't give way.
@@ -23,7 +23,7 @@ Setup and changes of total:
 
 Where the weight goes:
 - Weight goes, in this order, to the minimums of classes that have work, the goals that fit, margins on the kept limits and on-time goals, the first goal that's set aside, dormant ratios that may come to hold, idle classes' minimums, and classes whose work is piling up. What's left is divided evenly, as far as the ratios allow.
-- A class is idle if its report is all zeros, even if that shows its last backlog to have been dropped. A class with hung jobs isn't idle. An update lends out only an idle class's minimum, and only to goals. Work that then arrives waits on a small weight until the next report.
+- A class is idle if its report is all zeros, even if that shows its last backlog to have been dropped. A class with hung jobs isn't idle. An update lends out only an idle class's minimum, and only to goals.
 - An idle class with a limit or an on-time goal holds its minimum, and the weight that the goal would need if that fits, at that goal's place in the order. So a less important goal may be set aside for it.
 - A class has a use for workers until its jobs queue for under 5% of the time that they take. While another class could use them, it gets more only if a kept goal needs them, or for the margin of a kept on-time goal.
 - The first goal that's set aside is relaxed and not dropped. It takes all the weight that's left, so classes that only less important goals name may fall to their minimums. Of workers, it takes only enough to bring its wait within about 15% of a job's time, and then shares the rest with the other classes. If it's an on-time goal, it takes at least the workers that its arrivals would keep busy, dropped or not, if those are spare.

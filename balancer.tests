@@ -144,7 +144,7 @@ test "a predicted wait that's too long for a Duration is the longest one" {
 
 // Limits and ratios
 
-test "the README's example" {
+test "a first update in an overload gives exactly these weights, and sets the last goal aside" {
   classes = [class("urgent", 50), class("standard", 50), class("bulk", 50)]
   var balancer = Balancer(1000, classes, promises() + [:limit("bulk", 5s)])
   tuning =
