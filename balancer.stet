@@ -368,6 +368,8 @@ pub fn Balancer.change_total(edit self, total: Int) -> List<Int> fails SetupErro
   check_minimums(total, @classes)
   @weights = scale(total, @weights, @floors())
   @total = total
+
+  // Only on-time goals use the first weights, and visiting every class's state takes time.
   if @rules.any(rule => rule is :on_time(_)) {
     for at, weight in starting_weights(total, @classes) { @states[at].set_first_weight(weight) }
   }
